@@ -1,0 +1,17 @@
+# Notes
+
+## Open questions
+- **When is milk safe from spoiling?** We take it to be safe once it's pumped, so a pickup has to end by the farm's `spoils_at`. If it has to reach the plant by then, the plans are too lenient.
+- **How far does "favors the milk that would spoil first" go?** All the way: one farm whose milk spoils sooner outweighs any number of later ones, however large.
+- **Can two tankers unload at one plant at once?** We assume so. The spec gives plant hours, but no bays.
+
+## Rules that must always hold
+1. No tank is overfilled.
+2. No milk is pumped during milking or after it has spoiled, and none is unloaded at a closed plant.
+3. No driver skips a break.
+4. A driver can follow the sheet as written: there's time for each drive, and the round ends within the shift, at the yard, with an empty tank.
+5. No farm is forgotten or collected twice. Each is on one round, or is named with the reason that it's left out.
+6. When farms have to be left out, the milk that would spoil first is favored.
+7. Replanning leaves completed visits alone, and remembers the milk already aboard.
+
+## Other rules

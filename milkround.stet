@@ -1,0 +1,1 @@
+// Plans a dairy cooperative's tanker rounds.
