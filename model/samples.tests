@@ -1,6 +1,7 @@
-// Small districts for tests.
+// Small districts and steps for tests.
 
-import ./district { BreakRule, District, Farm, Minute, Minutes, Plant, Shift, Span, Tanker }
+import ./district { BreakRule, District, Farm, Litres, Minute, Minutes, Plant, Shift, Span, Tanker }
+import ./timetable { Step }
 
 pub fn span(start: Minute, end: Minute) -> Span { Span { start, end } }
 
@@ -24,4 +25,21 @@ pub fn valley(farm_places: [Int]) -> District {
     shifts: [shift_of(0, 0, 600)],
     travel: List.filled_by(10, from => List.filled_by(10, to => Minutes(10 * (from - to).abs()))),
   }
+}
+
+pub fn drive(place: Int, start: Minute, end: Minute) -> Step {
+  Step { task: :drive, place, start, end }
+}
+
+pub fn rest(place: Int, start: Minute, end: Minute) -> Step {
+  Step { task: :rest, place, start, end }
+}
+
+pub fn pickup(farm: Int, place: Int, start: Minute, litres: Litres = 1000) -> Step {
+  Step { task: :pickup(farm), place, start, end: start + 10, litres }
+}
+
+// Unloads at the valley's own plant.
+pub fn unload(start: Minute, litres: Litres) -> Step {
+  Step { task: :unload(0), place: 0, start, end: start + 20, litres }
 }

@@ -1,0 +1,121 @@
+// The rules that every plan has to keep, judged from its steps alone.
+//
+// The planner's answers are checked against these, so they share no logic with it. Keep them
+// plain, even where that's slow.
+
+import ./district { BreakRule, District, Farm, Plant, Shift }
+import ./timetable { Plan, Step }
+
+pub fn is_sound(district: District, plan: Plan) -> Bool {
+  plan.rounds.size == district.shifts.size
+    and accounts_for_every_farm(district, plan)
+    and every tanker in 0..district.tankers.size { is_day_drivable(district, plan, tanker) }
+}
+
+fn accounts_for_every_farm(district: District, plan: Plan) -> Bool {
+  plan.left_out.all(entry => 0 <= entry.farm < district.farms.size)
+    and every farm in 0..district.farms.size {
+      pickups = plan.rounds.sum(round => pickups_at(farm, round.planned))
+      pickups + plan.left_out.count(entry => entry.farm == farm) == 1
+    }
+}
+
+fn pickups_at(farm: Int, steps: [Step]) -> Int { steps.count(step => step.task == :pickup(farm)) }
+
+// Follows one tanker through all of its shifts.
+fn is_day_drivable(district: District, plan: Plan, tanker: Int) -> Bool {
+  var day = List<Step>()
+  for shift in district.shifts_of(tanker) {
+    shift_from = day.size
+    day.extend(plan.rounds[shift].planned)
+    if not is_round_drivable(district, district.shifts[shift], day, shift_from) { return false }
+  }
+
+  true
+}
+
+// `day` is a tanker's steps up to the end of a shift, whose own steps begin at `shift_from`.
+fn is_round_drivable(district: District, shift: Shift, day: [Step], shift_from: Int) -> Bool {
+  yard = district.tankers[shift.tanker].yard
+  for at in shift_from..day.size {
+    if not is_possible(district, shift, day[..at], day[at]) { return false }
+    if not keeps_breaks(shift.breaks, day[shift_from..at], day[at]) { return false }
+  }
+
+  place_after(yard, day) == yard and litres_aboard(day) == 0
+}
+
+// Says whether a tanker can take this step next, given all that it has done before.
+fn is_possible(district: District, shift: Shift, before: [Step], step: Step) -> Bool {
+  if not (shift.hours.start <= step.start <= step.end <= shift.hours.end) { return false }
+  if before.last() is some(previous) and step.start < previous.end { return false }
+  if not (0 <= step.place < district.travel.size) { return false }
+
+  tanker = district.tankers[shift.tanker]
+  here = place_after(tanker.yard, before)
+  match step.task {
+    :drive => step.litres == 0 and step.end - step.start >= district.travel[here][step.place]
+    :rest => step.litres == 0 and step.place == here
+    :pickup(farm) => {
+      step.place == here
+        and litres_aboard(before) + step.litres <= tanker.capacity
+        and 0 <= farm < district.farms.size
+        and suits_farm(district.farms[farm], step)
+    }
+    :unload(plant) => {
+      step.place == here
+        and step.litres == litres_aboard(before)
+        and 0 <= plant < district.plants.size
+        and suits_plant(district.plants[plant], step)
+    }
+  }
+}
+
+fn suits_farm(farm: Farm, step: Step) -> Bool {
+  step.place == farm.place
+    and step.litres == farm.litres
+    and step.end - step.start >= farm.pumping
+    and step.end <= farm.spoils_at
+    and farm.milkings.all(milking => min(step.end, milking.end) <= max(step.start, milking.start))
+}
+
+fn suits_plant(plant: Plant, step: Step) -> Bool {
+  step.place == plant.place
+    and step.end - step.start >= plant.unloading
+    and every minute in step.start..step.end {
+      plant.hours.any(open => open.start <= minute < open.end)
+    }
+}
+
+// Says whether a driver may take this step next, given the earlier steps of the shift.
+fn keeps_breaks(rule: BreakRule, before: [Step], step: Step) -> Bool {
+  if is_break(rule, step) { return true }
+
+  var on_duty_from = (before.first() else step).start, driven = 0
+  for earlier in before {
+    driven += driving_in(earlier)
+    if is_break(rule, earlier) { (on_duty_from, driven) = (earlier.end, 0) }
+  }
+
+  driven + driving_in(step) <= rule.max_driving and step.end - on_duty_from <= rule.max_duty
+}
+
+fn is_break(rule: BreakRule, step: Step) -> Bool {
+  step.task is :rest and step.end - step.start >= rule.length
+}
+
+fn driving_in(step: Step) -> Int {
+  if step.task is :drive { step.end - step.start } else { 0 }
+}
+
+fn place_after(yard: Int, steps: [Step]) -> Int { steps.last()?.place else yard }
+
+fn litres_aboard(steps: [Step]) -> Int {
+  var litres = 0
+  for step in steps {
+    if step.task is :pickup(_) { litres += step.litres }
+    if step.task is :unload(_) { litres = 0 }
+  }
+
+  litres
+}

@@ -1,0 +1,97 @@
+// Each test starts from a sound plan, and tries one rule on both sides of its limit.
+
+import ./samples { drive, pickup, rest, shift_of, span, unload, valley }
+import ./timetable { LeftOut, Round }
+
+data Case { district: District, plan: Plan }
+
+fn is_sound_after(change: fn(edit Case)) -> Bool {
+  planned: List<Step> = [
+    drive(1, 0, 10),
+    pickup(0, 1, 10),
+    drive(3, 20, 40),
+    rest(3, 40, 85),
+    pickup(1, 3, 90),
+    drive(0, 100, 130),
+    unload(130, 2000),
+  ]
+
+  plan = Plan { rounds: [Round { planned }], left_out: [] }
+  var case = Case { district: valley([1, 3]), plan }
+  change(edit case)
+  is_sound(case.district, case.plan)
+}
+
+test "a tank can be full but not overfilled" {
+  expect is_sound_after((edit c) => { c.district.tankers[0].capacity = 2000 })
+  expect not is_sound_after((edit c) => { c.district.tankers[0].capacity = 1999 })
+  expect not is_sound_after((edit c) => { c.district.farms[0].litres = 1001 })
+}
+
+test "a pickup can touch a milking but not overlap it" {
+  expect is_sound_after((edit c) => { c.district.farms[0].milkings = [span(20, 60), span(0, 10)] })
+  milking = each(span(0, 11), span(19, 60), span(12, 13), span(0, 60))
+  expect not is_sound_after((edit c) => c.district.farms[0].milkings.push(milking))
+}
+
+test "a pickup ends before the milk spoils" {
+  expect is_sound_after((edit c) => { c.district.farms[0].spoils_at = 20 })
+  expect not is_sound_after((edit c) => { c.district.farms[0].spoils_at = 19 })
+}
+
+test "the plant is open for the whole of an unload" {
+  gap = each(0, 1)
+  hours = [span(140 + gap, 150), span(130, 140)]
+  expect is_sound_after((edit c) => { c.district.plants[0].hours = copy hours[..] }) == (gap == 0)
+  expect not is_sound_after((edit c) => { c.district.plants[0].hours = [span(0, 149)] })
+  expect not is_sound_after((edit c) => { c.district.plants[0].hours = [span(131, 200)] })
+}
+
+test "a break comes before either limit is passed, and a short one doesn't count" {
+  expect is_sound_after((edit c) => { c.district.shifts[0].breaks.max_driving = 30 })
+  expect not is_sound_after((edit c) => { c.district.shifts[0].breaks.max_driving = 29 })
+  expect is_sound_after((edit c) => { c.district.shifts[0].breaks.max_duty = 65 })
+  expect not is_sound_after((edit c) => { c.district.shifts[0].breaks.max_duty = 64 })
+  expect not is_sound_after((edit c) => {
+    c.district.shifts[0].breaks = BreakRule { max_driving: 59, max_duty: 360, length: 46 }
+  })
+}
+
+test "each step has the time that it needs, within the shift" {
+  expect is_sound_after((edit c) => { c.district.shifts[0].hours = span(0, 150) })
+  expect not is_sound_after((edit c) => { c.district.shifts[0].hours = span(0, 149) })
+  expect not is_sound_after((edit c) => { c.district.shifts[0].hours = span(1, 150) })
+  expect not is_sound_after((edit c) => { c.district.travel[1][3] = 21 })
+  expect not is_sound_after((edit c) => { c.district.farms[0].pumping = 11 })
+  expect not is_sound_after((edit c) => { c.district.plants[0].unloading = 21 })
+  expect not is_sound_after((edit c) => { c.plan.rounds[0].planned[1] = pickup(0, 1, 9) })
+}
+
+test "a tanker only moves by driving, and ends at its yard with an empty tank" {
+  expect not is_sound_after((edit c) => { _ = c.plan.rounds[0].planned.remove(each(0, 2, 5, 6)) })
+  expect not is_sound_after((edit c) => { c.district.farms[0].place = 2 })
+  expect not is_sound_after((edit c) => { c.district.plants[0].place = 2 })
+  expect not is_sound_after((edit c) => c.plan.rounds[0].planned.push(drive(1, 150, 160)))
+}
+
+test "each farm is collected once or named once" {
+  third = LeftOut { farm: 2, reason: :no_room }
+  expect not is_sound_after((edit c) => { c.district = valley([1, 3, 5]) })
+  expect is_sound_after((edit c) => {
+    c.district = valley([1, 3, 5])
+    c.plan.left_out.push(third)
+  })
+
+  expect not is_sound_after((edit c) => c.plan.left_out.push(third))
+  expect not is_sound_after((edit c) => c.plan.left_out.push(LeftOut { ..third, farm: 0 }))
+  expect not is_sound_after((edit c) => {
+    c.district.shifts.push(shift_of(0, 600, 900))
+    again: List<Step> = [
+      drive(1, 600, 610),
+      pickup(0, 1, 610),
+      drive(0, 620, 630),
+      unload(630, 1000),
+    ]
+    c.plan.rounds.push(Round { planned: again })
+  })
+}

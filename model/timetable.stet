@@ -1,0 +1,40 @@
+// What the planner gives back.
+
+import ./district { Litres, Minute }
+
+// A pickup names its farm, and an unload its plant. An unload empties the tank.
+pub type Task = drive | pickup(Int) | unload(Int) | rest
+
+// One line of a driver's sheet. Between two steps, the driver waits on duty.
+pub data Step {
+  task: Task,
+  // Where the tanker is when the step ends.
+  place: Int,
+  start: Minute,
+  end: Minute,
+  // The milk that's pumped in or out.
+  litres: Litres = 0,
+}
+
+// The work of one shift.
+pub data Round { planned: List<Step> }
+
+// Why a farm is left out. It's the first of these that applies.
+pub table Reason | words: Str {
+  no_tanker      | "no tanker is available"
+  too_much_milk  | "no available tanker is large enough for its milk"
+  out_of_reach   | "no shift has time to go there, unload and get home"
+  spoils_first   | "its milk spoils before a tanker can collect it"
+  milking        | "it's milking whenever a tanker could collect"
+  plants_closed  | "no plant is open in time to take its milk"
+  no_room        | "the tankers that could serve it are busy with other farms"
+}
+
+pub data LeftOut { farm: Int, reason: Reason }
+
+pub data Plan {
+  // One for each shift, in the district's order.
+  rounds: List<Round>,
+  // The milk that spoils first comes first.
+  left_out: List<LeftOut>,
+}
