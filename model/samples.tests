@@ -1,5 +1,6 @@
 // Small districts and steps for tests.
 
+import random
 import ./district { BreakRule, District, Farm, Litres, Minute, Minutes, Plant, Shift, Span, Tanker }
 import ./timetable { Step }
 
@@ -42,4 +43,52 @@ pub fn pickup(farm: Int, place: Int, start: Minute, litres: Litres = 1000) -> St
 // Unloads at the valley's own plant.
 pub fn unload(start: Minute, litres: Litres) -> Step {
   Step { task: :unload(0), place: 0, start, end: start + 20, litres }
+}
+
+// An awkward district, in which every rule matters. Its roads differ by direction, a detour can be
+// quicker than the direct road, and spans overlap or are empty. A seed always gives the same one.
+pub fn awkward(seed: Int, farm_count: Int, tanker_count: Int) -> District {
+  var rng = random.new(seed)
+  places = rng.between(1, farm_count + 3)
+  longest = rng.between(10, 70)
+
+  farms = List.filled_by(farm_count, _ => Farm {
+    place: rng.below(places),
+    litres: 500 * rng.below(7),
+    pumping: rng.between(1, 30),
+    milkings: List.filled_by(rng.below(4), _ => any_span(edit rng, 150)),
+    spoils_at: 100 * rng.below(12),
+  })
+
+  plants = List.filled_by(rng.between(1, 2), _ => Plant {
+    place: rng.below(places),
+    unloading: rng.between(1, 40),
+    hours: List.filled_by(rng.between(1, 4), _ => any_span(edit rng, 700)),
+  })
+
+  var tankers = List<Tanker>(), shifts = List<Shift>()
+  for tanker in 0..tanker_count {
+    tankers.push(Tanker { yard: rng.below(places), capacity: 1000 * rng.between(2, 6) })
+    var start = rng.between(-50, 100)
+    for _ in 0..rng.between(1, 2) {
+      end = start + rng.below(500)
+      breaks = BreakRule {
+        max_driving: rng.between(40, 150),
+        max_duty: rng.between(40, 250),
+        length: rng.between(1, 45),
+      }
+
+      shifts.push(Shift { ..shift_of(tanker, start, end), breaks })
+      start = end + 30 * rng.below(2)
+    }
+  }
+
+  rng.shuffle(edit shifts)
+  travel = List.filled_by(places, _ => List.filled_by(places, _ => Minutes(rng.below(longest))))
+  District { farms, plants, tankers, shifts, travel }
+}
+
+fn any_span(edit rng: random.Rng, longest: Int) -> Span {
+  start = rng.between(-50, 600)
+  span(start, start + rng.below(longest))
 }

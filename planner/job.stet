@@ -1,0 +1,36 @@
+// A district, prepared for the search.
+
+import ./crew { Crew, Position, Site }
+import /model/district { District }
+
+pub data Job {
+  district: read District,
+  // The farms, in the district's order, and then the plants. A stop is a position in this list.
+  sites: List<Site>,
+  crews: List<Crew>,
+}
+
+pub fn Job.new(district: District) -> Job {
+  var sites = List<Site>()
+  for index, farm in district.farms { sites.push(Site.of_farm(index, farm)) }
+  for index, plant in district.plants { sites.push(Site.of_plant(index, plant)) }
+
+  var crews = List<Crew>()
+  for index, shift in district.shifts {
+    tanker = district.tanker_of(index)
+    crews.push(Crew {
+      shift: index,
+      breaks: shift.breaks,
+      ends: shift.hours.end,
+      capacity: tanker.capacity,
+      yard: tanker.yard,
+      start: Position { place: tanker.yard, time: shift.hours.start },
+    })
+  }
+
+  Job { district, sites, crews }
+}
+
+pub fn Job.first_plant(self) -> Int { @district.farms.size }
+
+pub fn Job.is_farm(self, stop: Int) -> Bool { stop < @first_plant() }

@@ -1,0 +1,155 @@
+// One crew's stops, and the ways of adding a farm to them.
+
+import ./crew { Position }
+import ./job { Job }
+
+// A list of stops that its crew can drive.
+pub type Route {
+  pub readonly crew: Int,
+  pub readonly stops: List<Int>,
+  pub readonly driving: Int,
+  // One before each stop, and one before the drive home.
+  gaps: List<Gap>,
+}
+
+// What's needed to price a detour at one point of a route, without timing the whole route.
+type Gap {
+  from: Position,
+  // The place of the next stop, and the drive to it.
+  to: Int,
+  drive: Int,
+  // Arriving there any later would miss a window or the shift's end, even without breaks.
+  latest: Int,
+  // The milk that's collected between here and the next unload.
+  litres_ahead: Int = 0,
+  has_unload_ahead: Bool = false,
+}
+
+// Returns none if the crew can't drive these stops.
+pub fn Route.of(job: Job, crew: Int, take stops: List<Int>) -> Route? {
+  team = job.crews[crew]
+  var gaps = List<Gap>(), at = team.start
+  gaps.reserve(stops.size + 1)
+  for stop in stops {
+    leg = try team.visit(job.district, at, job.sites[stop])
+    gaps.push(Gap {
+      from: at,
+      to: leg.after.place,
+      drive: leg.arrives - leg.leaves,
+      latest: team.ends,
+    })
+
+    at = leg.after
+  }
+
+  home = try team.go_home(job.district, at)
+  gaps.push(Gap { from: at, to: team.yard, drive: home.arrives - home.leaves, latest: team.ends })
+
+  for index, stop in reverse stops {
+    site = job.sites[stop]
+    next = gaps[index + 1]
+    closes = site.windows.last() else panic("a site that was visited has a window")
+    edit gap = gaps[index]
+    gap.latest = min(next.latest - next.drive, closes.end) - site.minutes
+    gap.litres_ahead = if job.is_farm(stop) { site.litres + next.litres_ahead } else { 0 }
+    gap.has_unload_ahead = next.has_unload_ahead or not job.is_farm(stop)
+  }
+
+  Route { crew, stops, driving: gaps.sum(gap => gap.drive), gaps }
+}
+
+// Drops some stops, and any unload that's left with nothing to unload. Returns none if the rest
+// can't be driven, as when the only short road led through a dropped farm.
+pub fn Route.without(self, job: Job, is_dropped: fn(Int, Int) -> Bool) -> Route? {
+  var stops = List<Int>(), aboard = job.crews[@crew].start.aboard
+  for index, stop in @stops {
+    if is_dropped(index, stop) or (aboard == 0 and not job.is_farm(stop)) { continue }
+    aboard = if job.is_farm(stop) { aboard + job.sites[stop].litres } else { 0 }
+    stops.push(stop)
+  }
+
+  Route.of(job, @crew, stops)
+}
+
+// Puts a farm, and perhaps an unload before or after it, in place of the stops `at..resume`.
+pub data Insertion { at: Int, resume: Int, first: Int, second: Int? = none, cost: Int = 0 }
+
+pub fn Route.with_insertion(self, job: Job, insertion: Insertion) -> Route {
+  var stops = copy @stops[..insertion.at]
+  stops.push(insertion.first)
+  if insertion.second is some(stop) { stops.push(stop) }
+  stops.extend(@stops[insertion.resume..])
+  Route.of(job, @crew, stops) else panic("an insertion is only offered if it can be driven")
+}
+
+// Returns the drivable way to add a farm that adds the least driving, if that's under `limit`.
+pub fn Route.cheapest_insertion(self, job: Job, farm: Int, limit: Int) -> Insertion? {
+  capacity = job.crews[@crew].capacity
+  litres = job.sites[farm].litres
+  var best = Best { limit }
+
+  for at, gap in @gaps {
+    aboard = gap.from.aboard
+    fits_ahead = gap.has_unload_ahead and litres + gap.litres_ahead <= capacity
+    if litres == 0 or (fits_ahead and aboard + litres + gap.litres_ahead <= capacity) {
+      @consider(job, Insertion { at, resume: at, first: farm }, edit best)
+    }
+
+    // An unload after the farm takes the place of one that would be left with nothing to do.
+    resume = if at < @stops.size and not job.is_farm(@stops[at]) { at + 1 } else { at }
+    for plant in job.first_plant()..job.sites.size {
+      if 0 < aboard + litres <= capacity {
+        @consider(job, Insertion { at, resume, first: farm, second: plant }, edit best)
+      }
+
+      if aboard > 0 and litres > 0 and fits_ahead {
+        @consider(job, Insertion { at, resume: at, first: plant, second: farm }, edit best)
+      }
+    }
+  }
+
+  best.found
+}
+
+type Best { limit: Int, found: Insertion? = none }
+
+// Only an insertion that's cheap enough, and isn't plainly too slow, is timed in full.
+inline fn Route.consider(self, job: Job, insertion: Insertion, edit best: Best) {
+  gap = @gaps[insertion.at]
+  rejoin = @gaps[insertion.resume]
+  first = job.sites[insertion.first]
+  var driving: Int = job.district.drive_time(gap.from.place, first.place)
+  var working: Int = first.minutes, place = first.place
+  if insertion.second is some(stop) {
+    second = job.sites[stop]
+    driving += job.district.drive_time(place, second.place)
+    working += second.minutes
+    place = second.place
+  }
+
+  driving += job.district.drive_time(place, rejoin.to)
+  saved = if insertion.resume > insertion.at { gap.drive + rejoin.drive } else { gap.drive }
+  cost = driving - saved
+  if cost >= best.limit or gap.from.time + driving + working > rejoin.latest { return }
+  if @end_after(job, insertion) is not none {
+    best = Best { limit: cost, found: Insertion { ..insertion, cost } }
+  }
+}
+
+// Returns when the crew would get home, or none if it couldn't drive the new route.
+fn Route.end_after(self, job: Job, insertion: Insertion) -> Int? {
+  team = job.crews[@crew]
+  var at =
+    (try team.visit(job.district, @gaps[insertion.at].from, job.sites[insertion.first])).after
+  if insertion.second is some(stop) {
+    at = (try team.visit(job.district, at, job.sites[stop])).after
+  }
+
+  for index in insertion.resume..@stops.size {
+    leg = try team.visit(job.district, at, job.sites[@stops[index]])
+    if leg.begins > @gaps[index].latest { return none }
+    at = leg.after
+  }
+
+  team.go_home(job.district, at)?.arrives
+}
