@@ -15,3 +15,8 @@
 7. Replanning leaves completed visits alone, and remembers the milk already aboard.
 
 ## Other rules
+- A farm is collected whole, in one visit. To split one, or to collect from it twice, list it twice.
+- Of milk that spoils at the same minute, the plan saves the most litres, and then the most farms.
+- Breaks are taken at a stop and never at the roadside, so no single drive is longer than the break rule allows.
+- Duty begins with a round's first step, which is put off so that the driver doesn't wait at the first farm. A later wait counts as duty, unless it's long enough to be written down as a break.
+- A reason is about the farm alone on an otherwise empty round. `no_room` means that such a round exists.

@@ -34,3 +34,11 @@ pub fn Job.new(district: District) -> Job {
 pub fn Job.first_plant(self) -> Int { @district.farms.size }
 
 pub fn Job.is_farm(self, stop: Int) -> Bool { stop < @first_plant() }
+
+// A key that sorts farms by when their milk spoils, and then the largest first. It ends with the
+// farm.
+pub type Urgency = (Int, Int, Int)
+
+pub fn Job.urgency(self, farm: Int) -> Urgency { (@spoils_at(farm), -@sites[farm].litres, farm) }
+
+pub fn Job.spoils_at(self, farm: Int) -> Int { @district.farms[farm].spoils_at }

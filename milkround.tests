@@ -1,0 +1,85 @@
+import ./model/samples { awkward, drive, pickup, shift_of, span, unload, valley }
+import ./model/timetable { LeftOut }
+
+// Plans the valley, with farms at these places, after a change.
+fn plan_after(farm_places: [Int], change: fn(edit District)) -> Plan {
+  var district = valley(farm_places)
+  change(edit district)
+  plan(district)
+}
+
+fn farms_left_out(found: Plan) -> List<Int> { found.left_out.map(entry => entry.farm) }
+
+test "one farm gets a plain round" {
+  found = plan(valley([2]))
+  expect found.left_out.is_empty()
+  expect found.rounds[0].planned
+    == [drive(2, 0, 20), pickup(0, 2, 20), drive(0, 30, 50), unload(50, 1000)]
+}
+
+test "with no farms, nobody drives" { expect plan(valley([])).rounds[0].planned.is_empty() }
+
+test "a tanker goes back to unload when it's full" {
+  found = plan(valley([1, 2, 3, 4, 5]))
+  expect found.left_out.is_empty()
+  expect found.rounds[0].planned.count(step => step.task is :unload(_)) == 2
+}
+
+test "bad input is refused" {
+  expect plan(valley([10])) fails InvalidInput { subject: :farm, index: 0, flaw: :unknown_place }
+}
+
+fn reason_after(change: fn(edit District)) -> Reason? {
+  plan_after([5], change).left_out.first()?.reason
+}
+
+test "a farm that can't be served is named, with the reason" {
+  expect reason_after((edit d) => d.shifts.clear()) == :no_tanker
+  expect reason_after((edit d) => { d.farms[0].litres = 3001 }) == :too_much_milk
+  expect reason_after((edit d) => { d.shifts[0].hours.end = 129 }) == :out_of_reach
+  expect reason_after((edit d) => { d.shifts[0].breaks.max_driving = 49 }) == :out_of_reach
+  expect reason_after((edit d) => { d.farms[0].spoils_at = 59 }) == :spoils_first
+  expect reason_after((edit d) => d.farms[0].milkings.push(span(59, 521))) == :milking
+  expect reason_after((edit d) => { d.plants[0].hours = [span(0, 129)] }) == :plants_closed
+  expect reason_after((edit d) => d.plants.clear()) == :plants_closed
+}
+
+test "a farm that only just fits is served" {
+  expect reason_after((edit d) => { d.farms[0].litres = 3000 }) is none
+  expect reason_after((edit d) => { d.shifts[0].hours.end = 130 }) is none
+  expect reason_after((edit d) => { d.farms[0].spoils_at = 60 }) is none
+  expect reason_after((edit d) => d.farms[0].milkings.push(span(59, 520))) is none
+  expect reason_after((edit d) => { d.plants[0].hours = [span(0, 130)] }) is none
+}
+
+test "the milk that spoils first is collected, even if it's far away and there's little of it" {
+  found = plan_after([1, 1, 9], (edit d) => {
+    d.shifts[0].hours.end = 210
+    d.farms[2].litres = 10
+    d.farms[2].spoils_at = 2000
+    d.farms[1].spoils_at = 2500
+  })
+
+  expect found.left_out
+    == [LeftOut { farm: 1, reason: :no_room }, LeftOut { farm: 0, reason: :no_room }]
+}
+
+test "of milk that spoils at the same time, more is favored" {
+  found = plan_after([5, 5], (edit d) => {
+    d.shifts[0].hours.end = 130
+    d.farms[1].litres = 1001
+  })
+
+  expect farms_left_out(found) == [0]
+}
+
+test "a tanker's second shift takes what its first couldn't" {
+  found =
+    plan_after([5, 5], (edit d) => { d.shifts = [shift_of(0, 130, 260), shift_of(0, 0, 130)] })
+  expect found.left_out.is_empty()
+}
+
+// `plan` panics unless its answer keeps the rules.
+test "any district gets a sound plan" (seed: u32, farms: u8, tankers: u8) {
+  _ = plan(awkward(seed, farms % 30, tankers % 4))
+}

@@ -1,0 +1,91 @@
+// A plan in the making: a route for each crew, and the farms that are on none of them.
+
+import ./job { Job, Urgency }
+import ./reasons
+import ./route { Insertion, Route }
+import /model/timetable { LeftOut, Plan, Round }
+
+pub data Draft {
+  // In the order of the job's crews. Copies of a draft share the routes that they have in common.
+  routes: List<Frozen<Route>>,
+  // The most urgent first.
+  left_out: List<Int>,
+}
+
+// Places the farms one by one, starting with the milk that spoils first.
+pub fn Draft.first(job: Job) -> Draft {
+  routes = List.filled_by(job.crews.size, crew => {
+    Frozen.of(Route.of(job, crew, []) else panic("a crew can always stay at its yard"))
+  })
+
+  var draft = Draft { routes, left_out: List.filled_by(job.first_plant(), farm => farm) }
+  draft.settle(job)
+  draft
+}
+
+// Places left-out farms until none fits on any route, even in place of that route's farms whose
+// milk spoils later. Each change saves more urgent milk than it loses, so this ends.
+pub fn Draft.settle(edit self, job: Job) {
+  loop {
+    var waiting = Heap<Urgency>(), is_changed = false
+    for farm in replace(edit @left_out, []) { waiting.push(job.urgency(farm), is_before) }
+
+    while waiting.pop(is_before) is some((_, _, farm)) {
+      if @insert(job, farm) {
+        is_changed = true
+      } else if @displace(job, farm) is some(displaced) {
+        is_changed = true
+        for other in displaced { waiting.push(job.urgency(other), is_before) }
+      } else {
+        @left_out.push(farm)
+      }
+    }
+
+    if not is_changed { return }
+  }
+}
+
+fn is_before(a: Urgency, b: Urgency) -> Bool { a < b }
+
+// Adds a farm where it costs least. Returns false if it fits nowhere.
+fn Draft.insert(edit self, job: Job, farm: Int) -> Bool {
+  var best: (Int, Insertion)? = none
+  for crew, route in @routes {
+    limit = best?.1.cost else Int.max_value()
+    if route.cheapest_insertion(job, farm, limit) is some(found) { best = (crew, found) }
+  }
+
+  (crew, insertion) = best else return false
+  @routes[crew] = Frozen.of(@routes[crew].with_insertion(job, insertion))
+  true
+}
+
+// Makes room for a farm by clearing one route of milk that spoils later, and returns those farms.
+fn Draft.displace(edit self, job: Job, farm: Int) -> List<Int>? {
+  for crew in 0..@routes.size {
+    later = @routes[crew].stops.filter(stop => spoils_later(job, stop, farm))
+    if later.is_empty() { continue }
+    cleared = @routes[crew].without(job, (_, stop) => spoils_later(job, stop, farm)) else continue
+    insertion = cleared.cheapest_insertion(job, farm, Int.max_value()) else continue
+    @routes[crew] = Frozen.of(cleared.with_insertion(job, insertion))
+    return later
+  }
+
+  none
+}
+
+fn spoils_later(job: Job, stop: Int, farm: Int) -> Bool {
+  job.is_farm(stop) and job.spoils_at(stop) > job.spoils_at(farm)
+}
+
+pub fn Draft.to_plan(self, job: Job) -> Plan {
+  var rounds = job.district.shifts.map(_ => Round { planned: [] })
+  for route in @routes {
+    crew = job.crews[route.crew]
+    steps = crew.sheet(job.district, job.sites, route.stops) else panic("a route can be driven")
+    rounds[crew.shift].planned = steps
+  }
+
+  left_out = @left_out.map(farm => LeftOut { farm, reason: reasons.why_left_out(job, farm) })
+  Plan { rounds, left_out }
+}

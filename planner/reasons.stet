@@ -1,0 +1,42 @@
+// Works out why a farm was left out, by trying it alone and lifting one limit after another.
+
+import ./crew { Crew, Position, Site }
+import ./job { Job }
+import ./windows { any_time }
+import /model/district { Span }
+import /model/timetable { Reason }
+
+pub fn why_left_out(job: Job, farm: Int) -> Reason {
+  var site = job.sites[farm]
+  if job.crews.is_empty() { return :no_tanker }
+  if job.crews.all(crew => crew.capacity < site.litres) { return :too_much_milk }
+
+  var plants = copy job.sites[job.first_plant()..]
+  if can_serve_alone(job, site, plants) { return :no_room }
+
+  for edit plant in plants { plant.windows = [any_time] }
+  if plants.is_empty() and site.litres > 0 { return :plants_closed }
+  if can_serve_alone(job, site, plants) { return :plants_closed }
+
+  site.windows = [Span { ..any_time, end: job.district.farms[farm].spoils_at }]
+  if can_serve_alone(job, site, plants) { return :milking }
+
+  site.windows = [any_time]
+  if can_serve_alone(job, site, plants) { :spoils_first } else { :out_of_reach }
+}
+
+fn can_serve_alone(job: Job, farm: Site, plants: [Site]) -> Bool {
+  job.crews.any(crew => can_serve_from(job, crew, crew.start, farm, plants))
+}
+
+fn can_serve_from(job: Job, crew: Crew, from: Position, farm: Site, plants: [Site]) -> Bool {
+  pickup = crew.visit(job.district, from, farm) else return false
+  if pickup.after.aboard == 0 and crew.go_home(job.district, pickup.after) is not none {
+    return true
+  }
+
+  plants.any(plant => {
+    unload = crew.visit(job.district, pickup.after, plant) else return false
+    crew.go_home(job.district, unload.after) is not none
+  })
+}
