@@ -1,19 +1,23 @@
 // Plans a dairy cooperative's tanker rounds.
 
 import ./model/district { District }
+import ./model/options { Options, Progress }
 import ./model/rules
 import ./model/timetable { Plan, Reason }
 import ./model/validate { InvalidInput }
 import ./planner/draft { Draft }
 import ./planner/job { Job }
+import ./planner/search
 
-// Plans a day's rounds.
-export fn plan(district: District) -> Plan fails InvalidInput {
+// Plans a day's rounds. `watch` hears of the first plan, and then of the best so far after every
+// 100 iterations. If it returns false, the search stops, and that plan is the answer.
+export fn plan(district: District, options: Options, watch: fn(Progress) -> Bool) -> Plan
+    fails InvalidInput {
   claim if succeeds { rules.is_sound(district, result) }
 
   validate.check_district(district)
   job = Job(district)
-  found = Draft.first(job).to_plan(job)
+  found = search.improve(job, Draft.first(job), options, watch).to_plan(job)
   if not rules.is_sound(district, found) { panic("the planner broke one of its own rules") }
   found
 }

@@ -1,32 +1,37 @@
+import ./model/district { Tanker }
 import ./model/samples { awkward, drive, pickup, shift_of, span, unload, valley }
 import ./model/timetable { LeftOut }
+
+fn planned(district: District, iterations: Int = 300) -> Plan {
+  plan(district, Options { iterations }, _ => true)
+}
 
 // Plans the valley, with farms at these places, after a change.
 fn plan_after(farm_places: [Int], change: fn(edit District)) -> Plan {
   var district = valley(farm_places)
   change(edit district)
-  plan(district)
+  planned(district)
 }
 
 fn farms_left_out(found: Plan) -> List<Int> { found.left_out.map(entry => entry.farm) }
 
 test "one farm gets a plain round" {
-  found = plan(valley([2]))
+  found = planned(valley([2]))
   expect found.left_out.is_empty()
   expect found.rounds[0].planned
     == [drive(2, 0, 20), pickup(0, 2, 20), drive(0, 30, 50), unload(50, 1000)]
 }
 
-test "with no farms, nobody drives" { expect plan(valley([])).rounds[0].planned.is_empty() }
+test "with no farms, nobody drives" { expect planned(valley([])).rounds[0].planned.is_empty() }
 
 test "a tanker goes back to unload when it's full" {
-  found = plan(valley([1, 2, 3, 4, 5]))
+  found = planned(valley([1, 2, 3, 4, 5]))
   expect found.left_out.is_empty()
   expect found.rounds[0].planned.count(step => step.task is :unload(_)) == 2
 }
 
 test "bad input is refused" {
-  expect plan(valley([10])) fails InvalidInput { subject: :farm, index: 0, flaw: :unknown_place }
+  expect planned(valley([10])) fails InvalidInput { subject: :farm, index: 0, flaw: :unknown_place }
 }
 
 fn reason_after(change: fn(edit District)) -> Reason? {
@@ -81,5 +86,57 @@ test "a tanker's second shift takes what its first couldn't" {
 
 // `plan` panics unless its answer keeps the rules.
 test "any district gets a sound plan" (seed: u32, farms: u8, tankers: u8) {
-  _ = plan(awkward(seed, farms % 30, tankers % 4))
+  _ = planned(awkward(seed, farms % 30, tankers % 4))
+}
+
+fn driving_in(found: Plan) -> Int {
+  found.rounds.sum(round => {
+    round.planned.sum(step => if step.task is :drive { step.end - step.start } else { 0 })
+  })
+}
+
+// The first plan pairs a far farm with a near one, and so needs three trips where two would do.
+fn badly_ordered() -> District {
+  District { ..valley([9, 1, 1, 9]), tankers: [Tanker { yard: 0, capacity: 2000 }] }
+}
+
+test "the search shortens the first plan" {
+  expect driving_in(planned(badly_ordered(), 0)) == 220
+  expect driving_in(planned(badly_ordered())) == 200
+}
+
+test "progress is reported from the first plan to the last" {
+  var reports = List<Progress>()
+  found = plan(badly_ordered(), Options { iterations: 250 }, progress => {
+    reports.push(progress)
+    true
+  })
+
+  expect reports.map(report => report.iteration) == [0, 100, 200, 250]
+  expect reports[0].driving == 220 and reports[3].driving == driving_in(found)
+}
+
+test "progress counts the milk that's left out" {
+  var district = valley([1, 2, 3])
+  district.farms[1].litres = 5000
+  _ = plan(district, Options { iterations: 0 }, progress => {
+    expect progress
+      == Progress { iteration: 0, driving: 60, farms_left_out: 1, litres_left_out: 5000 }
+    true
+  })
+}
+
+test "stopping gives the best plan so far, and no more reports" {
+  (stop_at, driving) = each((0, 220), (100, 200))
+  var last = -1
+  found = plan(badly_ordered(), Options { iterations: Int.max_value() }, progress => {
+    last = progress.iteration
+    last < stop_at
+  })
+
+  expect last == stop_at and driving_in(found) == driving
+}
+
+test "the same seed gives the same plan" {
+  expect planned(awkward(7, 25, 3)) == planned(awkward(7, 25, 3))
 }

@@ -3,6 +3,7 @@
 import ./job { Job, Urgency }
 import ./reasons
 import ./route { Insertion, Route }
+import /model/options { Progress }
 import /model/timetable { LeftOut, Plan, Round }
 
 pub data Draft {
@@ -26,12 +27,13 @@ pub fn Draft.first(job: Job) -> Draft {
 // Places left-out farms until none fits on any route, even in place of that route's farms whose
 // milk spoils later. Each change saves more urgent milk than it loses, so this ends.
 pub fn Draft.settle(edit self, job: Job) {
+  all_crews = List.filled_by(@routes.size, crew => crew)
   loop {
     var waiting = Heap<Urgency>(), is_changed = false
     for farm in replace(edit @left_out, []) { waiting.push(job.urgency(farm), is_before) }
 
     while waiting.pop(is_before) is some((_, _, farm)) {
-      if @insert(job, farm) {
+      if @insert(job, farm, all_crews) is not none {
         is_changed = true
       } else if @displace(job, farm) is some(displaced) {
         is_changed = true
@@ -47,17 +49,17 @@ pub fn Draft.settle(edit self, job: Job) {
 
 fn is_before(a: Urgency, b: Urgency) -> Bool { a < b }
 
-// Adds a farm where it costs least. Returns false if it fits nowhere.
-fn Draft.insert(edit self, job: Job, farm: Int) -> Bool {
+// Gives a farm to whichever of these crews it costs least, and returns that crew.
+pub fn Draft.insert(edit self, job: Job, farm: Int, crews: [Int]) -> Int? {
   var best: (Int, Insertion)? = none
-  for crew, route in @routes {
+  for crew in crews {
     limit = best?.1.cost else Int.max_value()
-    if route.cheapest_insertion(job, farm, limit) is some(found) { best = (crew, found) }
+    if @routes[crew].cheapest_insertion(job, farm, limit) is some(found) { best = (crew, found) }
   }
 
-  (crew, insertion) = best else return false
+  (crew, insertion) = try best
   @routes[crew] = Frozen.of(@routes[crew].with_insertion(job, insertion))
-  true
+  crew
 }
 
 // Makes room for a farm by clearing one route of milk that spoils later, and returns those farms.
@@ -76,6 +78,41 @@ fn Draft.displace(edit self, job: Job, farm: Int) -> List<Int>? {
 
 fn spoils_later(job: Job, stop: Int, farm: Int) -> Bool {
   job.is_farm(stop) and job.spoils_at(stop) > job.spoils_at(farm)
+}
+
+// Lower is better. Losses are compared first, so no saving in driving is worth any milk.
+pub data Score { losses: List<Loss>, cost: Int }
+
+// The left-out milk that spoils at one time. The time is negated, so that of two lists in time
+// order, the one that loses milk sooner is the greater.
+pub data Loss { minus_spoils_at: Int, litres: Int, farms: Int }
+
+pub Score is Ordered
+pub Loss is Ordered
+
+pub fn Draft.score(self, job: Job) -> Score {
+  var losses = List<Loss>()
+  for farms in @left_out.chunks_by(farm => job.spoils_at(farm)) {
+    litres = farms.sum(farm => Int(job.sites[farm].litres))
+    losses.push(Loss { minus_spoils_at: -job.spoils_at(farms[0]), litres, farms: farms.size })
+  }
+
+  Score { losses, cost: @driving() }
+}
+
+fn Draft.driving(self) -> Int { @routes.sum(route => route.driving) }
+
+pub fn Draft.mean_visit_cost(self, job: Job) -> F64 {
+  F64(@driving()) / F64(max(job.first_plant() - @left_out.size, 1))
+}
+
+pub fn Draft.progress(self, job: Job, iteration: Int) -> Progress {
+  Progress {
+    iteration,
+    driving: @driving(),
+    farms_left_out: @left_out.size,
+    litres_left_out: @left_out.sum(farm => Int(job.sites[farm].litres)),
+  }
 }
 
 pub fn Draft.to_plan(self, job: Job) -> Plan {

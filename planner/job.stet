@@ -42,3 +42,7 @@ pub type Urgency = (Int, Int, Int)
 pub fn Job.urgency(self, farm: Int) -> Urgency { (@spoils_at(farm), -@sites[farm].litres, farm) }
 
 pub fn Job.spoils_at(self, farm: Int) -> Int { @district.farms[farm].spoils_at }
+
+pub fn Job.distance(self, from_stop: Int, to_stop: Int) -> Int {
+  @district.drive_time(@sites[from_stop].place, @sites[to_stop].place)
+}

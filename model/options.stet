@@ -1,0 +1,17 @@
+// How the caller steers the search, and what it hears back.
+
+pub data Options {
+  // How many times to pull out visits and put them back. With 0, the first plan is the answer.
+  iterations: Int where it >= 0,
+  // The same input and seed give the same plan.
+  seed: Int = 0,
+}
+
+// Describes the best plan so far. Stopping now gives a plan that's at least as good.
+pub data Progress {
+  iteration: Int,
+  // The minutes of driving that are planned.
+  driving: Int,
+  farms_left_out: Int,
+  litres_left_out: Int,
+}

@@ -1,0 +1,131 @@
+// The search's one move: pull out runs of visits around a farm, and put the farms back one by one.
+// It follows "slack induction by string removals" (Christiaens and Vanden Berghe, 2020).
+
+import random { Rng }
+import ./draft { Draft }
+import ./job { Job }
+
+const most_trips = 4
+const longest_run = 8
+
+// A long run lets a whole trip move to another tanker.
+const longest_rare_run = 30
+
+// Returns a variation of a draft, which may be better or worse.
+pub fn rebuilt(job: Job, current: Draft, edit rng: Rng) -> Draft {
+  var draft = copy current
+  var waiting = replace(edit draft.left_out, [])
+
+  // The farms at the head of the list are the most urgent, so they're picked most often.
+  is_rescue = not waiting.is_empty() and rng.chance(0.4)
+  centre = if is_rescue {
+    waiting[rng.below(1 + rng.below(waiting.size))]
+  } else {
+    rng.below(job.first_plant())
+  }
+
+  var (pulled, changed) = pull_out(job, edit draft, centre, edit rng)
+  put_in_order(job, edit pulled, centre, edit rng)
+  if is_rescue {
+    waiting.retain(farm => farm != centre)
+    pulled.insert(0, centre)
+  }
+
+  all_crews = List.filled_by(job.crews.size, crew => crew)
+  for index, farm in pulled {
+    // The cheapest place is seldom on an idle tanker, so now and then one crew gets first refusal.
+    is_forced = index == 0 and rng.chance(0.15)
+    placed_on = (if is_forced {
+      draft.insert(job, farm, [rng.below(job.crews.size)])
+    } else {
+      none
+    }) else draft.insert(job, farm, all_crews)
+
+    if placed_on is some(crew) { changed.push_unique(crew) } else { draft.left_out.push(farm) }
+  }
+
+  // A farm that was left out before only has a new chance on a route that has changed.
+  for farm in waiting {
+    if draft.insert(job, farm, changed) is none { draft.left_out.push(farm) }
+  }
+
+  draft.left_out.sort_by(farm => job.urgency(farm))
+  draft
+}
+
+// A visit on a route, and how far it is from the centre of the move.
+type Visit { distance: Int, crew: Int, at: Int }
+
+// Some consecutive stops of a route.
+type Run { crew: Int, from: Int, to: Int }
+
+// Pulls a run of stops out of each of the trips that pass nearest to a farm. Returns the farms that
+// were pulled out, and the crews whose routes changed.
+fn pull_out(job: Job, edit draft: Draft, centre: Int, edit rng: Rng) -> (List<Int>, List<Int>) {
+  longest = if rng.chance(0.05) { longest_rare_run } else { longest_run }
+  var runs = List<Run>(), crews = List<Int>()
+  for visit in nearest_visits(job, draft, centre).first_items(rng.between(1, most_trips)) {
+    length = rng.between(1, min(longest, draft.routes[visit.crew].stops.size))
+    from = visit.at - rng.below(length)
+    runs.push(Run { crew: visit.crew, from, to: from + length })
+    crews.push_unique(visit.crew)
+  }
+
+  var pulled = List<Int>()
+  for crew in crews {
+    route = draft.routes[crew]
+
+    // An unload goes with its run if the tank can do without it, which joins two trips.
+    shorter = route.without(job, (at, _) => is_in(runs, crew, at))
+      else route.without(job, (at, stop) => job.is_farm(stop) and is_in(runs, crew, at))
+      else continue
+
+    for at, stop in route.stops {
+      if job.is_farm(stop) and is_in(runs, crew, at) { pulled.push(stop) }
+    }
+
+    draft.routes[crew] = Frozen.of(shorter)
+  }
+
+  (pulled, crews)
+}
+
+fn is_in(runs: [Run], crew: Int, at: Int) -> Bool {
+  runs.any(run => run.crew == crew and run.from <= at < run.to)
+}
+
+// Returns each trip's nearest visit to a farm, the nearest first.
+fn nearest_visits(job: Job, draft: Draft, centre: Int) -> List<Visit> {
+  var visits = List<Visit>()
+  for crew, route in draft.routes {
+    var is_new_trip = true
+    for at, stop in route.stops {
+      if not job.is_farm(stop) {
+        is_new_trip = true
+        continue
+      }
+
+      visit = Visit { distance: job.distance(centre, stop), crew, at }
+      if is_new_trip {
+        visits.push(visit)
+      } else if visit.distance < visits[visits.size - 1].distance {
+        visits[visits.size - 1] = visit
+      }
+
+      is_new_trip = false
+    }
+  }
+
+  visits.sort_by(visit => visit.distance)
+  visits
+}
+
+fn put_in_order(job: Job, edit farms: List<Int>, centre: Int, edit rng: Rng) {
+  rng.shuffle(edit farms)
+  match rng.below(8) {
+    0 | 1 => farms.sort_by(farm => job.spoils_at(farm))
+    2 | 3 => farms.sort_by(farm => -job.sites[farm].litres)
+    4 => farms.sort_by(farm => -job.distance(centre, farm))
+    else => {}
+  }
+}

@@ -1,0 +1,86 @@
+// Improves a draft by simulated annealing, and reports as it goes.
+
+import random { Rng }
+import ./draft { Draft, Score }
+import ./job { Job }
+import ./rebuild
+import /model/options { Options, Progress }
+
+const report_every = 100
+
+// The caller may stop at any time, so the search cools quickly at first, and then starts again from
+// its best draft and takes twice as long.
+const first_cooling = 500
+
+// The temperatures, as shares of the mean cost of a visit.
+const hot = 0.5
+const cold = 0.02
+
+// Returns the best draft found by the time that the iterations run out or `watch` returns false.
+pub fn improve(
+  job: Job,
+  take first: Draft,
+  options: Options,
+  watch: fn(Progress) -> Bool,
+) -> Draft {
+  has_choices = job.first_plant() > 0 and job.crews.size > 0
+  iterations = if has_choices { options.iterations } else { 0 }
+  var rng = random.new(options.seed), best = Scored.of(job, first), current = copy best
+  var cooling = Cooling { from: 0, length: 0, scale: 0.0 }, done = 0
+
+  loop {
+    if done % report_every == 0 or done == iterations {
+      if not watch(best.draft.progress(job, done)) or done == iterations { break }
+    }
+
+    if done == cooling.from + cooling.length {
+      best.settle(job)
+      current = best
+      cooling = cooling.next(iterations, best.draft.mean_visit_cost(job))
+    }
+
+    candidate = Scored.of(job, rebuild.rebuilt(job, current.draft, edit rng))
+    if is_accepted(candidate.score, current.score, cooling.temperature(done), edit rng) {
+      if candidate.score < best.score { best = copy candidate }
+      current = candidate
+    }
+
+    done += 1
+  }
+
+  best.settle(job)
+  best.draft
+}
+
+type Scored { draft: Draft, score: Score }
+
+fn Scored.of(job: Job, take draft: Draft) -> Scored { Scored { score: draft.score(job), draft } }
+
+fn Scored.settle(edit self, job: Job) {
+  @draft.settle(job)
+  @score = @draft.score(job)
+}
+
+// Longer rounds are sometimes accepted, to get out of a rut. A worse loss of milk never is.
+fn is_accepted(candidate: Score, current: Score, temperature: F64, edit rng: Rng) -> Bool {
+  if candidate.losses != current.losses { return candidate.losses < current.losses }
+  F64(candidate.cost - current.cost) <= -temperature * (1.0 - rng.float()).ln()
+}
+
+// One fall from hot to cold, over some iterations.
+type Cooling { from: Int, length: Int, scale: F64 }
+
+// The last cooling is stretched, so that it ends with the search.
+fn Cooling.next(self, iterations: Int, scale: F64) -> Cooling {
+  from = @from + @length
+  length = max(2 * @length, first_cooling)
+  Cooling {
+    from,
+    length: if (iterations - from) / 3 < length { iterations - from } else { length },
+    scale,
+  }
+}
+
+fn Cooling.temperature(self, iteration: Int) -> F64 {
+  @scale * hot * (cold / hot).pow(F64(iteration - @from) / F64(@length))
+}
