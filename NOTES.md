@@ -20,3 +20,4 @@
 - Breaks are taken at a stop and never at the roadside, so no single drive is longer than the break rule allows.
 - Duty begins with a round's first step, which is put off so that the driver doesn't wait at the first farm. A later wait counts as duty, unless it's long enough to be written down as a break.
 - A reason is about the farm alone on an otherwise empty round. `no_room` means that such a round exists.
+- Rounds are shortened by their minutes of driving and unloading. Waiting and breaks cost nothing, as long as they fit the shift.

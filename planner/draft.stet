@@ -33,11 +33,14 @@ pub fn Draft.settle(edit self, job: Job) {
     for farm in replace(edit @left_out, []) { waiting.push(job.urgency(farm), is_before) }
 
     while waiting.pop(is_before) is some((_, _, farm)) {
-      if @insert(job, farm, all_crews) is not none {
+      if @insert(job, farm, all_crews, () => false) is not none {
         is_changed = true
       } else if @displace(job, farm) is some(displaced) {
         is_changed = true
         for other in displaced { waiting.push(job.urgency(other), is_before) }
+      } else if @swap_in(job, farm) is some(other) {
+        is_changed = true
+        waiting.push(job.urgency(other), is_before)
       } else {
         @left_out.push(farm)
       }
@@ -50,11 +53,19 @@ pub fn Draft.settle(edit self, job: Job) {
 fn is_before(a: Urgency, b: Urgency) -> Bool { a < b }
 
 // Gives a farm to whichever of these crews it costs least, and returns that crew.
-pub fn Draft.insert(edit self, job: Job, farm: Int, crews: [Int]) -> Int? {
+pub fn Draft.insert(
+  edit self,
+  job: Job,
+  farm: Int,
+  crews: [Int],
+  is_skipped: fn() -> Bool,
+) -> Int? {
   var best: (Int, Insertion)? = none
   for crew in crews {
     limit = best?.1.cost else Int.max_value()
-    if @routes[crew].cheapest_insertion(job, farm, limit) is some(found) { best = (crew, found) }
+    if @routes[crew].cheapest_insertion(job, farm, limit, is_skipped) is some(found) {
+      best = (crew, found)
+    }
   }
 
   (crew, insertion) = try best
@@ -68,9 +79,24 @@ fn Draft.displace(edit self, job: Job, farm: Int) -> List<Int>? {
     later = @routes[crew].stops.filter(stop => spoils_later(job, stop, farm))
     if later.is_empty() { continue }
     cleared = @routes[crew].without(job, (_, stop) => spoils_later(job, stop, farm)) else continue
-    insertion = cleared.cheapest_insertion(job, farm, Int.max_value()) else continue
+    insertion = cleared.cheapest_insertion(job, farm, Int.max_value(), () => false) else continue
     @routes[crew] = Frozen.of(cleared.with_insertion(job, insertion))
     return later
+  }
+
+  none
+}
+
+// Puts a farm in place of one whose milk spoils later, and returns that one. This can work where
+// clearing the route doesn't, since a route with fewer stops has fewer places for a break.
+fn Draft.swap_in(edit self, job: Job, farm: Int) -> Int? {
+  for crew in 0..@routes.size {
+    route = @routes[crew]
+    for at, stop in route.stops {
+      if not spoils_later(job, stop, farm) { continue }
+      @routes[crew] = Frozen.of(route.with_stop(job, at, farm) else continue)
+      return stop
+    }
   }
 
   none
@@ -97,19 +123,19 @@ pub fn Draft.score(self, job: Job) -> Score {
     losses.push(Loss { minus_spoils_at: -job.spoils_at(farms[0]), litres, farms: farms.size })
   }
 
-  Score { losses, cost: @driving() }
+  Score { losses, cost: @cost() }
 }
 
-fn Draft.driving(self) -> Int { @routes.sum(route => route.driving) }
+fn Draft.cost(self) -> Int { @routes.sum(route => route.cost) }
 
 pub fn Draft.mean_visit_cost(self, job: Job) -> F64 {
-  F64(@driving()) / F64(max(job.first_plant() - @left_out.size, 1))
+  F64(@cost()) / F64(max(job.first_plant() - @left_out.size, 1))
 }
 
 pub fn Draft.progress(self, job: Job, iteration: Int) -> Progress {
   Progress {
     iteration,
-    driving: @driving(),
+    driving: @routes.sum(route => route.driving),
     farms_left_out: @left_out.size,
     litres_left_out: @left_out.sum(farm => Int(job.sites[farm].litres)),
   }

@@ -43,6 +43,12 @@ pub fn Job.urgency(self, farm: Int) -> Urgency { (@spoils_at(farm), -@sites[farm
 
 pub fn Job.spoils_at(self, farm: Int) -> Int { @district.farms[farm].spoils_at }
 
+// What a stop adds to a route's cost, apart from the driving. Pumping takes as long on any route,
+// but another trip or a slower plant makes a round longer.
+pub fn Job.stop_cost(self, stop: Int) -> Int {
+  if @is_farm(stop) { 0 } else { @sites[stop].minutes }
+}
+
 pub fn Job.distance(self, from_stop: Int, to_stop: Int) -> Int {
   @district.drive_time(@sites[from_stop].place, @sites[to_stop].place)
 }

@@ -25,6 +25,10 @@ pub fn rebuilt(job: Job, current: Draft, edit rng: Rng) -> Draft {
   }
 
   var (pulled, changed) = pull_out(job, edit draft, centre, edit rng)
+  for crew in changed {
+    if rng.chance(0.1) { try_another_plant(job, edit draft, crew, edit rng) }
+  }
+
   put_in_order(job, edit pulled, centre, edit rng)
   if is_rescue {
     waiting.retain(farm => farm != centre)
@@ -32,21 +36,20 @@ pub fn rebuilt(job: Job, current: Draft, edit rng: Rng) -> Draft {
   }
 
   all_crews = List.filled_by(job.crews.size, crew => crew)
+  skip_chance = if rng.chance(0.2) { 0.3 } else { 0.0 }
   for index, farm in pulled {
-    // The cheapest place is seldom on an idle tanker, so now and then one crew gets first refusal.
-    is_forced = index == 0 and rng.chance(0.15)
-    placed_on = (if is_forced {
-      draft.insert(job, farm, [rng.below(job.crews.size)])
-    } else {
-      none
-    }) else draft.insert(job, farm, all_crews)
-
+    // The cheapest place for one farm can be wrong for the next, and is seldom on an idle tanker.
+    // So some moves pass over good places, and some offer their first farm to one crew alone.
+    one_crew = [rng.below(job.crews.size)]
+    crews = if index == 0 and rng.chance(0.15) { one_crew[..] } else { all_crews[..] }
+    placed_on = draft.insert(job, farm, crews, () => rng.chance(skip_chance))
+      else draft.insert(job, farm, all_crews, () => false)
     if placed_on is some(crew) { changed.push_unique(crew) } else { draft.left_out.push(farm) }
   }
 
   // A farm that was left out before only has a new chance on a route that has changed.
   for farm in waiting {
-    if draft.insert(job, farm, changed) is none { draft.left_out.push(farm) }
+    if draft.insert(job, farm, changed, () => false) is none { draft.left_out.push(farm) }
   }
 
   draft.left_out.sort_by(farm => job.urgency(farm))
@@ -88,6 +91,16 @@ fn pull_out(job: Job, edit draft: Draft, centre: Int, edit rng: Rng) -> (List<In
   }
 
   (pulled, crews)
+}
+
+// A plant that costs more may leave time for another farm, which an insertion alone wouldn't find.
+fn try_another_plant(job: Job, edit draft: Draft, crew: Int, edit rng: Rng) {
+  route = draft.routes[crew]
+  unloads =
+    List.filled_by(route.stops.size, at => at).filter(at => not job.is_farm(route.stops[at]))
+  at = rng.choice(unloads) else return
+  plant = rng.between(job.first_plant(), job.sites.size - 1)
+  if route.with_stop(job, at, plant) is some(other) { draft.routes[crew] = Frozen.of(other) }
 }
 
 fn is_in(runs: [Run], crew: Int, at: Int) -> Bool {

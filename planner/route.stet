@@ -8,6 +8,8 @@ pub type Route {
   pub readonly crew: Int,
   pub readonly stops: List<Int>,
   pub readonly driving: Int,
+  // The driving and the cost of each stop, in minutes.
+  pub readonly cost: Int,
   // One before each stop, and one before the drive home.
   gaps: List<Gap>,
 }
@@ -55,7 +57,9 @@ pub fn Route.of(job: Job, crew: Int, take stops: List<Int>) -> Route? {
     gap.has_unload_ahead = next.has_unload_ahead or not job.is_farm(stop)
   }
 
-  Route { crew, stops, driving: gaps.sum(gap => gap.drive), gaps }
+  driving = gaps.sum(gap => gap.drive)
+  cost = driving + stops.sum(stop => job.stop_cost(stop))
+  Route { crew, stops, driving, cost, gaps }
 }
 
 // Drops some stops, and any unload that's left with nothing to unload. Returns none if the rest
@@ -71,6 +75,13 @@ pub fn Route.without(self, job: Job, is_dropped: fn(Int, Int) -> Bool) -> Route?
   Route.of(job, @crew, stops)
 }
 
+// Returns none if the route can't be driven with this stop in place of the one at `at`.
+pub fn Route.with_stop(self, job: Job, at: Int, stop: Int) -> Route? {
+  var stops = copy @stops
+  stops[at] = stop
+  Route.of(job, @crew, stops)
+}
+
 // Puts a farm, and perhaps an unload before or after it, in place of the stops `at..resume`.
 pub data Insertion { at: Int, resume: Int, first: Int, second: Int? = none, cost: Int = 0 }
 
@@ -82,8 +93,15 @@ pub fn Route.with_insertion(self, job: Job, insertion: Insertion) -> Route {
   Route.of(job, @crew, stops) else panic("an insertion is only offered if it can be driven")
 }
 
-// Returns the drivable way to add a farm that adds the least driving, if that's under `limit`.
-pub fn Route.cheapest_insertion(self, job: Job, farm: Int, limit: Int) -> Insertion? {
+// Returns the drivable way to add a farm that costs least, if that's under `limit`.
+// `is_skipped` may pass over a way that would have been the best so far.
+pub fn Route.cheapest_insertion(
+  self,
+  job: Job,
+  farm: Int,
+  limit: Int,
+  is_skipped: fn() -> Bool,
+) -> Insertion? {
   capacity = job.crews[@crew].capacity
   litres = job.sites[farm].litres
   var best = Best { limit }
@@ -92,18 +110,23 @@ pub fn Route.cheapest_insertion(self, job: Job, farm: Int, limit: Int) -> Insert
     aboard = gap.from.aboard
     fits_ahead = gap.has_unload_ahead and litres + gap.litres_ahead <= capacity
     if litres == 0 or (fits_ahead and aboard + litres + gap.litres_ahead <= capacity) {
-      @consider(job, Insertion { at, resume: at, first: farm }, edit best)
+      @consider(job, Insertion { at, resume: at, first: farm }, edit best, is_skipped)
     }
 
     // An unload after the farm takes the place of one that would be left with nothing to do.
     resume = if at < @stops.size and not job.is_farm(@stops[at]) { at + 1 } else { at }
     for plant in job.first_plant()..job.sites.size {
       if 0 < aboard + litres <= capacity {
-        @consider(job, Insertion { at, resume, first: farm, second: plant }, edit best)
+        @consider(job, Insertion { at, resume, first: farm, second: plant }, edit best, is_skipped)
       }
 
       if aboard > 0 and litres > 0 and fits_ahead {
-        @consider(job, Insertion { at, resume: at, first: plant, second: farm }, edit best)
+        @consider(
+          job,
+          Insertion { at, resume: at, first: plant, second: farm },
+          edit best,
+          is_skipped,
+        )
       }
     }
   }
@@ -114,24 +137,32 @@ pub fn Route.cheapest_insertion(self, job: Job, farm: Int, limit: Int) -> Insert
 type Best { limit: Int, found: Insertion? = none }
 
 // Only an insertion that's cheap enough, and isn't plainly too slow, is timed in full.
-inline fn Route.consider(self, job: Job, insertion: Insertion, edit best: Best) {
+inline fn Route.consider(
+  self,
+  job: Job,
+  insertion: Insertion,
+  edit best: Best,
+  is_skipped: fn() -> Bool,
+) {
   gap = @gaps[insertion.at]
   rejoin = @gaps[insertion.resume]
   first = job.sites[insertion.first]
   var driving: Int = job.district.drive_time(gap.from.place, first.place)
   var working: Int = first.minutes, place = first.place
+  var cost = job.stop_cost(insertion.first) - gap.drive
   if insertion.second is some(stop) {
     second = job.sites[stop]
     driving += job.district.drive_time(place, second.place)
     working += second.minutes
+    cost += job.stop_cost(stop)
     place = second.place
   }
 
   driving += job.district.drive_time(place, rejoin.to)
-  saved = if insertion.resume > insertion.at { gap.drive + rejoin.drive } else { gap.drive }
-  cost = driving - saved
+  cost += driving
+  if insertion.resume > insertion.at { cost -= rejoin.drive + job.stop_cost(@stops[insertion.at]) }
   if cost >= best.limit or gap.from.time + driving + working > rejoin.latest { return }
-  if @end_after(job, insertion) is not none {
+  if @end_after(job, insertion) is not none and not is_skipped() {
     best = Best { limit: cost, found: Insertion { ..insertion, cost } }
   }
 }

@@ -7,7 +7,10 @@ fn route_of(job: Job, stops: [Int]) -> Route {
 
 fn stops_with(job: Job, stops: [Int], farm: Int) -> List<Int>? {
   route = route_of(job, stops)
-  route.with_insertion(job, try route.cheapest_insertion(job, farm, Int.max_value())).stops
+  route.with_insertion(
+    job,
+    try route.cheapest_insertion(job, farm, Int.max_value(), () => false),
+  ).stops
 }
 
 test "the first farm brings an unload with it, and one on the way needs none" {
@@ -36,8 +39,8 @@ test "an unload goes when the last of its farms does" {
   expect route_of(job, [0, 2, 1, 2]).without(job, (_, stop) => stop == 0)?.stops == [1, 2]
 }
 
-// Times every way of adding the farm in full, and returns the least driving.
-fn least_driving(job: Job, route: Route, farm: Int) -> Int? {
+// Times every way of adding the farm in full, and returns the least cost.
+fn least_cost(job: Job, route: Route, farm: Int) -> Int? {
   var tries = List<List<Int>>()
   for at in 0..=route.stops.size {
     before = copy route.stops[..at]
@@ -53,7 +56,7 @@ fn least_driving(job: Job, route: Route, farm: Int) -> Int? {
   var least: Int? = none
   for stops in tries {
     tried = Route.of(job, route.crew, stops) else continue
-    if not has_empty_unload(job, tried) { least = min(least else tried.driving, tried.driving) }
+    if not has_empty_unload(job, tried) { least = min(least else tried.cost, tried.cost) }
   }
 
   least
@@ -70,8 +73,8 @@ test "the shortcuts never miss the cheapest insertion" (seed: u32) {
   job = Job(district)
   var route = route_of(job, [])
   for farm in 0..12 {
-    found = route.cheapest_insertion(job, farm, Int.max_value())
-    expect found.map(insertion => route.driving + insertion.cost) == least_driving(job, route, farm)
+    found = route.cheapest_insertion(job, farm, Int.max_value(), () => false)
+    expect found.map(insertion => route.cost + insertion.cost) == least_cost(job, route, farm)
     if found is some(insertion) { route = route.with_insertion(job, insertion) }
   }
 }

@@ -1,0 +1,119 @@
+// Compares the search with trying every plan, on districts that are small enough.
+
+import ./route { Route }
+import /model/district { District }
+import /model/samples { awkward }
+
+// Returns the least cost for each set of farms that a crew can serve. A set is a bit mask.
+fn least_cost(job: Job, crew: Int) -> Map<Int, Int> {
+  var least = Map<Int, Int>()
+  var pending: List<(List<Int>, Int)> = [([], 0)]
+  while pending.pop() is some((stops, served)) {
+    if Route.of(job, crew, stops) is some(route) {
+      least[served] = min(least.get(served) else route.cost, route.cost)
+    }
+
+    has_milk = stops.last() is some(last) and job.is_farm(last)
+    for stop in 0..job.sites.size {
+      if not job.is_farm(stop) {
+        if has_milk { pending.push((stops + [stop], served)) }
+      } else if (served & (1 << stop)) == 0 {
+        pending.push((stops + [stop], served | (1 << stop)))
+      }
+    }
+  }
+
+  least
+}
+
+// Lists what's lost at each minute when some milk spoils, the earliest first.
+fn losses(district: District, is_lost: fn(Int) -> Bool) -> List<(Int, Int)> {
+  district.farms.map(farm => farm.spoils_at).sorted().map(minute => {
+    var litres = 0, farms = 0
+    for index, farm in district.farms {
+      if farm.spoils_at == minute and is_lost(index) {
+        (litres, farms) = (litres + farm.litres, farms + 1)
+      }
+    }
+
+    (litres, farms)
+  })
+}
+
+// Returns the losses and the cost of the best of all plans.
+fn optimum(job: Job) -> (List<(Int, Int)>, Int) {
+  var plans = Map.of_pairs([(0, 0)])
+  for crew in 0..job.crews.size {
+    var more = Map<Int, Int>()
+    for added, cost in least_cost(job, crew) {
+      for served, before in plans {
+        if (served & added) != 0 { continue }
+        more[served | added] = min(more.get(served | added) else Int.max_value(), before + cost)
+      }
+    }
+
+    plans = more
+  }
+
+  scores = plans.map((served, cost) => {
+    (losses(job.district, farm => (served & (1 << farm)) == 0), cost)
+  })
+
+  scores.min() else panic("every crew can stay at home")
+}
+
+// Makes every road a shortest way, as in a real travel table, and gives every farm some milk.
+fn with_real_roads(take district: District) -> District {
+  var real = district
+  places = real.travel.size
+  for via in 0..places {
+    for from in 0..places {
+      for to in 0..places {
+        around = real.drive_time(from, via) + real.drive_time(via, to)
+        if around < real.travel[from][to] { real.travel[from][to] = around }
+      }
+    }
+  }
+
+  for edit farm in real.farms { farm.litres = max(farm.litres, 100) }
+  real
+}
+
+test "on four farms, the search finds the best of all plans" {
+  set_time_limit(120s)
+
+  // An earlier search missed seed 35 and the last two.
+  for seed in List.filled_by(300, seed => seed) + [1093, 2605] {
+    district = with_real_roads(awkward(seed, 4, 2))
+    job = Job(district)
+    found = improve(job, Draft.first(job), Options { iterations: 1000 }, _ => true)
+    lost = losses(district, farm => found.left_out.has(farm))
+    expect (seed, (lost, found.score(job).cost)) == (seed, optimum(job))
+  }
+}
+
+fn expect_urgent_milk_first(district: District, iterations: u8) {
+  job = Job(district)
+  found = improve(job, Draft.first(job), Options { iterations }, _ => true)
+  for farm in found.left_out {
+    for route in found.routes {
+      for at, stop in route.stops {
+        if job.is_farm(stop) and district.farms[stop].spoils_at > district.farms[farm].spoils_at {
+          expect route.with_stop(job, at, farm) is none
+        }
+      }
+    }
+  }
+}
+
+test "however soon it stops, no farm is left out for milk that spoils later" (
+  seed: u32,
+  iterations: u8,
+) {
+  expect_urgent_milk_first(awkward(seed, 20, 2), iterations)
+  expect_urgent_milk_first(with_real_roads(awkward(seed, 20, 2)), iterations)
+}
+
+test "a farm replaces later milk even on a route that it can't join once that's cleared" {
+  expect_urgent_milk_first(with_real_roads(awkward(131573, 20, 2)), 0)
+}
