@@ -1,0 +1,3 @@
+module milkround
+
+go 1.22

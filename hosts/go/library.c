@@ -1,0 +1,2 @@
+#include "lib/milkround_rt.c"
+#include "lib/milkround_try.c"

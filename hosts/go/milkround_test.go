@@ -1,0 +1,128 @@
+package milkround_test
+
+import (
+	"context"
+	"errors"
+	"math"
+	"reflect"
+	"strings"
+	"sync"
+	"testing"
+
+	. "milkround"
+)
+
+// valley has places 0 to 9 along a road, 10 minutes apart, with the yard and the plant at 0.
+func valley(farmPlaces ...int) District {
+	d := District{
+		Plants:  []Plant{{Place: 0, Unloading: 20, Hours: []Span{{0, 1440}}}},
+		Tankers: []Tanker{{Yard: 0, Capacity: 3000}},
+		Shifts:  []Shift{{Hours: Span{0, 600}, Breaks: BreakRule{MaxDriving: 270, MaxDuty: 360, Length: 45}}},
+	}
+	for _, place := range farmPlaces {
+		d.Farms = append(d.Farms, Farm{Place: place, Litres: 1000, Pumping: 10, SpoilsAt: 2880})
+	}
+	for from := range 10 {
+		d.Travel = append(d.Travel, make([]int, 10))
+		for to := range 10 {
+			d.Travel[from][to] = 10 * max(from-to, to-from)
+		}
+	}
+	return d
+}
+
+func mustPlan(t *testing.T, d District) Plan {
+	t.Helper()
+	plan, err := PlanDay(context.Background(), d, Options{Iterations: 1000})
+	if err != nil {
+		t.Error(err)
+	}
+	return plan
+}
+
+func expectEqual(t *testing.T, got, want any) {
+	t.Helper()
+	if !reflect.DeepEqual(got, want) {
+		t.Errorf("got %+v, want %+v", got, want)
+	}
+}
+
+func TestEveryFieldCrossesOver(t *testing.T) {
+	d := valley(1, 5)
+	d.Farms[0].Litres = 3001
+	d.Farms[1].Milkings = []Span{{-30, 100}}
+	d.Plants = append([]Plant{{Place: 4, Unloading: 5}}, d.Plants...) // This one never opens.
+	d.Shifts[0].Breaks.MaxDriving = 60
+	d.Travel[5][0] = 55
+
+	expectEqual(t, mustPlan(t, d), Plan{
+		Rounds: []Round{{Planned: []Step{
+			{Task: Drive, Place: 5, Start: 50, End: 100},
+			{Task: Pickup, Site: 1, Place: 5, Start: 100, End: 110, Litres: 1000},
+			{Task: Rest, Place: 5, Start: 110, End: 155},
+			{Task: Drive, Place: 0, Start: 155, End: 210},
+			{Task: Unload, Site: 1, Place: 0, Start: 210, End: 230, Litres: 1000},
+		}}},
+		LeftOut: []LeftOut{{Farm: 0, Reason: TooMuchMilk}},
+	})
+	expectEqual(t, TooMuchMilk.String(), "no available tanker is large enough for its milk")
+	expectEqual(t, Reason(99).String(), "Reason(99)")
+	expectEqual(t, mustPlan(t, District{}), Plan{})
+}
+
+func TestBadInputIsAnError(t *testing.T) {
+	_, err := PlanDay(context.Background(), valley(1, 10), DefaultOptions())
+	var refused *InputError
+	if !errors.As(err, &refused) {
+		t.Fatalf("got %v", err)
+	}
+	expectEqual(t, refused.Message, "farm 1 names a place that isn't in the travel table")
+
+	d := valley(1)
+	d.Farms[0].Litres = -1
+	_, err = PlanDay(context.Background(), d, DefaultOptions())
+	if err == nil || !strings.Contains(err.Error(), "isn't a valid Litres") {
+		t.Errorf("got %v", err)
+	}
+}
+
+func TestStoppingGivesTheBestPlanSoFar(t *testing.T) {
+	ctx, stop := context.WithCancel(context.Background())
+	defer stop()
+
+	var heard []int
+	plan, err := PlanDay(ctx, valley(9, 1, 1, 9), Options{Iterations: math.MaxInt, OnProgress: func(p Progress) {
+		if heard = append(heard, p.Iteration); p.Iteration == 200 {
+			stop()
+		}
+	}})
+	expectEqual(t, err, nil)
+	expectEqual(t, heard, []int{0, 100, 200})
+	expectEqual(t, len(plan.LeftOut), 0)
+}
+
+func TestAPanicInTheCallbackReachesTheCaller(t *testing.T) {
+	defer func() {
+		expectEqual(t, recover(), "printer on fire")
+		mustPlan(t, valley(1))
+	}()
+	PlanDay(context.Background(), valley(1), Options{Iterations: math.MaxInt, OnProgress: func(Progress) {
+		panic("printer on fire")
+	}})
+}
+
+func TestCallsAtTheSameTimeDontMix(t *testing.T) {
+	var calls sync.WaitGroup
+	for place := range 8 {
+		d := valley(place, 9, 1, 4, 6)
+		alone := mustPlan(t, d)
+		calls.Add(1)
+		go func() {
+			defer calls.Done()
+			for range 20 {
+				expectEqual(t, mustPlan(t, d), alone)
+			}
+		}()
+	}
+	calls.Wait()
+}

@@ -1,0 +1,87 @@
+package milkround
+
+// Span includes Start but not End.
+type Span struct{ Start, End int }
+
+// Farm is one pickup.
+type Farm struct {
+	Place    int    // A row of the travel table.
+	Litres   int    // The milk that's expected.
+	Pumping  int    // How long the pickup takes.
+	Milkings []Span // In any order. They may overlap.
+	SpoilsAt int    // The pickup has to be over by then.
+}
+
+// Plant is where tankers unload.
+type Plant struct {
+	Place     int
+	Unloading int    // How long it takes to empty a tank.
+	Hours     []Span // In any order. They may overlap or touch.
+}
+
+// Tanker begins and ends each of its shifts at its yard.
+type Tanker struct {
+	Yard     int // A place.
+	Capacity int // In litres.
+}
+
+// BreakRule calls for a break of at least Length before either limit is passed.
+type BreakRule struct {
+	MaxDriving int // The most time at the wheel between breaks.
+	MaxDuty    int // The most time between breaks, with pumping, unloading and waiting.
+	Length     int
+}
+
+// Shift is one driver's turn with one tanker. The driver begins it rested.
+type Shift struct {
+	Tanker int
+	Hours  Span
+	Breaks BreakRule
+}
+
+// District is a day's work. Its items are known by their positions in these slices.
+type District struct {
+	Farms   []Farm
+	Plants  []Plant
+	Tankers []Tanker
+	Shifts  []Shift
+	Travel  [][]int // Travel[from][to] is the drive from one place to another.
+}
+
+// Options steers the search. Start from DefaultOptions.
+type Options struct {
+	// How many times to pull out visits and put them back. With 0, the first plan is the answer.
+	Iterations int
+	// The same input and seed give the same plan, unless the search is stopped early.
+	Seed int
+	// If it's set, it hears of the first plan, and then of the best so far after every 100
+	// iterations. It runs on the caller's goroutine, and the search waits for it.
+	OnProgress func(Progress)
+}
+
+// Progress describes the best plan so far.
+type Progress struct{ Iteration, Driving, FarmsLeftOut, LitresLeftOut int }
+
+// Step is one line of a driver's sheet. Between two steps, the driver waits on duty.
+type Step struct {
+	Task       Task
+	Site       int // The farm of a Pickup, or the plant of an Unload.
+	Place      int // Where the tanker is when the step ends.
+	Start, End int
+	Litres     int // The milk that's pumped in or out.
+}
+
+// Round is the work of one shift.
+type Round struct{ Planned []Step }
+
+// LeftOut names a farm that's on no round.
+type LeftOut struct {
+	Farm   int
+	Reason Reason
+}
+
+// Plan is a timetable for a district.
+type Plan struct {
+	Rounds  []Round   // One for each shift, in the district's order.
+	LeftOut []LeftOut // The milk that spoils first comes first.
+}
