@@ -16,7 +16,7 @@ export fn plan(district: District, options: Options, watch: fn(Progress) -> Bool
   claim if succeeds { rules.is_sound(district, result) }
 
   validate.check_district(district)
-  job = Job(district)
+  job = Job(district, options)
   found = search.improve(job, Draft.first(job), options, watch).to_plan(job)
   if not rules.is_sound(district, found) { panic("the planner broke one of its own rules") }
   found

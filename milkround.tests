@@ -1,4 +1,4 @@
-import ./model/district { Tanker }
+import ./model/district { Minutes, Tanker }
 import ./model/samples { awkward, drive, pickup, shift_of, span, unload, valley }
 import ./model/timetable { LeftOut }
 
@@ -139,4 +139,20 @@ test "stopping gives the best plan so far, and no more reports" {
 
 test "the same seed gives the same plan" {
   expect planned(awkward(7, 25, 3)) == planned(awkward(7, 25, 3))
+}
+
+// Returns the shift that's given the farm at place 5. One driver's yard is there, and the other
+// knows the farm but has 20 minutes more to drive.
+fn chosen_shift(familiar_minutes: Minutes) -> Int? {
+  var district = valley([5])
+  district.tankers = [Tanker { yard: 5, capacity: 3000 }, Tanker { yard: 6, capacity: 3000 }]
+  district.shifts.push(shift_of(1, 0, 600))
+  district.shifts[1].familiar_farms.push(0)
+  found = plan(district, Options { iterations: 100, familiar_minutes }, _ => true)
+  found.rounds.find_where(round => not round.planned.is_empty())
+}
+
+test "a driver keeps a familiar farm unless the detour is worth more" {
+  expect chosen_shift(21) == 1
+  expect chosen_shift(19) == 0
 }

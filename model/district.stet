@@ -48,7 +48,13 @@ pub data BreakRule {
 }
 
 // One driver's turn with one tanker. The driver begins it rested.
-pub data Shift { tanker: Int, hours: Span, breaks: BreakRule }
+pub data Shift {
+  tanker: Int,
+  hours: Span,
+  breaks: BreakRule,
+  // The farms on this driver's usual route.
+  familiar_farms: List<Int> = [],
+}
 
 // Farms, plants, tankers and shifts are known by their positions in these lists.
 pub data District {

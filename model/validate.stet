@@ -8,6 +8,7 @@ pub table Flaw     | words: Str {
   wrong_size       | "needs one entry for each place"
   unknown_place    | "names a place that isn't in the travel table"
   unknown_tanker   | "names a tanker that doesn't exist"
+  unknown_farm     | "names a farm that doesn't exist"
   backward_span    | "has a span that ends before it starts"
   takes_no_time    | "needs at least a minute to pump or unload"
   empty_break_rule | "needs at least a minute for each part of its break rule"
@@ -64,6 +65,10 @@ fn site_flaw(places: Int, place: Int, minutes: Int, spans: [Span]) -> Flaw? {
 fn shift_flaw(district: District, index: Int) -> Flaw? {
   shift = district.shifts[index]
   if not (0 <= shift.tanker < district.tankers.size) { return :unknown_tanker }
+  if shift.familiar_farms.any(farm => not (0 <= farm < district.farms.size)) {
+    return :unknown_farm
+  }
+
   if shift.hours.end < shift.hours.start { return :backward_span }
 
   rule = shift.breaks

@@ -44,3 +44,8 @@ test "a shift needs a tanker that nobody else is driving" {
   expect complaint((edit d) => d.shifts.push(shift_of(1, 0, 900)))
     == "shift 1 names a tanker that doesn't exist"
 }
+
+test "a familiar farm has to exist" {
+  expect complaint((edit d) => d.shifts[0].familiar_farms.push(each(-1, 2)))
+    == "shift 0 names a farm that doesn't exist"
+}

@@ -2,15 +2,18 @@
 
 import ./crew { Crew, Position, Site }
 import /model/district { District }
+import /model/options { Options }
 
 pub data Job {
   district: read District,
   // The farms, in the district's order, and then the plants. A stop is a position in this list.
   sites: List<Site>,
   crews: List<Crew>,
+  // For each crew, what each stop costs in minutes.
+  stop_costs: List<List<Int>>,
 }
 
-pub fn Job.new(district: District) -> Job {
+pub fn Job.new(district: District, options: Options) -> Job {
   var sites = List<Site>()
   for index, farm in district.farms { sites.push(Site.of_farm(index, farm)) }
   for index, plant in district.plants { sites.push(Site.of_plant(index, plant)) }
@@ -28,7 +31,8 @@ pub fn Job.new(district: District) -> Job {
     })
   }
 
-  Job { district, sites, crews }
+  stop_costs = crews.map(crew => stop_costs_for(district, crew.shift, options))
+  Job { district, sites, crews, stop_costs }
 }
 
 pub fn Job.first_plant(self) -> Int { @district.farms.size }
@@ -43,10 +47,13 @@ pub fn Job.urgency(self, farm: Int) -> Urgency { (@spoils_at(farm), -@sites[farm
 
 pub fn Job.spoils_at(self, farm: Int) -> Int { @district.farms[farm].spoils_at }
 
-// What a stop adds to a route's cost, apart from the driving. Pumping takes as long on any route,
-// but another trip or a slower plant makes a round longer.
-pub fn Job.stop_cost(self, stop: Int) -> Int {
-  if @is_farm(stop) { 0 } else { @sites[stop].minutes }
+// Returns what each site adds to a shift's cost, apart from the driving. Pumping takes as long on
+// any route, but another trip or a slower plant makes a round longer.
+fn stop_costs_for(district: District, shift: Int, options: Options) -> List<Int> {
+  var costs = List.filled(district.farms.size, Int(options.familiar_minutes))
+  for farm in district.shifts[shift].familiar_farms { costs[farm] = 0 }
+  for plant in district.plants { costs.push(plant.unloading) }
+  costs
 }
 
 pub fn Job.distance(self, from_stop: Int, to_stop: Int) -> Int {

@@ -58,7 +58,7 @@ pub fn Route.of(job: Job, crew: Int, take stops: List<Int>) -> Route? {
   }
 
   driving = gaps.sum(gap => gap.drive)
-  cost = driving + stops.sum(stop => job.stop_cost(stop))
+  cost = driving + stops.sum(stop => job.stop_costs[crew][stop])
   Route { crew, stops, driving, cost, gaps }
 }
 
@@ -149,18 +149,19 @@ inline fn Route.consider(
   first = job.sites[insertion.first]
   var driving: Int = job.district.drive_time(gap.from.place, first.place)
   var working: Int = first.minutes, place = first.place
-  var cost = job.stop_cost(insertion.first) - gap.drive
+  stop_costs = job.stop_costs[@crew]
+  var cost = stop_costs[insertion.first] - gap.drive
   if insertion.second is some(stop) {
     second = job.sites[stop]
     driving += job.district.drive_time(place, second.place)
     working += second.minutes
-    cost += job.stop_cost(stop)
+    cost += stop_costs[stop]
     place = second.place
   }
 
   driving += job.district.drive_time(place, rejoin.to)
   cost += driving
-  if insertion.resume > insertion.at { cost -= rejoin.drive + job.stop_cost(@stops[insertion.at]) }
+  if insertion.resume > insertion.at { cost -= rejoin.drive + stop_costs[@stops[insertion.at]] }
   if cost >= best.limit or gap.from.time + driving + working > rejoin.latest { return }
   if @end_after(job, insertion) is not none and not is_skipped() {
     best = Best { limit: cost, found: Insertion { ..insertion, cost } }

@@ -85,7 +85,7 @@ test "on four farms, the search finds the best of all plans" {
   // An earlier search missed seed 35 and the last two.
   for seed in List.filled_by(300, seed => seed) + [1093, 2605] {
     district = with_real_roads(awkward(seed, 4, 2))
-    job = Job(district)
+    job = Job(district, Options {})
     found = improve(job, Draft.first(job), Options { iterations: 1000 }, _ => true)
     lost = losses(district, farm => found.left_out.has(farm))
     expect (seed, (lost, found.score(job).cost)) == (seed, optimum(job))
@@ -93,7 +93,7 @@ test "on four farms, the search finds the best of all plans" {
 }
 
 fn expect_urgent_milk_first(district: District, iterations: u8) {
-  job = Job(district)
+  job = Job(district, Options {})
   found = improve(job, Draft.first(job), Options { iterations }, _ => true)
   for farm in found.left_out {
     for route in found.routes {

@@ -85,6 +85,7 @@ func districtToC(a *arena, d District) (c C.milkround_District) {
 				max_duty:    i64(s.Breaks.MaxDuty),
 				length:      i64(s.Breaks.Length),
 			},
+			familiar_farms: intsToC(a, s.FamiliarFarms),
 		}
 	})
 	c.travel.data, c.travel.size = toC(a, d.Travel, func(row []int) C.milkround_IntList {
@@ -94,7 +95,7 @@ func districtToC(a *arena, d District) (c C.milkround_District) {
 }
 
 func optionsToC(o Options) C.milkround_Options {
-	return C.milkround_Options{iterations: i64(o.Iterations), seed: i64(o.Seed)}
+	return C.milkround_Options{iterations: i64(o.Iterations), seed: i64(o.Seed), familiar_minutes: i64(o.FamiliarMinutes)}
 }
 
 func progressFromC(p *C.milkround_Progress) Progress {

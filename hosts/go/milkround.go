@@ -65,7 +65,7 @@ type InputError struct{ Message string }
 func (e *InputError) Error() string { return "milkround: " + e.Message }
 
 // DefaultOptions suits a district of a few hundred farms.
-func DefaultOptions() Options { return Options{Iterations: 50_000} }
+func DefaultOptions() Options { return Options{Iterations: 50_000, FamiliarMinutes: 5} }
 
 // PlanDay plans a day's rounds. Once ctx is done, the search stops, and PlanDay returns the best
 // plan so far with no error.

@@ -33,7 +33,7 @@ func valley(farmPlaces ...int) District {
 
 func mustPlan(t *testing.T, d District) Plan {
 	t.Helper()
-	plan, err := PlanDay(context.Background(), d, Options{Iterations: 1000})
+	plan, err := PlanDay(context.Background(), d, Options{Iterations: 1000, FamiliarMinutes: 5})
 	if err != nil {
 		t.Error(err)
 	}
@@ -68,6 +68,14 @@ func TestEveryFieldCrossesOver(t *testing.T) {
 	expectEqual(t, TooMuchMilk.String(), "no available tanker is large enough for its milk")
 	expectEqual(t, Reason(99).String(), "Reason(99)")
 	expectEqual(t, mustPlan(t, District{}), Plan{})
+}
+
+func TestADriverKeepsAFamiliarFarm(t *testing.T) {
+	d := valley(5)
+	d.Tankers = append(d.Tankers, d.Tankers[0])
+	d.Shifts = append(d.Shifts, d.Shifts[0])
+	d.Shifts[1].Tanker, d.Shifts[1].FamiliarFarms = 1, []int{0}
+	expectEqual(t, len(mustPlan(t, d).Rounds[0].Planned), 0)
 }
 
 func TestBadInputIsAnError(t *testing.T) {

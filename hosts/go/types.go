@@ -34,9 +34,10 @@ type BreakRule struct {
 
 // Shift is one driver's turn with one tanker. The driver begins it rested.
 type Shift struct {
-	Tanker int
-	Hours  Span
-	Breaks BreakRule
+	Tanker        int
+	Hours         Span
+	Breaks        BreakRule
+	FamiliarFarms []int // The farms on this driver's usual route.
 }
 
 // District is a day's work. Its items are known by their positions in these slices.
@@ -54,6 +55,8 @@ type Options struct {
 	Iterations int
 	// The same input and seed give the same plan, unless the search is stopped early.
 	Seed int
+	// How much extra driving it's worth to give a farm to a driver who knows it.
+	FamiliarMinutes int
 	// If it's set, it hears of the first plan, and then of the best so far after every 100
 	// iterations. It runs on the caller's goroutine, and the search waits for it.
 	OnProgress func(Progress)
