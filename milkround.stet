@@ -3,7 +3,7 @@
 import ./model/district { District }
 import ./model/options { Options, Progress }
 import ./model/rules
-import ./model/timetable { Plan, Reason }
+import ./model/timetable { Plan, Reason, Situation }
 import ./model/validate { InvalidInput }
 import ./planner/draft { Draft }
 import ./planner/job { Job }
@@ -13,12 +13,17 @@ import ./planner/search
 // 100 iterations. If it returns false, the search stops, and that plan is the answer.
 export fn plan(district: District, options: Options, watch: fn(Progress) -> Bool) -> Plan
     fails InvalidInput {
-  claim if succeeds { rules.is_sound(district, result) }
+  claim if succeeds {
+    rules.is_sound(district, Situation.before_the_day(district), result)
+  }
 
   validate.check_district(district)
   job = Job(district, options)
   found = search.improve(job, Draft.first(job), options, watch).to_plan(job)
-  if not rules.is_sound(district, found) { panic("the planner broke one of its own rules") }
+  if not rules.is_sound(district, Situation.before_the_day(district), found) {
+    panic("the planner broke one of its own rules")
+  }
+
   found
 }
 

@@ -4,42 +4,69 @@
 // plain, even where that's slow.
 
 import ./district { BreakRule, District, Farm, Plant, Shift }
-import ./timetable { Plan, Step }
+import ./timetable { Plan, Round, Situation, Step }
 
-pub fn is_sound(district: District, plan: Plan) -> Bool {
+pub fn is_sound(district: District, situation: Situation, plan: Plan) -> Bool {
   plan.rounds.size == district.shifts.size
+    and respects_the_past(district, situation, plan)
     and accounts_for_every_farm(district, plan)
-    and every tanker in 0..district.tankers.size { is_day_drivable(district, plan, tanker) }
+    and every tanker in 0..district.tankers.size {
+      is_day_drivable(district, plan, tanker, situation.broken_tankers.has(tanker))
+    }
+}
+
+fn respects_the_past(district: District, situation: Situation, plan: Plan) -> Bool {
+  every shift, round in plan.rounds {
+    round.done == situation.rounds[shift].done
+      and round.planned.all(step => step.start >= situation.now)
+      and (round.planned.is_empty()
+        or not situation.broken_tankers.has(district.shifts[shift].tanker))
+  }
 }
 
 fn accounts_for_every_farm(district: District, plan: Plan) -> Bool {
   plan.left_out.all(entry => 0 <= entry.farm < district.farms.size)
     and every farm in 0..district.farms.size {
+      is_collected = plan.rounds.any(round => pickups_at(farm, round.done) > 0)
       pickups = plan.rounds.sum(round => pickups_at(farm, round.planned))
-      pickups + plan.left_out.count(entry => entry.farm == farm) == 1
+      pickups + plan.left_out.count(entry => entry.farm == farm) == if is_collected { 0 } else { 1 }
     }
 }
 
 fn pickups_at(farm: Int, steps: [Step]) -> Int { steps.count(step => step.task == :pickup(farm)) }
 
 // Follows one tanker through all of its shifts.
-fn is_day_drivable(district: District, plan: Plan, tanker: Int) -> Bool {
-  var day = List<Step>()
+fn is_day_drivable(district: District, plan: Plan, tanker: Int, is_broken: Bool) -> Bool {
+  var day = List<Step>(), has_planned_steps = false
   for shift in district.shifts_of(tanker) {
-    shift_from = day.size
-    day.extend(plan.rounds[shift].planned)
-    if not is_round_drivable(district, district.shifts[shift], day, shift_from) { return false }
+    round = plan.rounds[shift]
+    if has_planned_steps and not round.done.is_empty() { return false }
+    if not round.planned.is_empty() {
+      if not is_round_drivable(district, district.shifts[shift], day, round) { return false }
+      has_planned_steps = true
+    }
+
+    day.extend(round.done)
+    day.extend(round.planned)
   }
 
-  true
+  yard = district.tankers[tanker].yard
+  (place, litres) = (place_after(yard, day), litres_aboard(day))
+  reports = plan.stranded.filter(report => report.tanker == tanker)
+  if not is_broken and place == yard and litres == 0 { return reports.is_empty() }
+  [report] = reports else return false
+  report.is_broken == is_broken and report.place == place and report.litres == litres
 }
 
-// `day` is a tanker's steps up to the end of a shift, whose own steps begin at `shift_from`.
-fn is_round_drivable(district: District, shift: Shift, day: [Step], shift_from: Int) -> Bool {
+// `earlier` is what the tanker does in its earlier shifts.
+fn is_round_drivable(district: District, shift: Shift, earlier: [Step], round: Round) -> Bool {
   yard = district.tankers[shift.tanker].yard
-  for at in shift_from..day.size {
+  if round.done.is_empty() and place_after(yard, earlier) != yard { return false }
+
+  day = (copy earlier) + round.done + round.planned
+  for at in earlier.size + round.done.size..day.size {
     if not is_possible(district, shift, day[..at], day[at]) { return false }
-    if not keeps_breaks(shift.breaks, day[shift_from..at], day[at]) { return false }
+    if not keeps_breaks(shift.breaks, day[earlier.size..at], day[at]) { return false }
   }
 
   place_after(yard, day) == yard and litres_aboard(day) == 0

@@ -1,9 +1,10 @@
 // Each test starts from a sound plan, and tries one rule on both sides of its limit.
 
+import ./district { Litres }
 import ./samples { drive, pickup, rest, shift_of, span, unload, valley }
-import ./timetable { LeftOut, Round }
+import ./timetable { LeftOut, Stranded }
 
-data Case { district: District, plan: Plan }
+data Case { district: District, situation: Situation, plan: Plan }
 
 fn is_sound_after(change: fn(edit Case)) -> Bool {
   planned: List<Step> = [
@@ -17,9 +18,20 @@ fn is_sound_after(change: fn(edit Case)) -> Bool {
   ]
 
   plan = Plan { rounds: [Round { planned }], left_out: [] }
-  var case = Case { district: valley([1, 3]), plan }
+  district = valley([1, 3])
+  var case = Case { situation: Situation.before_the_day(district), district, plan }
   change(edit case)
-  is_sound(case.district, case.plan)
+  is_sound(case.district, case.situation, case.plan)
+}
+
+// Marks the drive to the first farm and its pickup as done, with the litres that were really there.
+fn Case.collect_first_farm(edit self, litres: Litres) {
+  done: List<Step> = [drive(1, 0, 10), pickup(0, 1, 10, litres)]
+  @situation = Situation { now: 20, rounds: [Round { done }] }
+  edit round = @plan.rounds[0]
+  round.done = done
+  round.planned.remove_range(0, 2)
+  round.planned[4].litres = litres + 1000
 }
 
 test "a tank can be full but not overfilled" {
@@ -92,6 +104,43 @@ test "each farm is collected once or named once" {
       drive(0, 620, 630),
       unload(630, 1000),
     ]
+    c.situation.rounds.push(Round {})
     c.plan.rounds.push(Round { planned: again })
+  })
+}
+
+test "the milk aboard and the driving so far count" {
+  expect is_sound_after((edit c) => c.collect_first_farm(2000))
+  expect not is_sound_after((edit c) => c.collect_first_farm(2001))
+  expect not is_sound_after((edit c) => {
+    c.collect_first_farm(1000)
+    c.district.travel[3][0] = 29
+    c.plan.rounds[0].planned[3].end = 129
+    c.district.shifts[0].breaks.max_driving = 29
+  })
+}
+
+test "the past can't be changed or planned in" {
+  change = each(0..4)
+  expect not is_sound_after((edit c) => {
+    c.collect_first_farm(1000)
+    match change {
+      0 => c.plan.rounds[0].done[1].start = 11
+      1 => c.situation.now = 21
+      2 => c.plan.left_out.push(LeftOut { farm: 0, reason: :no_room })
+      else => c.situation.broken_tankers.push(0)
+    }
+  })
+}
+
+test "a tanker that isn't brought home is reported, with its milk" {
+  litres = each(0, 1200)
+  is_reported = each(true, false)
+  expect (is_reported and litres == 1200) == is_sound_after((edit c) => {
+    c.collect_first_farm(1200)
+    c.plan.rounds[0].planned.clear()
+    c.plan.left_out.push(LeftOut { farm: 1, reason: :no_tanker })
+    report = Stranded { tanker: 0, is_broken: false, place: 1, litres, farms: [0] }
+    if is_reported { c.plan.stranded.push(report) }
   })
 }

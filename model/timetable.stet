@@ -1,6 +1,6 @@
-// What the planner gives back.
+// A day's timetable: what the planner gives back, and what it's told when it plans again.
 
-import ./district { Litres, Minute }
+import ./district { District, Litres, Minute, max_minutes }
 
 // A pickup names its farm, and an unload its plant. An unload empties the tank.
 pub type Task = drive | pickup(Int) | unload(Int) | rest
@@ -17,7 +17,23 @@ pub data Step {
 }
 
 // The work of one shift.
-pub data Round { planned: List<Step> }
+pub data Round {
+  // What has happened, with the real times and litres. It includes a step that's under way.
+  done: List<Step> = [],
+  planned: List<Step> = [],
+}
+
+// How the day stands when it's planned again.
+pub data Situation {
+  now: Minute,
+  // One for each shift. Their planned steps are what's left of the drivers' sheets.
+  rounds: List<Round>,
+  broken_tankers: List<Int> = [],
+}
+
+pub fn Situation.before_the_day(district: District) -> Situation {
+  Situation { now: -max_minutes, rounds: district.shifts.map(_ => Round {}) }
+}
 
 // Why a farm is left out. It's the first of these that applies.
 pub table Reason | words: Str {
@@ -32,9 +48,21 @@ pub table Reason | words: Str {
 
 pub data LeftOut { farm: Int, reason: Reason }
 
+// A tanker that the plan can't bring home empty. Unless it's broken, it has no shift with the time
+// to unload and get back to the yard.
+pub data Stranded {
+  tanker: Int,
+  is_broken: Bool,
+  place: Int,
+  litres: Int,
+  // The farms whose milk is aboard.
+  farms: List<Int>,
+}
+
 pub data Plan {
   // One for each shift, in the district's order.
   rounds: List<Round>,
   // The milk that spoils first comes first.
   left_out: List<LeftOut>,
+  stranded: List<Stranded> = [],
 }

@@ -1,18 +1,24 @@
 // Refuses input that contradicts itself, before any of it is planned.
 
 import ./district { District, Span }
+import ./timetable { Situation, Step }
 
-pub type Subject = farm | plant | tanker | shift | travel_row
+pub type Subject = farm | plant | tanker | shift | travel_row | round | broken_tanker
 
-pub table Flaw     | words: Str {
-  wrong_size       | "needs one entry for each place"
-  unknown_place    | "names a place that isn't in the travel table"
-  unknown_tanker   | "names a tanker that doesn't exist"
-  unknown_farm     | "names a farm that doesn't exist"
-  backward_span    | "has a span that ends before it starts"
-  takes_no_time    | "needs at least a minute to pump or unload"
-  empty_break_rule | "needs at least a minute for each part of its break rule"
-  tanker_in_use    | "overlaps another shift of the same tanker"
+pub table Flaw      | words: Str {
+  wrong_size        | "needs one entry for each place"
+  unknown_place     | "names a place that isn't in the travel table"
+  unknown_tanker    | "names a tanker that doesn't exist"
+  unknown_farm      | "names a farm that doesn't exist"
+  unknown_plant     | "names a plant that doesn't exist"
+  backward_span     | "has a span that ends before it starts"
+  takes_no_time     | "needs at least a minute to pump or unload"
+  empty_break_rule  | "needs at least a minute for each part of its break rule"
+  tanker_in_use     | "overlaps another shift of the same tanker"
+  one_round_a_shift | "is missing or extra, since each shift needs one round"
+  out_of_order      | "has a completed step that starts before the tanker's last one ended"
+  not_begun         | "has a completed step that starts after now"
+  missing_drive     | "has a completed step at a place that the tanker hadn't driven to"
 }
 
 // Says which item of the input is wrong, and how.
@@ -80,4 +86,67 @@ fn shift_flaw(district: District, index: Int) -> Flaw? {
   }
 
   none
+}
+
+// Completed steps may break any rule, since they have happened. They only have to say where each
+// tanker went and when, or its load and its driver's next break couldn't be worked out.
+pub fn check_situation(district: District, situation: Situation) fails InvalidInput {
+  if situation.rounds.size != district.shifts.size {
+    index = min(situation.rounds.size, district.shifts.size)
+    fail InvalidInput { subject: :round, index, flaw: :one_round_a_shift }
+  }
+
+  for index, tanker in situation.broken_tankers {
+    if not (0 <= tanker < district.tankers.size) {
+      fail InvalidInput { subject: :broken_tanker, index, flaw: :unknown_tanker }
+    }
+  }
+
+  for index, round in situation.rounds {
+    for step in round.done + round.planned {
+      if step_flaw(district, step) is some(flaw) {
+        fail InvalidInput { subject: :round, index, flaw }
+      }
+    }
+  }
+
+  for tanker in 0..district.tankers.size { check_record(district, situation, tanker) }
+}
+
+fn step_flaw(district: District, step: Step) -> Flaw? {
+  if not (0 <= step.place < district.travel.size) { return :unknown_place }
+  if step.end < step.start { return :backward_span }
+  match step.task {
+    :pickup(farm) if not (0 <= farm < district.farms.size) => :unknown_farm
+    :unload(plant) if not (0 <= plant < district.plants.size) => :unknown_plant
+    else => none
+  }
+}
+
+fn check_record(district: District, situation: Situation, tanker: Int) fails InvalidInput {
+  var place = district.tankers[tanker].yard, free_at = Int.min_value()
+  for index in district.shifts_of(tanker) {
+    for step in situation.rounds[index].done {
+      is_in_place = match step.task {
+        :drive => true
+        :rest => step.place == place
+        :pickup(farm) => step.place == place and place == district.farms[farm].place
+        :unload(plant) => step.place == place and place == district.plants[plant].place
+      }
+
+      if step.start < free_at {
+        fail InvalidInput { subject: :round, index, flaw: :out_of_order }
+      }
+
+      if step.start > situation.now {
+        fail InvalidInput { subject: :round, index, flaw: :not_begun }
+      }
+
+      if not is_in_place {
+        fail InvalidInput { subject: :round, index, flaw: :missing_drive }
+      }
+
+      (place, free_at) = (step.place, step.end)
+    }
+  }
 }

@@ -1,4 +1,5 @@
-import ./samples { shift_of, span, valley }
+import ./samples { drive, pickup, rest, shift_of, span, unload, valley }
+import ./timetable { Round }
 
 // Returns the complaint about the valley after a change, or "" if there's none.
 fn complaint(change: fn(edit District)) -> Text {
@@ -48,4 +49,36 @@ test "a shift needs a tanker that nobody else is driving" {
 test "a familiar farm has to exist" {
   expect complaint((edit d) => d.shifts[0].familiar_farms.push(each(-1, 2)))
     == "shift 0 names a farm that doesn't exist"
+}
+
+fn flaw_in(situation: Situation) -> Flaw? {
+  check_situation(valley([1, 2]), situation) catch e { return e.flaw }
+  none
+}
+
+fn flaw_in_record(done: [Step]) -> Flaw? {
+  flaw_in(Situation { now: 100, rounds: [Round { done }] })
+}
+
+test "a record may break the rules, and its last step may be under way" {
+  expect flaw_in_record([drive(1, -5, -5), pickup(0, 1, 0, 9000), pickup(0, 1, 100)]) is none
+}
+
+test "a record has to say where the tanker went, and when" {
+  expect flaw_in_record([pickup(0, 1, 10)]) == :missing_drive
+  expect flaw_in_record([rest(1, 0, 10)]) == :missing_drive
+  expect flaw_in_record([drive(1, 0, 10), pickup(1, 1, 10)]) == :missing_drive
+  expect flaw_in_record([drive(1, 0, 10), Step { ..unload(10, 0), place: 1 }]) == :missing_drive
+  expect flaw_in_record([drive(1, 0, 10), pickup(0, 1, 9)]) == :out_of_order
+  expect flaw_in_record([drive(1, 101, 110)]) == :not_begun
+  expect flaw_in_record([drive(1, 10, 9)]) == :backward_span
+}
+
+test "a situation only names what's in the district" {
+  expect flaw_in_record([drive(10, 0, 10)]) == :unknown_place
+  expect flaw_in_record([Step { ..unload(0, 0), task: :unload(1) }]) == :unknown_plant
+  expect flaw_in(Situation { now: 0, rounds: [Round { planned: [pickup(2, 1, 0)] }] })
+    == :unknown_farm
+  expect flaw_in(Situation { now: 0, rounds: [Round {}], broken_tankers: [1] }) == :unknown_tanker
+  expect flaw_in(Situation { now: 0, rounds: [] }) == :one_round_a_shift
 }
