@@ -4,6 +4,7 @@
 - **When is milk safe from spoiling?** We take it to be safe once it's pumped, so a pickup has to end by the farm's `spoils_at`. If it has to reach the plant by then, the plans are too lenient.
 - **How far does "favors the milk that would spoil first" go?** All the way: one farm whose milk spoils sooner outweighs any number of later ones, however large.
 - **Can two tankers unload at one plant at once?** We assume so. The spec gives plant hours, but no bays.
+- **May a late driver work overtime to bring milk in?** We never plan it. A tanker that can't drive straight to a plant and home within its shift is reported as stranded, and gets no more work until the dispatcher lengthens the shift.
 
 ## Rules that must always hold
 1. No tank is overfilled.
@@ -21,3 +22,7 @@
 - Duty begins with a round's first step, which is put off so that the driver doesn't wait at the first farm. A later wait counts as duty, unless it's long enough to be written down as a break.
 - A reason is about the farm alone on an otherwise empty round. `no_room` means that such a round exists.
 - Rounds are shortened by their minutes of driving and unloading. Waiting and breaks cost nothing, as long as they fit the shift.
+- A farm with a completed pickup is finished, whatever was pumped, even if its milk is in a broken tanker. A completed unload emptied the tank, whatever litres it records.
+- Only a recorded rest of the full length counts as a break. Idle time before a replan doesn't.
+- A shift is over once a later shift of its tanker has a completed step. A new driver takes over milk that was left in the tank, but only at the yard.
+- The library doesn't know who drives a shift. To move a driver to a spare tanker during the day, add a shift that starts after a break.

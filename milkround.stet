@@ -17,10 +17,25 @@ export fn plan(district: District, options: Options, watch: fn(Progress) -> Bool
     rules.is_sound(district, Situation.before_the_day(district), result)
   }
 
+  replan(district, Situation.before_the_day(district), options, watch)
+}
+
+// Plans the rest of a day that's under way. The district may have changed since the last plan, as
+// long as its items keep their positions.
+export fn replan(
+  district: District,
+  situation: Situation,
+  options: Options,
+  watch: fn(Progress) -> Bool,
+) -> Plan fails InvalidInput {
+  claim if succeeds { rules.is_sound(district, situation, result) }
+
   validate.check_district(district)
-  job = Job(district, options)
+  validate.check_situation(district, situation)
+
+  job = Job(district, situation, options)
   found = search.improve(job, Draft.first(job), options, watch).to_plan(job)
-  if not rules.is_sound(district, Situation.before_the_day(district), found) {
+  if not rules.is_sound(district, situation, found) {
     panic("the planner broke one of its own rules")
   }
 

@@ -80,6 +80,15 @@ pub fn Crew.go_home(self, district: District, from: Position) -> Leg? {
   Leg { leaves: arrives - drive, arrives, rests_on_arrival: false, begins: arrives, after }
 }
 
+// Says whether the round can end from here, with an unload on the way if there's milk aboard.
+pub fn Crew.can_finish(self, district: District, from: Position, plants: [Site]) -> Bool {
+  if from.aboard == 0 { return @go_home(district, from) is not none }
+  plants.any(plant => {
+    unload = @visit(district, from, plant) else return false
+    @go_home(district, unload.after) is not none
+  })
+}
+
 // Puts off the start of duty, so that the driver doesn't wait at the first site.
 fn Crew.set_out(self, from: Position, drive: Int, site: Site) -> Position? {
   lead = if drive + site.minutes > @breaks.max_duty { drive + @breaks.length } else { drive }

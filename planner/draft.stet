@@ -15,11 +15,8 @@ pub data Draft {
 
 // Places the farms one by one, starting with the milk that spoils first.
 pub fn Draft.first(job: Job) -> Draft {
-  routes = List.filled_by(job.crews.size, crew => {
-    Frozen.of(Route.of(job, crew, []) else panic("a crew can always stay at its yard"))
-  })
-
-  var draft = Draft { routes, left_out: List.filled_by(job.first_plant(), farm => farm) }
+  routes = List.filled_by(job.crews.size, crew => Frozen.of(Route.straight_home(job, crew)))
+  var draft = Draft { routes, left_out: job.farms }
   draft.settle(job)
   draft
 }
@@ -129,7 +126,7 @@ pub fn Draft.score(self, job: Job) -> Score {
 fn Draft.cost(self) -> Int { @routes.sum(route => route.cost) }
 
 pub fn Draft.mean_visit_cost(self, job: Job) -> F64 {
-  F64(@cost()) / F64(max(job.first_plant() - @left_out.size, 1))
+  F64(@cost()) / F64(max(job.farms.size - @left_out.size, 1))
 }
 
 pub fn Draft.progress(self, job: Job, iteration: Int) -> Progress {
@@ -142,7 +139,7 @@ pub fn Draft.progress(self, job: Job, iteration: Int) -> Progress {
 }
 
 pub fn Draft.to_plan(self, job: Job) -> Plan {
-  var rounds = job.district.shifts.map(_ => Round { planned: [] })
+  var rounds = job.situation.rounds.map(round => Round { done: round.done })
   for route in @routes {
     crew = job.crews[route.crew]
     steps = crew.sheet(job.district, job.sites, route.stops) else panic("a route can be driven")
@@ -150,5 +147,5 @@ pub fn Draft.to_plan(self, job: Job) -> Plan {
   }
 
   left_out = @left_out.map(farm => LeftOut { farm, reason: reasons.why_left_out(job, farm) })
-  Plan { rounds, left_out }
+  Plan { rounds, left_out, stranded: job.stranded }
 }

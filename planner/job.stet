@@ -1,38 +1,40 @@
 // A district, prepared for the search.
 
-import ./crew { Crew, Position, Site }
+import ./crew { Crew, Site }
+import ./fleet { Fleet }
 import /model/district { District }
 import /model/options { Options }
+import /model/timetable { Situation, Stranded }
 
 pub data Job {
   district: read District,
+  situation: read Situation,
+  // The farms that still have to be collected.
+  farms: List<Int>,
   // The farms, in the district's order, and then the plants. A stop is a position in this list.
   sites: List<Site>,
   crews: List<Crew>,
+  stranded: List<Stranded>,
   // For each crew, what each stop costs in minutes.
   stop_costs: List<List<Int>>,
 }
 
-pub fn Job.new(district: District, options: Options) -> Job {
+pub fn Job.new(district: District, situation: Situation, options: Options) -> Job {
   var sites = List<Site>()
   for index, farm in district.farms { sites.push(Site.of_farm(index, farm)) }
   for index, plant in district.plants { sites.push(Site.of_plant(index, plant)) }
 
-  var crews = List<Crew>()
-  for index, shift in district.shifts {
-    tanker = district.tanker_of(index)
-    crews.push(Crew {
-      shift: index,
-      breaks: shift.breaks,
-      ends: shift.hours.end,
-      capacity: tanker.capacity,
-      yard: tanker.yard,
-      start: Position { place: tanker.yard, time: shift.hours.start },
-    })
+  var is_collected = List.filled(district.farms.size, false)
+  for round in situation.rounds {
+    for step in round.done {
+      if step.task is :pickup(farm) { is_collected[farm] = true }
+    }
   }
 
+  farms = List.filled_by(district.farms.size, farm => farm).filter(farm => not is_collected[farm])
+  Fleet { crews, stranded } = take Fleet.of(district, situation, sites[district.farms.size..])
   stop_costs = crews.map(crew => stop_costs_for(district, crew.shift, options))
-  Job { district, sites, crews, stop_costs }
+  Job { district, situation, farms, sites, crews, stranded, stop_costs }
 }
 
 pub fn Job.first_plant(self) -> Int { @district.farms.size }

@@ -25,18 +25,18 @@ pub fn why_left_out(job: Job, farm: Int) -> Reason {
   if can_serve_alone(job, site, plants) { :spoils_first } else { :out_of_reach }
 }
 
+// A tanker that has milk aboard may unload first.
 fn can_serve_alone(job: Job, farm: Site, plants: [Site]) -> Bool {
-  job.crews.any(crew => can_serve_from(job, crew, crew.start, farm, plants))
+  job.crews.any(crew => {
+    if can_serve_from(job, crew, crew.start, farm, plants) { return true }
+    crew.start.aboard > 0 and plants.any(plant => {
+      unload = crew.visit(job.district, crew.start, plant) else return false
+      can_serve_from(job, crew, unload.after, farm, plants)
+    })
+  })
 }
 
 fn can_serve_from(job: Job, crew: Crew, from: Position, farm: Site, plants: [Site]) -> Bool {
   pickup = crew.visit(job.district, from, farm) else return false
-  if pickup.after.aboard == 0 and crew.go_home(job.district, pickup.after) is not none {
-    return true
-  }
-
-  plants.any(plant => {
-    unload = crew.visit(job.district, pickup.after, plant) else return false
-    crew.go_home(job.district, unload.after) is not none
-  })
+  crew.can_finish(job.district, pickup.after, plants)
 }

@@ -21,7 +21,7 @@ pub fn rebuilt(job: Job, current: Draft, edit rng: Rng) -> Draft {
   centre = if is_rescue {
     waiting[rng.below(1 + rng.below(waiting.size))]
   } else {
-    rng.below(job.first_plant())
+    job.farms[rng.below(job.farms.size)]
   }
 
   var (pulled, changed) = pull_out(job, edit draft, centre, edit rng)

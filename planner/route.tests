@@ -1,6 +1,7 @@
 import /model/district { Plant }
 import /model/options { Options }
 import /model/samples { awkward, span, valley }
+import /model/timetable { Situation }
 
 fn route_of(job: Job, stops: [Int]) -> Route {
   Route.of(job, 0, stops) else panic("the route can't be driven")
@@ -16,14 +17,17 @@ fn stops_with(job: Job, stops: [Int], farm: Int) -> List<Int>? {
 
 test "the first farm brings an unload with it, and one on the way needs none" {
   district = valley([5, 2])
-  job = Job(district, Options {})
+  situation = Situation.before_the_day(district)
+  job = Job(district, situation, Options {})
   expect stops_with(job, [], 0) == [0, 2]
   expect stops_with(job, [0, 2], 1) == [1, 0, 2]
 }
 
 test "a farm that would overfill the tank gets a trip of its own" {
   district = valley([5, 6, 7, 1])
-  expect stops_with(Job(district, Options {}), [0, 1, 2, 4], 3) == [3, 4, 0, 1, 2, 4]
+  situation = Situation.before_the_day(district)
+  job = Job(district, situation, Options {})
+  expect stops_with(job, [0, 1, 2, 4], 3) == [3, 4, 0, 1, 2, 4]
 }
 
 test "a trip changes plants if its own would have closed" {
@@ -31,12 +35,15 @@ test "a trip changes plants if its own would have closed" {
   district.plants[0].hours = [span(0, 130)]
   district.plants.push(Plant { place: 1, unloading: 20, hours: [span(0, 1440)] })
   district.farms[0].spoils_at = 60
-  expect stops_with(Job(district, Options {}), [0, 2], 1) == [0, 1, 3]
+  situation = Situation.before_the_day(district)
+  job = Job(district, situation, Options {})
+  expect stops_with(job, [0, 2], 1) == [0, 1, 3]
 }
 
 test "an unload goes when the last of its farms does" {
   district = valley([5, 6])
-  job = Job(district, Options {})
+  situation = Situation.before_the_day(district)
+  job = Job(district, situation, Options {})
   expect route_of(job, [0, 2, 1, 2]).without(job, (_, stop) => stop == 0)?.stops == [1, 2]
 }
 
@@ -71,7 +78,8 @@ fn has_empty_unload(job: Job, tried: Route) -> Bool {
 
 test "the shortcuts never miss the cheapest insertion" (seed: u32) {
   district = awkward(seed, 12, 1)
-  job = Job(district, Options {})
+  situation = Situation.before_the_day(district)
+  job = Job(district, situation, Options {})
   var route = route_of(job, [])
   for farm in 0..12 {
     found = route.cheapest_insertion(job, farm, Int.max_value(), () => false)

@@ -23,7 +23,7 @@ pub fn improve(
   options: Options,
   watch: fn(Progress) -> Bool,
 ) -> Draft {
-  has_choices = job.first_plant() > 0 and job.crews.size > 0
+  has_choices = job.farms.size > 0 and job.crews.size > 0
   iterations = if has_choices { options.iterations } else { 0 }
   var rng = random.new(options.seed), best = Scored.of(job, first), current = copy best
   var cooling = Cooling { from: 0, length: 0, scale: 0.0 }, done = 0

@@ -3,6 +3,7 @@
 import ./route { Route }
 import /model/district { District }
 import /model/samples { awkward }
+import /model/timetable { Situation }
 
 // Returns the least cost for each set of farms that a crew can serve. A set is a bit mask.
 fn least_cost(job: Job, crew: Int) -> Map<Int, Int> {
@@ -85,7 +86,8 @@ test "on four farms, the search finds the best of all plans" {
   // An earlier search missed seed 35 and the last two.
   for seed in List.filled_by(300, seed => seed) + [1093, 2605] {
     district = with_real_roads(awkward(seed, 4, 2))
-    job = Job(district, Options {})
+    situation = Situation.before_the_day(district)
+    job = Job(district, situation, Options {})
     found = improve(job, Draft.first(job), Options { iterations: 1000 }, _ => true)
     lost = losses(district, farm => found.left_out.has(farm))
     expect (seed, (lost, found.score(job).cost)) == (seed, optimum(job))
@@ -93,7 +95,8 @@ test "on four farms, the search finds the best of all plans" {
 }
 
 fn expect_urgent_milk_first(district: District, iterations: u8) {
-  job = Job(district, Options {})
+  situation = Situation.before_the_day(district)
+  job = Job(district, situation, Options {})
   found = improve(job, Draft.first(job), Options { iterations }, _ => true)
   for farm in found.left_out {
     for route in found.routes {
