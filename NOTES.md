@@ -4,7 +4,7 @@
 - **When is milk safe from spoiling?** We take it to be safe once it's pumped, so a pickup has to end by the farm's `spoils_at`. If it has to reach the plant by then, the plans are too lenient.
 - **How far does "favors the milk that would spoil first" go?** All the way: one farm whose milk spoils sooner outweighs any number of later ones, however large.
 - **Can two tankers unload at one plant at once?** We assume so. The spec gives plant hours, but no bays.
-- **May a late driver work overtime to bring milk in?** We never plan it. A tanker that can't drive straight to a plant and home within its shift is reported as stranded, and gets no more work until the dispatcher lengthens the shift.
+- **May a late driver work overtime to bring milk in?** We never plan it. A tanker that can neither finish its sheet nor drive straight to a plant and home within its shift is reported as stranded, and gets no more work until the dispatcher lengthens the shift.
 
 ## Rules that must always hold
 1. No tank is overfilled.

@@ -9,6 +9,8 @@ pub data Options {
   seed: Int = 0,
   // How much extra driving it's worth to give a farm to a driver who knows it.
   familiar_minutes: Minutes = 5,
+  // When planning again, how much extra driving it's worth to leave a farm on its driver's sheet.
+  printed_minutes: Minutes = 10,
 }
 
 // Describes the best plan so far. Stopping now gives a plan that's at least as good.

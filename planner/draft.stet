@@ -13,10 +13,15 @@ pub data Draft {
   left_out: List<Int>,
 }
 
-// Places the farms one by one, starting with the milk that spoils first.
+// Keeps each printed sheet that can still be driven, and places the other farms one by one,
+// starting with the milk that spoils first.
 pub fn Draft.first(job: Job) -> Draft {
-  routes = List.filled_by(job.crews.size, crew => Frozen.of(Route.straight_home(job, crew)))
-  var draft = Draft { routes, left_out: job.farms }
+  routes = List.filled_by(job.crews.size, crew => {
+    Frozen.of(Route.of(job, crew, job.first_stops[crew]) else panic("first stops can be driven"))
+  })
+
+  placed = Set.of(job.first_stops.flat_map(stops => stops))
+  var draft = Draft { routes, left_out: job.farms.filter(farm => not placed.has(farm)) }
   draft.settle(job)
   draft
 }
@@ -120,19 +125,19 @@ pub fn Draft.score(self, job: Job) -> Score {
     losses.push(Loss { minus_spoils_at: -job.spoils_at(farms[0]), litres, farms: farms.size })
   }
 
-  Score { losses, cost: @cost() }
+  Score { losses, cost: @routes.sum(route => route.cost) }
 }
 
-fn Draft.cost(self) -> Int { @routes.sum(route => route.cost) }
+fn Draft.driving(self) -> Int { @routes.sum(route => route.driving) }
 
-pub fn Draft.mean_visit_cost(self, job: Job) -> F64 {
-  F64(@cost()) / F64(max(job.farms.size - @left_out.size, 1))
+pub fn Draft.driving_per_farm(self, job: Job) -> F64 {
+  F64(@driving()) / F64(max(job.farms.size - @left_out.size, 1))
 }
 
 pub fn Draft.progress(self, job: Job, iteration: Int) -> Progress {
   Progress {
     iteration,
-    driving: @routes.sum(route => route.driving),
+    driving: @driving(),
     farms_left_out: @left_out.size,
     litres_left_out: @left_out.sum(farm => Int(job.sites[farm].litres)),
   }

@@ -5,21 +5,25 @@ import /model/district { BreakRule, District }
 import /model/timetable { Situation, Step, Stranded }
 
 pub data Fleet {
-  // Each of them can at least unload and get home.
   crews: List<Crew> = [],
+  // For each crew, stops that it can drive: what's left of its sheet, or else its way home.
+  first_stops: List<List<Int>> = [],
+  // The farms that aren't collected yet, and aren't among those stops.
+  unplaced: Set<Int>,
   stranded: List<Stranded> = [],
 }
 
-pub fn Fleet.of(district: District, situation: Situation, plants: [Site]) -> Fleet {
-  var fleet = Fleet {}
-  for tanker in 0..district.tankers.size { fleet.add(district, situation, plants, tanker) }
+// `farms` are those that still have to be collected.
+pub fn Fleet.of(district: District, situation: Situation, sites: [Site], farms: [Int]) -> Fleet {
+  var fleet = Fleet { unplaced: Set.of(farms) }
+  for tanker in 0..district.tankers.size { fleet.add(district, situation, sites, tanker) }
   fleet
 }
 
 // What passes from one driver of a tanker to the next.
 type Handover { place: Int, free_at: Int, litres: Int = 0, farms: List<Int> = [] }
 
-fn Fleet.add(edit self, district: District, situation: Situation, plants: [Site], tanker: Int) {
+fn Fleet.add(edit self, district: District, situation: Situation, sites: [Site], tanker: Int) {
   yard = district.tankers[tanker].yard
   shifts = district.shifts_of(tanker)
   var state = Handover { place: yard, free_at: situation.now }
@@ -36,16 +40,55 @@ fn Fleet.add(edit self, district: District, situation: Situation, plants: [Site]
     // A new driver can take over milk that was left in the tank, but only at the yard.
     if is_broken or (done.is_empty() and state.place != yard) { continue }
     crew = crew_for(district, shift, state, done)
-    if crew.can_finish(district, crew.start, plants) {
-      @crews.push(crew)
-      state = Handover { place: yard, free_at: crew.ends }
+    printed = @still_to_do(district, crew, situation.rounds[shift].planned)
+    stops = if crew.sheet(district, sites, printed) is not none {
+      printed
+    } else {
+      way_home(district, sites, crew) else continue
     }
+
+    for stop in stops { _ = @unplaced.swap_remove(stop) }
+    @crews.push(crew)
+    @first_stops.push(stops)
+    state = Handover { place: yard, free_at: crew.ends }
   }
 
   if is_broken or state.place != yard or state.litres > 0 {
     Handover { place, litres, farms, .. } = take state
     @stranded.push(Stranded { tanker, is_broken, place, litres, farms })
   }
+}
+
+// Returns a sheet's stops, less the farms that are taken care of and the unloads of an empty tank.
+fn Fleet.still_to_do(self, district: District, crew: Crew, sheet: [Step]) -> List<Int> {
+  var stops = List<Int>(), is_loaded = crew.start.aboard > 0
+  for step in sheet {
+    if step.task is :pickup(farm) and @unplaced.has(farm) and not stops.has(farm) {
+      stops.push(farm)
+      is_loaded = is_loaded or district.farms[farm].litres > 0
+    } else if step.task is :unload(plant) and is_loaded {
+      stops.push(district.farms.size + plant)
+      is_loaded = false
+    }
+  }
+
+  stops
+}
+
+// Returns the stops of the shortest round that only unloads whatever is aboard, and goes home.
+fn way_home(district: District, sites: [Site], crew: Crew) -> List<Int>? {
+  if crew.start.aboard == 0 { return crew.sheet(district, sites, []).map(_ => List<Int>()) }
+
+  var ways = List<(Int, Int)>()
+  for plant in district.farms.size..sites.size {
+    steps = crew.sheet(district, sites, [plant]) else continue
+    ways.push(
+      (steps.sum(step => if step.task is :rest { 0 } else { step.end - step.start }), plant)
+    )
+  }
+
+  (_, plant) = try ways.min()
+  [plant]
 }
 
 fn Handover.record(edit self, step: Step) {

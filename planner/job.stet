@@ -14,6 +14,8 @@ pub data Job {
   // The farms, in the district's order, and then the plants. A stop is a position in this list.
   sites: List<Site>,
   crews: List<Crew>,
+  // For each crew, the stops that the search starts from.
+  first_stops: List<List<Int>>,
   stranded: List<Stranded>,
   // For each crew, what each stop costs in minutes.
   stop_costs: List<List<Int>>,
@@ -32,9 +34,9 @@ pub fn Job.new(district: District, situation: Situation, options: Options) -> Jo
   }
 
   farms = List.filled_by(district.farms.size, farm => farm).filter(farm => not is_collected[farm])
-  Fleet { crews, stranded } = take Fleet.of(district, situation, sites[district.farms.size..])
-  stop_costs = crews.map(crew => stop_costs_for(district, crew.shift, options))
-  Job { district, situation, farms, sites, crews, stranded, stop_costs }
+  Fleet { crews, first_stops, stranded, .. } = take Fleet.of(district, situation, sites, farms)
+  stop_costs = crews.map(crew => stop_costs_for(district, situation, crew.shift, options))
+  Job { district, situation, farms, sites, crews, first_stops, stranded, stop_costs }
 }
 
 pub fn Job.first_plant(self) -> Int { @district.farms.size }
@@ -51,9 +53,25 @@ pub fn Job.spoils_at(self, farm: Int) -> Int { @district.farms[farm].spoils_at }
 
 // Returns what each site adds to a shift's cost, apart from the driving. Pumping takes as long on
 // any route, but another trip or a slower plant makes a round longer.
-fn stop_costs_for(district: District, shift: Int, options: Options) -> List<Int> {
+fn stop_costs_for(
+  district: District,
+  situation: Situation,
+  shift: Int,
+  options: Options,
+) -> List<Int> {
   var costs = List.filled(district.farms.size, Int(options.familiar_minutes))
   for farm in district.shifts[shift].familiar_farms { costs[farm] = 0 }
+
+  // A farm that's on nobody's sheet costs each shift the same, so the charge changes no choice.
+  var is_printed = List.filled(district.farms.size, false)
+  for step in situation.rounds[shift].planned {
+    if step.task is :pickup(farm) { is_printed[farm] = true }
+  }
+
+  for farm, is_on_sheet in is_printed {
+    if not is_on_sheet { costs[farm] += options.printed_minutes }
+  }
+
   for plant in district.plants { costs.push(plant.unloading) }
   costs
 }

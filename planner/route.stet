@@ -62,17 +62,6 @@ pub fn Route.of(job: Job, crew: Int, take stops: List<Int>) -> Route? {
   Route { crew, stops, driving, cost, gaps }
 }
 
-// Returns the route that only unloads whatever is aboard, and goes home.
-pub fn Route.straight_home(job: Job, crew: Int) -> Route {
-  if Route.of(job, crew, []) is some(route) { return route }
-  var routes = List<Route>()
-  for plant in job.first_plant()..job.sites.size {
-    if Route.of(job, crew, [plant]) is some(route) { routes.push(route) }
-  }
-
-  routes.min_by(route => route.cost) else panic("each of a job's crews can get home")
-}
-
 // Drops some stops, and any unload that's left with nothing to unload. Returns none if the rest
 // can't be driven, as when the only short road led through a dropped farm.
 pub fn Route.without(self, job: Job, is_dropped: fn(Int, Int) -> Bool) -> Route? {

@@ -12,7 +12,7 @@ const report_every = 100
 // its best draft and takes twice as long.
 const first_cooling = 500
 
-// The temperatures, as shares of the mean cost of a visit.
+// The temperatures, as shares of the driving for each farm.
 const hot = 0.5
 const cold = 0.02
 
@@ -36,7 +36,7 @@ pub fn improve(
     if done == cooling.from + cooling.length {
       best.settle(job)
       current = best
-      cooling = cooling.next(iterations, best.draft.mean_visit_cost(job))
+      cooling = cooling.next(iterations, best.draft.driving_per_farm(job))
     }
 
     candidate = Scored.of(job, rebuild.rebuilt(job, current.draft, edit rng))

@@ -1,6 +1,6 @@
 import random
 import /milkround
-import /model/district { District, Minute, Tanker }
+import /model/district { District, Minute, Minutes, Tanker }
 import /model/options { Options }
 import /model/samples { awkward, drive, pickup, rest, shift_of, span, unload, valley }
 import /model/timetable { LeftOut, Plan, Round, Situation, Step, Stranded }
@@ -151,3 +151,80 @@ test "a day of delays, surprises and breakdowns always gets a sound plan" (seed:
     plan = replanned(district, situation)
   }
 }
+
+// Two tankers can each take the farm at place 5. It's on the sheet of the one from place 6, which
+// has 20 minutes more to drive.
+fn keeps_printed_farm(printed_minutes: Minutes) -> Bool {
+  var district = valley([5])
+  district.tankers = [Tanker { yard: 5, capacity: 3000 }, Tanker { yard: 6, capacity: 3000 }]
+  district.shifts.push(shift_of(1, 0, 600))
+  situation = Situation { now: 0, rounds: [Round {}, Round { planned: [pickup(0, 5, 10)] }] }
+  found =
+    milkround.replan(district, situation, Options { iterations: 100, printed_minutes }, _ => true)
+  found.rounds[0].planned.is_empty()
+}
+
+test "a farm stays on its printed sheet unless moving it saves more" {
+  expect keeps_printed_farm(21) and not keeps_printed_farm(19)
+}
+
+test "a farm that's printed twice, or is already collected, isn't visited again" {
+  district = valley([5, 6])
+  var situation = after(district, 60, first_pickup(1000))
+  situation.rounds[0].planned = [
+    pickup(0, 5, 50),
+    pickup(1, 6, 70),
+    pickup(1, 6, 80),
+    unload(150, 0),
+  ]
+  expect replanned(district, situation).rounds[0].planned.count(step => step.task is :pickup(_))
+    == 1
+}
+
+test "urgent milk from a broken tanker displaces a printed farm, even with no search" {
+  var district = valley([5, 5])
+  district.farms[1].spoils_at = 1000
+  district.shifts[0].hours.end = 130
+  situation = Situation {
+    now: 0,
+    rounds: [Round { planned: [pickup(0, 5, 50), unload(110, 1000)] }],
+  }
+
+  found = milkround.replan(district, situation, Options { iterations: 0 }, _ => true)
+  expect found.left_out == [LeftOut { farm: 0, reason: :no_room }]
+}
+
+// Returns when the milk spoils at each farm that one plan leaves out and the other doesn't.
+fn left_out_only_by(district: District, plan: Plan, other: Plan) -> List<Int> {
+  plan.left_out
+    .filter(entry => not other.left_out.any(theirs => theirs.farm == entry.farm))
+    .map(entry => Int(district.farms[entry.farm].spoils_at))
+}
+
+fn expect_sheets_kept(seed: Int, now: Minute) {
+  district = awkward(seed, 15, 3)
+  var rng = random.new(seed)
+  before = replanned(district, Situation.before_the_day(district))
+  situation = followed(district, before, now, 0, edit rng)
+  found = milkround.replan(district, situation, Options { iterations: 0 }, _ => true)
+
+  expect found.stranded.is_empty()
+  if left_out_only_by(district, before, found).min() is some(rescued) {
+    expect left_out_only_by(district, found, before).all(lost => lost > rescued)
+  } else {
+    expect found.rounds == situation.rounds
+  }
+}
+
+test "if all has gone to plan, a replan with no search only changes a sheet to save milk" (
+  seed: u32,
+  now: u8,
+) {
+  expect_sheets_kept(seed, 2 * Int(now))
+}
+
+test "a tanker isn't stranded while its sheet can be driven, even if the direct road can't" {
+  expect_sheets_kept(12, 0)
+}
+
+test "a replan may find room for a farm that was left out" { expect_sheets_kept(70, 20) }
