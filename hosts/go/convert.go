@@ -95,7 +95,12 @@ func districtToC(a *arena, d District) (c C.milkround_District) {
 }
 
 func optionsToC(o Options) C.milkround_Options {
-	return C.milkround_Options{iterations: i64(o.Iterations), seed: i64(o.Seed), familiar_minutes: i64(o.FamiliarMinutes)}
+	return C.milkround_Options{
+		iterations:       i64(o.Iterations),
+		seed:             i64(o.Seed),
+		familiar_minutes: i64(o.FamiliarMinutes),
+		printed_minutes:  i64(o.PrintedMinutes),
+	}
 }
 
 func progressFromC(p *C.milkround_Progress) Progress {
@@ -104,6 +109,23 @@ func progressFromC(p *C.milkround_Progress) Progress {
 
 // site points to the farm or the plant in a task's union.
 func site(task *C.milkround_Task) *C.int64_t { return (*C.int64_t)(unsafe.Pointer(&task.anon0)) }
+
+func stepToC(s Step) C.milkround_Step {
+	c := C.milkround_Step{place: i64(s.Place), start: i64(s.Start), end: i64(s.End), litres: i64(s.Litres)}
+	c.task.kind = C.uint8_t(s.Task)
+	*site(&c.task) = i64(s.Site)
+	return c
+}
+
+func situationToC(a *arena, s Situation) C.milkround_Situation {
+	c := C.milkround_Situation{now: i64(s.Now), broken_tankers: intsToC(a, s.BrokenTankers)}
+	c.rounds.data, c.rounds.size = toC(a, s.Rounds, func(r Round) (round C.milkround_Round) {
+		round.done.data, round.done.size = toC(a, r.Done, stepToC)
+		round.planned.data, round.planned.size = toC(a, r.Planned, stepToC)
+		return round
+	})
+	return c
+}
 
 func stepFromC(c C.milkround_Step) Step {
 	step := Step{Task: Task(c.task.kind), Place: int(c.place), Start: int(c.start), End: int(c.end), Litres: int(c.litres)}
@@ -116,10 +138,17 @@ func stepFromC(c C.milkround_Step) Step {
 func planFromC(c *C.milkround_Plan) Plan {
 	return Plan{
 		Rounds: fromC(c.rounds.data, c.rounds.size, func(r C.milkround_Round) Round {
-			return Round{Planned: fromC(r.planned.data, r.planned.size, stepFromC)}
+			return Round{
+				Done:    fromC(r.done.data, r.done.size, stepFromC),
+				Planned: fromC(r.planned.data, r.planned.size, stepFromC),
+			}
 		}),
 		LeftOut: fromC(c.left_out.data, c.left_out.size, func(l C.milkround_LeftOut) LeftOut {
 			return LeftOut{int(l.farm), Reason(l.reason)}
+		}),
+		Stranded: fromC(c.stranded.data, c.stranded.size, func(s C.milkround_Stranded) Stranded {
+			farms := fromC(s.farms.data, s.farms.size, func(farm C.int64_t) int { return int(farm) })
+			return Stranded{int(s.tanker), bool(s.is_broken), int(s.place), int(s.litres), farms}
 		}),
 	}
 }

@@ -65,11 +65,23 @@ type InputError struct{ Message string }
 func (e *InputError) Error() string { return "milkround: " + e.Message }
 
 // DefaultOptions suits a district of a few hundred farms.
-func DefaultOptions() Options { return Options{Iterations: 50_000, FamiliarMinutes: 5} }
+func DefaultOptions() Options {
+	return Options{Iterations: 50_000, FamiliarMinutes: 5, PrintedMinutes: 10}
+}
 
 // PlanDay plans a day's rounds. Once ctx is done, the search stops, and PlanDay returns the best
 // plan so far with no error.
 func PlanDay(ctx context.Context, district District, options Options) (Plan, error) {
+	return run(ctx, district, nil, options)
+}
+
+// Replan plans the rest of a day that's under way, and stops as PlanDay does. The district may have
+// changed since the last plan, as long as its items keep their positions.
+func Replan(ctx context.Context, district District, situation Situation, options Options) (Plan, error) {
+	return run(ctx, district, &situation, options)
+}
+
+func run(ctx context.Context, district District, situation *Situation, options Options) (Plan, error) {
 	// Why a call stopped belongs to the thread, so stay on one.
 	runtime.LockOSThread()
 	defer runtime.UnlockOSThread()
@@ -85,8 +97,15 @@ func PlanDay(ctx context.Context, district District, options Options) (Plan, err
 
 	cDistrict, cOptions := districtToC(&memory, district), optionsToC(options)
 	var result C.milkround_PlanOrInvalidInput
-	status := C.milkround_try_plan(heap, &cDistrict, &cOptions,
-		C.milkround_plan_watch(C.milkroundWatch), unsafe.Pointer(&handle), &result)
+	var status C.milkround_TryStatus
+	if situation == nil {
+		status = C.milkround_try_plan(heap, &cDistrict, &cOptions,
+			C.milkround_plan_watch(C.milkroundWatch), unsafe.Pointer(&handle), &result)
+	} else {
+		cSituation := situationToC(&memory, *situation)
+		status = C.milkround_try_replan(heap, &cDistrict, &cSituation, &cOptions,
+			C.milkround_replan_watch(C.milkroundWatch), unsafe.Pointer(&handle), &result)
+	}
 	if watch.panicked != nil {
 		panic(watch.panicked)
 	}

@@ -78,6 +78,32 @@ func TestADriverKeepsAFamiliarFarm(t *testing.T) {
 	expectEqual(t, len(mustPlan(t, d).Rounds[0].Planned), 0)
 }
 
+func TestReplanningCrossesOver(t *testing.T) {
+	d := valley(6, 5, 4)
+	d.Tankers = append(d.Tankers, d.Tankers[0])
+	d.Shifts = append(d.Shifts, Shift{Tanker: 1, Hours: d.Shifts[0].Hours, Breaks: d.Shifts[0].Breaks})
+	broken := []Step{{Task: Drive, Place: 5, End: 50}, {Task: Pickup, Site: 1, Place: 5, Start: 50, End: 60, Litres: 900}}
+	working := []Step{{Task: Drive, Place: 4, End: 40}, {Task: Pickup, Site: 2, Place: 4, Start: 40, End: 50, Litres: 1200}}
+	situation := Situation{Now: 65, Rounds: []Round{{Done: working}, {Done: broken}}, BrokenTankers: []int{1}}
+
+	plan, err := Replan(context.Background(), d, situation, Options{Iterations: 100})
+	expectEqual(t, err, nil)
+	expectEqual(t, plan, Plan{
+		Rounds: []Round{{Done: working, Planned: []Step{
+			{Task: Drive, Place: 6, Start: 65, End: 85},
+			{Task: Pickup, Site: 0, Place: 6, Start: 85, End: 95, Litres: 1000},
+			{Task: Drive, Place: 0, Start: 95, End: 155},
+			{Task: Unload, Place: 0, Start: 155, End: 175, Litres: 2200},
+		}}, {Done: broken}},
+		Stranded: []Stranded{{Tanker: 1, IsBroken: true, Place: 5, Litres: 900, Farms: []int{1}}},
+	})
+
+	broken[0].Task = 9
+	if _, err := Replan(context.Background(), d, situation, Options{}); err == nil {
+		t.Error("a task that doesn't exist was accepted")
+	}
+}
+
 func TestBadInputIsAnError(t *testing.T) {
 	_, err := PlanDay(context.Background(), valley(1, 10), DefaultOptions())
 	var refused *InputError

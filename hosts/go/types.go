@@ -57,6 +57,8 @@ type Options struct {
 	Seed int
 	// How much extra driving it's worth to give a farm to a driver who knows it.
 	FamiliarMinutes int
+	// When planning again, how much extra driving it's worth to leave a farm on its driver's sheet.
+	PrintedMinutes int
 	// If it's set, it hears of the first plan, and then of the best so far after every 100
 	// iterations. It runs on the caller's goroutine, and the search waits for it.
 	OnProgress func(Progress)
@@ -75,7 +77,29 @@ type Step struct {
 }
 
 // Round is the work of one shift.
-type Round struct{ Planned []Step }
+type Round struct {
+	// What has happened, with the real times and litres. It includes the drives, the breaks and
+	// a step that's under way.
+	Done    []Step
+	Planned []Step
+}
+
+// Situation is how the day stands when it's planned again.
+type Situation struct {
+	Now           int
+	Rounds        []Round // One for each shift. Planned is what's left of the driver's sheet.
+	BrokenTankers []int
+}
+
+// Stranded is a tanker that the plan can't bring home empty. Unless it's broken, it has no shift
+// with the time to unload and get back to the yard.
+type Stranded struct {
+	Tanker   int
+	IsBroken bool
+	Place    int
+	Litres   int
+	Farms    []int // The farms whose milk is aboard.
+}
 
 // LeftOut names a farm that's on no round.
 type LeftOut struct {
@@ -85,6 +109,7 @@ type LeftOut struct {
 
 // Plan is a timetable for a district.
 type Plan struct {
-	Rounds  []Round   // One for each shift, in the district's order.
-	LeftOut []LeftOut // The milk that spoils first comes first.
+	Rounds   []Round   // One for each shift, in the district's order.
+	LeftOut  []LeftOut // The milk that spoils first comes first.
+	Stranded []Stranded
 }
