@@ -12,9 +12,9 @@ const report_every = 100
 // its best draft and takes twice as long.
 const first_cooling = 500
 
-// The temperatures, as shares of the driving for each farm.
-const hot = 0.5
-const cold = 0.02
+// The temperatures, as multiples of the driving for each farm.
+const hot = 2.0
+const cold = 0.1
 
 // Returns the best draft found by the time that the iterations run out or `watch` returns false.
 pub fn improve(
