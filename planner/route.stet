@@ -103,30 +103,29 @@ pub fn Route.cheapest_insertion(
   is_skipped: fn() -> Bool,
 ) -> Insertion? {
   capacity = job.crews[@crew].capacity
-  litres = job.sites[farm].litres
+  site = job.sites[farm]
+  litres = site.litres
   var best = Best { limit }
 
   for at, gap in @gaps {
+    // An unload after the farm takes the place of one that would be left with nothing to do.
+    resume = if at < @stops.size and not job.is_farm(@stops[at]) { at + 1 } else { at }
+    if gap.from.time + site.minutes > @gaps[resume].latest { continue }
+
     aboard = gap.from.aboard
     fits_ahead = gap.has_unload_ahead and litres + gap.litres_ahead <= capacity
     if litres == 0 or (fits_ahead and aboard + litres + gap.litres_ahead <= capacity) {
       @consider(job, Insertion { at, resume: at, first: farm }, edit best, is_skipped)
     }
 
-    // An unload after the farm takes the place of one that would be left with nothing to do.
-    resume = if at < @stops.size and not job.is_farm(@stops[at]) { at + 1 } else { at }
     for plant in job.first_plant()..job.sites.size {
       if 0 < aboard + litres <= capacity {
         @consider(job, Insertion { at, resume, first: farm, second: plant }, edit best, is_skipped)
       }
 
       if aboard > 0 and litres > 0 and fits_ahead {
-        @consider(
-          job,
-          Insertion { at, resume: at, first: plant, second: farm },
-          edit best,
-          is_skipped,
-        )
+        unload_first = Insertion { at, resume: at, first: plant, second: farm }
+        @consider(job, unload_first, edit best, is_skipped)
       }
     }
   }
@@ -147,8 +146,7 @@ inline fn Route.consider(
   gap = @gaps[insertion.at]
   rejoin = @gaps[insertion.resume]
   first = job.sites[insertion.first]
-  var driving: Int = job.district.drive_time(gap.from.place, first.place)
-  var working: Int = first.minutes, place = first.place
+  var driving = 0, working: Int = first.minutes, place = first.place
   stop_costs = job.stop_costs[@crew]
   var cost = stop_costs[insertion.first] - gap.drive
   if insertion.second is some(stop) {
@@ -162,7 +160,13 @@ inline fn Route.consider(
   driving += job.district.drive_time(place, rejoin.to)
   cost += driving
   if insertion.resume > insertion.at { cost -= rejoin.drive + stop_costs[@stops[insertion.at]] }
-  if cost >= best.limit or gap.from.time + driving + working > rejoin.latest { return }
+  spare = rejoin.latest - gap.from.time - driving - working
+  if cost >= best.limit or spare < 0 { return }
+
+  // The drive there is read last. It's in another row of the table for each gap, and so is slow.
+  there = job.district.drive_time(gap.from.place, first.place)
+  cost += there
+  if cost >= best.limit or spare < there { return }
   if @end_after(job, insertion) is not none and not is_skipped() {
     best = Best { limit: cost, found: Insertion { ..insertion, cost } }
   }
