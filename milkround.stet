@@ -29,6 +29,9 @@ export fn replan(
   watch: fn(Progress) -> Bool,
 ) -> Plan fails InvalidInput {
   claim if succeeds { rules.is_sound(district, situation, result) }
+  claim if succeeds {
+    every shift, round in result.rounds { round.done == situation.rounds[shift].done }
+  }
 
   validate.check_district(district)
   validate.check_situation(district, situation)

@@ -116,10 +116,29 @@ fn suits_plant(plant: Plant, step: Step) -> Bool {
 
 // Says whether a driver may take this step next, given the earlier steps of the shift.
 fn keeps_breaks(rule: BreakRule, before: [Step], step: Step) -> Bool {
+  // Wherever a stretch of work with no break in it begins, it stays within the limit on driving.
+  claim if result
+      and not is_break(rule, step)
+      and before.all(earlier => earlier.start <= earlier.end) {
+    every from in 0..before.size {
+      if not before[from..].any(earlier => is_break(rule, earlier)) {
+        before[from..].sum(earlier => driving_in(earlier)) + driving_in(step) <= rule.max_driving
+      }
+    }
+  }
+
   if is_break(rule, step) { return true }
 
   var on_duty_from = (before.first() else step).start, driven = 0
-  for earlier in before {
+  for at, earlier in before {
+    invariant if before.all(other => other.start <= other.end) {
+      every from in 0..=at {
+        if not before[from..at].any(other => is_break(rule, other)) {
+          before[from..at].sum(other => driving_in(other)) <= driven
+        }
+      }
+    }
+
     driven += driving_in(earlier)
     if is_break(rule, earlier) { (on_duty_from, driven) = (earlier.end, 0) }
   }
@@ -137,9 +156,26 @@ fn driving_in(step: Step) -> Int {
 
 fn place_after(yard: Int, steps: [Step]) -> Int { steps.last()?.place else yard }
 
+spec fn pumped_in(step: Step) -> Int {
+  if step.task is :pickup(_) { step.litres } else { 0 }
+}
+
 fn litres_aboard(steps: [Step]) -> Int {
+  // No milk is forgotten: all that was pumped in since any step is counted, until it's unloaded.
+  claim every from in 0..=steps.size {
+    if not steps[from..].any(step => step.task is :unload(_)) {
+      steps[from..].sum(step => pumped_in(step)) <= result
+    }
+  }
+
   var litres = 0
-  for step in steps {
+  for at, step in steps {
+    invariant every from in 0..=at {
+      if not steps[from..at].any(other => other.task is :unload(_)) {
+        steps[from..at].sum(other => pumped_in(other)) <= litres
+      }
+    }
+
     if step.task is :pickup(_) { litres += step.litres }
     if step.task is :unload(_) { litres = 0 }
   }

@@ -47,9 +47,44 @@ pub data Crew {
 // The driver rests until `leaves`, drives until `arrives`, and rests or waits until `begins`.
 pub data Leg { leaves: Int, arrives: Int, rests_on_arrival: Bool, begins: Int, after: Position }
 
+// Counts a leg's driving and duty afresh from its times, starting again only after a full break.
+spec fn keeps_breaks(rule: BreakRule, from: Position, leg: Leg) -> Bool {
+  rests_first = leg.leaves - from.time >= rule.length
+  driven = (if rests_first { 0 } else { from.driven }) + (leg.arrives - leg.leaves)
+  duty_from = if rests_first { leg.leaves } else { from.on_duty_from else leg.leaves }
+  ends = leg.after.time
+
+  drive_is_allowed = leg.after.place == from.place
+    or (driven <= rule.max_driving and leg.arrives - duty_from <= rule.max_duty)
+  work_is_allowed = if leg.rests_on_arrival {
+    leg.begins - leg.arrives >= rule.length and ends - leg.begins <= rule.max_duty
+  } else {
+    driven <= rule.max_driving and ends - duty_from <= rule.max_duty
+  }
+
+  drive_is_allowed and work_is_allowed
+}
+
 // Times the next visit, or returns none if it can't be made. A break is put off until it's due,
 // except that any wait that's long enough is taken as one.
 pub fn Crew.visit(self, district: District, from: Position, site: Site) -> Leg? {
+  claim if result is some(leg) {
+    leg.after.aboard == (if site.task is :unload(_) { 0 } else { from.aboard + site.litres })
+      and leg.after.aboard <= @capacity
+  }
+
+  // The steps follow each other, and the work is in one of the site's windows and in the shift.
+  claim if result is some(leg) {
+    from.time <= leg.leaves
+      and leg.arrives == leg.leaves + district.drive_time(from.place, site.place)
+      and leg.arrives <= leg.begins
+      and leg.after.time == leg.begins + site.minutes
+      and leg.after.time <= @ends
+      and site.windows.any(window => window.start <= leg.begins and leg.after.time <= window.end)
+  }
+
+  claim if result is some(leg) { keeps_breaks(@breaks, from, leg) }
+
   aboard = if site.task is :unload(_) { 0 } else { from.aboard + site.litres }
   if aboard > @capacity or site.minutes > @breaks.max_duty { return none }
 
@@ -73,6 +108,14 @@ pub fn Crew.visit(self, district: District, from: Position, site: Site) -> Leg? 
 
 // Times the drive to the yard, or returns none if the round can't end from here.
 pub fn Crew.go_home(self, district: District, from: Position) -> Leg? {
+  claim if result is some(leg) {
+    from.aboard <= 0 and leg.after.place == @yard and leg.arrives <= @ends
+  }
+
+  claim if result is some(leg) {
+    if from.on_duty_from is not none and from.place != @yard { keeps_breaks(@breaks, from, leg) }
+  }
+
   drive = district.drive_time(from.place, @yard)
   after = try @drive_to(from, @yard, drive)
   if after.aboard > 0 or after.time > @ends { return none }

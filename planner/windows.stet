@@ -5,16 +5,32 @@ import /model/district { Farm, Plant, Span, max_minutes }
 pub const any_time = Span { start: -max_minutes, end: max_minutes }
 
 pub fn for_pickup(farm: Farm) -> List<Span> {
+  claim every window in result {
+    window.end <= farm.spoils_at and every milking in farm.milkings { are_apart(window, milking) }
+  }
+
   gaps(farm.milkings, Span { ..any_time, end: farm.spoils_at })
 }
 
 // Hours that touch become one window, so that an unload can run past midnight.
 pub fn for_unloading(plant: Plant) -> List<Span> { gaps(gaps(plant.hours, any_time), any_time) }
 
+spec fn are_apart(a: Span, b: Span) -> Bool { min(a.end, b.end) <= max(a.start, b.start) }
+
 // Returns the parts of `whole` that no span covers.
 fn gaps(spans: [Span], whole: Span) -> List<Span> {
+  claim every gap in result {
+    gap.end <= whole.end and every span in spans { are_apart(gap, span) }
+  }
+
   var found = List<Span>(), from = whole.start
-  for span in spans.sorted_by(span => span.start) {
+  sorted = spans.sorted_by(span => span.start)
+  for at, span in sorted {
+    invariant every seen in sorted[..at] { seen.start >= seen.end or seen.end <= from }
+    invariant every gap in found {
+      gap.end <= whole.end and every other in sorted { are_apart(gap, other) }
+    }
+
     if span.start >= span.end { continue }
     until = min(span.start, whole.end)
     if from < until { found.push(Span { start: from, end: until }) }
@@ -27,6 +43,13 @@ fn gaps(spans: [Span], whole: Span) -> List<Span> {
 
 // Returns the first time, from `ready` on, at which work of this length fits in a window.
 pub fn earliest_start(windows: [Span], ready: Int, minutes: Int) -> Int? {
+  claim (result is none)
+    == not windows.any(window => max(ready, window.start) + minutes <= window.end)
+  claim if result is some(start) {
+    start >= ready
+      and windows.any(window => window.start <= start and start + minutes <= window.end)
+  }
+
   for window in windows {
     start = max(ready, window.start)
     if start + minutes <= window.end { return start }
