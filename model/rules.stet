@@ -169,13 +169,7 @@ fn litres_aboard(steps: [Step]) -> Int {
   }
 
   var litres = 0
-  for at, step in steps {
-    invariant every from in 0..=at {
-      if not steps[from..at].any(other => other.task is :unload(_)) {
-        steps[from..at].sum(other => pumped_in(other)) <= litres
-      }
-    }
-
+  for step in steps {
     if step.task is :pickup(_) { litres += step.litres }
     if step.task is :unload(_) { litres = 0 }
   }

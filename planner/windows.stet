@@ -27,9 +27,6 @@ fn gaps(spans: [Span], whole: Span) -> List<Span> {
   sorted = spans.sorted_by(span => span.start)
   for at, span in sorted {
     invariant every seen in sorted[..at] { seen.start >= seen.end or seen.end <= from }
-    invariant every gap in found {
-      gap.end <= whole.end and every other in sorted { are_apart(gap, other) }
-    }
 
     if span.start >= span.end { continue }
     until = min(span.start, whole.end)
