@@ -25,6 +25,9 @@ pub fn rebuilt(job: Job, current: Draft, edit rng: Rng) -> Draft {
   }
 
   var (pulled, changed) = pull_out(job, edit draft, centre, edit rng)
+
+  // A crew that's only going home to unload has no visits to pull out, but may change plants too.
+  if is_rescue { changed.push_unique(rng.below(job.crews.size)) }
   for crew in changed {
     if rng.chance(0.1) { try_another_plant(job, edit draft, crew, edit rng) }
   }

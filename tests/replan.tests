@@ -1,6 +1,6 @@
 import random
 import /milkround
-import /model/district { District, Minute, Minutes, Tanker }
+import /model/district { District, Minute, Minutes, Plant, Tanker }
 import /model/options { Options }
 import /model/samples { awkward, drive, pickup, rest, shift_of, span, unload, valley }
 import /model/timetable { LeftOut, Plan, Round, Situation, Step, Stranded }
@@ -228,3 +228,12 @@ test "a tanker isn't stranded while its sheet can be driven, even if the direct 
 }
 
 test "a replan may find room for a farm that was left out" { expect_sheets_kept(70, 20) }
+
+test "a full tanker unloads at a plant that's off its way home, if that saves a farm" {
+  var district = valley([4, 9])
+  district.plants.push(Plant { place: 8, unloading: 20, hours: [span(0, 1440)] })
+  district.plants[0].hours = [span(0, 115)]
+  district.farms[1].spoils_at = 130
+  found = replanned(district, after(district, 50, [drive(4, 0, 40), pickup(0, 4, 40, 3000)]))
+  expect found.left_out.is_empty()
+}
