@@ -1,4 +1,4 @@
-import ./model/district { Minutes, Tanker }
+import ./model/district { BreakRule, Minutes, Tanker, max_litres, max_minutes }
 import ./model/samples { awkward, drive, pickup, shift_of, span, unload, valley }
 import ./model/timetable { LeftOut }
 
@@ -155,4 +155,24 @@ fn chosen_shift(familiar_minutes: Minutes) -> Int? {
 test "a driver keeps a familiar farm unless the detour is worth more" {
   expect chosen_shift(21) == 1
   expect chosen_shift(19) == 0
+}
+
+test "times and volumes can be at the ends of their ranges" {
+  start = each(-max_minutes, max_minutes - 130)
+  found = plan_after([5, 9], (edit d) => {
+    d.shifts[0].hours = span(start, max_minutes)
+    d.shifts[0].breaks = BreakRule {
+      max_driving: max_minutes - 1,
+      max_duty: max_minutes,
+      length: max_minutes,
+    }
+
+    d.plants[0].hours = [span(-max_minutes, max_minutes)]
+    d.tankers[0].capacity = max_litres
+    d.farms[0].litres = max_litres
+    for edit farm in d.farms { farm.spoils_at = max_minutes }
+    for edit row in d.travel { row[9] = max_minutes }
+  })
+
+  expect found.left_out == [LeftOut { farm: 1, reason: :out_of_reach }]
 }

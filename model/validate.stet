@@ -1,6 +1,6 @@
 // Refuses input that contradicts itself, before any of it is planned.
 
-import ./district { District, Span }
+import ./district { District, Span, max_litres }
 import ./timetable { Situation, Step }
 
 pub type Subject = farm | plant | tanker | shift | travel_row | round | broken_tanker
@@ -19,6 +19,7 @@ pub table Flaw      | words: Str {
   out_of_order      | "has a completed step that starts before the tanker's last one ended"
   not_begun         | "has a completed step that starts after now"
   missing_drive     | "has a completed step at a place that the tanker hadn't driven to"
+  absurd_load       | "puts more than a billion litres in one tank"
 }
 
 // Says which item of the input is wrong, and how.
@@ -124,7 +125,7 @@ fn step_flaw(district: District, step: Step) -> Flaw? {
 }
 
 fn check_record(district: District, situation: Situation, tanker: Int) fails InvalidInput {
-  var place = district.tankers[tanker].yard, free_at = Int.min_value()
+  var place = district.tankers[tanker].yard, free_at = Int.min_value(), aboard = 0
   for index in district.shifts_of(tanker) {
     for step in situation.rounds[index].done {
       is_in_place = match step.task {
@@ -144,6 +145,12 @@ fn check_record(district: District, situation: Situation, tanker: Int) fails Inv
 
       if not is_in_place {
         fail InvalidInput { subject: :round, index, flaw: :missing_drive }
+      }
+
+      if step.task is :pickup(_) { aboard += step.litres }
+      if step.task is :unload(_) { aboard = 0 }
+      if aboard > max_litres {
+        fail InvalidInput { subject: :round, index, flaw: :absurd_load }
       }
 
       (place, free_at) = (step.place, step.end)

@@ -82,3 +82,9 @@ test "a situation only names what's in the district" {
   expect flaw_in(Situation { now: 0, rounds: [Round {}], broken_tankers: [1] }) == :unknown_tanker
   expect flaw_in(Situation { now: 0, rounds: [] }) == :one_round_a_shift
 }
+
+test "the milk aboard has to fit the litres of an unload" {
+  full: List<Step> = [drive(1, 0, 10), pickup(0, 1, 10, max_litres)]
+  expect flaw_in_record(full) is none
+  expect flaw_in_record(full + [pickup(0, 1, 20, 1)]) == :absurd_load
+}
