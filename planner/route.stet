@@ -118,8 +118,10 @@ pub fn Route.cheapest_insertion(
       @consider(job, Insertion { at, resume: at, first: farm }, edit best, is_skipped)
     }
 
+    // Only dry farms lie between here and the next unload, so an unload now would leave it idle.
+    idles_unload = resume == at and gap.has_unload_ahead and gap.litres_ahead == 0
     for plant in job.first_plant()..job.sites.size {
-      if 0 < aboard + litres <= capacity {
+      if 0 < aboard + litres <= capacity and not idles_unload {
         @consider(job, Insertion { at, resume, first: farm, second: plant }, edit best, is_skipped)
       }
 

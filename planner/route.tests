@@ -76,7 +76,7 @@ fn has_empty_unload(job: Job, tried: Route) -> Bool {
   }
 }
 
-test "the shortcuts never miss the cheapest insertion" (seed: u32) {
+fn expect_cheapest_insertions(seed: Int) {
   district = awkward(seed, 12, 1)
   situation = Situation.before_the_day(district)
   job = Job(district, situation, Options {})
@@ -86,4 +86,12 @@ test "the shortcuts never miss the cheapest insertion" (seed: u32) {
     expect found.map(insertion => route.cost + insertion.cost) == least_cost(job, route, farm)
     if found is some(insertion) { route = route.with_insertion(job, insertion) }
   }
+}
+
+test "the shortcuts never miss the cheapest insertion" (seed: u32) {
+  expect_cheapest_insertions(seed)
+}
+
+test "an unload before a dry farm doesn't leave a later one with nothing to unload" {
+  expect_cheapest_insertions(4164669774)
 }
