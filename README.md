@@ -97,5 +97,6 @@ The default 50,000 iterations take about 2 seconds for 120 farms, and 6 for 400.
 
 **Only tested:**
 - Favoring the milk that spoils first, and keeping rounds short. On 300 districts of four farms, the search matches trying every order of stops. It's a heuristic, so on a larger one it may leave out a farm that some plan could have served.
+- That a visit which fits is accepted, and that the windows miss no free time. The proofs above only rule out bad ones.
 - The reasons for leaving a farm out, a plant's windows, progress and stopping.
 - The Go package. Its tests also drive invented days a minute at a time, with up to 3,000 farms.
