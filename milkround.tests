@@ -49,6 +49,14 @@ test "a farm that can't be served is named, with the reason" {
   expect reason_after((edit d) => d.plants.clear()) == :plants_closed
 }
 
+test "milk is only too much if it would overfill every tanker" {
+  // The larger tanker would be exactly full, but its shift is a minute too short.
+  expect reason_after((edit d) => {
+    d.tankers = [Tanker { yard: 0, capacity: 999 }, Tanker { yard: 0, capacity: 1000 }]
+    d.shifts.push(shift_of(1, 0, 129))
+  }) == :out_of_reach
+}
+
 test "a farm that only just fits is served" {
   expect reason_after((edit d) => { d.farms[0].litres = 3000 }) is none
   expect reason_after((edit d) => { d.shifts[0].hours.end = 130 }) is none

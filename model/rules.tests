@@ -133,6 +133,28 @@ test "the past can't be changed or planned in" {
   })
 }
 
+test "a new driver only takes over at the yard" {
+  // The first driver leaves the tanker at one of these places, and the second does the round.
+  place = each(0, 2)
+  expect (place == 0) == is_sound_after((edit c) => {
+    c.district.shifts.push(shift_of(0, -100, 0))
+    earlier = Round { done: [drive(place, -100, -80)] }
+    c.situation = Situation { now: 0, rounds: [Round {}, earlier] }
+    c.plan.rounds.push(earlier)
+  })
+}
+
+test "a shift has no more steps once a later shift of its tanker has begun" {
+  // The other driver has only sat in the yard, and is done before the round begins.
+  hours = each(span(-100, 0), span(600, 900))
+  expect (hours.start < 0) == is_sound_after((edit c) => {
+    c.district.shifts.push(shift_of(0, hours.start, hours.end))
+    other = Round { done: [rest(0, -20, -10)] }
+    c.situation = Situation { now: 0, rounds: [Round {}, other] }
+    c.plan.rounds.push(other)
+  })
+}
+
 test "a tanker that isn't brought home is reported, with its milk" {
   litres = each(0, 1200)
   is_reported = each(true, false)

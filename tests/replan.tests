@@ -69,6 +69,15 @@ test "a broken tanker's farms go to another, and its milk is reported" {
   expect found.rounds[1].planned[..2] == [drive(6, 60, 120), pickup(1, 6, 120)]
 }
 
+test "a stranded tanker doesn't name milk that it has delivered" {
+  district = valley([5, 1])
+  done =
+    first_pickup(900) + [drive(0, 60, 110), unload(110, 900), drive(1, 130, 140), pickup(1, 1, 140)]
+  found = replanned(district, Situation { ..after(district, 150, done), broken_tankers: [0] })
+  expect found.stranded
+    == [Stranded { tanker: 0, is_broken: true, place: 1, litres: 1000, farms: [1] }]
+}
+
 test "a tanker that can't get home in time is reported, and a longer shift frees it" {
   var district = valley([5, 1])
   district.shifts.push(shift_of(0, 700, 1200))
