@@ -10,6 +10,8 @@ pub fn is_sound(district: District, situation: Situation, plan: Plan) -> Bool {
   plan.rounds.size == district.shifts.size
     and respects_the_past(district, situation, plan)
     and accounts_for_every_farm(district, plan)
+    and plan.left_out.map(entry => district.farms[entry.farm].spoils_at).is_sorted()
+    and plan.stranded.all(report => 0 <= report.tanker < district.tankers.size)
     and every tanker in 0..district.tankers.size {
       is_day_drivable(district, plan, tanker, situation.broken_tankers.has(tanker))
     }
@@ -55,7 +57,10 @@ fn is_day_drivable(district: District, plan: Plan, tanker: Int, is_broken: Bool)
   reports = plan.stranded.filter(report => report.tanker == tanker)
   if not is_broken and place == yard and litres == 0 { return reports.is_empty() }
   [report] = reports else return false
-  report.is_broken == is_broken and report.place == place and report.litres == litres
+  report.is_broken == is_broken
+    and report.place == place
+    and report.litres == litres
+    and report.farms.sorted() == farms_aboard(day)
 }
 
 // `earlier` is what the tanker does in its earlier shifts.
@@ -175,4 +180,15 @@ fn litres_aboard(steps: [Step]) -> Int {
   }
 
   litres
+}
+
+// Returns the farms whose milk is in the tank after these steps, in order and once each.
+fn farms_aboard(steps: [Step]) -> List<Int> {
+  var farms = List<Int>()
+  for step in steps {
+    if step.task is :pickup(farm) and step.litres > 0 { farms.push_unique(farm) }
+    if step.task is :unload(_) { farms.clear() }
+  }
+
+  farms.sorted()
 }

@@ -109,6 +109,16 @@ test "each farm is collected once or named once" {
   })
 }
 
+test "the farms left out are in the order that their milk spoils" {
+  spoils_at = each(2879, 2880, 2881)
+  expect (spoils_at <= 2880) == is_sound_after((edit c) => {
+    c.district = valley([1, 3, 5, 5])
+    for edit farm in c.district.farms[2..] { farm.litres = 3001 }
+    c.district.farms[3].spoils_at = spoils_at
+    c.plan.left_out = [3, 2].map(farm => LeftOut { farm, reason: :too_much_milk })
+  })
+}
+
 test "the milk aboard and the driving so far count" {
   expect is_sound_after((edit c) => c.collect_first_farm(2000))
   expect not is_sound_after((edit c) => c.collect_first_farm(2001))
@@ -155,14 +165,39 @@ test "a shift has no more steps once a later shift of its tanker has begun" {
   })
 }
 
-test "a tanker that isn't brought home is reported, with its milk" {
-  litres = each(0, 1200)
-  is_reported = each(true, false)
-  expect (is_reported and litres == 1200) == is_sound_after((edit c) => {
-    c.collect_first_farm(1200)
-    c.plan.rounds[0].planned.clear()
-    c.plan.left_out.push(LeftOut { farm: 1, reason: :no_tanker })
-    report = Stranded { tanker: 0, is_broken: false, place: 1, litres, farms: [0] }
-    if is_reported { c.plan.stranded.push(report) }
-  })
+// The tanker has delivered farm 2's milk, found none at farm 3, and collected farms 1 and 0. Then
+// it breaks down, or else its shift ends.
+fn is_sound_with(is_broken: Bool, reports: [Stranded]) -> Bool {
+  done: List<Step> = [
+    pickup(2, 0, 0),
+    unload(10, 1000),
+    pickup(3, 0, 30, 0),
+    drive(1, 40, 50),
+    pickup(1, 1, 50, 700),
+    pickup(0, 1, 60, 200),
+    pickup(0, 1, 70, 300),
+  ]
+
+  var situation = Situation { now: if is_broken { 80 } else { 600 }, rounds: [Round { done }] }
+  if is_broken { situation.broken_tankers.push(0) }
+  plan = Plan { rounds: situation.rounds, left_out: [], stranded: reports }
+  is_sound(valley([1, 1, 0, 0]), situation, plan)
+}
+
+test "a tanker that isn't brought home is reported once, with its milk" {
+  is_broken = each(true, false)
+  report = Stranded { tanker: 0, is_broken, place: 1, litres: 1200, farms: [1, 0] }
+  expect is_sound_with(is_broken, [report])
+  expect not is_sound_with(is_broken, [])
+  expect not is_sound_with(is_broken, [report, report])
+  expect not is_sound_with(is_broken, [report, Stranded { ..report, tanker: each(-1, 1) }])
+  expect not is_sound_with(is_broken, [Stranded { ..report, is_broken: not is_broken }])
+  expect not is_sound_with(is_broken, [Stranded { ..report, place: 0 }])
+  expect not is_sound_with(is_broken, [Stranded { ..report, litres: each(0, 1201) }])
+}
+
+test "a stranded tanker names just the farms whose milk is aboard" {
+  farms = each([], [0], [0, 0, 1], [0, 1, 2], [0, 1, 3])
+  report = Stranded { tanker: 0, is_broken: true, place: 1, litres: 1200, farms }
+  expect not is_sound_with(true, [report])
 }

@@ -97,7 +97,7 @@ fn Handover.record(edit self, step: Step) {
   match step.task {
     :pickup(farm) => {
       @litres += step.litres
-      @farms.push_unique(farm)
+      if step.litres > 0 { @farms.push_unique(farm) }
     }
     :unload(_) => {
       @litres = 0

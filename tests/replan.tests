@@ -78,6 +78,14 @@ test "a stranded tanker doesn't name milk that it has delivered" {
     == [Stranded { tanker: 0, is_broken: true, place: 1, litres: 1000, farms: [1] }]
 }
 
+test "a stranded tanker doesn't name a farm that had no milk" {
+  district = valley([5, 5])
+  done = first_pickup(0) + [pickup(1, 5, 60)]
+  found = replanned(district, Situation { ..after(district, 70, done), broken_tankers: [0] })
+  expect found.stranded
+    == [Stranded { tanker: 0, is_broken: true, place: 5, litres: 1000, farms: [1] }]
+}
+
 test "a tanker that can't get home in time is reported, and a longer shift frees it" {
   var district = valley([5, 1])
   district.shifts.push(shift_of(0, 700, 1200))
