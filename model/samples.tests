@@ -2,7 +2,8 @@
 
 import random
 import ./district { BreakRule, District, Farm, Litres, Minute, Minutes, Plant, Shift, Span, Tanker }
-import ./timetable { Step }
+import ./timetable { Step, Task }
+import ./trial { Start }
 
 pub fn span(start: Minute, end: Minute) -> Span { Span { start, end } }
 
@@ -25,6 +26,19 @@ pub fn valley(farm_places: [Int]) -> District {
     tankers: [Tanker { yard: 0, capacity: 3000 }],
     shifts: [shift_of(0, 0, 600)],
     travel: List.filled_by(10, from => List.filled_by(10, to => Minutes(10 * (from - to).abs()))),
+  }
+}
+
+// One farm is two hours away, and milks until minute 405. The round only fits its shift if the
+// driver gets there early and takes the break before it's due.
+pub fn long_haul() -> District {
+  breaks = BreakRule { max_driving: 180, max_duty: 360, length: 45 }
+  District {
+    farms: [Farm { ..farm_at(1), pumping: 15, milkings: [span(240, 405)] }],
+    plants: [Plant { place: 0, unloading: 30, hours: [span(0, 1440)] }],
+    tankers: [Tanker { yard: 0, capacity: 3000 }],
+    shifts: [Shift { tanker: 0, hours: span(240, 600), breaks }],
+    travel: [[0, 120], [120, 0]],
   }
 }
 
@@ -90,5 +104,49 @@ pub fn awkward(seed: Int, farm_count: Int, tanker_count: Int) -> District {
 
 fn any_span(edit rng: random.Rng, longest: Int) -> Span {
   start = rng.between(-50, 600)
+  span(start, start + rng.below(longest))
+}
+
+// A round of up to five stops, which may be under way. Its times are so short that limits are often
+// met exactly, and that every choice of minutes can be tried.
+pub fn cramped_round(seed: Int) -> (District, Start, List<Task>) {
+  var rng = random.new(seed)
+  farms = List.filled_by(rng.below(4), _ => Farm {
+    place: rng.below(4),
+    litres: rng.below(3),
+    pumping: rng.between(1, 3),
+    milkings: List.filled_by(rng.below(5), _ => short_span(edit rng, 10)),
+    spoils_at: rng.between(8, 80),
+  })
+
+  hours = List.filled_by(rng.between(3, 8), _ => short_span(edit rng, 30))
+  breaks = BreakRule {
+    max_driving: rng.between(3, 12),
+    max_duty: rng.between(4, 20),
+    length: rng.between(1, 9),
+  }
+
+  district = District {
+    farms,
+    plants: [Plant { place: rng.below(4), unloading: rng.between(1, 3), hours }],
+    tankers: [Tanker { yard: 0, capacity: 4 }],
+    shifts: [Shift { tanker: 0, hours: span(0, rng.between(10, 45)), breaks }],
+    travel: List.filled_by(4, _ => List.filled_by(4, _ => Minutes(rng.below(6)))),
+  }
+
+  var start = Start { shift: 0, place: 0, time: 0 }
+  if rng.chance(0.4) {
+    (start.place, start.time, start.aboard) = (rng.below(4), rng.below(12), rng.below(3))
+    (start.driven, start.on_duty_from) = (rng.below(6), start.time - rng.below(10))
+  }
+
+  var stops = List<Task>.filled_by(farms.size, farm => :pickup(farm))
+  if rng.chance(0.2) { stops.insert(rng.between(0, stops.size), :unload(0)) }
+  if rng.chance(0.9) { stops.push(:unload(0)) }
+  (district, start, stops)
+}
+
+fn short_span(edit rng: random.Rng, longest: Int) -> Span {
+  start = rng.between(-5, 35)
   span(start, start + rng.below(longest))
 }

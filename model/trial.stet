@@ -1,0 +1,143 @@
+// Says whether a shift could drive some stops, with its start and its breaks at any time.
+//
+// This is for judging the planner, so it shares no logic with it.
+
+import ./district { District, Shift, Span }
+import ./timetable { Task }
+
+// How a shift's tanker and driver stand before its planned steps.
+pub data Start {
+  shift: Int,
+  place: Int,
+  time: Int,
+  aboard: Int = 0,
+  // The driving since the last break.
+  driven: Int = 0,
+  // The end of the last break or the start of the first step. It's none before that step.
+  on_duty_from: Int? = none,
+}
+
+// A drive, a pickup or an unload. A break can come before any of them.
+type Chore { task: Task, minutes: Int }
+
+// Each stop is a pickup or an unload. The round has to end at the yard, with an empty tank.
+pub fn can_drive(district: District, start: Start, stops: [Task]) -> Bool {
+  tanker = district.tanker_of(start.shift)
+  var chores = List<Chore>(), here = start.place, aboard = start.aboard
+  for task in stops {
+    (place, minutes, load) = match task {
+      :pickup(index) => {
+        farm = district.farms[index]
+        (farm.place, farm.pumping, aboard + farm.litres)
+      }
+      :unload(index) => (district.plants[index].place, district.plants[index].unloading, 0)
+      :drive | :rest => panic("a stop is a pickup or an unload")
+    }
+
+    if load > tanker.capacity { return false }
+    if place != here {
+      chores.push(Chore { task: :drive, minutes: district.travel[here][place] })
+    }
+
+    chores.push(Chore { task, minutes })
+    (here, aboard) = (place, load)
+  }
+
+  if here != tanker.yard {
+    chores.push(Chore { task: :drive, minutes: district.travel[here][tanker.yard] })
+  }
+
+  aboard == 0 and has_time_for(district, district.shifts[start.shift], start, chores)
+}
+
+// Tries every way of cutting the chores into stretches, with a break between each and the next.
+fn has_time_for(district: District, shift: Shift, start: Start, chores: [Chore]) -> Bool {
+  if end_without_breaks(district, shift, chores, start.time) is none { return false }
+
+  // ends[n] is the soonest that the first n chores can be over.
+  var ends = List<Int?>.filled(chores.size + 1, none)
+  ends[0] = start.time
+  if start.on_duty_from is some(on_duty_from) {
+    for to in 1..=chores.size {
+      end = end_without_breaks(district, shift, chores[..to], start.time) else break
+      if start.driven + driving_in(chores[..to]) > shift.breaks.max_driving { break }
+      if end - on_duty_from > shift.breaks.max_duty { break }
+      ends[to] = end
+    }
+  }
+
+  for from in 0..chores.size {
+    is_rested = from == 0 and start.on_duty_from is none
+    ready = (ends[from] else continue) + (if is_rested { 0 } else { shift.breaks.length })
+    for to in from + 1..=chores.size {
+      end = end_of_stretch(district, shift, chores[from..to], ready) else break
+      ends[to] = min(ends[to] else end, end)
+    }
+  }
+
+  ends[chores.size] is some(end) and end <= shift.hours.end
+}
+
+// Returns the soonest that a rested driver can finish these chores without another break.
+fn end_of_stretch(district: District, shift: Shift, chores: [Chore], ready: Int) -> Int? {
+  rule = shift.breaks
+  if driving_in(chores) > rule.max_driving { return none }
+  if chores.sum(chore => chore.minutes) > rule.max_duty { return none }
+
+  // Waiting counts as duty, so a stretch that's too long is tried again from later.
+  var from = ready
+  loop {
+    end = try end_without_breaks(district, shift, chores, from)
+    if end - from <= rule.max_duty { return end }
+    from = end - rule.max_duty
+  }
+}
+
+fn driving_in(chores: [Chore]) -> Int {
+  chores.sum(chore => if chore.task is :drive { chore.minutes } else { 0 })
+}
+
+// Does each chore as soon as its farm or plant allows. Returns none if that runs past the shift.
+fn end_without_breaks(district: District, shift: Shift, chores: [Chore], from: Int) -> Int? {
+  var time = from
+  for chore in chores {
+    match chore.task {
+      :pickup(index) => {
+        farm = district.farms[index]
+        time = first_gap(farm.milkings, time, chore.minutes)
+        if time + chore.minutes > farm.spoils_at { return none }
+      }
+      :unload(index) => time = try first_opening(district.plants[index].hours, time, chore.minutes)
+      :drive | :rest => {}
+    }
+
+    time += chore.minutes
+    if time > shift.hours.end { return none }
+  }
+
+  time
+}
+
+fn first_gap(milkings: [Span], ready: Int, minutes: Int) -> Int {
+  var start = ready
+  while milkings.first_where(m => max(start, m.start) < min(start + minutes, m.end)) is some(m) {
+    start = m.end
+  }
+
+  start
+}
+
+fn first_opening(hours: [Span], ready: Int, minutes: Int) -> Int? {
+  // The plant is open from `start` to `until`.
+  var start = ready, until = ready
+  while until < start + minutes {
+    if hours.first_where(open => open.start <= until < open.end) is some(open) {
+      until = open.end
+    } else {
+      start = try hours.filter_map(open => if open.start > until { open.start } else { none }).min()
+      until = start
+    }
+  }
+
+  start
+}
