@@ -19,7 +19,9 @@
 - A farm is collected whole, in one visit. To split one, or to collect from it twice, list it twice.
 - Of milk that spoils at the same minute, the plan saves the most litres, and then the most farms.
 - Breaks are taken at a stop and never at the roadside, so no single drive is longer than the break rule allows.
-- Duty begins with a round's first step, which is put off so that the driver doesn't wait at the first farm. A later wait counts as duty, unless it's long enough to be written down as a break.
+- A round only stops at its farms and plants. It never detours to rest, or to take a quicker road.
+- A driver may start late, rest before a break is due, or rest for longer, if the round needs it. Otherwise each step is as early as it can be.
+- Duty begins with a round's first step, which is put off so that the driver doesn't wait at the first farm, unless the round needs a break there. A later wait counts as duty, unless it's long enough to be written down as a break.
 - A reason is about the farm alone on an otherwise empty round. `no_room` means that such a round exists.
 - Rounds are shortened by their minutes of driving and unloading. Waiting and breaks cost nothing, as long as they fit the shift.
 - A farm with a completed pickup is finished, whatever was pumped, even if its milk is in a broken tanker. A completed unload emptied the tank, whatever litres it records.

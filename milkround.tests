@@ -1,6 +1,6 @@
 import ./model/district { BreakRule, Minutes, Tanker, max_litres, max_minutes }
-import ./model/samples { awkward, drive, pickup, shift_of, span, unload, valley }
-import ./model/timetable { LeftOut }
+import ./model/samples { awkward, drive, long_haul, pickup, rest, shift_of, span, unload, valley }
+import ./model/timetable { LeftOut, Step }
 
 fn planned(district: District, iterations: Int = 300) -> Plan {
   plan(district, Options { iterations }, _ => true)
@@ -63,6 +63,16 @@ test "a farm that only just fits is served" {
   expect reason_after((edit d) => { d.farms[0].spoils_at = 60 }) is none
   expect reason_after((edit d) => d.farms[0].milkings.push(span(59, 520))) is none
   expect reason_after((edit d) => { d.plants[0].hours = [span(0, 130)] }) is none
+}
+
+test "a farm is served if its round only fits with a break that isn't due yet" {
+  expect planned(long_haul()).rounds[0].planned == [
+    drive(1, 240, 360),
+    rest(1, 360, 405),
+    Step { ..pickup(0, 1, 405), end: 420 },
+    drive(0, 420, 540),
+    Step { ..unload(540, 1000), end: 570 },
+  ]
 }
 
 test "the milk that spoils first is collected, even if it's far away and there's little of it" {

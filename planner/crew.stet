@@ -1,5 +1,6 @@
-// Times one leg of a round: the drive, any breaks, the wait and the work at its end.
+// Says whether a crew can drive a list of stops, and writes them out as a sheet.
 
+import ./pace { Chore, Driver, Way }
 import ./windows
 import /model/district { BreakRule, District, Farm, Litres, Minute, Minutes, Plant, Span }
 import /model/timetable { Step, Task }
@@ -23,15 +24,8 @@ pub fn Site.of_plant(index: Int, plant: Plant) -> Site {
   Site { task: :unload(index), place: plant.place, minutes: plant.unloading, litres: 0, windows }
 }
 
-// How a tanker and its driver stand between two legs.
-pub data Position {
-  place: Int,
-  time: Int,
-  aboard: Int = 0,
-  // The driving since the last break.
-  driven: Int = 0,
-  // The end of the last break or the start of the first step. It's none before that step.
-  on_duty_from: Int? = none,
+pub fn Site.work(self) -> Chore {
+  Chore { minutes: @minutes, is_drive: false, windows: @windows }
 }
 
 // A driver and a tanker, for one shift.
@@ -41,157 +35,142 @@ pub data Crew {
   ends: Minute,
   capacity: Litres,
   yard: Int,
-  start: Position,
+  // How they stand before their first planned step.
+  place: Int,
+  aboard: Int,
+  driver: Driver,
 }
 
-// The driver rests until `leaves`, drives until `arrives`, and rests or waits until `begins`.
-pub data Leg { leaves: Int, arrives: Int, rests_on_arrival: Bool, begins: Int, after: Position }
+// The drive to a stop, or at the end to the yard.
+pub data Leg {
+  from: Int,
+  to: Int,
+  drive: Minutes,
+  aboard: Int,
+  // It can't begin any sooner, even without breaks.
+  earliest: Int,
+  // The ways to do the rest of the round, on arriving.
+  ways: List<Way> = [],
+}
 
-// Counts a leg's driving and duty afresh from its times, starting again only after a full break.
-spec fn keeps_breaks(rule: BreakRule, from: Position, leg: Leg) -> Bool {
-  rests_first = leg.leaves - from.time >= rule.length
-  driven = (if rests_first { 0 } else { from.driven }) + (leg.arrives - leg.leaves)
-  duty_from = if rests_first { leg.leaves } else { from.on_duty_from else leg.leaves }
-  ends = leg.after.time
+// Returns a leg for each stop and one to the yard, or none if no choice of times can drive them.
+pub fn Crew.legs(self, district: District, sites: [Site], stops: [Int]) -> List<Leg>? {
+  var legs = List<Leg>(), from = @place, aboard = @aboard, earliest = @driver.time
+  legs.reserve(stops.size + 1)
+  for stop in stops {
+    site = sites[stop]
+    drive = district.drive_time(from, site.place)
+    legs.push(Leg { from, to: site.place, drive, aboard, earliest })
+    aboard = if site.task is :unload(_) { 0 } else { aboard + site.litres }
+    begins = try windows.earliest_start(site.windows, earliest + drive, site.minutes)
+    earliest = begins + site.minutes
+    if aboard > @capacity or earliest > @ends { return none }
+    from = site.place
+  }
 
-  drive_is_allowed = leg.after.place == from.place
-    or (driven <= rule.max_driving and leg.arrives - duty_from <= rule.max_duty)
-  work_is_allowed = if leg.rests_on_arrival {
-    leg.begins - leg.arrives >= rule.length and ends - leg.begins <= rule.max_duty
+  drive = district.drive_time(from, @yard)
+  if aboard > 0 or earliest + drive > @ends { return none }
+  legs.push(Leg { from, to: @yard, drive, aboard, earliest, ways: [Way { latest: @ends }] })
+  for at, stop in reverse stops {
+    var ways = @ways_to_leave(legs[at + 1])
+    pace.put_first(@breaks, sites[stop].work(), edit ways)
+    legs[at].ways = ways
+  }
+
+  // A driver with nothing left to do needs no break, however overdue it is.
+  is_done = stops.is_empty() and @place == @yard
+  if is_done or @driver.can_go_on(@breaks, @ways_to_leave(legs[0])) { legs } else { none }
+}
+
+fn Crew.ways_to_leave(self, leg: Leg) -> List<Way> {
+  var ways = copy leg.ways
+  if leg.from != leg.to { pace.put_first(@breaks, Chore.drive(leg.drive), edit ways) }
+  ways
+}
+
+// Returns stops that serve one farm and no other. The plants are the sites from `first_plant` on.
+pub fn Crew.lone_round(
+  self,
+  district: District,
+  sites: [Site],
+  farm: Int,
+  first_plant: Int,
+) -> List<Int>? {
+  plants = List.filled_by(sites.size - first_plant, at => first_plant + at)
+  is_dry = sites[farm].litres == 0
+  var tries: List<List<Int>> = if is_dry and @aboard == 0 {
+    [[farm]]
   } else {
-    driven <= rule.max_driving and ends - duty_from <= rule.max_duty
+    plants.map(plant => [farm, plant])
   }
 
-  drive_is_allowed and work_is_allowed
-}
-
-// Times the next visit, or returns none if it can't be made. A break is put off until it's due,
-// except that any wait that's long enough is taken as one.
-pub fn Crew.visit(self, district: District, from: Position, site: Site) -> Leg? {
-  claim if result is some(leg) {
-    leg.after.aboard == (if site.task is :unload(_) { 0 } else { from.aboard + site.litres })
-      and leg.after.aboard <= @capacity
+  // A tanker that has milk aboard may unload first.
+  if @aboard > 0 {
+    for first in plants {
+      if is_dry {
+        tries.push([first, farm])
+      } else {
+        for plant in plants { tries.push([first, farm, plant]) }
+      }
+    }
   }
 
-  // The steps follow each other, and the work is in one of the site's windows and in the shift.
-  claim if result is some(leg) {
-    from.time <= leg.leaves
-      and leg.arrives == leg.leaves + district.drive_time(from.place, site.place)
-      and leg.arrives <= leg.begins
-      and leg.after.time == leg.begins + site.minutes
-      and leg.after.time <= @ends
-      and site.windows.any(window => window.start <= leg.begins and leg.after.time <= window.end)
-  }
-
-  claim if result is some(leg) { keeps_breaks(@breaks, from, leg) }
-
-  aboard = if site.task is :unload(_) { 0 } else { from.aboard + site.litres }
-  if aboard > @capacity or site.minutes > @breaks.max_duty { return none }
-
-  drive = district.drive_time(from.place, site.place)
-  ready = if from.on_duty_from is none { try @set_out(from, drive, site) } else { from }
-  arrived = try @drive_to(ready, site.place, drive)
-
-  var begins = try windows.earliest_start(site.windows, arrived.time, site.minutes)
-  var after = Position { ..arrived, aboard }
-  rests_on_arrival =
-    begins - arrived.time >= @breaks.length or @needs_break(arrived, 0, begins + site.minutes)
-  if rests_on_arrival {
-    begins = try windows.earliest_start(site.windows, arrived.time + @breaks.length, site.minutes)
-    (after.driven, after.on_duty_from) = (0, begins)
-  }
-
-  after.time = begins + site.minutes
-  if after.time > @ends { return none }
-  Leg { leaves: arrived.time - drive, arrives: arrived.time, rests_on_arrival, begins, after }
-}
-
-// Times the drive to the yard, or returns none if the round can't end from here.
-pub fn Crew.go_home(self, district: District, from: Position) -> Leg? {
-  claim if result is some(leg) {
-    from.aboard <= 0 and leg.after.place == @yard and leg.arrives <= @ends
-  }
-
-  claim if result is some(leg) {
-    if from.on_duty_from is not none and from.place != @yard { keeps_breaks(@breaks, from, leg) }
-  }
-
-  drive = district.drive_time(from.place, @yard)
-  after = try @drive_to(from, @yard, drive)
-  if after.aboard > 0 or after.time > @ends { return none }
-  arrives = after.time
-  Leg { leaves: arrives - drive, arrives, rests_on_arrival: false, begins: arrives, after }
-}
-
-// Says whether the round can end from here, with an unload on the way if there's milk aboard.
-pub fn Crew.can_finish(self, district: District, from: Position, plants: [Site]) -> Bool {
-  if from.aboard == 0 { return @go_home(district, from) is not none }
-  plants.any(plant => {
-    unload = @visit(district, from, plant) else return false
-    @go_home(district, unload.after) is not none
-  })
-}
-
-// Puts off the start of duty, so that the driver doesn't wait at the first site.
-fn Crew.set_out(self, from: Position, drive: Int, site: Site) -> Position? {
-  lead = if drive + site.minutes > @breaks.max_duty { drive + @breaks.length } else { drive }
-  begins = try windows.earliest_start(site.windows, from.time + lead, site.minutes)
-  Position { ..from, time: begins - lead, on_duty_from: begins - lead }
-}
-
-// Takes a break first if one would fall due on the road.
-fn Crew.drive_to(self, from: Position, place: Int, drive: Int) -> Position? {
-  if place == from.place { return from }
-  if drive > @breaks.max_driving or drive > @breaks.max_duty { return none }
-
-  if @needs_break(from, drive, from.time + drive) {
-    leaves = from.time + @breaks.length
-    return Position { ..from, place, time: leaves + drive, driven: drive, on_duty_from: leaves }
-  }
-
-  Position { ..from, place, time: from.time + drive, driven: from.driven + drive }
-}
-
-// Says whether a driver has to rest before work that has this much driving and ends then.
-fn Crew.needs_break(self, from: Position, drive: Int, until: Int) -> Bool {
-  from.driven + drive > @breaks.max_driving
-    or until - (from.on_duty_from else from.time) > @breaks.max_duty
+  tries.first_where(stops => @legs(district, sites, stops) is not none)
 }
 
 // Writes a round out as steps, or returns none if it can't be driven.
 pub fn Crew.sheet(self, district: District, sites: [Site], stops: [Int]) -> List<Step>? {
-  var steps = List<Step>(), at = @start
-  for stop in stops {
-    site = sites[stop]
-    leg = try @visit(district, at, site)
-    write_journey(edit steps, at, leg)
-    litres = if site.task is :unload(_) { at.aboard } else { site.litres }
-    steps.push(Step {
-      task: site.task,
-      place: site.place,
-      start: leg.begins,
-      end: leg.after.time,
-      litres,
-    })
+  legs = try @legs(district, sites, stops)
+  var sheet = Sheet { steps: [], place: @place, driver: @driver }
+  for at, leg in legs {
+    if leg.from != leg.to {
+      drive = Chore.drive(leg.drive)
+      var leaves = @first_chance(sheet.driver, drive, leg.ways)
+      if sheet.driver.on_duty_from is none and at < stops.size {
+        leaves = @set_out(leg, leaves, sites[stops[at]])
+      }
 
-    at = leg.after
+      step = Step { task: :drive, place: leg.to, start: leaves, end: leaves + leg.drive }
+      sheet.write(@breaks, drive, step)
+    }
+
+    if at < stops.size {
+      site = sites[stops[at]]
+      start = @first_chance(sheet.driver, site.work(), @ways_to_leave(legs[at + 1]))
+      litres = if site.task is :unload(_) { leg.aboard } else { site.litres }
+      step = Step { task: site.task, place: leg.to, start, end: start + site.minutes, litres }
+      sheet.write(@breaks, site.work(), step)
+    }
   }
 
-  write_journey(edit steps, at, try @go_home(district, at))
-  steps
+  sheet.steps
 }
 
-fn write_journey(edit steps: List<Step>, from: Position, leg: Leg) {
-  place = leg.after.place
-  if from.on_duty_from is not none and leg.leaves > from.time {
-    steps.push(Step { task: :rest, place: from.place, start: from.time, end: leg.leaves })
+fn Crew.first_chance(self, driver: Driver, chore: Chore, ahead: [Way]) -> Int {
+  driver.first_chance(@breaks, chore, ahead) else panic("each step leaves a way open")
+}
+
+// The steps so far, and how they leave the tanker and its driver.
+type Sheet { steps: List<Step>, place: Int, driver: Driver }
+
+// Adds a chore's step, and any break that comes before it.
+fn Sheet.write(edit self, rule: BreakRule, chore: Chore, step: Step) {
+  if @driver.rests_until(rule, step.start) {
+    @steps.push(Step { task: :rest, place: @place, start: @driver.time, end: step.start })
   }
 
-  if place != from.place {
-    steps.push(Step { task: :drive, place, start: leg.leaves, end: leg.arrives })
+  @steps.push(step)
+  @place = step.place
+  @driver = @driver.after(rule, chore, step.start)
+}
+
+// Puts off the first drive, so that the driver doesn't wait at the first site, or only for a break.
+fn Crew.set_out(self, leg: Leg, soonest: Int, site: Site) -> Int {
+  begins =
+    windows.earliest_start(site.windows, soonest + leg.drive, site.minutes) else return soonest
+  for leaves in [begins - leg.drive, begins - leg.drive - @breaks.length] {
+    if @driver.can_begin(@breaks, Chore.drive(leg.drive), leaves, leg.ways) { return leaves }
   }
 
-  if leg.rests_on_arrival {
-    steps.push(Step { task: :rest, place, start: leg.arrives, end: leg.begins })
-  }
+  soonest
 }

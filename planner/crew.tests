@@ -1,27 +1,30 @@
-import /model/samples { drive, pickup, rest, span, unload, valley }
+import /model/samples { cramped_round, drive, pickup, rest, span, unload, valley }
+import /model/trial { Start }
+
+// Writes out the sheet of the district's first shift. The plant's stop follows the farms'.
+fn sheet_from(district: District, start: Start, stops: [Int]) -> List<Step>? {
+  var sites = List.filled_by(district.farms.size, farm => Site.of_farm(farm, district.farms[farm]))
+  sites.push(Site.of_plant(0, district.plants[0]))
+
+  crew = Crew {
+    shift: 0,
+    breaks: district.shifts[0].breaks,
+    ends: district.shifts[0].hours.end,
+    capacity: district.tankers[0].capacity,
+    yard: 0,
+    place: start.place,
+    aboard: start.aboard,
+    driver: Driver { time: start.time, driven: start.driven, on_duty_from: start.on_duty_from },
+  }
+
+  crew.sheet(district, sites, stops)
+}
 
 // Farm 0 is 20 minutes from the yard, and farm 1 is 30 minutes further. Stop 2 is the plant.
 fn sheet_after(stops: [Int], change: fn(edit District)) -> List<Step>? {
   var district = valley([2, 5])
   change(edit district)
-
-  sites: List<Site> = [
-    Site.of_farm(0, district.farms[0]),
-    Site.of_farm(1, district.farms[1]),
-    Site.of_plant(0, district.plants[0]),
-  ]
-
-  shift = district.shifts[0]
-  crew = Crew {
-    shift: 0,
-    breaks: shift.breaks,
-    ends: shift.hours.end,
-    capacity: district.tankers[0].capacity,
-    yard: 0,
-    start: Position { place: 0, time: shift.hours.start },
-  }
-
-  crew.sheet(district, sites, stops)
+  sheet_from(district, Start { shift: 0, place: 0, time: 0 }, stops)
 }
 
 fn both_farms_after(change: fn(edit District)) -> List<Step> {
@@ -63,6 +66,26 @@ test "a break comes before the work that would pass the limit" {
   expect steps[5..] == [rest(0, 120, 165), unload(165, 2000)]
 }
 
+test "a driver starts late, if a wait would otherwise call for a break that doesn't fit" {
+  steps = both_farms_after((edit d) => {
+    d.farms[1].milkings.push(span(0, 100))
+    d.shifts[0].breaks.max_duty = 150
+    d.shifts[0].hours.end = 180
+  })
+
+  expect steps[..4] == [drive(2, 30, 50), pickup(0, 2, 50), drive(5, 60, 90), pickup(1, 5, 100)]
+}
+
+test "a driver who has to rest at the first farm arrives just in time for that" {
+  steps = both_farms_after((edit d) => {
+    d.farms[0].milkings.push(span(0, 200))
+    d.shifts[0].breaks.max_driving = 80
+    d.shifts[0].hours.end = 320
+  })
+
+  expect steps[..3] == [drive(2, 135, 155), rest(2, 155, 200), pickup(0, 2, 200)]
+}
+
 test "a round that can't be driven has no sheet" {
   expect sheet_after([0, 1], (edit _) => {}) is none
   expect sheet_after([0, 1, 2], (edit d) => { d.tankers[0].capacity = 1999 }) is none
@@ -70,4 +93,14 @@ test "a round that can't be driven has no sheet" {
   expect sheet_after([0, 1, 2], (edit d) => { d.shifts[0].hours.end = 139 }) is none
   expect sheet_after([0, 1, 2], (edit d) => { d.shifts[0].hours.end = 140 }) is not none
   expect sheet_after([0, 1, 2], (edit d) => { d.shifts[0].breaks.max_driving = 49 }) is none
+}
+
+test "a round has a sheet just when some choice of times can drive it" {
+  set_time_limit(120s)
+  for seed in 0..50_000 {
+    (district, start, tasks) = cramped_round(seed)
+    stops = tasks.map(task => if task is :pickup(farm) { farm } else { district.farms.size })
+    expect (seed, sheet_from(district, start, stops) is not none)
+      == (seed, trial.can_drive(district, start, tasks))
+  }
 }

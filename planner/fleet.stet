@@ -1,6 +1,7 @@
 // Works out from the completed steps where each tanker is, what it holds, and who can drive on.
 
-import ./crew { Crew, Position, Site }
+import ./crew { Crew, Site }
+import ./pace { Driver }
 import /model/district { BreakRule, District }
 import /model/timetable { Situation, Step, Stranded }
 
@@ -41,7 +42,7 @@ fn Fleet.add(edit self, district: District, situation: Situation, sites: [Site],
     if is_broken or (done.is_empty() and state.place != yard) { continue }
     crew = crew_for(district, shift, state, done)
     printed = @still_to_do(district, crew, situation.rounds[shift].planned)
-    stops = if crew.sheet(district, sites, printed) is not none {
+    stops = if crew.legs(district, sites, printed) is not none {
       printed
     } else {
       way_home(district, sites, crew) else continue
@@ -61,7 +62,7 @@ fn Fleet.add(edit self, district: District, situation: Situation, sites: [Site],
 
 // Returns a sheet's stops, less the farms that are taken care of and the unloads of an empty tank.
 fn Fleet.still_to_do(self, district: District, crew: Crew, sheet: [Step]) -> List<Int> {
-  var stops = List<Int>(), is_loaded = crew.start.aboard > 0
+  var stops = List<Int>(), is_loaded = crew.aboard > 0
   for step in sheet {
     if step.task is :pickup(farm) and @unplaced.has(farm) and not stops.has(farm) {
       stops.push(farm)
@@ -77,14 +78,12 @@ fn Fleet.still_to_do(self, district: District, crew: Crew, sheet: [Step]) -> Lis
 
 // Returns the stops of the shortest round that only unloads whatever is aboard, and goes home.
 fn way_home(district: District, sites: [Site], crew: Crew) -> List<Int>? {
-  if crew.start.aboard == 0 { return crew.sheet(district, sites, []).map(_ => List<Int>()) }
+  if crew.aboard == 0 { return crew.legs(district, sites, []).map(_ => List<Int>()) }
 
   var ways = List<(Int, Int)>()
   for plant in district.farms.size..sites.size {
-    steps = crew.sheet(district, sites, [plant]) else continue
-    ways.push(
-      (steps.sum(step => if step.task is :rest { 0 } else { step.end - step.start }), plant)
-    )
+    legs = crew.legs(district, sites, [plant]) else continue
+    ways.push((legs.sum(leg => Int(leg.drive)) + sites[plant].minutes, plant))
   }
 
   (_, plant) = try ways.min()
@@ -110,28 +109,25 @@ fn Handover.record(edit self, step: Step) {
 fn crew_for(district: District, shift: Int, state: Handover, done: [Step]) -> Crew {
   terms = district.shifts[shift]
   tanker = district.tankers[terms.tanker]
-  var start = Position {
-    place: state.place,
-    time: max(state.free_at, terms.hours.start),
-    aboard: state.litres,
-  }
-
-  for step in done { count_duty(edit start, terms.breaks, step) }
+  var driver = Driver { time: max(state.free_at, terms.hours.start) }
+  for step in done { count_duty(edit driver, terms.breaks, step) }
   Crew {
     shift,
     breaks: terms.breaks,
     ends: terms.hours.end,
     capacity: tanker.capacity,
     yard: tanker.yard,
-    start,
+    place: state.place,
+    aboard: state.litres,
+    driver,
   }
 }
 
-fn count_duty(edit position: Position, rule: BreakRule, step: Step) {
+fn count_duty(edit driver: Driver, rule: BreakRule, step: Step) {
   minutes = step.end - step.start
-  if position.on_duty_from is none { position.on_duty_from = step.start }
-  if step.task is :drive { position.driven += minutes }
+  if driver.on_duty_from is none { driver.on_duty_from = step.start }
+  if step.task is :drive { driver.driven += minutes }
   if step.task is :rest and minutes >= rule.length {
-    (position.driven, position.on_duty_from) = (0, step.end)
+    (driver.driven, driver.on_duty_from) = (0, step.end)
   }
 }

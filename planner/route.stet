@@ -1,7 +1,8 @@
 // One crew's stops, and the ways of adding a farm to them.
 
-import ./crew { Position }
+import ./crew { Leg }
 import ./job { Job }
+import ./pace { Chore, Way }
 
 // A list of stops that its crew can drive.
 pub type Route {
@@ -16,11 +17,8 @@ pub type Route {
 
 // What's needed to price a detour at one point of a route, without timing the whole route.
 type Gap {
-  from: Position,
-  // The place of the next stop, and the drive to it.
-  to: Int,
-  drive: Int,
-  // Arriving there any later would miss a window or the shift's end, even without breaks.
+  leg: Leg,
+  // Arriving any later would leave no way to finish the round.
   latest: Int,
   // The milk that's collected between here and the next unload.
   litres_ahead: Int = 0,
@@ -29,35 +27,23 @@ type Gap {
 
 // Returns none if the crew can't drive these stops.
 pub fn Route.of(job: Job, crew: Int, take stops: List<Int>) -> Route? {
-  team = job.crews[crew]
-  var gaps = List<Gap>(), at = team.start
-  gaps.reserve(stops.size + 1)
-  for stop in stops {
-    leg = try team.visit(job.district, at, job.sites[stop])
-    gaps.push(Gap {
-      from: at,
-      to: leg.after.place,
-      drive: leg.arrives - leg.leaves,
-      latest: team.ends,
-    })
-
-    at = leg.after
+  legs = try job.crews[crew].legs(job.district, job.sites, stops)
+  var gaps = List<Gap>()
+  gaps.reserve(legs.size)
+  for leg in take legs {
+    last = leg.ways.max_by(way => way.latest) else panic("a leg that can be driven has a way on")
+    gaps.push(Gap { latest: last.latest, leg })
   }
-
-  home = try team.go_home(job.district, at)
-  gaps.push(Gap { from: at, to: team.yard, drive: home.arrives - home.leaves, latest: team.ends })
 
   for index, stop in reverse stops {
     site = job.sites[stop]
     next = gaps[index + 1]
-    closes = site.windows.last() else panic("a site that was visited has a window")
     edit gap = gaps[index]
-    gap.latest = min(next.latest - next.drive, closes.end) - site.minutes
     gap.litres_ahead = if job.is_farm(stop) { site.litres + next.litres_ahead } else { 0 }
     gap.has_unload_ahead = next.has_unload_ahead or not job.is_farm(stop)
   }
 
-  driving = gaps.sum(gap => gap.drive)
+  driving = gaps.sum(gap => Int(gap.leg.drive))
   cost = driving + stops.sum(stop => job.stop_costs[crew][stop])
   Route { crew, stops, driving, cost, gaps }
 }
@@ -65,7 +51,7 @@ pub fn Route.of(job: Job, crew: Int, take stops: List<Int>) -> Route? {
 // Drops some stops, and any unload that's left with nothing to unload. Returns none if the rest
 // can't be driven, as when the only short road led through a dropped farm.
 pub fn Route.without(self, job: Job, is_dropped: fn(Int, Int) -> Bool) -> Route? {
-  var stops = List<Int>(), aboard = job.crews[@crew].start.aboard
+  var stops = List<Int>(), aboard = job.crews[@crew].aboard
   for index, stop in @stops {
     if is_dropped(index, stop) or (aboard == 0 and not job.is_farm(stop)) { continue }
     aboard = if job.is_farm(stop) { aboard + job.sites[stop].litres } else { 0 }
@@ -110,11 +96,11 @@ pub fn Route.cheapest_insertion(
   for at, gap in @gaps {
     // An unload after the farm takes the place of one that would be left with nothing to do.
     resume = if at < @stops.size and not job.is_farm(@stops[at]) { at + 1 } else { at }
-    if gap.from.time + site.minutes > @gaps[resume].latest { continue }
+    if gap.leg.earliest + site.minutes > @gaps[resume].latest { continue }
 
-    aboard = gap.from.aboard
+    aboard = gap.leg.aboard
     fits_ahead = gap.has_unload_ahead and litres + gap.litres_ahead <= capacity
-    if litres == 0 or (fits_ahead and aboard + litres + gap.litres_ahead <= capacity) {
+    if (litres == 0 or fits_ahead) and aboard + litres + gap.litres_ahead <= capacity {
       @consider(job, Insertion { at, resume: at, first: farm }, edit best, is_skipped)
     }
 
@@ -150,7 +136,7 @@ inline fn Route.consider(
   first = job.sites[insertion.first]
   var driving = 0, working: Int = first.minutes, place = first.place
   stop_costs = job.stop_costs[@crew]
-  var cost = stop_costs[insertion.first] - gap.drive
+  var cost = stop_costs[insertion.first] - gap.leg.drive
   if insertion.second is some(stop) {
     second = job.sites[stop]
     driving += job.district.drive_time(place, second.place)
@@ -159,35 +145,45 @@ inline fn Route.consider(
     place = second.place
   }
 
-  driving += job.district.drive_time(place, rejoin.to)
+  driving += job.district.drive_time(place, rejoin.leg.to)
   cost += driving
-  if insertion.resume > insertion.at { cost -= rejoin.drive + stop_costs[@stops[insertion.at]] }
-  spare = rejoin.latest - gap.from.time - driving - working
+  if insertion.resume > insertion.at { cost -= rejoin.leg.drive + stop_costs[@stops[insertion.at]] }
+  spare = rejoin.latest - gap.leg.earliest - driving - working
   if cost >= best.limit or spare < 0 { return }
 
   // The drive there is read last. It's in another row of the table for each gap, and so is slow.
-  there = job.district.drive_time(gap.from.place, first.place)
+  there = job.district.drive_time(gap.leg.from, first.place)
   cost += there
   if cost >= best.limit or spare < there { return }
-  if @end_after(job, insertion) is not none and not is_skipped() {
+  if @has_time_for(job, insertion) and not is_skipped() {
     best = Best { limit: cost, found: Insertion { ..insertion, cost } }
   }
 }
 
-// Returns when the crew would get home, or none if it couldn't drive the new route.
-fn Route.end_after(self, job: Job, insertion: Insertion) -> Int? {
+// Works back to the start, from the ways that the route already has after the insertion.
+fn Route.has_time_for(self, job: Job, insertion: Insertion) -> Bool {
   team = job.crews[@crew]
-  var at =
-    (try team.visit(job.district, @gaps[insertion.at].from, job.sites[insertion.first])).after
-  if insertion.second is some(stop) {
-    at = (try team.visit(job.district, at, job.sites[stop])).after
+  rejoin = @gaps[insertion.resume].leg
+  var ways = copy rejoin.ways, place = rejoin.to
+  if insertion.second is some(stop) { @step_back(job, stop, edit place, edit ways) }
+  @step_back(job, insertion.first, edit place, edit ways)
+  drive = job.district.drive_time(@gaps[insertion.at].leg.from, place)
+  pace.put_first(team.breaks, Chore.drive(drive), edit ways)
+
+  for index, stop in reverse @stops[..insertion.at] {
+    if ways.all(way => way.latest < @gaps[index + 1].leg.earliest) { return false }
+    pace.put_first(team.breaks, job.sites[stop].work(), edit ways)
+    pace.put_first(team.breaks, Chore.drive(@gaps[index].leg.drive), edit ways)
   }
 
-  for index in insertion.resume..@stops.size {
-    leg = try team.visit(job.district, at, job.sites[@stops[index]])
-    if leg.begins > @gaps[index].latest { return none }
-    at = leg.after
-  }
+  team.driver.can_go_on(team.breaks, ways)
+}
 
-  team.go_home(job.district, at)?.arrives
+// Turns the ways on from arriving at a place into those from arriving at the stop before it.
+fn Route.step_back(self, job: Job, stop: Int, edit place: Int, edit ways: List<Way>) {
+  site = job.sites[stop]
+  rule = job.crews[@crew].breaks
+  pace.put_first(rule, Chore.drive(job.district.drive_time(site.place, place)), edit ways)
+  pace.put_first(rule, site.work(), edit ways)
+  place = site.place
 }

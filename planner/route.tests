@@ -72,7 +72,7 @@ fn least_cost(job: Job, route: Route, farm: Int) -> Int? {
 
 fn has_empty_unload(job: Job, tried: Route) -> Bool {
   any at in 0..tried.stops.size {
-    not job.is_farm(tried.stops[at]) and tried.gaps[at].from.aboard == 0
+    not job.is_farm(tried.stops[at]) and tried.gaps[at].leg.aboard == 0
   }
 }
 

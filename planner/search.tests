@@ -1,26 +1,35 @@
-// Compares the search with trying every plan, on districts that are small enough.
+// Compares the search with trying every plan, on districts that are small enough. The plans
+// that are tried are timed and priced without the planner, or both could miss the same one.
 
-import ./route { Route }
 import /model/district { District }
 import /model/samples { awkward }
-import /model/timetable { Situation }
+import /model/timetable { Situation, Task }
+import /model/trial { Start }
 
-// Returns the least cost for each set of farms that a crew can serve. A set is a bit mask.
-fn least_cost(job: Job, crew: Int) -> Map<Int, Int> {
+// Returns the least cost for each set of farms that a shift can serve. A set is a bit mask.
+fn least_cost(district: District, shift: Int) -> Map<Int, Int> {
+  yard = district.tanker_of(shift).yard
+  start = Start { shift, place: yard, time: district.shifts[shift].hours.start }
   var least = Map<Int, Int>()
-  var pending: List<(List<Int>, Int)> = [([], 0)]
-  while pending.pop() is some((stops, served)) {
-    if Route.of(job, crew, stops) is some(route) {
-      least[served] = min(least.get(served) else route.cost, route.cost)
+
+  // Each entry is some stops, the farms among them, the place that they reach and their cost.
+  var pending: List<(List<Task>, Int, Int, Int)> = [([], 0, yard, 0)]
+  while pending.pop() is some((stops, served, here, cost)) {
+    if trial.can_drive(district, start, stops) {
+      total = cost + district.drive_time(here, yard)
+      least[served] = min(least.get(served) else total, total)
     }
 
-    has_milk = stops.last() is some(last) and job.is_farm(last)
-    for stop in 0..job.sites.size {
-      if not job.is_farm(stop) {
-        if has_milk { pending.push((stops + [stop], served)) }
-      } else if (served & (1 << stop)) == 0 {
-        pending.push((stops + [stop], served | (1 << stop)))
-      }
+    for index, farm in district.farms {
+      if (served & (1 << index)) != 0 { continue }
+      more = cost + district.drive_time(here, farm.place)
+      pending.push((stops + [:pickup(index)], served | (1 << index), farm.place, more))
+    }
+
+    if stops.last() is not some(:pickup(_)) { continue }
+    for index, plant in district.plants {
+      more = cost + district.drive_time(here, plant.place) + plant.unloading
+      pending.push((stops + [:unload(index)], served, plant.place, more))
     }
   }
 
@@ -42,11 +51,11 @@ fn losses(district: District, is_lost: fn(Int) -> Bool) -> List<(Int, Int)> {
 }
 
 // Returns the losses and the cost of the best of all plans.
-fn optimum(job: Job) -> (List<(Int, Int)>, Int) {
+fn optimum(district: District) -> (List<(Int, Int)>, Int) {
   var plans = Map.of_pairs([(0, 0)])
-  for crew in 0..job.crews.size {
+  for shift in 0..district.shifts.size {
     var more = Map<Int, Int>()
-    for added, cost in least_cost(job, crew) {
+    for added, cost in least_cost(district, shift) {
       for served, before in plans {
         if (served & added) != 0 { continue }
         more[served | added] = min(more.get(served | added) else Int.max_value(), before + cost)
@@ -57,10 +66,10 @@ fn optimum(job: Job) -> (List<(Int, Int)>, Int) {
   }
 
   scores = plans.map((served, cost) => {
-    (losses(job.district, farm => (served & (1 << farm)) == 0), cost)
+    (losses(district, farm => (served & (1 << farm)) == 0), cost)
   })
 
-  scores.min() else panic("every crew can stay at home")
+  scores.min() else panic("every driver can stay at home")
 }
 
 // Makes every road a shortest way, as in a real travel table, and gives every farm some milk.
@@ -87,10 +96,11 @@ test "on four farms, the search finds the best of all plans" {
   for seed in List.filled_by(300, seed => seed) + [1093, 2605] {
     district = with_real_roads(awkward(seed, 4, 2))
     situation = Situation.before_the_day(district)
-    job = Job(district, situation, Options {})
-    found = improve(job, Draft.first(job), Options { iterations: 1000 }, _ => true)
+    options = Options { iterations: 1000, familiar_minutes: 0, printed_minutes: 0 }
+    job = Job(district, situation, options)
+    found = improve(job, Draft.first(job), options, _ => true)
     lost = losses(district, farm => found.left_out.has(farm))
-    expect (seed, (lost, found.score(job).cost)) == (seed, optimum(job))
+    expect (seed, (lost, found.score(job).cost)) == (seed, optimum(district))
   }
 }
 

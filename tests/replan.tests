@@ -35,6 +35,14 @@ test "a tanker that took on more than expected unloads before its next farm" {
   expect found.left_out.is_empty()
 }
 
+test "a tanker that's overfull unloads before it calls even at a dry farm" {
+  var district = valley([5, 5])
+  district.farms[1].litres = 0
+  found = replanned(district, after(district, 60, first_pickup(3001)))
+  expect found.rounds[0].planned[..2] == [drive(0, 60, 110), unload(110, 3001)]
+  expect found.left_out.is_empty()
+}
+
 test "a step that's under way is finished first" {
   district = valley([5])
   found = replanned(district, after(district, 20, [drive(5, 0, 50)]))
