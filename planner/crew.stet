@@ -41,6 +41,12 @@ pub data Crew {
   driver: Driver,
 }
 
+// Returns the most work that's left in the shift, once its breaks are taken out.
+pub fn Crew.most_work(self) -> Int {
+  (left, cycle) = (@ends - @driver.time, @breaks.max_duty + @breaks.length)
+  left / cycle * @breaks.max_duty + min(left % cycle, @breaks.max_duty)
+}
+
 // The drive to a stop, or at the end to the yard.
 pub data Leg {
   from: Int,

@@ -72,13 +72,15 @@ pub inline fn put_first(rule: BreakRule, chore: Chore, edit ways: List<Way>) {
 // Returns the ways to do a chore and then follow one of the ways ahead.
 fn ways_before(rule: BreakRule, chore: Chore, ahead: [Way]) -> List<Way> {
   var ways = List<Way>()
+  last = ahead.max_by(way => way.latest) else return ways
+  rested = Way { latest: last.latest - rule.length }
   for window in reverse chore.windows {
+    if window.start > last.latest { continue }
     for way in ahead {
       if way.headed_by(rule, chore, window) is some(longer) { add(rule, edit ways, longer) }
-
-      rested = Way { latest: way.latest - rule.length }
-      if rested.headed_by(rule, chore, window) is some(longer) { add(rule, edit ways, longer) }
     }
+
+    if rested.headed_by(rule, chore, window) is some(longer) { add(rule, edit ways, longer) }
   }
 
   ways

@@ -11,6 +11,8 @@ pub type Route {
   pub readonly driving: Int,
   // The driving and the cost of each stop, in minutes.
   pub readonly cost: Int,
+  // The most driving, pumping and unloading that could be added, even with no waits.
+  spare: Int,
   // One before each stop, and one before the drive home.
   gaps: List<Gap>,
 }
@@ -45,7 +47,8 @@ pub fn Route.of(job: Job, crew: Int, take stops: List<Int>) -> Route? {
 
   driving = gaps.sum(gap => Int(gap.leg.drive))
   cost = driving + stops.sum(stop => job.stop_costs[crew][stop])
-  Route { crew, stops, driving, cost, gaps }
+  working = driving + stops.sum(stop => Int(job.sites[stop].minutes))
+  Route { crew, stops, driving, cost, spare: job.crews[crew].most_work() - working, gaps }
 }
 
 // Drops some stops, and any unload that's left with nothing to unload. Returns none if the rest
@@ -91,6 +94,8 @@ pub fn Route.cheapest_insertion(
   capacity = job.crews[@crew].capacity
   site = job.sites[farm]
   litres = site.litres
+  stop_costs = job.stop_costs[@crew]
+  cost_with_unload = stop_costs[farm] + (stop_costs[job.first_plant()..].min() else 0)
   var best = Best { limit }
 
   for at, gap in @gaps {
@@ -103,6 +108,9 @@ pub fn Route.cheapest_insertion(
     if (litres == 0 or fits_ahead) and aboard + litres + gap.litres_ahead <= capacity {
       @consider(job, Insertion { at, resume: at, first: farm }, edit best, is_skipped)
     }
+
+    // An extra unload often costs too much, whatever the driving.
+    if resume == at and cost_with_unload - gap.leg.drive >= best.limit { continue }
 
     // Only dry farms lie between here and the next unload, so an unload now would leave it idle.
     idles_unload = resume == at and gap.has_unload_ahead and gap.litres_ahead == 0
@@ -147,8 +155,14 @@ inline fn Route.consider(
 
   driving += job.district.drive_time(place, rejoin.leg.to)
   cost += driving
-  if insertion.resume > insertion.at { cost -= rejoin.leg.drive + stop_costs[@stops[insertion.at]] }
-  spare = rejoin.latest - gap.leg.earliest - driving - working
+  var room = @spare + gap.leg.drive
+  if insertion.resume > insertion.at {
+    unload = @stops[insertion.at]
+    cost -= rejoin.leg.drive + stop_costs[unload]
+    room += rejoin.leg.drive + job.sites[unload].minutes
+  }
+
+  spare = min(room, rejoin.latest - gap.leg.earliest) - driving - working
   if cost >= best.limit or spare < 0 { return }
 
   // The drive there is read last. It's in another row of the table for each gap, and so is slow.
