@@ -22,7 +22,8 @@
 - A round only stops at its farms and plants. It never detours to rest, or to take a quicker road.
 - A driver may start late, rest before a break is due, or rest for longer, if the round needs it. Otherwise each step is as early as it can be.
 - Duty begins with a round's first step, which is put off so that the driver doesn't wait at the first farm, unless the round needs a break there. A later wait counts as duty, unless it's long enough to be written down as a break.
-- A reason is about the farm alone on an otherwise empty round. `no_room` means that such a round exists.
+- A reason is about the farm alone on an otherwise empty round. `no_room` means that such a round exists. In a district with no plants, milk that would fit a tanker is left out as `plants_closed`.
+- A shift is available if it can finish its sheet, or drive straight to a plant and home.
 - Rounds are shortened by their minutes of driving and unloading. Waiting and breaks cost nothing, as long as they fit the shift.
 - A farm with a completed pickup is finished, whatever was pumped, even if its milk is in a broken tanker. A completed unload emptied the tank, whatever litres it records.
 - Only a recorded rest of the full length counts as a break. Idle time before a replan doesn't.

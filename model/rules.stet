@@ -4,7 +4,9 @@
 // plain, even where that's slow.
 
 import ./district { BreakRule, District, Farm, Plant, Shift }
+import ./left_out
 import ./timetable { Plan, Round, Situation, Step }
+import ./trial { Start }
 
 pub fn is_sound(district: District, situation: Situation, plan: Plan) -> Bool {
   plan.rounds.size == district.shifts.size
@@ -15,6 +17,53 @@ pub fn is_sound(district: District, situation: Situation, plan: Plan) -> Bool {
     and every tanker in 0..district.tankers.size {
       is_day_drivable(district, plan, tanker, situation.broken_tankers.has(tanker))
     }
+    and has_good_reasons(district, plan, available_shifts(district, situation, plan))
+}
+
+// Without this, a plan could keep every other rule by doing nothing.
+fn has_good_reasons(district: District, plan: Plan, starts: [Start]) -> Bool {
+  plan.left_out.all(entry => entry.reason == left_out.true_reason(district, starts, entry.farm))
+    and starts.all(start => {
+      not plan.stranded.any(report => report.tanker == district.shifts[start.shift].tanker)
+    })
+}
+
+// Returns each shift that has work, or else could take its tanker straight home and leave it empty.
+fn available_shifts(district: District, situation: Situation, plan: Plan) -> List<Start> {
+  var starts = List<Start>()
+  for index, tanker in district.tankers {
+    if situation.broken_tankers.has(index) { continue }
+    shifts = district.shifts_of(index)
+    var day = List<Step>()
+    for at, shift in shifts {
+      round = plan.rounds[shift]
+      day.extend(round.done)
+      start = start_after(district, situation.now, shift, day, round.done)
+      day.extend(round.planned)
+
+      if shifts[at + 1..].any(later => not plan.rounds[later].done.is_empty()) { continue }
+      if round.done.is_empty() and start.place != tanker.yard { continue }
+      if round.planned.size > 0 or trial.can_finish(district, start, [], start.aboard > 0) {
+        starts.push(start)
+      }
+    }
+  }
+
+  starts
+}
+
+// `day` is all that the tanker has done, and `done` is this shift's part of it.
+fn start_after(district: District, now: Int, shift: Int, day: [Step], done: [Step]) -> Start {
+  terms = district.shifts[shift]
+  (driven, on_duty_from) = since_last_break(terms.breaks, done)
+  Start {
+    shift,
+    place: place_after(district.tanker_of(shift).yard, day),
+    time: max(max(now, terms.hours.start), day.last()?.end else now),
+    aboard: litres_aboard(day),
+    driven,
+    on_duty_from,
+  }
 }
 
 fn respects_the_past(district: District, situation: Situation, plan: Plan) -> Bool {
@@ -134,7 +183,14 @@ fn keeps_breaks(rule: BreakRule, before: [Step], step: Step) -> Bool {
 
   if is_break(rule, step) { return true }
 
-  var on_duty_from = (before.first() else step).start, driven = 0
+  (driven, on_duty_from) = since_last_break(rule, before)
+  driven + driving_in(step) <= rule.max_driving
+    and step.end - (on_duty_from else step.start) <= rule.max_duty
+}
+
+// Returns the driving since a shift's last break, and when that stretch of duty began.
+fn since_last_break(rule: BreakRule, before: [Step]) -> (Int, Int?) {
+  var on_duty_from: Int? = before.first()?.start, driven = 0
   for at, earlier in before {
     invariant if before.all(other => other.start <= other.end) {
       every from in 0..=at {
@@ -148,7 +204,7 @@ fn keeps_breaks(rule: BreakRule, before: [Step], step: Step) -> Bool {
     if is_break(rule, earlier) { (on_duty_from, driven) = (earlier.end, 0) }
   }
 
-  driven + driving_in(step) <= rule.max_driving and step.end - on_duty_from <= rule.max_duty
+  (driven, on_duty_from)
 }
 
 fn is_break(rule: BreakRule, step: Step) -> Bool {

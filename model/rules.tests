@@ -1,8 +1,8 @@
 // Each test starts from a sound plan, and tries one rule on both sides of its limit.
 
-import ./district { Litres }
+import ./district { Litres, Tanker }
 import ./samples { drive, pickup, rest, shift_of, span, unload, valley }
-import ./timetable { LeftOut, Stranded }
+import ./timetable { LeftOut, Reason, Stranded }
 
 data Case { district: District, situation: Situation, plan: Plan }
 
@@ -200,4 +200,60 @@ test "a stranded tanker names just the farms whose milk is aboard" {
   farms = each([], [0], [0, 0, 1], [0, 1, 2], [0, 1, 3])
   report = Stranded { tanker: 0, is_broken: true, place: 1, litres: 1200, farms }
   expect not is_sound_with(true, [report])
+}
+
+test "a tanker isn't given up as stranded while its shift has time to bring it home" {
+  now = each(530, 531)
+  var district = valley([5])
+  district.shifts[0].breaks.max_duty = 600
+  situation = Situation { now, rounds: [Round { done: [drive(5, 0, 50), pickup(0, 5, 50)] }] }
+  report = Stranded { tanker: 0, is_broken: false, place: 5, litres: 1000, farms: [0] }
+  plan = Plan { rounds: situation.rounds, left_out: [], stranded: [report] }
+  expect is_sound(district, situation, plan) == (now == 531)
+}
+
+// Returns the reasons that pass, in a plan that does nothing and leaves out a farm at place 5.
+fn sound_reasons(change: fn(edit District, edit Situation)) -> List<Reason> {
+  var district = valley([5]), situation = Situation { now: 0, rounds: [Round {}] }
+  change(edit district, edit situation)
+  stranded = situation.broken_tankers.map(tanker => {
+    Stranded { tanker, is_broken: true, place: 0, litres: 0, farms: [] }
+  })
+
+  Reason.all.filter(reason => {
+    plan = Plan { rounds: situation.rounds, left_out: [LeftOut { farm: 0, reason }], stranded }
+    is_sound(district, situation, plan)
+  })
+}
+
+test "a farm's reason is the first that applies" {
+  // Each reason's limit is missed by a litre or a minute, and so are those of the later reasons.
+  reason = each(Reason.all[..6])
+  expect [reason] == sound_reasons((edit d, edit s) => {
+    d.plants[0].hours = [span(0, 129)]
+    if Int(reason) <= Int(Reason.milking) { d.farms[0].milkings.push(span(59, 521)) }
+    if Int(reason) <= Int(Reason.spoils_first) { d.farms[0].spoils_at = 59 }
+    if Int(reason) <= Int(Reason.out_of_reach) { d.shifts[0].hours.end = 129 }
+    d.farms[0].litres = if Int(reason) <= Int(Reason.too_much_milk) { 3001 } else { 3000 }
+    if reason is :no_tanker { s.broken_tankers.push(0) }
+  })
+}
+
+test "a reason only counts the shifts that can still be given work" {
+  expect sound_reasons((edit _, edit s) => { s.now = 600 }) == [:out_of_reach]
+  expect sound_reasons((edit _, edit s) => { s.now = 601 }) == [:no_tanker]
+
+  // The long shift is over, since a later one has begun.
+  expect sound_reasons((edit d, edit s) => {
+    d.shifts.push(shift_of(0, 600, 610))
+    s.rounds.push(Round { done: [rest(0, -10, 0)] })
+  }) == [:out_of_reach]
+
+  // Only the small tanker is working.
+  expect sound_reasons((edit d, edit s) => {
+    d.tankers.push(Tanker { yard: 0, capacity: 999 })
+    d.shifts.push(shift_of(1, 0, 600))
+    s.rounds.push(Round {})
+    s.broken_tankers.push(0)
+  }) == [:too_much_milk]
 }

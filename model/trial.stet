@@ -17,11 +17,33 @@ pub data Start {
   on_duty_from: Int? = none,
 }
 
+// Which of the sites' limits on time apply. Lifting them shows why a farm can't be served.
+pub data Limits { spoiling: Bool = true, milking: Bool = true, plant_hours: Bool = true }
+
 // A drive, a pickup or an unload. A break can come before any of them.
 type Chore { task: Task, minutes: Int }
 
+// Says whether the round can be these stops, and then one unload at any plant if it needs one.
+pub fn can_finish(
+  district: District,
+  start: Start,
+  stops: [Task],
+  needs_unload: Bool,
+  limits: Limits = Limits {},
+) -> Bool {
+  if not needs_unload { return can_drive(district, start, stops, limits) }
+  any plant in 0..district.plants.size {
+    can_drive(district, start, (copy stops) + [:unload(plant)], limits)
+  }
+}
+
 // Each stop is a pickup or an unload. The round has to end at the yard, with an empty tank.
-pub fn can_drive(district: District, start: Start, stops: [Task]) -> Bool {
+pub fn can_drive(
+  district: District,
+  start: Start,
+  stops: [Task],
+  limits: Limits = Limits {},
+) -> Bool {
   tanker = district.tanker_of(start.shift)
   var chores = List<Chore>(), here = start.place, aboard = start.aboard
   for task in stops {
@@ -47,47 +69,51 @@ pub fn can_drive(district: District, start: Start, stops: [Task]) -> Bool {
     chores.push(Chore { task: :drive, minutes: district.travel[here][tanker.yard] })
   }
 
-  aboard == 0 and has_time_for(district, district.shifts[start.shift], start, chores)
+  aboard == 0
+    and Day { district, shift: district.shifts[start.shift], limits }.has_time_for(start, chores)
 }
 
+// What the chores have to fit into.
+type Day { district: read District, shift: read Shift, limits: Limits }
+
 // Tries every way of cutting the chores into stretches, with a break between each and the next.
-fn has_time_for(district: District, shift: Shift, start: Start, chores: [Chore]) -> Bool {
-  if end_without_breaks(district, shift, chores, start.time) is none { return false }
+fn Day.has_time_for(self, start: Start, chores: [Chore]) -> Bool {
+  if @end_without_breaks(chores, start.time) is none { return false }
 
   // ends[n] is the soonest that the first n chores can be over.
   var ends = List<Int?>.filled(chores.size + 1, none)
   ends[0] = start.time
   if start.on_duty_from is some(on_duty_from) {
     for to in 1..=chores.size {
-      end = end_without_breaks(district, shift, chores[..to], start.time) else break
-      if start.driven + driving_in(chores[..to]) > shift.breaks.max_driving { break }
-      if end - on_duty_from > shift.breaks.max_duty { break }
+      end = @end_without_breaks(chores[..to], start.time) else break
+      if start.driven + driving_in(chores[..to]) > @shift.breaks.max_driving { break }
+      if end - on_duty_from > @shift.breaks.max_duty { break }
       ends[to] = end
     }
   }
 
   for from in 0..chores.size {
     is_rested = from == 0 and start.on_duty_from is none
-    ready = (ends[from] else continue) + (if is_rested { 0 } else { shift.breaks.length })
+    ready = (ends[from] else continue) + (if is_rested { 0 } else { @shift.breaks.length })
     for to in from + 1..=chores.size {
-      end = end_of_stretch(district, shift, chores[from..to], ready) else break
+      end = @end_of_stretch(chores[from..to], ready) else break
       ends[to] = min(ends[to] else end, end)
     }
   }
 
-  ends[chores.size] is some(end) and end <= shift.hours.end
+  ends[chores.size] is some(end) and end <= @shift.hours.end
 }
 
 // Returns the soonest that a rested driver can finish these chores without another break.
-fn end_of_stretch(district: District, shift: Shift, chores: [Chore], ready: Int) -> Int? {
-  rule = shift.breaks
+fn Day.end_of_stretch(self, chores: [Chore], ready: Int) -> Int? {
+  rule = @shift.breaks
   if driving_in(chores) > rule.max_driving { return none }
   if chores.sum(chore => chore.minutes) > rule.max_duty { return none }
 
   // Waiting counts as duty, so a stretch that's too long is tried again from later.
   var from = ready
   loop {
-    end = try end_without_breaks(district, shift, chores, from)
+    end = try @end_without_breaks(chores, from)
     if end - from <= rule.max_duty { return end }
     from = end - rule.max_duty
   }
@@ -98,21 +124,23 @@ fn driving_in(chores: [Chore]) -> Int {
 }
 
 // Does each chore as soon as its farm or plant allows. Returns none if that runs past the shift.
-fn end_without_breaks(district: District, shift: Shift, chores: [Chore], from: Int) -> Int? {
+fn Day.end_without_breaks(self, chores: [Chore], from: Int) -> Int? {
   var time = from
   for chore in chores {
     match chore.task {
       :pickup(index) => {
-        farm = district.farms[index]
-        time = first_gap(farm.milkings, time, chore.minutes)
-        if time + chore.minutes > farm.spoils_at { return none }
+        farm = @district.farms[index]
+        if @limits.milking { time = first_gap(farm.milkings, time, chore.minutes) }
+        if @limits.spoiling and time + chore.minutes > farm.spoils_at { return none }
       }
-      :unload(index) => time = try first_opening(district.plants[index].hours, time, chore.minutes)
+      :unload(index) => if @limits.plant_hours {
+        time = try first_opening(@district.plants[index].hours, time, chore.minutes)
+      }
       :drive | :rest => {}
     }
 
     time += chore.minutes
-    if time > shift.hours.end { return none }
+    if time > @shift.hours.end { return none }
   }
 
   time
