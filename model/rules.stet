@@ -22,10 +22,17 @@ pub fn is_sound(district: District, situation: Situation, plan: Plan) -> Bool {
 
 // Without this, a plan could keep every other rule by doing nothing.
 fn has_good_reasons(district: District, plan: Plan, starts: [Start]) -> Bool {
-  plan.left_out.all(entry => entry.reason == left_out.true_reason(district, starts, entry.farm))
-    and starts.all(start => {
-      not plan.stranded.any(report => report.tanker == district.shifts[start.shift].tanker)
-    })
+  if plan.left_out.any(
+    entry => entry.reason != left_out.true_reason(district, starts, entry.farm)
+  ) {
+    return false
+  }
+
+  waiting = plan.left_out.filter(entry => entry.reason is :no_room).map(entry => entry.farm)
+  starts.all(start => {
+    not plan.stranded.any(report => report.tanker == district.shifts[start.shift].tanker)
+      and not left_out.could_save_any(district, start, plan.rounds[start.shift].planned, waiting)
+  })
 }
 
 // Returns each shift that has work, or else could take its tanker straight home and leave it empty.

@@ -1,7 +1,7 @@
 // Each test starts from a sound plan, and tries one rule on both sides of its limit.
 
-import ./district { Litres, Tanker }
-import ./samples { drive, pickup, rest, shift_of, span, unload, valley }
+import ./district { Farm, Litres, Tanker }
+import ./samples { drive, farm_at, pickup, rest, shift_of, span, unload, valley }
 import ./timetable { LeftOut, Reason, Stranded }
 
 data Case { district: District, situation: Situation, plan: Plan }
@@ -91,6 +91,7 @@ test "each farm is collected once or named once" {
   expect not is_sound_after((edit c) => { c.district = valley([1, 3, 5]) })
   expect is_sound_after((edit c) => {
     c.district = valley([1, 3, 5])
+    c.district.farms[2].litres = 1001
     c.plan.left_out.push(third)
   })
 
@@ -256,4 +257,42 @@ test "a reason only counts the shifts that can still be given work" {
     s.rounds.push(Round {})
     s.broken_tankers.push(0)
   }) == [:too_much_milk]
+}
+
+test "a plan can't leave out a farm that an idle tanker could serve" {
+  expect sound_reasons((edit _, edit _) => {}).is_empty()
+}
+
+// Adds a third farm, and leaves it out for lack of room.
+fn Case.leave_out(edit self, take farm: Farm) {
+  @district.farms.push(farm)
+  @plan.left_out.push(LeftOut { farm: 2, reason: :no_room })
+}
+
+test "a farm isn't left out if it fits between two stops" {
+  // With the farm, the round is 300 minutes of work, and needs one break.
+  (litres, end, fits) = each((1000, 345, true), (1001, 345, false), (1000, 344, false))
+  expect fits != is_sound_after((edit c) => {
+    c.district.shifts[0].hours.end = end
+    c.district.shifts[0].breaks.max_duty = 250
+    c.leave_out(Farm { ..farm_at(9), litres, pumping: 80 })
+  })
+}
+
+test "a farm isn't left out for one whose milk spoils later" {
+  // The tank holds it beside either farm, but not both.
+  later = each(0, 1)
+  spoils_at = each(2880, 2881)
+  expect (spoils_at == 2880) == is_sound_after((edit c) => {
+    c.district.farms[later].spoils_at = spoils_at
+    c.district.shifts[0].hours.end = 150
+    c.leave_out(Farm { ..farm_at(3), litres: 2000 })
+  })
+}
+
+test "a farm isn't left out for a whole round of milk that spoils later" {
+  // It fills the tank by itself.
+  spoils_at = each(2879, 2880)
+  expect (spoils_at == 2880)
+    == is_sound_after((edit c) => { c.leave_out(Farm { ..farm_at(3), litres: 3000, spoils_at }) })
 }

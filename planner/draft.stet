@@ -43,6 +43,9 @@ pub fn Draft.settle(edit self, job: Job) {
       } else if @swap_in(job, farm) is some(other) {
         is_changed = true
         waiting.push(job.urgency(other), is_before)
+      } else if @start_afresh(job, farm) is some(displaced) {
+        is_changed = true
+        for other in displaced { waiting.push(job.urgency(other), is_before) }
       } else {
         @left_out.push(farm)
       }
@@ -99,6 +102,22 @@ fn Draft.swap_in(edit self, job: Job, farm: Int) -> Int? {
       @routes[crew] = Frozen.of(route.with_stop(job, at, farm) else continue)
       return stop
     }
+  }
+
+  none
+}
+
+// Gives a farm a round of its own on a crew that has no milk as urgent, and returns the farms that
+// it had. Unlike an insertion, this can choose anew the plant for milk that's already aboard.
+fn Draft.start_afresh(edit self, job: Job, farm: Int) -> List<Int>? {
+  for crew in 0..@routes.size {
+    had = @routes[crew].stops
+    if had.any(stop => job.is_farm(stop) and not spoils_later(job, stop, farm)) { continue }
+    stops =
+      job.crews[crew].lone_round(job.district, job.sites, farm, job.first_plant()) else continue
+    displaced = had.filter(stop => job.is_farm(stop))
+    @routes[crew] = Frozen.of(Route.of(job, crew, stops) else panic("a lone round can be driven"))
+    return displaced
   }
 
   none

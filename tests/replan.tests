@@ -155,12 +155,13 @@ fn followed(
 }
 
 // `replan` panics unless its answer keeps the rules.
-test "a day of delays, surprises and breakdowns always gets a sound plan" (seed: u32) {
-  var rng = random.new(seed), district = awkward(seed, 15, 3), now = -50
-  var plan = replanned(district, Situation.before_the_day(district)), broken = List<Int>()
+fn expect_sound_day(seed: Int, farms: Int, tankers: Int, iterations: u8) {
+  options = Options { iterations }
+  var rng = random.new(seed), district = awkward(seed, farms, tankers), now = -50
+  var plan = milkround.plan(district, options, _ => true), broken = List<Int>()
   for _ in 0..4 {
     now += rng.below(200)
-    if rng.chance(0.2) { broken.push(rng.below(3)) }
+    if rng.chance(0.2) { broken.push(rng.below(tankers)) }
     var situation = Situation {
       ..followed(district, plan, now, 10 * rng.below(3), edit rng),
       broken_tankers: broken,
@@ -172,9 +173,28 @@ test "a day of delays, surprises and breakdowns always gets a sound plan" (seed:
       }
     }
 
-    district.farms[rng.below(15)].milkings.push(span(now, now + 100))
-    plan = replanned(district, situation)
+    district.farms[rng.below(farms)].milkings.push(span(now, now + 100))
+    plan = milkround.replan(district, situation, options, _ => true)
   }
+}
+
+test "a day of delays, surprises and breakdowns always gets a sound plan" (seed: u32) {
+  expect_sound_day(seed, 15, 3, 200)
+}
+
+// With few farms, shifts are often idle, and with no search, nothing makes up for a slip.
+fn expect_sound_small_days(batch: u32) {
+  for seed in 100 * Int(batch)..100 * Int(batch) + 100 {
+    expect_sound_day(seed, 1 + seed % 8, 1 + seed % 3, 0)
+  }
+}
+
+test "small days get sound plans, even if the search is stopped at once" (batch: u32) {
+  expect_sound_small_days(batch)
+}
+
+test "a farm isn't left out just because it can't be inserted" {
+  expect_sound_small_days(1134682635)
 }
 
 // Two tankers can each take the farm at place 5. It's on the sheet of the one from place 6, which
@@ -260,5 +280,17 @@ test "a full tanker unloads at a plant that's off its way home, if that saves a 
   district.plants[0].hours = [span(0, 115)]
   district.farms[1].spoils_at = 130
   found = replanned(district, after(district, 50, [drive(4, 0, 40), pickup(0, 4, 40, 3000)]))
+  expect found.left_out.is_empty()
+}
+
+test "a full tanker with no farms takes one that needs two plants other than its own" {
+  // The plant at place 0 is on the way home, but only those at 5 and 6 leave time for the farm.
+  var district = valley([4, 6])
+  district.plants[0].hours = [span(0, 115)]
+  district.plants.push(Plant { place: 5, unloading: 20, hours: [span(0, 85)] })
+  district.plants.push(Plant { place: 6, unloading: 20, hours: [span(100, 1440)] })
+  district.farms[1].spoils_at = 100
+  situation = after(district, 50, [drive(4, 0, 40), pickup(0, 4, 40, 3000)])
+  found = milkround.replan(district, situation, Options { iterations: 0 }, _ => true)
   expect found.left_out.is_empty()
 }
