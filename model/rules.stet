@@ -5,6 +5,7 @@
 
 import ./district { BreakRule, District, Farm, Plant, Shift }
 import ./left_out
+import ./terms { aboard_after, driven_after, duty_after, is_full_break, is_in_time }
 import ./timetable { Plan, Round, Situation, Step }
 import ./trial { Start }
 
@@ -177,6 +178,9 @@ fn suits_plant(plant: Plant, step: Step) -> Bool {
 
 // Says whether a driver may take this step next, given the earlier steps of the shift.
 fn keeps_breaks(rule: BreakRule, before: [Step], step: Step) -> Bool {
+  claim result
+    == is_in_time(rule, driven_after(rule, 0, before), duty_after(rule, none, before), step)
+
   // Wherever a stretch of work with no break in it begins, it stays within the limit on driving.
   claim if result
       and not is_break(rule, step)
@@ -188,6 +192,15 @@ fn keeps_breaks(rule: BreakRule, before: [Step], step: Step) -> Bool {
     }
   }
 
+  // It stays within the limit on duty too, with all of its waits.
+  claim if result and not is_full_break(rule, step) and is_in_order(before) {
+    every from in 0..before.size {
+      if not before[from..].any(earlier => is_full_break(rule, earlier)) {
+        step.end - before[from].start <= rule.max_duty
+      }
+    }
+  }
+
   if is_break(rule, step) { return true }
 
   (driven, on_duty_from) = since_last_break(rule, before)
@@ -195,10 +208,19 @@ fn keeps_breaks(rule: BreakRule, before: [Step], step: Step) -> Bool {
     and step.end - (on_duty_from else step.start) <= rule.max_duty
 }
 
+spec fn is_in_order(steps: [Step]) -> Bool {
+  steps.all(step => step.start <= step.end)
+    and every at in 1..steps.size { steps[at - 1].end <= steps[at].start }
+}
+
 // Returns the driving since a shift's last break, and when that stretch of duty began.
 fn since_last_break(rule: BreakRule, before: [Step]) -> (Int, Int?) {
-  var on_duty_from: Int? = before.first()?.start, driven = 0
+  claim result.0 == driven_after(rule, 0, before) and result.1 == duty_after(rule, none, before)
+
+  var on_duty_from: Int? = none, driven = 0
   for at, earlier in before {
+    invariant driven == driven_after(rule, 0, before[..at])
+    invariant on_duty_from == duty_after(rule, none, before[..at])
     invariant if before.all(other => other.start <= other.end) {
       every from in 0..=at {
         if not before[from..at].any(other => is_break(rule, other)) {
@@ -207,6 +229,7 @@ fn since_last_break(rule: BreakRule, before: [Step]) -> (Int, Int?) {
       }
     }
 
+    if on_duty_from is none { on_duty_from = earlier.start }
     driven += driving_in(earlier)
     if is_break(rule, earlier) { (on_duty_from, driven) = (earlier.end, 0) }
   }
@@ -229,6 +252,8 @@ spec fn pumped_in(step: Step) -> Int {
 }
 
 fn litres_aboard(steps: [Step]) -> Int {
+  claim result == aboard_after(0, steps)
+
   // No milk is forgotten: all that was pumped in since any step is counted, until it's unloaded.
   claim every from in 0..=steps.size {
     if not steps[from..].any(step => step.task is :unload(_)) {
@@ -247,6 +272,14 @@ fn litres_aboard(steps: [Step]) -> Int {
 
 // Returns the farms whose milk is in the tank after these steps, in order and once each.
 fn farms_aboard(steps: [Step]) -> List<Int> {
+  claim every farm: Int {
+    result.has(farm) == any at, step in steps {
+      step.task == :pickup(farm)
+        and step.litres > 0
+        and not steps[at..].any(later => later.task is :unload(_))
+    }
+  }
+
   var farms = List<Int>()
   for step in steps {
     if step.task is :pickup(farm) and step.litres > 0 { farms.push_unique(farm) }

@@ -3,6 +3,7 @@
 import ./crew { Crew, Site }
 import ./pace { Driver }
 import /model/district { BreakRule, District }
+import /model/terms { driven_after, duty_after }
 import /model/timetable { Situation, Step, Stranded }
 
 pub data Fleet {
@@ -107,6 +108,11 @@ fn Handover.record(edit self, step: Step) {
 }
 
 fn crew_for(district: District, shift: Int, state: Handover, done: [Step]) -> Crew {
+  // The driver's completed steps count toward the next break.
+  claim result.breaks == district.shifts[shift].breaks
+    and result.driver.driven == driven_after(result.breaks, 0, done)
+    and result.driver.on_duty_from == duty_after(result.breaks, none, done)
+
   terms = district.shifts[shift]
   tanker = district.tankers[terms.tanker]
   var driver = Driver { time: max(state.free_at, terms.hours.start) }

@@ -1,0 +1,43 @@
+// The terms in which claims state the rules on breaks and on the tank. None of this runs.
+//
+// Both the check and the planner are proved against these, and neither is defined by the other.
+
+import ./district { BreakRule }
+import ./timetable { Step }
+
+pub spec fn is_full_break(rule: BreakRule, step: Step) -> Bool {
+  step.task is :rest and step.end - step.start >= rule.length
+}
+
+pub spec fn at_the_wheel(step: Step) -> Int {
+  if step.task is :drive { step.end - step.start } else { 0 }
+}
+
+// The driving since the last break, for a driver who had `driven` before these steps.
+pub spec fn driven_after(rule: BreakRule, driven: Int, steps: [Step]) -> Int {
+  last = steps.last() else return driven
+  if is_full_break(rule, last) { return 0 }
+  driven_after(rule, driven, steps[..steps.size - 1]) + at_the_wheel(last)
+}
+
+// When the last break ended, or else when duty began. It's none until the first step.
+pub spec fn duty_after(rule: BreakRule, on_duty_from: Int?, steps: [Step]) -> Int? {
+  last = steps.last() else return on_duty_from
+  if is_full_break(rule, last) { return last.end }
+  some(duty_after(rule, on_duty_from, steps[..steps.size - 1]) else last.start)
+}
+
+// The milk in a tank that held `aboard` before these steps.
+pub spec fn aboard_after(aboard: Int, steps: [Step]) -> Int {
+  last = steps.last() else return aboard
+  if last.task is :unload(_) { return 0 }
+  aboard_after(aboard, steps[..steps.size - 1])
+    + if last.task is :pickup(_) { last.litres } else { 0 }
+}
+
+// Says whether a driver may take a step, given the driving and the duty since the last break.
+pub spec fn is_in_time(rule: BreakRule, driven: Int, on_duty_from: Int?, step: Step) -> Bool {
+  is_full_break(rule, step)
+    or (driven + at_the_wheel(step) <= rule.max_driving
+      and step.end - (on_duty_from else step.start) <= rule.max_duty)
+}
