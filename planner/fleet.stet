@@ -2,7 +2,7 @@
 
 import ./crew { Crew, Site }
 import ./pace { Driver }
-import /model/district { BreakRule, District }
+import /model/district { District }
 import /model/terms { driven_after, duty_after }
 import /model/timetable { Situation, Step, Stranded }
 
@@ -115,8 +115,16 @@ fn crew_for(district: District, shift: Int, state: Handover, done: [Step]) -> Cr
 
   terms = district.shifts[shift]
   tanker = district.tankers[terms.tanker]
-  var driver = Driver { time: max(state.free_at, terms.hours.start) }
-  for step in done { count_duty(edit driver, terms.breaks, step) }
+  var driven = 0, on_duty_from: Int? = none
+  for step in done {
+    minutes = step.end - step.start
+    if on_duty_from is none { on_duty_from = step.start }
+    if step.task is :drive { driven += minutes }
+    if step.task is :rest and minutes >= terms.breaks.length {
+      (driven, on_duty_from) = (0, step.end)
+    }
+  }
+
   Crew {
     shift,
     breaks: terms.breaks,
@@ -125,15 +133,6 @@ fn crew_for(district: District, shift: Int, state: Handover, done: [Step]) -> Cr
     yard: tanker.yard,
     place: state.place,
     aboard: state.litres,
-    driver,
-  }
-}
-
-fn count_duty(edit driver: Driver, rule: BreakRule, step: Step) {
-  minutes = step.end - step.start
-  if driver.on_duty_from is none { driver.on_duty_from = step.start }
-  if step.task is :drive { driver.driven += minutes }
-  if step.task is :rest and minutes >= rule.length {
-    (driver.driven, driver.on_duty_from) = (0, step.end)
+    driver: Driver { time: max(state.free_at, terms.hours.start), driven, on_duty_from },
   }
 }
