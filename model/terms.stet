@@ -41,3 +41,11 @@ pub spec fn is_in_time(rule: BreakRule, driven: Int, on_duty_from: Int?, step: S
     or (driven + at_the_wheel(step) <= rule.max_driving
       and step.end - (on_duty_from else step.start) <= rule.max_duty)
 }
+
+// Counting on from a shift's completed steps is the same as counting from its start.
+pub proof fn count_on(rule: BreakRule, done: [Step], steps: [Step]) {
+  claim driven_after(rule, 0, done + steps)
+    == driven_after(rule, driven_after(rule, 0, done), steps)
+  claim duty_after(rule, none, done + steps)
+    == duty_after(rule, duty_after(rule, none, done), steps)
+}

@@ -1,12 +1,16 @@
-// Says whether a crew can drive a list of stops, and writes them out as a sheet.
+// Says whether a crew can drive a list of stops. sheet.stet writes them out.
 
-import ./pace { Chore, Driver, Way }
+part sheet
+
+import ./pace { Chore, Driver, Way, has_chance, has_way, lead_on, may_begin }
 import ./windows
 import /model/district { BreakRule, District, Farm, Litres, Minute, Minutes, Plant, Span }
+import /model/terms { aboard_after, driven_after, duty_after, is_in_time }
 import /model/timetable { Step, Task }
 
 // A farm or a plant, as a tanker sees it.
 pub data Site { task: Task, place: Int, minutes: Minutes, litres: Litres, windows: List<Span> }
+  where task is :pickup(_) | :unload(_)
 
 pub fn Site.of_farm(index: Int, farm: Farm) -> Site {
   windows = windows.for_pickup(farm)
@@ -59,11 +63,81 @@ pub data Leg {
   ways: List<Way> = [],
 }
 
+// The legs join the stops up, and carry a load that fits the tank and ends at nothing.
+spec fn Crew.are_legs(self, district: District, sites: [Site], stops: [Int], legs: [Leg]) -> Bool {
+  legs.size == stops.size + 1
+    and legs[0].from == @place
+    and legs[0].aboard == @aboard
+    and legs[stops.size].to == @yard
+    and legs[stops.size].aboard <= 0
+    and (every leg in legs { is_road(district, leg.from, leg.to, leg.drive) })
+    and every at, stop in stops {
+      0 <= stop < sites.size and @joins(legs[at], sites[stop], legs[at + 1])
+    }
+}
+
+spec fn is_road(district: District, from: Int, to: Int, minutes: Int) -> Bool {
+  from == to
+    or (0 <= from < district.travel.size
+      and 0 <= to < district.travel[from].size
+      and district.travel[from][to] == minutes)
+}
+
+spec fn Crew.joins(self, leg: Leg, site: Site, next: Leg) -> Bool {
+  leg.to == site.place
+    and next.from == site.place
+    and next.aboard == (if site.task is :unload(_) { 0 } else { leg.aboard + site.litres })
+    and next.aboard <= @capacity
+}
+
+spec fn Crew.end_in_time(self, ways: [Way]) -> Bool {
+  every way in ways { way.latest <= @ends }
+}
+
+// A driver who arrives with a way on can do the work at the site, and still have one.
+spec fn Crew.leads_through(self, leg: Leg, site: Site, next: Leg) -> Bool {
+  if @ways_to_leave(next) returns ahead { lead_on(@breaks, leg.ways, site.work(), ahead) }
+}
+
+spec fn Crew.can_leave(self, driver: Driver, leg: Leg) -> Bool {
+  if leg.from == leg.to { return has_way(@breaks, driver, leg.ways) }
+  has_chance(@breaks, driver, Chore.drive(leg.drive), leg.ways)
+}
+
 // Returns a leg for each stop and one to the yard, or none if no choice of times can drive them.
 pub fn Crew.legs(self, district: District, sites: [Site], stops: [Int]) -> List<Leg>? {
+  claim if result is some(legs) {
+    @are_legs(district, sites, stops, legs)
+      and (every leg in legs { @end_in_time(leg.ways) })
+      and (every at, stop in stops { @leads_through(legs[at], sites[stop], legs[at + 1]) })
+      and ((stops.is_empty() and @place == @yard) or @can_leave(@driver, legs[0]))
+  }
+
   var legs = List<Leg>(), from = @place, aboard = @aboard, earliest = @driver.time
   legs.reserve(stops.size + 1)
-  for stop in stops {
+  for at, stop in stops {
+    invariant legs.size == at
+    invariant every leg in legs { leg.ways.is_empty() }
+    invariant every leg in legs { is_road(district, leg.from, leg.to, leg.drive) }
+    invariant if at == 0 {
+      from == @place and aboard == @aboard
+    } else {
+      legs[0].from == @place
+        and legs[0].aboard == @aboard
+        and from == sites[stops[at - 1]].place
+        and legs[at - 1].to == from
+        and aboard
+          == (if sites[stops[at - 1]].task is :unload(_) {
+            0
+          } else {
+            legs[at - 1].aboard + sites[stops[at - 1]].litres
+          })
+        and aboard <= @capacity
+    }
+
+    invariant every done in 0..at { 0 <= stops[done] < sites.size }
+    invariant every done in 1..at { @joins(legs[done - 1], sites[stops[done - 1]], legs[done]) }
+
     site = sites[stop]
     drive = district.drive_time(from, site.place)
     legs.push(Leg { from, to: site.place, drive, aboard, earliest })
@@ -78,6 +152,12 @@ pub fn Crew.legs(self, district: District, sites: [Site], stops: [Int]) -> List<
   if aboard > 0 or earliest + drive > @ends { return none }
   legs.push(Leg { from, to: @yard, drive, aboard, earliest, ways: [Way { latest: @ends }] })
   for at, stop in reverse stops {
+    invariant @are_legs(district, sites, stops, legs)
+    invariant every leg in legs { @end_in_time(leg.ways) }
+    invariant every done in at..stops.size {
+      @leads_through(legs[done], sites[stops[done]], legs[done + 1])
+    }
+
     var ways = @ways_to_leave(legs[at + 1])
     pace.put_first(@breaks, sites[stop].work(), edit ways)
     legs[at].ways = ways
@@ -89,6 +169,11 @@ pub fn Crew.legs(self, district: District, sites: [Site], stops: [Int]) -> List<
 }
 
 fn Crew.ways_to_leave(self, leg: Leg) -> List<Way> {
+  claim if @end_in_time(leg.ways) { @end_in_time(result) }
+  claim every driver: Driver {
+    if has_way(@breaks, driver, result) { @can_leave(driver, leg) }
+  }
+
   var ways = copy leg.ways
   if leg.from != leg.to { pace.put_first(@breaks, Chore.drive(leg.drive), edit ways) }
   ways
@@ -122,61 +207,4 @@ pub fn Crew.lone_round(
   }
 
   tries.first_where(stops => @legs(district, sites, stops) is not none)
-}
-
-// Writes a round out as steps, or returns none if it can't be driven.
-pub fn Crew.sheet(self, district: District, sites: [Site], stops: [Int]) -> List<Step>? {
-  legs = try @legs(district, sites, stops)
-  var sheet = Sheet { steps: [], place: @place, driver: @driver }
-  for at, leg in legs {
-    if leg.from != leg.to {
-      drive = Chore.drive(leg.drive)
-      var leaves = @first_chance(sheet.driver, drive, leg.ways)
-      if sheet.driver.on_duty_from is none and at < stops.size {
-        leaves = @set_out(leg, leaves, sites[stops[at]])
-      }
-
-      step = Step { task: :drive, place: leg.to, start: leaves, end: leaves + leg.drive }
-      sheet.write(@breaks, drive, step)
-    }
-
-    if at < stops.size {
-      site = sites[stops[at]]
-      start = @first_chance(sheet.driver, site.work(), @ways_to_leave(legs[at + 1]))
-      litres = if site.task is :unload(_) { leg.aboard } else { site.litres }
-      step = Step { task: site.task, place: leg.to, start, end: start + site.minutes, litres }
-      sheet.write(@breaks, site.work(), step)
-    }
-  }
-
-  sheet.steps
-}
-
-fn Crew.first_chance(self, driver: Driver, chore: Chore, ahead: [Way]) -> Int {
-  driver.first_chance(@breaks, chore, ahead) else panic("each step leaves a way open")
-}
-
-// The steps so far, and how they leave the tanker and its driver.
-type Sheet { steps: List<Step>, place: Int, driver: Driver }
-
-// Adds a chore's step, and any break that comes before it.
-fn Sheet.write(edit self, rule: BreakRule, chore: Chore, step: Step) {
-  if @driver.rests_until(rule, step.start) {
-    @steps.push(Step { task: :rest, place: @place, start: @driver.time, end: step.start })
-  }
-
-  @steps.push(step)
-  @place = step.place
-  @driver = @driver.after(rule, chore, step.start)
-}
-
-// Puts off the first drive, so that the driver doesn't wait at the first site, or only for a break.
-fn Crew.set_out(self, leg: Leg, soonest: Int, site: Site) -> Int {
-  begins =
-    windows.earliest_start(site.windows, soonest + leg.drive, site.minutes) else return soonest
-  for leaves in [begins - leg.drive, begins - leg.drive - @breaks.length] {
-    if @driver.can_begin(@breaks, Chore.drive(leg.drive), leaves, leg.ways) { return leaves }
-  }
-
-  soonest
 }

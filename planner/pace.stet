@@ -165,6 +165,10 @@ pub fn Driver.can_go_on(self, rule: BreakRule, ways: [Way]) -> Bool {
 
 // Puts a chore at the head of some ways.
 pub inline fn put_first(rule: BreakRule, chore: Chore, edit ways: List<Way>) {
+  claim every way in ways {
+    any next in old ways { way.latest <= next.latest }
+  }
+
   // No way is made up, and none is missed.
   claim lead_on(rule, ways, chore, old ways)
   claim every driver: Driver {
