@@ -9,11 +9,25 @@ pub fn for_pickup(farm: Farm) -> List<Span> {
     window.end <= farm.spoils_at and every milking in farm.milkings { are_apart(window, milking) }
   }
 
+  claim every minute in -max_minutes..farm.spoils_at {
+    covers(farm.milkings, minute) or covers(result, minute)
+  }
+
   gaps(farm.milkings, Span { ..any_time, end: farm.spoils_at })
 }
 
 // Hours that touch become one window, so that an unload can run past midnight.
-pub fn for_unloading(plant: Plant) -> List<Span> { gaps(gaps(plant.hours, any_time), any_time) }
+pub fn for_unloading(plant: Plant) -> List<Span> {
+  claim every minute in -max_minutes..max_minutes {
+    covers(result, minute) == covers(plant.hours, minute)
+  }
+
+  gaps(gaps(plant.hours, any_time), any_time)
+}
+
+spec fn covers(spans: [Span], minute: Int) -> Bool {
+  any span in spans { span.start <= minute < span.end }
+}
 
 spec fn are_apart(a: Span, b: Span) -> Bool { min(a.end, b.end) <= max(a.start, b.start) }
 
@@ -23,10 +37,15 @@ fn gaps(spans: [Span], whole: Span) -> List<Span> {
     gap.end <= whole.end and every span in spans { are_apart(gap, span) }
   }
 
+  claim every minute in whole.start..whole.end { covers(spans, minute) or covers(result, minute) }
+
   var found = List<Span>(), from = whole.start
   sorted = spans.sorted_by(span => span.start)
   for at, span in sorted {
     invariant every seen in sorted[..at] { seen.start >= seen.end or seen.end <= from }
+    invariant every minute in whole.start..min(from, whole.end) {
+      covers(spans, minute) or covers(found, minute)
+    }
 
     if span.start >= span.end { continue }
     until = min(span.start, whole.end)

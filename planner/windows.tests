@@ -7,7 +7,7 @@ fn spans_of(pairs: [(Tick, Tick)]) -> List<Span> {
   pairs.map(((a, b)) => span(min(a, b), max(a, b)))
 }
 
-fn covers(spans: [Span], minute: Int) -> Bool { spans.any(s => s.start <= minute < s.end) }
+fn is_within(spans: [Span], minute: Int) -> Bool { spans.any(s => s.start <= minute < s.end) }
 
 // Tries each start in turn, a minute at a time.
 fn first_fit(ready: Int, minutes: Int, is_free: fn(Int) -> Bool) -> Int? {
@@ -25,7 +25,7 @@ test "a pickup starts as soon as milking allows, unless the milk would spoil" (
 ) {
   farm = Farm { ..farm_at(0), milkings: spans_of(pairs), spoils_at }
   for minutes in 1..6 {
-    expected = first_fit(ready, minutes, t => t < spoils_at and not covers(farm.milkings, t))
+    expected = first_fit(ready, minutes, t => t < spoils_at and not is_within(farm.milkings, t))
     expect earliest_start(for_pickup(farm), ready, minutes) == expected
   }
 }
@@ -36,7 +36,7 @@ test "an unload starts as soon as the plant stays open for it" (
 ) {
   plant = Plant { place: 0, unloading: 1, hours: spans_of(pairs) }
   for minutes in 1..6 {
-    expected = first_fit(ready, minutes, t => covers(plant.hours, t))
+    expected = first_fit(ready, minutes, t => is_within(plant.hours, t))
     expect earliest_start(for_unloading(plant), ready, minutes) == expected
   }
 }
