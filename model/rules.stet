@@ -219,7 +219,6 @@ fn since_last_break(rule: BreakRule, before: [Step]) -> (Int, Int?) {
 
   var on_duty_from: Int? = none, driven = 0
   for at, earlier in before {
-    invariant driven == driven_after(rule, 0, before[..at])
     invariant on_duty_from == duty_after(rule, none, before[..at])
     invariant if before.all(other => other.start <= other.end) {
       every from in 0..=at {

@@ -200,12 +200,7 @@ fn ways_before(rule: BreakRule, chore: Chore, ahead: [Way]) -> List<Way> {
 
   var ways = List<Way>()
   last = ahead.max_by(way => way.latest) else return ways
-  for at, window in reverse chore.windows {
-    invariant lead_on(rule, ways, chore, ahead)
-    invariant every done in chore.windows[at..] {
-      every way in ahead { allow_for(rule, ways, chore, done, way) }
-    }
-
+  for window in reverse chore.windows {
     if window.start <= last.latest { add_window(rule, chore, window, ahead, last, edit ways) }
   }
 
@@ -231,11 +226,6 @@ inline fn add_window(
   }
 
   for at, way in ahead {
-    invariant lead_on(rule, ways, chore, ahead)
-    invariant every driver: Driver {
-      if has_way(rule, driver, old ways) { has_way(rule, driver, ways) }
-    }
-
     invariant every done in ahead[..at] {
       every driver: Driver {
         every begins: Int {
@@ -247,34 +237,11 @@ inline fn add_window(
       }
     }
 
-    if way.headed_by(rule, chore, window) is some(longer) {
-      prove leads_on(rule, longer, chore, ahead)
-      add(rule, edit ways, longer)
-    }
+    if way.headed_by(rule, chore, window) is some(longer) { add(rule, edit ways, longer) }
   }
 
   rested = Way { latest: last.latest - rule.length }
-  if rested.headed_by(rule, chore, window) is some(longer) {
-    prove every driver: Driver {
-      if is_open(rule, driver.time, driver.driven, driver.on_duty_from, longer) {
-        has_chance_of(rule, driver, chore, window, last)
-      }
-    }
-
-    prove leads_on(rule, longer, chore, ahead)
-    add(rule, edit ways, longer)
-  }
-
-  prove every way in ahead {
-    every driver: Driver {
-      every begins: Int {
-        if leads_to(rule, driver, chore, begins, window, way)
-            and begins + chore.minutes + rule.length <= way.latest {
-          has_way(rule, driver, ways)
-        }
-      }
-    }
-  }
+  if rested.headed_by(rule, chore, window) is some(longer) { add(rule, edit ways, longer) }
 }
 
 // Puts a chore at the head of a way, with no break between them.

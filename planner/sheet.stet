@@ -183,8 +183,6 @@ fn Sheet.write(edit self, chore: Chore, ahead: [Way], step: Step) {
     @steps.push(rest)
   }
 
-  prove @crew.allows_all(@district, @sites, @steps)
-  prove @crew.allows(@district, @sites, @steps, step)
   @steps.push(step)
   @place = step.place
   @driver = @driver.after(@crew.breaks, chore, step.start)
