@@ -63,47 +63,6 @@ pub data Leg {
   ways: List<Way> = [],
 }
 
-// The legs join the stops up, and carry a load that fits the tank and ends at nothing.
-spec fn Crew.are_legs(self, district: District, sites: [Site], stops: [Int], legs: [Leg]) -> Bool {
-  legs.size == stops.size + 1
-    and legs[0].from == @place
-    and legs[0].aboard == @aboard
-    and legs[stops.size].to == @yard
-    and legs[stops.size].aboard <= 0
-    and (every leg in legs { is_road(district, leg.from, leg.to, leg.drive) })
-    and every at, stop in stops {
-      0 <= stop < sites.size and @joins(legs[at], sites[stop], legs[at + 1])
-    }
-}
-
-spec fn is_road(district: District, from: Int, to: Int, minutes: Int) -> Bool {
-  from == to
-    or (0 <= from < district.travel.size
-      and 0 <= to < district.travel[from].size
-      and district.travel[from][to] == minutes)
-}
-
-spec fn Crew.joins(self, leg: Leg, site: Site, next: Leg) -> Bool {
-  leg.to == site.place
-    and next.from == site.place
-    and next.aboard == (if site.task is :unload(_) { 0 } else { leg.aboard + site.litres })
-    and next.aboard <= @capacity
-}
-
-spec fn Crew.end_in_time(self, ways: [Way]) -> Bool {
-  every way in ways { way.latest <= @ends }
-}
-
-// A driver who arrives with a way on can do the work at the site, and still have one.
-spec fn Crew.leads_through(self, leg: Leg, site: Site, next: Leg) -> Bool {
-  if @ways_to_leave(next) returns ahead { lead_on(@breaks, leg.ways, site.work(), ahead) }
-}
-
-spec fn Crew.can_leave(self, driver: Driver, leg: Leg) -> Bool {
-  if leg.from == leg.to { return has_way(@breaks, driver, leg.ways) }
-  has_chance(@breaks, driver, Chore.drive(leg.drive), leg.ways)
-}
-
 // Returns a leg for each stop and one to the yard, or none if no choice of times can drive them.
 pub fn Crew.legs(self, district: District, sites: [Site], stops: [Int]) -> List<Leg>? {
   claim if result is some(legs) {
@@ -116,27 +75,17 @@ pub fn Crew.legs(self, district: District, sites: [Site], stops: [Int]) -> List<
   var legs = List<Leg>(), from = @place, aboard = @aboard, earliest = @driver.time
   legs.reserve(stops.size + 1)
   for at, stop in stops {
-    invariant legs.size == at
-    invariant every leg in legs { leg.ways.is_empty() }
-    invariant every leg in legs { is_road(district, leg.from, leg.to, leg.drive) }
-    invariant if at == 0 {
-      from == @place and aboard == @aboard
-    } else {
-      legs[0].from == @place
-        and legs[0].aboard == @aboard
-        and from == sites[stops[at - 1]].place
-        and legs[at - 1].to == from
-        and aboard
-          == (if sites[stops[at - 1]].task is :unload(_) {
-            0
-          } else {
-            legs[at - 1].aboard + sites[stops[at - 1]].litres
-          })
-        and aboard <= @capacity
+    invariant every leg in legs {
+      leg.ways.is_empty() and is_road(district, leg.from, leg.to, leg.drive)
     }
 
-    invariant every done in 0..at { 0 <= stops[done] < sites.size }
-    invariant every done in 1..at { @joins(legs[done - 1], sites[stops[done - 1]], legs[done]) }
+    invariant (legs.first()?.from else from) == @place
+      and (legs.first()?.aboard else aboard) == @aboard
+    invariant every done in 1..at {
+      @joins(legs[done - 1], sites[stops[done - 1]], legs[done].from, legs[done].aboard)
+    }
+
+    invariant at == 0 or @joins(legs[at - 1], sites[stops[at - 1]], from, aboard)
 
     site = sites[stop]
     drive = district.drive_time(from, site.place)
@@ -207,4 +156,49 @@ pub fn Crew.lone_round(
   }
 
   tries.first_where(stops => @legs(district, sites, stops) is not none)
+}
+
+// The rest of this file defines the terms of the claims above.
+
+// The legs join the stops up, and carry a load that fits the tank and ends at nothing.
+spec fn Crew.are_legs(self, district: District, sites: [Site], stops: [Int], legs: [Leg]) -> Bool {
+  legs.size == stops.size + 1
+    and legs[0].from == @place
+    and legs[0].aboard == @aboard
+    and legs[stops.size].to == @yard
+    and legs[stops.size].aboard <= 0
+    and (every leg in legs { is_road(district, leg.from, leg.to, leg.drive) })
+    and every at, stop in stops {
+      0 <= stop < sites.size
+        and @joins(legs[at], sites[stop], legs[at + 1].from, legs[at + 1].aboard)
+    }
+}
+
+spec fn is_road(district: District, from: Int, to: Int, minutes: Int) -> Bool {
+  from == to
+    or (0 <= from < district.travel.size
+      and 0 <= to < district.travel[from].size
+      and district.travel[from][to] == minutes)
+}
+
+// The leg ends at the site, and the next one starts there, with this load.
+spec fn Crew.joins(self, leg: Leg, site: Site, from: Int, aboard: Int) -> Bool {
+  leg.to == site.place
+    and from == site.place
+    and aboard == (if site.task is :unload(_) { 0 } else { leg.aboard + site.litres })
+    and aboard <= @capacity
+}
+
+spec fn Crew.end_in_time(self, ways: [Way]) -> Bool {
+  every way in ways { way.latest <= @ends }
+}
+
+// A driver who arrives with a way on can do the work at the site, and still have one.
+spec fn Crew.leads_through(self, leg: Leg, site: Site, next: Leg) -> Bool {
+  if @ways_to_leave(next) returns ahead { lead_on(@breaks, leg.ways, site.work(), ahead) }
+}
+
+spec fn Crew.can_leave(self, driver: Driver, leg: Leg) -> Bool {
+  if leg.from == leg.to { return has_way(@breaks, driver, leg.ways) }
+  has_chance(@breaks, driver, Chore.drive(leg.drive), leg.ways)
 }

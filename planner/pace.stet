@@ -43,112 +43,6 @@ pub data Way {
 }
 
 // A driver may take a break before following a way.
-spec fn is_open(rule: BreakRule, time: Int, driven: Int, on_duty_from: Int?, way: Way) -> Bool {
-  from = on_duty_from else return time <= way.latest
-  time + rule.length <= way.latest
-    or (time <= way.latest
-      and driven + way.driving <= rule.max_driving
-      and time + way.working - from <= rule.max_duty
-      and way.busy_until - from <= rule.max_duty)
-}
-
-pub spec fn has_way(rule: BreakRule, driver: Driver, ways: [Way]) -> Bool {
-  any way in ways {
-    is_open(rule, driver.time, driver.driven, driver.on_duty_from, way)
-  }
-}
-
-// Says whether a chore that begins then is in this window, keeps the breaks, and leaves this way
-// open. A wait for it is a break if it's long enough.
-spec fn leads_to(
-  rule: BreakRule,
-  driver: Driver,
-  chore: Chore,
-  begins: Int,
-  window: Span,
-  way: Way,
-) -> Bool {
-  rests = driver.on_duty_from is not none and begins - driver.time >= rule.length
-  driven =
-    (if rests { 0 } else { driver.driven }) + (if chore.is_drive { chore.minutes } else { 0 })
-  on_duty_from = if rests { begins } else { driver.on_duty_from else begins }
-  ends = begins + chore.minutes
-  max(driver.time, window.start) <= begins
-    and ends <= window.end
-    and driven <= rule.max_driving
-    and ends - on_duty_from <= rule.max_duty
-    and is_open(rule, ends, driven, on_duty_from, way)
-}
-
-// The same, with no break between the chore and the way.
-spec fn goes_straight_on(
-  rule: BreakRule,
-  driver: Driver,
-  chore: Chore,
-  begins: Int,
-  window: Span,
-  way: Way,
-) -> Bool {
-  leads_to(rule, driver, chore, begins, window, way)
-    and (begins + chore.minutes + rule.length > way.latest
-      or (way.working == 0 and way.driving == 0 and way.busy_until == -max_minutes))
-}
-
-pub spec fn may_begin(
-  rule: BreakRule,
-  driver: Driver,
-  chore: Chore,
-  begins: Int,
-  ahead: [Way],
-) -> Bool {
-  any window in chore.windows {
-    any way in ahead { leads_to(rule, driver, chore, begins, window, way) }
-  }
-}
-
-// Says whether a chore can begin at once, or after a break, or late enough for the waits ahead.
-spec fn has_chance_of(
-  rule: BreakRule,
-  driver: Driver,
-  chore: Chore,
-  window: Span,
-  way: Way,
-) -> Bool {
-  at_once = max(driver.time, window.start)
-  rested = max(at_once, driver.time + (if driver.on_duty_from is none { 0 } else { rule.length }))
-  leads_to(rule, driver, chore, at_once, window, way)
-    or leads_to(rule, driver, chore, rested, window, way)
-    or leads_to(rule, driver, chore, max(rested, way.busy_until - rule.max_duty), window, way)
-}
-
-pub spec fn has_chance(rule: BreakRule, driver: Driver, chore: Chore, ahead: [Way]) -> Bool {
-  any window in chore.windows {
-    any way in ahead { has_chance_of(rule, driver, chore, window, way) }
-  }
-}
-
-// Any driver who has one of these ways can do the chore, and still have one of the ways ahead.
-pub spec fn lead_on(rule: BreakRule, ways: [Way], chore: Chore, ahead: [Way]) -> Bool {
-  every way in ways { leads_on(rule, way, chore, ahead) }
-}
-
-spec fn leads_on(rule: BreakRule, way: Way, chore: Chore, ahead: [Way]) -> Bool {
-  every driver: Driver {
-    if is_open(rule, driver.time, driver.driven, driver.on_duty_from, way) {
-      has_chance(rule, driver, chore, ahead)
-    }
-  }
-}
-
-// Any driver who can do the chore in this window, and then follow this way, has one of the ways.
-spec fn allow_for(rule: BreakRule, ways: [Way], chore: Chore, window: Span, way: Way) -> Bool {
-  every driver: Driver {
-    every begins: Int {
-      if leads_to(rule, driver, chore, begins, window, way) { has_way(rule, driver, ways) }
-    }
-  }
-}
-
 fn Driver.can_follow(self, rule: BreakRule, way: Way) -> Bool {
   on_duty_from = @on_duty_from else return @time <= way.latest
   @time + rule.length <= way.latest
@@ -340,4 +234,113 @@ pub fn Driver.first_chance(self, rule: BreakRule, chore: Chore, ahead: [Way]) ->
   }
 
   first
+}
+
+// The rest of this file defines the terms of the claims above.
+
+// Says whether a driver can follow a way, at once or after a break.
+spec fn is_open(rule: BreakRule, time: Int, driven: Int, on_duty_from: Int?, way: Way) -> Bool {
+  from = on_duty_from else return time <= way.latest
+  time + rule.length <= way.latest
+    or (time <= way.latest
+      and driven + way.driving <= rule.max_driving
+      and time + way.working - from <= rule.max_duty
+      and way.busy_until - from <= rule.max_duty)
+}
+
+pub spec fn has_way(rule: BreakRule, driver: Driver, ways: [Way]) -> Bool {
+  any way in ways {
+    is_open(rule, driver.time, driver.driven, driver.on_duty_from, way)
+  }
+}
+
+// Says whether a chore that begins then is in this window, keeps the breaks, and leaves this way
+// open. A wait for it is a break if it's long enough.
+spec fn leads_to(
+  rule: BreakRule,
+  driver: Driver,
+  chore: Chore,
+  begins: Int,
+  window: Span,
+  way: Way,
+) -> Bool {
+  rests = driver.on_duty_from is not none and begins - driver.time >= rule.length
+  driven =
+    (if rests { 0 } else { driver.driven }) + (if chore.is_drive { chore.minutes } else { 0 })
+  on_duty_from = if rests { begins } else { driver.on_duty_from else begins }
+  ends = begins + chore.minutes
+  max(driver.time, window.start) <= begins
+    and ends <= window.end
+    and driven <= rule.max_driving
+    and ends - on_duty_from <= rule.max_duty
+    and is_open(rule, ends, driven, on_duty_from, way)
+}
+
+// The same, with no break between the chore and the way.
+spec fn goes_straight_on(
+  rule: BreakRule,
+  driver: Driver,
+  chore: Chore,
+  begins: Int,
+  window: Span,
+  way: Way,
+) -> Bool {
+  leads_to(rule, driver, chore, begins, window, way)
+    and (begins + chore.minutes + rule.length > way.latest
+      or (way.working == 0 and way.driving == 0 and way.busy_until == -max_minutes))
+}
+
+pub spec fn may_begin(
+  rule: BreakRule,
+  driver: Driver,
+  chore: Chore,
+  begins: Int,
+  ahead: [Way],
+) -> Bool {
+  any window in chore.windows {
+    any way in ahead { leads_to(rule, driver, chore, begins, window, way) }
+  }
+}
+
+// Says whether a chore can begin at once, or after a break, or late enough for the waits ahead.
+spec fn has_chance_of(
+  rule: BreakRule,
+  driver: Driver,
+  chore: Chore,
+  window: Span,
+  way: Way,
+) -> Bool {
+  at_once = max(driver.time, window.start)
+  rested = max(at_once, driver.time + (if driver.on_duty_from is none { 0 } else { rule.length }))
+  leads_to(rule, driver, chore, at_once, window, way)
+    or leads_to(rule, driver, chore, rested, window, way)
+    or leads_to(rule, driver, chore, max(rested, way.busy_until - rule.max_duty), window, way)
+}
+
+pub spec fn has_chance(rule: BreakRule, driver: Driver, chore: Chore, ahead: [Way]) -> Bool {
+  any window in chore.windows {
+    any way in ahead { has_chance_of(rule, driver, chore, window, way) }
+  }
+}
+
+// Any driver who has one of these ways can do the chore, and still have one of the ways ahead.
+pub spec fn lead_on(rule: BreakRule, ways: [Way], chore: Chore, ahead: [Way]) -> Bool {
+  every way in ways { leads_on(rule, way, chore, ahead) }
+}
+
+spec fn leads_on(rule: BreakRule, way: Way, chore: Chore, ahead: [Way]) -> Bool {
+  every driver: Driver {
+    if is_open(rule, driver.time, driver.driven, driver.on_duty_from, way) {
+      has_chance(rule, driver, chore, ahead)
+    }
+  }
+}
+
+// Any driver who can do the chore in this window, and then follow this way, has one of the ways.
+spec fn allow_for(rule: BreakRule, ways: [Way], chore: Chore, window: Span, way: Way) -> Bool {
+  every driver: Driver {
+    every begins: Int {
+      if leads_to(rule, driver, chore, begins, window, way) { has_way(rule, driver, ways) }
+    }
+  }
 }

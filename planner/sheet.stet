@@ -27,14 +27,10 @@ pub fn Crew.sheet(self, district: District, sites: [Site], stops: [Int]) -> List
       sheet.write(Chore.drive(leg.drive), leg.ways, leg.step(leaves))
     }
 
-    prove @joins(leg, site, legs[at + 1]) and @leads_through(leg, site, legs[at + 1])
-    prove has_way(@breaks, sheet.driver, leg.ways)
     ahead = @ways_to_leave(legs[at + 1])
-    prove lead_on(@breaks, leg.ways, site.work(), ahead)
     start = @first_chance(sheet.driver, site.work(), ahead)
     litres = if site.task is :unload(_) { leg.aboard } else { site.litres }
     step = Step { task: site.task, place: leg.to, start, end: start + site.minutes, litres }
-    prove is_work_at(site, sheet.place, step)
     sheet.write(site.work(), ahead, step)
   }
 
