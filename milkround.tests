@@ -57,6 +57,14 @@ test "milk is only too much if it would overfill every tanker" {
   }) == :out_of_reach
 }
 
+test "a dry farm needs no plant, so that's never its reason" {
+  expect reason_after((edit d) => {
+    d.plants.clear()
+    d.farms[0].litres = 0
+    d.farms[0].spoils_at = 59
+  }) == :spoils_first
+}
+
 test "a farm that only just fits is served" {
   expect reason_after((edit d) => { d.farms[0].litres = 3000 }) is none
   expect reason_after((edit d) => { d.shifts[0].hours.end = 130 }) is none

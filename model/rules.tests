@@ -86,6 +86,28 @@ test "a tanker only moves by driving, and ends at its yard with an empty tank" {
   expect not is_sound_after((edit c) => c.plan.rounds[0].planned.push(drive(1, 150, 160)))
 }
 
+test "a round doesn't leave its milk for the next driver to unload" {
+  expect not is_sound_after((edit c) => {
+    c.district.shifts.push(shift_of(0, 600, 900))
+    c.situation.rounds.push(Round {})
+    _ = c.plan.rounds[0].planned.pop()
+    c.plan.rounds.push(Round { planned: [unload(600, 2000)] })
+  })
+}
+
+test "a step gives the litres that it moves, and only names what's in the district" {
+  (at, step) = each(
+    (0, Step { ..drive(1, 0, 10), litres: 1 }),
+    (3, Step { ..rest(3, 40, 85), litres: 1 }),
+    (6, unload(130, each(1999, 2001))),
+    (0, drive(each(-1, 10), 0, 10)),
+    (3, pickup(each(-1, 2), 3, 40, 0)),
+    (6, Step { ..unload(130, 2000), task: :unload(each(-1, 1)) }),
+  )
+
+  expect not is_sound_after((edit c) => { c.plan.rounds[0].planned[at] = step })
+}
+
 test "each farm is collected once or named once" {
   third = LeftOut { farm: 2, reason: :no_room }
   expect not is_sound_after((edit c) => { c.district = valley([1, 3, 5]) })

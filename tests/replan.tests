@@ -226,6 +226,25 @@ test "a farm that's printed twice, or is already collected, isn't visited again"
     == 1
 }
 
+test "a printed unload is dropped if there's nothing to unload" {
+  var district = valley([5])
+  district.farms[0].litres = 0
+  planned: List<Step> = [unload(0, 0), pickup(0, 5, 70), unload(130, 1000)]
+  situation = Situation { now: 0, rounds: [Round { planned }] }
+  found = milkround.replan(district, situation, Options { iterations: 0 }, _ => true)
+  expect found.rounds[0].planned == [drive(5, 0, 50), pickup(0, 5, 50, 0), drive(0, 60, 110)]
+}
+
+test "a loaded tanker with no sheet goes home by the plant that takes least time" {
+  // The plant at place 6 adds 20 minutes of driving.
+  (unloading, plant) = each((9, 1), (11, 0))
+  var district = valley([5])
+  district.plants[0].unloading = 30
+  district.plants.push(Plant { place: 6, unloading, hours: [span(0, 1440)] })
+  found = replanned(district, after(district, 60, first_pickup(1000)))
+  expect found.rounds[0].planned[1].task == :unload(plant)
+}
+
 test "urgent milk from a broken tanker displaces a printed farm, even with no search" {
   var district = valley([5, 5])
   district.farms[1].spoils_at = 1000
