@@ -72,6 +72,9 @@ pub fn could_save_any(district: District, start: Start, planned: [Step], farms: 
         farm = district.farms[index]
         if farm.spoils_at >= replaced { continue }
 
+        // A dry farm in another's place could leave a trip to unload an empty tank.
+        if to > from and farm.litres == 0 { continue }
+
         // Most changes are plainly too long, and it's slow to try them in full.
         there = kept + district.drive_time(places[from], farm.place) + farm.pumping
         if is_too_long(district, start, there) { continue }

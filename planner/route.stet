@@ -51,24 +51,34 @@ pub fn Route.of(job: Job, crew: Int, take stops: List<Int>) -> Route? {
   Route { crew, stops, driving, cost, spare: job.crews[crew].most_work() - working, gaps }
 }
 
-// Drops some stops, and any unload that's left with nothing to unload. Returns none if the rest
-// can't be driven, as when the only short road led through a dropped farm.
+// Drops some stops. Returns none if the rest can't be driven, as when the only short road led
+// through a dropped farm.
 pub fn Route.without(self, job: Job, is_dropped: fn(Int, Int) -> Bool) -> Route? {
-  var stops = List<Int>(), aboard = job.crews[@crew].aboard
+  var stops = List<Int>()
   for index, stop in @stops {
-    if is_dropped(index, stop) or (aboard == 0 and not job.is_farm(stop)) { continue }
-    aboard = if job.is_farm(stop) { aboard + job.sites[stop].litres } else { 0 }
-    stops.push(stop)
+    if not is_dropped(index, stop) { stops.push(stop) }
   }
 
-  Route.of(job, @crew, stops)
+  @changed_to(job, stops)
 }
 
 // Returns none if the route can't be driven with this stop in place of the one at `at`.
 pub fn Route.with_stop(self, job: Job, at: Int, stop: Int) -> Route? {
   var stops = copy @stops
   stops[at] = stop
-  Route.of(job, @crew, stops)
+  @changed_to(job, stops)
+}
+
+// Drops any unload that's left with nothing to unload.
+fn Route.changed_to(self, job: Job, take stops: List<Int>) -> Route? {
+  var kept = stops, is_loaded = job.crews[@crew].aboard > 0
+  kept.retain(stop => {
+    if not job.is_farm(stop) { return replace(edit is_loaded, false) }
+    is_loaded = is_loaded or job.sites[stop].litres > 0
+    true
+  })
+
+  Route.of(job, @crew, kept)
 }
 
 // Puts a farm, and perhaps an unload before or after it, in place of the stops `at..resume`.

@@ -47,6 +47,14 @@ test "an unload goes when the last of its farms does" {
   expect route_of(job, [0, 2, 1, 2]).without(job, (_, stop) => stop == 0)?.stops == [1, 2]
 }
 
+test "an unload goes when a dry farm takes the place of its only milk" {
+  var district = valley([5, 6])
+  district.farms[1].litres = 0
+  situation = Situation.before_the_day(district)
+  job = Job(district, situation, Options {})
+  expect route_of(job, [0, 2]).with_stop(job, 0, 1)?.stops == [1]
+}
+
 // Times every way of adding the farm in full, and returns the least cost.
 fn least_cost(job: Job, route: Route, farm: Int) -> Int? {
   var tries = List<List<Int>>()

@@ -265,10 +265,10 @@ fn left_out_only_by(district: District, plan: Plan, other: Plan) -> List<Int> {
     .map(entry => Int(district.farms[entry.farm].spoils_at))
 }
 
-fn expect_sheets_kept(seed: Int, now: Minute) {
+fn expect_sheets_kept(seed: Int, now: Minute, iterations: u8 = 200) {
   district = awkward(seed, 15, 3)
   var rng = random.new(seed)
-  before = replanned(district, Situation.before_the_day(district))
+  before = milkround.plan(district, Options { iterations }, _ => true)
   situation = followed(district, before, now, 0, edit rng)
   found = milkround.replan(district, situation, Options { iterations: 0 }, _ => true)
 
@@ -284,12 +284,14 @@ test "if all has gone to plan, a replan with no search only changes a sheet to s
   seed: u32,
   now: u8,
 ) {
-  expect_sheets_kept(seed, 2 * Int(now))
+  expect_sheets_kept(seed, 2 * Int(now), each(3, 200))
 }
 
 test "a tanker isn't stranded while its sheet can be driven, even if the direct road can't" {
   expect_sheets_kept(12, 0)
 }
+
+test "a sheet has no empty unload for a replan to drop" { expect_sheets_kept(7812725, 0, 3) }
 
 test "a replan may find room for a farm that was left out" { expect_sheets_kept(70, 20) }
 
