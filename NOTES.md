@@ -5,6 +5,7 @@
 - **How far does "favors the milk that would spoil first" go?** All the way: one farm whose milk spoils sooner outweighs any number of later ones, however large.
 - **Can two tankers unload at one plant at once?** We assume so. The spec gives plant hours, but no bays.
 - **May a late driver work overtime to bring milk in?** We never plan it. A tanker that can neither finish its sheet nor drive straight to a plant and home within its shift is reported as stranded, and gets no more work until the dispatcher lengthens the shift.
+- **Is a plan that can be driven, but gives a wrong reason or needlessly leaves out a farm, better than none?** We treat it like any plan that breaks a rule, so the call gives an error. It would take a bug in the planner or in its check.
 
 ## Rules that must always hold
 1. No tank is overfilled.
@@ -26,6 +27,8 @@
 - A shift is available if it can finish its sheet, or drive straight to a plant and home.
 - Rounds are shortened by their minutes of driving and unloading. Waiting and breaks cost nothing, as long as they fit the shift.
 - A farm with a completed pickup is finished, whatever was pumped, even if its milk is in a broken tanker. A completed unload emptied the tank, whatever litres it records.
+- A stranded tanker names the farms whose milk is still aboard, so not one where nothing was pumped.
+- A round never has a trip to unload an empty tank.
 - Only a recorded rest of the full length counts as a break. Idle time before a replan doesn't.
 - A shift is over once a later shift of its tanker has a completed step. A new driver takes over milk that was left in the tank, but only at the yard.
 - The library doesn't know who drives a shift. To move a driver to a spare tanker during the day, add a shift that starts after a break.

@@ -78,25 +78,34 @@ Input that contradicts itself gives an `*InputError`, which names the item. A ne
 
 ## How it searches
 
-The first plan places the farms in the order that their milk spoils. Each iteration then pulls out runs of neighbouring visits and puts them back, with any unloads that they need. Plans are compared first by the milk that they leave out, the soonest to spoil first, and then by minutes of driving and unloading. By default, a driver who knows a farm is worth 5 minutes, and in a replan, leaving a farm on its printed sheet is worth 10.
+The first plan places the farms in the order that their milk spoils. Each iteration then pulls out runs of neighbouring visits and puts them back, with any unloads that they need. An order of stops is accepted if any choice of times can drive it, even one with a late start or an early break. Plans are compared first by the milk that they leave out, the soonest to spoil first, and then by minutes of driving and unloading. By default, a driver who knows a farm is worth 5 minutes, and in a replan, leaving a farm on its printed sheet is worth 10.
 
 The default 50,000 iterations take about 2 seconds for 120 farms, and 6 for 400. The search can be stopped after every 100 iterations, but not before the first plan, which takes about half a second for 3,000 farms.
 
 ## What's proved, checked and tested
 
-**Checked on every call,** by model/rules.stet, which reads only the finished steps. It's proved that no plan is returned without passing this check. One that failed it would be an error.
+**Checked on every call,** by model/rules.stet, which reads only the input and the finished plan. It's proved that no plan is returned without passing this check. One that failed it would be an error.
 - No planned step overfills a tank, skips a break, pumps during milking or after the milk spoils, or unloads at a closed plant.
-- Each drive has its time, and each planned round ends within its shift, at the yard, empty. A tanker that doesn't get home empty is reported, with its litres.
-- Each farm that's still to be collected is on exactly one round, or is named as left out.
+- Each drive has its time, and each planned round ends within its shift, at the yard, empty.
+- A tanker that doesn't get home empty is reported, with its litres and the farms that they came from. Unless it's broken, none of its shifts could have driven it straight to a plant and home.
+- Each farm that's still to be collected is on exactly one round, or is named as left out. Those are listed with the soonest to spoil first, and each has the right reason.
+- A farm that's left out as `no_room` doesn't fit between any two stops, and no shift could serve it alone that's idle or only has milk that spoils later. If it has any milk, it doesn't fit in place of a farm whose milk spoils later either.
 - Completed steps are unchanged, and count toward the tank and the next break.
 
 **Proved,** for every input:
-- A visit that the planner times fits the tank, the shift and the break rule, given the load and the driving that it starts from, and lies in one of its site's windows. Writing those visits out as a sheet is covered by the check.
-- A farm's windows avoid every milking, and end by the time that its milk spoils.
-- The check overlooks no milk pumped since the last unload, and no driving since the last break. The rest of the check is tested, on both sides of each limit.
+- A sheet can be driven from start to end, given the driver, the tanker and the sites that it's written for. It makes just the stops that it was asked to, with time for each drive. It never overfills the tank or passes the limit on driving or on duty, works only in its sites' windows, and ends within the shift, at the yard, empty.
+- The driving and duty in a shift's completed steps count toward that sheet's breaks.
+- Once `Crew.legs` has accepted some stops, writing their sheet never comes to a dead end for lack of a time to begin a step.
+- Working back through one drive, pickup or unload misses no choice of time or break that would let a driver finish.
+- A farm's windows are the minutes when it isn't milking, until its milk spoils. A plant's are the minutes when it's open.
+- The check counts the driving and the duty since the last break exactly, and likewise the litres and the farms aboard.
+
+The proofs stop there. Working out where each tanker starts and what it holds, and which stops it's given, is covered by the check and by tests. So a slip in those would give an error, and no plan.
 
 **Only tested:**
-- Favoring the milk that spoils first, and keeping rounds short. On 300 districts of four farms, the search matches trying every order of stops. It's a heuristic, so on a larger one it may leave out a farm that some plan could have served.
-- That a visit which fits is accepted, and that the windows miss no free time. The proofs above only rule out bad ones.
-- The reasons for leaving a farm out, a plant's windows, progress and stopping.
+- The rest of the check, on both sides of its limits. Its judgment of what a shift could have driven (model/trial.stet) matches a driver who tries every minute, on 20,000 short rounds.
+- That a whole round is accepted whenever it can be driven. The planner matches that judgment on 50,000 short rounds.
+- That the planner's plans pass the check, through generated days with delays, surprises and breakdowns.
+- Favoring the milk that spoils first, beyond the small changes above, and keeping rounds short. On 300 districts of four farms, the search matches trying every order of stops, timed and priced without the planner. It's a heuristic, so on a larger one it may leave out a farm that some plan could have served.
+- Refusing bad input, progress and stopping.
 - The Go package. Its tests also drive invented days a minute at a time, with up to 3,000 farms.
