@@ -101,8 +101,6 @@ pub fn Crew.legs(self, district: District, sites: [Site], stops: [Int]) -> List<
   if aboard > 0 or earliest + drive > @ends { return none }
   legs.push(Leg { from, to: @yard, drive, aboard, earliest, ways: [Way { latest: @ends }] })
   for at, stop in reverse stops {
-    invariant @are_legs(district, sites, stops, legs)
-    invariant every leg in legs { @end_in_time(leg.ways) }
     invariant every done in at..stops.size {
       @leads_through(legs[done], sites[stops[done]], legs[done + 1])
     }

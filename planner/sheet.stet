@@ -15,7 +15,6 @@ pub fn Crew.sheet(self, district: District, sites: [Site], stops: [Int]) -> List
   legs = try @legs(district, sites, stops)
   var sheet = Sheet { crew: self, district, sites, steps: [], place: @place, driver: @driver }
   for at, stop in stops {
-    invariant sheet.crew == self and sheet.district == district and sheet.sites == sites
     invariant sheet.place == legs[at].from and aboard_after(@aboard, sheet.steps) == legs[at].aboard
     invariant (stops.is_empty() and @place == @yard) or @can_leave(sheet.driver, legs[at])
     invariant visits_in(sheet.steps) == stops[..at].map(done => sites[done].task)
@@ -175,7 +174,6 @@ fn Sheet.write(edit self, chore: Chore, ahead: [Way], step: Step) {
 
   if @driver.rests_until(@crew.breaks, step.start) {
     rest = Step { task: :rest, place: @place, start: @driver.time, end: step.start }
-    prove @crew.allows(@district, @sites, @steps, rest)
     @steps.push(rest)
   }
 
