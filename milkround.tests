@@ -104,6 +104,17 @@ test "of milk that spoils at the same time, more is favored" {
   expect farms_left_out(found) == [0]
 }
 
+test "milk isn't left out for a farm that has none" {
+  found = plan_after([5, 5], (edit d) => {
+    d.shifts[0].hours.end = 130
+    d.farms[0].litres = 0
+    d.farms[0].spoils_at = 100
+    d.farms[1].litres = 3000
+  })
+
+  expect farms_left_out(found) == [0]
+}
+
 test "a tanker's second shift takes what its first couldn't" {
   found =
     plan_after([5, 5], (edit d) => { d.shifts = [shift_of(0, 130, 260), shift_of(0, 0, 130)] })
