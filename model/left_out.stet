@@ -1,8 +1,13 @@
 // Judges the farms that a plan leaves out. It shares no logic with the planner.
 
-import ./district { District }
+import ./district { District, Farm, max_minutes }
 import ./timetable { Reason, Step, Task }
 import ./trial { Limits, Start }
+
+// Returns when leaving a farm out would lose milk. For a dry farm, that's later than any minute.
+pub fn lost_at(farm: Farm) -> Int {
+  if farm.litres > 0 { farm.spoils_at } else { max_minutes + 1 }
+}
 
 // `starts` has each shift that can be given work.
 pub fn true_reason(district: District, starts: [Start], farm: Int) -> Reason {
@@ -48,7 +53,7 @@ pub fn could_save_any(district: District, start: Start, planned: [Step], farms: 
   spoil_times = stops.filter_map(stop => spoils_at(district, stop))
   soonest = spoil_times.min() else Int.max_value()
   for farm in farms {
-    if district.farms[farm].spoils_at < soonest
+    if lost_at(district.farms[farm]) < soonest
         and can_serve_alone(district, start, farm, Limits {}) {
       return true
     }
@@ -70,10 +75,7 @@ pub fn could_save_any(district: District, start: Start, planned: [Step], farms: 
       kept = work - legs[from..=to].sum() - stops[from..to].sum(stop => minutes_at(district, stop))
       for index in farms {
         farm = district.farms[index]
-        if farm.spoils_at >= replaced { continue }
-
-        // A dry farm in another's place could leave a trip to unload an empty tank.
-        if to > from and farm.litres == 0 { continue }
+        if lost_at(farm) >= replaced { continue }
 
         // Most changes are plainly too long, and it's slow to try them in full.
         there = kept + district.drive_time(places[from], farm.place) + farm.pumping
@@ -98,7 +100,7 @@ fn is_too_long(district: District, start: Start, work: Int) -> Bool {
 }
 
 fn spoils_at(district: District, stop: Task) -> Int? {
-  if stop is :pickup(farm) { district.farms[farm].spoils_at } else { none }
+  if stop is :pickup(farm) { lost_at(district.farms[farm]) } else { none }
 }
 
 fn minutes_at(district: District, stop: Task) -> Int {

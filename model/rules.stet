@@ -13,7 +13,7 @@ pub fn is_sound(district: District, situation: Situation, plan: Plan) -> Bool {
   plan.rounds.size == district.shifts.size
     and respects_the_past(district, situation, plan)
     and accounts_for_every_farm(district, plan)
-    and plan.left_out.map(entry => district.farms[entry.farm].spoils_at).is_sorted()
+    and plan.left_out.map(entry => left_out.lost_at(district.farms[entry.farm])).is_sorted()
     and plan.stranded.all(report => 0 <= report.tanker < district.tankers.size)
     and every tanker in 0..district.tankers.size {
       is_day_drivable(district, plan, tanker, situation.broken_tankers.has(tanker))

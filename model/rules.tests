@@ -318,3 +318,26 @@ test "a farm isn't left out for a whole round of milk that spoils later" {
   expect (spoils_at == 2880)
     == is_sound_after((edit c) => { c.leave_out(Farm { ..farm_at(3), litres: 3000, spoils_at }) })
 }
+
+test "milk isn't left out for a dry farm, whenever that says that it spoils" {
+  // There's only time for one of the two farms at place 3.
+  litres = each(0, 1)
+  expect (litres > 0) == is_sound_after((edit c) => {
+    c.district.farms[1].litres = litres
+    c.district.farms[1].spoils_at = 100
+    c.plan.rounds[0].planned[4].litres = litres
+    c.plan.rounds[0].planned[6].litres = 1000 + litres
+    c.district.shifts[0].hours.end = 150
+    c.leave_out(Farm { ..farm_at(3), pumping: 60 })
+  })
+}
+
+test "a dry farm can be left out for any milk, and is listed after it" {
+  is_listed_last = each(true, false)
+  expect is_listed_last == is_sound_after((edit c) => {
+    c.district.shifts[0].hours.end = 150
+    c.leave_out(Farm { ..farm_at(3), litres: 0, pumping: 60, spoils_at: 100 })
+    c.district.farms.push(Farm { ..farm_at(3), litres: 3001 })
+    c.plan.left_out.insert(Int(not is_listed_last), LeftOut { farm: 3, reason: :too_much_milk })
+  })
+}

@@ -2,6 +2,7 @@
 // that are tried are timed and priced without the planner, or both could miss the same one.
 
 import /model/district { District }
+import /model/left_out { lost_at }
 import /model/samples { awkward }
 import /model/timetable { Situation, Task }
 import /model/trial { Start }
@@ -36,12 +37,12 @@ fn least_cost(district: District, shift: Int) -> Map<Int, Int> {
   least
 }
 
-// Lists what's lost at each minute when some milk spoils, the earliest first.
+// Lists what's lost at each minute when some milk spoils, the earliest first, and dry farms last.
 fn losses(district: District, is_lost: fn(Int) -> Bool) -> List<(Int, Int)> {
-  district.farms.map(farm => farm.spoils_at).sorted().map(minute => {
+  district.farms.map(farm => lost_at(farm)).sorted().map(minute => {
     var litres = 0, farms = 0
     for index, farm in district.farms {
-      if farm.spoils_at == minute and is_lost(index) {
+      if lost_at(farm) == minute and is_lost(index) {
         (litres, farms) = (litres + farm.litres, farms + 1)
       }
     }
@@ -92,9 +93,12 @@ fn with_real_roads(take district: District) -> District {
 test "on four farms, the search finds the best of all plans" {
   set_time_limit(120s)
 
+  has_dry_farm = each(false, true)
+
   // An earlier search missed seed 35 and the last two.
   for seed in List.filled_by(300, seed => seed) + [1093, 2605] {
-    district = with_real_roads(awkward(seed, 4, 2))
+    var district = with_real_roads(awkward(seed, 4, 2))
+    if has_dry_farm { district.farms[0].litres = 0 }
     situation = Situation.before_the_day(district)
     options = Options { iterations: 1000, familiar_minutes: 0, printed_minutes: 0 }
     job = Job(district, situation, options)
@@ -111,7 +115,7 @@ fn expect_urgent_milk_first(district: District, iterations: u8) {
   for farm in found.left_out {
     for route in found.routes {
       for at, stop in route.stops {
-        if job.is_farm(stop) and district.farms[stop].spoils_at > district.farms[farm].spoils_at {
+        if job.is_farm(stop) and lost_at(district.farms[stop]) > lost_at(district.farms[farm]) {
           expect route.with_stop(job, at, farm) is none
         }
       }

@@ -1,6 +1,7 @@
 import random
 import /milkround
 import /model/district { District, Minute, Minutes, Plant, Tanker }
+import /model/left_out { lost_at }
 import /model/options { Options }
 import /model/samples { awkward, drive, pickup, rest, shift_of, span, unload, valley }
 import /model/timetable { LeftOut, Plan, Round, Situation, Step, Stranded }
@@ -262,7 +263,7 @@ test "urgent milk from a broken tanker displaces a printed farm, even with no se
 fn left_out_only_by(district: District, plan: Plan, other: Plan) -> List<Int> {
   plan.left_out
     .filter(entry => not other.left_out.any(theirs => theirs.farm == entry.farm))
-    .map(entry => Int(district.farms[entry.farm].spoils_at))
+    .map(entry => lost_at(district.farms[entry.farm]))
 }
 
 fn expect_sheets_kept(seed: Int, now: Minute, iterations: u8 = 200) {
