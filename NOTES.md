@@ -18,7 +18,8 @@
 
 ## Other rules
 - A farm is collected whole, in one visit. To split one, or to collect from it twice, list it twice.
-- Of milk that spoils at the same minute, the plan saves the most litres, and then the most farms.
+- Of milk that spoils at the same minute, the plan favors the most litres, and then the most farms.
+- A farm with 0 litres is still visited by its `spoils_at` if there's room, but it ranks after every farm that has milk.
 - Breaks are taken at a stop and never at the roadside, so no single drive is longer than the break rule allows.
 - A round only stops at its farms and plants. It never detours to rest, or to take a quicker road.
 - A driver may start late, rest before a break is due, or rest for longer, if the round needs it. Otherwise each step is as early as it can be.

@@ -89,7 +89,7 @@ The default 50,000 iterations take about 2 seconds for 120 farms, and 6 for 400.
 - Each drive has its time, and each planned round ends within its shift, at the yard, empty.
 - A tanker that doesn't get home empty is reported, with its litres and the farms that they came from. Unless it's broken, none of its shifts could have driven it straight to a plant and home.
 - Each farm that's still to be collected is on exactly one round, or is named as left out. Those are listed with the soonest to spoil first, and each has the right reason.
-- A farm that's left out as `no_room` doesn't fit between any two stops, and no shift could serve it alone that's idle or only has milk that spoils later. If it has any milk, it doesn't fit in place of a farm whose milk spoils later either.
+- A farm that's left out as `no_room` doesn't fit between any two stops, and no shift could serve it alone that's idle or only has milk that spoils later. If it has any milk, it doesn't fit in place of a dry farm, or one whose milk spoils later, either.
 - Completed steps are unchanged, and count toward the tank and the next break.
 
 **Proved,** for every input:

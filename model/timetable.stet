@@ -62,7 +62,7 @@ pub data Stranded {
 pub data Plan {
   // One for each shift, in the district's order.
   rounds: List<Round>,
-  // The milk that spoils first comes first.
+  // The milk that spoils first comes first, and farms with none come last.
   left_out: List<LeftOut>,
   stranded: List<Stranded> = [],
 }

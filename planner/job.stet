@@ -2,7 +2,7 @@
 
 import ./crew { Crew, Site }
 import ./fleet { Fleet }
-import /model/district { District }
+import /model/district { District, max_minutes }
 import /model/options { Options }
 import /model/timetable { Situation, Stranded }
 
@@ -49,7 +49,10 @@ pub type Urgency = (Int, Int, Int)
 
 pub fn Job.urgency(self, farm: Int) -> Urgency { (@spoils_at(farm), -@sites[farm].litres, farm) }
 
-pub fn Job.spoils_at(self, farm: Int) -> Int { @district.farms[farm].spoils_at }
+// A dry farm has no milk to spoil, so it ranks after every farm that has some.
+pub fn Job.spoils_at(self, farm: Int) -> Int {
+  if @sites[farm].litres == 0 { max_minutes + 1 } else { @district.farms[farm].spoils_at }
+}
 
 // Returns what each site adds to a shift's cost, apart from the driving. Pumping takes as long on
 // any route, but another trip or a slower plant makes a round longer.

@@ -110,6 +110,6 @@ type LeftOut struct {
 // Plan is a timetable for a district.
 type Plan struct {
 	Rounds   []Round   // One for each shift, in the district's order.
-	LeftOut  []LeftOut // The milk that spoils first comes first.
+	LeftOut  []LeftOut // The milk that spoils first comes first, and farms with none come last.
 	Stranded []Stranded
 }
