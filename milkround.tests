@@ -174,6 +174,16 @@ test "stopping gives the best plan so far, and no more reports" {
   expect last == stop_at and driving_in(found) == driving
 }
 
+test "stopping leaves out no more farms than she was told" {
+  var heard = 0
+  found = plan(awkward(271, 8, 1), Options {}, progress => {
+    heard = progress.farms_left_out
+    progress.iteration < 100
+  })
+
+  expect found.left_out.size == heard
+}
+
 test "the same seed gives the same plan" {
   expect planned(awkward(7, 25, 3)) == planned(awkward(7, 25, 3))
 }
