@@ -184,6 +184,26 @@ test "stopping leaves out no more farms than she was told" {
   expect found.left_out.size == heard
 }
 
+test "the last report describes the plan, whether the search is stopped or runs out" (
+  seed: u32,
+  iterations: u8,
+) {
+  district = awkward(seed, 30, 2)
+  stop_at = each(0, 100, 300)
+  var last: Progress? = none
+  found = plan(district, Options { iterations }, progress => {
+    last = progress
+    progress.iteration < stop_at
+  })
+
+  expect last == Progress {
+    iteration: min(stop_at, Int(iterations)),
+    driving: driving_in(found),
+    farms_left_out: found.left_out.size,
+    litres_left_out: found.left_out.sum(entry => Int(district.farms[entry.farm].litres)),
+  }
+}
+
 test "the same seed gives the same plan" {
   expect planned(awkward(7, 25, 3)) == planned(awkward(7, 25, 3))
 }
