@@ -13,7 +13,7 @@ pub data Options {
   printed_minutes: Minutes = 10,
 }
 
-// Describes the best plan so far. Stopping now gives a plan that's at least as good.
+// Describes the best plan so far. Stopping now gives that plan.
 pub data Progress {
   iteration: Int,
   // The minutes of driving that are planned.

@@ -9,14 +9,15 @@ import /model/options { Options, Progress }
 const report_every = 100
 
 // The caller may stop at any time, so the search cools quickly at first, and then starts again from
-// its best draft and takes twice as long.
-const first_cooling = 500
+// its best draft and takes twice as long. Each cooling begins just after a report.
+const first_cooling = 5 * report_every
 
 // The temperatures, as multiples of the driving for each farm.
 const hot = 2.0
 const cold = 0.1
 
 // Returns the best draft found by the time that the iterations run out or `watch` returns false.
+// Any report may be the last, so the best draft is settled before each one.
 pub fn improve(
   job: Job,
   take first: Draft,
@@ -30,11 +31,11 @@ pub fn improve(
 
   loop {
     if done % report_every == 0 or done == iterations {
+      best.settle(job)
       if not watch(best.draft.progress(job, done)) or done == iterations { break }
     }
 
     if done == cooling.from + cooling.length {
-      best.settle(job)
       current = best
       cooling = cooling.next(iterations, best.draft.driving_per_farm(job))
     }
@@ -48,17 +49,17 @@ pub fn improve(
     done += 1
   }
 
-  best.settle(job)
   best.draft
 }
 
-type Scored { draft: Draft, score: Score }
+type Scored { draft: Draft, score: Score, is_settled: Bool = false }
 
 fn Scored.of(job: Job, take draft: Draft) -> Scored { Scored { score: draft.score(job), draft } }
 
 fn Scored.settle(edit self, job: Job) {
+  if @is_settled { return }
   @draft.settle(job)
-  @score = @draft.score(job)
+  (@score, @is_settled) = (@draft.score(job), true)
 }
 
 // Longer rounds are sometimes accepted, to get out of a rut. A worse loss of milk never is.

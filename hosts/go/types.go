@@ -64,7 +64,7 @@ type Options struct {
 	OnProgress func(Progress)
 }
 
-// Progress describes the best plan so far.
+// Progress describes the best plan so far. The last report describes the plan that's returned.
 type Progress struct{ Iteration, Driving, FarmsLeftOut, LitresLeftOut int }
 
 // Step is one line of a driver's sheet. Between two steps, the driver waits on duty.
