@@ -69,6 +69,21 @@ test "a break comes before either limit is passed, and a short one doesn't count
   })
 }
 
+test "a wait before a break counts as duty" {
+  // The driver gets to the second farm at minute 40, and the rest of the round takes an hour.
+  begins = each(100, 101)
+  expect (begins == 100) == is_sound_after((edit c) => {
+    c.district.shifts[0].breaks.max_duty = 100
+    c.plan.rounds[0].planned.truncate(3)
+    c.plan.rounds[0].planned.extend([
+      rest(3, begins, 150),
+      pickup(1, 3, 150),
+      drive(0, 160, 190),
+      unload(190, 2000),
+    ])
+  })
+}
+
 test "each step has the time that it needs, within the shift" {
   expect is_sound_after((edit c) => { c.district.shifts[0].hours = span(0, 150) })
   expect not is_sound_after((edit c) => { c.district.shifts[0].hours = span(0, 149) })
