@@ -16,7 +16,7 @@ pub fn is_sound(district: District, situation: Situation, plan: Plan) -> Bool {
     and plan.left_out.map(entry => left_out.lost_at(district.farms[entry.farm])).is_sorted()
     and plan.stranded.all(report => 0 <= report.tanker < district.tankers.size)
     and every tanker in 0..district.tankers.size {
-      is_day_drivable(district, plan, tanker, situation.broken_tankers.has(tanker))
+      is_day_drivable(district, situation, plan, tanker)
     }
     and has_good_reasons(district, plan, available_shifts(district, situation, plan))
 }
@@ -67,7 +67,7 @@ fn start_after(district: District, now: Int, shift: Int, day: [Step], done: [Ste
   Start {
     shift,
     place: place_after(district.tanker_of(shift).yard, day),
-    time: max(max(now, terms.hours.start), day.last()?.end else now),
+    time: ready_after(now, terms, day),
     aboard: litres_aboard(day),
     driven,
     on_duty_from,
@@ -95,13 +95,16 @@ fn accounts_for_every_farm(district: District, plan: Plan) -> Bool {
 fn pickups_at(farm: Int, steps: [Step]) -> Int { steps.count(step => step.task == :pickup(farm)) }
 
 // Follows one tanker through all of its shifts.
-fn is_day_drivable(district: District, plan: Plan, tanker: Int, is_broken: Bool) -> Bool {
+fn is_day_drivable(district: District, situation: Situation, plan: Plan, tanker: Int) -> Bool {
   var day = List<Step>(), has_planned_steps = false
   for shift in district.shifts_of(tanker) {
     round = plan.rounds[shift]
     if has_planned_steps and not round.done.is_empty() { return false }
     if not round.planned.is_empty() {
-      if not is_round_drivable(district, district.shifts[shift], day, round) { return false }
+      if not is_round_drivable(district, situation.now, district.shifts[shift], day, round) {
+        return false
+      }
+
       has_planned_steps = true
     }
 
@@ -110,6 +113,7 @@ fn is_day_drivable(district: District, plan: Plan, tanker: Int, is_broken: Bool)
   }
 
   yard = district.tankers[tanker].yard
+  is_broken = situation.broken_tankers.has(tanker)
   (place, litres) = (place_after(yard, day), litres_aboard(day))
   reports = plan.stranded.filter(report => report.tanker == tanker)
   if not is_broken and place == yard and litres == 0 { return reports.is_empty() }
@@ -121,14 +125,21 @@ fn is_day_drivable(district: District, plan: Plan, tanker: Int, is_broken: Bool)
 }
 
 // `earlier` is what the tanker does in its earlier shifts.
-fn is_round_drivable(district: District, shift: Shift, earlier: [Step], round: Round) -> Bool {
+fn is_round_drivable(
+  district: District,
+  now: Int,
+  shift: Shift,
+  earlier: [Step],
+  round: Round,
+) -> Bool {
   yard = district.tankers[shift.tanker].yard
   if round.done.is_empty() and place_after(yard, earlier) != yard { return false }
 
   day = (copy earlier) + round.done + round.planned
   for at in earlier.size + round.done.size..day.size {
     if not is_possible(district, shift, day[..at], day[at]) { return false }
-    if not keeps_breaks(shift.breaks, day[earlier.size..at], day[at]) { return false }
+    ready = ready_after(now, shift, day[..at])
+    if not keeps_breaks(shift.breaks, day[earlier.size..at], ready, day[at]) { return false }
   }
 
   place_after(yard, day) == yard and litres_aboard(day) == 0
@@ -176,10 +187,11 @@ fn suits_plant(plant: Plant, step: Step) -> Bool {
     }
 }
 
-// Says whether a driver may take this step next, given the earlier steps of the shift.
-fn keeps_breaks(rule: BreakRule, before: [Step], step: Step) -> Bool {
+// Says whether a driver may take this step next, given the earlier steps of the shift. It couldn't
+// have begun before `ready`.
+fn keeps_breaks(rule: BreakRule, before: [Step], ready: Int, step: Step) -> Bool {
   claim result
-    == is_in_time(rule, driven_after(rule, 0, before), duty_after(rule, none, before), step)
+    == is_in_time(rule, driven_after(rule, 0, before), duty_after(rule, none, before), ready, step)
 
   // Wherever a stretch of work with no break in it begins, it stays within the limit on driving.
   claim if result
@@ -197,6 +209,15 @@ fn keeps_breaks(rule: BreakRule, before: [Step], step: Step) -> Bool {
     every from in 0..before.size {
       if not before[from..].any(earlier => is_full_break(rule, earlier)) {
         step.end - before[from].start <= rule.max_duty
+      }
+    }
+  }
+
+  // Nor is a driver ever kept waiting beyond that limit, even for a break.
+  claim if result and step.start > ready and is_in_order(before) and step.start <= step.end {
+    every from in 0..before.size {
+      if not before[from..].any(earlier => is_full_break(rule, earlier)) {
+        step.start - before[from].start <= rule.max_duty
       }
     }
   }
@@ -245,6 +266,11 @@ fn driving_in(step: Step) -> Int {
 }
 
 fn place_after(yard: Int, steps: [Step]) -> Int { steps.last()?.place else yard }
+
+// Returns the soonest that a shift's next planned step could begin.
+fn ready_after(now: Int, shift: Shift, steps: [Step]) -> Int {
+  max(max(now, shift.hours.start), steps.last()?.end else now)
+}
 
 spec fn pumped_in(step: Step) -> Int {
   if step.task is :pickup(_) { step.litres } else { 0 }

@@ -36,10 +36,17 @@ pub spec fn aboard_after(aboard: Int, steps: [Step]) -> Int {
 }
 
 // Says whether a driver may take a step, given the driving and the duty since the last break.
-pub spec fn is_in_time(rule: BreakRule, driven: Int, on_duty_from: Int?, step: Step) -> Bool {
-  is_full_break(rule, step)
-    or (driven + at_the_wheel(step) <= rule.max_driving
-      and step.end - (on_duty_from else step.start) <= rule.max_duty)
+// `ready` is the soonest that the step could begin. A break is only late if it was put off.
+pub spec fn is_in_time(
+  rule: BreakRule,
+  driven: Int,
+  on_duty_from: Int?,
+  ready: Int,
+  step: Step,
+) -> Bool {
+  due = (on_duty_from else step.start) + rule.max_duty
+  if is_full_break(rule, step) { return step.start <= max(due, ready) }
+  driven + at_the_wheel(step) <= rule.max_driving and step.end <= due
 }
 
 // Counting on from a shift's completed steps is the same as counting from its start.

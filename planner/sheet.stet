@@ -53,8 +53,9 @@ pub spec fn Crew.allows(
   here = before.last()?.place else @place
   driven = driven_after(@breaks, @driver.driven, before)
   on_duty_from = duty_after(@breaks, @driver.on_duty_from, before)
-  (before.last()?.end else @driver.time) <= step.start <= step.end <= @ends
-    and is_in_time(@breaks, driven, on_duty_from, step)
+  ready = before.last()?.end else @driver.time
+  ready <= step.start <= step.end <= @ends
+    and is_in_time(@breaks, driven, on_duty_from, ready, step)
     and @suits(district, sites, here, aboard_after(@aboard, before), step)
 }
 
@@ -109,6 +110,7 @@ pub proof fn keeps_the_shifts_breaks(
       crew.breaks,
       driven_after(crew.breaks, 0, before),
       duty_after(crew.breaks, none, before),
+      steps[..at].last()?.end else crew.driver.time,
       step,
     )
   } by {

@@ -33,7 +33,7 @@ func driveRound(district milkround.District, shift milkround.Shift, steps []milk
 			ok = minutes == district.Travel[place][step.Place]
 			place, driven = step.Place, driven+minutes
 		case milkround.Rest:
-			ok = minutes >= shift.Breaks.Length
+			ok = minutes >= shift.Breaks.Length && onDuty-minutes <= shift.Breaks.MaxDuty
 			driven, onDuty = 0, 0
 		case milkround.Pickup:
 			farm := district.Farms[step.Site]
