@@ -222,11 +222,12 @@ fn keeps_breaks(rule: BreakRule, before: [Step], ready: Int, step: Step) -> Bool
     }
   }
 
-  if is_break(rule, step) { return true }
-
   (driven, on_duty_from) = since_last_break(rule, before)
-  driven + driving_in(step) <= rule.max_driving
-    and step.end - (on_duty_from else step.start) <= rule.max_duty
+  due = (on_duty_from else step.start) + rule.max_duty
+
+  // In a replan, a driver may be overdue already, and then has to rest at once.
+  if is_break(rule, step) { return step.start <= max(due, ready) }
+  driven + driving_in(step) <= rule.max_driving and step.end <= due
 }
 
 spec fn is_in_order(steps: [Step]) -> Bool {

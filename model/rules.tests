@@ -84,6 +84,21 @@ test "a wait before a break counts as duty" {
   })
 }
 
+test "a driver who's overdue for a break takes it at once" {
+  begins = each(400, 401)
+  expect (begins == 400) == is_sound_after((edit c) => {
+    c.collect_first_farm(1000)
+    c.situation.now = 400
+    c.plan.rounds[0].planned = [
+      rest(1, begins, 450),
+      drive(3, 450, 470),
+      pickup(1, 3, 470),
+      drive(0, 480, 510),
+      unload(510, 2000),
+    ]
+  })
+}
+
 test "each step has the time that it needs, within the shift" {
   expect is_sound_after((edit c) => { c.district.shifts[0].hours = span(0, 150) })
   expect not is_sound_after((edit c) => { c.district.shifts[0].hours = span(0, 149) })
