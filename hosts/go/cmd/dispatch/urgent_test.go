@@ -2,6 +2,8 @@ package main
 
 import (
 	"context"
+	"fmt"
+	"sync/atomic"
 	"testing"
 
 	"milkround"
@@ -45,5 +47,28 @@ func TestLaterMilkDoesntCrowdOutUrgentMilk(t *testing.T) {
 	}
 	if minute, loses := firstLoss(t, district); loses && minute <= 26*hour {
 		t.Errorf("milk that spoils at %s is left out", clock(minute))
+	}
+}
+
+// The search is a heuristic, so a shorter list of farms can be luckier. That should be rare.
+func TestDroppingLaterMilkSeldomPutsOffTheFirstLossByAnHour(t *testing.T) {
+	var crowded atomic.Int32
+	t.Run("district", func(t *testing.T) {
+		for seed := range int64(12) {
+			t.Run(fmt.Sprint(seed), func(t *testing.T) {
+				t.Parallel()
+				district := inventDistrict(seed, 120, 3)
+				minute, loses := firstLoss(t, district)
+				if !loses {
+					t.Fatal("three tankers should be too few")
+				}
+				if _, loses := firstLoss(t, upTo(district, minute+hour)); !loses {
+					crowded.Add(1)
+				}
+			})
+		}
+	})
+	if crowded.Load() > 2 {
+		t.Errorf("later milk crowded out urgent milk in %d of 12 districts", crowded.Load())
 	}
 }
