@@ -78,7 +78,7 @@ Input that contradicts itself gives an `*InputError`, which names the item. A ne
 
 ## How it searches
 
-The first plan places the farms in the order that their milk spoils. Each iteration then pulls out runs of neighbouring visits and puts them back, with any unloads that they need. An order of stops is accepted if any choice of times can drive it, even one with a late start or an early break. Plans are compared first by the milk that they leave out, the soonest to spoil first, and then by minutes of driving and unloading. By default, a driver who knows a farm is worth 5 minutes, and in a replan, leaving a farm on its printed sheet is worth 10.
+The first plan places the farms in the order that their milk spoils. Each iteration then pulls out runs of neighbouring visits and puts them back, with any unloads that they need. An order of stops is accepted if any choice of times can drive it, even one with a late start or an early break. Plans are compared first by the milk that they leave out, the soonest to spoil first, and then by minutes of driving and unloading. When tankers are short, the search spends most of its time with the least urgent milk set aside, to make room for the next farm that would spoil, and then fills what room is left. By default, a driver who knows a farm is worth 5 minutes, and in a replan, leaving a farm on its printed sheet is worth 10.
 
 The default 50,000 iterations take about 2 seconds for 120 farms, and 6 for 400. The search can be stopped after every 100 iterations, but not before the first plan, which takes about half a second for 3,000 farms.
 
@@ -106,6 +106,6 @@ The proofs stop there. Working out where each tanker starts and what it holds, a
 - The rest of the check, on both sides of its limits. Its judgment of what a shift could have driven (model/trial.stet) matches a driver who tries every minute, on 20,000 short rounds.
 - That a whole round is accepted whenever it can be driven. The planner matches that judgment on 50,000 short rounds.
 - That the planner's plans pass the check, through generated days with delays, surprises and breakdowns.
-- Favoring the milk that spoils first, beyond the small changes above, and keeping rounds short. On 300 districts of four farms, the search matches trying every order of stops, timed and priced without the planner. It's a heuristic, so on a larger one it may leave out a farm that some plan could have served.
+- Favoring the milk that spoils first, beyond the small changes above, and keeping rounds short. On 300 districts of four farms, the search matches trying every order of stops, timed and priced without the planner, with and without a dry farm. It's a heuristic, so on a larger one it may leave out a farm that some plan could have served, even for later milk. On 12 districts of 120 farms and too few tankers, dropping the later milk puts off the first loss by an hour in at most two.
 - Refusing bad input, progress and stopping.
 - The Go package. Its tests also drive invented days a minute at a time, with up to 3,000 farms.

@@ -124,7 +124,43 @@ fn Draft.start_afresh(edit self, job: Job, farm: Int) -> List<Int>? {
 }
 
 fn spoils_later(job: Job, stop: Int, farm: Int) -> Bool {
-  job.is_farm(stop) and job.spoils_at(stop) > job.spoils_at(farm)
+  spoils_after(job, stop, job.spoils_at(farm))
+}
+
+fn spoils_after(job: Job, stop: Int, minute: Int) -> Bool {
+  job.is_farm(stop) and job.spoils_at(stop) > minute
+}
+
+pub const no_horizon = Int.max_value()
+
+// Later milk fills any slack in a round, and the search never gives milk up, so that slack can't
+// build up into room for an urgent farm. The search therefore sets aside the milk that spoils after
+// a horizon, which is when the next farm that it hopes to save would spoil.
+//
+// That farm may be past saving, so a horizon always leaves most of the served farms to work on.
+pub fn Draft.horizon(self, job: Job) -> Int {
+  served = @routes.flat_map(route => route.stops.filter(stop => job.is_farm(stop)))
+  spoil_times = served.map(farm => job.spoils_at(farm)).sorted()
+  soonest = spoil_times.get(served.size * 3 / 4) else return no_horizon
+  next = @left_out.first_where(farm => {
+    job.spoils_at(farm) >= soonest and reasons.why_left_out(job, farm) is :no_room
+  })
+
+  next.map(farm => job.spoils_at(farm)) else no_horizon
+}
+
+// Leaves out the milk that spoils after a horizon, from each route that can be driven without it.
+pub fn Draft.up_to(self, job: Job, horizon: Int) -> Draft {
+  var draft = copy self
+  for edit route in draft.routes {
+    later = route.stops.filter(stop => spoils_after(job, stop, horizon))
+    cleared = route.without(job, (_, stop) => spoils_after(job, stop, horizon)) else continue
+    route = Frozen.of(cleared)
+    draft.left_out.extend(later)
+  }
+
+  draft.left_out.sort_by(farm => job.urgency(farm))
+  draft
 }
 
 // Lower is better. Losses are compared first, so no saving in driving is worth any milk.

@@ -11,10 +11,12 @@ const longest_run = 8
 // A long run lets a whole trip move to another tanker.
 const longest_rare_run = 30
 
-// Returns a variation of a draft, which may be better or worse.
-pub fn rebuilt(job: Job, current: Draft, edit rng: Rng) -> Draft {
+// Returns a variation of a draft, which may be better or worse. Left-out milk that spoils after
+// `horizon` stays out.
+pub fn rebuilt(job: Job, current: Draft, horizon: Int, edit rng: Rng) -> Draft {
   var draft = copy current
-  var waiting = replace(edit draft.left_out, [])
+  var waiting = draft.left_out.filter(farm => job.spoils_at(farm) <= horizon)
+  draft.left_out.remove_range(0, waiting.size)
 
   // The farms at the head of the list are the most urgent, so they're picked most often.
   is_rescue = not waiting.is_empty() and rng.chance(0.4)

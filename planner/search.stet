@@ -1,7 +1,7 @@
 // Improves a draft by simulated annealing, and reports as it goes.
 
 import random { Rng }
-import ./draft { Draft, Score }
+import ./draft { Draft, Score, no_horizon }
 import ./job { Job }
 import ./rebuild
 import /model/options { Options, Progress }
@@ -27,20 +27,25 @@ pub fn improve(
   has_choices = job.farms.size > 0 and job.crews.size > 0
   iterations = if has_choices { options.iterations } else { 0 }
   var rng = random.new(options.seed), best = Scored.of(job, first), current = copy best
-  var cooling = Cooling { from: 0, length: 0, scale: 0.0 }, done = 0
+  var cooling = Cooling { from: 0, length: 0, scale: 0.0 }, horizon = no_horizon, done = 0
 
   loop {
     if done % report_every == 0 or done == iterations {
       best.settle(job)
       if not watch(best.draft.progress(job, done)) or done == iterations { break }
+
+      if done == cooling.from + cooling.length {
+        cooling = cooling.next(iterations, best.draft.driving_per_farm(job))
+      }
+
+      next = if cooling.is_ending(done) { no_horizon } else { best.draft.horizon(job) }
+      if done == cooling.from or next != horizon {
+        horizon = next
+        current = Scored.of(job, best.draft.up_to(job, horizon))
+      }
     }
 
-    if done == cooling.from + cooling.length {
-      current = best
-      cooling = cooling.next(iterations, best.draft.driving_per_farm(job))
-    }
-
-    candidate = Scored.of(job, rebuild.rebuilt(job, current.draft, edit rng))
+    candidate = Scored.of(job, rebuild.rebuilt(job, current.draft, horizon, edit rng))
     if is_accepted(candidate.score, current.score, cooling.temperature(done), edit rng) {
       if candidate.score < best.score { best = copy candidate }
       current = candidate
@@ -81,6 +86,9 @@ fn Cooling.next(self, iterations: Int, scale: F64) -> Cooling {
     scale,
   }
 }
+
+// The last quarter of a cooling has no horizon, so that later milk gets whatever room is left.
+fn Cooling.is_ending(self, iteration: Int) -> Bool { iteration - @from >= @length / 4 * 3 }
 
 fn Cooling.temperature(self, iteration: Int) -> F64 {
   @scale * hot * (cold / hot).pow(F64(iteration - @from) / F64(@length))

@@ -3,7 +3,7 @@
 
 import /model/district { District }
 import /model/left_out { lost_at }
-import /model/samples { awkward }
+import /model/samples { awkward, valley }
 import /model/timetable { Situation, Task }
 import /model/trial { Start }
 
@@ -133,4 +133,17 @@ test "however soon it stops, no farm is left out for milk that spoils later" (
 
 test "a farm replaces later milk even on a route that it can't join once that's cleared" {
   expect_urgent_milk_first(with_real_roads(awkward(131573, 20, 2)), 0)
+}
+
+test "the horizon passes over farms that are very early, or that no tanker could serve" {
+  // There's time for one trip, which holds three farms. Farms 0 and 1 can't both be pumped in time.
+  var district = valley([5, 5, 5, 5, 5, 5])
+  district.shifts[0].hours.end = 150
+  for at, spoils_at in [60, 60, 100, 200, 300, 400] { district.farms[at].spoils_at = spoils_at }
+  district.farms[4].litres = 3001
+  situation = Situation.before_the_day(district)
+  job = Job(district, situation, Options {})
+  first = Draft.first(job)
+  expect first.left_out == [1, 4, 5] and first.horizon(job) == 400
+  expect first.up_to(job, 100).left_out == [1, 3, 4, 5]
 }
