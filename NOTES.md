@@ -3,6 +3,9 @@
 ## Open questions
 - **When is milk safe from spoiling?** We take it to be safe once it's pumped, so a pickup has to end by the farm's `spoils_at`. If it has to reach the plant by then, the plans are too lenient.
 - **How far does "favors the milk that would spoil first" go?** All the way: one farm whose milk spoils sooner outweighs any number of later ones, however large.
+- **Can an unload be partial?** We assume not: a completed unload emptied the tank, whatever litres it records, since a plant's meter never quite agrees with the farms'. If a plant takes 1,000 of 3,000 litres, the replan forgets the other 2,000 and can overfill the tank. The alternative is to subtract the recorded litres, and then the service has to record the whole load for an unload that emptied it.
+- **Is a farm finished if its pickup was cut short?** We take any recorded pickup to finish it, even if the tanker broke down with nothing pumped. The milk that's still there is then on no round and isn't named as left out, unless the service lists the farm again. The alternative is to plan for the litres that are missing, which would send a tanker back whenever a farm has less than expected.
+- **May a driver bring milk home for the next shift to unload?** We never plan it, since each round ends empty. So if no plant is open for the rest of a shift, its loaded tanker is stranded where it stands and its later shifts get no work, until a drive to the yard is recorded.
 - **Can two tankers unload at one plant at once?** We assume so. The spec gives plant hours, but no bays.
 - **May a late driver work overtime to bring milk in?** We never plan it. A tanker that can neither finish its sheet nor drive straight to a plant and home within its shift is reported as stranded, and gets no more work until the dispatcher lengthens the shift.
 - **Is a plan that can be driven, but gives a wrong reason or needlessly leaves out a farm, better than none?** We treat it like any plan that breaks a rule, so the call gives an error. It would take a bug in the planner or in its check.
@@ -27,9 +30,11 @@
 - A reason is about the farm alone on an otherwise empty round. `no_room` means that such a round exists. In a district with no plants, milk that would fit a tanker is left out as `plants_closed`.
 - A shift is available if it can finish its sheet, or drive straight to a plant and home.
 - Rounds are shortened by their minutes of driving and unloading. Waiting and breaks cost nothing, as long as they fit the shift.
-- A farm with a completed pickup is finished, whatever was pumped, even if its milk is in a broken tanker. A completed unload emptied the tank, whatever litres it records.
+- A farm with a completed pickup is finished, even if its milk is in a broken tanker.
+- A step that's under way runs to the end that's recorded for it, even a long rest. To call a driver back sooner, record an earlier end.
 - A stranded tanker names the farms whose milk is still aboard, so not one where nothing was pumped.
 - A round never has a trip to unload an empty tank.
-- Only a recorded rest of the full length counts as a break. Idle time before a replan doesn't.
+- Only a recorded rest of the full length counts as a break. Idle time before a replan doesn't, and a driver who's overdue by then rests at once.
+- Even a shift of no length can't lie inside another shift of its tanker.
 - A shift is over once a later shift of its tanker has a completed step. A new driver takes over milk that was left in the tank, but only at the yard.
 - The library doesn't know who drives a shift. To move a driver to a spare tanker during the day, add a shift that starts after a break.

@@ -80,20 +80,20 @@ Input that contradicts itself gives an `*InputError`, which names the item. A ne
 
 The first plan places the farms in the order that their milk spoils. Each iteration then pulls out runs of neighbouring visits and puts them back, with any unloads that they need. An order of stops is accepted if any choice of times can drive it, even one with a late start or an early break. Plans are compared first by the milk that they leave out, the soonest to spoil first, and then by minutes of driving and unloading. When tankers are short, the search spends most of its time with the least urgent milk set aside, to make room for the next farm that would spoil, and then fills what room is left. By default, a driver who knows a farm is worth 5 minutes, and in a replan, leaving a farm on its printed sheet is worth 10.
 
-The default 50,000 iterations take about 2 seconds for 120 farms, and 6 for 400. The search can be stopped after every 100 iterations, but not before the first plan, which takes about half a second for 3,000 farms.
+The default 50,000 iterations take 2 to 5 seconds for 120 farms, and 6 to 13 for 400, depending on the machine. The search can be stopped after every 100 iterations, but not before the first plan, which takes about half a second for 3,000 farms.
 
 ## What's proved, checked and tested
 
 **Checked on every call,** by model/rules.stet, which reads only the input and the finished plan. It's proved that no plan is returned without passing this check. One that failed it would be an error.
-- No planned step overfills a tank, skips a break, pumps during milking or after the milk spoils, or unloads at a closed plant.
+- No planned step overfills a tank, skips a break, pumps during milking or after the milk spoils, or unloads at a closed plant. A break begins by the limit on duty, or at once if a replan finds the driver overdue.
 - Each drive has its time, and each planned round ends within its shift, at the yard, empty.
 - A tanker that doesn't get home empty is reported, with its litres and the farms that they came from. Unless it's broken, none of its shifts could have driven it straight to a plant and home.
 - Each farm that's still to be collected is on exactly one round, or is named as left out. Those are listed with the soonest to spoil first, and each has the right reason.
-- A farm that's left out as `no_room` doesn't fit between any two stops, and no shift could serve it alone that's idle or only has milk that spoils later. If it has any milk, it doesn't fit in place of a dry farm, or one whose milk spoils later, either.
+- A farm that's left out as `no_room` doesn't fit between any two stops, and no shift could serve it alone that's idle or only has milk that spoils later. If it has any milk, it doesn't fit in place of a dry farm, or one whose milk spoils later, either. Whether it would fit with a trip of its own, beside a shift's urgent farms, is only tested.
 - Completed steps are unchanged, and count toward the tank and the next break.
 
 **Proved,** for every input:
-- A sheet can be driven from start to end, given the driver, the tanker and the sites that it's written for. It makes just the stops that it was asked to, with time for each drive. It never overfills the tank or passes the limit on driving or on duty, works only in its sites' windows, and ends within the shift, at the yard, empty.
+- A sheet can be driven from start to end, given the driver, the tanker and the sites that it's written for. It makes just the stops that it was asked to, with time for each drive. It never overfills the tank or passes the limit on driving or on duty, except that a driver who's already overdue rests at once. It works only in its sites' windows, and ends within the shift, at the yard, empty.
 - The driving and duty in a shift's completed steps count toward that sheet's breaks.
 - Once `Crew.legs` has accepted some stops, writing their sheet never comes to a dead end for lack of a time to begin a step.
 - Working back through one drive, pickup or unload misses no choice of time or break that would let a driver finish.
@@ -107,5 +107,5 @@ The proofs stop there. Working out where each tanker starts and what it holds, a
 - That a whole round is accepted whenever it can be driven. The planner matches that judgment on 50,000 short rounds.
 - That the planner's plans pass the check, through generated days with delays, surprises and breakdowns.
 - Favoring the milk that spoils first, beyond the small changes above, and keeping rounds short. On 300 districts of four farms, the search matches trying every order of stops, timed and priced without the planner, with and without a dry farm. It's a heuristic, so on a larger one it may leave out a farm that some plan could have served, even for later milk. On 12 districts of 120 farms and too few tankers, dropping the later milk puts off the first loss by an hour in at most two.
-- Refusing bad input, progress and stopping.
+- Refusing bad input, and stopping. The last progress report describes the plan that's returned.
 - The Go package. Its tests also drive invented days a minute at a time, with up to 3,000 farms.

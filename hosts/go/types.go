@@ -79,7 +79,9 @@ type Step struct {
 // Round is the work of one shift.
 type Round struct {
 	// What has happened, with the real times and litres. It includes the drives, the breaks and
-	// a step that's under way.
+	// a step that's under way. Nothing is planned before that step's End, so end a long rest as
+	// soon as the driver could set off. A Pickup finishes its farm and an Unload empties the tank,
+	// whatever their Litres.
 	Done    []Step
 	Planned []Step
 }
