@@ -1,14 +1,9 @@
 # Notes
 
 ## Open questions
-- **When is milk safe from spoiling?** We take it to be safe once it's pumped, so a pickup has to end by the farm's `spoils_at`. If it has to reach the plant by then, the plans are too lenient.
-- **How far does "favors the milk that would spoil first" go?** All the way: one farm whose milk spoils sooner outweighs any number of later ones, however large.
 - **Can an unload be partial?** We assume not: a completed unload emptied the tank, whatever litres it records, since a plant's meter never quite agrees with the farms'. If a plant takes 1,000 of 3,000 litres, the replan forgets the other 2,000 and can overfill the tank. The alternative is to subtract the recorded litres, and then the service has to record the whole load for an unload that emptied it.
 - **Is a farm finished if its pickup was cut short?** We take any recorded pickup to finish it, even if the tanker broke down with nothing pumped. The milk that's still there is then on no round and isn't named as left out, unless the service lists the farm again. The alternative is to plan for the litres that are missing, which would send a tanker back whenever a farm has less than expected.
 - **May a driver bring milk home for the next shift to unload?** We never plan it, since each round ends empty. So if no plant is open for the rest of a shift, its loaded tanker is stranded where it stands and its later shifts get no work, until a drive to the yard is recorded.
-- **Can two tankers unload at one plant at once?** We assume so. The spec gives plant hours, but no bays.
-- **May a late driver work overtime to bring milk in?** We never plan it. A tanker that can neither finish its sheet nor drive straight to a plant and home within its shift is reported as stranded, and gets no more work until the dispatcher lengthens the shift.
-- **Is a plan that can be driven, but gives a wrong reason or needlessly leaves out a farm, better than none?** We treat it like any plan that breaks a rule, so the call gives an error. It would take a bug in the planner or in its check.
 
 ## Rules that must always hold
 1. No tank is overfilled.
@@ -20,6 +15,11 @@
 7. Replanning leaves completed visits alone, and remembers the milk already aboard.
 
 ## Other rules
+- Milk is safe once it's pumped. A pickup has to end by the farm's `spoils_at`, but its unload doesn't.
+- The order of spoiling is strict. One farm whose milk spoils sooner outweighs any number of later ones, however large.
+- Any number of tankers may unload at a plant at once.
+- Overtime isn't planned. A tanker that can neither finish its sheet nor drive straight to a plant and home within its shift is reported as stranded, and gets no more work until the dispatcher lengthens the shift.
+- A plan that fails the library's own check is an error, even if it could be driven, and only gives a wrong reason or needlessly leaves out a farm.
 - A farm is collected whole, in one visit. To split one, or to collect from it twice, list it twice.
 - Of milk that spoils at the same minute, the plan favors the most litres, and then the most farms.
 - A farm with 0 litres is still visited by its `spoils_at` if there's room, but it ranks after every farm that has milk.
