@@ -150,6 +150,7 @@ fn is_possible(district: District, shift: Shift, before: [Step], step: Step) -> 
   if not (shift.hours.start <= step.start <= step.end <= shift.hours.end) { return false }
   if before.last() is some(previous) and step.start < previous.end { return false }
   if not (0 <= step.place < district.travel.size) { return false }
+  if step.is_cut_short { return false }
 
   tanker = district.tankers[shift.tanker]
   here = place_after(tanker.yard, before)

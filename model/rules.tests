@@ -138,6 +138,11 @@ test "a step gives the litres that it moves, and only names what's in the distri
   expect not is_sound_after((edit c) => { c.plan.rounds[0].planned[at] = step })
 }
 
+test "no planned step is marked as cut short" {
+  at = each(0..7)
+  expect not is_sound_after((edit c) => { c.plan.rounds[0].planned[at].is_cut_short = true })
+}
+
 test "each farm is collected once or named once" {
   third = LeftOut { farm: 2, reason: :no_room }
   expect not is_sound_after((edit c) => { c.district = valley([1, 3, 5]) })

@@ -59,6 +59,8 @@ pub fn unload(start: Minute, litres: Litres) -> Step {
   Step { task: :unload(0), place: 0, start, end: start + 20, litres }
 }
 
+pub fn cut_short(step: Step) -> Step { Step { ..step, is_cut_short: true } }
+
 // An awkward district, in which every rule matters. Its roads differ by direction, a detour can be
 // quicker than the direct road, and spans overlap or are empty. A seed always gives the same one.
 pub fn awkward(seed: Int, farm_count: Int, tanker_count: Int) -> District {

@@ -14,6 +14,9 @@ pub data Step {
   end: Minute,
   // The milk that's pumped in or out.
   litres: Litres = 0,
+  // Marks a completed pickup or unload that left milk behind. It's ignored on any other step, and
+  // the library never sets it.
+  is_cut_short: Bool = false,
 }
 
 // The work of one shift.

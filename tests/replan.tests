@@ -3,7 +3,7 @@ import /milkround
 import /model/district { District, Minute, Minutes, Plant, Tanker }
 import /model/left_out { lost_at }
 import /model/options { Options }
-import /model/samples { awkward, drive, pickup, rest, shift_of, span, unload, valley }
+import /model/samples { awkward, cut_short, drive, pickup, rest, shift_of, span, unload, valley }
 import /model/timetable { LeftOut, Plan, Round, Situation, Step, Stranded }
 
 fn replanned(district: District, situation: Situation) -> Plan {
@@ -225,6 +225,19 @@ test "a farm that's printed twice, or is already collected, isn't visited again"
   ]
   expect replanned(district, situation).rounds[0].planned.count(step => step.task is :pickup(_))
     == 1
+}
+
+test "a drive, a rest or a printed step means the same if it's marked as cut short" {
+  district = valley([5, 6])
+  var situation = after(district, 105, first_pickup(1000) + [rest(5, 60, 105)])
+  situation.rounds[0].planned = [drive(6, 105, 115), pickup(1, 6, 115), unload(185, 1)]
+  unmarked = replanned(district, situation)
+
+  edit round = situation.rounds[0]
+  round.done = round.done.map(step => if step.task is :pickup(_) { step } else { cut_short(step) })
+  round.planned = round.planned.map(step => cut_short(step))
+  rounds: List<Round> = [Round { done: round.done, planned: unmarked.rounds[0].planned }]
+  expect replanned(district, situation) == Plan { ..unmarked, rounds }
 }
 
 test "a printed unload is dropped if there's nothing to unload" {

@@ -112,6 +112,7 @@ func site(task *C.milkround_Task) *C.int64_t { return (*C.int64_t)(unsafe.Pointe
 
 func stepToC(s Step) C.milkround_Step {
 	c := C.milkround_Step{place: i64(s.Place), start: i64(s.Start), end: i64(s.End), litres: i64(s.Litres)}
+	c.is_cut_short = C.bool(s.CutShort)
 	c.task.kind = C.uint8_t(s.Task)
 	*site(&c.task) = i64(s.Site)
 	return c
@@ -129,6 +130,7 @@ func situationToC(a *arena, s Situation) C.milkround_Situation {
 
 func stepFromC(c C.milkround_Step) Step {
 	step := Step{Task: Task(c.task.kind), Place: int(c.place), Start: int(c.start), End: int(c.end), Litres: int(c.litres)}
+	step.CutShort = bool(c.is_cut_short)
 	if step.Task == Pickup || step.Task == Unload {
 		step.Site = int(*site(&c.task))
 	}

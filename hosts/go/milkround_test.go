@@ -104,6 +104,13 @@ func TestReplanningCrossesOver(t *testing.T) {
 	}
 }
 
+func TestACompletedStepKeepsItsMark(t *testing.T) {
+	rounds := []Round{{Done: []Step{{Task: Rest, End: 10, CutShort: true}, {Task: Rest, Start: 10, End: 20}}}}
+	plan, err := Replan(context.Background(), valley(), Situation{Now: 20, Rounds: rounds}, Options{})
+	expectEqual(t, err, nil)
+	expectEqual(t, plan, Plan{Rounds: rounds})
+}
+
 func TestBadInputIsAnError(t *testing.T) {
 	_, err := PlanDay(context.Background(), valley(1, 10), DefaultOptions())
 	var refused *InputError

@@ -74,6 +74,9 @@ type Step struct {
 	Place      int // Where the tanker is when the step ends.
 	Start, End int
 	Litres     int // The milk that's pumped in or out.
+	// Marks a Pickup or an Unload in Done that left milk behind. It's ignored on any other step,
+	// and the library never sets it.
+	CutShort bool
 }
 
 // Round is the work of one shift.
