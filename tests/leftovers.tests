@@ -1,0 +1,96 @@
+// Replanning when milk is left in a tank or at a farm.
+
+import /milkround
+import /model/district { District, Farm, Litres, Minute, Plant, Tanker }
+import /model/options { Options }
+import /model/samples { cut_short, drive, farm_at, shift_of, span }
+import /model/timetable { LeftOut, Plan, Round, Situation, Step, Stranded }
+
+// Farm A is at place 1, and farm B at place 2. The yard and the plant are at place 0.
+const a = 0
+const b = 1
+
+fn two_farms() -> District {
+  District {
+    farms: [
+      Farm { ..farm_at(1), litres: 3000, spoils_at: 2000 },
+      Farm { ..farm_at(2), litres: 4000, spoils_at: 2000 },
+    ],
+    plants: [Plant { place: 0, unloading: 30, hours: [span(0, 1440)] }],
+    tankers: [Tanker { yard: 0, capacity: 5000 }],
+    shifts: [shift_of(0, 240, 720)],
+    travel: [[0, 20, 30], [20, 0, 15], [30, 15, 0]],
+  }
+}
+
+fn pump(farm: Int, litres: Litres, start: Minute, end: Minute) -> Step {
+  Step { task: :pickup(farm), place: farm + 1, start, end, litres }
+}
+
+fn unload(litres: Litres, start: Minute, end: Minute) -> Step {
+  Step { task: :unload(0), place: 0, start, end, litres }
+}
+
+// The first shift has driven to A, and then done these steps. No other has begun.
+fn after(district: District, now: Minute, done: [Step]) -> Situation {
+  var situation = Situation { ..Situation.before_the_day(district), now }
+  situation.rounds[0].done = [drive(1, 240, 260)] + done
+  situation
+}
+
+fn replanned(district: District, situation: Situation) -> Plan {
+  milkround.replan(district, situation, Options { iterations: 200 }, _ => true)
+}
+
+// A's 3,000 litres have been taken to the plant.
+fn after_unloading(last: Step) -> Situation {
+  after(two_farms(), 300, [pump(a, 3000, 260, 270), drive(0, 270, 290), last])
+}
+
+test "what an unload left in the tank is unloaded before it would overfill it" {
+  found = replanned(two_farms(), after_unloading(cut_short(unload(1000, 290, 300))))
+  expect found.rounds[0].planned == [
+    unload(2000, 300, 330),
+    drive(2, 330, 360),
+    pump(b, 4000, 360, 370),
+    drive(0, 370, 400),
+    unload(4000, 400, 430),
+  ]
+}
+
+test "what an unload left in a broken tanker is reported" {
+  situation = Situation {
+    ..after_unloading(cut_short(unload(1000, 290, 300))),
+    broken_tankers: [0],
+  }
+
+  found = replanned(two_farms(), situation)
+  expect found.stranded
+    == [Stranded { tanker: 0, is_broken: true, place: 0, litres: 2000, farms: [a] }]
+  expect found.left_out == [LeftOut { farm: b, reason: :no_tanker }]
+}
+
+test "an unload empties the tank if it's unmarked, or records the whole load" {
+  last = each(unload(2990, 290, 300), cut_short(unload(each(3000, 3010), 290, 300)))
+  found = replanned(two_farms(), after_unloading(last))
+  expect found.rounds[0].planned
+    == [drive(2, 300, 330), pump(b, 4000, 330, 340), drive(0, 340, 370), unload(4000, 370, 400)]
+
+  broken = replanned(two_farms(), Situation { ..after_unloading(last), broken_tankers: [0] })
+  expect broken.stranded
+    == [Stranded { tanker: 0, is_broken: true, place: 0, litres: 0, farms: [] }]
+}
+
+test "what an unload left in the tank still comes from all the same farms" {
+  done: List<Step> = [
+    pump(a, 500, 260, 270),
+    drive(2, 270, 285),
+    pump(b, 4000, 285, 295),
+    drive(0, 295, 325),
+    cut_short(unload(4499, 325, 350)),
+  ]
+
+  situation = Situation { ..after(two_farms(), 350, done), broken_tankers: [0] }
+  expect replanned(two_farms(), situation).stranded
+    == [Stranded { tanker: 0, is_broken: true, place: 0, litres: 1, farms: [a, b] }]
+}
