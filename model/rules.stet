@@ -274,44 +274,71 @@ fn ready_after(now: Int, shift: Shift, steps: [Step]) -> Int {
   max(max(now, shift.hours.start), steps.last()?.end else now)
 }
 
-spec fn pumped_in(step: Step) -> Int {
-  if step.task is :pickup(_) { step.litres } else { 0 }
+// What a step's meter shows going into the tank, or below zero, out of it.
+spec fn metered_in(step: Step) -> Int {
+  match step.task {
+    :pickup(_) => step.litres
+    :unload(_) => -Int(step.litres)
+    :drive | :rest => 0
+  }
 }
 
 fn litres_aboard(steps: [Step]) -> Int {
   claim result == aboard_after(0, steps)
 
-  // No milk is forgotten: all that was pumped in since any step is counted, until it's unloaded.
+  // No milk is forgotten: all that was pumped in since any step, and wasn't pumped out, is counted
+  // until an unload runs to its end.
   claim every from in 0..=steps.size {
-    if not steps[from..].any(step => step.task is :unload(_)) {
-      steps[from..].sum(step => pumped_in(step)) <= result
+    if not steps[from..].any(step => step.task is :unload(_) and not step.is_cut_short) {
+      steps[from..].sum(step => metered_in(step)) <= result
     }
   }
 
   var litres = 0
-  for step in steps {
-    if step.task is :pickup(_) { litres += step.litres }
-    if step.task is :unload(_) { litres = 0 }
-  }
-
+  for step in steps { litres = litres_after(litres, step) }
   litres
+}
+
+fn litres_after(litres: Int, step: Step) -> Int {
+  match step.task {
+    :pickup(_) => litres + step.litres
+    :unload(_) => if step.is_cut_short { max(litres - step.litres, 0) } else { 0 }
+    :drive | :rest => litres
+  }
 }
 
 // Returns the farms whose milk is in the tank after these steps, in order and once each.
 fn farms_aboard(steps: [Step]) -> List<Int> {
-  claim every farm: Int {
-    result.has(farm) == any at, step in steps {
-      step.task == :pickup(farm)
-        and step.litres > 0
-        and not steps[at..].any(later => later.task is :unload(_))
+  // They're the farms that have given any milk since the tank was last empty.
+  claim any from in 0..=steps.size {
+    was_last_empty(steps, from, steps.size)
+      and every farm: Int { result.has(farm) == gave_milk(farm, steps[from..]) }
+  }
+
+  var farms = List<Int>(), litres = 0
+  spec var since = 0
+  for at, step in steps {
+    invariant litres == aboard_after(0, steps[..at]) and litres >= 0
+    invariant 0 <= since <= at and was_last_empty(steps, since, at)
+    invariant every farm: Int { farms.has(farm) == gave_milk(farm, steps[since..at]) }
+
+    litres = litres_after(litres, step)
+    if step.task is :pickup(farm) and step.litres > 0 { farms.push_unique(farm) }
+    if litres == 0 {
+      farms.clear()
+      spec since = at + 1
     }
   }
 
-  var farms = List<Int>()
-  for step in steps {
-    if step.task is :pickup(farm) and step.litres > 0 { farms.push_unique(farm) }
-    if step.task is :unload(_) { farms.clear() }
-  }
-
   farms.sorted()
+}
+
+// The tank is empty after `from` steps, and not again up to `to`.
+spec fn was_last_empty(steps: [Step], from: Int, to: Int) -> Bool {
+  aboard_after(0, steps[..from]) == 0
+    and every until in from + 1..=to { aboard_after(0, steps[..until]) > 0 }
+}
+
+spec fn gave_milk(farm: Int, steps: [Step]) -> Bool {
+  steps.any(step => step.task == :pickup(farm) and step.litres > 0)
 }

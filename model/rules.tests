@@ -1,7 +1,7 @@
 // Each test starts from a sound plan, and tries one rule on both sides of its limit.
 
 import ./district { Farm, Litres, Tanker }
-import ./samples { drive, farm_at, pickup, rest, shift_of, span, unload, valley }
+import ./samples { cut_short, drive, farm_at, pickup, rest, shift_of, span, unload, valley }
 import ./timetable { LeftOut, Reason, Stranded }
 
 data Case { district: District, situation: Situation, plan: Plan }
@@ -185,6 +185,23 @@ test "the milk aboard and the driving so far count" {
     c.district.travel[3][0] = 29
     c.plan.rounds[0].planned[3].end = 129
     c.district.shifts[0].breaks.max_driving = 29
+  })
+}
+
+test "what an unload left in the tank counts, if it's marked as cut short" {
+  (first, left) = each(
+    (cut_short(unload(-20, 600)), 400),
+    (cut_short(unload(-20, 1001)), 0),
+    (unload(-20, 600), 0),
+  )
+
+  spare = each(0, -1)
+  expect (spare == 0) == is_sound_after((edit c) => {
+    c.district.farms.push(farm_at(0))
+    c.district.tankers[0].capacity = 2000 + left + spare
+    c.situation.rounds[0].done = [pickup(2, 0, -30), first]
+    c.plan.rounds[0].done = c.situation.rounds[0].done
+    c.plan.rounds[0].planned[6].litres = 2000 + left
   })
 }
 

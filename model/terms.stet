@@ -30,9 +30,12 @@ pub spec fn duty_after(rule: BreakRule, on_duty_from: Int?, steps: [Step]) -> In
 // The milk in a tank that held `aboard` before these steps.
 pub spec fn aboard_after(aboard: Int, steps: [Step]) -> Int {
   last = steps.last() else return aboard
-  if last.task is :unload(_) { return 0 }
-  aboard_after(aboard, steps[..steps.size - 1])
-    + if last.task is :pickup(_) { last.litres } else { 0 }
+  before = aboard_after(aboard, steps[..steps.size - 1])
+  match last.task {
+    :pickup(_) => before + last.litres
+    :unload(_) => if last.is_cut_short and last.litres < before { before - last.litres } else { 0 }
+    :drive | :rest => before
+  }
 }
 
 // Says whether a driver may take a step, given the driving and the duty since the last break.

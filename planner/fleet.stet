@@ -3,7 +3,7 @@
 import ./crew { Crew, Site }
 import ./pace { Driver }
 import /model/district { District }
-import /model/terms { driven_after, duty_after }
+import /model/terms { aboard_after, driven_after, duty_after }
 import /model/timetable { Situation, Step, Stranded }
 
 pub data Fleet {
@@ -92,6 +92,8 @@ fn way_home(district: District, sites: [Site], crew: Crew) -> List<Int>? {
 }
 
 fn Handover.record(edit self, step: Step) {
+  claim @litres == aboard_after(old @litres, [step])
+
   @place = step.place
   @free_at = max(@free_at, step.end)
   match step.task {

@@ -156,7 +156,7 @@ fn followed(
 }
 
 // `replan` panics unless its answer keeps the rules.
-fn expect_sound_day(seed: Int, farms: Int, tankers: Int, iterations: u8) {
+fn expect_sound_day(seed: Int, farms: Int, tankers: Int, iterations: u8, cuts_short: Bool = false) {
   options = Options { iterations }
   var rng = random.new(seed), district = awkward(seed, farms, tankers), now = -50
   var plan = milkround.plan(district, options, _ => true), broken = List<Int>()
@@ -171,6 +171,9 @@ fn expect_sound_day(seed: Int, farms: Int, tankers: Int, iterations: u8) {
     for edit round in situation.rounds {
       for edit step in round.done {
         if rng.chance(0.1) { step.litres = rng.below(4000) }
+        if cuts_short and rng.chance(0.2) {
+          step = cut_short(Step { ..step, litres: rng.between(0, step.litres) })
+        }
       }
     }
 
@@ -184,14 +187,19 @@ test "a day of delays, surprises and breakdowns always gets a sound plan" (seed:
 }
 
 // With few farms, shifts are often idle, and with no search, nothing makes up for a slip.
-fn expect_sound_small_days(batch: u32) {
+fn expect_sound_small_days(batch: u32, cuts_short: Bool = false) {
   for seed in 100 * Int(batch)..100 * Int(batch) + 100 {
-    expect_sound_day(seed, 1 + seed % 8, 1 + seed % 3, 0)
+    expect_sound_day(seed, 1 + seed % 8, 1 + seed % 3, 0, cuts_short)
   }
 }
 
 test "small days get sound plans, even if the search is stopped at once" (batch: u32) {
   expect_sound_small_days(batch)
+}
+
+test "a day whose visits are often cut short always gets a sound plan" (seed: u32) {
+  expect_sound_day(seed, 15, 3, 200, cuts_short: true)
+  expect_sound_small_days(seed, cuts_short: true)
 }
 
 test "a farm isn't left out just because it can't be inserted" {
