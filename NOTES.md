@@ -1,12 +1,11 @@
 # Notes
 
 ## Open questions
-- **Can an unload be partial?** We assume not: a completed unload emptied the tank, whatever litres it records, since a plant's meter never quite agrees with the farms'. If a plant takes 1,000 of 3,000 litres, the replan forgets the other 2,000 and can overfill the tank. The alternative is to subtract the recorded litres, and then the service has to record the whole load for an unload that emptied it.
 - **Is a farm finished if its pickup was cut short?** We take any recorded pickup to finish it, even if the tanker broke down with nothing pumped. The milk that's still there is then on no round and isn't named as left out, unless the service lists the farm again. The alternative is to plan for the litres that are missing, which would send a tanker back whenever a farm has less than expected.
 - **May a driver bring milk home for the next shift to unload?** We never plan it, since each round ends empty. So if no plant is open for the rest of a shift, its loaded tanker is stranded where it stands and its later shifts get no work, until a drive to the yard is recorded.
 
 ## Rules that must always hold
-1. No tank is overfilled.
+1. No tank is overfilled, counting what a cut-short unload or pickup left in it.
 2. No milk is pumped during milking or after it has spoiled, and none is unloaded at a closed plant.
 3. No driver skips a break.
 4. A driver can follow the sheet as written: there's time for each drive, and the round ends within the shift, at the yard, with an empty tank.

@@ -76,6 +76,14 @@ func main() {
 
 Input that contradicts itself gives an `*InputError`, which names the item. A negative volume or length of time, or any number of litres or minutes beyond a billion, gives a plain error. hosts/go/types.go describes every field, and NOTES.md has the finer rules and the open questions.
 
+## When a visit is cut short
+
+Meters never quite agree, so litres alone can't show that milk was left behind. Set `CutShort` on the step in `Done`. The mark is ignored on a drive, a rest or a planned step, and the library never sets it.
+
+- **An unload that's cut short** takes out only its recorded litres. The rest stays aboard, and still comes from all the same farms. If it records the whole load or more, the tank is empty.
+
+**Warning: an unmarked unload empties the tank, whatever litres it records.** If you forget the mark, the replan can overfill the tank.
+
 ## How it searches
 
 The first plan places the farms in the order that their milk spoils. Each iteration then pulls out runs of neighbouring visits and puts them back, with any unloads that they need. An order of stops is accepted if any choice of times can drive it, even one with a late start or an early break. Plans are compared first by the milk that they leave out, the soonest to spoil first, and then by minutes of driving and unloading. When tankers are short, the search spends most of its time with the least urgent milk set aside, to make room for the next farm that would spoil, and then fills what room is left. By default, a driver who knows a farm is worth 5 minutes, and in a replan, leaving a farm on its printed sheet is worth 10.

@@ -2,7 +2,8 @@
 
 import ./district { District, Litres, Minute, max_minutes }
 
-// A pickup names its farm, and an unload its plant. An unload empties the tank.
+// A pickup names its farm, and an unload its plant. An unload empties the tank, unless it's cut
+// short.
 pub type Task = drive | pickup(Int) | unload(Int) | rest
 
 // One line of a driver's sheet. Between two steps, the driver waits on duty.

@@ -148,7 +148,10 @@ fn check_record(district: District, situation: Situation, tanker: Int) fails Inv
       }
 
       if step.task is :pickup(_) { aboard += step.litres }
-      if step.task is :unload(_) { aboard = 0 }
+      if step.task is :unload(_) {
+        aboard = if step.is_cut_short { max(aboard - step.litres, 0) } else { 0 }
+      }
+
       if aboard > max_litres {
         fail InvalidInput { subject: :round, index, flaw: :absurd_load }
       }

@@ -1,4 +1,4 @@
-import ./samples { drive, pickup, rest, shift_of, span, unload, valley }
+import ./samples { cut_short, drive, pickup, rest, shift_of, span, unload, valley }
 import ./timetable { Round }
 
 // Returns the complaint about the valley after a change, or "" if there's none.
@@ -87,4 +87,15 @@ test "the milk aboard has to fit the litres of an unload" {
   full: List<Step> = [drive(1, 0, 10), pickup(0, 1, 10, max_litres)]
   expect flaw_in_record(full) is none
   expect flaw_in_record(full + [pickup(0, 1, 20, 1)]) == :absurd_load
+}
+
+test "what an unload left in the tank counts toward that" {
+  (first, flaw) = each<(Step, Flaw?)>(
+    (unload(0, 0), none),
+    (cut_short(unload(0, 5)), none),
+    (cut_short(unload(0, 4)), :absurd_load),
+  )
+
+  before: List<Step> = [drive(1, -30, -20), pickup(0, 1, -20, 5), drive(0, -10, 0), first]
+  expect flaw_in_record(before + [drive(1, 20, 30), pickup(0, 1, 30, max_litres)]) == flaw
 }

@@ -102,8 +102,8 @@ fn Handover.record(edit self, step: Step) {
       if step.litres > 0 { @farms.push_unique(farm) }
     }
     :unload(_) => {
-      @litres = 0
-      @farms.clear()
+      @litres = if step.is_cut_short { max(@litres - step.litres, 0) } else { 0 }
+      if @litres == 0 { @farms.clear() }
     }
     :drive | :rest => {}
   }

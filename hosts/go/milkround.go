@@ -33,7 +33,7 @@ type Task uint8
 const (
 	Drive  Task = C.milkround_Task_drive
 	Pickup Task = C.milkround_Task_pickup
-	Unload Task = C.milkround_Task_unload // It empties the tank.
+	Unload Task = C.milkround_Task_unload // It empties the tank, unless it's CutShort.
 	Rest   Task = C.milkround_Task_rest
 )
 

@@ -83,8 +83,8 @@ type Step struct {
 type Round struct {
 	// What has happened, with the real times and litres. It includes the drives, the breaks and
 	// a step that's under way. Nothing is planned before that step's End, so end a long rest as
-	// soon as the driver could set off. A Pickup finishes its farm and an Unload empties the tank,
-	// whatever their Litres.
+	// soon as the driver could set off. A Pickup finishes its farm, whatever its Litres. So does an
+	// Unload empty the tank, unless it's CutShort.
 	Done    []Step
 	Planned []Step
 }
