@@ -2,7 +2,7 @@
 
 import /milkround
 import /model/district { District, Farm, Litres, Minute, Plant, Tanker }
-import /model/options { Options }
+import /model/options { Options, Progress }
 import /model/samples { cut_short, drive, farm_at, shift_of, span }
 import /model/timetable { LeftOut, Plan, Round, Situation, Step, Stranded }
 
@@ -38,8 +38,17 @@ fn after(district: District, now: Minute, done: [Step]) -> Situation {
   situation
 }
 
-fn replanned(district: District, situation: Situation) -> Plan {
-  milkround.replan(district, situation, Options { iterations: 200 }, _ => true)
+fn replanned(district: District, situation: Situation) -> Plan { reported(district, situation).0 }
+
+// Returns a replan, and the last report of its progress.
+fn reported(district: District, situation: Situation) -> (Plan, Progress) {
+  var last: Progress? = none
+  found = milkround.replan(district, situation, Options { iterations: 200 }, progress => {
+    last = progress
+    true
+  })
+
+  (found, last else panic("the first plan is always reported"))
 }
 
 // A's 3,000 litres have been taken to the plant.
@@ -93,4 +102,74 @@ test "what an unload left in the tank still comes from all the same farms" {
   situation = Situation { ..after(two_farms(), 350, done), broken_tankers: [0] }
   expect replanned(two_farms(), situation).stranded
     == [Stranded { tanker: 0, is_broken: true, place: 0, litres: 1, farms: [a, b] }]
+}
+
+// There's no farm B, and there's a second tanker.
+fn with_spare(capacity: Litres) -> District {
+  var district = two_farms()
+  district.farms.truncate(1)
+  district.tankers.push(Tanker { yard: 0, capacity })
+  district.shifts.push(shift_of(1, 240, 720))
+  district
+}
+
+fn broke_down_pumping(district: District, litres: Litres) -> Situation {
+  Situation { ..after(district, 270, [cut_short(pump(a, litres, 260, 263))]), broken_tankers: [0] }
+}
+
+fn broken_at_a(tanker: Int, litres: Litres) -> Stranded {
+  Stranded { tanker, is_broken: true, place: 1, litres, farms: [a] }
+}
+
+test "another tanker collects what a pickup left at the farm" {
+  district = with_spare(2000)
+  found = replanned(district, broke_down_pumping(district, 1000))
+  expect found.stranded == [broken_at_a(0, 1000)] and found.left_out.is_empty()
+  expect found.rounds[1].planned
+    == [drive(1, 270, 290), pump(a, 2000, 290, 300), drive(0, 300, 320), unload(2000, 320, 350)]
+}
+
+test "the same tanker can collect it, and names the farm once" {
+  district = with_spare(2000)
+  situation = after(district, 270, [cut_short(pump(a, 1000, 260, 263))])
+  expect replanned(district, situation).rounds[0].planned
+    == [pump(a, 2000, 270, 280), drive(0, 280, 300), unload(3000, 300, 330)]
+
+  twice = after(district, 280, [cut_short(pump(a, 1000, 260, 263)), pump(a, 2000, 270, 280)])
+  expect replanned(district, Situation { ..twice, broken_tankers: [0] }).stranded
+    == [broken_at_a(0, 3000)]
+}
+
+test "what a pickup left at the farm is named if no tanker can hold it" {
+  district = with_spare(1999)
+  (found, last) = reported(district, broke_down_pumping(district, 1000))
+  expect found.left_out == [LeftOut { farm: a, reason: :too_much_milk }]
+  expect (last.farms_left_out, last.litres_left_out) == (1, 2000)
+}
+
+test "a farm is dry if its pickups that were cut short took all that was expected" {
+  district = with_spare(2000)
+  var situation = broke_down_pumping(district, each(3000, 3200))
+
+  // The spare's sheet may have been printed with the farm on it, and an unload for its milk.
+  situation.rounds[1].planned = each([], [pump(a, 2000, 290, 300), unload(2000, 320, 350)])
+  plan = milkround.replan(district, situation, Options { iterations: each(0, 200) }, _ => true)
+  expect plan.rounds[1].planned == [drive(1, 270, 290), pump(a, 0, 290, 300), drive(0, 300, 320)]
+}
+
+test "each pickup that's cut short counts, and an unmarked one finishes the farm" {
+  is_cut_short = each(true, false)
+  district = with_spare(2000)
+  var situation = Situation { ..broke_down_pumping(district, 1000), now: 300 }
+  situation.rounds[1].done = [drive(1, 270, 290), Step { ..pump(a, 500, 290, 295), is_cut_short }]
+  situation.broken_tankers.push(1)
+
+  (found, last) = reported(district, situation)
+  expect found.stranded == [broken_at_a(0, 1000), broken_at_a(1, 500)]
+  if is_cut_short {
+    expect found.left_out == [LeftOut { farm: a, reason: :no_tanker }]
+    expect last.litres_left_out == 1500
+  } else {
+    expect found.left_out.is_empty() and last.litres_left_out == 0
+  }
 }
