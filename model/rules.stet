@@ -10,6 +10,25 @@ import ./timetable { Plan, Round, Situation, Step }
 import ./trial { Start }
 
 pub fn is_sound(district: District, situation: Situation, plan: Plan) -> Bool {
+  farms = farms_as_left(district, situation)
+
+  // A changed district needs its own copy of the travel table, which can be large.
+  if farms == district.farms { return keeps_rules(district, situation, plan) }
+  keeps_rules(District { ..district, farms }, situation, plan)
+}
+
+// Returns the farms, with only the litres that the pickups that were cut short have left there.
+fn farms_as_left(district: District, situation: Situation) -> List<Farm> {
+  cut_short = situation.rounds.flat_map(round => round.done.filter(step => step.is_cut_short))
+  List.filled_by(district.farms.size, index => {
+    farm = district.farms[index]
+    taken = cut_short.sum(step => if step.task == :pickup(index) { Int(step.litres) } else { 0 })
+    Farm { ..farm, litres: max(farm.litres - taken, 0) }
+  })
+}
+
+// From here on, a farm's litres are those that are left.
+fn keeps_rules(district: District, situation: Situation, plan: Plan) -> Bool {
   plan.rounds.size == district.shifts.size
     and respects_the_past(district, situation, plan)
     and accounts_for_every_farm(district, plan)
@@ -86,7 +105,10 @@ fn respects_the_past(district: District, situation: Situation, plan: Plan) -> Bo
 fn accounts_for_every_farm(district: District, plan: Plan) -> Bool {
   plan.left_out.all(entry => 0 <= entry.farm < district.farms.size)
     and every farm in 0..district.farms.size {
-      is_collected = plan.rounds.any(round => pickups_at(farm, round.done) > 0)
+      is_collected = plan.rounds.any(round => {
+        round.done.any(step => step.task == :pickup(farm) and not step.is_cut_short)
+      })
+
       pickups = plan.rounds.sum(round => pickups_at(farm, round.planned))
       pickups + plan.left_out.count(entry => entry.farm == farm) == if is_collected { 0 } else { 1 }
     }

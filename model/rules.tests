@@ -205,6 +205,42 @@ test "what an unload left in the tank counts, if it's marked as cut short" {
   })
 }
 
+// A second tanker has made these pickups at farm 0, and broken down there.
+fn Case.break_down_after(edit self, pickups: [Step]) {
+  @district.tankers.push(Tanker { yard: 1, capacity: 3000 })
+  @district.shifts.push(shift_of(1, -100, 600))
+  @situation.rounds.push(Round { done: pickups })
+  @situation.broken_tankers.push(1)
+  @plan.rounds.push(Round { done: pickups })
+  litres = pickups.sum(step => Int(step.litres))
+  @plan.stranded.push(Stranded { tanker: 1, is_broken: true, place: 1, litres, farms: [0] })
+}
+
+test "a farm is collected for just what its pickups that were cut short have left" {
+  (expected, left) = each((1500, 1000), (501, 1), (500, 0), (499, 0))
+  planned = each(0, 1, 1000)
+  second = each(cut_short(pickup(0, 1, -10, 300)), pickup(0, 1, -10, 300))
+  expect (planned == left and second.is_cut_short) == is_sound_after((edit c) => {
+    c.district.farms[0].litres = expected
+    c.break_down_after([cut_short(pickup(0, 1, -20, 200)), second])
+    c.plan.rounds[0].planned[1].litres = planned
+    c.plan.rounds[0].planned[6].litres = 1000 + planned
+  })
+}
+
+test "what's left at a farm has to be named if it's on no round, with the reason for that amount" {
+  taken = each(499, 500)
+  named = each<List<Reason>>([], [:too_much_milk], [:no_room])
+  expect (named == [if taken == 499 { Reason.too_much_milk } else { :no_room }])
+    == is_sound_after((edit c) => {
+      c.district.farms[0].litres = 3500
+      c.break_down_after([cut_short(pickup(0, 1, -10, taken))])
+      _ = c.plan.rounds[0].planned.remove(1)
+      c.plan.rounds[0].planned[5].litres = 1000
+      c.plan.left_out = named.map(reason => LeftOut { farm: 0, reason })
+    })
+}
+
 test "the past can't be changed or planned in" {
   change = each(0..4)
   expect not is_sound_after((edit c) => {

@@ -1,9 +1,10 @@
 // Replanning when milk is left in a tank or at a farm.
 
+import random
 import /milkround
 import /model/district { District, Farm, Litres, Minute, Plant, Tanker }
 import /model/options { Options, Progress }
-import /model/samples { cut_short, drive, farm_at, shift_of, span }
+import /model/samples { awkward, cut_short, drive, farm_at, pickup, shift_of, span }
 import /model/timetable { LeftOut, Plan, Round, Situation, Step, Stranded }
 
 // Farm A is at place 1, and farm B at place 2. The yard and the plant are at place 0.
@@ -172,4 +173,29 @@ test "each pickup that's cut short counts, and an unmarked one finishes the farm
   } else {
     expect found.left_out.is_empty() and last.litres_left_out == 0
   }
+}
+
+test "what's left at a farm is planned just as if no more had been expected" (seed: u32) {
+  var rng = random.new(seed), district = awkward(seed, 12, 2)
+  sheets = milkround.plan(district, Options { iterations: 0 }, _ => true).rounds
+
+  // One more tanker has pumped at some of the farms, and then broken down.
+  district.tankers.push(Tanker { yard: 0, capacity: 0 })
+  district.shifts.push(shift_of(2, -1000, -500))
+  var smaller = copy district, done = List<Step>()
+  for start in -1000..-800 by 20 {
+    (index, litres) = (rng.below(12), 250 * rng.below(8))
+    edit farm = smaller.farms[index]
+    done.push(drive(farm.place, start, start + 10))
+    done.push(cut_short(pickup(index, farm.place, start + 10, litres)))
+    farm.litres = max(farm.litres - litres, 0)
+  }
+
+  situation = Situation { now: -100, rounds: sheets + [Round { done }], broken_tankers: [2] }
+  (found, last) = reported(district, situation)
+  (expected, expected_last) =
+    reported(smaller, Situation { ..situation, rounds: sheets + [Round {}] })
+
+  expect found.rounds[..sheets.size] == expected.rounds[..sheets.size]
+  expect found.left_out == expected.left_out and last == expected_last
 }
