@@ -1,7 +1,6 @@
 # Notes
 
 ## Open questions
-- **Is a farm finished if its pickup was cut short?** We take any recorded pickup to finish it, even if the tanker broke down with nothing pumped. The milk that's still there is then on no round and isn't named as left out, unless the service lists the farm again. The alternative is to plan for the litres that are missing, which would send a tanker back whenever a farm has less than expected.
 - **May a driver bring milk home for the next shift to unload?** We never plan it, since each round ends empty. So if no plant is open for the rest of a shift, its loaded tanker is stranded where it stands and its later shifts get no work, until a drive to the yard is recorded.
 
 ## Rules that must always hold
@@ -9,7 +8,7 @@
 2. No milk is pumped during milking or after it has spoiled, and none is unloaded at a closed plant.
 3. No driver skips a break.
 4. A driver can follow the sheet as written: there's time for each drive, and the round ends within the shift, at the yard, with an empty tank.
-5. No farm is forgotten or collected twice. Each is on one round, or is named with the reason that it's left out.
+5. No milk is forgotten or collected twice. Milk that's left at a farm is on exactly one round, or the farm is named with its reason.
 6. When farms have to be left out, the milk that would spoil first is favored.
 7. Replanning leaves completed visits alone, and remembers the milk already aboard.
 
@@ -19,7 +18,7 @@
 - Any number of tankers may unload at a plant at once.
 - Overtime isn't planned. A tanker that can neither finish its sheet nor drive straight to a plant and home within its shift is reported as stranded, and gets no more work until the dispatcher lengthens the shift.
 - A plan that fails the library's own check is an error, even if it could be driven, and only gives a wrong reason or needlessly leaves out a farm.
-- A farm is collected whole, in one visit. To split one, or to collect from it twice, list it twice.
+- A farm is planned whole, in one visit. To split one, or to collect from it twice, list it twice.
 - Of milk that spoils at the same minute, the plan favors the most litres, and then the most farms.
 - A farm with 0 litres is still visited by its `spoils_at` if there's room, but it ranks after every farm that has milk.
 - Breaks are taken at a stop and never at the roadside, so no single drive is longer than the break rule allows.
@@ -29,7 +28,7 @@
 - A reason is about the farm alone on an otherwise empty round. `no_room` means that such a round exists. In a district with no plants, milk that would fit a tanker is left out as `plants_closed`.
 - A shift is available if it can finish its sheet, or drive straight to a plant and home.
 - Rounds are shortened by their minutes of driving and unloading. Waiting and breaks cost nothing, as long as they fit the shift.
-- A farm with a completed pickup is finished, even if its milk is in a broken tanker.
+- A farm with an unmarked completed pickup is finished, even if its milk is in a broken tanker.
 - A step that's under way runs to the end that's recorded for it, even a long rest. To call a driver back sooner, record an earlier end.
 - A stranded tanker names the farms whose milk is still aboard, so not one where nothing was pumped.
 - A round never has a trip to unload an empty tank.

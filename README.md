@@ -81,8 +81,10 @@ Input that contradicts itself gives an `*InputError`, which names the item. A ne
 Meters never quite agree, so litres alone can't show that milk was left behind. Set `CutShort` on the step in `Done`. The mark is ignored on a drive, a rest or a planned step, and the library never sets it.
 
 - **An unload that's cut short** takes out only its recorded litres. The rest stays aboard, and still comes from all the same farms. If it records the whole load or more, the tank is empty.
+- **A pickup that's cut short** puts its litres aboard, and its farm is still to be collected, by any tanker. What's left is the farm's `Litres`, less those of all its pickups that were cut short, so don't subtract them yourself. That amount counts everywhere: on the sheet, for tank space, in ranking, in reasons and in progress reports. The pumping time, milkings and spoiling time are unchanged.
+- **If nothing is left by that sum, it's a dry farm,** which is visited for 0 litres, with no tank space kept for it, and ranks after all milk. So if the farm still has milk, raise its `Litres` to what was pumped plus what's there.
 
-**Warning: an unmarked unload empties the tank, whatever litres it records.** If you forget the mark, the replan can overfill the tank.
+**Warning: whatever litres it records, an unmarked unload empties the tank, and an unmarked pickup finishes the farm,** on any round. If you forget the mark, the replan can overfill the tank, or leave milk at the farm and name it nowhere.
 
 ## How it searches
 

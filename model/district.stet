@@ -17,6 +17,7 @@ pub data Span { start: Minute, end: Minute }
 pub data Farm {
   // A row of the travel table.
   place: Int,
+  // The milk that's expected, including what was taken by any pickups that were cut short.
   litres: Litres,
   pumping: Minutes,
   // In any order. They may overlap.

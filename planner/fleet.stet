@@ -42,7 +42,7 @@ fn Fleet.add(edit self, district: District, situation: Situation, sites: [Site],
     // A new driver can take over milk that was left in the tank, but only at the yard.
     if is_broken or (done.is_empty() and state.place != yard) { continue }
     crew = crew_for(district, shift, state, done)
-    printed = @still_to_do(district, crew, situation.rounds[shift].planned)
+    printed = @still_to_do(district, sites, crew, situation.rounds[shift].planned)
     stops = if crew.legs(district, sites, printed) is not none {
       printed
     } else {
@@ -62,12 +62,18 @@ fn Fleet.add(edit self, district: District, situation: Situation, sites: [Site],
 }
 
 // Returns a sheet's stops, less the farms that are taken care of and the unloads of an empty tank.
-fn Fleet.still_to_do(self, district: District, crew: Crew, sheet: [Step]) -> List<Int> {
+fn Fleet.still_to_do(
+  self,
+  district: District,
+  sites: [Site],
+  crew: Crew,
+  sheet: [Step],
+) -> List<Int> {
   var stops = List<Int>(), is_loaded = crew.aboard > 0
   for step in sheet {
     if step.task is :pickup(farm) and @unplaced.has(farm) and not stops.has(farm) {
       stops.push(farm)
-      is_loaded = is_loaded or district.farms[farm].litres > 0
+      is_loaded = is_loaded or sites[farm].litres > 0
     } else if step.task is :unload(plant) and is_loaded {
       stops.push(district.farms.size + plant)
       is_loaded = false

@@ -12,6 +12,7 @@ pub data Job {
   // The farms that still have to be collected.
   farms: List<Int>,
   // The farms, in the district's order, and then the plants. A stop is a position in this list.
+  // These have the litres that are left at each farm, so don't read litres from the district.
   sites: List<Site>,
   crews: List<Crew>,
   // For each crew, the stops that the search starts from.
@@ -29,7 +30,12 @@ pub fn Job.new(district: District, situation: Situation, options: Options) -> Jo
   var is_collected = List.filled(district.farms.size, false)
   for round in situation.rounds {
     for step in round.done {
-      if step.task is :pickup(farm) { is_collected[farm] = true }
+      :pickup(farm) = step.task else continue
+      if step.is_cut_short {
+        sites[farm].litres = max(sites[farm].litres - step.litres, 0)
+      } else {
+        is_collected[farm] = true
+      }
     }
   }
 

@@ -167,3 +167,24 @@ func TestCallsAtTheSameTimeDontMix(t *testing.T) {
 	}
 	calls.Wait()
 }
+
+func TestMilkThatAVisitLeftBehindIsPlannedFor(t *testing.T) {
+	d := valley(1)
+	d.Farms[0].Litres = 4500
+	done := []Step{
+		{Task: Drive, Place: 1, End: 10},
+		{Task: Pickup, Place: 1, Start: 10, End: 20, Litres: 2000, CutShort: true},
+		{Task: Drive, Place: 0, Start: 20, End: 30},
+		{Task: Unload, Start: 30, End: 40, Litres: 1200, CutShort: true},
+	}
+
+	plan, err := Replan(context.Background(), d, Situation{Now: 40, Rounds: []Round{{Done: done}}}, Options{})
+	expectEqual(t, err, nil)
+	expectEqual(t, plan, Plan{Rounds: []Round{{Done: done, Planned: []Step{
+		{Task: Unload, Start: 40, End: 60, Litres: 800},
+		{Task: Drive, Place: 1, Start: 60, End: 70},
+		{Task: Pickup, Place: 1, Start: 70, End: 80, Litres: 2500},
+		{Task: Drive, Place: 0, Start: 80, End: 90},
+		{Task: Unload, Start: 90, End: 110, Litres: 2500},
+	}}}})
+}

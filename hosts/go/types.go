@@ -6,7 +6,7 @@ type Span struct{ Start, End int }
 // Farm is one pickup.
 type Farm struct {
 	Place    int    // A row of the travel table.
-	Litres   int    // The milk that's expected.
+	Litres   int    // The milk that's expected, including what any CutShort pickups took.
 	Pumping  int    // How long the pickup takes.
 	Milkings []Span // In any order. They may overlap.
 	SpoilsAt int    // The pickup has to be over by then.
@@ -83,8 +83,8 @@ type Step struct {
 type Round struct {
 	// What has happened, with the real times and litres. It includes the drives, the breaks and
 	// a step that's under way. Nothing is planned before that step's End, so end a long rest as
-	// soon as the driver could set off. A Pickup finishes its farm, whatever its Litres. So does an
-	// Unload empty the tank, unless it's CutShort.
+	// soon as the driver could set off. Unless it's CutShort, a Pickup finishes its farm and an
+	// Unload empties the tank, whatever their Litres.
 	Done    []Step
 	Planned []Step
 }
