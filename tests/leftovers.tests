@@ -4,7 +4,7 @@ import random
 import /milkround
 import /model/district { District, Farm, Litres, Minute, Plant, Tanker }
 import /model/options { Options, Progress }
-import /model/samples { awkward, cut_short, drive, farm_at, pickup, shift_of, span }
+import /model/samples { awkward, cut_short, drive, farm_at, pickup, rest, shift_of, span }
 import /model/timetable { LeftOut, Plan, Round, Situation, Step, Stranded }
 
 // Farm A is at place 1, and farm B at place 2. The yard and the plant are at place 0.
@@ -198,4 +198,105 @@ test "what's left at a farm is planned just as if no more had been expected" (se
 
   expect found.rounds[..sheets.size] == expected.rounds[..sheets.size]
   expect found.left_out == expected.left_out and last == expected_last
+}
+
+// The plant is shut until the tanker's second shift.
+fn shut_all_morning() -> District {
+  var district = two_farms()
+  district.plants[0].hours = [span(750, 1400)]
+  district.shifts.push(shift_of(0, 750, 1200))
+  district
+}
+
+fn loaded_at_a(district: District) -> Situation { after(district, 270, [pump(a, 3000, 260, 270)]) }
+
+fn afternoon() -> List<Step> {
+  [
+    unload(3000, 750, 780),
+    drive(2, 780, 810),
+    pump(b, 4000, 810, 820),
+    drive(0, 820, 850),
+    unload(4000, 850, 880),
+  ]
+}
+
+fn expect_stranded_at_a(district: District) {
+  found = replanned(district, loaded_at_a(district))
+  expect found.rounds.all(round => round.planned.is_empty())
+  expect found.stranded
+    == [Stranded { tanker: 0, is_broken: false, place: 1, litres: 3000, farms: [a] }]
+  expect found.left_out == [LeftOut { farm: b, reason: :no_tanker }]
+}
+
+test "milk that a shift can't unload is brought home for the next driver" {
+  var district = shut_all_morning()
+  district.shifts[0].hours.end = each(720, 290)
+  (found, last) = reported(district, loaded_at_a(district))
+  expect found.rounds[0].planned == [drive(0, 270, 290)] and found.rounds[1].planned == afternoon()
+  expect found.stranded.is_empty() and found.left_out.is_empty()
+  expect last.driving == 80
+}
+
+test "it stays where it is if it can't get home, or no later shift could unload it" {
+  (shift, end) = each((0, 289), (1, 779))
+  var district = shut_all_morning()
+  district.shifts[shift].hours.end = end
+  expect_stranded_at_a(district)
+}
+
+test "the drive home has any break that it needs, if there's time for that" {
+  var district = shut_all_morning()
+  district.shifts[0].breaks.max_driving = 40
+  expect replanned(district, loaded_at_a(district)).rounds[0].planned == [drive(0, 270, 290)]
+
+  district.shifts[0].breaks.max_driving = 39
+  district.shifts[0].hours.end = 335
+  expect replanned(district, loaded_at_a(district)).rounds[0].planned
+    == [rest(1, 270, 315), drive(0, 315, 335)]
+
+  district.shifts[0].hours.end = 334
+  expect_stranded_at_a(district)
+}
+
+test "the milk waits at the yard through a shift that can't unload it" {
+  var district = shut_all_morning()
+  district.shifts.push(shift_of(0, 720, 750))
+  found = replanned(district, loaded_at_a(district))
+  expect found.rounds.map(round => round.planned) == [[drive(0, 270, 290)], afternoon(), []]
+}
+
+test "a shift that only drives home doesn't count in reasons" {
+  // The first shift has time for farm B, but for the plant's hours. The second has only just time
+  // to unload.
+  var district = shut_all_morning()
+  district.shifts[1].hours.end = 780
+  found = replanned(district, loaded_at_a(district))
+  expect found.stranded.is_empty()
+  expect found.left_out == [LeftOut { farm: b, reason: :out_of_reach }]
+}
+
+test "a shift that can finish its sheet does that, even if it can't go straight to the plant" {
+  // The road from A to the plant is slow, and the one through B is quick.
+  var district = shut_all_morning()
+  district.farms[b].litres = 1000
+  district.plants[0].hours.push(span(0, 355))
+  district.travel[1][0] = 100
+  var situation = loaded_at_a(district)
+  situation.rounds[0].planned = [
+    drive(2, 270, 285),
+    pump(b, 1000, 285, 295),
+    drive(0, 295, 325),
+    unload(4000, 325, 355),
+  ]
+  expect replanned(district, situation).rounds == situation.rounds
+}
+
+test "a plan that brings milk home stands when it's planned again, before or during the drive" {
+  district = shut_all_morning()
+  var rounds = replanned(district, loaded_at_a(district)).rounds
+  expect rounds[1].planned == afternoon()
+  expect replanned(district, Situation { now: 270, rounds }).rounds == rounds
+
+  rounds[0].done.push(rounds[0].planned.remove(0))
+  expect replanned(district, Situation { now: 280, rounds }).rounds == rounds
 }
