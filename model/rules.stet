@@ -37,10 +37,50 @@ fn keeps_rules(district: District, situation: Situation, plan: Plan) -> Bool {
     and every tanker in 0..district.tankers.size {
       is_day_drivable(district, situation, plan, tanker)
     }
-    and has_good_reasons(district, plan, available_shifts(district, situation, plan))
+    and does_what_it_can(district, plan, open_shifts(district, situation, plan))
 }
 
 // Without this, a plan could keep every other rule by doing nothing.
+fn does_what_it_can(district: District, plan: Plan, starts: [Start]) -> Bool {
+  var available = List<Start>()
+  for start in starts {
+    planned = plan.rounds[start.shift].planned
+    if start.aboard > 0 and is_only_a_drive(planned) {
+      if not may_bring_milk_home(district, start) { return false }
+    } else if planned.size > 0 or trial.can_finish(district, start, [], start.aboard > 0) {
+      available.push(start)
+    } else if may_bring_milk_home(district, start) {
+      return false
+    }
+  }
+
+  has_good_reasons(district, plan, available)
+}
+
+// A break may come before it.
+fn is_only_a_drive(steps: [Step]) -> Bool {
+  steps.map(step => step.task) is [:drive] | [:rest, :drive]
+}
+
+// Says whether a shift can't drive its milk straight to a plant and home, but can drive it straight
+// home for a later shift that can.
+fn may_bring_milk_home(district: District, start: Start) -> Bool {
+  yard = district.tanker_of(start.shift).yard
+  if start.aboard == 0 or start.place == yard { return false }
+  if trial.can_finish(district, start, [], true) { return false }
+
+  // The load makes no difference to the drive.
+  if not trial.can_drive(district, Start { ..start, aboard: 0 }, []) { return false }
+
+  shifts = district.shifts_of(district.shifts[start.shift].tanker)
+  at = shifts.find(start.shift) else panic("a shift is one of its tanker's")
+  shifts[at + 1..].any(shift => {
+    time = district.shifts[shift].hours.start
+    trial.can_finish(district, Start { shift, place: yard, time, aboard: start.aboard }, [], true)
+  })
+}
+
+// `starts` has each shift that's available.
 fn has_good_reasons(district: District, plan: Plan, starts: [Start]) -> Bool {
   if plan.left_out.any(
     entry => entry.reason != left_out.true_reason(district, starts, entry.farm)
@@ -55,8 +95,8 @@ fn has_good_reasons(district: District, plan: Plan, starts: [Start]) -> Bool {
   })
 }
 
-// Returns each shift that has work, or else could take its tanker straight home and leave it empty.
-fn available_shifts(district: District, situation: Situation, plan: Plan) -> List<Start> {
+// Returns each shift that has a working tanker to drive, and hasn't been relieved by a later one.
+fn open_shifts(district: District, situation: Situation, plan: Plan) -> List<Start> {
   var starts = List<Start>()
   for index, tanker in district.tankers {
     if situation.broken_tankers.has(index) { continue }
@@ -70,9 +110,7 @@ fn available_shifts(district: District, situation: Situation, plan: Plan) -> Lis
 
       if shifts[at + 1..].any(later => not plan.rounds[later].done.is_empty()) { continue }
       if round.done.is_empty() and start.place != tanker.yard { continue }
-      if round.planned.size > 0 or trial.can_finish(district, start, [], start.aboard > 0) {
-        starts.push(start)
-      }
+      starts.push(start)
     }
   }
 
@@ -164,7 +202,8 @@ fn is_round_drivable(
     if not keeps_breaks(shift.breaks, day[earlier.size..at], ready, day[at]) { return false }
   }
 
-  place_after(yard, day) == yard and litres_aboard(day) == 0
+  // `does_what_it_can` judges whether it's right to bring milk home.
+  place_after(yard, day) == yard and (litres_aboard(day) == 0 or is_only_a_drive(round.planned))
 }
 
 // Says whether a tanker can take this step next, given all that it has done before.

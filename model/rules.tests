@@ -1,6 +1,6 @@
 // Each test starts from a sound plan, and tries one rule on both sides of its limit.
 
-import ./district { Farm, Litres, Tanker }
+import ./district { Farm, Litres, Minutes, Tanker }
 import ./samples { cut_short, drive, farm_at, pickup, rest, shift_of, span, unload, valley }
 import ./timetable { LeftOut, Reason, Stranded }
 
@@ -321,6 +321,55 @@ test "a tanker isn't given up as stranded while its shift has time to bring it h
   report = Stranded { tanker: 0, is_broken: false, place: 5, litres: 1000, farms: [0] }
   plan = Plan { rounds: situation.rounds, left_out: [], stranded: [report] }
   expect is_sound(district, situation, plan) == (now == 531)
+}
+
+// The first shift has collected a farm at place 5, and the plant is shut until the second begins.
+// The plan brings the milk home by these steps, or if there are none, gives the tanker up.
+fn is_sound_going_home(planned: [Step], change: fn(edit District)) -> Bool {
+  var district = valley([5])
+  district.plants[0].hours = [span(600, 1440)]
+  district.shifts.push(shift_of(0, 600, 900))
+  change(edit district)
+
+  done: List<Step> = [drive(5, 0, 50), pickup(0, 5, 50)]
+  situation = Situation { now: 60, rounds: [Round { done }, Round {}] }
+  var plan = Plan { rounds: [Round { done, planned }, Round {}], left_out: [] }
+  if planned.is_empty() {
+    plan.stranded.push(Stranded { tanker: 0, is_broken: false, place: 5, litres: 1000, farms: [0] })
+  } else {
+    plan.rounds[1].planned.push(unload(600, 1000))
+  }
+
+  is_sound(district, situation, plan)
+}
+
+test "milk has to be brought home if there's time for that, and for a later shift to unload it" {
+  (shift, end, has_time) = each((0, 110, true), (0, 109, false), (1, 620, true), (1, 619, false))
+  goes_home = each(true, false)
+  planned: List<Step> = if goes_home { [drive(0, 60, 110)] } else { [] }
+  expect (goes_home == has_time)
+    == is_sound_going_home(planned, (edit d) => { d.shifts[shift].hours.end = end })
+}
+
+test "milk isn't brought home by a shift that could unload it" {
+  closes = each(129, 130)
+  expect (closes == 129) == is_sound_going_home([drive(0, 60, 110)], (edit d) => {
+    d.plants[0].hours.push(span(0, closes))
+  })
+}
+
+test "a round that brings milk home is only the drive, and keeps its breaks" {
+  (planned, max_driving, expected) = each<(List<Step>, Minutes, Bool)>(
+    ([drive(0, 60, 110)], 100, true),
+    ([drive(0, 60, 110)], 99, false),
+    ([rest(5, 60, 105), drive(0, 105, 155)], 99, true),
+    ([drive(4, 60, 70), drive(0, 70, 110)], 100, false),
+    ([drive(0, 60, 110), rest(0, 110, 155)], 100, false),
+    ([drive(1, 60, 100)], 100, false),
+  )
+
+  expect expected
+    == is_sound_going_home(planned, (edit d) => { d.shifts[0].breaks.max_driving = max_driving })
 }
 
 // Returns the reasons that pass, in a plan that does nothing and leaves out a farm at place 5.

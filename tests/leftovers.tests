@@ -300,3 +300,33 @@ test "a plan that brings milk home stands when it's planned again, before or dur
   rounds[0].done.push(rounds[0].planned.remove(0))
   expect replanned(district, Situation { now: 280, rounds }).rounds == rounds
 }
+
+// `replan` panics if it strands a tanker whose milk could have been brought home, or the reverse.
+test "a loaded tanker in any district is brought home just when it should be" {
+  var brought_home = 0, stranded = 0
+  for seed in 0..5000 {
+    var rng = random.new(seed), district = awkward(seed, 4, 1)
+    shifts = district.shifts_of(0)
+    ends = district.shifts[shifts[shifts.size - 1]].hours.end
+    district.shifts.push(shift_of(0, ends, ends + rng.below(200)))
+
+    (place, hours) = (district.farms[0].place, district.shifts[shifts[0]].hours)
+    now = rng.between(hours.start, hours.end)
+    var situation = Situation { ..Situation.before_the_day(district), now }
+    situation.rounds[shifts[0]].done = [
+      drive(place, now - 10 - rng.below(100), now - 10),
+      Step { ..pickup(0, place, now - 10, rng.between(1, 4000)), is_cut_short: rng.chance(0.3) },
+    ]
+
+    (found, last) = reported(district, situation)
+    steps = found.rounds.flat_map(round => round.planned)
+    expect last.driving
+      == steps.sum(step => if step.task is :drive { step.end - step.start } else { 0 })
+
+    first = found.rounds[shifts[0]].planned
+    if first.size > 0 and not first.any(step => step.task is :unload(_)) { brought_home += 1 }
+    stranded += found.stranded.size
+  }
+
+  expect brought_home > 500 and stranded > 500
+}

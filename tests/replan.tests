@@ -98,7 +98,7 @@ test "a stranded tanker doesn't name a farm that had no milk" {
 test "a tanker that can't get home in time is reported, and a longer shift frees it" {
   var district = valley([5, 1])
   district.shifts.push(shift_of(0, 700, 1200))
-  situation = after(district, 531, first_pickup(1000))
+  situation = after(district, 551, first_pickup(1000))
   district.shifts[0].breaks.max_duty = 700
 
   stuck = replanned(district, situation)
@@ -106,7 +106,7 @@ test "a tanker that can't get home in time is reported, and a longer shift frees
     == [Stranded { tanker: 0, is_broken: false, place: 5, litres: 1000, farms: [0] }]
   expect stuck.left_out == [LeftOut { farm: 1, reason: :no_tanker }]
 
-  district.shifts[0].hours.end = 601
+  district.shifts[0].hours.end = 621
   freed = replanned(district, situation)
   expect freed.stranded.is_empty() and freed.left_out.is_empty()
 }
