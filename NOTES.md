@@ -1,22 +1,22 @@
 # Notes
 
 ## Open questions
-- **May a driver bring milk home for the next shift to unload?** We never plan it, since each round ends empty. So if no plant is open for the rest of a shift, its loaded tanker is stranded where it stands and its later shifts get no work, until a drive to the yard is recorded.
+None.
 
 ## Rules that must always hold
 1. No tank is overfilled, counting what a cut-short unload or pickup left in it.
 2. No milk is pumped during milking or after it has spoiled, and none is unloaded at a closed plant.
 3. No driver skips a break.
-4. A driver can follow the sheet as written: there's time for each drive, and the round ends within the shift, at the yard, with an empty tank.
+4. A driver can follow the sheet as written: there's time for each drive, and the round ends within the shift, at the yard. It ends with an empty tank, unless it's only the drive that brings milk home for a later shift.
 5. No milk is forgotten or collected twice. Milk that's left at a farm is on exactly one round, or the farm is named with its reason.
 6. When farms have to be left out, the milk that would spoil first is favored.
-7. Replanning leaves completed visits alone, and remembers the milk already aboard.
+7. Replanning leaves completed visits alone, and remembers the milk already aboard. That milk is unloaded by a planned step, or is reported with its stranded tanker.
 
 ## Other rules
 - Milk is safe once it's pumped. A pickup has to end by the farm's `spoils_at`, but its unload doesn't.
 - The order of spoiling is strict. One farm whose milk spoils sooner outweighs any number of later ones, however large.
 - Any number of tankers may unload at a plant at once.
-- Overtime isn't planned. A tanker that can neither finish its sheet nor drive straight to a plant and home within its shift is reported as stranded, and gets no more work until the dispatcher lengthens the shift.
+- Overtime isn't planned. A tanker that's stranded for lack of time gets no more work until the dispatcher lengthens a shift.
 - A plan that fails the library's own check is an error, even if it could be driven, and only gives a wrong reason or needlessly leaves out a farm.
 - A farm is planned whole, in one visit. To split one, or to collect from it twice, list it twice.
 - Of milk that spoils at the same minute, the plan favors the most litres, and then the most farms.
@@ -26,7 +26,7 @@
 - A driver may start late, rest before a break is due, or rest for longer, if the round needs it. Otherwise each step is as early as it can be.
 - Duty begins with a round's first step, which is put off so that the driver doesn't wait at the first farm, unless the round needs a break there. A later wait counts as duty, unless it's long enough to be written down as a break.
 - A reason is about the farm alone on an otherwise empty round. `no_room` means that such a round exists. In a district with no plants, milk that would fit a tanker is left out as `plants_closed`.
-- A shift is available if it can finish its sheet, or drive straight to a plant and home.
+- A shift is available if it can finish its sheet, or drive straight to a plant and home. One that only brings milk home isn't, but its drive counts in progress reports.
 - Rounds are shortened by their minutes of driving and unloading. Waiting and breaks cost nothing, as long as they fit the shift.
 - A farm with an unmarked completed pickup is finished, even if its milk is in a broken tanker.
 - A step that's under way runs to the end that's recorded for it, even a long rest. To call a driver back sooner, record an earlier end.

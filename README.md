@@ -86,6 +86,15 @@ Meters never quite agree, so litres alone can't show that milk was left behind. 
 
 **Warning: whatever litres it records, an unmarked unload empties the tank, and an unmarked pickup finishes the farm,** on any round. If you forget the mark, the replan can overfill the tank, or leave milk at the farm and name it nowhere.
 
+## When a shift can't unload
+
+A loaded tanker is driven home for a later driver when all of these hold:
+- Its shift can neither finish its sheet nor drive straight to a plant and home.
+- It can drive straight home within its hours and its break rule.
+- A later shift of that tanker can then drive straight to a plant and home.
+
+That round is only the drive home, with any break that it needs. The later shift takes the milk over, and is planned as usual. No other planned round ends loaded. A tanker that can't be brought home, or whose milk no shift can unload, is reported as stranded where it stands.
+
 ## How it searches
 
 The first plan places the farms in the order that their milk spoils. Each iteration then pulls out runs of neighbouring visits and puts them back, with any unloads that they need. An order of stops is accepted if any choice of times can drive it, even one with a late start or an early break. Plans are compared first by the milk that they leave out, the soonest to spoil first, and then by minutes of driving and unloading. When tankers are short, the search spends most of its time with the least urgent milk set aside, to make room for the next farm that would spoil, and then fills what room is left. By default, a driver who knows a farm is worth 5 minutes, and in a replan, leaving a farm on its printed sheet is worth 10.

@@ -192,7 +192,7 @@ pub fn Draft.driving_per_farm(self, job: Job) -> F64 {
 pub fn Draft.progress(self, job: Job, iteration: Int) -> Progress {
   Progress {
     iteration,
-    driving: @driving(),
+    driving: @driving() + job.drives_home.sum(home => home.driving()),
     farms_left_out: @left_out.size,
     litres_left_out: @left_out.sum(farm => Int(job.sites[farm].litres)),
   }
@@ -200,6 +200,7 @@ pub fn Draft.progress(self, job: Job, iteration: Int) -> Progress {
 
 pub fn Draft.to_plan(self, job: Job) -> Plan {
   var rounds = job.situation.rounds.map(round => Round { done: round.done })
+  for home in job.drives_home { rounds[home.shift].planned = home.steps }
   for route in @routes {
     crew = job.crews[route.crew]
     steps = crew.sheet(job.district, job.sites, route.stops) else panic("a route can be driven")

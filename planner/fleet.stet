@@ -12,7 +12,16 @@ pub data Fleet {
   first_stops: List<List<Int>> = [],
   // The farms that aren't collected yet, and aren't among those stops.
   unplaced: Set<Int>,
+  drives_home: List<DriveHome> = [],
   stranded: List<Stranded> = [],
+}
+
+// The round of a shift that only brings its milk home, for a later shift to unload. It has no crew,
+// so the search can't give it work, and it doesn't count in reasons.
+pub data DriveHome { shift: Int, steps: List<Step> }
+
+pub fn DriveHome.driving(self) -> Int {
+  @steps.sum(step => if step.task is :drive { step.end - step.start } else { 0 })
 }
 
 // `farms` are those that still have to be collected.
@@ -36,7 +45,8 @@ fn Fleet.add(edit self, district: District, situation: Situation, sites: [Site],
   // A shift is over once a later one has begun.
   current = shifts.find_last_where(shift => not situation.rounds[shift].done.is_empty()) else 0
   is_broken = situation.broken_tankers.has(tanker)
-  for shift in shifts[current..] {
+  for at in current..shifts.size {
+    shift = shifts[at]
     done = situation.rounds[shift].done
 
     // A new driver can take over milk that was left in the tank, but only at the yard.
@@ -45,8 +55,15 @@ fn Fleet.add(edit self, district: District, situation: Situation, sites: [Site],
     printed = @still_to_do(district, sites, crew, situation.rounds[shift].planned)
     stops = if crew.legs(district, sites, printed) is not none {
       printed
+    } else if way_home(district, sites, crew) is some(unloading) {
+      unloading
     } else {
-      way_home(district, sites, crew) else continue
+      if drive_home(district, sites, crew, shifts[at + 1..]) is some(steps) {
+        @drives_home.push(DriveHome { shift, steps })
+        (state.place, state.free_at) = (yard, crew.ends)
+      }
+
+      continue
     }
 
     for stop in stops { _ = @unplaced.swap_remove(stop) }
@@ -95,6 +112,21 @@ fn way_home(district: District, sites: [Site], crew: Crew) -> List<Int>? {
 
   (_, plant) = try ways.min()
   [plant]
+}
+
+// Returns the steps that take a crew's milk straight to the yard, if one of the later shifts could
+// then drive it straight to a plant and home.
+fn drive_home(district: District, sites: [Site], crew: Crew, later: [Int]) -> List<Step>? {
+  if crew.place == crew.yard { return none }
+  handover = Handover { place: crew.yard, free_at: crew.ends, litres: crew.aboard }
+  if later.all(
+    shift => way_home(district, sites, crew_for(district, shift, handover, [])) is none
+  ) {
+    return none
+  }
+
+  // A sheet has to end empty, and the load makes no difference to the drive.
+  Crew { ..crew, aboard: 0 }.sheet(district, sites, [])
 }
 
 fn Handover.record(edit self, step: Step) {

@@ -1,7 +1,7 @@
 // A district, prepared for the search.
 
 import ./crew { Crew, Site }
-import ./fleet { Fleet }
+import ./fleet { DriveHome, Fleet }
 import /model/district { District, max_minutes }
 import /model/options { Options }
 import /model/timetable { Situation, Stranded }
@@ -17,6 +17,7 @@ pub data Job {
   crews: List<Crew>,
   // For each crew, the stops that the search starts from.
   first_stops: List<List<Int>>,
+  drives_home: List<DriveHome>,
   stranded: List<Stranded>,
   // For each crew, what each stop costs in minutes.
   stop_costs: List<List<Int>>,
@@ -40,9 +41,10 @@ pub fn Job.new(district: District, situation: Situation, options: Options) -> Jo
   }
 
   farms = List.filled_by(district.farms.size, farm => farm).filter(farm => not is_collected[farm])
-  Fleet { crews, first_stops, stranded, .. } = take Fleet.of(district, situation, sites, farms)
+  Fleet { crews, first_stops, drives_home, stranded, .. } =
+    take Fleet.of(district, situation, sites, farms)
   stop_costs = crews.map(crew => stop_costs_for(district, situation, crew.shift, options))
-  Job { district, situation, farms, sites, crews, first_stops, stranded, stop_costs }
+  Job { district, situation, farms, sites, crews, first_stops, drives_home, stranded, stop_costs }
 }
 
 pub fn Job.first_plant(self) -> Int { @district.farms.size }
