@@ -1,7 +1,7 @@
 # Notes
 
 ## Open questions
-None.
+- **May a second tanker begin at a farm while a pickup that's marked as cut short is still under way there?** We assume so, since the farm's times are unchanged. If a farm has room for only one tanker, the service can add a milking that lasts until that pickup ends.
 
 ## Rules that must always hold
 1. No tank is overfilled, counting what a cut-short unload or pickup left in it.
@@ -31,6 +31,7 @@ None.
 - A farm with an unmarked completed pickup is finished, even if its milk is in a broken tanker.
 - A step that's under way runs to the end that's recorded for it, even a long rest. To call a driver back sooner, record an earlier end.
 - A stranded tanker names the farms whose milk is still aboard, so not one where nothing was pumped.
+- Unloading what's left in a tank takes the plant's full time.
 - A round never has a trip to unload an empty tank.
 - Only a recorded rest of the full length counts as a break. Idle time before a replan doesn't, and a driver who's overdue by then rests at once.
 - Even a shift of no length can't lie inside another shift of its tanker.

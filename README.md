@@ -74,7 +74,7 @@ func main() {
 }
 ```
 
-Input that contradicts itself gives an `*InputError`, which names the item. A negative volume or length of time, or any number of litres or minutes beyond a billion, gives a plain error. hosts/go/types.go describes every field, and NOTES.md has the finer rules and the open questions.
+Input that contradicts itself gives an `*InputError`, which names the item. A negative volume or length of time, or any number of litres or minutes beyond a billion, gives a plain error. hosts/go/types.go describes every field, and NOTES.md has the finer rules and any open questions.
 
 ## When a visit is cut short
 
@@ -106,27 +106,29 @@ The default 50,000 iterations take 2 to 5 seconds for 120 farms, and 6 to 13 for
 ## What's proved, checked and tested
 
 **Checked on every call,** by model/rules.stet, which reads only the input and the finished plan. It's proved that no plan is returned without passing this check. One that failed it would be an error.
-- No planned step overfills a tank, skips a break, pumps during milking or after the milk spoils, or unloads at a closed plant. A break begins by the limit on duty, or at once if a replan finds the driver overdue.
-- Each drive has its time, and each planned round ends within its shift, at the yard, empty.
-- A tanker that doesn't get home empty is reported, with its litres and the farms that they came from. Unless it's broken, none of its shifts could have driven it straight to a plant and home.
-- Each farm that's still to be collected is on exactly one round, or is named as left out. Those are listed with the soonest to spoil first, and each has the right reason.
+- No planned step overfills a tank, counting what a cut-short unload or pickup left in it. None skips a break, pumps during milking or after the milk spoils, or unloads at a closed plant. A break begins by the limit on duty, or at once if a replan finds the driver overdue.
+- Each drive has its time, and each planned round ends within its shift, at the yard. It ends empty, unless it's only a drive home, by a shift that couldn't have gone straight to a plant and home, for a later one that can.
+- A tanker that doesn't end the day at home and empty is reported, with its litres and the farms that they came from. Unless it's broken, none of its shifts could have driven it straight to a plant and home, or straight home for a later shift to do that.
+- Each farm that's still to be collected is on exactly one round, for the litres that are left there, or is named as left out. Those are listed with the soonest to spoil first, and each has the right reason.
 - A farm that's left out as `no_room` doesn't fit between any two stops, and no shift could serve it alone that's idle or only has milk that spoils later. If it has any milk, it doesn't fit in place of a dry farm, or one whose milk spoils later, either. Whether it would fit with a trip of its own, beside a shift's urgent farms, is only tested.
 - Completed steps are unchanged, and count toward the tank and the next break.
 
 **Proved,** for every input:
-- A sheet can be driven from start to end, given the driver, the tanker and the sites that it's written for. It makes just the stops that it was asked to, with time for each drive. It never overfills the tank or passes the limit on driving or on duty, except that a driver who's already overdue rests at once. It works only in its sites' windows, and ends within the shift, at the yard, empty.
+- A sheet can be driven from start to end, given the driver, the tanker and the sites that it's written for. It makes just the stops that it was asked to, with time for each drive. It never overfills the tank or passes the limit on driving or on duty, except that a driver who's already overdue rests at once. It works only in its sites' windows, and ends within the shift, at the yard, empty. A drive that brings milk home is written as for an empty tanker, so the proof covers its times and breaks, but not its load.
 - The driving and duty in a shift's completed steps count toward that sheet's breaks.
 - Once `Crew.legs` has accepted some stops, writing their sheet never comes to a dead end for lack of a time to begin a step.
 - Working back through one drive, pickup or unload misses no choice of time or break that would let a driver finish.
 - A farm's windows are the minutes when it isn't milking, until its milk spoils. A plant's are the minutes when it's open.
-- The check counts the driving and the duty since the last break exactly, and likewise the litres and the farms aboard.
+- The check counts the driving and the duty since the last break exactly, and likewise the litres and the farms aboard, through any unloads that were cut short. The planner counts each completed step's litres into or out of the tank by the same rule.
 
-The proofs stop there. Working out where each tanker starts and what it holds, and which stops it's given, is covered by the check and by tests. So a slip in those would give an error, and no plan.
+The proofs stop there. Working out where each tanker starts and what it holds, what's left at each farm, and which stops it's given, is covered by the check and by tests. So a slip in those would give an error, and no plan.
 
 **Only tested:**
 - The rest of the check, on both sides of its limits. Its judgment of what a shift could have driven (model/trial.stet) matches a driver who tries every minute, on 20,000 short rounds.
 - That a whole round is accepted whenever it can be driven. The planner matches that judgment on 50,000 short rounds.
-- That the planner's plans pass the check, through generated days with delays, surprises and breakdowns.
+- That the planner's plans pass the check, through generated days with delays, surprises, breakdowns and visits that are cut short.
+- That what's left at a farm gets the same sheets, reasons and progress reports as if no more had been expected.
+- That a shift finishes its sheet if it can, sooner than bring milk home or be stranded, and that the drive home has no needless break.
 - Favoring the milk that spoils first, beyond the small changes above, and keeping rounds short. On 300 districts of four farms, the search matches trying every order of stops, timed and priced without the planner, with and without a dry farm. It's a heuristic, so on a larger one it may leave out a farm that some plan could have served, even for later milk. On 12 districts of 120 farms and too few tankers, dropping the later milk puts off the first loss by an hour in at most two.
 - Refusing bad input, and stopping. The last progress report describes the plan that's returned.
-- The Go package. Its tests also drive invented days a minute at a time, with up to 3,000 farms.
+- The Go package. Its tests also drive invented days a minute at a time, with up to 3,000 farms, and follow every litre through a day of visits cut short and plants shut.
