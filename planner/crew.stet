@@ -101,6 +101,7 @@ pub fn Crew.legs(self, district: District, sites: [Site], stops: [Int]) -> List<
   if aboard > 0 or earliest + drive > @ends { return none }
   legs.push(Leg { from, to: @yard, drive, aboard, earliest, ways: [Way { latest: @ends }] })
   for at, stop in reverse stops {
+    // From here to the yard, a driver who arrives with a way on still has one at the next stop.
     invariant every done in at..stops.size {
       @leads_through(legs[done], sites[stops[done]], legs[done + 1])
     }
