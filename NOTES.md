@@ -1,21 +1,26 @@
 # Notes
 
 ## Open questions
-- **May a second tanker begin at a farm while a pickup that's marked as cut short is still under way there?** We assume so, since the farm's times are unchanged. If a farm has room for only one tanker, the service can add a milking that lasts until that pickup ends.
+- **When milk is brought home, must a bay stay free for the later shift's straight trip, even if that shift is then planned another way?** We assume not. That trip has to fit around the bookings and the recorded unloads, and the round that's really planned has to have its bay. Keeping an unused bay free could lose a farm.
 
 ## Rules that must always hold
 1. No tank is overfilled, counting what a cut-short unload or pickup left in it.
 2. No milk is pumped during milking or after it has spoiled, and none is unloaded at a closed plant.
 3. No driver skips a break.
-4. A driver can follow the sheet as written: there's time for each drive, and the round ends within the shift, at the yard. It ends with an empty tank, unless it's only the drive that brings milk home for a later shift.
+4. A driver can follow the sheet as written, even if it waits for a bay: there's time for each drive, and the round ends within the shift, at the yard. It ends with an empty tank, unless it's only the drive that brings milk home for a later shift.
 5. No milk is forgotten or collected twice. Milk that's left at a farm is on exactly one round, or the farm is named with its reason.
 6. When farms have to be left out, the milk that would spoil first is favored.
 7. Replanning leaves completed visits alone, and remembers the milk already aboard. That milk is unloaded by a planned step, or is reported with its stranded tanker.
+8. At no minute of a planned unload does its plant have more unloads and bookings than bays, however early the search is stopped.
+9. No tanker is stranded for the sake of milk that's still at a farm, even a farm on a printed sheet.
 
 ## Other rules
 - Milk is safe once it's pumped. A pickup has to end by the farm's `spoils_at`, but its unload doesn't.
 - The order of spoiling is strict. One farm whose milk spoils sooner outweighs any number of later ones, however large.
-- Any number of tankers may unload at a plant at once.
+- An unload holds a bay from its start to its end, and the next may start at that minute. A recorded one holds it until its recorded end, even if it's cut short or its tanker is broken. A record that overfills the bays is accepted.
+- A tanker that waits for a bay holds none, and turns needn't follow the order of arrival.
+- Of the ways to share out the bays that strand equally few litres, the plan favors the fewest stranded tankers, and then the fewest shifts that leave their milk for a later one.
+- A second tanker may begin at a farm while a pickup that's cut short is under way there.
 - Overtime isn't planned. A tanker that's stranded for lack of time gets no more work until the dispatcher lengthens a shift.
 - A plan that fails the library's own check is an error, even if it could be driven, and only gives a wrong reason or needlessly leaves out a farm.
 - A farm is planned whole, in one visit. To split one, or to collect from it twice, list it twice.
@@ -23,10 +28,10 @@
 - A farm with 0 litres is still visited by its `spoils_at` if there's room, but it ranks after every farm that has milk.
 - Breaks are taken at a stop and never at the roadside, so no single drive is longer than the break rule allows.
 - A round only stops at its farms and plants. It never detours to rest, or to take a quicker road.
-- A driver may start late, rest before a break is due, or rest for longer, if the round needs it. Otherwise each step is as early as it can be.
+- A driver may start late, rest before a break is due, or rest for longer, if the round needs it. Otherwise each step is as early as it can be, given the other rounds' unloads.
 - Duty begins with a round's first step, which is put off so that the driver doesn't wait at the first farm, unless the round needs a break there. A later wait counts as duty, unless it's long enough to be written down as a break.
-- A reason is about the farm alone on an otherwise empty round. `no_room` means that such a round exists. In a district with no plants, milk that would fit a tanker is left out as `plants_closed`.
-- A shift is available if it can finish its sheet, or drive straight to a plant and home. One that only brings milk home isn't, but its drive counts in progress reports.
+- A reason is about the farm alone on an otherwise empty round. `no_room` means that such a round exists. So `no_bay` counts only bookings and recorded unloads, and a farm that loses its bay to another planned round is `no_room`. In a district with no plants, milk that would fit a tanker is left out as `plants_closed`.
+- A shift is available if it can finish its sheet, or drive straight to a plant and home, with a free bay for each unload. One that only brings milk home isn't, but its drive counts in progress reports.
 - Rounds are shortened by their minutes of driving and unloading. Waiting and breaks cost nothing, as long as they fit the shift.
 - A farm with an unmarked completed pickup is finished, even if its milk is in a broken tanker.
 - A step that's under way runs to the end that's recorded for it, even a long rest. To call a driver back sooner, record an earlier end.
