@@ -31,6 +31,10 @@ pub data Plant {
   unloading: Minutes,
   // In any order. They may overlap or touch.
   hours: List<Span>,
+  // How many tankers can unload at once. With 0, there's no limit.
+  bays: Int = 0,
+  // Each takes one bay. They're in any order, and may overlap or outnumber the bays.
+  bookings: List<Span> = [],
 }
 
 pub data Tanker {

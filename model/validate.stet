@@ -1,6 +1,6 @@
 // Refuses input that contradicts itself, before any of it is planned.
 
-import ./district { District, Span, max_litres }
+import ./district { District, Plant, Span, max_litres }
 import ./timetable { Situation, Step }
 
 pub type Subject = farm | plant | tanker | shift | travel_row | round | broken_tanker
@@ -20,6 +20,8 @@ pub table Flaw      | words: Str {
   not_begun         | "has a completed step that starts after now"
   missing_drive     | "has a completed step at a place that the tanker hadn't driven to"
   absurd_load       | "puts more than a billion litres in one tank"
+  negative_bays     | "has a negative number of bays"
+  nothing_to_book   | "has a booking, but no limit on its bays"
 }
 
 // Says which item of the input is wrong, and how.
@@ -44,7 +46,7 @@ pub fn check_district(district: District) fails InvalidInput {
   }
 
   for index, plant in district.plants {
-    if site_flaw(places, plant.place, plant.unloading, plant.hours) is some(flaw) {
+    if plant_flaw(places, plant) is some(flaw) {
       fail InvalidInput { subject: :plant, index, flaw }
     }
   }
@@ -67,6 +69,12 @@ fn site_flaw(places: Int, place: Int, minutes: Int, spans: [Span]) -> Flaw? {
   if minutes == 0 { return :takes_no_time }
   if spans.any(span => span.end < span.start) { return :backward_span }
   none
+}
+
+fn plant_flaw(places: Int, plant: Plant) -> Flaw? {
+  if plant.bays < 0 { return :negative_bays }
+  if plant.bays == 0 and not plant.bookings.is_empty() { return :nothing_to_book }
+  site_flaw(places, plant.place, plant.unloading, plant.hours + plant.bookings)
 }
 
 fn shift_flaw(district: District, index: Int) -> Flaw? {

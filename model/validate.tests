@@ -30,6 +30,21 @@ test "a span can be empty but can't run backward" {
   expect complaint((edit d) => { d.shifts[0].hours = span(5, 4) }) == "shift 0 {words}"
 }
 
+test "a plant's bays can't be negative, and only a plant with a limit has bookings" {
+  (bays, bookings, expected) = each<(Int, List<Span>, Text)>(
+    (1, [span(300, 300), span(-90, 320), span(280, 9000)], ""),
+    (-1, [], "plant 0 has a negative number of bays"),
+    (1, [span(300, 299)], "plant 0 has a span that ends before it starts"),
+    (0, [span(280, 320)], "plant 0 has a booking, but no limit on its bays"),
+    (0, [span(300, 300)], "plant 0 has a booking, but no limit on its bays"),
+  )
+
+  expect expected == complaint((edit d) => {
+    d.plants[0].bays = bays
+    d.plants[0].bookings = bookings
+  })
+}
+
 test "a length of time that was left at zero is refused" {
   expect complaint((edit d) => { d.farms[0].pumping = 0 }).starts_with("farm 0 needs")
   expect complaint((edit d) => { d.plants[0].unloading = 0 }).starts_with("plant 0 needs")

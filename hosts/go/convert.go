@@ -71,7 +71,13 @@ func districtToC(a *arena, d District) (c C.milkround_District) {
 		}
 	})
 	c.plants.data, c.plants.size = toC(a, d.Plants, func(p Plant) C.milkround_Plant {
-		return C.milkround_Plant{place: i64(p.Place), unloading: i64(p.Unloading), hours: spansToC(a, p.Hours)}
+		return C.milkround_Plant{
+			place:     i64(p.Place),
+			unloading: i64(p.Unloading),
+			hours:     spansToC(a, p.Hours),
+			bays:      i64(p.Bays),
+			bookings:  spansToC(a, p.Bookings),
+		}
 	})
 	c.tankers.data, c.tankers.size = toC(a, d.Tankers, func(t Tanker) C.milkround_Tanker {
 		return C.milkround_Tanker{yard: i64(t.Yard), capacity: i64(t.Capacity)}

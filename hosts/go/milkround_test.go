@@ -120,6 +120,11 @@ func TestBadInputIsAnError(t *testing.T) {
 	expectEqual(t, refused.Message, "farm 1 names a place that isn't in the travel table")
 
 	d := valley(1)
+	d.Plants[0].Bays = -1
+	_, err = PlanDay(context.Background(), d, DefaultOptions())
+	expectEqual(t, err, &InputError{"plant 0 has a negative number of bays"})
+
+	d = valley(1)
 	d.Farms[0].Litres = -1
 	_, err = PlanDay(context.Background(), d, DefaultOptions())
 	if err == nil || !strings.Contains(err.Error(), "isn't a valid Litres") {

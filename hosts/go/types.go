@@ -17,6 +17,8 @@ type Plant struct {
 	Place     int
 	Unloading int    // How long it takes to empty a tank.
 	Hours     []Span // In any order. They may overlap or touch.
+	Bays      int    // How many tankers can unload at once. With 0, there's no limit.
+	Bookings  []Span // Each takes one bay. They're in any order, and may overlap or outnumber the bays.
 }
 
 // Tanker begins and ends each of its shifts at its yard.
