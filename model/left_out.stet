@@ -21,10 +21,14 @@ pub fn true_reason(district: District, starts: [Start], farm: Int) -> Reason {
 
   // Each of these adds one more limit to the last.
   for (reason, limits) in [
-    (Reason.out_of_reach, Limits { spoiling: false, milking: false, plant_hours: false }),
-    (Reason.spoils_first, Limits { milking: false, plant_hours: false }),
-    (Reason.milking, Limits { plant_hours: false }),
-    (Reason.plants_closed, Limits {}),
+    (
+      Reason.out_of_reach,
+      Limits { spoiling: false, milking: false, plant_hours: false, bays: false },
+    ),
+    (Reason.spoils_first, Limits { milking: false, plant_hours: false, bays: false }),
+    (Reason.milking, Limits { plant_hours: false, bays: false }),
+    (Reason.plants_closed, Limits { bays: false }),
+    (Reason.no_bay, Limits {}),
   ] {
     if not starts.any(start => can_serve_alone(district, start, farm, limits)) { return reason }
   }

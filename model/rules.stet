@@ -3,6 +3,7 @@
 // The planner's answers are checked against these, so they share no logic with it. Keep them
 // plain, even where that's slow.
 
+import ./crowding { unloads_in }
 import ./district { BreakRule, District, Farm, Plant, Shift }
 import ./left_out
 import ./terms { aboard_after, driven_after, duty_after, is_full_break, is_in_time }
@@ -10,11 +11,19 @@ import ./timetable { Plan, Round, Situation, Step }
 import ./trial { Start }
 
 pub fn is_sound(district: District, situation: Situation, plan: Plan) -> Bool {
+  if not keeps_to_the_bays(district.plants, plan.rounds) { return false }
   farms = farms_as_left(district, situation)
 
   // A changed district needs its own copy of the travel table, which can be large.
   if farms == district.farms { return keeps_rules(district, situation, plan) }
   keeps_rules(District { ..district, farms }, situation, plan)
+}
+
+fn keeps_to_the_bays(plants: [Plant], rounds: [Round]) -> Bool {
+  recorded = rounds.flat_map(round => unloads_in(round.done))
+  rounds.all(
+    round => round.planned.all(step => crowding.has_bay(plants, (copy recorded) + [step], step))
+  )
 }
 
 // Returns the farms, with only the litres that the pickups that were cut short have left there.
@@ -76,7 +85,15 @@ fn may_bring_milk_home(district: District, start: Start) -> Bool {
   at = shifts.find(start.shift) else panic("a shift is one of its tanker's")
   shifts[at + 1..].any(shift => {
     time = district.shifts[shift].hours.start
-    trial.can_finish(district, Start { shift, place: yard, time, aboard: start.aboard }, [], true)
+    later = Start {
+      shift,
+      place: yard,
+      time,
+      aboard: start.aboard,
+      full_spans: copy start.full_spans,
+    }
+
+    trial.can_finish(district, later, [], true)
   })
 }
 
@@ -97,6 +114,7 @@ fn has_good_reasons(district: District, plan: Plan, starts: [Start]) -> Bool {
 
 // Returns each shift that has a working tanker to drive, and hasn't been relieved by a later one.
 fn open_shifts(district: District, situation: Situation, plan: Plan) -> List<Start> {
+  full_spans = crowding.full_spans(district, plan.rounds.flat_map(round => unloads_in(round.done)))
   var starts = List<Start>()
   for index, tanker in district.tankers {
     if situation.broken_tankers.has(index) { continue }
@@ -110,7 +128,7 @@ fn open_shifts(district: District, situation: Situation, plan: Plan) -> List<Sta
 
       if shifts[at + 1..].any(later => not plan.rounds[later].done.is_empty()) { continue }
       if round.done.is_empty() and start.place != tanker.yard { continue }
-      starts.push(start)
+      starts.push(Start { ..start, full_spans })
     }
   }
 

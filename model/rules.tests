@@ -59,6 +59,19 @@ test "the plant is open for the whole of an unload" {
   expect not is_sound_after((edit c) => { c.district.plants[0].hours = [span(131, 200)] })
 }
 
+test "an unload can touch a booking, but only overlaps one if there's another bay" {
+  (booking, overlaps) = each(
+    (each(span(0, 130), span(150, 200), span(140, 140)), false),
+    (each(span(0, 131), span(149, 200), span(140, 141)), true),
+  )
+
+  bays = each(1, 2)
+  expect (bays == 2 or not overlaps) == is_sound_after((edit c) => {
+    c.district.plants[0].bays = bays
+    c.district.plants[0].bookings.push(booking)
+  })
+}
+
 test "a break comes before either limit is passed, and a short one doesn't count" {
   expect is_sound_after((edit c) => { c.district.shifts[0].breaks.max_driving = 30 })
   expect not is_sound_after((edit c) => { c.district.shifts[0].breaks.max_driving = 29 })
@@ -388,9 +401,11 @@ fn sound_reasons(change: fn(edit District, edit Situation)) -> List<Reason> {
 
 test "a farm's reason is the first that applies" {
   // Each reason's limit is missed by a litre or a minute, and so are those of the later reasons.
-  reason = each(Reason.all[..6])
+  reason = each(Reason.all[..7])
   expect [reason] == sound_reasons((edit d, edit s) => {
-    d.plants[0].hours = [span(0, 129)]
+    d.plants[0].bays = 1
+    d.plants[0].bookings.push(span(129, 581))
+    if Int(reason) <= Int(Reason.plants_closed) { d.plants[0].hours = [span(0, 129)] }
     if Int(reason) <= Int(Reason.milking) { d.farms[0].milkings.push(span(59, 521)) }
     if Int(reason) <= Int(Reason.spoils_first) { d.farms[0].spoils_at = 59 }
     if Int(reason) <= Int(Reason.out_of_reach) { d.shifts[0].hours.end = 129 }

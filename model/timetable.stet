@@ -47,6 +47,7 @@ pub table Reason | words: Str {
   spoils_first   | "its milk spoils before a tanker can collect it"
   milking        | "it's milking whenever a tanker could collect"
   plants_closed  | "no plant is open in time to take its milk"
+  no_bay         | "no bay is free in time to take its milk"
   no_room        | "the tankers that could serve it are busy with other farms"
 }
 

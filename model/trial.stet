@@ -15,10 +15,17 @@ pub data Start {
   driven: Int = 0,
   // The end of the last break or the start of the first step. It's none before that step.
   on_duty_from: Int? = none,
+  // For each plant, when it has no bay for this shift. If it's none, bays don't count.
+  full_spans: List<List<Span>>? = none,
 }
 
 // Which of the sites' limits on time apply. Lifting them shows why a farm can't be served.
-pub data Limits { spoiling: Bool = true, milking: Bool = true, plant_hours: Bool = true }
+pub data Limits {
+  spoiling: Bool = true,
+  milking: Bool = true,
+  plant_hours: Bool = true,
+  bays: Bool = true,
+}
 
 // A drive, a pickup or an unload. A break can come before any of them.
 type Chore { task: Task, minutes: Int }
@@ -70,14 +77,15 @@ pub fn can_drive(
   }
 
   aboard == 0
-    and Day { district, shift: district.shifts[start.shift], limits }.has_time_for(start, chores)
+    and Day { district, shift: district.shifts[start.shift], start, limits }.has_time_for(chores)
 }
 
 // What the chores have to fit into.
-type Day { district: read District, shift: read Shift, limits: Limits }
+type Day { district: read District, shift: read Shift, start: read Start, limits: Limits }
 
 // Tries every way of cutting the chores into stretches, with a break between each and the next.
-fn Day.has_time_for(self, start: Start, chores: [Chore]) -> Bool {
+fn Day.has_time_for(self, chores: [Chore]) -> Bool {
+  start = @start
   if @end_without_breaks(chores, start.time) is none { return false }
 
   // ends[n] is the soonest that the first n chores can be over.
@@ -133,9 +141,7 @@ fn Day.end_without_breaks(self, chores: [Chore], from: Int) -> Int? {
         if @limits.milking { time = first_gap(farm.milkings, time, chore.minutes) }
         if @limits.spoiling and time + chore.minutes > farm.spoils_at { return none }
       }
-      :unload(index) => if @limits.plant_hours {
-        time = try first_opening(@district.plants[index].hours, time, chore.minutes)
-      }
+      :unload(index) => time = try @first_turn(index, time, chore.minutes)
       :drive | :rest => {}
     }
 
@@ -146,10 +152,26 @@ fn Day.end_without_breaks(self, chores: [Chore], from: Int) -> Int? {
   time
 }
 
-fn first_gap(milkings: [Span], ready: Int, minutes: Int) -> Int {
+// Returns the first time from which a plant is open and has a bay, for long enough.
+fn Day.first_turn(self, plant: Int, ready: Int, minutes: Int) -> Int? {
+  var time = ready
+  loop {
+    if @limits.plant_hours {
+      time = try first_opening(@district.plants[plant].hours, time, minutes)
+    }
+
+    if not @limits.bays { return time }
+    some(full_spans) = @start.full_spans else return time
+    free = first_gap(full_spans[plant], time, minutes)
+    if free == time { return time }
+    time = free
+  }
+}
+
+fn first_gap(spans: [Span], ready: Int, minutes: Int) -> Int {
   var start = ready
-  while milkings.first_where(m => max(start, m.start) < min(start + minutes, m.end)) is some(m) {
-    start = m.end
+  while spans.first_where(s => max(start, s.start) < min(start + minutes, s.end)) is some(s) {
+    start = s.end
   }
 
   start

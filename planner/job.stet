@@ -1,5 +1,6 @@
 // A district, prepared for the search.
 
+import ./bays { Bays }
 import ./crew { Crew, Site }
 import ./fleet { DriveHome, Fleet }
 import /model/district { District, max_minutes }
@@ -26,7 +27,14 @@ pub data Job {
 pub fn Job.new(district: District, situation: Situation, options: Options) -> Job {
   var sites = List<Site>()
   for index, farm in district.farms { sites.push(Site.of_farm(index, farm)) }
-  for index, plant in district.plants { sites.push(Site.of_plant(index, plant)) }
+  for index, plant in district.plants {
+    var site = Site.of_plant(index, plant)
+    if plant.bays > 0 {
+      site.windows = Bays.of(index, plant, situation.rounds).windows()
+    }
+
+    sites.push(site)
+  }
 
   var is_collected = List.filled(district.farms.size, false)
   for round in situation.rounds {

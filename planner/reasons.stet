@@ -15,6 +15,9 @@ pub fn why_left_out(job: Job, farm: Int) -> Reason {
   sites.extend(job.sites[job.first_plant()..])
   if can_serve_alone(job, sites) { return :no_room }
 
+  for index, plant in job.district.plants { sites[1 + index] = Site.of_plant(index, plant) }
+  if can_serve_alone(job, sites) { return :no_bay }
+
   for edit plant in sites[1..] { plant.windows = [any_time] }
   if sites.size == 1 and sites[0].litres > 0 { return :plants_closed }
   if can_serve_alone(job, sites) { return :plants_closed }

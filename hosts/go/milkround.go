@@ -47,6 +47,7 @@ const (
 	SpoilsFirst  Reason = C.milkround_Reason_spoils_first
 	Milking      Reason = C.milkround_Reason_milking
 	PlantsClosed Reason = C.milkround_Reason_plants_closed
+	NoBay        Reason = C.milkround_Reason_no_bay
 	NoRoom       Reason = C.milkround_Reason_no_room
 )
 

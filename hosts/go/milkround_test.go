@@ -193,3 +193,13 @@ func TestMilkThatAVisitLeftBehindIsPlannedFor(t *testing.T) {
 		{Task: Unload, Start: 90, End: 110, Litres: 2500},
 	}}}})
 }
+
+func TestBaysAndBookingsCrossOver(t *testing.T) {
+	d := valley(1)
+	d.Plants[0].Bays, d.Plants[0].Bookings = 2, []Span{{0, 600}, {20, 40}}
+	expectEqual(t, mustPlan(t, d).Rounds[0].Planned[3], Step{Task: Unload, Start: 40, End: 60, Litres: 1000})
+
+	d.Plants[0].Bays = 1
+	expectEqual(t, mustPlan(t, d).LeftOut, []LeftOut{{Farm: 0, Reason: NoBay}})
+	expectEqual(t, NoBay.String(), "no bay is free in time to take its milk")
+}

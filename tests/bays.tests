@@ -1,0 +1,124 @@
+// Sharing out the plants' bays.
+
+import /milkround
+import /model/district { District, Farm, Litres, Minute, Plant, Span, Tanker }
+import /model/options { Options }
+import /model/samples { cut_short, drive, farm_at, rest, shift_of, span }
+import /model/timetable { LeftOut, Plan, Reason, Round, Situation, Step, Stranded }
+import /model/validate { InvalidInput }
+
+// Farm A is at place 1, and farm B at place 2. The yard and the plant are at place 0.
+const a = 0
+const b = 1
+
+// Tanker 0 only holds A's milk. The shifts end at these minutes.
+fn one_bay(first_ends: Minute, second_ends: Minute) -> District {
+  District {
+    farms: [
+      Farm { ..farm_at(1), litres: 3000, spoils_at: 2000 },
+      Farm { ..farm_at(2), litres: 4000, spoils_at: 2000 },
+    ],
+    plants: [Plant { place: 0, unloading: 30, hours: [span(0, 1440)], bays: 1 }],
+    tankers: [Tanker { yard: 0, capacity: 3000 }, Tanker { yard: 0, capacity: 4000 }],
+    shifts: [shift_of(0, 240, first_ends), shift_of(1, 240, second_ends)],
+    travel: [[0, 20, 30], [20, 0, 15], [30, 15, 0]],
+  }
+}
+
+fn unload(litres: Litres, start: Minute) -> Step {
+  Step { task: :unload(0), place: 0, start, end: start + 30, litres }
+}
+
+// Drives to the farm, pumps, and drives back.
+const fetch_a: List<Step> = [
+  drive(1, 240, 260),
+  Step { task: :pickup(a), place: 1, start: 260, end: 270, litres: 3000 },
+  drive(0, 270, 290),
+]
+
+const fetch_b: List<Step> = [
+  drive(2, 240, 270),
+  Step { task: :pickup(b), place: 2, start: 270, end: 280, litres: 4000 },
+  drive(0, 280, 310),
+]
+
+fn planned(district: District) -> Plan { replanned(district, Situation.before_the_day(district)) }
+
+// Each case is tried with a search, and with one that's stopped at once.
+fn replanned(district: District, situation: Situation) -> Plan {
+  milkround.replan(district, situation, Options { iterations: each(0, 1000) }, _ => true)
+}
+
+fn sheets(plan: Plan) -> List<List<Step>> { plan.rounds.map(round => round.planned) }
+
+// There are only farm A and tanker 0.
+fn booked(bays: Int, bookings: [Span]) -> District {
+  var district = one_bay(350, 350)
+  district.farms.truncate(1)
+  district.tankers.truncate(1)
+  district.shifts.truncate(1)
+  district.plants[0].bays = bays
+  district.plants[0].bookings = bookings
+  district
+}
+
+test "an unload fits around the bookings" {
+  (bays, bookings, start) = each<(Int, List<Span>, Minute)>(
+    (1, [span(320, 400), span(300, 300), span(260, 290)], 290),
+    (1, [span(280, 320)], 320),
+    (each(2, Int.max_value()), [span(280, 321)], 290),
+  )
+
+  expect sheets(planned(booked(bays, bookings))) == [fetch_a + [unload(3000, start)]]
+}
+
+test "a farm is left out if the bookings leave no bay in time" {
+  (bays, count, opens, reason) = each<(Int, Int, Minute, Reason)>(
+    (1, 1, 0, :no_bay),
+    (1, 1, 321, :plants_closed),
+    (2, 3, 0, :no_bay),
+  )
+
+  var district = booked(bays, List.filled(count, span(280, 321)))
+  district.plants[0].hours[0].start = opens
+  expect planned(district).left_out == [LeftOut { farm: a, reason }]
+}
+
+test "bays or bookings that make no sense are refused" {
+  district = each(booked(-1, []), booked(1, [span(300, 299)]), booked(0, [span(280, 320)]))
+  expect planned(district) fails InvalidInput { subject: :plant, index: 0, .. }
+}
+
+test "a recorded unload holds its bay until its recorded end" {
+  var district = one_bay(720, 720)
+  first = Step { ..unload(3000, 290), end: 335 }
+  var situation = Situation {
+    now: 310,
+    rounds: [Round { done: fetch_a + [first] }, Round { done: fetch_b }],
+  }
+
+  expect sheets(replanned(district, situation)) == [[], [unload(4000, 335)]]
+
+  var broken = Situation { ..situation, broken_tankers: [0] }
+  broken.rounds[0].done[3] = cut_short(Step { ..first, litres: 1000 })
+  found = replanned(district, broken)
+  expect sheets(found) == [[], [unload(4000, 335)]]
+  expect found.stranded
+    == [Stranded { tanker: 0, is_broken: true, place: 0, litres: 2000, farms: [a] }]
+
+  district.shifts[1].breaks.max_duty = 120
+  expect sheets(replanned(district, situation)) == [[], [rest(0, 310, 355), unload(4000, 355)]]
+}
+
+test "a record that overfills the bays is accepted, and counts in reasons" {
+  var district = one_bay(440, 440)
+  district.farms.push(farm_at(1))
+  end = each(410, 411)
+  rounds: List<Round> = [
+    Round { done: fetch_a + [Step { ..unload(3000, 290), end }] },
+    Round { done: fetch_b + [unload(4000, 310)] },
+  ]
+
+  expect replanned(district, Situation { now: 340, rounds }).left_out.map(entry => entry.reason)
+    == List.filled(end - 410, Reason.no_bay)
+}
