@@ -20,10 +20,8 @@ pub fn is_sound(district: District, situation: Situation, plan: Plan) -> Bool {
 }
 
 fn keeps_to_the_bays(plants: [Plant], rounds: [Round]) -> Bool {
-  recorded = rounds.flat_map(round => unloads_in(round.done))
-  rounds.all(
-    round => round.planned.all(step => crowding.has_bay(plants, (copy recorded) + [step], step))
-  )
+  unloads = rounds.flat_map(round => unloads_in(round.done + round.planned))
+  rounds.all(round => round.planned.all(step => crowding.has_bay(plants, unloads, step)))
 }
 
 // Returns the farms, with only the litres that the pickups that were cut short have left there.
@@ -54,11 +52,17 @@ fn does_what_it_can(district: District, plan: Plan, starts: [Start]) -> Bool {
   var available = List<Start>()
   for start in starts {
     planned = plan.rounds[start.shift].planned
+    queued = behind_other_rounds(district, plan, start)
     if start.aboard > 0 and is_only_a_drive(planned) {
-      if not may_bring_milk_home(district, start) { return false }
-    } else if planned.size > 0 or trial.can_finish(district, start, [], start.aboard > 0) {
+      // The later shift has a bay for the round that it's really given, or the tanker is stranded.
+      if is_stranded(district, plan, start)
+          or trial.can_finish(district, queued, [], true)
+          or not can_bring_milk_home(district, behind(district, plan, start, [])) {
+        return false
+      }
+    } else if planned.size > 0 or trial.can_finish(district, queued, [], start.aboard > 0) {
       available.push(start)
-    } else if may_bring_milk_home(district, start) {
+    } else if can_bring_milk_home(district, queued) {
       return false
     }
   }
@@ -66,17 +70,35 @@ fn does_what_it_can(district: District, plan: Plan, starts: [Start]) -> Bool {
   has_good_reasons(district, plan, available)
 }
 
+fn is_stranded(district: District, plan: Plan, start: Start) -> Bool {
+  plan.stranded.any(report => report.tanker == district.shifts[start.shift].tanker)
+}
+
+// Leaves a start only the bays that are free of bookings, recorded unloads and these planned ones.
+fn behind(district: District, plan: Plan, start: Start, planned: [Step]) -> Start {
+  recorded = plan.rounds.flat_map(round => unloads_in(round.done))
+  Start { ..start, full_spans: crowding.full_spans(district, recorded + planned) }
+}
+
+fn behind_other_rounds(district: District, plan: Plan, start: Start) -> Start {
+  var unloads = List<Step>()
+  for shift, round in plan.rounds {
+    if shift != start.shift { unloads.append(unloads_in(round.planned)) }
+  }
+
+  behind(district, plan, start, unloads)
+}
+
 // A break may come before it.
 fn is_only_a_drive(steps: [Step]) -> Bool {
   steps.map(step => step.task) is [:drive] | [:rest, :drive]
 }
 
-// Says whether a shift can't drive its milk straight to a plant and home, but can drive it straight
-// home for a later shift that can.
-fn may_bring_milk_home(district: District, start: Start) -> Bool {
+// Says whether a shift can drive its milk straight home, for a later shift that can drive it
+// straight to a plant and home.
+fn can_bring_milk_home(district: District, start: Start) -> Bool {
   yard = district.tanker_of(start.shift).yard
   if start.aboard == 0 or start.place == yard { return false }
-  if trial.can_finish(district, start, [], true) { return false }
 
   // The load makes no difference to the drive.
   if not trial.can_drive(district, Start { ..start, aboard: 0 }, []) { return false }
@@ -99,22 +121,21 @@ fn may_bring_milk_home(district: District, start: Start) -> Bool {
 
 // `starts` has each shift that's available.
 fn has_good_reasons(district: District, plan: Plan, starts: [Start]) -> Bool {
-  if plan.left_out.any(
-    entry => entry.reason != left_out.true_reason(district, starts, entry.farm)
-  ) {
+  alone = starts.map(start => behind(district, plan, start, []))
+  if plan.left_out.any(entry => entry.reason != left_out.true_reason(district, alone, entry.farm)) {
     return false
   }
 
   waiting = plan.left_out.filter(entry => entry.reason is :no_room).map(entry => entry.farm)
   starts.all(start => {
-    not plan.stranded.any(report => report.tanker == district.shifts[start.shift].tanker)
-      and not left_out.could_save_any(district, start, plan.rounds[start.shift].planned, waiting)
+    queued = behind_other_rounds(district, plan, start)
+    not is_stranded(district, plan, start)
+      and not left_out.could_save_any(district, queued, plan.rounds[start.shift].planned, waiting)
   })
 }
 
 // Returns each shift that has a working tanker to drive, and hasn't been relieved by a later one.
 fn open_shifts(district: District, situation: Situation, plan: Plan) -> List<Start> {
-  full_spans = crowding.full_spans(district, plan.rounds.flat_map(round => unloads_in(round.done)))
   var starts = List<Start>()
   for index, tanker in district.tankers {
     if situation.broken_tankers.has(index) { continue }
@@ -128,7 +149,7 @@ fn open_shifts(district: District, situation: Situation, plan: Plan) -> List<Sta
 
       if shifts[at + 1..].any(later => not plan.rounds[later].done.is_empty()) { continue }
       if round.done.is_empty() and start.place != tanker.yard { continue }
-      starts.push(Start { ..start, full_spans })
+      starts.push(start)
     }
   }
 

@@ -1,6 +1,6 @@
 // Each test starts from a sound plan, and tries one rule on both sides of its limit.
 
-import ./district { Farm, Litres, Minutes, Tanker }
+import ./district { Farm, Litres, Minute, Minutes, Tanker }
 import ./samples { cut_short, drive, farm_at, pickup, rest, shift_of, span, unload, valley }
 import ./timetable { LeftOut, Reason, Stranded }
 
@@ -491,5 +491,48 @@ test "a dry farm can be left out for any milk, and is listed after it" {
     c.leave_out(Farm { ..farm_at(3), litres: 0, pumping: 60, spoils_at: 100 })
     c.district.farms.push(Farm { ..farm_at(3), litres: 3001 })
     c.plan.left_out.insert(Int(not is_listed_last), LeftOut { farm: 3, reason: :too_much_milk })
+  })
+}
+
+// The plant has one bay. A second tanker collects a farm beside it, and unloads at this minute.
+fn Case.share_the_bay(edit self, start: Minute) {
+  @district.plants[0].bays = 1
+  planned: List<Step> = [pickup(@district.farms.size, 0, start - 10), unload(start, 1000)]
+  @district.farms.push(farm_at(0))
+  @district.tankers.push(Tanker { yard: 0, capacity: 1000 })
+  @district.shifts.push(shift_of(1, start - 10, start + 20))
+  @situation.rounds.push(Round {})
+  @plan.rounds.push(Round { planned })
+}
+
+test "two unloads can touch, but only overlap if there are two bays" {
+  (start, overlaps) = each((each(110, 150), false), (each(111, 130, 149), true))
+  bays = each(0, 1, 2)
+  expect (bays != 1 or not overlaps) == is_sound_after((edit c) => {
+    c.share_the_bay(start)
+    c.district.plants[0].bays = bays
+  })
+}
+
+test "a recorded unload holds a bay, but only at its own plant" {
+  (start, plant) = (each(110, 111), each(0, 1))
+  expect (start == 110 or plant == 1) == is_sound_after((edit c) => {
+    c.share_the_bay(start)
+    c.district.plants.push(c.district.plants[0])
+    c.plan.rounds[1].planned[1].task = :unload(plant)
+    c.plan.rounds[1] = Round { done: c.plan.rounds[1].planned }
+    c.situation.rounds[1] = c.plan.rounds[1]
+  })
+}
+
+test "a farm isn't left out if it fits before another round's unload" {
+  // With the farm, the round would unload from 95 to 115.
+  start = each(114, 115)
+  expect (start == 114) == is_sound_after((edit c) => {
+    c.plan.rounds[0].planned.truncate(3)
+    c.plan.rounds[0].planned.extend([pickup(1, 3, 40), drive(0, 50, 80), unload(80, 2000)])
+    c.district.shifts[0].hours.end = 149
+    c.leave_out(Farm { ..farm_at(3), pumping: 15 })
+    c.share_the_bay(start)
   })
 }

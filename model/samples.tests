@@ -104,6 +104,18 @@ pub fn awkward(seed: Int, farm_count: Int, tanker_count: Int) -> District {
   District { farms, plants, tankers, shifts, travel }
 }
 
+// Gives most of a district's plants one or two bays, and some bookings.
+pub fn with_few_bays(seed: Int, take district: District) -> District {
+  var rng = random.new(seed + 1), limited = district
+  for edit plant in limited.plants {
+    if rng.chance(0.1) { continue }
+    plant.bays = if rng.chance(0.7) { 1 } else { 2 }
+    plant.bookings = List.filled_by(rng.below(4), _ => any_span(edit rng, 150))
+  }
+
+  limited
+}
+
 fn any_span(edit rng: random.Rng, longest: Int) -> Span {
   start = rng.between(-50, 600)
   span(start, start + rng.below(longest))

@@ -9,7 +9,8 @@ pub type Bays {
   changes: List<Change>,
 }
 
-type Change { minute: Minute, freed: Int }
+// It names its shift if it's for a planned unload.
+type Change { minute: Minute, freed: Int, shift: Int? = none }
 
 // Returns what a plant's hours, its bookings and the recorded unloads leave free.
 pub fn Bays.of(index: Int, plant: Plant, rounds: [Round]) -> Bays {
@@ -36,10 +37,20 @@ pub fn Bays.of(index: Int, plant: Plant, rounds: [Round]) -> Bays {
   Bays { changes: changes.sorted_by(change => change.minute) }
 }
 
-// Returns the spans in which some bay is free.
-pub fn Bays.windows(self) -> List<Span> {
+pub fn Bays.hold(edit self, shift: Int, span: Span) {
+  for (minute, freed) in [(span.start, -1), (span.end, 1)] {
+    at = @changes.partition_point(change => change.minute <= minute)
+    @changes.insert(at, Change { minute, freed, shift })
+  }
+}
+
+pub fn Bays.release(edit self, shift: Int) { @changes.retain(change => change.shift != shift) }
+
+// Returns the spans in which some bay is free, or is held by this shift.
+pub fn Bays.windows(self, shift: Int? = none) -> List<Span> {
   var found = List<Span>(), free = 0, from: Minute = -max_minutes
   for change in @changes {
+    if shift is not none and change.shift == shift { continue }
     if free > 0 and from < change.minute {
       if found.last()?.end == from {
         found[found.size - 1].end = change.minute

@@ -127,14 +127,9 @@ fn Crew.ways_to_leave(self, leg: Leg) -> List<Way> {
   ways
 }
 
-// Returns stops that serve one farm and no other. The plants are the sites from `first_plant` on.
-pub fn Crew.lone_round(
-  self,
-  district: District,
-  sites: [Site],
-  farm: Int,
-  first_plant: Int,
-) -> List<Int>? {
+// Returns each list of stops that might serve one farm and no other. The plants are the sites from
+// `first_plant` on.
+pub fn Crew.lone_rounds(self, sites: [Site], farm: Int, first_plant: Int) -> List<List<Int>> {
   plants = List.filled_by(sites.size - first_plant, at => first_plant + at)
   is_dry = sites[farm].litres == 0
   var tries: List<List<Int>> = if is_dry and @aboard == 0 {
@@ -154,7 +149,7 @@ pub fn Crew.lone_round(
     }
   }
 
-  tries.first_where(stops => @legs(district, sites, stops) is not none)
+  tries
 }
 
 // The rest of this file defines the terms of the claims above.

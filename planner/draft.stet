@@ -2,15 +2,20 @@
 
 import ./job { Job, Urgency }
 import ./reasons
+import ./rota { Rota, Turn }
 import ./route { Insertion, Route }
 import /model/options { Progress }
 import /model/timetable { LeftOut, Plan, Round }
 
-pub data Draft {
+pub type Draft {
   // In the order of the job's crews. Copies of a draft share the routes that they have in common.
-  routes: List<Frozen<Route>>,
+  pub readonly routes: List<Frozen<Route>>,
   // The most urgent first.
-  left_out: List<Int>,
+  pub left_out: List<Int>,
+  // Each route can be driven with its unloads at these turns.
+  rota: Rota,
+  // The routes that have been fitted around the others' turns since those last changed, by crew.
+  fitted: Map<Int, Frozen<Route>> = Map(),
 }
 
 // Keeps each printed sheet that can still be driven, and places the other farms one by one,
@@ -21,7 +26,8 @@ pub fn Draft.first(job: Job) -> Draft {
   })
 
   placed = Set.of(job.first_stops.flat_map(stops => stops))
-  var draft = Draft { routes, left_out: job.farms.filter(farm => not placed.has(farm)) }
+  left_out = job.farms.filter(farm => not placed.has(farm))
+  var draft = Draft { routes, left_out, rota: job.first_rota }
   draft.settle(job)
   draft
 }
@@ -31,6 +37,7 @@ pub fn Draft.first(job: Job) -> Draft {
 pub fn Draft.settle(edit self, job: Job) {
   all_crews = List.filled_by(@routes.size, crew => crew)
   loop {
+    @close_up(job)
     var waiting = Heap<Urgency>(), is_changed = false
     for farm in replace(edit @left_out, []) { waiting.push(job.urgency(farm), is_before) }
 
@@ -57,6 +64,31 @@ pub fn Draft.settle(edit self, job: Job) {
 
 fn is_before(a: Urgency, b: Urgency) -> Bool { a < b }
 
+// Gives a crew this route, or returns false if the other routes' turns leave it no bay.
+pub fn Draft.put(edit self, job: Job, take route: Route) -> Bool {
+  crew = route.crew
+  if not @rota.book(job.district, job.sites, job.crews[crew], route.stops) { return false }
+  @routes[crew] = Frozen.of(route)
+  @fitted.clear()
+  true
+}
+
+// A route keeps its turns when an earlier bay comes free. This times each again, until each step is
+// as early as the others allow.
+fn Draft.close_up(edit self, job: Job) {
+  var seen = List<List<Turn>>()
+  while not seen.has(@rota.turns) {
+    seen.push(@rota.turns)
+    for route in @routes {
+      if not @rota.book(job.district, job.sites, job.crews[route.crew], route.stops) {
+        panic("a route can be driven at its own turns")
+      }
+    }
+  }
+
+  @fitted.clear()
+}
+
 // Gives a farm to whichever of these crews it costs least, and returns that crew.
 pub fn Draft.insert(
   edit self,
@@ -65,6 +97,7 @@ pub fn Draft.insert(
   crews: [Int],
   is_skipped: fn() -> Bool,
 ) -> Int? {
+  // Most often the cheapest place has a bay, so it's quicker to look for that afterward.
   var best: (Int, Insertion)? = none
   for crew in crews {
     limit = best?.1.cost else Int.max_value()
@@ -74,8 +107,34 @@ pub fn Draft.insert(
   }
 
   (crew, insertion) = try best
-  @routes[crew] = Frozen.of(@routes[crew].with_insertion(job, insertion))
+  if @put(job, @routes[crew].with_insertion(job, insertion)) { return crew }
+  @fit_in(job, farm, crews)
+}
+
+// Does the same among the places that fit around the other routes' turns.
+pub fn Draft.fit_in(edit self, job: Job, farm: Int, crews: [Int]) -> Int? {
+  var best: (Int, Insertion)? = none
+  for crew in crews {
+    limit = best?.1.cost else Int.max_value()
+    if @fitted_route(job, crew).cheapest_insertion(job, farm, limit, () => false) is some(found) {
+      best = (crew, found)
+    }
+  }
+
+  (crew, insertion) = try best
+  if not @put(job, @routes[crew].with_insertion(job, insertion)) {
+    panic("a fitted route only offers an insertion that has its bays")
+  }
+
   crew
+}
+
+fn Draft.fitted_route(edit self, job: Job, crew: Int) -> Frozen<Route> {
+  if not @rota.has_limit() { return @routes[crew] }
+  if @fitted.get(crew) is some(known) { return known }
+  route = Frozen.of(@routes[crew].around(job, @rota) else panic("a route has its turns"))
+  @fitted[crew] = route
+  route
 }
 
 // Makes room for a farm by clearing one route of milk that spoils later, and returns those farms.
@@ -84,9 +143,9 @@ fn Draft.displace(edit self, job: Job, farm: Int) -> List<Int>? {
     later = @routes[crew].stops.filter(stop => spoils_later(job, stop, farm))
     if later.is_empty() { continue }
     cleared = @routes[crew].without(job, (_, stop) => spoils_later(job, stop, farm)) else continue
-    insertion = cleared.cheapest_insertion(job, farm, Int.max_value(), () => false) else continue
-    @routes[crew] = Frozen.of(cleared.with_insertion(job, insertion))
-    return later
+    fitted = if @rota.has_limit() { cleared.around(job, @rota) else continue } else { cleared }
+    insertion = fitted.cheapest_insertion(job, farm, Int.max_value(), () => false) else continue
+    if @put(job, fitted.with_insertion(job, insertion)) { return later }
   }
 
   none
@@ -99,8 +158,7 @@ fn Draft.swap_in(edit self, job: Job, farm: Int) -> Int? {
     route = @routes[crew]
     for at, stop in route.stops {
       if not spoils_later(job, stop, farm) { continue }
-      @routes[crew] = Frozen.of(route.with_stop(job, at, farm) else continue)
-      return stop
+      if @put(job, route.with_stop(job, at, farm) else continue) { return stop }
     }
   }
 
@@ -113,11 +171,10 @@ fn Draft.start_afresh(edit self, job: Job, farm: Int) -> List<Int>? {
   for crew in 0..@routes.size {
     had = @routes[crew].stops
     if had.any(stop => job.is_farm(stop) and not spoils_later(job, stop, farm)) { continue }
-    stops =
-      job.crews[crew].lone_round(job.district, job.sites, farm, job.first_plant()) else continue
     displaced = had.filter(stop => job.is_farm(stop))
-    @routes[crew] = Frozen.of(Route.of(job, crew, stops) else panic("a lone round can be driven"))
-    return displaced
+    for stops in take job.crews[crew].lone_rounds(job.sites, farm, job.first_plant()) {
+      if @put(job, Route.of(job, crew, stops) else continue) { return displaced }
+    }
   }
 
   none
@@ -152,11 +209,10 @@ pub fn Draft.horizon(self, job: Job) -> Int {
 // Leaves out the milk that spoils after a horizon, from each route that can be driven without it.
 pub fn Draft.up_to(self, job: Job, horizon: Int) -> Draft {
   var draft = copy self
-  for edit route in draft.routes {
+  for route in @routes {
     later = route.stops.filter(stop => spoils_after(job, stop, horizon))
     cleared = route.without(job, (_, stop) => spoils_after(job, stop, horizon)) else continue
-    route = Frozen.of(cleared)
-    draft.left_out.extend(later)
+    if draft.put(job, cleared) { draft.left_out.extend(later) }
   }
 
   draft.left_out.sort_by(farm => job.urgency(farm))
@@ -203,7 +259,8 @@ pub fn Draft.to_plan(self, job: Job) -> Plan {
   for home in job.drives_home { rounds[home.shift].planned = home.steps }
   for route in @routes {
     crew = job.crews[route.crew]
-    steps = crew.sheet(job.district, job.sites, route.stops) else panic("a route can be driven")
+    steps =
+      @rota.sheet(job.district, job.sites, crew, route.stops) else panic("a route can be driven")
     rounds[crew.shift].planned = steps
   }
 

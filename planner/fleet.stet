@@ -2,9 +2,10 @@
 
 import ./crew { Crew, Site }
 import ./pace { Driver }
+import ./rota { Rota }
 import /model/district { District }
 import /model/terms { aboard_after, driven_after, duty_after }
-import /model/timetable { Situation, Step, Stranded }
+import /model/timetable { Situation, Step, Stranded, Task }
 
 pub data Fleet {
   crews: List<Crew> = [],
@@ -12,6 +13,8 @@ pub data Fleet {
   first_stops: List<List<Int>> = [],
   // The farms that aren't collected yet, and aren't among those stops.
   unplaced: Set<Int>,
+  // The turns that those stops take.
+  rota: Rota,
   drives_home: List<DriveHome> = [],
   stranded: List<Stranded> = [],
 }
@@ -24,75 +27,131 @@ pub fn DriveHome.driving(self) -> Int {
   @steps.sum(step => if step.task is :drive { step.end - step.start } else { 0 })
 }
 
-// `farms` are those that still have to be collected.
-pub fn Fleet.of(district: District, situation: Situation, sites: [Site], farms: [Int]) -> Fleet {
-  var fleet = Fleet { unplaced: Set.of(farms) }
-  for tanker in 0..district.tankers.size { fleet.add(district, situation, sites, tanker) }
+// What a fleet is worked out from.
+pub data Outset {
+  district: read District,
+  situation: read Situation,
+  sites: [Site],
+  // The farms that still have to be collected.
+  farms: [Int],
+  // For each shift, what's left of its sheet.
+  sheets: List<List<Task>>,
+}
+
+pub fn Outset.new(district: District, situation: Situation, sites: [Site], farms: [Int]) -> Outset {
+  sheets = situation.rounds.map(round => round.planned.map(step => step.task))
+  Outset { district, situation, sites, farms, sheets }
+}
+
+pub fn Fleet.of(outset: Outset) -> Fleet {
+  var printed = Rota(outset.district, outset.situation.rounds)
+  for shift, round in outset.situation.rounds {
+    printed.add_those_that_fit(printed.turns_in(shift, round.planned))
+  }
+
+  Fleet.around(outset, printed)
+}
+
+// Starts each tanker in turn, without taking a bay that's reserved for another. A reservation may
+// go unused, so then they all have a second try.
+fn Fleet.around(outset: Outset, reserved: Rota) -> Fleet {
+  var fleet = Fleet { unplaced: Set(), rota: reserved }
+  for _ in 0..if reserved.has_limit() { 2 } else { 1 } {
+    fleet = Fleet { unplaced: Set.of(outset.farms), rota: fleet.rota }
+    for tanker in 0..outset.district.tankers.size { fleet.add(outset, tanker) }
+  }
+
   fleet
 }
 
 // What passes from one driver of a tanker to the next.
 type Handover { place: Int, free_at: Int, litres: Int = 0, farms: List<Int> = [] }
 
-fn Fleet.add(edit self, district: District, situation: Situation, sites: [Site], tanker: Int) {
+fn Fleet.add(edit self, outset: Outset, tanker: Int) {
+  Outset { district, situation, .. } = outset
   yard = district.tankers[tanker].yard
-  shifts = district.shifts_of(tanker)
-  var state = Handover { place: yard, free_at: situation.now }
-  for shift in shifts {
-    for step in situation.rounds[shift].done { state.record(step) }
+  var (state, shifts) = outset.standing(tanker)
+  for shift in district.shifts_of(tanker) { @rota.release(shift) }
+
+  while @book_first(outset, outset.choices(state, shifts, @unplaced)) is some(choice) {
+    if choice.drive_home is some(home) { @drives_home.push(home) }
+    for stop in choice.stops { _ = @unplaced.swap_remove(stop) }
+    @crews.push(choice.crew)
+    @first_stops.push(choice.stops)
+    state = Handover { place: yard, free_at: choice.crew.ends }
+    shifts.remove_range(0, choice.shifts_passed + 1)
   }
 
-  // A shift is over once a later one has begun.
-  current = shifts.find_last_where(shift => not situation.rounds[shift].done.is_empty()) else 0
   is_broken = situation.broken_tankers.has(tanker)
-  for at in current..shifts.size {
-    shift = shifts[at]
-    done = situation.rounds[shift].done
-
-    // A new driver can take over milk that was left in the tank, but only at the yard.
-    if is_broken or (done.is_empty() and state.place != yard) { continue }
-    crew = crew_for(district, shift, state, done)
-    printed = @still_to_do(district, sites, crew, situation.rounds[shift].planned)
-    stops = if crew.legs(district, sites, printed) is not none {
-      printed
-    } else if way_home(district, sites, crew) is some(unloading) {
-      unloading
-    } else {
-      if drive_home(district, sites, crew, shifts[at + 1..]) is some(steps) {
-        @drives_home.push(DriveHome { shift, steps })
-        (state.place, state.free_at) = (yard, crew.ends)
-      }
-
-      continue
-    }
-
-    for stop in stops { _ = @unplaced.swap_remove(stop) }
-    @crews.push(crew)
-    @first_stops.push(stops)
-    state = Handover { place: yard, free_at: crew.ends }
-  }
-
   if is_broken or state.place != yard or state.litres > 0 {
     Handover { place, litres, farms, .. } = take state
     @stranded.push(Stranded { tanker, is_broken, place, litres, farms })
   }
 }
 
-// Returns a sheet's stops, less the farms that are taken care of and the unloads of an empty tank.
-fn Fleet.still_to_do(
-  self,
-  district: District,
-  sites: [Site],
+fn Fleet.book_first(edit self, outset: Outset, take choices: List<Choice>) -> Choice? {
+  for choice in take choices {
+    if @rota.book(outset.district, outset.sites, choice.crew, choice.stops) { return choice }
+  }
+
+  none
+}
+
+// Returns how the completed steps leave a tanker, and the shifts that could still drive it.
+fn Outset.standing(self, tanker: Int) -> (Handover, List<Int>) {
+  shifts = @district.shifts_of(tanker)
+  var state = Handover { place: @district.tankers[tanker].yard, free_at: @situation.now }
+  for shift in shifts {
+    for step in @situation.rounds[shift].done { state.record(step) }
+  }
+
+  if @situation.broken_tankers.has(tanker) { return (state, []) }
+
+  // A shift is over once a later one has begun.
+  current = shifts.find_last_where(shift => not @situation.rounds[shift].done.is_empty()) else 0
+  (state, copy shifts[current..])
+}
+
+// A round that would leave a tanker at home and empty, if it got the bays that it needs.
+type Choice {
   crew: Crew,
-  sheet: [Step],
-) -> List<Int> {
+  stops: List<Int>,
+  // How many of the tanker's shifts would come before it. The first may bring the milk home.
+  shifts_passed: Int,
+  drive_home: DriveHome?,
+}
+
+// Returns the choices for a tanker's next round, the best first.
+fn Outset.choices(self, state: Handover, shifts: [Int], unplaced: Set<Int>) -> List<Choice> {
+  var found = List<Choice>(), from = copy state, home: DriveHome? = none
+  for at, shift in shifts {
+    crew = crew_for(@district, shift, from, @situation.rounds[shift].done)
+    printed = sheet_and_its_trips(@district, @sites, crew, @still_to_do(crew, unplaced))
+    straight = ways_home(@district, @sites, crew).filter(stops => not printed.has(stops))
+    for stops in printed + straight {
+      found.push(Choice { crew, stops, shifts_passed: at, drive_home: copy home })
+    }
+
+    // A new driver can take over milk that was left in the tank, but only at the yard.
+    if crew.place != crew.yard {
+      steps = drive_home(@district, @sites, crew, shifts[at + 1..]) else break
+      home = DriveHome { shift, steps }
+      (from.place, from.free_at) = (crew.yard, crew.ends)
+    }
+  }
+
+  found
+}
+
+// Returns a sheet's stops, less the farms that are taken care of and the unloads of an empty tank.
+fn Outset.still_to_do(self, crew: Crew, unplaced: Set<Int>) -> List<Int> {
   var stops = List<Int>(), is_loaded = crew.aboard > 0
-  for step in sheet {
-    if step.task is :pickup(farm) and @unplaced.has(farm) and not stops.has(farm) {
+  for task in @sheets[crew.shift] {
+    if task is :pickup(farm) and unplaced.has(farm) and not stops.has(farm) {
       stops.push(farm)
-      is_loaded = is_loaded or sites[farm].litres > 0
-    } else if step.task is :unload(plant) and is_loaded {
-      stops.push(district.farms.size + plant)
+      is_loaded = is_loaded or @sites[farm].litres > 0
+    } else if task is :unload(plant) and is_loaded {
+      stops.push(@district.farms.size + plant)
       is_loaded = false
     }
   }
@@ -100,9 +159,32 @@ fn Fleet.still_to_do(
   stops
 }
 
-// Returns the stops of the shortest round that only unloads whatever is aboard, and goes home.
-fn way_home(district: District, sites: [Site], crew: Crew) -> List<Int>? {
-  if crew.aboard == 0 { return crew.legs(district, sites, []).map(_ => List<Int>()) }
+// If a sheet can be driven, returns its stops. In case other rounds need the bays, it then returns
+// them cut off after each of its trips, the longest first.
+fn sheet_and_its_trips(
+  district: District,
+  sites: [Site],
+  crew: Crew,
+  stops: [Int],
+) -> List<List<Int>> {
+  if crew.legs(district, sites, stops) is none { return [] }
+  var found: List<List<Int>> = [stops]
+  for size in reverse 1..stops.size {
+    ends_trip = sites[stops[size - 1]].task is :unload(_)
+    if ends_trip and crew.legs(district, sites, stops[..size]) is not none {
+      found.push(stops[..size])
+    }
+  }
+
+  found
+}
+
+// Returns the stops of each round that only unloads whatever is aboard and goes home, the shortest
+// first.
+fn ways_home(district: District, sites: [Site], crew: Crew) -> List<List<Int>> {
+  if crew.aboard == 0 {
+    return if crew.legs(district, sites, []) is none { [] } else { [[]] }
+  }
 
   var ways = List<(Int, Int)>()
   for plant in district.farms.size..sites.size {
@@ -110,17 +192,15 @@ fn way_home(district: District, sites: [Site], crew: Crew) -> List<Int>? {
     ways.push((legs.sum(leg => Int(leg.drive)) + sites[plant].minutes, plant))
   }
 
-  (_, plant) = try ways.min()
-  [plant]
+  ways.sorted().map(((_, plant)) => [plant])
 }
 
 // Returns the steps that take a crew's milk straight to the yard, if one of the later shifts could
 // then drive it straight to a plant and home.
 fn drive_home(district: District, sites: [Site], crew: Crew, later: [Int]) -> List<Step>? {
-  if crew.place == crew.yard { return none }
   handover = Handover { place: crew.yard, free_at: crew.ends, litres: crew.aboard }
   if later.all(
-    shift => way_home(district, sites, crew_for(district, shift, handover, [])) is none
+    shift => ways_home(district, sites, crew_for(district, shift, handover, [])).is_empty()
   ) {
     return none
   }

@@ -2,7 +2,8 @@
 
 import ./bays { Bays }
 import ./crew { Crew, Site }
-import ./fleet { DriveHome, Fleet }
+import ./fleet { DriveHome, Fleet, Outset }
+import ./rota { Rota }
 import /model/district { District, max_minutes }
 import /model/options { Options }
 import /model/timetable { Situation, Stranded }
@@ -18,6 +19,8 @@ pub data Job {
   crews: List<Crew>,
   // For each crew, the stops that the search starts from.
   first_stops: List<List<Int>>,
+  // The turns at the bays that those stops take.
+  first_rota: Rota,
   drives_home: List<DriveHome>,
   stranded: List<Stranded>,
   // For each crew, what each stop costs in minutes.
@@ -49,10 +52,21 @@ pub fn Job.new(district: District, situation: Situation, options: Options) -> Jo
   }
 
   farms = List.filled_by(district.farms.size, farm => farm).filter(farm => not is_collected[farm])
-  Fleet { crews, first_stops, drives_home, stranded, .. } =
-    take Fleet.of(district, situation, sites, farms)
+  Fleet { crews, first_stops, rota: first_rota, drives_home, stranded, .. } =
+    take Fleet.of(Outset(district, situation, sites, farms))
   stop_costs = crews.map(crew => stop_costs_for(district, situation, crew.shift, options))
-  Job { district, situation, farms, sites, crews, first_stops, drives_home, stranded, stop_costs }
+  Job {
+    district,
+    situation,
+    farms,
+    sites,
+    crews,
+    first_stops,
+    first_rota,
+    drives_home,
+    stranded,
+    stop_costs,
+  }
 }
 
 pub fn Job.first_plant(self) -> Int { @district.farms.size }

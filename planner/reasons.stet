@@ -30,5 +30,7 @@ pub fn why_left_out(job: Job, farm: Int) -> Reason {
 }
 
 fn can_serve_alone(job: Job, sites: [Site]) -> Bool {
-  job.crews.any(crew => crew.lone_round(job.district, sites, 0, 1) is not none)
+  job.crews.any(crew => {
+    crew.lone_rounds(sites, 0, 1).any(stops => crew.legs(job.district, sites, stops) is not none)
+  })
 }

@@ -54,7 +54,7 @@ pub fn rebuilt(job: Job, current: Draft, horizon: Int, edit rng: Rng) -> Draft {
 
   // A farm that was left out before only has a new chance on a route that has changed.
   for farm in waiting {
-    if draft.insert(job, farm, changed, () => false) is none { draft.left_out.push(farm) }
+    if draft.fit_in(job, farm, changed) is none { draft.left_out.push(farm) }
   }
 
   draft.left_out.sort_by(farm => job.urgency(farm))
@@ -88,11 +88,10 @@ fn pull_out(job: Job, edit draft: Draft, centre: Int, edit rng: Rng) -> (List<In
       else route.without(job, (at, stop) => job.is_farm(stop) and is_in(runs, crew, at))
       else continue
 
+    if not draft.put(job, shorter) { continue }
     for at, stop in route.stops {
       if job.is_farm(stop) and is_in(runs, crew, at) { pulled.push(stop) }
     }
-
-    draft.routes[crew] = Frozen.of(shorter)
   }
 
   (pulled, crews)
@@ -105,7 +104,7 @@ fn try_another_plant(job: Job, edit draft: Draft, crew: Int, edit rng: Rng) {
     List.filled_by(route.stops.size, at => at).filter(at => not job.is_farm(route.stops[at]))
   at = rng.choice(unloads) else return
   plant = rng.between(job.first_plant(), job.sites.size - 1)
-  if route.with_stop(job, at, plant) is some(other) { draft.routes[crew] = Frozen.of(other) }
+  if route.with_stop(job, at, plant) is some(other) { _ = draft.put(job, other) }
 }
 
 fn is_in(runs: [Run], crew: Int, at: Int) -> Bool {

@@ -1,10 +1,12 @@
 // One crew's stops, and the ways of adding a farm to them.
 
-import ./crew { Leg }
+import ./crew { Leg, Site }
 import ./job { Job }
 import ./pace { Chore, Way }
+import ./rota { Rota }
+import /model/district { Span }
 
-// A list of stops that its crew can drive.
+// A list of stops that its crew can drive, if no other round is in its way.
 pub type Route {
   pub readonly crew: Int,
   pub readonly stops: List<Int>,
@@ -15,6 +17,8 @@ pub type Route {
   spare: Int,
   // One before each stop, and one before the drive home.
   gaps: List<Gap>,
+  // For each plant, when it has a bay for this crew. If it's none, other rounds are ignored.
+  openings: List<List<Span>>? = none,
 }
 
 // What's needed to price a detour at one point of a route, without timing the whole route.
@@ -30,6 +34,20 @@ type Gap {
 // Returns none if the crew can't drive these stops.
 pub fn Route.of(job: Job, crew: Int, take stops: List<Int>) -> Route? {
   legs = try job.crews[crew].legs(job.district, job.sites, stops)
+  Route.of_legs(job, crew, stops, legs)
+}
+
+// Returns the route as one that only offers the insertions that fit around the other shifts' turns,
+// or none if it doesn't fit around them itself.
+pub fn Route.around(self, job: Job, others: Rota) -> Route? {
+  team = job.crews[@crew]
+  openings = others.openings(job.sites, team)
+  visits = rota.narrowed(job.sites, @stops, openings)
+  legs = try team.legs(job.district, visits, rota.each_of(visits))
+  Route { ..Route.of_legs(job, @crew, @stops, legs), openings }
+}
+
+fn Route.of_legs(job: Job, crew: Int, take stops: List<Int>, take legs: List<Leg>) -> Route {
   var gaps = List<Gap>()
   gaps.reserve(legs.size)
   for leg in take legs {
@@ -196,7 +214,7 @@ fn Route.has_time_for(self, job: Job, insertion: Insertion) -> Bool {
 
   for index, stop in reverse @stops[..insertion.at] {
     if ways.all(way => way.latest < @gaps[index + 1].leg.earliest) { return false }
-    pace.put_first(team.breaks, job.sites[stop].work(), edit ways)
+    pace.put_first(team.breaks, @work_at(job.sites[stop]), edit ways)
     pace.put_first(team.breaks, Chore.drive(@gaps[index].leg.drive), edit ways)
   }
 
@@ -208,6 +226,14 @@ fn Route.step_back(self, job: Job, stop: Int, edit place: Int, edit ways: List<W
   site = job.sites[stop]
   rule = job.crews[@crew].breaks
   pace.put_first(rule, Chore.drive(job.district.drive_time(site.place, place)), edit ways)
-  pace.put_first(rule, site.work(), edit ways)
+  pace.put_first(rule, @work_at(site), edit ways)
   place = site.place
+}
+
+inline fn Route.work_at(self, site: Site) -> Chore {
+  if @openings is some(openings) and site.task is :unload(plant) {
+    return Chore { ..site.work(), windows: openings[plant] }
+  }
+
+  site.work()
 }

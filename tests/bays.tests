@@ -3,7 +3,7 @@
 import /milkround
 import /model/district { District, Farm, Litres, Minute, Plant, Span, Tanker }
 import /model/options { Options }
-import /model/samples { cut_short, drive, farm_at, rest, shift_of, span }
+import /model/samples { awkward, cut_short, drive, farm_at, rest, shift_of, span, with_few_bays }
 import /model/timetable { LeftOut, Plan, Reason, Round, Situation, Step, Stranded }
 import /model/validate { InvalidInput }
 
@@ -42,11 +42,11 @@ const fetch_b: List<Step> = [
   drive(0, 280, 310),
 ]
 
-fn planned(district: District) -> Plan { replanned(district, Situation.before_the_day(district)) }
+fn planned(district: District) -> Plan { milkround.plan(district, Options {}, _ => true) }
 
-// Each case is tried with a search, and with one that's stopped at once.
+// A replan is also tried with no search.
 fn replanned(district: District, situation: Situation) -> Plan {
-  milkround.replan(district, situation, Options { iterations: each(0, 1000) }, _ => true)
+  milkround.replan(district, situation, each(Options {}, Options { iterations: 0 }), _ => true)
 }
 
 fn sheets(plan: Plan) -> List<List<Step>> { plan.rounds.map(round => round.planned) }
@@ -121,4 +121,44 @@ test "a record that overfills the bays is accepted, and counts in reasons" {
 
   expect replanned(district, Situation { now: 340, rounds }).left_out.map(entry => entry.reason)
     == List.filled(end - 410, Reason.no_bay)
+}
+
+test "a tanker waits for its turn" {
+  (bays, start) = each((1, 320), (2, 310), (0, 310))
+  var district = one_bay(350, 350)
+  district.plants[0].bays = bays
+  expect sheets(planned(district))
+    == [fetch_a + [unload(3000, 290)], fetch_b + [unload(4000, start)]]
+}
+
+test "the only turn goes to the milk that spoils first, or else to the most milk" {
+  var district = one_bay(349, 349)
+  most = planned(district)
+  expect sheets(most) == [[], fetch_b + [unload(4000, 310)]]
+  expect most.left_out == [LeftOut { farm: a, reason: :no_room }]
+
+  district.farms[a].spoils_at = 1999
+  soonest = planned(district)
+  expect sheets(soonest) == [fetch_a + [unload(3000, 290)], []]
+  expect soonest.left_out == [LeftOut { farm: b, reason: :no_room }]
+}
+
+test "a tanker uses a slower plant if the other has no bay for it" {
+  var district = one_bay(349, 349)
+  district.plants.push(Plant { place: 2, unloading: 35, hours: [span(0, 1440)] })
+  at_b = Step { task: :unload(1), place: 2, start: 280, end: 315, litres: 4000 }
+  expect sheets(planned(district))
+    == [fetch_a + [unload(3000, 290)], fetch_b[..2] + [at_b, drive(0, 315, 345)]]
+
+  district.plants[0].bays = 2
+  expect sheets(planned(district)) == [fetch_a + [unload(3000, 290)], fetch_b + [unload(4000, 310)]]
+}
+
+// `plan` panics unless its answer keeps the rules.
+test "any district with few bays gets a sound plan, however soon the search stops" (
+  seed: u32,
+  iterations: u8,
+) {
+  district = with_few_bays(seed, awkward(seed, 20, 5))
+  _ = milkround.plan(district, Options { iterations }, _ => true)
 }

@@ -1,0 +1,132 @@
+// Keeps each shift's turns at the plants that have a limit on bays.
+//
+// To one crew, the other shifts' turns are just times when a plant is shut. So its round is timed
+// as any other is, in narrower windows.
+
+import ./bays { Bays }
+import ./crew { Crew, Site }
+import /model/district { District, Span }
+import /model/timetable { Round, Step, Task }
+
+// A planned unload that holds a bay.
+pub data Turn { shift: Int, plant: Int, span: Span }
+
+pub type Rota {
+  // For each plant, or none if it has no limit.
+  plants: List<Bays?>,
+  // Each shift's are in the order of its stops.
+  pub readonly turns: List<Turn> = [],
+}
+
+pub fn Rota.new(district: District, rounds: [Round]) -> Rota {
+  plants = List<Bays?>.filled_by(district.plants.size, index => {
+    plant = district.plants[index]
+    if plant.bays > 0 { Bays.of(index, plant, rounds) } else { none }
+  })
+
+  Rota { plants }
+}
+
+pub fn Rota.has_limit(self) -> Bool { @plants.any(bays => bays is not none) }
+
+pub fn Rota.needs_turn(self, task: Task) -> Bool {
+  task is :unload(plant) and @plants[plant] is not none
+}
+
+pub fn Rota.turns_of(self, shift: Int) -> List<Turn> { @turns.filter(turn => turn.shift == shift) }
+
+// Returns the turns that a shift's steps would take.
+pub fn Rota.turns_in(self, shift: Int, steps: [Step]) -> List<Turn> {
+  var turns = List<Turn>()
+  for step in steps {
+    if step.task is :unload(plant) and @needs_turn(step.task) {
+      turns.push(Turn { shift, plant, span: Span { start: step.start, end: step.end } })
+    }
+  }
+
+  turns
+}
+
+// For each plant, returns when a crew could unload there, given the other shifts' turns.
+pub fn Rota.openings(self, sites: [Site], crew: Crew) -> List<List<Span>> {
+  plant_sites = sites.last_items(@plants.size)
+  List.filled_by(@plants.size, plant => {
+    if @plants[plant] is some(bays) {
+      bays.windows(crew.shift)
+    } else {
+      copy plant_sites[plant].windows
+    }
+  })
+}
+
+// Returns a site for each stop, with these openings as the plants' windows.
+pub fn narrowed(sites: [Site], stops: [Int], openings: [List<Span>]) -> List<Site> {
+  stops.map(stop => {
+    site = sites[stop]
+    if site.task is :unload(plant) { Site { ..site, windows: openings[plant] } } else { site }
+  })
+}
+
+// Returns the stops that visit each of some sites in turn.
+pub fn each_of(sites: [Site]) -> List<Int> { List.filled_by(sites.size, at => at) }
+
+// Returns the turns that a crew would take if each step were as early as the other shifts allow, or
+// none if they leave it no way to drive these stops.
+pub fn Rota.turns_for(
+  self,
+  district: District,
+  sites: [Site],
+  crew: Crew,
+  stops: [Int],
+) -> List<Turn>? {
+  visits = narrowed(sites, stops, @openings(sites, crew))
+  @turns_in(crew.shift, try crew.sheet(district, visits, each_of(visits)))
+}
+
+// Gives a crew turns for these stops in place of those it had, or returns false and changes
+// nothing. It has to be able to drive them when no other shift is in its way.
+pub fn Rota.book(edit self, district: District, sites: [Site], crew: Crew, stops: [Int]) -> Bool {
+  if not @has_limit() { return true }
+  turns = @turns_for(district, sites, crew, stops) else return false
+  @release(crew.shift)
+  for turn in turns { @add(turn) }
+  true
+}
+
+pub fn Rota.add(edit self, turn: Turn) {
+  edit bays = @plants[turn.plant] else panic("only a plant with a limit has turns")
+  bays.hold(turn.shift, turn.span)
+  @turns.push(turn)
+}
+
+// Adds each turn that has a free bay, unless its shift has one for that time already.
+pub fn Rota.add_those_that_fit(edit self, turns: [Turn]) {
+  for turn in turns {
+    bays = @plants[turn.plant] else panic("only a plant with a limit has turns")
+    fits = bays.windows().any(free => free.start <= turn.span.start and turn.span.end <= free.end)
+    if fits and not @turns.has(turn) { @add(turn) }
+  }
+}
+
+pub fn Rota.release(edit self, shift: Int) {
+  @turns.retain(turn => turn.shift != shift)
+  for edit plant in @plants {
+    if edit plant is some(bays) { bays.release(shift) }
+  }
+}
+
+// Writes out a crew's stops, with its unloads at the turns that it holds.
+pub fn Rota.sheet(
+  self,
+  district: District,
+  sites: [Site],
+  crew: Crew,
+  stops: [Int],
+) -> List<Step>? {
+  var visits = stops.map(stop => sites[stop]), turns = @turns_of(crew.shift)
+  for edit site in visits {
+    if @needs_turn(site.task) { site.windows = [turns.remove(0).span] }
+  }
+
+  crew.sheet(district, visits, each_of(visits))
+}
