@@ -6,5 +6,7 @@ stet build --lib c milkround.stet -o hosts/go/lib
 cd hosts/go
 go test -count=1 ./...
 
-demo=$(go run ./cmd/dispatch -farms 30 -tankers 3 -iterations 2000 -sheets)
-echo "$demo" | grep -q 'Tanker 0 is stranded'
+for bays in 0 1; do
+  demo=$(go run ./cmd/dispatch -farms 30 -tankers 3 -bays "$bays" -iterations 2000 -sheets)
+  echo "$demo" | grep -q 'Tanker 0 is stranded'
+done

@@ -73,6 +73,7 @@ func minutesIn(spans []milkround.Span, step milkround.Step) (count int) {
 // audit drives each round of a working tanker, and expects each farm to be named exactly once.
 func audit(t *testing.T, district milkround.District, plan milkround.Plan, brokenTanker int) {
 	t.Helper()
+	auditBays(t, district, plan)
 	mentions := make([]int, len(district.Farms))
 	for _, left := range plan.LeftOut {
 		mentions[left.Farm]++

@@ -3,6 +3,7 @@ package main
 import (
 	"math"
 	"math/rand"
+	"slices"
 
 	"milkround"
 )
@@ -68,6 +69,15 @@ func inventDistrict(seed int64, farms, tankers int) milkround.District {
 			late := milkround.Span{Start: 13*hour + 30, End: 22 * hour}
 			district.Shifts = append(district.Shifts, milkround.Shift{Tanker: tanker, Hours: late, Breaks: breaks})
 		}
+	}
+	return district
+}
+
+// withBays gives each of a district's plants this many bays.
+func withBays(district milkround.District, bays int) milkround.District {
+	district.Plants = slices.Clone(district.Plants)
+	for i := range district.Plants {
+		district.Plants[i].Bays = bays
 	}
 	return district
 }

@@ -21,6 +21,7 @@ func main() {
 	options := milkround.DefaultOptions()
 	farms := flag.Int("farms", 120, "how many farms to invent")
 	tankers := flag.Int("tankers", 6, "how many tankers to invent")
+	bays := flag.Int("bays", 0, "how many bays each plant has, or 0 for no limit")
 	seed := flag.Int64("seed", 1, "which district to invent")
 	limit := flag.Duration("limit", time.Minute, "the longest that each search may take")
 	sheets := flag.Bool("sheets", false, "print the drivers' sheets")
@@ -30,7 +31,7 @@ func main() {
 		log.Fatal("a district needs 0 or more farms, and 1 or more tankers")
 	}
 
-	district := inventDistrict(*seed, *farms, *tankers)
+	district := withBays(inventDistrict(*seed, *farms, *tankers), *bays)
 	search := func(title string, call func(context.Context) (milkround.Plan, error)) milkround.Plan {
 		ctx, release := signal.NotifyContext(context.Background(), os.Interrupt)
 		defer release()
