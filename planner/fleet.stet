@@ -1,9 +1,11 @@
 // Works out from the completed steps where each tanker is, what it holds, and who can drive on.
 
+part first_call
+
 import ./crew { Crew, Site }
 import ./pace { Driver }
-import ./rota { Rota }
-import /model/district { District }
+import ./rota { Rota, Turn }
+import /model/district { District, max_minutes }
 import /model/terms { aboard_after, driven_after, duty_after }
 import /model/timetable { Situation, Step, Stranded, Task }
 
@@ -49,7 +51,9 @@ pub fn Fleet.of(outset: Outset) -> Fleet {
     printed.add_those_that_fit(printed.turns_in(shift, round.planned))
   }
 
-  Fleet.around(outset, printed)
+  var fleet = Fleet.around(outset, printed)
+  if printed.has_limit() { fleet.give_first_call(outset) }
+  fleet
 }
 
 // Starts each tanker in turn, without taking a bay that's reserved for another. A reservation may

@@ -83,6 +83,35 @@ pub fn Rota.turns_for(
   @turns_in(crew.shift, try crew.sheet(district, visits, each_of(visits)))
 }
 
+// Does the same, but with the first turn as early as it can be, even if that takes a later start or
+// an early break.
+pub fn Rota.soonest_turns(
+  self,
+  district: District,
+  sites: [Site],
+  crew: Crew,
+  stops: [Int],
+) -> List<Turn>? {
+  var best = try @turns_for(district, sites, crew, stops)
+  first = stops.find_where(stop => @needs_turn(sites[stop].task)) else return best
+  var visits = narrowed(sites, stops, @openings(sites, crew))
+  windows = copy visits[first].windows
+
+  // It's usually the soonest already, so the search by halves starts just before it.
+  var too_soon = crew.driver.time, deadline: Int = best[0].span.end - 1
+  while deadline > too_soon {
+    visits[first].windows = windows.map(window => Span { ..window, end: min(window.end, deadline) })
+    match crew.sheet(district, visits, each_of(visits)) {
+      some(steps) => best = @turns_in(crew.shift, steps)
+      none => too_soon = deadline
+    }
+
+    deadline = (too_soon + best[0].span.end).floor_div(2)
+  }
+
+  best
+}
+
 // Gives a crew turns for these stops in place of those it had, or returns false and changes
 // nothing. It has to be able to drive them when no other shift is in its way.
 pub fn Rota.book(edit self, district: District, sites: [Site], crew: Crew, stops: [Int]) -> Bool {

@@ -162,3 +162,43 @@ test "any district with few bays gets a sound plan, however soon the search stop
   district = with_few_bays(seed, awkward(seed, 20, 5))
   _ = milkround.plan(district, Options { iterations }, _ => true)
 }
+
+// Both tankers are still at their farms, with no sheets left.
+fn both_loaded(district: District) -> Plan {
+  var situation = Situation { ..Situation.before_the_day(district), now: 280 }
+  situation.rounds[0].done = fetch_a[..2]
+  situation.rounds[1].done = fetch_b[..2]
+  replanned(district, situation)
+}
+
+test "if only one loaded tanker can have the bay, the smaller load is stranded" {
+  found = both_loaded(one_bay(350, 350))
+  expect sheets(found) == [[], [drive(0, 280, 310), unload(4000, 310)]]
+  expect found.stranded
+    == [Stranded { tanker: 0, is_broken: false, place: 1, litres: 3000, farms: [a] }]
+}
+
+test "the larger load waits, if that saves both" {
+  expect sheets(both_loaded(one_bay(350, 360)))
+    == [[drive(0, 280, 300), unload(3000, 300)], [drive(0, 280, 310), unload(4000, 330)]]
+}
+
+test "the larger load is brought home for a later shift, if that saves both" {
+  var district = one_bay(350, 350)
+  district.shifts.push(shift_of(1, 400, 700))
+  expect sheets(both_loaded(district))
+    == [[drive(0, 280, 300), unload(3000, 300)], [drive(0, 280, 310)], [unload(4000, 400)]]
+}
+
+test "milk that's aboard takes the bay from a printed sheet" {
+  var district = one_bay(349, 349)
+  district.farms[b].spoils_at = 300
+  rounds: List<Round> = [
+    Round { done: fetch_a[..2] },
+    Round { done: fetch_b[..1], planned: fetch_b[1..] + [unload(4000, 310)] },
+  ]
+
+  found = replanned(district, Situation { now: 270, rounds })
+  expect sheets(found) == [[drive(0, 270, 290), unload(3000, 290)], [drive(0, 270, 300)]]
+  expect found.left_out == [LeftOut { farm: b, reason: :no_room }] and found.stranded.is_empty()
+}

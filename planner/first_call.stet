@@ -1,0 +1,197 @@
+// Shares out the bays among the tankers that would be stranded without one.
+
+part of fleet
+
+// Up to this many competing tankers, every way of sharing is tried.
+const most_shared_exactly = 4
+
+// What a lack of bays costs the tankers. Less is better.
+data Setback { litres_stranded: Int = 0, tankers_stranded: Int = 0, shifts_passed: Int = 0 }
+
+Setback is Ordered
+
+fn Setback.plus(self, other: Setback) -> Setback {
+  Setback {
+    litres_stranded: @litres_stranded + other.litres_stranded,
+    tankers_stranded: @tankers_stranded + other.tankers_stranded,
+    shifts_passed: @shifts_passed + other.shifts_passed,
+  }
+}
+
+fn Fleet.setback(self, district: District) -> Setback {
+  Setback {
+    litres_stranded: @stranded.sum(report => report.litres),
+    tankers_stranded: @stranded.size,
+    shifts_passed: district.shifts.size - @crews.size,
+  }
+}
+
+// A tanker whose best choices all need a bay.
+type Rival { choices: List<Choice>, if_stranded: Setback }
+
+fn Outset.rivals(self, rota: Rota) -> List<Rival> {
+  unplaced = Set.of(@farms)
+  var found = List<Rival>()
+  for tanker in 0..@district.tankers.size {
+    (state, shifts) = @standing(tanker)
+    choices = @choices(state, shifts, unplaced)
+    fewest = choices.first()?.shifts_passed else continue
+    needs_bay = choices.all(choice => {
+      choice.shifts_passed > fewest or choice.stops.any(stop => rota.needs_turn(@sites[stop].task))
+    })
+
+    if_stranded = Setback {
+      litres_stranded: state.litres,
+      tankers_stranded: 1,
+      shifts_passed: shifts.size,
+    }
+
+    if needs_bay { found.push(Rival { choices, if_stranded }) }
+  }
+
+  found
+}
+
+fn Fleet.has_crew_for(self, choice: Choice) -> Bool {
+  @crews.any(crew => crew.shift == choice.crew.shift)
+}
+
+// Starts again with the rivals' turns reserved first, if that does better.
+fn Fleet.give_first_call(edit self, outset: Outset) {
+  // A sheet is sometimes a tanker's only way to a plant. Sharing is also tried without sheets, so
+  // that they can't lead the heuristic astray.
+  straight = Outset { ..outset, sheets: outset.sheets.map(_ => List<Task>()) }
+  for rivals in [straight.rivals(@rota), outset.rivals(@rota)] {
+    if rivals.all(rival => @has_crew_for(rival.choices[0])) { continue }
+    var reserved = Contest { outset, rivals }.best_sharing().rota
+    reserved.add_those_that_fit(@rota.turns)
+    other = Fleet.around(outset, reserved)
+    if other.setback(outset.district) < @setback(outset.district) { self = other }
+  }
+}
+
+// A rival is known by its position in the list.
+type Contest { outset: read Outset, rivals: [Rival] }
+
+// The rivals' turns, and what those leave each to bear.
+type Sharing { rota: Rota, setbacks: List<Setback> }
+
+fn total(setbacks: [Setback]) -> Setback {
+  var sum = Setback {}
+  for setback in setbacks { sum = sum.plus(setback) }
+  sum
+}
+
+// The turns for one of a rival's choices.
+type Offer { rival: Int, turns: List<Turn>, setback: Setback }
+
+fn Sharing.accept(edit self, offer: Offer) {
+  for turn in offer.turns { @rota.add(turn) }
+  @setbacks[offer.rival] = offer.setback
+}
+
+fn Contest.best_sharing(self) -> Sharing {
+  all = List.filled_by(@rivals.size, rival => rival)
+  nobody = Sharing {
+    rota: Rota(@outset.district, @outset.situation.rounds),
+    setbacks: @rivals.map(rival => rival.if_stranded),
+  }
+
+  var best = @largest_first(nobody, all)
+  if all.size <= most_shared_exactly {
+    @try_every_order(nobody, all, edit best)
+  } else {
+    @improve_in_pairs(edit best)
+  }
+
+  best
+}
+
+// Tries adding the waiting rivals in each order and by each choice, each at its soonest turn. That
+// misses nothing, since moving the first of some unloads earlier never gets in the others' way.
+fn Contest.try_every_order(self, sharing: Sharing, waiting: [Int], edit best: Sharing) {
+  if total(sharing.setbacks) < total(best.setbacks) { best = sharing }
+
+  offers = waiting.flat_map(rival => @offers(sharing.rota, rival))
+  var at_best = copy sharing.setbacks
+  for offer in offers {
+    if offer.setback < at_best[offer.rival] { at_best[offer.rival] = offer.setback }
+  }
+
+  for offer in offers {
+    if total(at_best) >= total(best.setbacks) { return }
+    var next = copy sharing
+    next.accept(offer)
+    @try_every_order(next, waiting.filter(rival => rival != offer.rival), edit best)
+  }
+}
+
+fn Contest.offers(self, rota: Rota, rival: Int) -> List<Offer> {
+  @rivals[rival].choices.filter_map(choice => {
+    turns = try rota.soonest_turns(@outset.district, @outset.sites, choice.crew, choice.stops)
+    Offer { rival, turns, setback: Setback { shifts_passed: choice.shifts_passed } }
+  })
+}
+
+// Takes on the largest loads first. If one can't join the queue, they all line up again, by when
+// their last shifts end or by when they could be unloaded. If that fails too, it's stranded.
+fn Contest.largest_first(self, nobody: Sharing, all: [Int]) -> Sharing {
+  soonest =
+    all.map(rival => @best_offer(nobody.rota, rival)?.over_at() else panic("a rival has a choice"))
+  latest = @rivals.map(rival => rival.choices[rival.choices.size - 1].crew.ends)
+  var best = copy nobody, served = List<Int>()
+  for next in all.sorted_by(rival => -@rivals[rival].if_stranded.litres_stranded) {
+    queue = (copy served) + [next]
+    best = @lined_up(best, [next])
+      else @lined_up(nobody, queue.sorted_by(rival => (latest[rival], soonest[rival])))
+      else @lined_up(nobody, queue.sorted_by(rival => (soonest[rival], latest[rival])))
+      else continue
+    served = queue
+  }
+
+  best
+}
+
+// Adds each rival in turn, or returns none if one gets no bay.
+fn Contest.lined_up(self, before: Sharing, queue: [Int]) -> Sharing? {
+  var sharing = copy before
+  for rival in queue { sharing.accept(try @best_offer(sharing.rota, rival)) }
+  sharing
+}
+
+fn Contest.best_offer(self, rota: Rota, rival: Int) -> Offer? {
+  @offers(rota, rival).min_by(offer => (offer.setback.shifts_passed, offer.over_at()))
+}
+
+// An offer that takes no turn counts as over before any other.
+fn Offer.over_at(self) -> Int { @turns.last()?.span.end else -max_minutes }
+
+// Shares out again between each rival that lost out and each other one, until that's no help.
+fn Contest.improve_in_pairs(self, edit best: Sharing) {
+  loop {
+    before = total(best.setbacks)
+    for loser, rival in @rivals {
+      for other in 0..@rivals.size {
+        if best.setbacks[loser] == (Setback { shifts_passed: rival.choices[0].shifts_passed }) {
+          break
+        }
+
+        if other != loser {
+          @try_every_order(@without(best, [loser, other]), [loser, other], edit best)
+        }
+      }
+    }
+
+    if total(best.setbacks) == before { return }
+  }
+}
+
+fn Contest.without(self, before: Sharing, rivals: [Int]) -> Sharing {
+  var sharing = copy before
+  for rival in rivals {
+    for choice in @rivals[rival].choices { sharing.rota.release(choice.crew.shift) }
+    sharing.setbacks[rival] = @rivals[rival].if_stranded
+  }
+
+  sharing
+}
