@@ -36,8 +36,9 @@ export fn replan(
   validate.check_district(district)
   validate.check_situation(district, situation)
 
-  job = Job(district, situation, options)
-  found = search.improve(job, Draft.first(job), options, watch).to_plan(job)
+  var job = Job(district, situation, options)
+  best = search.improve(edit job, Draft.first(job), options, watch)
+  found = best.to_plan(job)
   if not rules.is_sound(district, situation, found) {
     panic("the planner broke one of its own rules")
   }

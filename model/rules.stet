@@ -49,10 +49,18 @@ fn keeps_rules(district: District, situation: Situation, plan: Plan) -> Bool {
 
 // Without this, a plan could keep every other rule by doing nothing.
 fn does_what_it_can(district: District, plan: Plan, starts: [Start]) -> Bool {
+  first_calls = starts.flat_map(start => unloads_for_milk_aboard(district, plan, start))
   var available = List<Start>()
   for start in starts {
     planned = plan.rounds[start.shift].planned
-    queued = behind_other_rounds(district, plan, start)
+
+    // No tanker is stranded for the sake of milk that's still at a farm.
+    queued = if start.aboard > 0 and is_stranded(district, plan, start) {
+      behind(district, plan, start, first_calls)
+    } else {
+      behind_other_rounds(district, plan, start)
+    }
+
     if start.aboard > 0 and is_only_a_drive(planned) {
       // The later shift has a bay for the round that it's really given, or the tanker is stranded.
       if is_stranded(district, plan, start)
@@ -68,6 +76,19 @@ fn does_what_it_can(district: District, plan: Plan, starts: [Start]) -> Bool {
   }
 
   has_good_reasons(district, plan, available)
+}
+
+// A round that begins loaded needs its first unload, and the others only if it couldn't drive
+// straight home from that one.
+fn unloads_for_milk_aboard(district: District, plan: Plan, start: Start) -> List<Step> {
+  if start.aboard == 0 { return [] }
+  round = plan.rounds[start.shift]
+  at = round.planned.find_where(step => step.task is :unload(_)) else return []
+  first = round.planned[at]
+  (driven, on_duty_from) =
+    since_last_break(district.shifts[start.shift].breaks, round.done + round.planned[..=at])
+  emptied = Start { shift: start.shift, place: first.place, time: first.end, driven, on_duty_from }
+  if trial.can_drive(district, emptied, []) { [first] } else { unloads_in(round.planned) }
 }
 
 fn is_stranded(district: District, plan: Plan, start: Start) -> Bool {

@@ -536,3 +536,59 @@ test "a farm isn't left out if it fits before another round's unload" {
     c.share_the_bay(start)
   })
 }
+
+// The first tanker is at place 5 with a farm's milk, and has only just time to unload from 110 to
+// 130. The plan gives it up.
+fn Case.strand_first_tanker(edit self) {
+  @district = valley([5])
+  @district.shifts[0].hours.end = 130
+  @situation = Situation { now: 60, rounds: [Round { done: [drive(5, 0, 50), pickup(0, 5, 50)] }] }
+  report = Stranded { tanker: 0, is_broken: false, place: 5, litres: 1000, farms: [0] }
+  @plan = Plan { rounds: @situation.rounds, left_out: [], stranded: [report] }
+}
+
+// The second tanker's pickup turns out to be done already.
+fn Case.load_second_tanker(edit self) {
+  @situation.rounds[1].done = [Step { ..@plan.rounds[1].planned.remove(0), start: 50, end: 60 }]
+  @plan.rounds[1].done = @situation.rounds[1].done
+}
+
+test "a tanker may be stranded for other milk that's aboard, but not for milk at a farm" {
+  (start, is_aboard) = (each(129, 130), each(true, false))
+  expect (start == 129 and is_aboard) == is_sound_after((edit c) => {
+    c.strand_first_tanker()
+    c.share_the_bay(start)
+    if is_aboard { c.load_second_tanker() }
+  })
+}
+
+test "a tanker isn't stranded for a loaded tanker's second trip" {
+  end = each(129, 130)
+  expect (end == 129) == is_sound_after((edit c) => {
+    c.strand_first_tanker()
+    c.district.shifts[0].hours.end = end
+    c.share_the_bay(70)
+    c.load_second_tanker()
+    c.district.farms.push(farm_at(0))
+    c.district.shifts[1].hours.end = 120
+    c.plan.rounds[1].planned.extend([pickup(2, 0, 90), unload(100, 1000)])
+  })
+}
+
+test "milk is brought home just when its shift has no bay, and a later one has" {
+  (start, is_booked, goes_home) = (each(129, 130), each(true, false), each(true, false))
+  expect (start == 129 and goes_home != is_booked) == is_sound_after((edit c) => {
+    c.strand_first_tanker()
+    c.share_the_bay(start)
+    c.load_second_tanker()
+    c.district.shifts.push(shift_of(0, 600, 620))
+    c.situation.rounds.push(Round {})
+    c.plan.rounds.push(Round {})
+    if is_booked { c.district.plants[0].bookings.push(span(619, 620)) }
+    if goes_home {
+      c.plan.stranded.clear()
+      c.plan.rounds[0].planned.push(drive(0, 60, 110))
+      c.plan.rounds[2].planned.push(unload(600, 1000))
+    }
+  })
+}

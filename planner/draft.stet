@@ -4,7 +4,7 @@ import ./job { Job, Urgency }
 import ./reasons
 import ./rota { Rota, Turn }
 import ./route { Insertion, Route }
-import /model/options { Progress }
+import /model/options { Options, Progress }
 import /model/timetable { LeftOut, Plan, Round }
 
 pub type Draft {
@@ -60,6 +60,18 @@ pub fn Draft.settle(edit self, job: Job) {
 
     if not is_changed { return }
   }
+}
+
+// As loaded tankers take on farms, their unloads move, and may leave a bay for one that had none.
+// That changes the job's crews, so if this returns true, the job's other drafts are out of date.
+pub fn Draft.rescue_tankers(edit self, edit job: Job, options: Options) -> Bool {
+  if not @rota.has_limit() { return false }
+  var is_changed = false
+  while job.rescue_one(options, @routes.map(route => route.stops), copy @rota) {
+    (self, is_changed) = (Draft.first(job), true)
+  }
+
+  is_changed
 }
 
 fn is_before(a: Urgency, b: Urgency) -> Bool { a < b }

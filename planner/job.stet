@@ -69,6 +69,31 @@ pub fn Job.new(district: District, situation: Situation, options: Options) -> Jo
   }
 }
 
+// Starts the job again from these stops and turns, if they leave a bay for a tanker that had none.
+pub fn Job.rescue_one(
+  edit self,
+  options: Options,
+  take stops: List<List<Int>>,
+  take rota: Rota,
+) -> Bool {
+  var unplaced = Set.of(@farms)
+  for stop in stops.flat_map(round => round) { _ = unplaced.swap_remove(stop) }
+  current = Fleet {
+    crews: @crews,
+    first_stops: stops,
+    unplaced,
+    rota,
+    drives_home: @drives_home,
+    stranded: @stranded,
+  }
+
+  fleet = current.with_one_rescued(Outset(@district, @situation, @sites, @farms)) else return false
+  (@crews, @first_stops, @first_rota) = (fleet.crews, fleet.first_stops, fleet.rota)
+  (@drives_home, @stranded) = (fleet.drives_home, fleet.stranded)
+  @stop_costs = @crews.map(crew => stop_costs_for(@district, @situation, crew.shift, options))
+  true
+}
+
 pub fn Job.first_plant(self) -> Int { @district.farms.size }
 
 pub fn Job.is_farm(self, stop: Int) -> Bool { stop < @first_plant() }

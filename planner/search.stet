@@ -17,9 +17,10 @@ const hot = 2.0
 const cold = 0.1
 
 // Returns the best draft found by the time that the iterations run out or `watch` returns false.
-// Any report may be the last, so the best draft is settled before each one.
+// Any report may be the last, so the best draft is settled before each one. If that rescues a
+// tanker, the job gains its crews.
 pub fn improve(
-  job: Job,
+  edit job: Job,
   take first: Draft,
   options: Options,
   watch: fn(Progress) -> Bool,
@@ -32,6 +33,11 @@ pub fn improve(
   loop {
     if done % report_every == 0 or done == iterations {
       best.settle(job)
+      if best.draft.rescue_tankers(edit job, options) {
+        best.score = best.draft.score(job)
+        current = Scored.of(job, best.draft.up_to(job, horizon))
+      }
+
       if not watch(best.draft.progress(job, done)) or done == iterations { break }
 
       if done == cooling.from + cooling.length {

@@ -101,8 +101,8 @@ test "on four farms, the search finds the best of all plans" {
     if has_dry_farm { district.farms[0].litres = 0 }
     situation = Situation.before_the_day(district)
     options = Options { iterations: 1000, familiar_minutes: 0, printed_minutes: 0 }
-    job = Job(district, situation, options)
-    found = improve(job, Draft.first(job), options, _ => true)
+    var job = Job(district, situation, options)
+    found = improve(edit job, Draft.first(job), options, _ => true)
     lost = losses(district, farm => found.left_out.has(farm))
     expect (seed, (lost, found.score(job).cost)) == (seed, optimum(district))
   }
@@ -110,8 +110,8 @@ test "on four farms, the search finds the best of all plans" {
 
 fn expect_urgent_milk_first(district: District, iterations: u8) {
   situation = Situation.before_the_day(district)
-  job = Job(district, situation, Options {})
-  found = improve(job, Draft.first(job), Options { iterations }, _ => true)
+  var job = Job(district, situation, Options {})
+  found = improve(edit job, Draft.first(job), Options { iterations }, _ => true)
   for farm in found.left_out {
     for route in found.routes {
       for at, stop in route.stops {

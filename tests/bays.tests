@@ -3,7 +3,9 @@
 import /milkround
 import /model/district { District, Farm, Litres, Minute, Plant, Span, Tanker }
 import /model/options { Options }
-import /model/samples { awkward, cut_short, drive, farm_at, rest, shift_of, span, with_few_bays }
+import /model/samples {
+  awkward, cut_short, drive, farm_at, pickup, rest, shift_of, span, with_few_bays,
+}
 import /model/timetable { LeftOut, Plan, Reason, Round, Situation, Step, Stranded }
 import /model/validate { InvalidInput }
 
@@ -201,4 +203,41 @@ test "milk that's aboard takes the bay from a printed sheet" {
   found = replanned(district, Situation { now: 270, rounds })
   expect sheets(found) == [[drive(0, 270, 290), unload(3000, 290)], [drive(0, 270, 300)]]
   expect found.left_out == [LeftOut { farm: b, reason: :no_room }] and found.stranded.is_empty()
+}
+
+test "a stranded tanker is given the bay that another no longer needs" {
+  // Tanker 1 can only get to a second plant by way of a farm that's on no sheet.
+  var district = one_bay(350, 350)
+  district.farms.push(Farm { ..farm_at(3), litres: 0 })
+  district.plants.push(Plant { place: 4, unloading: 30, hours: [span(0, 1440)] })
+  district.travel = [
+    [0, 20, 30, 99, 99],
+    [20, 0, 15, 99, 99],
+    [30, 15, 0, 5, 99],
+    [99, 99, 99, 0, 5],
+    [5, 99, 99, 99, 0],
+  ]
+
+  found = both_loaded(district)
+  expect found.rounds[0].planned == [drive(0, 280, 300), unload(3000, 300)]
+  expect found.stranded.is_empty() and found.left_out.is_empty()
+}
+
+test "a tanker that needs its sheet to reach the plant gives up only its second trip" {
+  // Tanker 1's direct road is shut, but it can go by the dry farm 2. Farm 3 is at the plant.
+  var district = one_bay(380, 380)
+  district.farms.extend([
+    Farm { ..farm_at(1), litres: 0, pumping: 1 },
+    Farm { ..farm_at(0), pumping: 1 },
+  ])
+  district.travel[2][0] = 999
+  sheet: List<Step> = [pickup(2, 1, 295), unload(4000, 316), pickup(3, 0, 346), unload(1000, 347)]
+  rounds: List<Round> = [
+    Round { done: fetch_a[..2] + [drive(0, 270, 340)] },
+    Round { done: fetch_b[..2], planned: sheet },
+  ]
+
+  found = replanned(district, Situation { now: 280, rounds })
+  expect found.rounds[0].planned == [unload(3000, 346)] and found.stranded.is_empty()
+  expect found.left_out == [LeftOut { farm: 3, reason: :out_of_reach }]
 }

@@ -3,7 +3,9 @@ import /milkround
 import /model/district { District, Minute, Minutes, Plant, Tanker }
 import /model/left_out { lost_at }
 import /model/options { Options }
-import /model/samples { awkward, cut_short, drive, pickup, rest, shift_of, span, unload, valley }
+import /model/samples {
+  awkward, cut_short, drive, pickup, rest, shift_of, span, unload, valley, with_few_bays,
+}
 import /model/timetable { LeftOut, Plan, Round, Situation, Step, Stranded }
 
 fn replanned(district: District, situation: Situation) -> Plan {
@@ -156,9 +158,17 @@ fn followed(
 }
 
 // `replan` panics unless its answer keeps the rules.
-fn expect_sound_day(seed: Int, farms: Int, tankers: Int, iterations: u8, cuts_short: Bool = false) {
+fn expect_sound_day(
+  seed: Int,
+  farms: Int,
+  tankers: Int,
+  iterations: u8,
+  cuts_short: Bool = false,
+  has_few_bays: Bool = false,
+) {
   options = Options { iterations }
   var rng = random.new(seed), district = awkward(seed, farms, tankers), now = -50
+  if has_few_bays { district = with_few_bays(seed, district) }
   var plan = milkround.plan(district, options, _ => true), broken = List<Int>()
   for _ in 0..4 {
     now += rng.below(200)
@@ -178,8 +188,24 @@ fn expect_sound_day(seed: Int, farms: Int, tankers: Int, iterations: u8, cuts_sh
     }
 
     district.farms[rng.below(farms)].milkings.push(span(now, now + 100))
+    for edit plant in district.plants {
+      if plant.bays > 0 { plant.bookings.push(span(now, now + rng.below(100))) }
+    }
+
     plan = milkround.replan(district, situation, options, _ => true)
+    expect not has_few_bays
+      or litres_stranded(plan) <= litres_stranded(with_no_farms(district, situation))
   }
+}
+
+fn litres_stranded(plan: Plan) -> Int { plan.stranded.sum(report => report.litres) }
+
+// Replans as if there were no sheets, and all the milk at the farms had spoiled.
+fn with_no_farms(district: District, situation: Situation) -> Plan {
+  var spoiled = copy district, unprinted = copy situation
+  for edit farm in spoiled.farms { farm.spoils_at = -1000 }
+  for edit round in unprinted.rounds { round.planned.clear() }
+  milkround.replan(spoiled, unprinted, Options { iterations: 0 }, _ => true)
 }
 
 test "a day of delays, surprises and breakdowns always gets a sound plan" (seed: u32) {
@@ -200,6 +226,11 @@ test "small days get sound plans, even if the search is stopped at once" (batch:
 test "a day whose visits are often cut short always gets a sound plan" (seed: u32) {
   expect_sound_day(seed, 15, 3, 200, cuts_short: true)
   expect_sound_small_days(seed, cuts_short: true)
+}
+
+test "a day with few bays, and late bookings, always gets a sound plan" (seed: u32) {
+  expect_sound_day(seed, 20, 8, 0, cuts_short: true, has_few_bays: true)
+  expect_sound_day(seed, 15, 4, 50, has_few_bays: true)
 }
 
 test "a farm isn't left out just because it can't be inserted" {
@@ -287,8 +318,13 @@ fn left_out_only_by(district: District, plan: Plan, other: Plan) -> List<Int> {
     .map(entry => lost_at(district.farms[entry.farm]))
 }
 
-fn expect_sheets_kept(seed: Int, now: Minute, iterations: u8 = 200) {
-  district = awkward(seed, 15, 3)
+fn expect_sheets_kept(seed: Int, now: Minute, iterations: u8 = 200, has_few_bays: Bool = false) {
+  district = if has_few_bays {
+    with_few_bays(seed, awkward(seed, 20, 6))
+  } else {
+    awkward(seed, 15, 3)
+  }
+
   var rng = random.new(seed)
   before = milkround.plan(district, Options { iterations }, _ => true)
   situation = followed(district, before, now, 0, edit rng)
@@ -307,6 +343,10 @@ test "if all has gone to plan, a replan with no search only changes a sheet to s
   now: u8,
 ) {
   expect_sheets_kept(seed, 2 * Int(now), each(3, 200))
+}
+
+test "that's so with few bays too, where each sheet keeps its turns" (seed: u32, now: u8) {
+  expect_sheets_kept(seed, 2 * Int(now), 50, has_few_bays: true)
 }
 
 test "a tanker isn't stranded while its sheet can be driven, even if the direct road can't" {
