@@ -79,10 +79,49 @@ fn is_before(a: Urgency, b: Urgency) -> Bool { a < b }
 // Gives a crew this route, or returns false if the other routes' turns leave it no bay.
 pub fn Draft.put(edit self, job: Job, take route: Route) -> Bool {
   crew = route.crew
-  if not @rota.book(job.district, job.sites, job.crews[crew], route.stops) { return false }
+  team = job.crews[crew]
+  had = @rota.turns_of(team.shift)
+  if not @rota.book(job.district, job.sites, team, route.stops) { return false }
   @routes[crew] = Frozen.of(route)
-  @fitted.clear()
+  if @rota.turns_of(team.shift) == had { _ = @fitted.swap_remove(crew) } else { @fitted.clear() }
   true
+}
+
+// Gives a crew this route ahead of one that's in its way, if that one can take other turns.
+fn Draft.push_in(edit self, job: Job, route: Route) -> Bool {
+  for other in @in_the_way(job, route) {
+    var rota = copy @rota
+    rota.release(job.crews[other].shift)
+    if book(job, edit rota, route) and book(job, edit rota, @routes[other]) {
+      (@routes[route.crew], @rota) = (Frozen.of(route), rota)
+      @fitted.clear()
+      return true
+    }
+  }
+
+  false
+}
+
+fn book(job: Job, edit rota: Rota, route: Route) -> Bool {
+  rota.book(job.district, job.sites, job.crews[route.crew], route.stops)
+}
+
+// Returns the other crews that hold a bay when a route would unload, if it never had to wait for
+// them.
+fn Draft.in_the_way(self, job: Job, route: Route) -> List<Int> {
+  team = job.crews[route.crew]
+  steps = team.sheet(job.district, job.sites, route.stops) else panic("a route can be driven")
+  wanted = @rota.turns_in(team.shift, steps)
+  var crews = List<Int>()
+  for turn in @rota.turns {
+    if turn.shift != team.shift and wanted.any(mine => mine.overlaps(turn)) {
+      crews.push_unique(
+        job.crews.find_where(crew => crew.shift == turn.shift) else panic("a turn has a crew")
+      )
+    }
+  }
+
+  crews
 }
 
 // A route keeps its turns when an earlier bay comes free. This times each again, until each step is
@@ -119,7 +158,8 @@ pub fn Draft.insert(
   }
 
   (crew, insertion) = try best
-  if @put(job, @routes[crew].with_insertion(job, insertion)) { return crew }
+  route = @routes[crew].with_insertion(job, insertion)
+  if @put(job, route) or @push_in(job, route) { return crew }
   @fit_in(job, farm, crews)
 }
 

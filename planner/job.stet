@@ -94,6 +94,9 @@ pub fn Job.rescue_one(
   true
 }
 
+// Says whether any plant has a limit on bays.
+pub fn Job.has_limit(self) -> Bool { @first_rota.has_limit() }
+
 pub fn Job.first_plant(self) -> Int { @district.farms.size }
 
 pub fn Job.is_farm(self, stop: Int) -> Bool { stop < @first_plant() }

@@ -50,6 +50,11 @@ pub fn rebuilt(job: Job, current: Draft, horizon: Int, edit rng: Rng) -> Draft {
     placed_on = draft.insert(job, farm, crews, () => rng.chance(skip_chance))
       else draft.insert(job, farm, all_crews, () => false)
     if placed_on is some(crew) { changed.push_unique(crew) } else { draft.left_out.push(farm) }
+
+    // When bays are short, many moves lose more than they could save, and are slow to finish.
+    if placed_on is none and job.has_limit() and is_loss_beyond_repair(job, current, farm) {
+      return current
+    }
   }
 
   // A farm that was left out before only has a new chance on a route that has changed.
@@ -59,6 +64,11 @@ pub fn rebuilt(job: Job, current: Draft, horizon: Int, edit rng: Rng) -> Draft {
 
   draft.left_out.sort_by(farm => job.urgency(farm))
   draft
+}
+
+// Says whether a farm's milk spoils before any that a draft leaves out.
+fn is_loss_beyond_repair(job: Job, draft: Draft, farm: Int) -> Bool {
+  draft.left_out.first_items(1).all(other => job.spoils_at(farm) < job.spoils_at(other))
 }
 
 // A visit on a route, and how far it is from the centre of the move.

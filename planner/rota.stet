@@ -11,6 +11,10 @@ import /model/timetable { Round, Step, Task }
 // A planned unload that holds a bay.
 pub data Turn { shift: Int, plant: Int, span: Span }
 
+pub fn Turn.overlaps(self, other: Turn) -> Bool {
+  @plant == other.plant and @span.start < other.span.end and other.span.start < @span.end
+}
+
 pub type Rota {
   // For each plant, or none if it has no limit.
   plants: List<Bays?>,
@@ -51,11 +55,15 @@ pub fn Rota.turns_in(self, shift: Int, steps: [Step]) -> List<Turn> {
 pub fn Rota.openings(self, sites: [Site], crew: Crew) -> List<List<Span>> {
   plant_sites = sites.last_items(@plants.size)
   List.filled_by(@plants.size, plant => {
-    if @plants[plant] is some(bays) {
-      bays.windows(crew.shift)
-    } else {
-      copy plant_sites[plant].windows
-    }
+    site = plant_sites[plant]
+    some(bays) = @plants[plant] else return copy site.windows
+
+    // Each window slows the timing of a round, and at a busy plant most are of no use.
+    var windows = bays.windows(crew.shift)
+    windows.retain(
+      free => min(free.end, crew.ends) - max(free.start, crew.driver.time) >= site.minutes
+    )
+    windows
   })
 }
 

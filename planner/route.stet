@@ -143,6 +143,7 @@ pub fn Route.cheapest_insertion(
     // Only dry farms lie between here and the next unload, so an unload now would leave it idle.
     idles_unload = resume == at and gap.has_unload_ahead and gap.litres_ahead == 0
     for plant in job.first_plant()..job.sites.size {
+      if @has_no_bay(job, plant, gap.leg.earliest, @gaps[resume].latest) { continue }
       if 0 < aboard + litres <= capacity and not idles_unload {
         @consider(job, Insertion { at, resume, first: farm, second: plant }, edit best, is_skipped)
       }
@@ -155,6 +156,14 @@ pub fn Route.cheapest_insertion(
   }
 
   best.found
+}
+
+inline fn Route.has_no_bay(self, job: Job, plant: Int, from: Int, until: Int) -> Bool {
+  some(openings) = @openings else return false
+  minutes = job.sites[plant].minutes
+  openings[plant - job.first_plant()].all(
+    free => min(free.end, until) - max(free.start, from) < minutes
+  )
 }
 
 type Best { limit: Int, found: Insertion? = none }

@@ -145,6 +145,13 @@ test "the only turn goes to the milk that spoils first, or else to the most milk
   expect soonest.left_out == [LeftOut { farm: b, reason: :no_room }]
 }
 
+test "the first to arrive gives way, if it can wait and the other can't" {
+  var district = one_bay(720, 340)
+  district.farms[a].spoils_at = 1999
+  expect sheets(replanned(district, Situation.before_the_day(district)))
+    == [fetch_a + [rest(0, 290, 340), unload(3000, 340)], fetch_b + [unload(4000, 310)]]
+}
+
 test "a tanker uses a slower plant if the other has no bay for it" {
   var district = one_bay(349, 349)
   district.plants.push(Plant { place: 2, unloading: 35, hours: [span(0, 1440)] })
