@@ -53,6 +53,9 @@ pub fn Draft.settle(edit self, job: Job) {
       } else if @start_afresh(job, farm) is some(displaced) {
         is_changed = true
         for other in displaced { waiting.push(job.urgency(other), is_before) }
+      } else if @take_bay(job, farm, all_crews) is some(displaced) {
+        is_changed = true
+        for other in displaced { waiting.push(job.urgency(other), is_before) }
       } else {
         @left_out.push(farm)
       }
@@ -65,7 +68,7 @@ pub fn Draft.settle(edit self, job: Job) {
 // As loaded tankers take on farms, their unloads move, and may leave a bay for one that had none.
 // That changes the job's crews, so if this returns true, the job's other drafts are out of date.
 pub fn Draft.rescue_tankers(edit self, edit job: Job, options: Options) -> Bool {
-  if not @rota.has_limit() { return false }
+  if not job.has_limit() { return false }
   var is_changed = false
   while job.rescue_one(options, @routes.map(route => route.stops), copy @rota) {
     (self, is_changed) = (Draft.first(job), true)
@@ -81,25 +84,22 @@ pub fn Draft.put(edit self, job: Job, take route: Route) -> Bool {
   crew = route.crew
   team = job.crews[crew]
   had = @rota.turns_of(team.shift)
-  if not @rota.book(job.district, job.sites, team, route.stops) { return false }
+  if not book(job, edit @rota, route) { return false }
   @routes[crew] = Frozen.of(route)
   if @rota.turns_of(team.shift) == had { _ = @fitted.swap_remove(crew) } else { @fitted.clear() }
   true
 }
 
-// Gives a crew this route ahead of one that's in its way, if that one can take other turns.
-fn Draft.push_in(edit self, job: Job, route: Route) -> Bool {
-  for other in @in_the_way(job, route) {
-    var rota = copy @rota
-    rota.release(job.crews[other].shift)
-    if book(job, edit rota, route) and book(job, edit rota, @routes[other]) {
-      (@routes[route.crew], @rota) = (Frozen.of(route), rota)
-      @fitted.clear()
-      return true
-    }
-  }
-
-  false
+// Gives a crew this route, and then another crew its own, if both get their bays in that order.
+fn Draft.put_ahead_of(edit self, job: Job, route: Route, other: Frozen<Route>) -> Bool {
+  var rota = copy @rota
+  rota.release(job.crews[other.crew].shift)
+  if not (book(job, edit rota, route) and book(job, edit rota, other)) { return false }
+  @routes[route.crew] = Frozen.of(route)
+  @routes[other.crew] = other
+  @rota = rota
+  @fitted.clear()
+  true
 }
 
 fn book(job: Job, edit rota: Rota, route: Route) -> Bool {
@@ -131,9 +131,7 @@ fn Draft.close_up(edit self, job: Job) {
   while not seen.has(@rota.turns) {
     seen.push(@rota.turns)
     for route in @routes {
-      if not @rota.book(job.district, job.sites, job.crews[route.crew], route.stops) {
-        panic("a route can be driven at its own turns")
-      }
+      if not book(job, edit @rota, route) { panic("a route can be driven at its own turns") }
     }
   }
 
@@ -149,6 +147,25 @@ pub fn Draft.insert(
   is_skipped: fn() -> Bool,
 ) -> Int? {
   // Most often the cheapest place has a bay, so it's quicker to look for that afterward.
+  (crew, insertion) = try @cheapest_place(job, farm, crews, is_skipped)
+  if @put(job, @routes[crew].with_insertion(job, insertion)) { return crew }
+
+  route = @routes[crew].with_insertion(job, insertion)
+  for other in @in_the_way(job, route) {
+    if @put_ahead_of(job, route, @routes[other]) { return crew }
+  }
+
+  @fit_in(job, farm, crews)
+}
+
+// Returns the crew and the insertion that would cost least, if no other round were in the way.
+fn Draft.cheapest_place(
+  self,
+  job: Job,
+  farm: Int,
+  crews: [Int],
+  is_skipped: fn() -> Bool,
+) -> (Int, Insertion)? {
   var best: (Int, Insertion)? = none
   for crew in crews {
     limit = best?.1.cost else Int.max_value()
@@ -157,13 +174,10 @@ pub fn Draft.insert(
     }
   }
 
-  (crew, insertion) = try best
-  route = @routes[crew].with_insertion(job, insertion)
-  if @put(job, route) or @push_in(job, route) { return crew }
-  @fit_in(job, farm, crews)
+  best
 }
 
-// Does the same among the places that fit around the other routes' turns.
+// Inserts a farm, but only looks among the places that fit around the other routes' turns.
 pub fn Draft.fit_in(edit self, job: Job, farm: Int, crews: [Int]) -> Int? {
   var best: (Int, Insertion)? = none
   for crew in crews {
@@ -182,7 +196,7 @@ pub fn Draft.fit_in(edit self, job: Job, farm: Int, crews: [Int]) -> Int? {
 }
 
 fn Draft.fitted_route(edit self, job: Job, crew: Int) -> Frozen<Route> {
-  if not @rota.has_limit() { return @routes[crew] }
+  if not job.has_limit() { return @routes[crew] }
   if @fitted.get(crew) is some(known) { return known }
   route = Frozen.of(@routes[crew].around(job, @rota) else panic("a route has its turns"))
   @fitted[crew] = route
@@ -195,7 +209,7 @@ fn Draft.displace(edit self, job: Job, farm: Int) -> List<Int>? {
     later = @routes[crew].stops.filter(stop => spoils_later(job, stop, farm))
     if later.is_empty() { continue }
     cleared = @routes[crew].without(job, (_, stop) => spoils_later(job, stop, farm)) else continue
-    fitted = if @rota.has_limit() { cleared.around(job, @rota) else continue } else { cleared }
+    fitted = if job.has_limit() { cleared.around(job, @rota) else continue } else { cleared }
     insertion = fitted.cheapest_insertion(job, farm, Int.max_value(), () => false) else continue
     if @put(job, fitted.with_insertion(job, insertion)) { return later }
   }
@@ -227,6 +241,22 @@ fn Draft.start_afresh(edit self, job: Job, farm: Int) -> List<Int>? {
     for stops in take job.crews[crew].lone_rounds(job.sites, farm, job.first_plant()) {
       if @put(job, Route.of(job, crew, stops) else continue) { return displaced }
     }
+  }
+
+  none
+}
+
+// Frees a bay for a farm by clearing another route of milk that spoils later, and returns those
+// farms.
+fn Draft.take_bay(edit self, job: Job, farm: Int, crews: [Int]) -> List<Int>? {
+  if not job.has_limit() { return none }
+  (crew, insertion) = try @cheapest_place(job, farm, crews, () => false)
+  route = @routes[crew].with_insertion(job, insertion)
+  for other in @in_the_way(job, route) {
+    later = @routes[other].stops.filter(stop => spoils_later(job, stop, farm))
+    if later.is_empty() { continue }
+    cleared = @routes[other].without(job, (_, stop) => spoils_later(job, stop, farm)) else continue
+    if @put_ahead_of(job, route, Frozen.of(cleared)) { return later }
   }
 
   none

@@ -4,6 +4,7 @@
 import random { Rng }
 import ./draft { Draft }
 import ./job { Job }
+import ./route { Route }
 
 const most_trips = 4
 const longest_run = 8
@@ -26,7 +27,7 @@ pub fn rebuilt(job: Job, current: Draft, horizon: Int, edit rng: Rng) -> Draft {
     job.farms[rng.below(job.farms.size)]
   }
 
-  var (pulled, changed) = pull_out(job, edit draft, centre, edit rng)
+  var (pulled, changed) = pull_out(job, edit draft, centre, is_rescue, edit rng)
 
   // A crew that's only going home to unload has no visits to pull out, but may change plants too.
   if is_rescue { changed.push_unique(rng.below(job.crews.size)) }
@@ -79,7 +80,13 @@ type Run { crew: Int, from: Int, to: Int }
 
 // Pulls a run of stops out of each of the trips that pass nearest to a farm. Returns the farms that
 // were pulled out, and the crews whose routes changed.
-fn pull_out(job: Job, edit draft: Draft, centre: Int, edit rng: Rng) -> (List<Int>, List<Int>) {
+fn pull_out(
+  job: Job,
+  edit draft: Draft,
+  centre: Int,
+  is_rescue: Bool,
+  edit rng: Rng,
+) -> (List<Int>, List<Int>) {
   longest = if rng.chance(0.05) { longest_rare_run } else { longest_run }
   var runs = List<Run>(), crews = List<Int>()
   for visit in nearest_visits(job, draft, centre).first_items(rng.between(1, most_trips)) {
@@ -87,6 +94,15 @@ fn pull_out(job: Job, edit draft: Draft, centre: Int, edit rng: Rng) -> (List<In
     from = visit.at - rng.below(length)
     runs.push(Run { crew: visit.crew, from, to: from + length })
     crews.push_unique(visit.crew)
+  }
+
+  // A trip that's far away may still hold the bay that a left-out farm needs.
+  if is_rescue
+      and job.has_limit()
+      and rng.chance(0.25)
+      and any_trip(job, draft, edit rng) is some(trip) {
+    runs.push(trip)
+    crews.push_unique(trip.crew)
   }
 
   var pulled = List<Int>()
@@ -107,12 +123,22 @@ fn pull_out(job: Job, edit draft: Draft, centre: Int, edit rng: Rng) -> (List<In
   (pulled, crews)
 }
 
+// Picks a crew, and then one of its trips, with the unload that ends it.
+fn any_trip(job: Job, draft: Draft, edit rng: Rng) -> Run? {
+  crew = rng.below(job.crews.size)
+  unloads = unloads_on(job, draft.routes[crew])
+  last = try rng.choice(unloads)
+  Run { crew, from: (unloads.last_where(at => at < last) else -1) + 1, to: last + 1 }
+}
+
+fn unloads_on(job: Job, route: Route) -> List<Int> {
+  List.filled_by(route.stops.size, at => at).filter(at => not job.is_farm(route.stops[at]))
+}
+
 // A plant that costs more may leave time for another farm, which an insertion alone wouldn't find.
 fn try_another_plant(job: Job, edit draft: Draft, crew: Int, edit rng: Rng) {
   route = draft.routes[crew]
-  unloads =
-    List.filled_by(route.stops.size, at => at).filter(at => not job.is_farm(route.stops[at]))
-  at = rng.choice(unloads) else return
+  at = rng.choice(unloads_on(job, route)) else return
   plant = rng.between(job.first_plant(), job.sites.size - 1)
   if route.with_stop(job, at, plant) is some(other) { _ = draft.put(job, other) }
 }

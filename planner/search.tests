@@ -1,24 +1,25 @@
 // Compares the search with trying every plan, on districts that are small enough. The plans
 // that are tried are timed and priced without the planner, or both could miss the same one.
 
-import /model/district { District }
+import /model/district { District, Farm, Minutes, Plant, Span, Tanker }
 import /model/left_out { lost_at }
-import /model/samples { awkward, valley }
+import /model/samples { awkward, farm_at, shift_of, span, valley }
 import /model/timetable { Situation, Task }
 import /model/trial { Start }
 
-// Returns the least cost for each set of farms that a shift can serve. A set is a bit mask.
-fn least_cost(district: District, shift: Int) -> Map<Int, Int> {
+// Some stops that a shift can drive. The set of their farms is a bit mask.
+type Tour { stops: List<Task>, served: Int, cost: Int }
+
+fn tours(district: District, shift: Int) -> List<Tour> {
   yard = district.tanker_of(shift).yard
-  start = Start { shift, place: yard, time: district.shifts[shift].hours.start }
-  var least = Map<Int, Int>()
+  start = start_of(district, shift)
+  var found = List<Tour>()
 
   // Each entry is some stops, the farms among them, the place that they reach and their cost.
   var pending: List<(List<Task>, Int, Int, Int)> = [([], 0, yard, 0)]
   while pending.pop() is some((stops, served, here, cost)) {
     if trial.can_drive(district, start, stops) {
-      total = cost + district.drive_time(here, yard)
-      least[served] = min(least.get(served) else total, total)
+      found.push(Tour { stops, served, cost: cost + district.drive_time(here, yard) })
     }
 
     for index, farm in district.farms {
@@ -32,6 +33,20 @@ fn least_cost(district: District, shift: Int) -> Map<Int, Int> {
       more = cost + district.drive_time(here, plant.place) + plant.unloading
       pending.push((stops + [:unload(index)], served, plant.place, more))
     }
+  }
+
+  found
+}
+
+fn start_of(district: District, shift: Int) -> Start {
+  Start { shift, place: district.tanker_of(shift).yard, time: district.shifts[shift].hours.start }
+}
+
+// Returns the least cost for each set of farms that a shift can serve.
+fn least_cost(district: District, shift: Int) -> Map<Int, Int> {
+  var least = Map<Int, Int>()
+  for tour in tours(district, shift) {
+    least[tour.served] = min(least.get(tour.served) else tour.cost, tour.cost)
   }
 
   least
@@ -99,13 +114,102 @@ test "on four farms, the search finds the best of all plans" {
   for seed in List.filled_by(300, seed => seed) + [1093, 2605] {
     var district = with_real_roads(awkward(seed, 4, 2))
     if has_dry_farm { district.farms[0].litres = 0 }
-    situation = Situation.before_the_day(district)
-    options = Options { iterations: 1000, familiar_minutes: 0, printed_minutes: 0 }
-    var job = Job(district, situation, options)
-    found = improve(edit job, Draft.first(job), options, _ => true)
-    lost = losses(district, farm => found.left_out.has(farm))
-    expect (seed, (lost, found.score(job).cost)) == (seed, optimum(district))
+    expect (seed, searched(district)) == (seed, optimum(district))
   }
+}
+
+// Returns the losses and the cost of the plan that the search finds.
+fn searched(district: District) -> (List<(Int, Int)>, Int) {
+  situation = Situation.before_the_day(district)
+  options = Options { iterations: 1000, familiar_minutes: 0, printed_minutes: 0 }
+  var job = Job(district, situation, options)
+  found = improve(edit job, Draft.first(job), options, _ => true)
+  (losses(district, farm => found.left_out.has(farm)), found.score(job).cost)
+}
+
+// Four farms and three tankers, with shifts so short that every minute can be tried. Each plant has
+// one bay, and is slow.
+fn queueing(seed: Int) -> District {
+  var rng = random.new(seed)
+  District {
+    farms: List.filled_by(4, _ => Farm {
+      ..farm_at(rng.below(5)),
+      litres: 1000 * rng.between(1, 4),
+      pumping: 1,
+      spoils_at: 10 * rng.between(1, 3),
+    }),
+    plants: List.filled_by(rng.between(1, 2), _ => {
+      hours: List<Span> = [span(rng.below(10), rng.between(15, 30))]
+      Plant { place: rng.below(5), unloading: rng.between(5, 8), hours, bays: 1 }
+    }),
+    tankers: List.filled_by(3, _ => Tanker {
+      yard: rng.below(5),
+      capacity: 1000 * rng.between(2, 5),
+    }),
+    shifts: List.filled_by(3, tanker => shift_of(tanker, rng.below(6), rng.between(15, 28))),
+    travel: List.filled_by(5, _ => List.filled_by(5, _ => Minutes(rng.between(1, 5)))),
+  }
+}
+
+// Returns each set of minutes at the bays in which a tour could unload. A set is a bit mask, with
+// 30 bits for each plant.
+fn timings(district: District, shift: Int, tour: Tour) -> List<Int> {
+  var shut = copy district
+  for edit plant in shut.plants { plant.hours.clear() }
+
+  // Each entry has the plants open for just the unloads so far, their minutes and the last's end.
+  var tries: List<(District, Int, Int)> = [(shut, 0, 0)]
+  for stop in tour.stops {
+    :unload(index) = stop else continue
+    plant = district.plants[index]
+    for (before, minutes, ready) in replace(edit tries, []) {
+      for start in max(ready, plant.hours[0].start)..=plant.hours[0].end - plant.unloading {
+        var opened = copy before
+        opened.plants[index].hours.push(span(start, start + plant.unloading))
+        held = ((1 << plant.unloading) - 1) << (30 * index + start)
+        tries.push((opened, minutes | held, start + plant.unloading))
+      }
+    }
+  }
+
+  tries.filter_map(((opened, minutes, _)) => {
+    if trial.can_drive(opened, start_of(district, shift), tour.stops) { minutes } else { none }
+  })
+}
+
+fn optimum_with_one_bay(district: District) -> (List<(Int, Int)>, Int) {
+  // The least cost of serving some farms, and holding the bays for some minutes.
+  var plans = Map.of_pairs([((0, 0), 0)])
+  for shift in 0..district.shifts.size {
+    var more = Map<(Int, Int), Int>()
+    for tour in tours(district, shift) {
+      for minutes in timings(district, shift, tour) {
+        for (served, held), before in plans {
+          if (served & tour.served) != 0 or (held & minutes) != 0 { continue }
+          edit least = more.get_or_insert((served | tour.served, held | minutes), Int.max_value())
+          least = min(least, before + tour.cost)
+        }
+      }
+    }
+
+    plans = more
+  }
+
+  scores = plans.map((key, cost) => (losses(district, farm => (key.0 & (1 << farm)) == 0), cost))
+  scores.min() else panic("every driver can stay at home")
+}
+
+test "on four farms, it finds the best of all plans that share one bay at each plant" {
+  set_time_limit(120s)
+  var hindered = 0
+  for seed in 0..100 {
+    district = with_real_roads(queueing(seed))
+    best = optimum_with_one_bay(district)
+    expect (seed, searched(district)) == (seed, best)
+    hindered += Int(best != optimum(district))
+  }
+
+  expect hindered > 30
 }
 
 fn expect_urgent_milk_first(district: District, iterations: u8) {

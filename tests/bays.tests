@@ -212,6 +212,15 @@ test "milk that's aboard takes the bay from a printed sheet" {
   expect found.left_out == [LeftOut { farm: b, reason: :no_room }] and found.stranded.is_empty()
 }
 
+test "urgent milk takes the bay from later milk on another tanker's sheet" {
+  var district = one_bay(349, 349)
+  district.farms[b].spoils_at = 1999
+  rounds: List<Round> = [Round { planned: fetch_a + [unload(3000, 290)] }, Round {}]
+  found = replanned(district, Situation { now: 240, rounds })
+  expect sheets(found) == [[], fetch_b + [unload(4000, 310)]]
+  expect found.left_out == [LeftOut { farm: a, reason: :no_room }]
+}
+
 test "a stranded tanker is given the bay that another no longer needs" {
   // Tanker 1 can only get to a second plant by way of a farm that's on no sheet.
   var district = one_bay(350, 350)
