@@ -56,18 +56,35 @@ fn Fleet.has_crew_for(self, choice: Choice) -> Bool {
   @crews.any(crew => crew.shift == choice.crew.shift)
 }
 
-// Starts again with the rivals' turns reserved first, if that does better.
+fn Fleet.gives_each_its_best(self, rivals: [Rival]) -> Bool {
+  rivals.all(rival => @has_crew_for(rival.choices[0]))
+}
+
 fn Fleet.give_first_call(edit self, outset: Outset) {
-  // A sheet is sometimes a tanker's only way to a plant. Sharing is also tried without sheets, so
-  // that they can't lead the heuristic astray.
+  @share_out(outset)
+  if @gives_each_its_best(outset.rivals(@rota)) { return }
+
+  // A sheet is sometimes a tanker's only way to a plant, but it can also lead the heuristic astray.
   straight = Outset { ..outset, sheets: outset.sheets.map(_ => List<Task>()) }
-  for rivals in [straight.rivals(@rota), outset.rivals(@rota)] {
-    if rivals.all(rival => @has_crew_for(rival.choices[0])) { continue }
-    var reserved = Contest { outset, rivals }.best_sharing().rota
-    reserved.add_those_that_fit(@rota.turns)
-    other = Fleet.around(outset, reserved)
-    if other.setback(outset.district) < @setback(outset.district) { self = other }
-  }
+  var unprinted = Fleet.around(straight, Rota(outset.district, outset.situation.rounds))
+  unprinted.share_out(straight)
+  @try_reserving(outset, unprinted.rota)
+}
+
+// Rescues come first, since a contest may upset more of the printed sheets.
+fn Fleet.share_out(edit self, outset: Outset) {
+  while @with_one_rescued(outset) is some(better) { self = better }
+  rivals = outset.rivals(@rota)
+  if @gives_each_its_best(rivals) { return }
+  @try_reserving(outset, Contest { outset, rivals }.best_sharing().rota)
+}
+
+// Starts again with these turns reserved first, if that does better.
+fn Fleet.try_reserving(edit self, outset: Outset, first: Rota) {
+  var reserved = copy first
+  reserved.add_those_that_fit(@rota.turns)
+  other = Fleet.around(outset, reserved)
+  if other.setback(outset.district) < @setback(outset.district) { self = other }
 }
 
 // A rival is known by its position in the list.

@@ -51,9 +51,7 @@ pub fn Fleet.of(outset: Outset) -> Fleet {
     printed.add_those_that_fit(printed.turns_in(shift, round.planned))
   }
 
-  // Each of these may upset more printed sheets than the last.
   var fleet = Fleet.around(outset, printed)
-  while fleet.with_one_rescued(outset) is some(better) { fleet = better }
   if printed.has_limit() { fleet.give_first_call(outset) }
   fleet
 }

@@ -3,6 +3,7 @@
 import /milkround
 import /model/district { District, Farm, Litres, Minute, Plant, Span, Tanker }
 import /model/options { Options }
+import /model/rules
 import /model/samples {
   awkward, cut_short, drive, farm_at, pickup, rest, shift_of, span, with_few_bays,
 }
@@ -163,13 +164,36 @@ test "a tanker uses a slower plant if the other has no bay for it" {
   expect sheets(planned(district)) == [fetch_a + [unload(3000, 290)], fetch_b + [unload(4000, 310)]]
 }
 
+// Tries an unload at each minute of the wait or the rest before it.
+fn expect_no_sooner_turn(district: District, plan: Plan, shift: Int, at: Int) {
+  steps = plan.rounds[shift].planned
+  arrival = steps[..at].find_last_where(step => step.task is not :rest) else return
+  (ready, turn) = (steps[arrival].end, steps[at])
+  var changed = copy plan
+  for start in ready..turn.start {
+    var sooner = copy steps[..=arrival]
+    if start - ready >= district.shifts[shift].breaks.length {
+      sooner.push(rest(turn.place, ready, start))
+    }
+
+    sooner.push(Step { ..turn, start, end: start + turn.end - turn.start })
+    changed.rounds[shift].planned = sooner + steps[at + 1..]
+    expect not rules.is_sound(district, Situation.before_the_day(district), changed)
+  }
+}
+
 // `plan` panics unless its answer keeps the rules.
-test "any district with few bays gets a sound plan, however soon the search stops" (
+test "however soon the search stops, a plan is sound, and no tanker waits for a bay that's free" (
   seed: u32,
   iterations: u8,
 ) {
   district = with_few_bays(seed, awkward(seed, 20, 5))
-  _ = milkround.plan(district, Options { iterations }, _ => true)
+  plan = milkround.plan(district, Options { iterations }, _ => true)
+  for shift, round in plan.rounds {
+    for at, step in round.planned {
+      if step.task is :unload(_) { expect_no_sooner_turn(district, plan, shift, at) }
+    }
+  }
 }
 
 // Both tankers are still at their farms, with no sheets left.

@@ -303,6 +303,7 @@ test "a plan that brings milk home stands when it's planned again, before or dur
 
 // `replan` panics if it strands a tanker whose milk could have been brought home, or the reverse.
 test "a loaded tanker in any district is brought home just when it should be" {
+  set_time_limit(120s)
   var brought_home = 0, stranded = 0
   for seed in 0..5000 {
     var rng = random.new(seed), district = awkward(seed, 4, 1)

@@ -6,7 +6,7 @@ import /milkround
 import /model/district { BreakRule, District, Farm, Minutes, Plant, Shift, Span, Tanker }
 import /model/options { Options }
 import /model/samples { drive, farm_at, pickup, span }
-import /model/timetable { Round, Situation, Step }
+import /model/timetable { Round, Situation, Step, Task }
 import /model/trial { Start }
 
 // At minute 0, each tanker is loaded and short of time. Shift n is tanker n's next, and some have
@@ -123,18 +123,61 @@ fn litres_stranded(district: District, situation: Situation, iterations: Int = 0
   plan.stranded.sum(report => report.litres)
 }
 
+// Returns the fewest litres that can be stranded, and how many would be with no limit on bays.
+fn optimum(district: District, starts: [Start]) -> (Int, Int) {
+  loads = starts.map(start => (start.aboard, slots_for(district, start)))
+  var plants = copy district.plants
+  fewest = fewest_stranded(edit plants, loads, starts.sum(start => start.aboard))
+  (fewest, loads.sum(((litres, slots)) => litres * Int(slots.is_empty())))
+}
+
 test "up to four tankers that compete strand the fewest litres" {
   set_time_limit(120s)
   (tankers, days) = each((2, 5000), (3, 2000), (4, 500))
   var contested = 0
   for seed in 0..days {
     (district, situation, starts) = rush(seed, tankers)
-    loads = starts.map(start => (start.aboard, slots_for(district, start)))
-    var plants = copy district.plants
-    fewest = fewest_stranded(edit plants, loads, starts.sum(start => start.aboard))
+    (fewest, hopeless) = optimum(district, starts)
     expect (seed, litres_stranded(district, situation)) == (seed, fewest)
-    contested += Int(fewest > loads.sum(((litres, slots)) => litres * Int(slots.is_empty())))
+    contested += Int(fewest > hopeless)
   }
 
   expect contested > days / 10
+}
+
+test "six tankers seldom strand more than the fewest" {
+  set_time_limit(120s)
+  var missed = 0
+  for seed in 0..300 {
+    (district, situation, starts) = rush(seed, 6)
+    missed += Int(litres_stranded(district, situation) != optimum(district, starts).0)
+  }
+
+  expect missed <= 4
+}
+
+// `replan` also panics if a stranded tanker could have a bay that's held for milk at a farm.
+test "farms and printed sheets never add to the litres that are stranded" (seed: u32) {
+  var rng = random.new(seed)
+  var (district, situation, _) = rush(seed, rng.between(2, 8))
+  without_farms = litres_stranded(district, situation)
+
+  for _ in 0..rng.between(1, 8) {
+    edit sheet = situation.rounds[rng.below(district.shifts.size)].planned
+    sheet.push(pickup(district.farms.size, 0, 0))
+    start = rng.below(30)
+    task = Task.unload(rng.below(district.plants.size))
+    if rng.chance(0.8) {
+      sheet.push(Step { task, place: 0, start, end: start + rng.below(12) })
+    }
+
+    district.farms.push(Farm {
+      ..farm_at(rng.below(4)),
+      litres: 5 * rng.below(4),
+      pumping: 1,
+      spoils_at: rng.below(40),
+    })
+  }
+
+  expect litres_stranded(district, situation, each(0, 200)) <= without_farms
 }
