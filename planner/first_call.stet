@@ -26,7 +26,7 @@ fn Fleet.setback(self, district: District) -> Setback {
   }
 }
 
-// A tanker whose best choices all need a bay.
+// A tanker whose best choices all need a bay, or a farm that another round could take.
 type Rival { choices: List<Choice>, if_stranded: Setback }
 
 fn Outset.rivals(self, rota: Rota) -> List<Rival> {
@@ -36,8 +36,9 @@ fn Outset.rivals(self, rota: Rota) -> List<Rival> {
     (state, shifts) = @standing(tanker)
     choices = @choices(state, shifts, unplaced)
     fewest = choices.first()?.shifts_passed else continue
-    needs_bay = choices.all(choice => {
-      choice.shifts_passed > fewest or choice.stops.any(stop => rota.needs_turn(@sites[stop].task))
+    is_rival = choices.all(choice => {
+      choice.shifts_passed > fewest
+        or choice.stops.any(stop => unplaced.has(stop) or rota.needs_turn(@sites[stop].task))
     })
 
     if_stranded = Setback {
@@ -46,7 +47,7 @@ fn Outset.rivals(self, rota: Rota) -> List<Rival> {
       shifts_passed: shifts.size,
     }
 
-    if needs_bay { found.push(Rival { choices, if_stranded }) }
+    if is_rival { found.push(Rival { choices, if_stranded }) }
   }
 
   found

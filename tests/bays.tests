@@ -281,3 +281,18 @@ test "a tanker that needs its sheet to reach the plant gives up only its second 
   expect found.rounds[0].planned == [unload(3000, 346)] and found.stranded.is_empty()
   expect found.left_out == [LeftOut { farm: 3, reason: :out_of_reach }]
 }
+
+test "a loaded tanker has first call even if it needed no bay until its farm was taken" {
+  // Tanker 1's sheet goes by farm A to a plant with no limit. But A is on tanker 0's sheet too.
+  var district = one_bay(360, 340)
+  district.tankers[1].capacity = 7000
+  district.plants.push(Plant { place: 3, unloading: 5, hours: [span(0, 1440)] })
+  district.travel = [[0, 20, 30, 99], [20, 0, 15, 5], [30, 15, 0, 99], [5, 99, 99, 0]]
+  elsewhere = Step { task: :unload(1), place: 3, start: 310, end: 315 }
+  rounds: List<Round> = [
+    Round { planned: fetch_a + [unload(3000, 330)] },
+    Round { done: fetch_b[..2], planned: [pickup(a, 1, 295), elsewhere] },
+  ]
+
+  expect replanned(district, Situation { now: 280, rounds }).stranded.is_empty()
+}
