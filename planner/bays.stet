@@ -1,7 +1,7 @@
 // Counts the bays that are free through the day, at a plant that has a limit.
 
 import ./windows
-import /model/district { Minute, Plant, Span, max_minutes }
+import /model/district { District, Minute, Span, max_minutes }
 import /model/timetable { Round }
 
 pub type Bays {
@@ -12,8 +12,9 @@ pub type Bays {
 // It names its shift if it's for a planned unload.
 type Change { minute: Minute, freed: Int, shift: Int? = none }
 
-// Returns what a plant's hours, its bookings and the recorded unloads leave free.
-pub fn Bays.of(index: Int, plant: Plant, rounds: [Round]) -> Bays {
+// Returns what a plant's hours, its bookings and the recorded unloads leave free during the shifts.
+pub fn Bays.of(district: District, index: Int, rounds: [Round]) -> Bays {
+  plant = district.plants[index]
   var taken = copy plant.bookings, freed = Map<Minute, Int>()
   for round in rounds {
     for step in round.done {
@@ -21,6 +22,12 @@ pub fn Bays.of(index: Int, plant: Plant, rounds: [Round]) -> Bays {
     }
   }
 
+  // The search reads the changes very often, so other days' bookings are left out.
+  taken.retain(
+    span => district.shifts.any(
+      shift => shift.hours.start < span.end and span.start < shift.hours.end
+    )
+  )
   for span in taken {
     freed.get_or_insert(span.start, 0) -= 1
     freed.get_or_insert(span.end, 0) += 1

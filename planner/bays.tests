@@ -1,4 +1,4 @@
-import /model/samples { span, unload }
+import /model/samples { span, unload, valley }
 import /model/timetable { Step }
 
 type Tick = Int where 0 <= it <= 20
@@ -15,9 +15,16 @@ test "the windows are the minutes when the plant is open and a bay is free" (
   recorded: List<(Tick, Tick)>,
 ) {
   bays = each(1, 2, 5, Int.max_value())
-  plant = Plant { place: 0, unloading: 1, hours: spans_of(hours), bays, bookings: spans_of(booked) }
+  plant = district.Plant {
+    place: 0,
+    unloading: 1,
+    hours: spans_of(hours),
+    bays,
+    bookings: spans_of(booked),
+  }
+
   done = spans_of(recorded).map(s => Step { ..unload(s.start, 1), end: s.end })
-  found = Bays.of(0, plant, [Round { done }]).windows()
+  found = Bays.of(District { ..valley([]), plants: [plant] }, 0, [Round { done }]).windows()
 
   expect every at in 1..found.size { found[at - 1].end < found[at].start }
   for minute in 0..=20 {

@@ -33,7 +33,7 @@ pub fn Job.new(district: District, situation: Situation, options: Options) -> Jo
   for index, plant in district.plants {
     var site = Site.of_plant(index, plant)
     if plant.bays > 0 {
-      site.windows = Bays.of(index, plant, situation.rounds).windows()
+      site.windows = Bays.of(district, index, situation.rounds).windows()
     }
 
     sites.push(site)

@@ -24,8 +24,7 @@ pub type Rota {
 
 pub fn Rota.new(district: District, rounds: [Round]) -> Rota {
   plants = List<Bays?>.filled_by(district.plants.size, index => {
-    plant = district.plants[index]
-    if plant.bays > 0 { Bays.of(index, plant, rounds) } else { none }
+    if district.plants[index].bays > 0 { Bays.of(district, index, rounds) } else { none }
   })
 
   Rota { plants }
