@@ -3,6 +3,7 @@
 import ./model/district { District }
 import ./model/options { Options, Progress }
 import ./model/rules
+import ./model/terms
 import ./model/timetable { Plan, Reason, Situation }
 import ./model/validate { InvalidInput }
 import ./planner/draft { Draft }
@@ -29,6 +30,7 @@ export fn replan(
   watch: fn(Progress) -> Bool,
 ) -> Plan fails InvalidInput {
   claim if succeeds { rules.is_sound(district, situation, result) }
+  claim if succeeds { terms.has_enough_bays(district.plants, result.rounds) }
   claim if succeeds {
     every shift, round in result.rounds { round.done == situation.rounds[shift].done }
   }

@@ -3,10 +3,21 @@
 // This is for judging the planner, so it shares no logic with it.
 
 import ./district { District, Plant, Span }
-import ./timetable { Step }
+import ./terms { holds_bay, unloads_at }
+import ./timetable { Round, Step }
 
 // Says whether a step is no unload, or has a bay throughout. It's one of `unloads` itself.
 pub fn has_bay(plants: [Plant], unloads: [Step], step: Step) -> Bool {
+  claim every index, plant in plants {
+    every minute: Int {
+      if result and plant.bays != 0 and holds_bay(step, index, minute) {
+        plant.bookings.count(span => span.start <= minute < span.end)
+            + unloads.count(other => holds_bay(other, index, minute))
+          <= plant.bays
+      }
+    }
+  }
+
   :unload(index) = step.task else return true
   plant = plants.get(index) else return false
   plant.bays == 0 or every minute in step.start..step.end {
@@ -16,7 +27,39 @@ pub fn has_bay(plants: [Plant], unloads: [Step], step: Step) -> Bool {
   }
 }
 
-pub fn unloads_in(steps: [Step]) -> List<Step> { steps.filter(step => step.task is :unload(_)) }
+// Returns both the recorded unloads and the planned ones.
+pub fn all_unloads(rounds: [Round]) -> List<Step> {
+  claim every plant: Int {
+    every minute: Int {
+      result.count(step => holds_bay(step, plant, minute)) == unloads_at(rounds, plant, minute)
+    }
+  }
+
+  var found = List<Step>()
+  for at, round in rounds {
+    invariant every plant: Int {
+      every minute: Int {
+        found.count(step => holds_bay(step, plant, minute))
+          == unloads_at(rounds[..at], plant, minute)
+      }
+    }
+
+    found.append(unloads_in(round.done + round.planned))
+  }
+
+  found
+}
+
+pub fn unloads_in(steps: [Step]) -> List<Step> {
+  claim every plant: Int {
+    every minute: Int {
+      result.count(step => holds_bay(step, plant, minute))
+        == steps.count(step => holds_bay(step, plant, minute))
+    }
+  }
+
+  steps.filter(step => step.task is :unload(_))
+}
 
 // For each plant, returns the spans in which its bookings and these unloads leave no bay free.
 pub fn full_spans(district: District, unloads: [Step]) -> List<List<Span>> {

@@ -20,7 +20,9 @@ pub fn is_sound(district: District, situation: Situation, plan: Plan) -> Bool {
 }
 
 fn keeps_to_the_bays(plants: [Plant], rounds: [Round]) -> Bool {
-  unloads = rounds.flat_map(round => unloads_in(round.done + round.planned))
+  claim if result { terms.has_enough_bays(plants, rounds) }
+
+  unloads = crowding.all_unloads(rounds)
   rounds.all(round => round.planned.all(step => crowding.has_bay(plants, unloads, step)))
 }
 

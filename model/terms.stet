@@ -1,9 +1,9 @@
-// The terms in which claims state the rules on breaks and on the tank. None of this runs.
+// The terms in which claims state the rules on breaks, the tank and the bays. None of this runs.
 //
 // Both the check and the planner are proved against these, and neither is defined by the other.
 
-import ./district { BreakRule }
-import ./timetable { Step }
+import ./district { BreakRule, Plant }
+import ./timetable { Round, Step }
 
 pub spec fn is_full_break(rule: BreakRule, step: Step) -> Bool {
   step.task is :rest and step.end - step.start >= rule.length
@@ -50,6 +50,28 @@ pub spec fn is_in_time(
   due = (on_duty_from else step.start) + rule.max_duty
   if is_full_break(rule, step) { return step.start <= max(due, ready) }
   driven + at_the_wheel(step) <= rule.max_driving and step.end <= due
+}
+
+pub spec fn holds_bay(step: Step, plant: Int, minute: Int) -> Bool {
+  step.task == :unload(plant) and step.start <= minute < step.end
+}
+
+// At no minute of a planned unload does its plant have more unloads and bookings than bays.
+pub spec fn has_enough_bays(plants: [Plant], rounds: [Round]) -> Bool {
+  every index, plant in plants {
+    every minute: Int {
+      if plant.bays != 0
+          and rounds.any(round => round.planned.any(step => holds_bay(step, index, minute))) {
+        plant.bookings.count(span => span.start <= minute < span.end)
+            + unloads_at(rounds, index, minute)
+          <= plant.bays
+      }
+    }
+  }
+}
+
+pub spec fn unloads_at(rounds: [Round], plant: Int, minute: Int) -> Int {
+  rounds.sum(round => (round.done + round.planned).count(step => holds_bay(step, plant, minute)))
 }
 
 // Counting on from a shift's completed steps is the same as counting from its start.
