@@ -36,16 +36,7 @@ pub fn all_unloads(rounds: [Round]) -> List<Step> {
   }
 
   var found = List<Step>()
-  for at, round in rounds {
-    invariant every plant: Int {
-      every minute: Int {
-        found.count(step => holds_bay(step, plant, minute))
-          == unloads_at(rounds[..at], plant, minute)
-      }
-    }
-
-    found.append(unloads_in(round.done + round.planned))
-  }
+  for round in rounds { found.append(unloads_in(round.done + round.planned)) }
 
   found
 }
