@@ -20,8 +20,9 @@
 - An unload holds a bay from its start to its end, and the next may start at that minute. A recorded one holds it until its recorded end, even if it's cut short or its tanker is broken. A record that overfills the bays is accepted.
 - A tanker that waits for a bay holds none, and turns needn't follow the order of arrival.
 - Of the ways to share out the bays that strand equally few litres, the plan favors the fewest stranded tankers, and then the fewest shifts that leave their milk for a later one.
+- A printed sheet that loses a bay keeps its earlier trips, if it can drive home after them.
 - A second tanker may begin at a farm while a pickup that's cut short is under way there.
-- Overtime isn't planned. A tanker that's stranded for lack of time gets no more work until the dispatcher lengthens a shift.
+- Overtime isn't planned. A tanker that's stranded for lack of time or a bay gets no more work until the dispatcher lengthens a shift or frees a bay.
 - A plan that fails the library's own check is an error, even if it could be driven, and only gives a wrong reason or needlessly leaves out a farm.
 - A farm is planned whole, in one visit. To split one, or to collect from it twice, list it twice.
 - Of milk that spoils at the same minute, the plan favors the most litres, and then the most farms.

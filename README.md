@@ -8,7 +8,7 @@ Plans a dairy cooperative's tanker rounds, for a dispatch service in Go. You giv
     cd hosts/go
     go run ./cmd/dispatch -farms 40 -tankers 3 -sheets
 
-That's a small stand-in for the service. It invents a district, plans the day, and plans again when a tanker breaks down at dawn. Ctrl-C stops a search and takes the best plan so far.
+That's a small stand-in for the service. It invents a district, plans the day, and plans again when a tanker breaks down at dawn. Ctrl-C stops a search and takes the best plan so far. `-bays 3` gives each plant three bays.
 
 ## Call it
 
@@ -74,7 +74,15 @@ func main() {
 }
 ```
 
-Input that contradicts itself gives an `*InputError`, which names the item. A negative volume or length of time, or any number of litres or minutes beyond a billion, gives a plain error. hosts/go/types.go describes every field, and NOTES.md has the finer rules and any open questions.
+Input that contradicts itself, or has a negative number of bays, gives an `*InputError`, which names the item. A negative volume or length of time, or any number of litres or minutes beyond a billion, gives a plain error. hosts/go/types.go describes every field, and NOTES.md has the finer rules and any open questions.
+
+## Sharing a plant's bays
+
+Set a plant's `Bays` to how many tankers it can unload at once, or leave it at 0 for no limit. Each of its `Bookings` takes one bay, for another haulier or for washing. They may overlap, outnumber the bays or lie outside the plant's hours, but a plant with no limit can't have any.
+
+A planned unload has a free bay throughout, beside the bookings, the recorded unloads and the other rounds. A tanker may wait, use another plant or take its farms in another order, and the first to arrive isn't always the first to unload. A wait is duty, unless it's long enough to be written down as a break. A farm is left out as `NoBay` if the bookings and recorded unloads alone shut it out, and as `NoRoom` if it loses its bay to another round.
+
+In a replan, milk that's already aboard has first call on the bays, even over a printed sheet. When loaded tankers compete, the plan strands as few litres as it can. **That's exact for up to four tankers that need a bay, and a heuristic for more.** The heuristic takes on the largest loads first, and then tries each tanker that lost out against each other one. The choices are each plant, each of the tanker's shifts and each order of turns. If a tanker can only get home by a sheet with several unloads, not every timing of the later ones is tried.
 
 ## When a visit is cut short
 
@@ -93,24 +101,25 @@ A loaded tanker is driven home for a later driver when all of these hold:
 - It can drive straight home within its hours and its break rule.
 - A later shift of that tanker can then drive straight to a plant and home.
 
-That round is only the drive home, with any break that it needs. The later shift takes the milk over, and is planned as usual. No other planned round ends loaded. A tanker that can't be brought home, or whose milk no shift can unload, is reported as stranded where it stands.
+Each of those unloads needs a free bay. That round is only the drive home, with any break that it needs. The later shift takes the milk over, and is planned as usual. No other planned round ends loaded. A tanker that can't be brought home, or whose milk no shift can unload, is reported as stranded where it stands.
 
 ## How it searches
 
-The first plan places the farms in the order that their milk spoils. Each iteration then pulls out runs of neighbouring visits and puts them back, with any unloads that they need. An order of stops is accepted if any choice of times can drive it, even one with a late start or an early break. Plans are compared first by the milk that they leave out, the soonest to spoil first, and then by minutes of driving and unloading. When tankers are short, the search spends most of its time with the least urgent milk set aside, to make room for the next farm that would spoil, and then fills what room is left. By default, a driver who knows a farm is worth 5 minutes, and in a replan, leaving a farm on its printed sheet is worth 10.
+The first plan places the farms in the order that their milk spoils. Each iteration then pulls out runs of neighbouring visits and puts them back, with any unloads that they need. An order of stops is accepted if any choice of times can drive it, even one with a late start or an early break. Where bays are limited, a round is fitted around the others' unloads, or goes ahead of one that can wait. Plans are compared first by the milk that they leave out, the soonest to spoil first, and then by minutes of driving and unloading. When tankers are short, the search spends most of its time with the least urgent milk set aside, to make room for the next farm that would spoil, and then fills what room is left. By default, a driver who knows a farm is worth 5 minutes, and in a replan, leaving a farm on its printed sheet is worth 10.
 
 The order of spoiling is strict, so a small farm outranks a large one whose milk keeps a minute longer. **Round your spoiling times,** say down to the hour. Of milk that spoils at the same minute the plan favors the most litres, so that lets it save more litres when tankers are short.
 
-The default 50,000 iterations take 2 to 5 seconds for 120 farms, and 6 to 13 for 400, depending on the machine. The search can be stopped after every 100 iterations, but not before the first plan, which takes about half a second for 3,000 farms.
+The default 50,000 iterations take 2 to 5 seconds for 120 farms, and 6 to 13 for 400, depending on the machine. The search can be stopped after every 100 iterations, but not before the first plan, which takes about half a second for 3,000 farms. With limits on bays, 400 farms take two to three times as long, and the first plan for 3,000 takes several seconds.
 
 ## What's proved, checked and tested
 
 **Checked on every call,** by model/rules.stet, which reads only the input and the finished plan. It's proved that no plan is returned without passing this check. One that failed it would be an error.
 - No planned step overfills a tank, counting what a cut-short unload or pickup left in it. None skips a break, pumps during milking or after the milk spoils, or unloads at a closed plant. A break begins by the limit on duty, or at once if a replan finds the driver overdue.
-- Each drive has its time, and each planned round ends within its shift, at the yard. It ends empty, unless it's only a drive home, by a shift that couldn't have gone straight to a plant and home, for a later one that can.
-- A tanker that doesn't end the day at home and empty is reported, with its litres and the farms that they came from. Unless it's broken, none of its shifts could have driven it straight to a plant and home, or straight home for a later shift to do that.
+- At no minute of a planned unload does its plant have more unloads and bookings than bays.
+- Each drive has its time, and each planned round ends within its shift, at the yard. It ends empty, unless it's only a drive home, by a shift that couldn't have gone straight to a plant and home, for a later one that can. The first shift's bays are judged with the other rounds' unloads as planned. The later one's straight trip only has to fit around bookings and records, but the plan has to unload that milk.
+- A tanker that doesn't end the day at home and empty is reported, with its litres and the farms that they came from. Unless it's broken, none of its shifts could have driven it straight to a plant and home, or straight home for a later shift to do that. If it's loaded, that's so even with the bays that the plan holds only for milk that's still at a farm. The other loaded tankers' unloads are taken as planned.
 - Each farm that's still to be collected is on exactly one round, for the litres that are left there, or is named as left out. Those are listed with the soonest to spoil first, and each has the right reason.
-- A farm that's left out as `no_room` doesn't fit between any two stops, and no shift could serve it alone that's idle or only has milk that spoils later. If it has any milk, it doesn't fit in place of a dry farm, or one whose milk spoils later, either. Whether it would fit with a trip of its own, beside a shift's urgent farms, is only tested.
+- A farm that's left out as `no_room` doesn't fit between any two stops, with the other rounds' unloads as planned, and no shift could serve it alone that's idle or only has milk that spoils later. If it has any milk, it doesn't fit in place of a dry farm, or one whose milk spoils later, either. Whether it would fit with a trip of its own, beside a shift's urgent farms, is only tested.
 - Completed steps are unchanged, and count toward the tank and the next break.
 
 **Proved,** for every input:
@@ -118,17 +127,20 @@ The default 50,000 iterations take 2 to 5 seconds for 120 farms, and 6 to 13 for
 - The driving and duty in a shift's completed steps count toward that sheet's breaks.
 - Once `Crew.legs` has accepted some stops, writing their sheet never comes to a dead end for lack of a time to begin a step.
 - Working back through one drive, pickup or unload misses no choice of time or break that would let a driver finish.
-- A farm's windows are the minutes when it isn't milking, until its milk spoils. A plant's are the minutes when it's open.
+- A farm's windows are the minutes when it isn't milking, until its milk spoils. A plant's, before its bays are counted, are the minutes when it's open.
+- The check misses no minute at which a planned unload's plant has more unloads and bookings than bays.
 - The check counts the driving and the duty since the last break exactly, and likewise the litres and the farms aboard, through any unloads that were cut short. The planner counts each completed step's litres into or out of the tank by the same rule.
 
-The proofs stop there. Working out where each tanker starts and what it holds, what's left at each farm, and which stops it's given, is covered by the check and by tests. So a slip in those would give an error, and no plan.
+The proofs stop there. Working out where each tanker starts and what it holds, what's left at each farm, when a bay is free, and which stops it's given, is covered by the check and by tests. So a slip in those would give an error, and no plan.
 
 **Only tested:**
 - The rest of the check, on both sides of its limits. Its judgment of what a shift could have driven (model/trial.stet) matches a driver who tries every minute, on 20,000 short rounds.
 - That a whole round is accepted whenever it can be driven. The planner matches that judgment on 50,000 short rounds.
-- That the planner's plans pass the check, through generated days with delays, surprises, breakdowns and visits that are cut short.
+- That the planner's plans pass the check, through generated days with delays, surprises, breakdowns, visits that are cut short and few bays.
+- Stranding the fewest litres. On 7,500 replans of two to four loaded tankers, it matches trying each unload at every minute. With six tankers, it does in at least 296 of 300. Adding farms and printed sheets never strands more.
+- That no tanker waits at a plant for a bay that's free, and that sheets keep their turns in a replan if all has gone to plan.
 - That what's left at a farm gets the same sheets, reasons and progress reports as if no more had been expected.
 - That a shift finishes its sheet if it can, sooner than bring milk home or be stranded, and that the drive home has no needless break.
-- Favoring the milk that spoils first, beyond the small changes above, and keeping rounds short. On 300 districts of four farms, the search matches trying every order of stops, timed and priced without the planner, with and without a dry farm. It's a heuristic, so on a larger one it may leave out a farm that some plan could have served, even for later milk. On 12 districts of 120 farms and too few tankers, dropping the later milk puts off the first loss by an hour in at most two.
+- Favoring the milk that spoils first, beyond the small changes above, and keeping rounds short. On 300 districts of four farms, the search matches trying every order of stops, timed and priced without the planner, with and without a dry farm. On 100 more, with one bay at each plant, it matches trying every turn too. It's a heuristic, so on another district it may leave out a farm that some plan could have served, even for later milk. On 12 districts of 120 farms and too few tankers, dropping the later milk puts off the first loss by an hour in at most two.
 - Refusing bad input, and stopping. The last progress report describes the plan that's returned.
 - The Go package. Its tests also drive invented days a minute at a time, with up to 3,000 farms, and follow every litre through a day of visits cut short and plants shut.

@@ -54,7 +54,8 @@ pub table Reason | words: Str {
 pub data LeftOut { farm: Int, reason: Reason }
 
 // A tanker that the plan can't bring home empty. Unless it's broken, it has no shift with the time
-// to unload and get back to the yard, or to bring its milk there for a later shift that has.
+// and the bay to unload and get back to the yard, or the time to bring its milk there for a later
+// shift that has.
 pub data Stranded {
   tanker: Int,
   is_broken: Bool,

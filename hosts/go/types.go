@@ -99,8 +99,8 @@ type Situation struct {
 }
 
 // Stranded is a tanker that the plan can't bring home empty. Unless it's broken, it has no shift
-// with the time to unload and get back to the yard, or to bring its milk there for a later shift
-// that has.
+// with the time and the bay to unload and get back to the yard, or the time to bring its milk there
+// for a later shift that has.
 type Stranded struct {
 	Tanker   int
 	IsBroken bool
