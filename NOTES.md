@@ -1,28 +1,34 @@
 # Notes
 
 ## Open questions
-- **When milk is brought home, must a bay stay free for the later shift's straight trip, even if that shift is then planned another way?** We assume not. That trip has to fit around the bookings and the recorded unloads, and the round that's really planned has to have its bay. Keeping an unused bay free could lose a farm.
+None.
 
 ## Rules that must always hold
 1. No tank is overfilled, counting what a cut-short unload or pickup left in it.
 2. No milk is pumped during milking or after it has spoiled, and none is unloaded at a closed plant.
 3. No driver skips a break.
-4. A driver can follow the sheet as written, even if it waits for a bay: there's time for each drive, and the round ends within the shift, at the yard. It ends with an empty tank, unless it's only the drive that brings milk home for a later shift.
+4. A driver can follow the sheet as written, even if it waits for a bay: there's time for each drive, and the round ends at the yard, within the shift and the overtime that it allows. It ends with an empty tank, unless it's only the drive that brings milk home for a later shift.
 5. No milk is forgotten or collected twice. Milk that's left at a farm is on exactly one round, or the farm is named with its reason.
 6. When farms have to be left out, the milk that would spoil first is favored.
 7. Replanning leaves completed visits alone, and remembers the milk already aboard. That milk is unloaded by a planned step, or is reported with its stranded tanker.
 8. At no minute of a planned unload does its plant have more unloads and bookings than bays, however early the search is stopped.
 9. No tanker is stranded for the sake of milk that's still at a farm, even a farm on a printed sheet.
+10. No driver works overtime for the sake of milk that's still at a farm.
+11. No working tanker is stranded if its shift is under way and could bring it home empty on overtime, given the other loaded tankers' unloads.
 
 ## Other rules
 - Milk is safe once it's pumped. A pickup has to end by the farm's `spoils_at`, but its unload doesn't.
 - The order of spoiling is strict. One farm whose milk spoils sooner outweighs any number of later ones, however large.
 - An unload holds a bay from its start to its end, and the next may start at that minute. A recorded one holds it until its recorded end, even if it's cut short or its tanker is broken. A record that overfills the bays is accepted.
 - A tanker that waits for a bay holds none, and turns needn't follow the order of arrival.
-- Of the ways to share out the bays that strand equally few litres, the plan favors the fewest stranded tankers, and then the fewest shifts that leave their milk for a later one.
+- Of the ways to share out the bays that strand equally few litres, the plan favors the fewest stranded tankers, then the fewest shifts on overtime, then the fewest that leave their milk for a later one, and then the fewest minutes of overtime.
+- When milk is brought home, no bay is kept free for the later shift's straight trip unless that's what is planned. That trip only has to fit around the bookings and the recorded unloads.
 - A printed sheet that loses a bay keeps its earlier trips, if it can drive home after them.
 - A second tanker may begin at a farm while a pickup that's cut short is under way there.
-- Overtime isn't planned. A tanker that's stranded for lack of time or a bay gets no more work until the dispatcher lengthens a shift or frees a bay.
+- Overtime is only for a shift that has a completed step, and only where a tanker would otherwise be stranded. Bringing milk home within ordinary hours comes first, then unloading on overtime, and then bringing milk home on overtime.
+- A round on overtime collects no farms. It takes the plant that gets its driver home soonest, given the other loaded tankers' unloads, and then the one with the least driving and unloading.
+- Overtime may run into a later shift of the same tanker. That shift starts once the tanker is home, and isn't available if it has ended by then.
+- A tanker that's stranded for lack of time or a bay gets no more work until the dispatcher lengthens a shift, allows more overtime or frees a bay.
 - A plan that fails the library's own check is an error, even if it could be driven, and only gives a wrong reason or needlessly leaves out a farm.
 - A farm is planned whole, in one visit. To split one, or to collect from it twice, list it twice.
 - Of milk that spoils at the same minute, the plan favors the most litres, and then the most farms.
@@ -32,7 +38,7 @@
 - A driver may start late, rest before a break is due, or rest for longer, if the round needs it. Otherwise each step is as early as it can be, given the other rounds' unloads.
 - Duty begins with a round's first step, which is put off so that the driver doesn't wait at the first farm, unless the round needs a break there. A later wait counts as duty, unless it's long enough to be written down as a break.
 - A reason is about the farm alone on an otherwise empty round. `no_room` means that such a round exists. So `no_bay` counts only bookings and recorded unloads, and a farm that loses its bay to another planned round is `no_room`. In a district with no plants, milk that would fit a tanker is left out as `plants_closed`.
-- A shift is available if it can finish its sheet, or drive straight to a plant and home, with a free bay for each unload. One that only brings milk home isn't, but its drive counts in progress reports.
+- A shift is available if it can finish its sheet, or drive straight to a plant and home, with a free bay for each unload. One that's on overtime or only brings milk home isn't, but its driving counts in progress reports.
 - Rounds are shortened by their minutes of driving and unloading. Waiting and breaks cost nothing, as long as they fit the shift.
 - A farm with an unmarked completed pickup is finished, even if its milk is in a broken tanker.
 - A step that's under way runs to the end that's recorded for it, even a long rest. To call a driver back sooner, record an earlier end.
