@@ -109,7 +109,7 @@ The first plan places the farms in the order that their milk spoils. Each iterat
 
 The order of spoiling is strict, so a small farm outranks a large one whose milk keeps a minute longer. **Round your spoiling times,** say down to the hour. Of milk that spoils at the same minute the plan favors the most litres, so that lets it save more litres when tankers are short.
 
-The default 50,000 iterations take 2 to 5 seconds for 120 farms, and 6 to 13 for 400, depending on the machine. The search can be stopped after every 100 iterations, but not before the first plan, which takes about half a second for 3,000 farms. With limits on bays, 400 farms take two to three times as long, and the first plan for 3,000 takes several seconds.
+The default 50,000 iterations take 2 to 5 seconds for 120 farms, and 6 to 13 for 400, depending on the machine. The search can be stopped after every 100 iterations, but not before the first plan, which takes about half a second for 3,000 farms. With limits on bays, 400 farms take from two to nearly four times as long, and the first plan for 3,000 takes several seconds. Nearly four was measured with 24 tankers, and two bays at each of two plants.
 
 ## What's proved, checked and tested
 
