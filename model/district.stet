@@ -59,6 +59,9 @@ pub data Shift {
   breaks: BreakRule,
   // The farms on this driver's usual route.
   familiar_farms: List<Int> = [],
+  // The most minutes that the driver will stay after the shift's end. A negative number is left for
+  // validation to refuse, since that can name the shift.
+  overtime: Int where it <= max_minutes = 0,
 }
 
 // Farms, plants, tankers and shifts are known by their positions in these lists.

@@ -22,6 +22,7 @@ pub table Flaw      | words: Str {
   absurd_load       | "puts more than a billion litres in one tank"
   negative_bays     | "has a negative number of bays"
   nothing_to_book   | "has a booking, but no limit on its bays"
+  negative_overtime | "has a negative number of minutes of overtime"
 }
 
 // Says which item of the input is wrong, and how.
@@ -85,6 +86,7 @@ fn shift_flaw(district: District, index: Int) -> Flaw? {
   }
 
   if shift.hours.end < shift.hours.start { return :backward_span }
+  if shift.overtime < 0 { return :negative_overtime }
 
   rule = shift.breaks
   if rule.max_driving == 0 or rule.max_duty == 0 or rule.length == 0 { return :empty_break_rule }

@@ -61,6 +61,15 @@ test "a shift needs a tanker that nobody else is driving" {
     == "shift 1 names a tanker that doesn't exist"
 }
 
+test "overtime can't be negative, but can reach into the tanker's next shift" {
+  expect complaint((edit d) => { d.shifts[0].overtime = each(-1, Int.min_value()) })
+    == "shift 0 has a negative number of minutes of overtime"
+  expect "" == complaint((edit d) => {
+    d.shifts[0].overtime = 400
+    d.shifts.push(shift_of(0, 600, 900))
+  })
+}
+
 test "a familiar farm has to exist" {
   expect complaint((edit d) => d.shifts[0].familiar_farms.push(each(-1, 2)))
     == "shift 0 names a farm that doesn't exist"

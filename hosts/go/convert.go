@@ -92,6 +92,7 @@ func districtToC(a *arena, d District) (c C.milkround_District) {
 				length:      i64(s.Breaks.Length),
 			},
 			familiar_farms: intsToC(a, s.FamiliarFarms),
+			overtime:       i64(s.Overtime),
 		}
 	})
 	c.travel.data, c.travel.size = toC(a, d.Travel, func(row []int) C.milkround_IntList {

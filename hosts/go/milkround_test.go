@@ -125,6 +125,11 @@ func TestBadInputIsAnError(t *testing.T) {
 	expectEqual(t, err, &InputError{"plant 0 has a negative number of bays"})
 
 	d = valley(1)
+	d.Shifts[0].Overtime = -1
+	_, err = PlanDay(context.Background(), d, DefaultOptions())
+	expectEqual(t, err, &InputError{"shift 0 has a negative number of minutes of overtime"})
+
+	d = valley(1)
 	d.Farms[0].Litres = -1
 	_, err = PlanDay(context.Background(), d, DefaultOptions())
 	if err == nil || !strings.Contains(err.Error(), "isn't a valid Litres") {

@@ -40,6 +40,9 @@ type Shift struct {
 	Hours         Span
 	Breaks        BreakRule
 	FamiliarFarms []int // The farms on this driver's usual route.
+	// The most minutes that the driver will stay after Hours.End. They're only used once the shift
+	// has a completed step, and only where a tanker would otherwise be stranded.
+	Overtime int
 }
 
 // District is a day's work. Its items are known by their positions in these slices.
