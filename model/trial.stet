@@ -51,6 +51,16 @@ pub fn can_drive(
   stops: [Task],
   limits: Limits = Limits {},
 ) -> Bool {
+  soonest_home(district, start, stops, limits) is not none
+}
+
+// Returns the soonest that such a round can be over, or none if it can't be driven.
+pub fn soonest_home(
+  district: District,
+  start: Start,
+  stops: [Task],
+  limits: Limits = Limits {},
+) -> Int? {
   tanker = district.tanker_of(start.shift)
   var chores = List<Chore>(), here = start.place, aboard = start.aboard
   for task in stops {
@@ -63,7 +73,7 @@ pub fn can_drive(
       :drive | :rest => panic("a stop is a pickup or an unload")
     }
 
-    if load > tanker.capacity { return false }
+    if load > tanker.capacity { return none }
     if place != here {
       chores.push(Chore { task: :drive, minutes: district.travel[here][place] })
     }
@@ -76,17 +86,17 @@ pub fn can_drive(
     chores.push(Chore { task: :drive, minutes: district.travel[here][tanker.yard] })
   }
 
-  aboard == 0
-    and Day { district, shift: district.shifts[start.shift], start, limits }.has_time_for(chores)
+  if aboard != 0 { return none }
+  Day { district, shift: district.shifts[start.shift], start, limits }.soonest_end(chores)
 }
 
 // What the chores have to fit into.
 type Day { district: read District, shift: read Shift, start: read Start, limits: Limits }
 
 // Tries every way of cutting the chores into stretches, with a break between each and the next.
-fn Day.has_time_for(self, chores: [Chore]) -> Bool {
+fn Day.soonest_end(self, chores: [Chore]) -> Int? {
   start = @start
-  if @end_without_breaks(chores, start.time) is none { return false }
+  if @end_without_breaks(chores, start.time) is none { return none }
 
   // ends[n] is the soonest that the first n chores can be over.
   var ends = List<Int?>.filled(chores.size + 1, none)
@@ -109,7 +119,8 @@ fn Day.has_time_for(self, chores: [Chore]) -> Bool {
     }
   }
 
-  ends[chores.size] is some(end) and end <= @shift.hours.end
+  end = try ends[chores.size]
+  if end <= @shift.hours.end { end } else { none }
 }
 
 // Returns the soonest that a rested driver can finish these chores without another break.

@@ -1,8 +1,8 @@
 import /model/samples { cramped_round, drive, pickup, rest, span, unload, valley }
 import /model/trial { Start }
 
-// Writes out the sheet of the district's first shift. The plant's stop follows the farms'.
-fn sheet_from(district: District, start: Start, stops: [Int]) -> List<Step>? {
+// Returns the crew of the district's first shift. The plant's site follows the farms'.
+fn crew_and_sites(district: District, start: Start) -> (Crew, List<Site>) {
   var sites = List.filled_by(district.farms.size, farm => Site.of_farm(farm, district.farms[farm]))
   sites.push(Site.of_plant(0, district.plants[0]))
 
@@ -17,6 +17,11 @@ fn sheet_from(district: District, start: Start, stops: [Int]) -> List<Step>? {
     driver: Driver { time: start.time, driven: start.driven, on_duty_from: start.on_duty_from },
   }
 
+  (crew, sites)
+}
+
+fn sheet_from(district: District, start: Start, stops: [Int]) -> List<Step>? {
+  (crew, sites) = crew_and_sites(district, start)
   crew.sheet(district, sites, stops)
 }
 
@@ -103,4 +108,19 @@ test "a round has a sheet just when some choice of times can drive it" {
     expect (seed, sheet_from(district, start, stops) is not none)
       == (seed, trial.can_drive(district, start, tasks))
   }
+}
+
+test "the quickest sheet is home as soon as any choice of times can be" {
+  set_time_limit(120s)
+  var quicker = 0
+  for seed in 0..20_000 {
+    (district, start, tasks) = cramped_round(seed)
+    (crew, sites) = crew_and_sites(district, start)
+    stops = tasks.map(task => if task is :pickup(farm) { farm } else { district.farms.size })
+    home = crew.quickest_sheet(district, sites, stops).map(steps => crew.home_at(steps))
+    expect (seed, home) == (seed, trial.soonest_home(district, start, tasks))
+    quicker += Int(home != crew.sheet(district, sites, stops).map(steps => crew.home_at(steps)))
+  }
+
+  expect quicker > 100
 }

@@ -42,6 +42,27 @@ pub fn Crew.sheet(self, district: District, sites: [Site], stops: [Int]) -> List
   sheet.steps
 }
 
+// Writes the sheet that gets the driver home soonest. Taking each step as early as possible may
+// not, since a wait that's a little longer can count as the break.
+pub fn Crew.quickest_sheet(self, district: District, sites: [Site], stops: [Int]) -> List<Step>? {
+  var best = try @sheet(district, sites, stops)
+
+  // It's usually the quickest already, so the search by halves starts just before its end.
+  var too_soon = @driver.time - 1, deadline = @home_at(best) - 1
+  while deadline > too_soon {
+    match (Crew { ..self, ends: deadline }).sheet(district, sites, stops) {
+      some(steps) => best = steps
+      none => too_soon = deadline
+    }
+
+    deadline = (too_soon + @home_at(best)).floor_div(2)
+  }
+
+  best
+}
+
+pub fn Crew.home_at(self, sheet: [Step]) -> Int { sheet.last()?.end else @driver.time }
+
 // Says whether a crew may take a step after the earlier ones on its sheet.
 pub spec fn Crew.allows(
   self,
