@@ -64,6 +64,9 @@ pub data Shift {
   overtime: Int where it <= max_minutes = 0,
 }
 
+// Returns when a shift's overtime runs out. No step can end after the last minute that there is.
+pub fn Shift.latest_end(self) -> Minute { min(@hours.end + @overtime, max_minutes) }
+
 // Farms, plants, tankers and shifts are known by their positions in these lists.
 pub data District {
   farms: List<Farm>,

@@ -55,6 +55,7 @@ fn does_what_it_can(district: District, plan: Plan, starts: [Start]) -> Bool {
   var available = List<Start>()
   for start in starts {
     planned = plan.rounds[start.shift].planned
+    if is_on_overtime(district.shifts[start.shift], planned) { continue }
 
     // No tanker is stranded for the sake of milk that's still at a farm.
     queued = if start.aboard > 0 and is_stranded(district, plan, start) {
@@ -110,6 +111,10 @@ fn behind_other_rounds(district: District, plan: Plan, start: Start) -> Start {
   }
 
   behind(district, plan, start, unloads)
+}
+
+fn is_on_overtime(shift: Shift, planned: [Step]) -> Bool {
+  planned.any(step => step.end > shift.hours.end)
 }
 
 // A break may come before it.
@@ -270,7 +275,7 @@ fn is_round_drivable(
 
 // Says whether a tanker can take this step next, given all that it has done before.
 fn is_possible(district: District, shift: Shift, before: [Step], step: Step) -> Bool {
-  if not (shift.hours.start <= step.start <= step.end <= shift.hours.end) { return false }
+  if not (shift.hours.start <= step.start <= step.end <= shift.latest_end()) { return false }
   if before.last() is some(previous) and step.start < previous.end { return false }
   if not (0 <= step.place < district.travel.size) { return false }
   if step.is_cut_short { return false }

@@ -25,7 +25,7 @@ pub fn Bays.of(district: District, index: Int, rounds: [Round]) -> Bays {
   // The search reads the changes very often, so other days' bookings are left out.
   taken.retain(
     span => district.shifts.any(
-      shift => shift.hours.start < span.end and span.start < shift.hours.end
+      shift => shift.hours.start < span.end and span.start < shift.latest_end()
     )
   )
   for span in taken {

@@ -115,9 +115,8 @@ fn Draft.in_the_way(self, job: Job, route: Route) -> List<Int> {
   var crews = List<Int>()
   for turn in @rota.turns {
     if turn.shift != team.shift and wanted.any(mine => mine.overlaps(turn)) {
-      crews.push_unique(
-        job.crews.find_where(crew => crew.shift == turn.shift) else panic("a turn has a crew")
-      )
+      // A round on overtime has no crew, and never gives way.
+      crews.push_unique(job.crews.find_where(crew => crew.shift == turn.shift) else continue)
     }
   }
 

@@ -5,8 +5,16 @@ part of fleet
 // Up to this many competing tankers, every way of sharing is tried.
 const most_shared_exactly = 4
 
-// What a lack of bays costs the tankers. Less is better.
-data Setback { litres_stranded: Int = 0, tankers_stranded: Int = 0, shifts_passed: Int = 0 }
+// What a lack of time or bays costs the tankers. Less is better, and the first field counts most.
+data Setback {
+  litres_stranded: Int = 0,
+  tankers_stranded: Int = 0,
+  shifts_on_overtime: Int = 0,
+  shifts_passed: Int = 0,
+  // How long after their shifts the rounds on overtime end, and their driving and unloading.
+  minutes_late: Int = 0,
+  late_work: Int = 0,
+}
 
 Setback is Ordered
 
@@ -14,7 +22,10 @@ fn Setback.plus(self, other: Setback) -> Setback {
   Setback {
     litres_stranded: @litres_stranded + other.litres_stranded,
     tankers_stranded: @tankers_stranded + other.tankers_stranded,
+    shifts_on_overtime: @shifts_on_overtime + other.shifts_on_overtime,
     shifts_passed: @shifts_passed + other.shifts_passed,
+    minutes_late: @minutes_late + other.minutes_late,
+    late_work: @late_work + other.late_work,
   }
 }
 
@@ -35,9 +46,9 @@ fn Outset.rivals(self, rota: Rota) -> List<Rival> {
   for tanker in 0..@district.tankers.size {
     (state, shifts) = @standing(tanker)
     choices = @choices(state, shifts, unplaced)
-    fewest = choices.first()?.shifts_passed else continue
+    least = choices.first()?.setback else continue
     is_rival = choices.all(choice => {
-      choice.shifts_passed > fewest
+      choice.setback > least
         or choice.stops.any(stop => unplaced.has(stop) or rota.needs_turn(@sites[stop].task))
     })
 
@@ -147,7 +158,7 @@ fn Contest.try_every_order(self, sharing: Sharing, waiting: [Int], edit best: Sh
 fn Contest.offers(self, rota: Rota, rival: Int) -> List<Offer> {
   @rivals[rival].choices.filter_map(choice => {
     turns = try rota.soonest_turns(@outset.district, @outset.sites, choice.crew, choice.stops)
-    Offer { rival, turns, setback: Setback { shifts_passed: choice.shifts_passed } }
+    Offer { rival, turns, setback: choice.setback }
   })
 }
 
@@ -178,7 +189,7 @@ fn Contest.lined_up(self, before: Sharing, queue: [Int]) -> Sharing? {
 }
 
 fn Contest.best_offer(self, rota: Rota, rival: Int) -> Offer? {
-  @offers(rota, rival).min_by(offer => (offer.setback.shifts_passed, offer.over_at()))
+  @offers(rota, rival).min_by(offer => (offer.setback, offer.over_at()))
 }
 
 // An offer that takes no turn counts as over before any other.
@@ -190,9 +201,7 @@ fn Contest.improve_in_pairs(self, edit best: Sharing) {
     before = total(best.setbacks)
     for loser, rival in @rivals {
       for other in 0..@rivals.size {
-        if best.setbacks[loser] == (Setback { shifts_passed: rival.choices[0].shifts_passed }) {
-          break
-        }
+        if best.setbacks[loser] == rival.choices[0].setback { break }
 
         if other != loser {
           @try_every_order(@without(best, [loser, other]), [loser, other], edit best)

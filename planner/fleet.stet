@@ -1,6 +1,6 @@
 // Works out from the completed steps where each tanker is, what it holds, and who can drive on.
 
-part first_call, rescue
+part first_call, late_finish, rescue
 
 import ./crew { Crew, Site }
 import ./pace { Driver }
@@ -21,9 +21,11 @@ pub data Fleet {
   stranded: List<Stranded> = [],
 }
 
-// The round of a shift that only brings its milk home, for a later shift to unload. It has no crew,
-// so the search can't give it work, and it doesn't count in reasons.
-pub data DriveHome { shift: Int, steps: List<Step> }
+// The round of a shift that only finishes on overtime, or brings its milk home for a later shift to
+// unload. It has no crew, so the search can't give it work, and it doesn't count in reasons.
+pub data DriveHome { shift: Int, steps: List<Step> } where steps.size > 0
+
+fn DriveHome.ends(self) -> Int { @steps[@steps.size - 1].end }
 
 pub fn DriveHome.driving(self) -> Int {
   @steps.sum(step => if step.task is :drive { step.end - step.start } else { 0 })
@@ -77,13 +79,20 @@ fn Fleet.add(edit self, outset: Outset, tanker: Int) {
   var (state, shifts) = outset.standing(tanker)
   for shift in district.shifts_of(tanker) { @rota.release(shift) }
 
-  while @book_first(outset, outset.choices(state, shifts, @unplaced)) is some(choice) {
-    if choice.drive_home is some(home) { @drives_home.push(home) }
+  while outset.book_best(edit @rota, outset.choices(state, shifts, @unplaced)) is some(choice) {
+    shifts.remove_range(0, choice.setback.shifts_passed + 1)
+    if choice.drive_home is some(home) {
+      @drives_home.push(home)
+      if choice.is_late_finish() {
+        state = Handover { place: yard, free_at: home.ends() }
+        continue
+      }
+    }
+
     for stop in choice.stops { _ = @unplaced.swap_remove(stop) }
     @crews.push(choice.crew)
     @first_stops.push(choice.stops)
     state = Handover { place: yard, free_at: choice.crew.ends }
-    shifts.remove_range(0, choice.shifts_passed + 1)
   }
 
   is_broken = situation.broken_tankers.has(tanker)
@@ -93,9 +102,19 @@ fn Fleet.add(edit self, outset: Outset, tanker: Int) {
   }
 }
 
-fn Fleet.book_first(edit self, outset: Outset, take choices: List<Choice>) -> Choice? {
-  for choice in take choices {
-    if @rota.book(outset.district, outset.sites, choice.crew, choice.stops) { return choice }
+// Books the best of a tanker's choices that can get its bays.
+fn Outset.book_best(self, edit rota: Rota, choices: [Choice]) -> Choice? {
+  timed = choices.filter_map(choice => {
+    if choice.is_late_finish() { @retimed(rota, choice) } else { some(choice) }
+  })
+
+  for choice in take timed.sorted_by(choice => choice.setback) {
+    if choice.is_late_finish() and choice.drive_home is some(home) {
+      for turn in rota.turns_in(home.shift, home.steps) { rota.add(turn) }
+      return choice
+    }
+
+    if rota.book(@district, @sites, choice.crew, choice.stops) { return choice }
   }
 
   none
@@ -120,30 +139,36 @@ fn Outset.standing(self, tanker: Int) -> (Handover, List<Int>) {
 type Choice {
   crew: Crew,
   stops: List<Int>,
-  // How many of the tanker's shifts would come before it. The first may bring the milk home.
-  shifts_passed: Int,
+  // It counts the tanker's shifts that would come before it.
+  setback: Setback,
+  // The first of those may bring the milk home. For a late finish, this is the round itself.
   drive_home: DriveHome?,
 }
 
 // Returns the choices for a tanker's next round, the best first.
 fn Outset.choices(self, state: Handover, shifts: [Int], unplaced: Set<Int>) -> List<Choice> {
-  var found = List<Choice>(), from = copy state, home: DriveHome? = none
+  var found = List<Choice>(), from = copy state, home: DriveHome? = none, setback = Setback {}
   for at, shift in shifts {
+    setback.shifts_passed = at
     crew = crew_for(@district, shift, from, @situation.rounds[shift].done)
     printed = sheet_and_its_trips(@district, @sites, crew, @still_to_do(crew, unplaced))
     straight = ways_home(@district, @sites, crew).filter(stops => not printed.has(stops))
     for stops in printed + straight {
-      found.push(Choice { crew, stops, shifts_passed: at, drive_home: copy home })
+      found.push(Choice { crew, stops, setback, drive_home: copy home })
     }
+
+    found.append(@late_finishes(crew))
 
     // A new driver can take over milk that was left in the tank, but only at the yard.
     if crew.place != crew.yard {
-      steps = drive_home(@district, @sites, crew, shifts[at + 1..]) else break
-      home = DriveHome { shift, steps }
-      (from.place, from.free_at) = (crew.yard, crew.ends)
+      drive = drive_home(@district, @sites, @staying_on(crew), shifts[at + 1..]) else break
+      if drive.ends() > crew.ends { setback = @overtime_for(drive) }
+      (from.place, from.free_at) = (crew.yard, drive.ends())
+      home = drive
     }
   }
 
+  found.sort_by(choice => choice.setback)
   found
 }
 
@@ -199,18 +224,22 @@ fn ways_home(district: District, sites: [Site], crew: Crew) -> List<List<Int>> {
   ways.sorted().map(((_, plant)) => [plant])
 }
 
-// Returns the steps that take a crew's milk straight to the yard, if one of the later shifts could
+// Returns the round that takes a crew's milk straight to the yard, if one of the later shifts could
 // then drive it straight to a plant and home.
-fn drive_home(district: District, sites: [Site], crew: Crew, later: [Int]) -> List<Step>? {
-  handover = Handover { place: crew.yard, free_at: crew.ends, litres: crew.aboard }
+fn drive_home(district: District, sites: [Site], crew: Crew, later: [Int]) -> DriveHome? {
+  if crew.aboard == 0 { return none }
+
+  // A sheet has to end empty, and the load makes no difference to the drive.
+  steps = try Crew { ..crew, aboard: 0 }.sheet(district, sites, [])
+  home = DriveHome { shift: crew.shift, steps }
+  handover = Handover { place: crew.yard, free_at: home.ends(), litres: crew.aboard }
   if later.all(
     shift => ways_home(district, sites, crew_for(district, shift, handover, [])).is_empty()
   ) {
     return none
   }
 
-  // A sheet has to end empty, and the load makes no difference to the drive.
-  Crew { ..crew, aboard: 0 }.sheet(district, sites, [])
+  home
 }
 
 fn Handover.record(edit self, step: Step) {

@@ -119,6 +119,18 @@ pub fn Rota.soonest_turns(
   best
 }
 
+// Writes the sheet that gets a crew home soonest, given the other shifts' turns.
+pub fn Rota.quickest_sheet(
+  self,
+  district: District,
+  sites: [Site],
+  crew: Crew,
+  stops: [Int],
+) -> List<Step>? {
+  visits = narrowed(sites, stops, @openings(sites, crew))
+  crew.quickest_sheet(district, visits, each_of(visits))
+}
+
 // Gives a crew turns for these stops in place of those it had, or returns false and changes
 // nothing. It has to be able to drive them when no other shift is in its way.
 pub fn Rota.book(edit self, district: District, sites: [Site], crew: Crew, stops: [Int]) -> Bool {

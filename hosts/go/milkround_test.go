@@ -208,3 +208,22 @@ func TestBaysAndBookingsCrossOver(t *testing.T) {
 	expectEqual(t, mustPlan(t, d).LeftOut, []LeftOut{{Farm: 0, Reason: NoBay}})
 	expectEqual(t, NoBay.String(), "no bay is free in time to take its milk")
 }
+
+func TestOvertimeCrossesOver(t *testing.T) {
+	d := valley(1)
+	d.Shifts[0].Hours.End, d.Shifts[0].Overtime = 15, 5
+	done := []Step{{Task: Drive, Place: 1, End: 10}}
+	situation := Situation{Now: 10, Rounds: []Round{{Done: done}}}
+
+	plan, err := Replan(context.Background(), d, situation, Options{})
+	expectEqual(t, err, nil)
+	expectEqual(t, plan, Plan{
+		Rounds:  []Round{{Done: done, Planned: []Step{{Task: Drive, Start: 10, End: 20}}}},
+		LeftOut: []LeftOut{{Farm: 0, Reason: NoTanker}},
+	})
+
+	d.Shifts[0].Overtime = 4
+	plan, err = Replan(context.Background(), d, situation, Options{})
+	expectEqual(t, err, nil)
+	expectEqual(t, plan.Stranded, []Stranded{{Place: 1}})
+}

@@ -1,0 +1,42 @@
+// Lets a shift that's under way finish on overtime. A late finish drives straight to a plant and
+// home, or straight home if the tank is empty.
+
+part of fleet
+
+// Returns the crew with its shift lengthened by any overtime that it may use.
+fn Outset.staying_on(self, crew: Crew) -> Crew {
+  if @situation.rounds[crew.shift].done.is_empty() { return crew }
+  Crew { ..crew, ends: @district.shifts[crew.shift].latest_end() }
+}
+
+// Returns a crew's late finishes, timed as if no other round were in the way. One of those may be
+// over within ordinary hours, since it only needs its overtime if it has to wait for a bay.
+fn Outset.late_finishes(self, crew: Crew) -> List<Choice> {
+  late = @staying_on(crew)
+  if late.ends == crew.ends or (crew.place == crew.yard and crew.aboard == 0) { return [] }
+  ways_home(@district, @sites, late).map(stops => {
+    steps = late.quickest_sheet(@district, @sites, stops) else panic("a way home can be driven")
+    @late_finish(late, stops, steps)
+  })
+}
+
+fn Outset.late_finish(self, crew: Crew, stops: [Int], take steps: List<Step>) -> Choice {
+  home = DriveHome { shift: crew.shift, steps }
+  Choice { crew, stops, setback: @overtime_for(home), drive_home: home }
+}
+
+fn Choice.is_late_finish(self) -> Bool { @drive_home?.shift == @crew.shift }
+
+// Times a late finish again, around the other shifts' turns.
+fn Outset.retimed(self, rota: Rota, choice: Choice) -> Choice? {
+  steps = try rota.quickest_sheet(@district, @sites, choice.crew, choice.stops)
+  @late_finish(choice.crew, choice.stops, steps)
+}
+
+fn Outset.overtime_for(self, home: DriveHome) -> Setback {
+  Setback {
+    shifts_on_overtime: 1,
+    minutes_late: home.ends() - @district.shifts[home.shift].hours.end,
+    late_work: home.steps.sum(step => if step.task is :rest { 0 } else { step.end - step.start }),
+  }
+}
