@@ -6,7 +6,7 @@ part of fleet
 const most_shared_exactly = 4
 
 // What a lack of time or bays costs the tankers. Less is better, and the first field counts most.
-data Setback {
+pub data Setback {
   litres_stranded: Int = 0,
   tankers_stranded: Int = 0,
   shifts_on_overtime: Int = 0,
@@ -29,16 +29,14 @@ fn Setback.plus(self, other: Setback) -> Setback {
   }
 }
 
-fn Fleet.setback(self, district: District) -> Setback {
-  Setback {
-    litres_stranded: @stranded.sum(report => report.litres),
-    tankers_stranded: @stranded.size,
-    shifts_passed: district.shifts.size - @crews.size,
-  }
+fn Setback.of_stranding(state: Handover, shifts: [Int]) -> Setback {
+  Setback { litres_stranded: state.litres, tankers_stranded: 1, shifts_passed: shifts.size }
 }
 
+fn Fleet.is_better_than(self, other: Fleet) -> Bool { total(@setbacks) < total(other.setbacks) }
+
 // A tanker whose best choices all need a bay, or a farm that another round could take.
-type Rival { choices: List<Choice>, if_stranded: Setback }
+type Rival { tanker: Int, choices: List<Choice>, if_stranded: Setback }
 
 fn Outset.rivals(self, rota: Rota) -> List<Rival> {
   unplaced = Set.of(@farms)
@@ -52,24 +50,15 @@ fn Outset.rivals(self, rota: Rota) -> List<Rival> {
         or choice.stops.any(stop => unplaced.has(stop) or rota.needs_turn(@sites[stop].task))
     })
 
-    if_stranded = Setback {
-      litres_stranded: state.litres,
-      tankers_stranded: 1,
-      shifts_passed: shifts.size,
-    }
-
-    if is_rival { found.push(Rival { choices, if_stranded }) }
+    if_stranded = Setback.of_stranding(state, shifts)
+    if is_rival { found.push(Rival { tanker, choices, if_stranded }) }
   }
 
   found
 }
 
-fn Fleet.has_crew_for(self, choice: Choice) -> Bool {
-  @crews.any(crew => crew.shift == choice.crew.shift)
-}
-
 fn Fleet.gives_each_its_best(self, rivals: [Rival]) -> Bool {
-  rivals.all(rival => @has_crew_for(rival.choices[0]))
+  rivals.all(rival => @setbacks[rival.tanker] <= rival.choices[0].setback)
 }
 
 fn Fleet.give_first_call(edit self, outset: Outset) {
@@ -96,7 +85,7 @@ fn Fleet.try_reserving(edit self, outset: Outset, first: Rota) {
   var reserved = copy first
   reserved.add_those_that_fit(@rota.turns)
   other = Fleet.around(outset, reserved)
-  if other.setback(outset.district) < @setback(outset.district) { self = other }
+  if other.is_better_than(self) { self = other }
 }
 
 // A rival is known by its position in the list.
@@ -156,9 +145,42 @@ fn Contest.try_every_order(self, sharing: Sharing, waiting: [Int], edit best: Sh
 }
 
 fn Contest.offers(self, rota: Rota, rival: Int) -> List<Offer> {
-  @rivals[rival].choices.filter_map(choice => {
-    turns = try rota.soonest_turns(@outset.district, @outset.sites, choice.crew, choice.stops)
-    Offer { rival, turns, setback: choice.setback }
+  var found = List<Offer>()
+  for choice in @rivals[rival].choices {
+    turns =
+      rota.soonest_turns(@outset.district, @outset.sites, choice.crew, choice.stops) else continue
+    if choice.is_late_finish() {
+      found.append(@late_offers(rota, rival, choice, turns))
+    } else {
+      found.push(Offer { rival, turns, setback: choice.setback })
+    }
+  }
+
+  found
+}
+
+// A late finish offers the turn that gets its driver home soonest. Because of a break, that may not
+// be the soonest turn, which leaves the most room for others, and then it offers both.
+fn Contest.late_offers(
+  self,
+  rota: Rota,
+  rival: Int,
+  choice: Choice,
+  soonest: [Turn],
+) -> List<Offer> {
+  Outset { district, sites, .. } = @outset
+  Choice { crew, stops, .. } = choice
+  quickest = rota.quickest_sheet(district, sites, crew, stops) else panic("it has a turn")
+  var sheets: List<List<Step>> = [quickest]
+  if rota.turns_in(crew.shift, quickest) != soonest {
+    var held = copy rota
+    for turn in soonest { held.add(turn) }
+    sheets.push(held.sheet(district, sites, crew, stops) else panic("it has a turn"))
+  }
+
+  sheets.map(steps => {
+    setback = @outset.overtime_for(DriveHome { shift: crew.shift, steps })
+    Offer { rival, turns: rota.turns_in(crew.shift, steps), setback }
   })
 }
 
@@ -167,7 +189,10 @@ fn Contest.offers(self, rota: Rota, rival: Int) -> List<Offer> {
 fn Contest.largest_first(self, nobody: Sharing, all: [Int]) -> Sharing {
   soonest =
     all.map(rival => @best_offer(nobody.rota, rival)?.over_at() else panic("a rival has a choice"))
-  latest = @rivals.map(rival => rival.choices[rival.choices.size - 1].crew.ends)
+  latest = @rivals.map(rival => {
+    rival.choices.map(choice => choice.crew.ends).max() else panic("a rival has a choice")
+  })
+
   var best = copy nobody, served = List<Int>()
   for next in all.sorted_by(rival => -@rivals[rival].if_stranded.litres_stranded) {
     queue = (copy served) + [next]

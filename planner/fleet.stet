@@ -19,6 +19,8 @@ pub data Fleet {
   rota: Rota,
   drives_home: List<DriveHome> = [],
   stranded: List<Stranded> = [],
+  // For each tanker.
+  setbacks: List<Setback> = [],
 }
 
 // The round of a shift that only finishes on overtime, or brings its milk home for a later shift to
@@ -79,7 +81,9 @@ fn Fleet.add(edit self, outset: Outset, tanker: Int) {
   var (state, shifts) = outset.standing(tanker)
   for shift in district.shifts_of(tanker) { @rota.release(shift) }
 
+  var setback: Setback? = none
   while outset.book_best(edit @rota, outset.choices(state, shifts, @unplaced)) is some(choice) {
+    if setback is none { setback = choice.setback }
     shifts.remove_range(0, choice.setback.shifts_passed + 1)
     if choice.drive_home is some(home) {
       @drives_home.push(home)
@@ -95,6 +99,7 @@ fn Fleet.add(edit self, outset: Outset, tanker: Int) {
     state = Handover { place: yard, free_at: choice.crew.ends }
   }
 
+  @setbacks.push(setback else Setback.of_stranding(state, shifts))
   is_broken = situation.broken_tankers.has(tanker)
   if is_broken or state.place != yard or state.litres > 0 {
     Handover { place, litres, farms, .. } = take state

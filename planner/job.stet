@@ -2,7 +2,7 @@
 
 import ./bays { Bays }
 import ./crew { Crew, Site }
-import ./fleet { DriveHome, Fleet, Outset }
+import ./fleet { DriveHome, Fleet, Outset, Setback }
 import ./rota { Rota }
 import /model/district { District, max_minutes }
 import /model/options { Options }
@@ -23,6 +23,8 @@ pub data Job {
   first_rota: Rota,
   drives_home: List<DriveHome>,
   stranded: List<Stranded>,
+  // For each tanker.
+  setbacks: List<Setback>,
   // For each crew, what each stop costs in minutes.
   stop_costs: List<List<Int>>,
 }
@@ -52,7 +54,7 @@ pub fn Job.new(district: District, situation: Situation, options: Options) -> Jo
   }
 
   farms = List.filled_by(district.farms.size, farm => farm).filter(farm => not is_collected[farm])
-  Fleet { crews, first_stops, rota: first_rota, drives_home, stranded, .. } =
+  Fleet { crews, first_stops, rota: first_rota, drives_home, stranded, setbacks, .. } =
     take Fleet.of(Outset(district, situation, sites, farms))
   stop_costs = crews.map(crew => stop_costs_for(district, situation, crew.shift, options))
   Job {
@@ -65,6 +67,7 @@ pub fn Job.new(district: District, situation: Situation, options: Options) -> Jo
     first_rota,
     drives_home,
     stranded,
+    setbacks,
     stop_costs,
   }
 }
@@ -85,11 +88,12 @@ pub fn Job.rescue_one(
     rota,
     drives_home: @drives_home,
     stranded: @stranded,
+    setbacks: @setbacks,
   }
 
   fleet = current.with_one_rescued(Outset(@district, @situation, @sites, @farms)) else return false
   (@crews, @first_stops, @first_rota) = (fleet.crews, fleet.first_stops, fleet.rota)
-  (@drives_home, @stranded) = (fleet.drives_home, fleet.stranded)
+  (@drives_home, @stranded, @setbacks) = (fleet.drives_home, fleet.stranded, fleet.setbacks)
   @stop_costs = @crews.map(crew => stop_costs_for(@district, @situation, crew.shift, options))
   true
 }

@@ -2,27 +2,47 @@
 
 part of fleet
 
-// Returns a fleet with less of a setback, if a tanker that's stranded or left for a later shift can
-// have a bay that's free, or else one that's only held for milk that's still at a farm. The other
-// crews keep their stops where they can.
+// Returns a fleet with less of a setback, if a tanker that's stranded, on overtime or left for a
+// later shift does better with a bay that's free, or else one that's only held for milk that's
+// still at a farm. The other crews keep their stops where they can.
 pub fn Fleet.with_one_rescued(self, outset: Outset) -> Fleet? {
   if not @rota.has_limit() { return none }
   wanted = outset.rivals(@rota)
-    .flat_map(rival => rival.choices.filter(choice => not @has_crew_for(choice)))
+    .flat_map(rival => rival.choices.filter(choice => choice.setback < @setbacks[rival.tanker]))
   if wanted.is_empty() { return none }
 
   current = Outset { ..outset, sheets: @sheets(outset) }
-  for held in [@rota, @turns_for_milk_aboard(outset)] {
+  for held in [@rota, @turns_to_get_home(outset, crew => crew.aboard > 0)] {
     for choice in wanted {
-      var reserved = copy held
-      if not reserved.book(outset.district, outset.sites, choice.crew, choice.stops) { continue }
-      reserved.add_those_that_fit(@rota.turns)
-      other = Fleet.around(current, reserved)
-      if other.setback(outset.district) < @setback(outset.district) { return other }
+      if @with_choice(current, held, choice) is some(better) { return better }
     }
   }
 
+  // An empty tanker may only get home by way of a farm and a bay. That turn isn't worth taking just
+  // to save overtime, but the next best may be.
+  spared = @turns_to_get_home(outset, crew => crew.legs(outset.district, outset.sites, []) is none)
+  for choice in wanted {
+    if @setbacks[outset.tanker_for(choice)].shifts_on_overtime == 0 { continue }
+    if @with_choice(current, spared, choice) is some(better) { return better }
+  }
+
   none
+}
+
+fn Outset.tanker_for(self, choice: Choice) -> Int { @district.shifts[choice.crew.shift].tanker }
+
+// Books a choice around the turns that other tankers hold, and starts again from those, if that
+// does better.
+fn Fleet.with_choice(self, outset: Outset, held: Rota, choice: Choice) -> Fleet? {
+  tanker = outset.tanker_for(choice)
+  var reserved = copy held
+  for shift in outset.district.shifts_of(tanker) { reserved.release(shift) }
+  booked = try outset.book_best(edit reserved, [choice])
+  if booked.setback >= @setbacks[tanker] { return none }
+
+  reserved.add_those_that_fit(@rota.turns)
+  other = Fleet.around(outset, reserved)
+  if other.is_better_than(self) { other } else { none }
 }
 
 // Returns each crew's stops as its sheet. Any other shift keeps its own, less the farms on those.
@@ -38,16 +58,19 @@ fn Fleet.sheets(self, outset: Outset) -> List<List<Task>> {
   sheets
 }
 
-// A loaded crew needs its first unload, and the others only if it can't go straight home from
-// there.
-fn Fleet.turns_for_milk_aboard(self, outset: Outset) -> Rota {
+// Returns the turns that some crews can't do without. Each needs its first unload, and the others
+// only if it can't go straight home from there. A late finish keeps its turn too.
+fn Fleet.turns_to_get_home(self, outset: Outset, is_counted: fn(Crew) -> Bool) -> Rota {
   Outset { district, situation, sites, .. } = outset
   var held = Rota(district, situation.rounds)
+  for home in @drives_home {
+    for turn in @rota.turns_of(home.shift) { held.add(turn) }
+  }
+
   for at, crew in @crews {
-    if crew.aboard == 0 { continue }
+    if not is_counted(crew) { continue }
     stops = @first_stops[at]
-    first =
-      stops.find_where(stop => sites[stop].task is :unload(_)) else panic("a round ends empty")
+    first = stops.find_where(stop => sites[stop].task is :unload(_)) else continue
     turns = match @rota.sheet(district, sites, crew, stops[..=first]) {
       some(steps) => @rota.turns_in(crew.shift, steps)
       none => @rota.turns_of(crew.shift)

@@ -18,7 +18,7 @@ const cold = 0.1
 
 // Returns the best draft found by the time that the iterations run out or `watch` returns false.
 // Any report may be the last, so the best draft is settled before each one. If that rescues a
-// tanker, the job gains its crews.
+// tanker, the job's crews change.
 pub fn improve(
   edit job: Job,
   take first: Draft,
@@ -39,6 +39,9 @@ pub fn improve(
       }
 
       if not watch(best.draft.progress(job, done)) or done == iterations { break }
+
+      // A rescue may have given the last crews' hours to late finishes.
+      if job.crews.is_empty() { break }
 
       if done == cooling.from + cooling.length {
         cooling = cooling.next(iterations, best.draft.driving_per_farm(job))

@@ -195,3 +195,52 @@ test "an unload on overtime waits for a booking that begins after every shift ha
   district.plants[0].bookings.push(span(310, 330))
   expect sheets(loaded_at_a(district)) == [[drive(0, 270, 290), unload(3000, 330)]]
 }
+
+const collect_b: List<Step> = [drive(2, 240, 270), pickup(b, 2, 270, 4000)]
+
+// The plant has one bay. A second tanker's shift ends at 350, and only that one has overtime.
+fn one_bay(first_ends: Minute, overtime: Minutes) -> District {
+  var district = late_shift(first_ends, 0)
+  district.plants[0].bays = 1
+  district.tankers.push(district.tankers[0])
+  district.shifts.push(Shift { ..shift_of(1, 240, 350), overtime })
+  district
+}
+
+fn both_loaded(district: District, first_sheet: [Step] = []) -> Plan {
+  rounds: List<Round> = [Round { done: collect_a, planned: first_sheet }, Round { done: collect_b }]
+  replanned(district, Situation { now: 280, rounds })
+}
+
+test "a driver waits for the bay on overtime, if another tanker would be stranded" {
+  expect sheets(both_loaded(one_bay(350, 10)))
+    == [[drive(0, 280, 300), unload(3000, 300)], [drive(0, 280, 310), unload(4000, 330)]]
+
+  found = both_loaded(one_bay(350, 9))
+  expect found.rounds[1].planned == [drive(0, 280, 310), unload(4000, 310)]
+  expect found.stranded == [stranded_at_a]
+}
+
+test "the first to arrive gives way, if that saves the other's overtime" {
+  expect sheets(both_loaded(one_bay(370, 10)))
+    == [[drive(0, 280, 300), unload(3000, 340)], [drive(0, 280, 310), unload(4000, 310)]]
+}
+
+test "a printed sheet gives up a bay that would cause overtime, or add to it" {
+  var district = one_bay(340, 100)
+  district.shifts[1].hours.end = each(340, 300)
+  sheet: List<Step> = [pickup(a, 1, 280, 3000), drive(0, 290, 310), unload(3000, 310)]
+  rounds: List<Round> = [Round { done: collect_a[..1], planned: sheet }, Round { done: collect_b }]
+  found = replanned(district, Situation { now: 280, rounds })
+  expect sheets(found) == [[drive(0, 280, 300)], [drive(0, 280, 310), unload(4000, 310)]]
+  expect reasons(found) == [(a, :no_room)]
+}
+
+test "a loaded tanker drops a farm that would make another's driver stay longer" {
+  // With the farm, the first tanker would hold the bay until 340.
+  var district = one_bay(340, 100)
+  district.farms.push(farm_at(1))
+  found = both_loaded(district, [pickup(2, 1, 280), drive(0, 290, 310), unload(4000, 310)])
+  expect sheets(found)
+    == [[drive(0, 280, 300), unload(3000, 300)], [drive(0, 280, 310), unload(4000, 330)]]
+}
