@@ -3,15 +3,18 @@
 // The planner's answers are checked against these, so they share no logic with it. Keep them
 // plain, even where that's slow.
 
+part overtime
+
 import ./crowding { unloads_in }
 import ./district { BreakRule, District, Farm, Plant, Shift }
 import ./left_out
 import ./terms { aboard_after, driven_after, duty_after, is_full_break, is_in_time }
-import ./timetable { Plan, Round, Situation, Step }
+import ./timetable { Plan, Round, Situation, Step, Task }
 import ./trial { Start }
 
 pub fn is_sound(district: District, situation: Situation, plan: Plan) -> Bool {
   if not keeps_to_the_bays(district.plants, plan.rounds) { return false }
+  if not keeps_to_the_hours(district.shifts, plan.rounds) { return false }
   farms = farms_as_left(district, situation)
 
   // A changed district needs its own copy of the travel table, which can be large.
@@ -38,8 +41,7 @@ fn farms_as_left(district: District, situation: Situation) -> List<Farm> {
 
 // From here on, a farm's litres are those that are left.
 fn keeps_rules(district: District, situation: Situation, plan: Plan) -> Bool {
-  plan.rounds.size == district.shifts.size
-    and respects_the_past(district, situation, plan)
+  respects_the_past(district, situation, plan)
     and accounts_for_every_farm(district, plan)
     and plan.left_out.map(entry => left_out.lost_at(district.farms[entry.farm])).is_sorted()
     and plan.stranded.all(report => 0 <= report.tanker < district.tankers.size)
@@ -51,11 +53,16 @@ fn keeps_rules(district: District, situation: Situation, plan: Plan) -> Bool {
 
 // Without this, a plan could keep every other rule by doing nothing.
 fn does_what_it_can(district: District, plan: Plan, starts: [Start]) -> Bool {
-  first_calls = starts.flat_map(start => unloads_for_milk_aboard(district, plan, start))
+  first_calls = starts
+    .filter(start => start.aboard > 0)
+    .flat_map(start => unloads_to_get_home(district, plan, start))
   var available = List<Start>()
   for start in starts {
     planned = plan.rounds[start.shift].planned
-    if is_on_overtime(district.shifts[start.shift], planned) { continue }
+    if is_on_overtime(district.shifts[start.shift], planned) {
+      if not is_last_resort(district, plan, starts, start) { return false }
+      continue
+    }
 
     // No tanker is stranded for the sake of milk that's still at a farm.
     queued = if start.aboard > 0 and is_stranded(district, plan, start) {
@@ -75,16 +82,18 @@ fn does_what_it_can(district: District, plan: Plan, starts: [Start]) -> Bool {
       available.push(start)
     } else if can_bring_milk_home(district, queued) {
       return false
+    } else if is_stranded(district, plan, start)
+        and can_get_home(district, staying_on(plan, queued)) {
+      return false
     }
   }
 
   has_good_reasons(district, plan, available)
 }
 
-// A round that begins loaded needs its first unload, and the others only if it couldn't drive
-// straight home from that one.
-fn unloads_for_milk_aboard(district: District, plan: Plan, start: Start) -> List<Step> {
-  if start.aboard == 0 { return [] }
+// A round that couldn't simply drive home needs its first unload, and the others only if it
+// couldn't drive straight home from that one.
+fn unloads_to_get_home(district: District, plan: Plan, start: Start) -> List<Step> {
   round = plan.rounds[start.shift]
   at = round.planned.find_where(step => step.task is :unload(_)) else return []
   first = round.planned[at]
@@ -113,10 +122,6 @@ fn behind_other_rounds(district: District, plan: Plan, start: Start) -> Start {
   behind(district, plan, start, unloads)
 }
 
-fn is_on_overtime(shift: Shift, planned: [Step]) -> Bool {
-  planned.any(step => step.end > shift.hours.end)
-}
-
 // A break may come before it.
 fn is_only_a_drive(steps: [Step]) -> Bool {
   steps.map(step => step.task) is [:drive] | [:rest, :drive]
@@ -129,12 +134,18 @@ fn can_bring_milk_home(district: District, start: Start) -> Bool {
   if start.aboard == 0 or start.place == yard { return false }
 
   // The load makes no difference to the drive.
-  if not trial.can_drive(district, Start { ..start, aboard: 0 }, []) { return false }
+  home = trial.soonest_home(district, Start { ..start, aboard: 0 }, []) else return false
+  can_hand_over(district, start, home)
+}
 
+// Says whether a later shift can drive a start's milk straight to a plant and home, if the tanker
+// is at the yard from this minute.
+fn can_hand_over(district: District, start: Start, home: Int) -> Bool {
+  yard = district.tanker_of(start.shift).yard
   shifts = district.shifts_of(district.shifts[start.shift].tanker)
   at = shifts.find(start.shift) else panic("a shift is one of its tanker's")
   shifts[at + 1..].any(shift => {
-    time = district.shifts[shift].hours.start
+    time = max(district.shifts[shift].hours.start, home)
     later = Start {
       shift,
       place: yard,
@@ -275,7 +286,7 @@ fn is_round_drivable(
 
 // Says whether a tanker can take this step next, given all that it has done before.
 fn is_possible(district: District, shift: Shift, before: [Step], step: Step) -> Bool {
-  if not (shift.hours.start <= step.start <= step.end <= shift.latest_end()) { return false }
+  if not (shift.hours.start <= step.start <= step.end) { return false }
   if before.last() is some(previous) and step.start < previous.end { return false }
   if not (0 <= step.place < district.travel.size) { return false }
   if step.is_cut_short { return false }

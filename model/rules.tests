@@ -592,3 +592,92 @@ test "milk is brought home just when its shift has no bay, and a later one has" 
     }
   })
 }
+
+// That tanker's shift ends sooner, and it unloads from this minute on overtime.
+fn Case.finish_late(edit self, ends: Minute, overtime: Minutes, start: Minute = 110) {
+  @strand_first_tanker()
+  (@district.shifts[0].hours.end, @district.shifts[0].overtime) = (ends, overtime)
+  @plan.stranded.clear()
+  @plan.rounds[0].planned = [drive(0, 60, 110), unload(start, 1000)]
+}
+
+test "overtime can be used up but not passed, and a tanker isn't stranded if it's enough" {
+  overtime = each(29, 30)
+  expect (overtime == 30) == is_sound_after((edit c) => c.finish_late(100, overtime))
+  expect (overtime == 29) == is_sound_after((edit c) => {
+    c.strand_first_tanker()
+    c.district.shifts[0] = Shift { ..shift_of(0, 0, 100), overtime }
+  })
+}
+
+test "a round on overtime has no needless wait, no detour and no farm" {
+  expect not is_sound_after((edit c) => c.finish_late(each(100, 130), 100, start: 111))
+  expect not is_sound_after((edit c) => {
+    c.finish_late(100, 100)
+    c.plan.rounds[0].planned = [drive(1, 60, 100), drive(0, 100, 110), unload(110, 1000)]
+  })
+
+  expect not is_sound_after((edit c) => {
+    c.collect_first_farm(1000)
+    c.district.shifts[0] = Shift { ..shift_of(0, 0, each(20, 149)), overtime: 200 }
+  })
+}
+
+test "a round on overtime takes the soonest plant, and then the one with the least work" {
+  // The plan is home at 135, after 70 minutes of work.
+  (opens, unloading, is_better) =
+    each((114, 20, true), (115, 20, false), (116, 19, true), (117, 19, false))
+  expect is_better != is_sound_after((edit c) => {
+    c.finish_late(100, 100, start: 115)
+    c.district.plants[0].hours[0].start = 115
+    c.district.plants.push(Plant { place: 0, unloading, hours: [span(opens, 1440)] })
+  })
+}
+
+test "a driver may stay on for other milk that's aboard, but not for milk at a farm" {
+  (ends, is_aboard) = (each(100, 130), each(true, false))
+  expect is_aboard == is_sound_after((edit c) => {
+    c.finish_late(ends, 100, start: 111)
+    c.share_the_bay(91)
+    if is_aboard { c.load_second_tanker() }
+  })
+}
+
+// The first tanker gets a shift from minute 600, which unloads if the first shift doesn't.
+fn Case.add_later_shift(edit self, ends: Minute, unloads: Bool) {
+  @district.shifts.push(Shift { ..shift_of(0, 600, ends), overtime: 100 })
+  @situation.rounds.push(Round {})
+  @plan.rounds.push(Round {})
+  if unloads {
+    _ = @plan.rounds[0].planned.pop()
+    @plan.rounds[1].planned.push(unload(600, 1000))
+  }
+}
+
+test "milk is left for a later shift unless its driver is late anyway, and has time to unload" {
+  (ends, overtime, is_right) = each((110, 100, true), (109, 21, false), (109, 20, true))
+  is_left = each(true, false)
+  expect (is_left == is_right) == is_sound_after((edit c) => {
+    c.finish_late(ends, overtime)
+    c.add_later_shift(620, is_left)
+  })
+}
+
+test "a tanker isn't stranded if overtime could bring its milk home" {
+  overtime = each(9, 10)
+  expect (overtime == 9) == is_sound_after((edit c) => {
+    c.strand_first_tanker()
+    c.district.shifts[0] = Shift { ..shift_of(0, 0, 100), overtime }
+    c.add_later_shift(620, false)
+  })
+}
+
+test "at the yard, only the shift that's under way stays on, and only if no later one has time" {
+  (ends, is_left) = (each(619, 620), each(true, false))
+  expect (is_left == (ends == 620)) == is_sound_after((edit c) => {
+    c.finish_late(100, 100)
+    c.situation.rounds[0].done.push(c.plan.rounds[0].planned.remove(0))
+    c.plan.rounds[0].done = c.situation.rounds[0].done
+    c.add_later_shift(ends, is_left)
+  })
+}

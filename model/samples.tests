@@ -116,6 +116,16 @@ pub fn with_few_bays(seed: Int, take district: District) -> District {
   limited
 }
 
+// Gives most of a district's shifts some overtime.
+pub fn with_overtime(seed: Int, longest: Int, take district: District) -> District {
+  var rng = random.new(seed + 2), changed = district
+  for edit shift in changed.shifts {
+    if rng.chance(0.8) { shift.overtime = rng.between(1, longest) }
+  }
+
+  changed
+}
+
 fn any_span(edit rng: random.Rng, longest: Int) -> Span {
   start = rng.between(-50, 600)
   span(start, start + rng.below(longest))

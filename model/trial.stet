@@ -17,6 +17,8 @@ pub data Start {
   on_duty_from: Int? = none,
   // For each plant, when it has no bay for this shift. If it's none, bays don't count.
   full_spans: List<List<Span>>? = none,
+  // Whether the driver may use the shift's overtime.
+  stays_on: Bool = false,
 }
 
 // Which of the sites' limits on time apply. Lifting them shows why a farm can't be served.
@@ -93,6 +95,10 @@ pub fn soonest_home(
 // What the chores have to fit into.
 type Day { district: read District, shift: read Shift, start: read Start, limits: Limits }
 
+fn Day.ends(self) -> Int {
+  if @start.stays_on { @shift.latest_end() } else { @shift.hours.end }
+}
+
 // Tries every way of cutting the chores into stretches, with a break between each and the next.
 fn Day.soonest_end(self, chores: [Chore]) -> Int? {
   start = @start
@@ -120,7 +126,7 @@ fn Day.soonest_end(self, chores: [Chore]) -> Int? {
   }
 
   end = try ends[chores.size]
-  if end <= @shift.hours.end { end } else { none }
+  if end <= @ends() { end } else { none }
 }
 
 // Returns the soonest that a rested driver can finish these chores without another break.
@@ -157,7 +163,7 @@ fn Day.end_without_breaks(self, chores: [Chore], from: Int) -> Int? {
     }
 
     time += chore.minutes
-    if time > @shift.hours.end { return none }
+    if time > @ends() { return none }
   }
 
   time

@@ -5,6 +5,7 @@ import /model/left_out { lost_at }
 import /model/options { Options }
 import /model/samples {
   awkward, cut_short, drive, pickup, rest, shift_of, span, unload, valley, with_few_bays,
+  with_overtime,
 }
 import /model/timetable { LeftOut, Plan, Round, Situation, Step, Stranded }
 
@@ -165,10 +166,12 @@ fn expect_sound_day(
   iterations: u8,
   cuts_short: Bool = false,
   has_few_bays: Bool = false,
+  has_overtime: Bool = false,
 ) {
   options = Options { iterations }
   var rng = random.new(seed), district = awkward(seed, farms, tankers), now = -50
   if has_few_bays { district = with_few_bays(seed, district) }
+  if has_overtime { district = with_overtime(seed, 300, district) }
   var plan = milkround.plan(district, options, _ => true), broken = List<Int>()
   for _ in 0..4 {
     now += rng.below(200)
@@ -231,6 +234,11 @@ test "a day whose visits are often cut short always gets a sound plan" (seed: u3
 test "a day with few bays, and late bookings, always gets a sound plan" (seed: u32) {
   expect_sound_day(seed, 20, 8, 0, cuts_short: true, has_few_bays: true)
   expect_sound_day(seed, 15, 4, 50, has_few_bays: true)
+}
+
+test "a day with overtime always gets a sound plan" (seed: u32) {
+  expect_sound_day(seed, 20, 8, 0, cuts_short: true, has_few_bays: true, has_overtime: true)
+  expect_sound_day(seed, 15, 4, 50, has_few_bays: seed % 2 == 0, has_overtime: true)
 }
 
 test "a farm isn't left out just because it can't be inserted" {
