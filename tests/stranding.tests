@@ -1,11 +1,11 @@
-// Compares the litres that a replan strands with trying each unload at every minute. The minutes
-// are judged without the planner.
+// Compares what a replan strands, and its shifts on overtime, with trying each unload at every
+// minute. The minutes are judged without the planner.
 
 import random
 import /milkround
 import /model/district { BreakRule, District, Farm, Minutes, Plant, Shift, Span, Tanker }
 import /model/options { Options }
-import /model/samples { drive, farm_at, pickup, span }
+import /model/samples { drive, farm_at, pickup, span, with_overtime }
 import /model/timetable { Round, Situation, Step, Task }
 import /model/trial { Start }
 
@@ -67,29 +67,40 @@ fn any_breaks(edit rng: random.Rng) -> BreakRule {
   }
 }
 
-// A plant, and when an unload is there.
-type Slot = (Int, Span)
+// A plant, when an unload is there, and whether that takes overtime.
+type Slot = (Int, Span, Bool)
 
-// Returns each unload by which a tanker could get home empty, if there were no limit on bays.
-fn slots_for(district: District, start: Start) -> List<Slot> {
-  var drivers: List<Start> = [start]
-  if trial.can_drive(district, Start { ..start, aboard: 0 }, []) {
-    place = district.tanker_of(start.shift).yard
-    for shift in district.shifts_of(start.shift) {
-      time = district.shifts[shift].hours.start
-      if time > 0 {
-        drivers.push(Start { shift, place, time, aboard: start.aboard })
-      }
+// Returns who could unload a tanker, each with whether that takes overtime.
+fn drivers_for(district: District, start: Start) -> List<(Start, Bool)> {
+  // A tanker's first shift is the one that loaded it.
+  shifts = district.shifts_of(start.shift)
+  late = Start { ..start, shift: shifts[0], driven: 1, on_duty_from: -2, stays_on: true }
+  var drivers: List<(Start, Bool)> = [(start, false), (late, true)]
+  home = trial.soonest_home(district, Start { ..start, aboard: 0, stays_on: true }, [])
+    else return drivers
+  place = district.tanker_of(start.shift).yard
+  for shift in shifts {
+    begins = district.shifts[shift].hours.start
+    if begins > 0 {
+      later = Start { shift, place, time: max(begins, home), aboard: start.aboard }
+      drivers.push((later, home > district.shifts[start.shift].hours.end))
     }
   }
 
+  drivers
+}
+
+// Returns each unload by which a tanker could get home empty, if there were no limit on bays.
+fn slots_for(district: District, start: Start) -> List<Slot> {
+  drivers = drivers_for(district, start).sorted_by(((_, is_late)) => is_late)
   var slots = List<Slot>(), pinned = copy district
   for index, plant in district.plants {
     for minute in plant.hours[0].start..=plant.hours[0].end - plant.unloading {
       turn = span(minute, minute + plant.unloading)
       pinned.plants[index].hours = [turn]
-      if drivers.any(driver => trial.can_drive(pinned, driver, [:unload(index)])) {
-        slots.push((index, turn))
+      if drivers.first_where(((driver, _)) => trial.can_drive(pinned, driver, [:unload(index)]))
+          is some((_, is_late)) {
+        slots.push((index, turn, is_late))
       }
     }
   }
@@ -97,13 +108,13 @@ fn slots_for(district: District, start: Start) -> List<Slot> {
   slots
 }
 
-// Each load is some litres and their slots. Returns the fewest that are stranded, or `limit` if
-// that's no more. A slot that's tried is added to the plant's bookings.
-fn fewest_stranded(edit plants: List<Plant>, loads: [(Int, List<Slot>)], limit: Int) -> Int {
+// Each load is the cost of stranding it, and its slots. Overtime costs 1. Returns the least cost,
+// or `limit` if that's no more. A slot that's tried is added to the plant's bookings.
+fn least_cost(edit plants: List<Plant>, loads: [(Int, List<Slot>)], limit: Int) -> Int {
   if loads.is_empty() or limit <= 0 { return min(limit, 0) }
-  (litres, slots) = loads[0]
-  var fewest = limit
-  for (index, turn) in slots {
+  (if_stranded, slots) = loads[0]
+  var least = limit
+  for (index, turn, is_late) in slots {
     if any t in turn.start..turn.end {
       plants[index].bookings.count(other => other.start <= t < other.end) >= plants[index].bays
     } {
@@ -111,11 +122,11 @@ fn fewest_stranded(edit plants: List<Plant>, loads: [(Int, List<Slot>)], limit: 
     }
 
     plants[index].bookings.push(turn)
-    fewest = fewest_stranded(edit plants, loads[1..], fewest)
+    least = Int(is_late) + least_cost(edit plants, loads[1..], least - Int(is_late))
     _ = plants[index].bookings.pop()
   }
 
-  litres + fewest_stranded(edit plants, loads[1..], fewest - litres)
+  if_stranded + least_cost(edit plants, loads[1..], least - if_stranded)
 }
 
 fn litres_stranded(district: District, situation: Situation, iterations: Int = 0) -> Int {
@@ -127,7 +138,7 @@ fn litres_stranded(district: District, situation: Situation, iterations: Int = 0
 fn optimum(district: District, starts: [Start]) -> (Int, Int) {
   loads = starts.map(start => (start.aboard, slots_for(district, start)))
   var plants = copy district.plants
-  fewest = fewest_stranded(edit plants, loads, starts.sum(start => start.aboard))
+  fewest = least_cost(edit plants, loads, starts.sum(start => start.aboard))
   (fewest, loads.sum(((litres, slots)) => litres * Int(slots.is_empty())))
 }
 
@@ -156,12 +167,7 @@ test "six tankers seldom strand more than the fewest" {
   expect missed <= 4
 }
 
-// `replan` also panics if a stranded tanker could have a bay that's held for milk at a farm.
-test "farms and printed sheets never add to the litres that are stranded" (seed: u32) {
-  var rng = random.new(seed)
-  var (district, situation, _) = rush(seed, rng.between(2, 8))
-  without_farms = litres_stranded(district, situation)
-
+fn add_printed_farms(edit district: District, edit situation: Situation, edit rng: random.Rng) {
   for _ in 0..rng.between(1, 8) {
     edit sheet = situation.rounds[rng.below(district.shifts.size)].planned
     sheet.push(pickup(district.farms.size, 0, 0))
@@ -178,6 +184,61 @@ test "farms and printed sheets never add to the litres that are stranded" (seed:
       spoils_at: rng.below(40),
     })
   }
+}
 
+// `replan` also panics if a stranded tanker could have a bay that's held for milk at a farm.
+test "farms and printed sheets never add to the litres that are stranded" (seed: u32) {
+  var rng = random.new(seed)
+  var (district, situation, _) = rush(seed, rng.between(2, 8))
+  without_farms = litres_stranded(district, situation)
+  add_printed_farms(edit district, edit situation, edit rng)
   expect litres_stranded(district, situation, each(0, 200)) <= without_farms
+}
+
+fn late_rush(seed: Int, tankers: Int) -> (District, Situation, List<Start>) {
+  (district, situation, starts) = rush(seed, tankers)
+  (with_overtime(seed, 25, district), situation, starts)
+}
+
+// Returns the litres and the tankers that a replan strands, and its shifts on overtime.
+fn outcome(district: District, situation: Situation, iterations: Int = 0) -> (Int, Int, Int) {
+  plan = milkround.replan(district, situation, Options { iterations }, _ => true)
+  var late = 0
+  for shift, round in plan.rounds {
+    late += Int(round.planned.any(step => step.end > district.shifts[shift].hours.end))
+  }
+
+  (plan.stranded.sum(report => report.litres), plan.stranded.size, late)
+}
+
+// There are fewer than ten tankers, so each count has its own digit of the cost.
+fn best_outcome(district: District, starts: [Start]) -> (Int, Int, Int) {
+  loads = starts.map(start => (100 * start.aboard + 10, slots_for(district, start)))
+  var plants = copy district.plants
+  cost = least_cost(edit plants, loads, loads.sum(load => load.0))
+  (cost / 100, cost / 10 % 10, cost % 10)
+}
+
+test "up to four tankers strand the least, and then have the fewest shifts on overtime" {
+  set_time_limit(120s)
+  (tankers, days) = each((2, 3000), (3, 1000), (4, 200))
+  var late = 0
+  for seed in 0..days {
+    (district, situation, starts) = late_rush(seed, tankers)
+    best = best_outcome(district, starts)
+    expect (seed, outcome(district, situation)) == (seed, best)
+    late += Int(best.2 > 0)
+  }
+
+  expect late > days / 10
+}
+
+test "farms and printed sheets never put more shifts on overtime, unless that strands less" (
+  seed: u32,
+) {
+  var rng = random.new(seed)
+  var (district, situation, _) = late_rush(seed, rng.between(2, 8))
+  without_farms = outcome(district, situation)
+  add_printed_farms(edit district, edit situation, edit rng)
+  expect outcome(district, situation, each(0, 200)) <= without_farms
 }
