@@ -61,15 +61,29 @@ fn Fleet.gives_each_its_best(self, rivals: [Rival]) -> Bool {
   rivals.all(rival => @setbacks[rival.tanker] <= rival.choices[0].setback)
 }
 
-fn Fleet.give_first_call(edit self, outset: Outset) {
-  @share_out(outset)
-  if @gives_each_its_best(outset.rivals(@rota)) { return }
+fn Fleet.with_first_call(outset: Outset, printed: Rota) -> Fleet {
+  var fleet = Fleet.shared_out(outset, printed)
+  if fleet.gives_each_its_best(outset.rivals(fleet.rota)) { return fleet }
 
   // A sheet is sometimes a tanker's only way to a plant, but it can also lead the heuristic astray.
   straight = Outset { ..outset, sheets: outset.sheets.map(_ => List<Task>()) }
-  var unprinted = Fleet.around(straight, Rota(outset.district, outset.situation.rounds))
-  unprinted.share_out(straight)
-  @try_reserving(outset, unprinted.rota)
+  unprinted = Fleet.shared_out(straight, Rota(outset.district, outset.situation.rounds))
+  fleet.try_reserving(outset, unprinted.rota)
+  fleet
+}
+
+// Offering overtime from the start could lead the heuristic to use more than it needs. So the bays
+// are shared out without any first, and overtime only has to improve on that.
+fn Fleet.shared_out(outset: Outset, reserved: Rota) -> Fleet {
+  on_time = Outset { ..outset, has_overtime: false }
+  var fleet = Fleet.around(on_time, reserved)
+  fleet.share_out(on_time)
+  if outset.has_overtime and fleet.stranded.any(report => not report.is_broken) {
+    fleet.try_reserving(outset, fleet.rota)
+    fleet.share_out(outset)
+  }
+
+  fleet
 }
 
 // Rescues come first, since a contest may upset more of the printed sheets.

@@ -42,11 +42,14 @@ pub data Outset {
   farms: [Int],
   // For each shift, what's left of its sheet.
   sheets: List<List<Task>>,
+  // If this is false, no shift stays on.
+  has_overtime: Bool,
 }
 
 pub fn Outset.new(district: District, situation: Situation, sites: [Site], farms: [Int]) -> Outset {
   sheets = situation.rounds.map(round => round.planned.map(step => step.task))
-  Outset { district, situation, sites, farms, sheets }
+  has_overtime = district.shifts.any(shift => shift.overtime > 0)
+  Outset { district, situation, sites, farms, sheets, has_overtime }
 }
 
 pub fn Fleet.of(outset: Outset) -> Fleet {
@@ -55,9 +58,11 @@ pub fn Fleet.of(outset: Outset) -> Fleet {
     printed.add_those_that_fit(printed.turns_in(shift, round.planned))
   }
 
-  var fleet = Fleet.around(outset, printed)
-  if printed.has_limit() { fleet.give_first_call(outset) }
-  fleet
+  if printed.has_limit() {
+    Fleet.with_first_call(outset, printed)
+  } else {
+    Fleet.around(outset, printed)
+  }
 }
 
 // Starts each tanker in turn, without taking a bay that's reserved for another. A reservation may

@@ -5,7 +5,7 @@ part of fleet
 
 // Returns the crew with its shift lengthened by any overtime that it may use.
 fn Outset.staying_on(self, crew: Crew) -> Crew {
-  if @situation.rounds[crew.shift].done.is_empty() { return crew }
+  if not @has_overtime or @situation.rounds[crew.shift].done.is_empty() { return crew }
   Crew { ..crew, ends: @district.shifts[crew.shift].latest_end() }
 }
 

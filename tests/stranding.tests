@@ -242,3 +242,12 @@ test "farms and printed sheets never put more shifts on overtime, unless that st
   add_printed_farms(edit district, edit situation, edit rng)
   expect outcome(district, situation, each(0, 200)) <= without_farms
 }
+
+test "with many tankers too, overtime is only used if that strands less" {
+  set_time_limit(120s)
+  for seed in 0..300 {
+    (district, situation, _) = rush(seed, 5 + seed % 6)
+    offered = outcome(with_overtime(seed, 25, district), situation)
+    expect (seed, offered) <= (seed, outcome(district, situation))
+  }
+}
