@@ -244,3 +244,30 @@ test "a loaded tanker drops a farm that would make another's driver stay longer"
   expect sheets(found)
     == [[drive(0, 280, 300), unload(3000, 300)], [drive(0, 280, 310), unload(4000, 330)]]
 }
+
+test "a driver stays on sooner than strand an empty tanker that only gets home by its sheet" {
+  // The first tanker's road home from A is shut, and its sheet goes by a farm at B's place.
+  var district = one_bay(365, 100)
+  district.travel[1][0] = 999
+  district.farms.push(farm_at(2))
+  sheet: List<Step> = [drive(2, 280, 295), pickup(2, 2, 295), drive(0, 305, 335), unload(1000, 335)]
+  rounds: List<Round> = [Round { done: collect_a[..1], planned: sheet }, Round { done: collect_b }]
+  expect sheets(replanned(district, Situation { now: 280, rounds }))
+    == [sheet, [drive(0, 280, 310), rest(0, 310, 365), unload(4000, 365)]]
+}
+
+test "a driver is let off overtime when another tanker no longer needs the bay" {
+  // The first tanker can only get to a second plant by way of a farm that's on no sheet.
+  var district = one_bay(350, 10)
+  district.farms.push(Farm { ..farm_at(3), litres: 0 })
+  district.plants.push(Plant { place: 4, unloading: 30, hours: [span(0, 1440)] })
+  district.travel = [
+    [0, 20, 30, 99, 99],
+    [20, 0, 15, 5, 99],
+    [30, 15, 0, 99, 99],
+    [99, 99, 99, 0, 5],
+    [5, 99, 99, 99, 0],
+  ]
+
+  expect sheets(both_loaded(district))[1] == [drive(0, 280, 310), unload(4000, 310)]
+}
