@@ -33,25 +33,28 @@ fn Setback.of_stranding(state: Handover, shifts: [Int]) -> Setback {
   Setback { litres_stranded: state.litres, tankers_stranded: 1, shifts_passed: shifts.size }
 }
 
-fn Fleet.is_better_than(self, other: Fleet) -> Bool { total(@setbacks) < total(other.setbacks) }
-
-// A tanker whose best choices all need a bay, or a farm that another round could take.
+// A tanker that competes for the bays.
 type Rival { tanker: Int, choices: List<Choice>, if_stranded: Setback }
 
+fn Outset.rival(self, tanker: Int, unplaced: Set<Int>) -> Rival {
+  (state, shifts) = @standing(tanker)
+  choices = @choices(state, shifts, unplaced)
+  Rival { tanker, choices, if_stranded: Setback.of_stranding(state, shifts) }
+}
+
+// Returns the tankers whose best choices all need a bay, or a farm that another round could take.
 fn Outset.rivals(self, rota: Rota) -> List<Rival> {
   unplaced = Set.of(@farms)
   var found = List<Rival>()
   for tanker in 0..@district.tankers.size {
-    (state, shifts) = @standing(tanker)
-    choices = @choices(state, shifts, unplaced)
-    least = choices.first()?.setback else continue
-    is_rival = choices.all(choice => {
+    rival = @rival(tanker, unplaced)
+    least = rival.choices.first()?.setback else continue
+    is_rival = rival.choices.all(choice => {
       choice.setback > least
         or choice.stops.any(stop => unplaced.has(stop) or rota.needs_turn(@sites[stop].task))
     })
 
-    if_stranded = Setback.of_stranding(state, shifts)
-    if is_rival { found.push(Rival { tanker, choices, if_stranded }) }
+    if is_rival { found.push(rival) }
   }
 
   found
@@ -66,11 +69,12 @@ fn Fleet.with_first_call(outset: Outset, printed: Rota) -> Fleet {
   if fleet.gives_each_its_best(outset.rivals(fleet.rota)) { return fleet }
 
   // A sheet is sometimes a tanker's only way to a plant, but it can also lead the heuristic astray.
-  straight = Outset { ..outset, sheets: outset.sheets.map(_ => List<Task>()) }
-  unprinted = Fleet.shared_out(straight, Rota(outset.district, outset.situation.rounds))
+  unprinted = Fleet.shared_out(outset.unprinted(), Rota(outset.district, outset.situation.rounds))
   fleet.try_reserving(outset, unprinted.rota)
   fleet
 }
+
+fn Outset.unprinted(self) -> Outset { Outset { ..self, sheets: @sheets.map(_ => List<Task>()) } }
 
 // Offering overtime from the start could lead the heuristic to use more than it needs. So the bays
 // are shared out without any first, and overtime only has to improve on that.
@@ -94,12 +98,16 @@ fn Fleet.share_out(edit self, outset: Outset) {
   @try_reserving(outset, Contest { outset, rivals }.best_sharing().rota)
 }
 
-// Starts again with these turns reserved first, if that does better.
 fn Fleet.try_reserving(edit self, outset: Outset, first: Rota) {
+  if @with_reserved(outset, first) is some(better) { self = better }
+}
+
+// Starts again with these turns reserved first. Returns none unless that does better.
+fn Fleet.with_reserved(self, outset: Outset, first: Rota) -> Fleet? {
   var reserved = copy first
   reserved.add_those_that_fit(@rota.turns)
   other = Fleet.around(outset, reserved)
-  if other.is_better_than(self) { self = other }
+  if total(other.setbacks) < total(@setbacks) { other } else { none }
 }
 
 // A rival is known by its position in the list.
@@ -242,9 +250,7 @@ fn Contest.improve_in_pairs(self, edit best: Sharing) {
       for other in 0..@rivals.size {
         if best.setbacks[loser] == rival.choices[0].setback { break }
 
-        if other != loser {
-          @try_every_order(@without(best, [loser, other]), [loser, other], edit best)
-        }
+        if other != loser { @share_again([loser, other], edit best) }
       }
     }
 
@@ -252,12 +258,13 @@ fn Contest.improve_in_pairs(self, edit best: Sharing) {
   }
 }
 
-fn Contest.without(self, before: Sharing, rivals: [Int]) -> Sharing {
-  var sharing = copy before
+// Takes back some rivals' turns, and tries every way of giving them new ones.
+fn Contest.share_again(self, rivals: [Int], edit best: Sharing) {
+  var sharing = copy best
   for rival in rivals {
     for choice in @rivals[rival].choices { sharing.rota.release(choice.crew.shift) }
     sharing.setbacks[rival] = @rivals[rival].if_stranded
   }
 
-  sharing
+  @try_every_order(sharing, rivals, edit best)
 }

@@ -18,31 +18,49 @@ pub fn Fleet.with_one_rescued(self, outset: Outset) -> Fleet? {
     }
   }
 
-  // An empty tanker may only get home by way of a farm and a bay. That turn isn't worth taking just
-  // to save overtime, but the next best may be.
-  spared = @turns_to_get_home(outset, crew => crew.legs(outset.district, outset.sites, []) is none)
-  for choice in wanted {
-    if @setbacks[outset.tanker_for(choice)].shifts_on_overtime == 0 { continue }
-    if @with_choice(current, spared, choice) is some(better) { return better }
-  }
-
-  none
+  @with_less_overtime(current)
 }
 
-fn Outset.tanker_for(self, choice: Choice) -> Int { @district.shifts[choice.crew.shift].tanker }
+// A loaded tanker's farms may be why it unloads where or when it does. So each tanker on overtime
+// shares out again with each of those, as if both went straight to a plant.
+fn Fleet.with_less_overtime(self, outset: Outset) -> Fleet? {
+  if total(@setbacks).shifts_on_overtime == 0 { return none }
+  Outset { district, sites, .. } = outset
+  straight = outset.unprinted()
+  rivals = List.filled_by(district.tankers.size, tanker => straight.rival(tanker, Set()))
+  contest = Contest { outset: straight, rivals }
+
+  var collecting = List<Int>()
+  for at, crew in @crews {
+    if crew.aboard > 0 and @first_stops[at].size > 1 {
+      collecting.push(district.shifts[crew.shift].tanker)
+    }
+  }
+
+  // An empty tanker may only get home by way of a farm and a bay, and then it keeps its turn too.
+  needed = @turns_to_get_home(outset, crew => crew.legs(district, sites, []) is none)
+  var best = Sharing { rota: needed, setbacks: @setbacks }
+  for late, setback in @setbacks {
+    if setback.shifts_on_overtime == 0 or setback == rivals[late].choices[0].setback { continue }
+    contest.share_again([late], edit best)
+    for other in collecting {
+      if other != late { contest.share_again([late, other], edit best) }
+    }
+  }
+
+  if total(best.setbacks) == total(@setbacks) { return none }
+  @with_reserved(outset, best.rota)
+}
 
 // Books a choice around the turns that other tankers hold, and starts again from those, if that
 // does better.
 fn Fleet.with_choice(self, outset: Outset, held: Rota, choice: Choice) -> Fleet? {
-  tanker = outset.tanker_for(choice)
+  tanker = outset.district.shifts[choice.crew.shift].tanker
   var reserved = copy held
   for shift in outset.district.shifts_of(tanker) { reserved.release(shift) }
   booked = try outset.book_best(edit reserved, [choice])
   if booked.setback >= @setbacks[tanker] { return none }
-
-  reserved.add_those_that_fit(@rota.turns)
-  other = Fleet.around(outset, reserved)
-  if other.is_better_than(self) { other } else { none }
+  @with_reserved(outset, reserved)
 }
 
 // Returns each crew's stops as its sheet. Any other shift keeps its own, less the farms on those.

@@ -32,8 +32,9 @@ pub fn improve(
 
   loop {
     if done % report_every == 0 or done == iterations {
+      is_new = not best.is_settled
       best.settle(job)
-      if best.draft.rescue_tankers(edit job, options) {
+      if is_new and best.draft.rescue_tankers(edit job, options) {
         best.score = best.draft.score(job)
         current = Scored.of(job, best.draft.up_to(job, horizon))
       }

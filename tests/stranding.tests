@@ -3,10 +3,11 @@
 
 import random
 import /milkround
+import /model/crowding
 import /model/district { BreakRule, District, Farm, Minutes, Plant, Shift, Span, Tanker }
 import /model/options { Options }
 import /model/samples { drive, farm_at, pickup, span, with_overtime }
-import /model/timetable { Round, Situation, Step, Task }
+import /model/timetable { Plan, Round, Situation, Step, Task }
 import /model/trial { Start }
 
 // At minute 0, each tanker is loaded and short of time. Shift n is tanker n's next, and some have
@@ -250,4 +251,53 @@ test "with many tankers too, overtime is only used if that strands less" {
     offered = outcome(with_overtime(seed, 25, district), situation)
     expect (seed, offered) <= (seed, outcome(district, situation))
   }
+}
+
+// Says whether a driver on overtime could be home sooner if one other loaded tanker went straight
+// to a plant, and left out the farms that it calls at first.
+fn waits_for_a_detour(district: District, plan: Plan, late: Start, other: Start) -> Bool {
+  home = plan.rounds[late.shift].planned.last()?.end else return false
+  visit = plan.rounds[other.shift].planned.first_where(step => step.task is :pickup(_) | :unload(_))
+  if home <= district.shifts[late.shift].hours.end or visit?.task is not some(:pickup(_)) {
+    return false
+  }
+
+  var unloads = List<Step>(), pinned = copy district
+  for shift, round in plan.rounds {
+    if shift != late.shift and shift != other.shift {
+      unloads.append(crowding.unloads_in(round.planned))
+    }
+  }
+
+  straight = Start { ..other, full_spans: crowding.full_spans(district, unloads) }
+  for (plant, turn, _) in slots_for(district, other) {
+    pinned.plants[plant].hours = [turn]
+    if not trial.can_drive(pinned, straight, [:unload(plant)]) { continue }
+    moved = Step { task: :unload(plant), place: 0, start: turn.start, end: turn.end }
+    full_spans = crowding.full_spans(district, (copy unloads) + [moved])
+    queued = Start { ..late, stays_on: true, full_spans }
+    for index in 0..district.plants.size {
+      if trial.soonest_home(district, queued, [:unload(index)]) is some(end) and end < home {
+        return true
+      }
+    }
+  }
+
+  false
+}
+
+fn has_overtime_for_a_detour(seed: Int) -> Bool {
+  var rng = random.new(seed)
+  var (district, situation, starts) = late_rush(seed, rng.between(2, 8))
+  add_printed_farms(edit district, edit situation, edit rng)
+  plan = milkround.replan(district, situation, Options { iterations: 100 * (seed % 2) }, _ => true)
+  starts.any(late => starts.any(other => waits_for_a_detour(district, plan, late, other)))
+}
+
+test "no driver stays longer because another loaded tanker calls at a farm" (seed: u32) {
+  expect not has_overtime_for_a_detour(seed)
+}
+
+test "that's so even if it takes sharing out two tankers' turns again" {
+  expect not has_overtime_for_a_detour(each(36, 290, 1018, 1301, 2289, 2391))
 }
