@@ -31,6 +31,11 @@ export fn replan(
 ) -> Plan fails InvalidInput {
   claim if succeeds { rules.is_sound(district, situation, result) }
   claim if succeeds { terms.has_enough_bays(district.plants, result.rounds) }
+  claim if succeeds { terms.is_within_overtime(district.shifts, result.rounds) }
+  claim if succeeds {
+    terms.is_overtime_only_to_finish(district.shifts, result.rounds)
+  }
+
   claim if succeeds {
     every shift, round in result.rounds { round.done == situation.rounds[shift].done }
   }

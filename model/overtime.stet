@@ -3,6 +3,10 @@
 part of rules
 
 fn keeps_to_the_hours(shifts: [Shift], rounds: [Round]) -> Bool {
+  claim if result {
+    terms.is_within_overtime(shifts, rounds) and terms.is_overtime_only_to_finish(shifts, rounds)
+  }
+
   rounds.size == shifts.size and every index, round in rounds {
     not is_on_overtime(shifts[index], round.planned)
       or (not round.done.is_empty() and round.planned.all(step => {

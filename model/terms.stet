@@ -1,8 +1,8 @@
-// The terms in which claims state the rules on breaks, the tank and the bays. None of this runs.
+// The terms in which claims state the rules on breaks, hours, tanks and bays. None of this runs.
 //
 // Both the check and the planner are proved against these, and neither is defined by the other.
 
-import ./district { BreakRule, Plant }
+import ./district { BreakRule, Plant, Shift }
 import ./timetable { Round, Step }
 
 pub spec fn is_full_break(rule: BreakRule, step: Step) -> Bool {
@@ -50,6 +50,22 @@ pub spec fn is_in_time(
   due = (on_duty_from else step.start) + rule.max_duty
   if is_full_break(rule, step) { return step.start <= max(due, ready) }
   driven + at_the_wheel(step) <= rule.max_driving and step.end <= due
+}
+
+// No driver is kept beyond the overtime that the shift allows.
+pub spec fn is_within_overtime(shifts: [Shift], rounds: [Round]) -> Bool {
+  rounds.size == shifts.size and every index, shift in shifts {
+    every step in rounds[index].planned { step.end - shift.hours.end <= max(shift.overtime, 0) }
+  }
+}
+
+// A round ends within ordinary hours if it collects any farm, or its shift hasn't begun.
+pub spec fn is_overtime_only_to_finish(shifts: [Shift], rounds: [Round]) -> Bool {
+  rounds.size == shifts.size and every index, round in rounds {
+    if round.done.is_empty() or round.planned.any(step => step.task is :pickup(_)) {
+      every step in round.planned { step.end <= shifts[index].hours.end }
+    }
+  }
 }
 
 pub spec fn holds_bay(step: Step, plant: Int, minute: Int) -> Bool {
