@@ -25,8 +25,7 @@ None.
 - When milk is brought home, no bay is kept free for the later shift's straight trip unless that's what is planned. That trip only has to fit around the bookings and the recorded unloads.
 - A printed sheet that loses a bay keeps its earlier trips, if it can drive home after them.
 - A second tanker may begin at a farm while a pickup that's cut short is under way there.
-- Overtime is only for a shift that has a completed step, and only where a tanker would otherwise be stranded. Bringing milk home within ordinary hours comes first, then unloading on overtime, and then bringing milk home on overtime.
-- A round on overtime collects no farms. It takes the plant that gets its driver home soonest, given the other loaded tankers' unloads, and then the one with the least driving and unloading.
+- Another round gives up its turn at a bay, and any farms that need it, to save even a minute of overtime. It isn't stranded for that, even if it's empty and can only get home by way of a farm.
 - Overtime may run into a later shift of the same tanker. That shift starts once the tanker is home, and isn't available if it has ended by then.
 - A tanker that's stranded for lack of time or a bay gets no more work until the dispatcher lengthens a shift, allows more overtime or frees a bay.
 - A plan that fails the library's own check is an error, even if it could be driven, and only gives a wrong reason or needlessly leaves out a farm.
@@ -35,7 +34,7 @@ None.
 - A farm with 0 litres is still visited by its `spoils_at` if there's room, but it ranks after every farm that has milk.
 - Breaks are taken at a stop and never at the roadside, so no single drive is longer than the break rule allows.
 - A round only stops at its farms and plants. It never detours to rest, or to take a quicker road.
-- A driver may start late, rest before a break is due, or rest for longer, if the round needs it. Otherwise each step is as early as it can be, given the other rounds' unloads.
+- A driver may start late, rest before a break is due, or rest for longer, if the round needs it or that shortens overtime. Otherwise each step is as early as it can be, given the other rounds' unloads.
 - Duty begins with a round's first step, which is put off so that the driver doesn't wait at the first farm, unless the round needs a break there. A later wait counts as duty, unless it's long enough to be written down as a break.
 - A reason is about the farm alone on an otherwise empty round. `no_room` means that such a round exists. So `no_bay` counts only bookings and recorded unloads, and a farm that loses its bay to another planned round is `no_room`. In a district with no plants, milk that would fit a tanker is left out as `plants_closed`.
 - A shift is available if it can finish its sheet, or drive straight to a plant and home, with a free bay for each unload. One that's on overtime or only brings milk home isn't, but its driving counts in progress reports.

@@ -74,7 +74,7 @@ func main() {
 }
 ```
 
-Input that contradicts itself, or has a negative number of bays, gives an `*InputError`, which names the item. A negative volume or length of time, or any number of litres or minutes beyond a billion, gives a plain error. hosts/go/types.go describes every field, and NOTES.md has the finer rules and any open questions.
+Input that contradicts itself, or has a negative `Bays` or `Overtime`, gives an `*InputError`, which names the item. Any other negative volume or length of time, or any number of litres or minutes beyond a billion, gives a plain error. hosts/go/types.go describes every field, and NOTES.md has the finer rules and any open questions.
 
 ## Sharing a plant's bays
 
@@ -101,7 +101,19 @@ A loaded tanker is driven home for a later driver when all of these hold:
 - It can drive straight home within its hours and its break rule.
 - A later shift of that tanker can then drive straight to a plant and home.
 
-Each of those unloads needs a free bay. That round is only the drive home, with any break that it needs. The later shift takes the milk over, and is planned as usual. No other planned round ends loaded. A tanker that can't be brought home, or whose milk no shift can unload, is reported as stranded where it stands.
+Each of those unloads needs a free bay. That round is only the drive home, with any break that it needs. The later shift takes the milk over, and is planned as usual. No other planned round ends loaded. A tanker that can't be brought home, or whose milk no shift can unload, is reported as stranded where it stands, unless overtime saves it.
+
+## Finishing on overtime
+
+Set a shift's `Overtime` to the most minutes that its driver will stay after its end. It's a last resort: it's only for a shift that has a completed step, and only where a tanker would otherwise be stranded. So bringing milk home within ordinary hours for a later shift comes first.
+
+- A round on overtime drives straight to a plant and home, or straight home if it's empty, with any breaks that it needs. It takes the plant that gets the driver home soonest, given the other loaded tankers' unloads. Ties go to the least driving and unloading.
+- If it can't unload even on overtime, it may use its overtime to bring the milk home for a later shift.
+- It collects no farms, and its shift doesn't count as available for reasons. Its driving counts in progress reports.
+- If it runs into the tanker's next shift, that one starts once the tanker is home.
+- It doesn't wait for milk that's still at a farm, so another round may lose a farm to get a late driver home sooner.
+
+When loaded tankers compete for bays, the plan strands the fewest litres, then the fewest tankers, and then puts the fewest shifts on overtime. So one driver may stay on to save another's tanker. As above, that's exact for up to four tankers, and a heuristic for more.
 
 ## How it searches
 
@@ -116,31 +128,34 @@ The default 50,000 iterations take 2 to 5 seconds for 120 farms, and 6 to 13 for
 **Checked on every call,** by model/rules.stet, which reads only the input and the finished plan. It's proved that no plan is returned without passing this check. One that failed it would be an error.
 - No planned step overfills a tank, counting what a cut-short unload or pickup left in it. None skips a break, pumps during milking or after the milk spoils, or unloads at a closed plant. A break begins by the limit on duty, or at once if a replan finds the driver overdue.
 - At no minute of a planned unload does its plant have more unloads and bookings than bays.
-- Each drive has its time, and each planned round ends within its shift, at the yard. It ends empty, unless it's only a drive home, by a shift that couldn't have gone straight to a plant and home, for a later one that can. The first shift's bays are judged with the other rounds' unloads as planned. The later one's straight trip only has to fit around bookings and records, but the plan has to unload that milk.
-- A tanker that doesn't end the day at home and empty is reported, with its litres and the farms that they came from. Unless it's broken, none of its shifts could have driven it straight to a plant and home, or straight home for a later shift to do that. If it's loaded, that's so even with the bays that the plan holds only for milk that's still at a farm. The other loaded tankers' unloads are taken as planned.
+- Each drive has its time, and each planned round ends at the yard, within its shift and the overtime that it allows. It ends empty, unless it's only a drive home, by a shift that couldn't have gone straight to a plant and home, for a later one that can. The first shift's bays are judged with the other rounds' unloads as planned. The later one's straight trip only has to fit around bookings and records, but the plan has to unload that milk.
+- A tanker that doesn't end the day at home and empty is reported, with its litres and the farms that they came from. Unless it's broken, none of its shifts could have driven it straight to a plant and home, or straight home for a later shift to do that, even on the overtime of a shift that's under way. If it's loaded, that's so even with the bays that the plan holds only for milk that's still at a farm. The other loaded tankers' unloads are taken as planned.
+- A round on overtime goes straight to a plant and home, or straight home, and only keeps its milk if it couldn't unload. It couldn't have done either within ordinary hours, or left the milk at the yard for a later shift. No other plant or timing is home sooner, or as soon with less driving and unloading. All that is judged with only the bays held that other tankers need to get home, at the times that are planned.
 - Each farm that's still to be collected is on exactly one round, for the litres that are left there, or is named as left out. Those are listed with the soonest to spoil first, and each has the right reason.
 - A farm that's left out as `no_room` doesn't fit between any two stops, with the other rounds' unloads as planned, and no shift could serve it alone that's idle or only has milk that spoils later. If it has any milk, it doesn't fit in place of a dry farm, or one whose milk spoils later, either. Whether it would fit with a trip of its own, beside a shift's urgent farms, is only tested.
 - Completed steps are unchanged, and count toward the tank and the next break.
 
 **Proved,** for every input:
-- A sheet can be driven from start to end, given the driver, the tanker and the sites that it's written for. It makes just the stops that it was asked to, with time for each drive. It never overfills the tank or passes the limit on driving or on duty, except that a driver who's already overdue rests at once. It works only in its sites' windows, and ends within the shift, at the yard, empty. A drive that brings milk home is written as for an empty tanker, so the proof covers its times and breaks, but not its load.
+- A sheet can be driven from start to end, given the driver, the tanker and the sites that it's written for. It makes just the stops that it was asked to, with time for each drive. It never overfills the tank or passes the limit on driving or on duty, except that a driver who's already overdue rests at once. It works only in its sites' windows, and ends by the time that it was given, at the yard, empty. A drive that brings milk home is written as for an empty tanker, so the proof covers its times and breaks, but not its load.
 - The driving and duty in a shift's completed steps count toward that sheet's breaks.
 - Once `Crew.legs` has accepted some stops, writing their sheet never comes to a dead end for lack of a time to begin a step.
 - Working back through one drive, pickup or unload misses no choice of time or break that would let a driver finish.
 - A farm's windows are the minutes when it isn't milking, until its milk spoils. A plant's, before its bays are counted, are the minutes when it's open.
 - The check misses no minute at which a planned unload's plant has more unloads and bookings than bays.
+- The check passes no plan that keeps a driver beyond the shift's overtime, or has any overtime on a round that collects a farm or has no completed step.
 - The check counts the driving and the duty since the last break exactly, and likewise the litres and the farms aboard, through any unloads that were cut short. The planner counts each completed step's litres into or out of the tank by the same rule.
 
-The proofs stop there. Working out where each tanker starts and what it holds, what's left at each farm, when a bay is free, and which stops it's given, is covered by the check and by tests. So a slip in those would give an error, and no plan.
+The proofs stop there. Working out where each tanker starts and what it holds, how long its driver may stay, what's left at each farm, when a bay is free, and which stops it's given, is covered by the check and by tests. So a slip in those would give an error, and no plan.
 
 **Only tested:**
 - The rest of the check, on both sides of its limits. Its judgment of what a shift could have driven (model/trial.stet) matches a driver who tries every minute, on 20,000 short rounds.
-- That a whole round is accepted whenever it can be driven. The planner matches that judgment on 50,000 short rounds.
-- That the planner's plans pass the check, through generated days with delays, surprises, breakdowns, visits that are cut short and few bays.
+- That a whole round is accepted whenever it can be driven. The planner matches that judgment on 50,000 short rounds, and on how soon a driver can be home on 20,000.
+- That the planner's plans pass the check, through generated days with delays, surprises, breakdowns, visits that are cut short, few bays and overtime.
 - Stranding the fewest litres. On 7,500 replans of two to four loaded tankers, it matches trying each unload at every minute. With six tankers, it does in at least 296 of 300. Adding farms and printed sheets never strands more.
-- That no tanker waits at a plant for a bay that's free, and that sheets keep their turns in a replan if all has gone to plan.
+- Putting the fewest shifts on overtime. On 4,200 replans of two to four loaded tankers, the litres and tankers stranded and the shifts on overtime all match trying each unload at every minute. With up to ten tankers, overtime is only used if that strands less. With up to eight, farms and printed sheets never make that outcome worse, and no driver would be home sooner if one other loaded tanker skipped its farms.
+- That no tanker waits at a plant for a bay that's free, on a day with no overtime, and that sheets keep their turns in a replan if all has gone to plan.
 - That what's left at a farm gets the same sheets, reasons and progress reports as if no more had been expected.
 - That a shift finishes its sheet if it can, sooner than bring milk home or be stranded, and that the drive home has no needless break.
 - Favoring the milk that spoils first, beyond the small changes above, and keeping rounds short. On 300 districts of four farms, the search matches trying every order of stops, timed and priced without the planner, with and without a dry farm. On 100 more, with one bay at each plant, it matches trying every turn too. It's a heuristic, so on another district it may leave out a farm that some plan could have served, even for later milk. On 12 districts of 120 farms and too few tankers, dropping the later milk puts off the first loss by an hour in at most two.
 - Refusing bad input, and stopping. The last progress report describes the plan that's returned.
-- The Go package. Its tests also drive invented days a minute at a time, with up to 3,000 farms, and follow every litre through a day of visits cut short and plants shut.
+- The Go package. Its tests also drive invented days a minute at a time, with up to 3,000 farms, and follow every litre through a day of visits cut short and plants shut, and through late days with overtime.

@@ -55,7 +55,7 @@ pub data LeftOut { farm: Int, reason: Reason }
 
 // A tanker that the plan can't bring home empty. Unless it's broken, it has no shift with the time
 // and the bay to unload and get back to the yard, or the time to bring its milk there for a later
-// shift that has.
+// shift that has. That counts the overtime of a shift that's under way.
 pub data Stranded {
   tanker: Int,
   is_broken: Bool,

@@ -15,7 +15,7 @@ pub data Fleet {
   first_stops: List<List<Int>> = [],
   // The farms that aren't collected yet, and aren't among those stops.
   unplaced: Set<Int>,
-  // The turns that those stops take.
+  // The turns that those stops and the late finishes take.
   rota: Rota,
   drives_home: List<DriveHome> = [],
   stranded: List<Stranded> = [],

@@ -19,7 +19,7 @@ pub data Job {
   crews: List<Crew>,
   // For each crew, the stops that the search starts from.
   first_stops: List<List<Int>>,
-  // The turns at the bays that those stops take.
+  // The turns at the bays that those stops and the late finishes take.
   first_rota: Rota,
   drives_home: List<DriveHome>,
   stranded: List<Stranded>,
@@ -72,7 +72,8 @@ pub fn Job.new(district: District, situation: Situation, options: Options) -> Jo
   }
 }
 
-// Starts the job again from these stops and turns, if they leave a bay for a tanker that had none.
+// Starts the job again from these stops and turns, if they leave a better bay for a tanker that had
+// none, or is on overtime.
 pub fn Job.rescue_one(
   edit self,
   options: Options,

@@ -103,7 +103,7 @@ type Situation struct {
 
 // Stranded is a tanker that the plan can't bring home empty. Unless it's broken, it has no shift
 // with the time and the bay to unload and get back to the yard, or the time to bring its milk there
-// for a later shift that has.
+// for a later shift that has. That counts the Overtime of a shift that's under way.
 type Stranded struct {
 	Tanker   int
 	IsBroken bool
