@@ -130,7 +130,7 @@ The default 50,000 iterations take 2 to 5 seconds for 120 farms, and 6 to 13 for
 - At no minute of a planned unload does its plant have more unloads and bookings than bays.
 - Each drive has its time, and each planned round ends at the yard, within its shift and the overtime that it allows. It ends empty, unless it's only a drive home, by a shift that couldn't have gone straight to a plant and home, for a later one that can. The first shift's bays are judged with the other rounds' unloads as planned. The later one's straight trip only has to fit around bookings and records, but the plan has to unload that milk.
 - A tanker that doesn't end the day at home and empty is reported, with its litres and the farms that they came from. Unless it's broken, none of its shifts could have driven it straight to a plant and home, or straight home for a later shift to do that, even on the overtime of a shift that's under way. If it's loaded, that's so even with the bays that the plan holds only for milk that's still at a farm. The other loaded tankers' unloads are taken as planned.
-- A round on overtime goes straight to a plant and home, or straight home, and only keeps its milk if it couldn't unload. It couldn't have done either within ordinary hours, or left the milk at the yard for a later shift. No other plant or timing is home sooner, or as soon with less driving and unloading. All that is judged with only the bays held that other tankers need to get home, at the times that are planned.
+- A round on overtime goes straight to a plant and home, or straight home, and only keeps its milk if it couldn't unload. Within ordinary hours, no such round could have ended empty, or left the milk for a later shift that can go straight to a plant and home. No other plant or timing is home sooner, or as soon with less driving and unloading. All that is judged with only the bays held that other tankers need to get home, at the times that are planned.
 - Each farm that's still to be collected is on exactly one round, for the litres that are left there, or is named as left out. Those are listed with the soonest to spoil first, and each has the right reason.
 - A farm that's left out as `no_room` doesn't fit between any two stops, with the other rounds' unloads as planned, and no shift could serve it alone that's idle or only has milk that spoils later. If it has any milk, it doesn't fit in place of a dry farm, or one whose milk spoils later, either. Whether it would fit with a trip of its own, beside a shift's urgent farms, is only tested.
 - Completed steps are unchanged, and count toward the tank and the next break.
