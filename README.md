@@ -135,17 +135,23 @@ The default 50,000 iterations take 2 to 5 seconds for 120 farms, and 6 to 13 for
 - A farm that's left out as `no_room` doesn't fit between any two stops, with the other rounds' unloads as planned, and no shift could serve it alone that's idle or only has milk that spoils later. If it has any milk, it doesn't fit in place of a dry farm, or one whose milk spoils later, either. Whether it would fit with a trip of its own, beside a shift's urgent farms, is only tested.
 - Completed steps are unchanged, and count toward the tank and the next break.
 
-**Proved,** for every input:
-- A sheet can be driven from start to end, given the driver, the tanker and the sites that it's written for. It makes just the stops that it was asked to, with time for each drive. It never overfills the tank or passes the limit on driving or on duty, except that a driver who's already overdue rests at once. It works only in its sites' windows, and ends by the time that it was given, at the yard, empty. A drive that brings milk home is written as for an empty tanker, so the proof covers its times and breaks, but not its load.
-- The driving and duty in a shift's completed steps count toward that sheet's breaks.
-- Once `Crew.legs` has accepted some stops, writing their sheet never comes to a dead end for lack of a time to begin a step.
-- Working back through one drive, pickup or unload misses no choice of time or break that would let a driver finish.
-- A farm's windows are the minutes when it isn't milking, until its milk spoils. A plant's, before its bays are counted, are the minutes when it's open.
-- The check misses no minute at which a planned unload's plant has more unloads and bookings than bays.
-- The check passes no plan that keeps a driver beyond the shift's overtime, or has any overtime on a round that collects a farm or has no completed step.
-- The check counts the driving and the duty since the last break exactly, and likewise the litres and the farms aboard, through any unloads that were cut short. The planner counts each completed step's litres into or out of the tank by the same rule.
+**Proved,** for every input, about writing a driver's sheet:
+- A sheet makes just the stops that were chosen for it, with time for each drive. It ends at the yard, empty, by the time that its driver was allowed. For a drive that only brings milk home, the proof covers its times and breaks, but not its load.
+- It never overfills the tank.
+- It never passes the limit on driving or on duty, counting the shift's completed steps. A driver who's already overdue rests at once.
+- It only pumps and unloads at the times that were worked out for each farm and plant. For a farm, those are all the minutes outside milking, until its milk spoils. For a plant, they're its opening hours, before any are taken out for full bays.
+- Once a round's stops have been accepted, there's always a time for each step of its sheet.
+- For any one drive, pickup or unload, no start or break is overlooked that would let the driver finish. For a whole round, that's only tested.
 
-The proofs stop there. Working out where each tanker starts and what it holds, how long its driver may stay, what's left at each farm, when a bay is free, and which stops it's given, is covered by the check and by tests. So a slip in those would give an error, and no plan.
+**Also proved,** about the check above:
+- It refuses any plan with a planned unload that overfills a plant's bays.
+- It refuses any plan that keeps a driver beyond the shift's overtime, or has overtime on a round that collects a farm or hasn't begun.
+- It counts the driving and the duty since the last break exactly. It does the same for the litres aboard and the farms that they came from, even after an unload that was cut short. The planner counts the litres of each completed step by the same rule.
+
+The proofs stop there, and leave three gaps:
+- Where each tanker starts, what it holds, what's left at each farm and when a bay is free aren't proved. A slip there that broke one of the checked rules would give an error, and no plan.
+- Choosing the stops and sharing out the bays aren't proved, and the check only tries the small changes above. So a plan can pass, and still strand a tanker, use overtime or leave out a farm when a better plan wouldn't.
+- Some mistakes would fool the check too, so only tests guard against them. The check and the planner use the same code for the order of a tanker's shifts, and for when overtime runs out, which is proved not to be too late but could be too soon. And the Go package copies the input and the plan outside the check.
 
 **Only tested:**
 - The rest of the check, on both sides of its limits. Its judgment of what a shift could have driven (model/trial.stet) matches a driver who tries every minute, on 20,000 short rounds.
@@ -153,9 +159,9 @@ The proofs stop there. Working out where each tanker starts and what it holds, h
 - That the planner's plans pass the check, through generated days with delays, surprises, breakdowns, visits that are cut short, few bays and overtime.
 - Stranding the fewest litres. On 7,500 replans of two to four loaded tankers, it matches trying each unload at every minute. With six tankers, it does in at least 296 of 300. Adding farms and printed sheets never strands more.
 - Putting the fewest shifts on overtime. On 4,200 replans of two to four loaded tankers, the litres and tankers stranded and the shifts on overtime all match trying each unload at every minute. With up to ten tankers, overtime is only used if that strands less. With up to eight, farms and printed sheets never make that outcome worse, and no driver would be home sooner if one other loaded tanker skipped its farms.
-- That no tanker waits at a plant for a bay that's free, on a day with no overtime, and that sheets keep their turns in a replan if all has gone to plan.
+- On a day with no overtime, that no tanker waits at a plant for a bay that's free, and that sheets keep their turns in a replan if all has gone to plan. **Once a plan has overtime, a replan can take a sheet's turn, and even strand its tanker.** That's a bug, which REVIEWS.md describes.
+- That a shift finishes its sheet if it can, sooner than bring milk home or be stranded, apart from that bug, and that the drive home has no needless break.
 - That what's left at a farm gets the same sheets, reasons and progress reports as if no more had been expected.
-- That a shift finishes its sheet if it can, sooner than bring milk home or be stranded, and that the drive home has no needless break.
 - Favoring the milk that spoils first, beyond the small changes above, and keeping rounds short. On 300 districts of four farms, the search matches trying every order of stops, timed and priced without the planner, with and without a dry farm. On 100 more, with one bay at each plant, it matches trying every turn too. It's a heuristic, so on another district it may leave out a farm that some plan could have served, even for later milk. On 12 districts of 120 farms and too few tankers, dropping the later milk puts off the first loss by an hour in at most two.
 - Refusing bad input, and stopping. The last progress report describes the plan that's returned.
 - The Go package. Its tests also drive invented days a minute at a time, with up to 3,000 farms, and follow every litre through a day of visits cut short and plants shut, and through late days with overtime.
