@@ -40,3 +40,37 @@ These are documented, but could hurt. The last four use the district in the over
 - **Standing idle isn't a break.** At 600, a driver who has stood at A since 270 has to rest first. So with a shift that ends at 620 and 60 of overtime, the tanker is stranded, though it could have been home and empty by 650.
 - **Milk can wait in a tank for any length of time.** With a shift that ends at 290, 60 of overtime, a next shift at 3000 and the plant still open then, it waits 45 hours, to save 30 minutes of overtime.
 - **A forgotten `CutShort` overfills a tank with no warning.** After an unmarked unload of 500 of the 3,000 L, a shift that ends at 600 is sent for B's 4,000 L, in a tank of 5,000.
+
+## 2027-01-07, at cf885de
+One more bug, which is slowness. I found no undrivable plan, and no milk that went unreported. The code hasn't changed, so bugs 1 and 2 are still open.
+
+**Tried,** through the Go package, where the last review didn't look:
+- 1.7 million generated plans and replans of up to four tankers, with up to three shifts each. They had a billion for "never" or "no road", drives of no minutes, shared places, and sheets that were swapped, doubled or reversed. None failed the library's check, and each disturbed replan gave the same answer twice.
+- 51,000 districts of up to five farms. Where a farm was `no_room`, I compared the search with 500 random sets of sheets. It lost more milk once, by the rule on ties below.
+- A week of shifts, 22 plants, far too few tankers or bays, days built from a known answer, and other days' milkings and plant hours.
+- 300 callers at once, a callback that plans again or ends its goroutine, and memory over 33,000 calls.
+
+### Bug 3: Past days' milkings make a search take minutes or hours
+**Input.** Take `withBays(inventDistrict(1, 120, 6), 2)`, from hosts/go/cmd/dispatch. To each farm's two `Milkings`, add the same two for each of the 30 days before, at 1,440 minutes a day, as a service would that hands over its records. All the new ones end before any shift starts. Call `PlanDay` with the default options.
+
+**Right answer.** The same plan in about the same time, since those milkings can't touch any round. README.md gives seconds for 120 farms, and doesn't say to pass only today's. Future milkings cost next to nothing.
+
+**What it did.** It gave the same plan, but far more slowly:
+
+| Other days' milkings | Bays | Time |
+|-|-|-|
+| None | 2 | 7.5 s |
+| The next 30 days | 2 | 7.7 s |
+| The last 30 days | 2 | **92 s** |
+| The last 364 days | 2 | **stopped after 219 s, at iteration 1,200 of 50,000**, so over two hours at that rate |
+| None | No limit | 4.0 s |
+| The last 364 days | No limit | **59 s** |
+
+Under a deadline, that costs milk. With 364 days, two bays and a 5-second deadline, the call returned after 21 s and left out a farm with 1,470 L. Without those milkings, 5,000 iterations take a second and serve every farm.
+
+### For the owner to decide
+These are documented, or allowed by a heuristic, but could hurt. In the first three, a kilometre of straight road takes a minute, the yard is at km 0, an unload takes 30 minutes, and a break of 45 is due after 270 of driving or 360 of duty.
+- **A farm that's listed twice can be emptied twice in one visit.** NOTES.md says to list a farm twice to collect from it twice. Take one at km 20, with 3,000 L, 10 minutes of pumping and milkings at 300–400 and 960–1050. List it with `SpoilsAt` at 900, and again at 2000 for the evening's milk. With a plant at the yard, and a 20,000 L tanker on shifts of 240–720 and 840–1320, it's pumped at 260–270 and 270–280, and nobody goes in the evening. Nothing says when milk is ready. Giving each listing one long milking, from 0 until its milk is there, works, but no page says so.
+- **A tanker can stand idle while 18,000 L is left out.** Take 32 farms at km 10 to 41, each with 450 L, 6 minutes of pumping and spoiling at 900. One more, at km -200, has 18,000 L, takes 30 minutes and spoils at 960. The plant is at the yard, open 0–1440. Tankers of 20,000 and 15,000 L both work 240–780. The default search gives the small farms to the large tanker, nothing to the other, and leaves out the large farm as `no_room`. Swapping the sheets serves every farm, and 500,000 iterations also do. It happens in a replan after a breakdown too. I only saw it with 30 or more farms on one trip.
+- **A tie on litres is settled by the number of farms, before later milk counts.** Farms at km -60, 70, -50 and 80 have 1,000, 4,000, 3,000 and 5,000 L, and take 10 minutes each. The first three milk 360–450 and spoil at 420, and the last milks 390–480 and spoils at 600. The plant is at km 70, open 480–780 with one bay. Tankers of 7,000 and 10,000 L work 240–600. The plan serves the first and the third, and loses 9,000 L. Serving the other two would lose the same 4,000 L at 420, and nothing else.
+- **After a small delay, a replan that's stopped early loses far more than the delay has to.** Plan `inventDistrict(8, 120, 4)`, which serves every farm. Take `followUntil(plan, 330)`, and end shift 2's last drive 5 minutes late. Stopped at once, the replan leaves out 14 farms with 46,070 L, and after 1,000 iterations, 8 farms. If farm 71 is first struck off that sheet by hand, the very first plan serves every farm. So does the full default search. Unlike bug 2, this needs no bays or overtime.
