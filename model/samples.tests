@@ -29,6 +29,21 @@ pub fn valley(farm_places: [Int]) -> District {
   }
 }
 
+// Farm n is at place n + 1, at its kilometre of a road where a kilometre takes a minute. It has
+// these litres. The yard and the plant are at kilometre 0, and unloading takes 30 minutes.
+pub fn straight_road(farms: [(Int, Litres)]) -> District {
+  kms = [0] + farms.map(((km, _)) => km)
+  District {
+    farms: List.filled_by(farms.size, n => {
+      Farm { ..farm_at(n + 1), litres: farms[n].1, spoils_at: 2000 }
+    }),
+    plants: [Plant { place: 0, unloading: 30, hours: [span(0, 1440)] }],
+    tankers: [],
+    shifts: [],
+    travel: kms.map(from => kms.map(to => Minutes((from - to).abs()))),
+  }
+}
+
 // One farm is two hours away, and milks until minute 405. The round only fits its shift if the
 // driver gets there early and takes the break before it's due.
 pub fn long_haul() -> District {

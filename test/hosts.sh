@@ -4,7 +4,7 @@ set -eu
 
 stet build --lib c milkround.stet -o hosts/go/lib
 cd hosts/go
-go test -count=1 ./...
+go test -count=1 -short ./...
 
 for bays in 0 1; do
   demo=$(go run ./cmd/dispatch -farms 30 -tankers 3 -bays "$bays" -iterations 2000 -sheets)

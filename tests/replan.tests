@@ -130,7 +130,7 @@ test "a farm that a loaded tanker could serve after unloading lacks only room" {
 }
 
 // Follows a plan until `now`. Each tanker runs late by up to `delay` at each step.
-fn followed(
+pub fn followed(
   district: District,
   plan: Plan,
   now: Minute,
