@@ -3,10 +3,14 @@
 import random
 import /milkround
 import /model/district { District, Litres, Minute, Minutes, Shift, Tanker }
+import /model/left_out { lost_at }
 import /model/options { Options }
-import /model/samples { drive, pickup, rest, shift_of, straight_road, unload }
+import /model/samples {
+  awkward, drive, pickup, rest, shift_of, straight_road, unload, with_few_bays, with_overtime,
+}
 import /model/timetable { Plan, Round, Situation, Step }
 import ./replan { followed }
+import ./stranding { add_printed_farms, late_rush }
 
 fn on_time(district: District, plan: Plan, now: Minute) -> Situation {
   var rng = random.new(0)
@@ -71,3 +75,93 @@ test "a driver who's on time isn't put on overtime for nothing" {
   found = replanned(district, on_time(district, plan, 301))
   expect found.stranded.is_empty() and overtime_in(district, found) == [20, 0, 0, 0, 0]
 }
+
+// How a plan ranks, judged from its steps alone. Less is better, and the first field counts most.
+data Rank {
+  litres_stranded: Int,
+  tankers_stranded: Int,
+  shifts_on_overtime: Int,
+  shifts_leaving_milk: Int,
+  minutes_of_overtime: Int,
+  // The litres and the farms that are left out, for each minute at which any milk spoils.
+  losses: List<(Int, Int)>,
+}
+
+Rank is Ordered
+
+fn rank(district: District, plan: Plan) -> Rank {
+  overtime = overtime_in(district, plan)
+  lost = plan.left_out.map(entry => district.farms[entry.farm])
+  tankers = List.filled_by(district.tankers.size, tanker => tanker)
+  Rank {
+    litres_stranded: plan.stranded.sum(report => report.litres),
+    tankers_stranded: plan.stranded.size,
+    shifts_on_overtime: overtime.count(minutes => minutes > 0),
+    shifts_leaving_milk: tankers.sum(tanker => shifts_leaving_milk(district, plan, tanker)),
+    minutes_of_overtime: overtime.sum(),
+    losses: district.farms.map(farm => lost_at(farm)).sorted().map(minute => {
+      spoiling = lost.filter(farm => lost_at(farm) == minute)
+      (spoiling.sum(farm => Int(farm.litres)), spoiling.size)
+    }),
+  }
+}
+
+// Counts a tanker's shifts that are over before the one that unloads the milk that's aboard.
+fn shifts_leaving_milk(district: District, plan: Plan, tanker: Int) -> Int {
+  rounds = district.shifts_of(tanker).map(shift => plan.rounds[shift])
+  var aboard = 0
+  for step in rounds.flat_map(round => round.done) {
+    if step.task is :pickup(_) { aboard += step.litres }
+    if step.task is :unload(_) { aboard = 0 }
+  }
+
+  current = rounds.find_last_where(round => not round.done.is_empty()) else return 0
+  unloads = rounds.find_where(round => round.planned.any(step => step.task is :unload(_)))
+  if aboard == 0 { 0 } else { (unloads else return 0) - current }
+}
+
+// Follows a plan for up to `longest` minutes at a time, and then follows each replan in turn.
+fn expect_no_worse_on_time(
+  district: District,
+  first: Plan,
+  from: Situation,
+  longest: Int,
+  seed: Int,
+) {
+  var rng = random.new(seed), plan = copy first, now = from.now
+  for _ in 0..3 {
+    now += rng.below(longest)
+    situation = Situation { ..on_time(district, plan, now), broken_tankers: from.broken_tankers }
+    sheets = Plan { ..plan, rounds: situation.rounds }
+    plan =
+      milkround.replan(district, situation, Options { iterations: 20 * rng.below(2) }, _ => true)
+    expect rank(district, plan) <= rank(district, sheets)
+  }
+}
+
+fn expect_rush_kept(seed: Int) {
+  var rng = random.new(seed)
+  var (district, situation, _) = late_rush(seed, rng.between(2, 10))
+  add_printed_farms(edit district, edit situation, edit rng)
+  plan = milkround.replan(district, situation, Options { iterations: 20 }, _ => true)
+  expect_no_worse_on_time(district, plan, situation, 5, seed)
+}
+
+test "if a rush for the bays goes to plan, no replan is worse than the sheets" (seed: u32) {
+  expect_rush_kept(seed)
+}
+
+// Every driver is held up, and some break down, before the day goes to plan again.
+fn expect_late_day_kept(seed: Int) {
+  var rng = random.new(seed)
+  var district = with_overtime(seed, 300, awkward(seed, 20, rng.between(2, 8)))
+  if rng.chance(0.8) { district = with_few_bays(seed, district) }
+  morning = milkround.plan(district, Options { iterations: 0 }, _ => true)
+  var situation = on_time(district, morning, rng.below(300))
+  situation.now += rng.below(150)
+  if rng.chance(0.2) { situation.broken_tankers.push(0) }
+  plan = milkround.replan(district, situation, Options { iterations: 20 }, _ => true)
+  expect_no_worse_on_time(district, plan, situation, 40, seed)
+}
+
+test "nor is it if the rest of a late day goes to plan" (seed: u32) { expect_late_day_kept(seed) }

@@ -168,7 +168,7 @@ test "six tankers seldom strand more than the fewest" {
   expect missed <= 4
 }
 
-fn add_printed_farms(edit district: District, edit situation: Situation, edit rng: random.Rng) {
+pub fn add_printed_farms(edit district: District, edit situation: Situation, edit rng: random.Rng) {
   for _ in 0..rng.between(1, 8) {
     edit sheet = situation.rounds[rng.below(district.shifts.size)].planned
     sheet.push(pickup(district.farms.size, 0, 0))
@@ -196,7 +196,7 @@ test "farms and printed sheets never add to the litres that are stranded" (seed:
   expect litres_stranded(district, situation, each(0, 200)) <= without_farms
 }
 
-fn late_rush(seed: Int, tankers: Int) -> (District, Situation, List<Start>) {
+pub fn late_rush(seed: Int, tankers: Int) -> (District, Situation, List<Start>) {
   (district, situation, starts) = rush(seed, tankers)
   (with_overtime(seed, 25, district), situation, starts)
 }
