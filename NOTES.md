@@ -15,6 +15,7 @@ None.
 9. No tanker is stranded for the sake of milk that's still at a farm, even a farm on a printed sheet.
 10. No driver works overtime for the sake of milk that's still at a farm.
 11. No working tanker is stranded if its shift is under way and could bring it home empty on overtime, given the other loaded tankers' unloads.
+12. If all has gone to plan, a replan is never worse than the sheets handed in, however early it's stopped.
 
 ## Other rules
 - Milk is safe once it's pumped. A pickup has to end by the farm's `spoils_at`, but its unload doesn't.

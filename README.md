@@ -76,6 +76,12 @@ func main() {
 
 Input that contradicts itself, or has a negative `Bays` or `Overtime`, gives an `*InputError`, which names the item. Any other negative volume or length of time, or any number of litres or minutes beyond a billion, gives a plain error. hosts/go/types.go describes every field, and NOTES.md has the finer rules and any open questions.
 
+## What a replan keeps
+
+Plans rank by the litres and then the tankers that they strand, then by the shifts on overtime, the shifts that leave their milk for a later one and the minutes of overtime, and then by the milk left out, the soonest to spoil first.
+
+All has gone to plan if the district is unchanged, no tanker has newly broken down, and every round has followed the last plan that was returned. Then a replan ranks no worse than the sheets that you hand in, with any number of tankers, however early you stop it.
+
 ## Sharing a plant's bays
 
 Set a plant's `Bays` to how many tankers it can unload at once, or leave it at 0 for no limit. Each of its `Bookings` takes one bay, for another haulier or for washing. They may overlap, outnumber the bays or lie outside the plant's hours, but a plant with no limit can't have any.
@@ -99,7 +105,7 @@ Meters never quite agree, so litres alone can't show that milk was left behind. 
 A loaded tanker is driven home for a later driver when all of these hold:
 - Its shift can neither finish its sheet nor drive straight to a plant and home.
 - It can drive straight home within its hours and its break rule.
-- A later shift of that tanker can then drive straight to a plant and home.
+- A later shift of that tanker can then drive straight to a plant and home. If the drive home is already all that's on the printed sheet, the later shift may finish its own sheet instead.
 
 Each of those unloads needs a free bay. That round is only the drive home, with any break that it needs. The later shift takes the milk over, and is planned as usual. No other planned round ends loaded. A tanker that can't be brought home, or whose milk no shift can unload, is reported as stranded where it stands, unless overtime saves it.
 
@@ -107,7 +113,7 @@ Each of those unloads needs a free bay. That round is only the drive home, with 
 
 Set a shift's `Overtime` to the most minutes that its driver will stay after its end. It's a last resort: it's only for a shift that has a completed step, and only where a tanker would otherwise be stranded. So bringing milk home within ordinary hours for a later shift comes first.
 
-- A round on overtime drives straight to a plant and home, or straight home if it's empty, with any breaks that it needs. It takes the plant that gets the driver home soonest, given the other loaded tankers' unloads. Ties go to the least driving and unloading.
+- A round on overtime drives straight to a plant and home, or straight home if it's empty, with any breaks that it needs. It takes the plant that gets the driver home soonest, given the other loaded tankers' unloads. Ties go to the plant and the time home that are on its printed sheet, and then to the least driving and unloading.
 - If it can't unload even on overtime, it may use its overtime to bring the milk home for a later shift.
 - It collects no farms, and its shift doesn't count as available for reasons. Its driving counts in progress reports.
 - If it runs into the tanker's next shift, that one starts once the tanker is home.
@@ -128,9 +134,9 @@ The default 50,000 iterations take 2 to 5 seconds for 120 farms, and 6 to 13 for
 **Checked on every call,** by model/rules.stet, which reads only the input and the finished plan. It's proved that no plan is returned without passing this check. One that failed it would be an error.
 - No planned step overfills a tank, counting what a cut-short unload or pickup left in it. None skips a break, pumps during milking or after the milk spoils, or unloads at a closed plant. A break begins by the limit on duty, or at once if a replan finds the driver overdue.
 - At no minute of a planned unload does its plant have more unloads and bookings than bays.
-- Each drive has its time, and each planned round ends at the yard, within its shift and the overtime that it allows. It ends empty, unless it's only a drive home, by a shift that couldn't have gone straight to a plant and home, for a later one that can. The first shift's bays are judged with the other rounds' unloads as planned. The later one's straight trip only has to fit around bookings and records, but the plan has to unload that milk.
+- Each drive has its time, and each planned round ends at the yard, within its shift and the overtime that it allows. It ends empty, unless it's only a drive home, by a shift that couldn't have gone straight to a plant and home, for a later one that can, or as already printed. The first shift's bays are judged with the other rounds' unloads as planned. The later one's straight trip only has to fit around bookings and records, but the plan has to unload that milk.
 - A tanker that doesn't end the day at home and empty is reported, with its litres and the farms that they came from. Unless it's broken, none of its shifts could have driven it straight to a plant and home, or straight home for a later shift to do that, even on the overtime of a shift that's under way. If it's loaded, that's so even with the bays that the plan holds only for milk that's still at a farm. The other loaded tankers' unloads are taken as planned.
-- A round on overtime goes straight to a plant and home, or straight home, and only keeps its milk if it couldn't unload. Within ordinary hours, no such round could have ended empty, or left the milk for a later shift that can go straight to a plant and home. No other plant or timing is home sooner, or as soon with less driving and unloading. All that is judged with only the bays held that other tankers need to get home, at the times that are planned.
+- A round on overtime goes straight to a plant and home, or straight home, and only keeps its milk if it couldn't unload. Within ordinary hours, no such round could have ended empty, or left the milk for a later shift that can go straight to a plant and home. No other plant or timing is home sooner, or, unless the round keeps its printed plant and time home, as soon with less driving and unloading. All that is judged with only the bays held that other tankers need to get home, at the times that are planned.
 - Each farm that's still to be collected is on exactly one round, for the litres that are left there, or is named as left out. Those are listed with the soonest to spoil first, and each has the right reason.
 - A farm that's left out as `no_room` doesn't fit between any two stops, with the other rounds' unloads as planned, and no shift could serve it alone that's idle or only has milk that spoils later. If it has any milk, it doesn't fit in place of a dry farm, or one whose milk spoils later, either. Whether it would fit with a trip of its own, beside a shift's urgent farms, is only tested.
 - Completed steps are unchanged, and count toward the tank and the next break.
@@ -159,8 +165,9 @@ The proofs stop there, and leave three gaps:
 - That the planner's plans pass the check, through generated days with delays, surprises, breakdowns, visits that are cut short, few bays and overtime.
 - Stranding the fewest litres. On 7,500 replans of two to four loaded tankers, it matches trying each unload at every minute. With six tankers, it does in at least 296 of 300. Adding farms and printed sheets never strands more.
 - Putting the fewest shifts on overtime. On 4,200 replans of two to four loaded tankers, the litres and tankers stranded and the shifts on overtime all match trying each unload at every minute. With up to ten tankers, overtime is only used if that strands less. With up to eight, farms and printed sheets never make that outcome worse, and no driver would be home sooner if one other loaded tanker skipped its farms.
-- On a day with no overtime, that no tanker waits at a plant for a bay that's free, and that sheets keep their turns in a replan if all has gone to plan. **Once a plan has overtime, a replan can take a sheet's turn, and even strand its tanker.** That's a bug, which REVIEWS.md describes.
-- That a shift finishes its sheet if it can, sooner than bring milk home or be stranded, apart from that bug, and that the drive home has no needless break.
+- On a day with no overtime, that no tanker waits at a plant for a bay that's free, and that sheets keep their turns in a replan if all has gone to plan.
+- That a replan is no worse than the sheets if all has gone to plan, on generated late days and rushes of up to ten tankers.
+- That a shift finishes its sheet if it can, sooner than bring milk home or be stranded, and that the drive home has no needless break.
 - That what's left at a farm gets the same sheets, reasons and progress reports as if no more had been expected.
 - Favoring the milk that spoils first, beyond the small changes above, and keeping rounds short. On 300 districts of four farms, the search matches trying every order of stops, timed and priced without the planner, with and without a dry farm. On 100 more, with one bay at each plant, it matches trying every turn too. It's a heuristic, so on another district it may leave out a farm that some plan could have served, even for later milk. On 12 districts of 120 farms and too few tankers, dropping the later milk puts off the first loss by an hour in at most two.
 - Refusing bad input, and stopping. The last progress report describes the plan that's returned.

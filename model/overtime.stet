@@ -30,7 +30,13 @@ fn can_get_home(district: District, start: Start) -> Bool {
 
 // Says whether a shift's overtime saves its tanker when nothing else could, and is as short as it
 // can be. It may only have to wait for the unloads that other tankers need to get home.
-fn is_last_resort(district: District, plan: Plan, starts: [Start], start: Start) -> Bool {
+fn is_last_resort(
+  district: District,
+  plan: Plan,
+  starts: [Start],
+  start: Start,
+  printed: [Step],
+) -> Bool {
   tanker = district.shifts[start.shift].tanker
   needed = starts
     .filter(other => district.shifts[other.shift].tanker != tanker)
@@ -46,15 +52,15 @@ fn is_last_resort(district: District, plan: Plan, starts: [Start], start: Start)
   late = staying_on(plan, queued)
   planned = plan.rounds[start.shift].planned
   if is_only_a_drive(planned) {
-    return is_quickest(district, Start { ..late, aboard: 0 }, [], planned)
+    return is_quickest(district, Start { ..late, aboard: 0 }, [], planned, printed)
       and (start.aboard == 0
         or (not trial.can_finish(district, late, [], true)
-          and can_bring_milk_home(district, behind(district, plan, late, []))))
+          and may_bring_milk_home(district, plan, late, printed)))
   }
 
-  start.aboard > 0
-    and is_only_an_unload(planned)
-    and every plant in 0..district.plants.size { is_quickest(district, late, [plant], planned) }
+  start.aboard > 0 and is_only_an_unload(planned) and every plant in 0..district.plants.size {
+    is_quickest(district, late, [plant], planned, printed)
+  }
 }
 
 // It may have breaks, and one drive there and one home.
@@ -66,10 +72,23 @@ fn is_only_an_unload(steps: [Step]) -> Bool {
 }
 
 // Says whether going home by these plants would be no sooner than the planned steps are, or if it's
-// as soon, no less driving and unloading.
-fn is_quickest(district: District, start: Start, plants: [Int], planned: [Step]) -> Bool {
+// as soon, no less driving and unloading. That tie can also go to the printed plant and time.
+fn is_quickest(
+  district: District,
+  start: Start,
+  plants: [Int],
+  planned: [Step],
+  printed: [Step],
+) -> Bool {
   home =
     trial.soonest_home(district, start, plants.map(plant => Task.unload(plant))) else return true
+  ends: Int = planned[planned.size - 1].end
+  if ends != home { return ends < home }
+  if printed.last()?.end == ends
+      and unloads_in(printed).map(step => step.task) == unloads_in(planned).map(step => step.task) {
+    return true
+  }
+
   var work = 0, here = start.place
   for index in plants {
     plant = district.plants[index]
@@ -78,6 +97,5 @@ fn is_quickest(district: District, start: Start, plants: [Int], planned: [Step])
   }
 
   work += district.drive_time(here, district.tanker_of(start.shift).yard)
-  planned_work = planned.sum(step => if step.task is :rest { 0 } else { step.end - step.start })
-  (Int(planned[planned.size - 1].end), planned_work) <= (home, work)
+  planned.sum(step => if step.task is :rest { 0 } else { step.end - step.start }) <= work
 }

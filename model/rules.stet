@@ -48,19 +48,21 @@ fn keeps_rules(district: District, situation: Situation, plan: Plan) -> Bool {
     and every tanker in 0..district.tankers.size {
       is_day_drivable(district, situation, plan, tanker)
     }
-    and does_what_it_can(district, plan, open_shifts(district, situation, plan))
+    and does_what_it_can(district, situation, plan)
 }
 
 // Without this, a plan could keep every other rule by doing nothing.
-fn does_what_it_can(district: District, plan: Plan, starts: [Start]) -> Bool {
+fn does_what_it_can(district: District, situation: Situation, plan: Plan) -> Bool {
+  starts = open_shifts(district, situation, plan)
   first_calls = starts
     .filter(start => start.aboard > 0)
     .flat_map(start => unloads_to_get_home(district, plan, start))
   var available = List<Start>()
   for start in starts {
     planned = plan.rounds[start.shift].planned
+    printed = situation.rounds[start.shift].planned
     if is_on_overtime(district.shifts[start.shift], planned) {
-      if not is_last_resort(district, plan, starts, start) { return false }
+      if not is_last_resort(district, plan, starts, start, printed) { return false }
       continue
     }
 
@@ -75,7 +77,7 @@ fn does_what_it_can(district: District, plan: Plan, starts: [Start]) -> Bool {
       // The later shift has a bay for the round that it's really given, or the tanker is stranded.
       if is_stranded(district, plan, start)
           or trial.can_finish(district, queued, [], true)
-          or not can_bring_milk_home(district, behind(district, plan, start, [])) {
+          or not may_bring_milk_home(district, plan, start, printed) {
         return false
       }
     } else if planned.size > 0 or trial.can_finish(district, queued, [], start.aboard > 0) {
@@ -125,6 +127,12 @@ fn behind_other_rounds(district: District, plan: Plan, start: Start) -> Start {
 // A break may come before it.
 fn is_only_a_drive(steps: [Step]) -> Bool {
   steps.map(step => step.task) is [:drive] | [:rest, :drive]
+}
+
+// The later shift's straight trip only has to fit around bookings and records. Those grow as the
+// day goes on, so a drive home that's already printed doesn't need that trip.
+fn may_bring_milk_home(district: District, plan: Plan, start: Start, printed: [Step]) -> Bool {
+  is_only_a_drive(printed) or can_bring_milk_home(district, behind(district, plan, start, []))
 }
 
 // Says whether a shift can drive its milk straight home, for a later shift that can drive it

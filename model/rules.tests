@@ -634,6 +634,16 @@ test "a round on overtime takes the soonest plant, and then the one with the lea
   })
 }
 
+test "that tie can go to a printed sheet with the same plant and time, but nothing else can" {
+  (opens, plant, start) = (each(115, 116), each(0, 1), each(115, 116))
+  expect ((opens, plant, start) == (116, 0, 115)) == is_sound_after((edit c) => {
+    c.finish_late(100, 100, start: 115)
+    c.district.plants[0].hours[0].start = 115
+    c.district.plants.push(Plant { place: 0, unloading: 19, hours: [span(opens, 1440)] })
+    c.situation.rounds[0].planned = [Step { ..unload(start, 1000), task: :unload(plant) }]
+  })
+}
+
 test "a driver may stay on for other milk that's aboard, but not for milk at a farm" {
   (ends, is_aboard) = (each(100, 130), each(true, false))
   expect is_aboard == is_sound_after((edit c) => {

@@ -11,9 +11,12 @@ pub data Setback {
   tankers_stranded: Int = 0,
   shifts_on_overtime: Int = 0,
   shifts_passed: Int = 0,
-  // How long after their shifts the rounds on overtime end, and their driving and unloading.
+  // How long after their shifts the rounds on overtime end.
   minutes_late: Int = 0,
+  // Those rounds' driving and unloading, unless they finish as printed.
   late_work: Int = 0,
+  // The shifts that the stranded tankers would have had.
+  shifts_lost: Int = 0,
 }
 
 Setback is Ordered
@@ -26,11 +29,12 @@ fn Setback.plus(self, other: Setback) -> Setback {
     shifts_passed: @shifts_passed + other.shifts_passed,
     minutes_late: @minutes_late + other.minutes_late,
     late_work: @late_work + other.late_work,
+    shifts_lost: @shifts_lost + other.shifts_lost,
   }
 }
 
 fn Setback.of_stranding(state: Handover, shifts: [Int]) -> Setback {
-  Setback { litres_stranded: state.litres, tankers_stranded: 1, shifts_passed: shifts.size }
+  Setback { litres_stranded: state.litres, tankers_stranded: 1, shifts_lost: shifts.size }
 }
 
 // A tanker that competes for the bays.
@@ -64,7 +68,19 @@ fn Fleet.gives_each_its_best(self, rivals: [Rival]) -> Bool {
   rivals.all(rival => @setbacks[rival.tanker] <= rival.choices[0].setback)
 }
 
+// The printed turns stand, unless sharing out the bays again is less of a setback. That's a
+// heuristic, and may do worse, or do as well and cost the sheets their farms.
 fn Fleet.with_first_call(outset: Outset, printed: Rota) -> Fleet {
+  kept = Fleet.around(outset, printed)
+  if kept.gives_each_its_best(outset.rivals(kept.rota)) { return kept }
+  shared = Fleet.shared_again(outset, printed)
+
+  // No sheet is given up just to strand a tanker that has fewer shifts.
+  to_beat = Setback { ..total(kept.setbacks), shifts_lost: 0 }
+  if total(shared.setbacks) < to_beat { shared } else { kept }
+}
+
+fn Fleet.shared_again(outset: Outset, printed: Rota) -> Fleet {
   var fleet = Fleet.shared_out(outset, printed)
   if fleet.gives_each_its_best(outset.rivals(fleet.rota)) { return fleet }
 

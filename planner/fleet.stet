@@ -171,7 +171,7 @@ fn Outset.choices(self, state: Handover, shifts: [Int], unplaced: Set<Int>) -> L
 
     // A new driver can take over milk that was left in the tank, but only at the yard.
     if crew.place != crew.yard {
-      drive = drive_home(@district, @sites, @staying_on(crew), shifts[at + 1..]) else break
+      drive = @drive_home(@staying_on(crew), shifts[at + 1..]) else break
       if drive.ends() > crew.ends { setback = @overtime_for(drive) }
       (from.place, from.free_at) = (crew.yard, drive.ends())
       home = drive
@@ -234,14 +234,18 @@ fn ways_home(district: District, sites: [Site], crew: Crew) -> List<List<Int>> {
   ways.sorted().map(((_, plant)) => [plant])
 }
 
-// Returns the round that takes a crew's milk straight to the yard, if one of the later shifts could
-// then drive it straight to a plant and home.
-fn drive_home(district: District, sites: [Site], crew: Crew, later: [Int]) -> DriveHome? {
+// Returns the round that takes a crew's milk straight to the yard, if that's its printed sheet, or
+// one of the later shifts could then drive it straight to a plant and home.
+fn Outset.drive_home(self, crew: Crew, later: [Int]) -> DriveHome? {
+  Outset { district, situation, sites, .. } = self
   if crew.aboard == 0 { return none }
 
   // A sheet has to end empty, and the load makes no difference to the drive.
   steps = try Crew { ..crew, aboard: 0 }.sheet(district, sites, [])
   home = DriveHome { shift: crew.shift, steps }
+  printed = situation.rounds[crew.shift].planned.map(step => step.task)
+  if printed is [:drive] | [:rest, :drive] { return home }
+
   handover = Handover { place: crew.yard, free_at: home.ends(), litres: crew.aboard }
   if later.all(
     shift => ways_home(district, sites, crew_for(district, shift, handover, [])).is_empty()

@@ -33,10 +33,18 @@ fn Outset.retimed(self, rota: Rota, choice: Choice) -> Choice? {
   @late_finish(choice.crew, choice.stops, steps)
 }
 
+// A tie goes to the printed sheet, or another round could lose a farm and nobody be home sooner.
 fn Outset.overtime_for(self, home: DriveHome) -> Setback {
+  printed = @situation.rounds[home.shift].planned
+  is_as_printed = printed.last()?.end == home.ends() and plants_on(printed) == plants_on(home.steps)
+  work = home.steps.sum(step => if step.task is :rest { 0 } else { step.end - step.start })
   Setback {
     shifts_on_overtime: 1,
     minutes_late: home.ends() - @district.shifts[home.shift].hours.end,
-    late_work: home.steps.sum(step => if step.task is :rest { 0 } else { step.end - step.start }),
+    late_work: if is_as_printed { 0 } else { work },
   }
+}
+
+fn plants_on(steps: [Step]) -> List<Int> {
+  steps.filter_map(step => if step.task is :unload(plant) { plant } else { none })
 }

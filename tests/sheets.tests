@@ -2,11 +2,11 @@
 
 import random
 import /milkround
-import /model/district { District, Litres, Minute, Minutes, Shift, Tanker }
+import /model/district { District, Litres, Minute, Minutes, Plant, Shift, Tanker }
 import /model/left_out { lost_at }
 import /model/options { Options }
 import /model/samples {
-  awkward, drive, pickup, rest, shift_of, straight_road, unload, with_few_bays, with_overtime,
+  awkward, drive, pickup, rest, shift_of, span, straight_road, unload, with_few_bays, with_overtime,
 }
 import /model/timetable { Plan, Round, Situation, Step }
 import ./replan { followed }
@@ -74,6 +74,44 @@ test "a driver who's on time isn't put on overtime for nothing" {
 
   found = replanned(district, on_time(district, plan, 301))
   expect found.stranded.is_empty() and overtime_in(district, found) == [20, 0, 0, 0, 0]
+}
+
+test "a sheet keeps its bay if a driver on overtime would only work less, and be home no sooner" {
+  // Tanker 0 has to come by the first plant to reach the second, which is quicker.
+  var district = straight_road([(20, 1000), (10, 1000)])
+  district.plants[0].hours[0].start = 325
+  district.plants.push(Plant { place: 2, unloading: 5, hours: [span(340, 345)], bays: 1 })
+  district.travel[1][2] = 999
+  district.tankers = [Tanker { yard: 0, capacity: 1000 }, Tanker { yard: 2, capacity: 1000 }]
+  district.shifts = [Shift { ..shift_of(0, 200, 310), overtime: 60 }, shift_of(1, 330, 345)]
+  rounds: List<Round> = [Round { done: [drive(1, 270, 290), pickup(0, 1, 290)] }, Round {}]
+  plan = milkround.replan(district, Situation { now: 300, rounds }, Options {}, _ => true)
+  expect plan.left_out.is_empty() and overtime_in(district, plan) == [45, 0]
+
+  situation = on_time(district, plan, 310)
+  expect replanned(district, situation) == Plan { rounds: situation.rounds, left_out: [] }
+}
+
+test "milk is still brought home once a recorded unload has shut out the straight trip" {
+  // Shift 2 has to go by farm 2 to reach the second plant, and the first is slow.
+  var district = straight_road([(10, 1000), (20, 1000), (5, 1000)])
+  district.plants[0] = Plant { place: 0, unloading: 60, hours: [span(0, 420)], bays: 1 }
+  district.plants.push(Plant { place: 2, unloading: 10, hours: [span(390, 1440)] })
+  district.travel[0][2] = 999
+  district.tankers = List.filled(2, Tanker { yard: 0, capacity: 2000 })
+  district.shifts = [shift_of(0, -60, 355), shift_of(1, 200, 380), shift_of(0, 355, 450)]
+  rounds: List<Round> = [
+    Round { done: [drive(1, -60, -50), pickup(0, 1, 290)] },
+    Round { done: [drive(2, 270, 290), pickup(1, 2, 290)] },
+    Round { planned: [pickup(2, 3, 360), Step { ..unload(390, 2000), task: :unload(1) }] },
+  ]
+
+  plan = milkround.replan(district, Situation { now: 300, rounds }, Options {}, _ => true)
+  expect plan.stranded.is_empty()
+    and plan.rounds[0].planned == [rest(1, 300, 345), drive(0, 345, 355)]
+
+  situation = on_time(district, plan, 320)
+  expect replanned(district, situation) == Plan { rounds: situation.rounds, left_out: [] }
 }
 
 // How a plan ranks, judged from its steps alone. Less is better, and the first field counts most.
@@ -151,6 +189,10 @@ test "if a rush for the bays goes to plan, no replan is worse than the sheets" (
   expect_rush_kept(seed)
 }
 
+test "nor is one just to strand a tanker with fewer shifts, or to save a late driver some work" {
+  expect_rush_kept(each(931, 7022))
+}
+
 // Every driver is held up, and some break down, before the day goes to plan again.
 fn expect_late_day_kept(seed: Int) {
   var rng = random.new(seed)
@@ -164,4 +206,6 @@ fn expect_late_day_kept(seed: Int) {
   expect_no_worse_on_time(district, plan, situation, 40, seed)
 }
 
-test "nor is it if the rest of a late day goes to plan" (seed: u32) { expect_late_day_kept(seed) }
+test "if the rest of a late day goes to plan, no replan is worse either" (seed: u32) {
+  expect_late_day_kept(seed)
+}
