@@ -174,10 +174,27 @@ fn has_good_reasons(district: District, plan: Plan, starts: [Start]) -> Bool {
   }
 
   waiting = plan.left_out.filter(entry => entry.reason is :no_room).map(entry => entry.farm)
+  if idles_needlessly(district, plan, starts, waiting) { return false }
   starts.all(start => {
     queued = behind_other_rounds(district, plan, start)
     not is_stranded(district, plan, start)
       and not left_out.could_save_any(district, queued, plan.rounds[start.shift].planned, waiting)
+  })
+}
+
+// Says whether one of these farms could be saved by passing a whole sheet to an idle shift, where
+// neither shift has begun or takes over milk.
+fn idles_needlessly(district: District, plan: Plan, starts: [Start], farms: [Int]) -> Bool {
+  fresh = starts.filter(start => start.aboard == 0 and plan.rounds[start.shift].done.is_empty())
+  idle = fresh.filter(start => plan.rounds[start.shift].planned.is_empty())
+  if idle.is_empty() or farms.is_empty() { return false }
+
+  unloads = plan.rounds.flat_map(round => unloads_in(round.planned))
+  fresh.any(start => {
+    planned = plan.rounds[start.shift].planned
+    if planned.is_empty() { return false }
+    busy = behind(district, plan, start, unloads)
+    left_out.could_save_by_passing_on(district, busy, planned, idle, farms)
   })
 }
 

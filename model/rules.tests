@@ -453,6 +453,27 @@ test "a farm isn't left out if it fits between two stops" {
   })
 }
 
+test "a farm isn't left out if its tanker could pass a whole sheet to an idle one" {
+  // The sheet takes 100 minutes, and unloads from 130 to 150. Only its tanker holds the new farm.
+  (capacity, end, bays, has_begun, can_pass) = each(
+    (2000, 100, 0, false, true),
+    (1999, 100, 0, false, false),
+    (2000, 99, 0, false, false),
+    (2000, 150, 1, false, true),
+    (2000, 600, 0, true, false),
+  )
+
+  expect can_pass != is_sound_after((edit c) => {
+    c.district.plants[0].bays = bays
+    c.district.tankers.push(Tanker { yard: 0, capacity })
+    c.district.shifts.push(shift_of(1, 0, end))
+    done: List<Step> = if has_begun { [rest(0, -45, 0)] } else { [] }
+    c.situation.rounds.push(Round { done })
+    c.plan.rounds.push(Round { done })
+    c.leave_out(Farm { ..farm_at(3), litres: 3000 })
+  })
+}
+
 test "a farm isn't left out for one whose milk spoils later" {
   // The tank holds it beside either farm, but not both.
   later = each(0, 1)
