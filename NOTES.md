@@ -16,6 +16,7 @@ None.
 10. No driver works overtime for the sake of milk that's still at a farm.
 11. No working tanker is stranded if its shift is under way and could bring it home empty on overtime, given the other loaded tankers' unloads.
 12. If all has gone to plan, a replan is never worse than the sheets handed in, however early it's stopped.
+13. No farm is left out that a shift could serve by handing its whole sheet to an idle one, where neither has begun or takes over milk.
 
 ## Other rules
 - Milk is safe once it's pumped. A pickup has to end by the farm's `spoils_at`, but its unload doesn't.

@@ -123,11 +123,11 @@ When loaded tankers compete for bays, the plan strands the fewest litres, then t
 
 ## How it searches
 
-The first plan places the farms in the order that their milk spoils. Each iteration then pulls out runs of neighbouring visits and puts them back, with any unloads that they need. An order of stops is accepted if any choice of times can drive it, even one with a late start or an early break. Where bays are limited, a round is fitted around the others' unloads, or goes ahead of one that can wait. Plans are compared first by the milk that they leave out, the soonest to spoil first, and then by minutes of driving and unloading. When tankers are short, the search spends most of its time with the least urgent milk set aside, to make room for the next farm that would spoil, and then fills what room is left. By default, a driver who knows a farm is worth 5 minutes, and in a replan, leaving a farm on its printed sheet is worth 10.
+The first plan places the farms in the order that their milk spoils. Each iteration then pulls out runs of neighbouring visits and puts them back, with any unloads that they need. An order of stops is accepted if any choice of times can drive it, even one with a late start or an early break. Where bays are limited, a round is fitted around the others' unloads, or goes ahead of one that can wait. If a farm still has no place, a shift may hand its whole sheet to an idle one and fetch that farm, provided that neither has begun or takes over milk. Plans are compared first by the milk that they leave out, the soonest to spoil first, and then by minutes of driving and unloading. When tankers are short, the search spends most of its time with the least urgent milk set aside, to make room for the next farm that would spoil, and then fills what room is left. By default, a driver who knows a farm is worth 5 minutes, and in a replan, leaving a farm on its printed sheet is worth 10.
 
 The order of spoiling is strict, so a small farm outranks a large one whose milk keeps a minute longer. **Round your spoiling times,** say down to the hour. Of milk that spoils at the same minute the plan favors the most litres, so that lets it save more litres when tankers are short.
 
-The default 50,000 iterations take 2 to 5 seconds for 120 farms, and 6 to 13 for 400, depending on the machine. The search can be stopped after every 100 iterations, but not before the first plan, which takes about half a second for 3,000 farms. With limits on bays, 400 farms take from two to nearly four times as long, and the first plan for 3,000 takes several seconds. Nearly four was measured with 24 tankers, and two bays at each of two plants.
+The default 50,000 iterations take 2 to 5 seconds for 120 farms, and 6 to 13 for 400, depending on the machine. The search can be stopped after every 100 iterations, but not before the first plan, which takes about half a second for 3,000 farms. With limits on bays, 400 farms take from two to nearly four times as long, and the first plan for 3,000 takes several seconds. Nearly four was measured with 24 tankers, and two bays at each of two plants. If bays are so few that many tankers stand idle, handing sheets over can double the time to the first plan.
 
 ## What's proved, checked and tested
 
@@ -139,6 +139,7 @@ The default 50,000 iterations take 2 to 5 seconds for 120 farms, and 6 to 13 for
 - A round on overtime goes straight to a plant and home, or straight home, and only keeps its milk if it couldn't unload. Within ordinary hours, no such round could have ended empty, or left the milk for a later shift that can go straight to a plant and home. No other plant or timing is home sooner, or, unless the round keeps its printed plant and time home, as soon with less driving and unloading. All that is judged with only the bays held that other tankers need to get home, at the times that are planned.
 - Each farm that's still to be collected is on exactly one round, for the litres that are left there, or is named as left out. Those are listed with the soonest to spoil first, and each has the right reason.
 - A farm that's left out as `no_room` doesn't fit between any two stops, with the other rounds' unloads as planned, and no shift could serve it alone that's idle or only has milk that spoils later. If it has any milk, it doesn't fit in place of a dry farm, or one whose milk spoils later, either. Whether it would fit with a trip of its own, beside a shift's urgent farms, is only tested.
+- Nor could a shift serve that farm alone by handing its whole sheet to an idle one, where neither has begun or takes over milk. That's judged with every planned unload at a plant with a limit keeping its time. With the sheet's unloads at other times, it's only tested, against trying every minute.
 - Completed steps are unchanged, and count toward the tank and the next break.
 
 **Proved,** for every input, about writing a driver's sheet:

@@ -45,6 +45,9 @@ pub data Crew {
   driver: Driver,
 }
 
+// Says whether the shift hasn't begun, and takes over no milk.
+pub fn Crew.is_fresh(self) -> Bool { @driver.on_duty_from is none and @aboard == 0 }
+
 // Returns the most work that's left in the shift, once its breaks are taken out.
 pub fn Crew.most_work(self) -> Int {
   (left, cycle) = (@ends - @driver.time, @breaks.max_duty + @breaks.length)

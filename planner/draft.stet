@@ -1,9 +1,13 @@
 // A plan in the making: a route for each crew, and the farms that are on none of them.
 
+part relief
+
+import ./crew { Crew }
 import ./job { Job, Urgency }
 import ./reasons
-import ./rota { Rota, Turn }
+import ./rota { Rota, Turn, each_of, narrowed }
 import ./route { Insertion, Route }
+import /model/district { Span }
 import /model/options { Options, Progress }
 import /model/timetable { LeftOut, Plan, Round }
 
@@ -33,7 +37,8 @@ pub fn Draft.first(job: Job) -> Draft {
 }
 
 // Places left-out farms until none fits on any route, even in place of that route's farms whose
-// milk spoils later. Each change saves more urgent milk than it loses, so this ends.
+// milk spoils later, or of a sheet that an idle crew can take over. Each change saves more urgent
+// milk than it loses, so this ends.
 pub fn Draft.settle(edit self, job: Job) {
   all_crews = List.filled_by(@routes.size, crew => crew)
   loop {
@@ -61,7 +66,7 @@ pub fn Draft.settle(edit self, job: Job) {
       }
     }
 
-    if not is_changed { return }
+    if not (is_changed or @relieve_crews(job)) { return }
   }
 }
 

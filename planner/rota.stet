@@ -15,6 +15,11 @@ pub fn Turn.overlaps(self, other: Turn) -> Bool {
   @plant == other.plant and @span.start < other.span.end and other.span.start < @span.end
 }
 
+// `openings` has some spans for each plant.
+pub fn Turn.lies_in(self, openings: [List<Span>]) -> Bool {
+  openings[@plant].any(free => free.start <= @span.start and @span.end <= free.end)
+}
+
 pub type Rota {
   // For each plant, or none if it has no limit.
   plants: List<Bays?>,
