@@ -8,7 +8,7 @@ import /model/options { Options }
 import /model/samples {
   awkward, drive, pickup, rest, shift_of, span, straight_road, unload, with_few_bays, with_overtime,
 }
-import /model/timetable { Plan, Round, Situation, Step }
+import /model/timetable { LeftOut, Plan, Round, Situation, Step }
 import ./replan { followed }
 import ./stranding { add_printed_farms, late_rush }
 
@@ -112,6 +112,30 @@ test "milk is still brought home once a recorded unload has shut out the straigh
 
   situation = on_time(district, plan, 320)
   expect replanned(district, situation) == Plan { rounds: situation.rounds, left_out: [] }
+}
+
+test "five minutes' delay only costs the least urgent farm on the sheet" {
+  var district = straight_road([(10, 3000), (20, 6000), (30, 2000), (40, 3000), (50, 4000)])
+  district.tankers.push(Tanker { yard: 0, capacity: 10_000 })
+  district.shifts.push(shift_of(0, 240, 490))
+  planned: List<Step> = [
+    pickup(0, 1, 250, 3000),
+    drive(2, 260, 270),
+    pickup(1, 2, 270, 6000),
+    drive(0, 280, 300),
+    Step { ..unload(300, 9000), end: 330 },
+    drive(3, 330, 360),
+    pickup(2, 3, 360, 2000),
+    drive(4, 370, 380),
+    pickup(3, 4, 380, 3000),
+    drive(5, 390, 400),
+    pickup(4, 5, 400, 4000),
+    drive(0, 410, 460),
+    Step { ..unload(460, 9000), end: 490 },
+  ]
+
+  situation = Situation { now: 255, rounds: [Round { done: [drive(1, 240, 255)], planned }] }
+  expect replanned(district, situation).left_out == [LeftOut { farm: 2, reason: :no_room }]
 }
 
 // How a plan ranks, judged from its steps alone. Less is better, and the first field counts most.

@@ -82,3 +82,28 @@ func TestHandingALateDaysPlanStraightBackLosesNothing(t *testing.T) {
 		t.Errorf("overtime went from %d minutes to %d", before, after)
 	}
 }
+
+func TestFiveMinutesDelayCostsAtMostOneSmallFarm(t *testing.T) {
+	district := inventDistrict(8, 120, 4)
+	plan := mustPlan(t, district, milkround.DefaultOptions())
+	if len(plan.LeftOut) > 0 {
+		t.Fatalf("the day's plan leaves out %v", plan.LeftOut)
+	}
+
+	situation := followUntil(plan, dawn)
+	done := situation.Rounds[2].Done
+	if last := &done[len(done)-1]; last.Task == milkround.Drive {
+		last.End += 5
+	} else {
+		t.Fatalf("shift 2 isn't driving, but at %s", describe(*last))
+	}
+
+	// Striking off farm 72 would do, and no milk keeps longer.
+	litres, struck := 0, district.Farms[72]
+	for _, left := range mustReplan(t, district, situation, iterations(0)).LeftOut {
+		farm := district.Farms[left.Farm]
+		if litres += farm.Litres; farm.SpoilsAt < struck.SpoilsAt || litres > struck.Litres {
+			t.Errorf("farm %d is left out, with %d L", left.Farm, farm.Litres)
+		}
+	}
+}
