@@ -2,13 +2,15 @@
 
 import random
 import /milkround
+import /model/crowding
 import /model/district { District, Litres, Minute, Minutes, Plant, Shift, Tanker }
 import /model/left_out { lost_at }
 import /model/options { Options }
 import /model/samples {
   awkward, drive, pickup, rest, shift_of, span, straight_road, unload, with_few_bays, with_overtime,
 }
-import /model/timetable { LeftOut, Plan, Round, Situation, Step }
+import /model/timetable { LeftOut, Plan, Round, Situation, Step, Task }
+import /model/trial { Start }
 import ./replan { followed }
 import ./stranding { add_printed_farms, late_rush }
 
@@ -171,15 +173,23 @@ fn rank(district: District, plan: Plan) -> Rank {
 // Counts a tanker's shifts that are over before the one that unloads the milk that's aboard.
 fn shifts_leaving_milk(district: District, plan: Plan, tanker: Int) -> Int {
   rounds = district.shifts_of(tanker).map(shift => plan.rounds[shift])
+  current = rounds.find_last_where(round => not round.done.is_empty()) else return 0
+  unloads = rounds.find_where(round => round.planned.any(step => step.task is :unload(_)))
+  if litres_aboard(district, plan.rounds, tanker) == 0 {
+    0
+  } else {
+    (unloads else return 0) - current
+  }
+}
+
+fn litres_aboard(district: District, rounds: [Round], tanker: Int) -> Int {
   var aboard = 0
-  for step in rounds.flat_map(round => round.done) {
+  for step in district.shifts_of(tanker).flat_map(shift => rounds[shift].done) {
     if step.task is :pickup(_) { aboard += step.litres }
     if step.task is :unload(_) { aboard = 0 }
   }
 
-  current = rounds.find_last_where(round => not round.done.is_empty()) else return 0
-  unloads = rounds.find_where(round => round.planned.any(step => step.task is :unload(_)))
-  if aboard == 0 { 0 } else { (unloads else return 0) - current }
+  aboard
 }
 
 // Follows a plan for up to `longest` minutes at a time, and then follows each replan in turn.
@@ -217,19 +227,120 @@ test "nor is one just to strand a tanker with fewer shifts, or to save a late dr
   expect_rush_kept(each(931, 7022))
 }
 
-// Every driver is held up, and some break down, before the day goes to plan again.
-fn expect_late_day_kept(seed: Int) {
-  var rng = random.new(seed)
-  var district = with_overtime(seed, 300, awkward(seed, 20, rng.between(2, 8)))
-  if rng.chance(0.8) { district = with_few_bays(seed, district) }
+// Every driver is held up, and one may break down. Returns that situation, and its replan.
+fn late_day(district: District, edit rng: random.Rng) -> (Situation, Plan) {
   morning = milkround.plan(district, Options { iterations: 0 }, _ => true)
   var situation = on_time(district, morning, rng.below(300))
   situation.now += rng.below(150)
   if rng.chance(0.2) { situation.broken_tankers.push(0) }
   plan = milkround.replan(district, situation, Options { iterations: 20 }, _ => true)
+  (situation, plan)
+}
+
+fn any_district(seed: Int, farms: Int, edit rng: random.Rng) -> District {
+  district = with_overtime(seed, 300, awkward(seed, farms, rng.between(2, 8)))
+  if rng.chance(0.7) { with_few_bays(seed, district) } else { district }
+}
+
+fn expect_late_day_kept(seed: Int) {
+  var rng = random.new(seed)
+  district = any_district(seed, 20, edit rng)
+  (situation, plan) = late_day(district, edit rng)
   expect_no_worse_on_time(district, plan, situation, 40, seed)
 }
 
 test "if the rest of a late day goes to plan, no replan is worse either" (seed: u32) {
   expect_late_day_kept(seed)
+}
+
+// How a shift that's under way stands, with the other sheets' turns taken. It's none if one of
+// those has lost its bay to a recorded unload.
+fn start_among_sheets(district: District, situation: Situation, shift: Int) -> Start? {
+  var others = copy situation.rounds
+  others[shift].planned.clear()
+  unloads = crowding.all_unloads(others)
+  if others.any(
+    round => round.planned.any(step => not crowding.has_bay(district.plants, unloads, step))
+  ) {
+    return none
+  }
+
+  (terms, done) = (district.shifts[shift], situation.rounds[shift].done)
+  last = done[done.size - 1]
+  rested = done.find_last_where(
+    step => step.task is :rest and step.end - step.start >= terms.breaks.length
+  )
+  Start {
+    shift,
+    place: last.place,
+    time: max(situation.now, last.end),
+    aboard: litres_aboard(district, situation.rounds, terms.tanker),
+    driven: done[rested else 0..].sum(step => if step.task is :drive {
+      step.end - step.start
+    } else {
+      0
+    }),
+    on_duty_from: rested.map(at => Int(done[at].end)) else done[0].start,
+    full_spans: crowding.full_spans(district, unloads),
+  }
+}
+
+// Says whether a sheet can be driven without some farms, and any unloads that they leave idle.
+fn can_drive_without(district: District, start: Start, sheet: [Step], struck: [Int]) -> Bool {
+  var stops = List<Task>(), aboard = start.aboard
+  for step in sheet {
+    if step.task is :pickup(farm) and not struck.has(farm) {
+      stops.push(step.task)
+      aboard += step.litres
+    } else if step.task is :unload(_) and aboard > 0 {
+      stops.push(step.task)
+      aboard = 0
+    }
+  }
+
+  trial.can_drive(district, start, stops)
+}
+
+// Returns no farm if a sheet can still be driven, or else the least urgent one that it could be
+// driven without. It's none if one farm isn't enough.
+fn to_strike_off(district: District, situation: Situation, shift: Int) -> List<Int>? {
+  start = try start_among_sheets(district, situation, shift)
+  sheet = situation.rounds[shift].planned
+  if can_drive_without(district, start, sheet, []) { return List<Int>() }
+  farms = sheet.filter_map(step => if step.task is :pickup(farm) { farm } else { none })
+  enough = farms.filter(farm => can_drive_without(district, start, sheet, [farm]))
+  least_urgent =
+    try enough.max_by(farm => (lost_at(district.farms[farm]), -district.farms[farm].litres))
+  List.filled(1, least_urgent)
+}
+
+// Delays a driver who has farms to visit, or with no limit on bays, every such driver.
+fn expect_delay_contained(seed: Int) {
+  var rng = random.new(seed)
+  district = any_district(seed, 30, edit rng)
+  (late, plan) = late_day(district, edit rng)
+  var situation = Situation {
+    ..on_time(district, plan, late.now + rng.below(100)),
+    broken_tankers: late.broken_tankers,
+  }
+
+  var sheets = Plan { ..plan, rounds: situation.rounds }
+  for shift, round in sheets.rounds {
+    if round.done.is_empty() or round.planned.all(step => step.task is not :pickup(_)) { continue }
+    var delayed = copy situation
+    delayed.rounds[shift].done[round.done.size - 1].end += rng.between(1, 60)
+    struck = to_strike_off(district, delayed, shift) else continue
+    for farm in struck { sheets.left_out.push(LeftOut { farm, reason: :no_room }) }
+    situation = delayed
+    if district.plants.any(plant => plant.bays > 0) { break }
+  }
+
+  found = milkround.replan(district, situation, Options { iterations: 0 }, _ => true)
+  expect rank(district, found) <= rank(district, sheets)
+}
+
+test "after a delay, the first plan is no worse than striking one farm off each late sheet" (
+  batch: u32,
+) {
+  for seed in 5 * Int(batch)..5 * Int(batch) + 5 { expect_delay_contained(seed) }
 }
