@@ -25,7 +25,8 @@ None.
 - A tanker that waits for a bay holds none, and turns needn't follow the order of arrival.
 - Of the ways to share out the bays that strand equally few litres, the plan favors the fewest stranded tankers, then the fewest shifts on overtime, then the fewest that leave their milk for a later one, and then the fewest minutes of overtime.
 - When milk is brought home, no bay is kept free for the later shift's straight trip unless that's what is planned. That trip only has to fit around the bookings and the recorded unloads.
-- A printed sheet that loses a bay keeps its earlier trips, if it can drive home after them.
+- A farm is struck off a sheet whatever made the sheet too long or too full, and not only after a delay.
+- A printed sheet that loses its bay to a loaded tanker, or that one farm fewer wouldn't win a bay, keeps its earlier trips, if it can drive home after them.
 - A second tanker may begin at a farm while a pickup that's cut short is under way there.
 - Another round gives up its turn at a bay, and any farms that need it, to save even a minute of overtime. It isn't stranded for that, even if it's empty and can only get home by way of a farm.
 - Overtime may run into a later shift of the same tanker. That shift starts once the tanker is home, and isn't available if it has ended by then.
@@ -39,7 +40,7 @@ None.
 - A driver may start late, rest before a break is due, or rest for longer, if the round needs it or that shortens overtime. Otherwise each step is as early as it can be, given the other rounds' unloads.
 - Duty begins with a round's first step, which is put off so that the driver doesn't wait at the first farm, unless the round needs a break there. A later wait counts as duty, unless it's long enough to be written down as a break.
 - A reason is about the farm alone on an otherwise empty round. `no_room` means that such a round exists. So `no_bay` counts only bookings and recorded unloads, and a farm that loses its bay to another planned round is `no_room`. In a district with no plants, milk that would fit a tanker is left out as `plants_closed`.
-- A shift is available if it can finish its sheet, or drive straight to a plant and home, with a free bay for each unload. One that's on overtime or only brings milk home isn't, but its driving counts in progress reports.
+- A shift is available if it can finish its sheet, even with a farm struck off, or drive straight to a plant and home, with a free bay for each unload. One that's on overtime or only brings milk home isn't, but its driving counts in progress reports.
 - Rounds are shortened by their minutes of driving and unloading. Waiting and breaks cost nothing, as long as they fit the shift.
 - A farm with an unmarked completed pickup is finished, even if its milk is in a broken tanker.
 - A step that's under way runs to the end that's recorded for it, even a long rest. To call a driver back sooner, record an earlier end.

@@ -82,6 +82,10 @@ Plans rank by the litres and then the tankers that they strand, then by the shif
 
 All has gone to plan if the district is unchanged, no tanker has newly broken down, and every round has followed the last plan that was returned. Then a replan ranks no worse than the sheets that you hand in, with any number of tankers, however early you stop it.
 
+After a delay, a sheet that can't be driven loses one farm, if that's enough for it to be driven around the other sheets' turns at the bays. Of the farms that would do, it loses the least urgent: a dry one, or else the one that spoils last, and then the one with the fewest litres. Even the first plan ranks no worse than that, and the farm may yet find another round. That holds for one such sheet, or with no limit on bays, for any number. Several that share bays are mended one after another, in the order of their tankers.
+
+**The limit is one farm for each sheet.** If that isn't enough, the sheet's farms are placed afresh, the most urgent first, and a search that's stopped early may leave out many more than it has to.
+
 ## Sharing a plant's bays
 
 Set a plant's `Bays` to how many tankers it can unload at once, or leave it at 0 for no limit. Each of its `Bookings` takes one bay, for another haulier or for washing. They may overlap, outnumber the bays or lie outside the plant's hours, but a plant with no limit can't have any.
@@ -103,7 +107,7 @@ Meters never quite agree, so litres alone can't show that milk was left behind. 
 ## When a shift can't unload
 
 A loaded tanker is driven home for a later driver when all of these hold:
-- Its shift can neither finish its sheet nor drive straight to a plant and home.
+- Its shift can neither finish its sheet, even with a farm struck off, nor drive straight to a plant and home.
 - It can drive straight home within its hours and its break rule.
 - A later shift of that tanker can then drive straight to a plant and home. If the drive home is already all that's on the printed sheet, the later shift may finish its own sheet instead.
 
@@ -167,7 +171,7 @@ The proofs stop there, and leave three gaps:
 - Stranding the fewest litres. On 7,500 replans of two to four loaded tankers, it matches trying each unload at every minute. With six tankers, it does in at least 296 of 300. Adding farms and printed sheets never strands more.
 - Putting the fewest shifts on overtime. On 4,200 replans of two to four loaded tankers, the litres and tankers stranded and the shifts on overtime all match trying each unload at every minute. With up to ten tankers, overtime is only used if that strands less. With up to eight, farms and printed sheets never make that outcome worse, and no driver would be home sooner if one other loaded tanker skipped its farms.
 - On a day with no overtime, that no tanker waits at a plant for a bay that's free, and that sheets keep their turns in a replan if all has gone to plan.
-- That a replan is no worse than the sheets if all has gone to plan, on generated late days and rushes of up to ten tankers.
+- That a replan is no worse than the sheets if all has gone to plan, on generated late days and rushes of up to ten tankers. After a delay, that it's no worse than striking off one farm, found without the planner.
 - That a shift finishes its sheet if it can, sooner than bring milk home or be stranded, and that the drive home has no needless break.
 - That what's left at a farm gets the same sheets, reasons and progress reports as if no more had been expected.
 - Favoring the milk that spoils first, beyond the small changes above, and keeping rounds short. On 300 districts of four farms, the search matches trying every order of stops, timed and priced without the planner, with and without a dry farm. On 100 more, with one bay at each plant, it matches trying every turn too. It's a heuristic, so on another district it may leave out a farm that some plan could have served, even for later milk. On 12 districts of 120 farms and too few tankers, dropping the later milk puts off the first loss by an hour in at most two.

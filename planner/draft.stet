@@ -3,10 +3,11 @@
 part relief
 
 import ./crew { Crew }
-import ./job { Job, Urgency }
+import ./job { Job }
 import ./reasons
 import ./rota { Rota, Turn, each_of, narrowed }
 import ./route { Insertion, Route }
+import ./urgency { Urgency }
 import /model/district { Span }
 import /model/options { Options, Progress }
 import /model/timetable { LeftOut, Plan, Round }

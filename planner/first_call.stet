@@ -68,10 +68,9 @@ fn Fleet.gives_each_its_best(self, rivals: [Rival]) -> Bool {
   rivals.all(rival => @setbacks[rival.tanker] <= rival.choices[0].setback)
 }
 
-// The printed turns stand, unless sharing out the bays again is less of a setback. That's a
-// heuristic, and may do worse, or do as well and cost the sheets their farms.
-fn Fleet.with_first_call(outset: Outset, printed: Rota) -> Fleet {
-  kept = Fleet.around(outset, printed)
+// `kept` has the printed turns. It stands unless sharing out the bays again is less of a setback.
+// That's a heuristic, and may do worse, or do as well and cost the sheets their farms.
+fn Fleet.with_first_call(outset: Outset, printed: Rota, take kept: Fleet) -> Fleet {
   if kept.gives_each_its_best(outset.rivals(kept.rota)) { return kept }
   shared = Fleet.shared_again(outset, printed)
 

@@ -1,10 +1,11 @@
 // Works out from the completed steps where each tanker is, what it holds, and who can drive on.
 
-part first_call, late_finish, rescue
+part first_call, late_finish, mend, rescue
 
 import ./crew { Crew, Site }
 import ./pace { Driver }
 import ./rota { Rota, Turn }
+import ./urgency
 import /model/district { District, max_minutes }
 import /model/terms { aboard_after, driven_after, duty_after }
 import /model/timetable { Situation, Step, Stranded, Task }
@@ -52,17 +53,16 @@ pub fn Outset.new(district: District, situation: Situation, sites: [Site], farms
   Outset { district, situation, sites, farms, sheets, has_overtime }
 }
 
-pub fn Fleet.of(outset: Outset) -> Fleet {
+pub fn Fleet.of(take given: Outset) -> Fleet {
+  var outset = given
   var printed = Rota(outset.district, outset.situation.rounds)
   for shift, round in outset.situation.rounds {
     printed.add_those_that_fit(printed.turns_in(shift, round.planned))
   }
 
-  if printed.has_limit() {
-    Fleet.with_first_call(outset, printed)
-  } else {
-    Fleet.around(outset, printed)
-  }
+  var kept = Fleet.around(outset, printed)
+  if outset.mend_sheets(edit printed, kept.unplaced) { kept = Fleet.around(outset, printed) }
+  if printed.has_limit() { Fleet.with_first_call(outset, printed, kept) } else { kept }
 }
 
 // Starts each tanker in turn, without taking a bay that's reserved for another. A reservation may

@@ -4,7 +4,8 @@ import ./bays { Bays }
 import ./crew { Crew, Site }
 import ./fleet { DriveHome, Fleet, Outset, Setback }
 import ./rota { Rota }
-import /model/district { District, max_minutes }
+import ./urgency { Urgency }
+import /model/district { District }
 import /model/options { Options }
 import /model/timetable { Situation, Stranded }
 
@@ -106,16 +107,9 @@ pub fn Job.first_plant(self) -> Int { @district.farms.size }
 
 pub fn Job.is_farm(self, stop: Int) -> Bool { stop < @first_plant() }
 
-// A key that sorts farms by when their milk spoils, and then the largest first. It ends with the
-// farm.
-pub type Urgency = (Int, Int, Int)
+pub fn Job.urgency(self, farm: Int) -> Urgency { urgency.of(@district, @sites, farm) }
 
-pub fn Job.urgency(self, farm: Int) -> Urgency { (@spoils_at(farm), -@sites[farm].litres, farm) }
-
-// A dry farm has no milk to spoil, so it ranks after every farm that has some.
-pub fn Job.spoils_at(self, farm: Int) -> Int {
-  if @sites[farm].litres == 0 { max_minutes + 1 } else { @district.farms[farm].spoils_at }
-}
+pub fn Job.spoils_at(self, farm: Int) -> Int { urgency.spoils_at(@district, @sites, farm) }
 
 // Returns what each site adds to a shift's cost, apart from the driving. Pumping takes as long on
 // any route, but another trip or a slower plant makes a round longer.

@@ -116,7 +116,8 @@ test "milk is still brought home once a recorded unload has shut out the straigh
   expect replanned(district, situation) == Plan { rounds: situation.rounds, left_out: [] }
 }
 
-test "five minutes' delay only costs the least urgent farm on the sheet" {
+// The sheet sets out at 240, and has no minute to spare. This is all of it but that first drive.
+fn two_tight_trips() -> (District, List<Step>) {
   var district = straight_road([(10, 3000), (20, 6000), (30, 2000), (40, 3000), (50, 4000)])
   district.tankers.push(Tanker { yard: 0, capacity: 10_000 })
   district.shifts.push(shift_of(0, 240, 490))
@@ -136,8 +137,24 @@ test "five minutes' delay only costs the least urgent farm on the sheet" {
     Step { ..unload(460, 9000), end: 490 },
   ]
 
+  (district, planned)
+}
+
+test "five minutes' delay only costs the least urgent farm on the sheet" {
+  (district, planned) = two_tight_trips()
   situation = Situation { now: 255, rounds: [Round { done: [drive(1, 240, 255)], planned }] }
   expect replanned(district, situation).left_out == [LeftOut { farm: 2, reason: :no_room }]
+}
+
+test "that's so too if the tanker is late back from its last shift" {
+  var (district, planned) = two_tight_trips()
+  district.shifts.push(shift_of(0, 0, 240))
+  rounds: List<Round> = [
+    Round { planned },
+    Round { done: [drive(1, 220, 230), drive(0, 230, 245)] },
+  ]
+  expect replanned(district, Situation { now: 235, rounds }).left_out
+    == [LeftOut { farm: 2, reason: :no_room }]
 }
 
 // How a plan ranks, judged from its steps alone. Less is better, and the first field counts most.
