@@ -88,3 +88,43 @@ func TestAYearOfRecordsDoesntSlowTheSearch(t *testing.T) {
 		}, district, withPastHours(withPastMilkings(district)))
 	}
 }
+
+// withPastBookings washes a bay for ten minutes of every other hour, up to the day before.
+func withPastBookings(district milkround.District) milkround.District {
+	var washes []milkround.Span
+	for start := 0; start < 24*hour; start += 2 * hour {
+		washes = append(washes, milkround.Span{Start: start, End: start + 10})
+	}
+	district.Plants = slices.Clone(district.Plants)
+	for i := range district.Plants {
+		district.Plants[i].Bookings = withPastYear(washes)[len(washes):]
+	}
+	return district
+}
+
+// Most farms are left out, so finding their reasons and checking the plan take time too.
+func TestNoKindOfPastRecordSlowsAPlanOrAReplan(t *testing.T) {
+	district := withBays(inventDistrict(1, 300, 6), 1)
+	plan := func(ctx context.Context, district milkround.District) (milkround.Plan, error) {
+		return milkround.PlanDay(ctx, district, iterations(300))
+	}
+
+	// In the replan, a shift from a year ago is still listed, so only the time says what's past.
+	situation := followUntil(mustPlan(t, district, iterations(0)), dawn)
+	situation.Rounds = append(situation.Rounds, milkround.Round{})
+	old := district.Shifts[0]
+	old.Hours = withPastYear([]milkround.Span{old.Hours})[364]
+	replan := func(ctx context.Context, district milkround.District) (milkround.Plan, error) {
+		district.Shifts = append(slices.Clone(district.Shifts), old)
+		return milkround.Replan(ctx, district, situation, iterations(300))
+	}
+
+	for kind, withPast := range map[string]milkround.District{
+		"milkings": withPastMilkings(district),
+		"hours":    withPastHours(district),
+		"bookings": withPastBookings(district),
+	} {
+		t.Run("plan with "+kind, func(t *testing.T) { expectNoCost(t, plan, district, withPast) })
+		t.Run("replan with "+kind, func(t *testing.T) { expectNoCost(t, replan, district, withPast) })
+	}
+}
