@@ -133,6 +133,8 @@ The order of spoiling is strict, so a small farm outranks a large one whose milk
 
 The default 50,000 iterations take 2 to 5 seconds for 120 farms, and 6 to 13 for 400, depending on the machine. The search can be stopped after every 100 iterations, but not before the first plan, which takes about half a second for 3,000 farms. With limits on bays, 400 farms take from two to nearly four times as long, and the first plan for 3,000 takes several seconds. Nearly four was measured with 24 tankers, and two bays at each of two plants. If bays are so few that many tankers stand idle, handing sheets over can double the time to the first plan.
 
+You can pass past days' milkings, plant hours and bookings. Those that are over by `Now`, or by the start of the first shift, are dropped before the search, and change neither the plan nor much of its time.
+
 ## What's proved, checked and tested
 
 **Checked on every call,** by model/rules.stet, which reads only the input and the finished plan. It's proved that no plan is returned without passing this check. One that failed it would be an error.
@@ -159,10 +161,12 @@ The default 50,000 iterations take 2 to 5 seconds for 120 farms, and 6 to 13 for
 - It refuses any plan that keeps a driver beyond the shift's overtime, or has overtime on a round that collects a farm or hasn't begun.
 - It counts the driving and the duty since the last break exactly. It does the same for the litres aboard and the farms that they came from, even after an unload that was cut short. The planner counts the litres of each completed step by the same rule.
 
+**And about past records:** those that are dropped cover no minute at which any shift could take a step.
+
 The proofs stop there, and leave three gaps:
 - Where each tanker starts, what it holds, what's left at each farm and when a bay is free aren't proved. A slip there that broke one of the checked rules would give an error, and no plan.
 - Choosing the stops and sharing out the bays aren't proved, and the check only tries the small changes above. So a plan can pass, and still strand a tanker, use overtime or leave out a farm when a better plan wouldn't.
-- Some mistakes would fool the check too, so only tests guard against them. The check and the planner use the same code for the order of a tanker's shifts, and for when overtime runs out, which is proved not to be too late but could be too soon. And the Go package copies the input and the plan outside the check.
+- Some mistakes would fool the check too, so only tests guard against them. The check and the planner use the same code for the order of a tanker's shifts, and for when overtime runs out, which is proved not to be too late but could be too soon. They also drop the same past records, though the check judges each planned step against all of them. And the Go package copies the input and the plan outside the check.
 
 **Only tested:**
 - The rest of the check, on both sides of its limits. Its judgment of what a shift could have driven (model/trial.stet) matches a driver who tries every minute, on 20,000 short rounds.
@@ -175,5 +179,6 @@ The proofs stop there, and leave three gaps:
 - That a shift finishes its sheet if it can, sooner than bring milk home or be stranded, and that the drive home has no needless break.
 - That what's left at a farm gets the same sheets, reasons and progress reports as if no more had been expected.
 - Favoring the milk that spoils first, beyond the small changes above, and keeping rounds short. On 300 districts of four farms, the search matches trying every order of stops, timed and priced without the planner, with and without a dry farm. On 100 more, with one bay at each plant, it matches trying every turn too. It's a heuristic, so on another district it may leave out a farm that some plan could have served, even for later milk. On 12 districts of 120 farms and too few tankers, dropping the later milk puts off the first loss by an hour in at most two.
+- That past records give the same plan as leaving them out, and that a year of them takes at most half as long again.
 - Refusing bad input, and stopping. The last progress report describes the plan that's returned.
 - The Go package. Its tests also drive invented days a minute at a time, with up to 3,000 farms, and follow every litre through a day of visits cut short and plants shut, and through late days with overtime.

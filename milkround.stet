@@ -2,6 +2,7 @@
 
 import ./model/district { District }
 import ./model/options { Options, Progress }
+import ./model/past
 import ./model/rules
 import ./model/terms
 import ./model/timetable { Plan, Reason, Situation }
@@ -43,14 +44,24 @@ export fn replan(
   validate.check_district(district)
   validate.check_situation(district, situation)
 
-  var job = Job(district, situation, options)
-  best = search.improve(edit job, Draft.first(job), options, watch)
-  found = best.to_plan(job)
+  found =
+    best_plan(past.dropped_from(district, situation.now) else district, situation, options, watch)
   if not rules.is_sound(district, situation, found) {
     panic("the planner broke one of its own rules")
   }
 
   found
+}
+
+fn best_plan(
+  district: District,
+  situation: Situation,
+  options: Options,
+  watch: fn(Progress) -> Bool,
+) -> Plan {
+  var job = Job(district, situation, options)
+  best = search.improve(edit job, Draft.first(job), options, watch)
+  best.to_plan(job)
 }
 
 export fn reason_text(reason: Reason) -> Str { reason.words }

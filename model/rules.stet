@@ -8,6 +8,7 @@ part overtime
 import ./crowding { unloads_in }
 import ./district { BreakRule, District, Farm, Plant, Shift }
 import ./left_out
+import ./past
 import ./terms { aboard_after, driven_after, duty_after, is_full_break, is_in_time }
 import ./timetable { Plan, Round, Situation, Step, Task }
 import ./trial { Start }
@@ -48,7 +49,7 @@ fn keeps_rules(district: District, situation: Situation, plan: Plan) -> Bool {
     and every tanker in 0..district.tankers.size {
       is_day_drivable(district, situation, plan, tanker)
     }
-    and does_what_it_can(district, situation, plan)
+    and does_what_it_can(past.dropped_from(district, situation.now) else district, situation, plan)
 }
 
 // Without this, a plan could keep every other rule by doing nothing.
