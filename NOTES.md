@@ -26,7 +26,7 @@ None.
 - Of the ways to share out the bays that strand equally few litres, the plan favors the fewest stranded tankers, then the fewest shifts on overtime, then the fewest that leave their milk for a later one, and then the fewest minutes of overtime.
 - When milk is brought home, no bay is kept free for the later shift's straight trip unless that's what is planned. That trip only has to fit around the bookings and the recorded unloads.
 - A farm is struck off a sheet whatever made the sheet too long or too full, and not only after a delay.
-- A printed sheet that loses its bay to a loaded tanker, or that one farm fewer wouldn't win a bay, keeps its earlier trips, if it can drive home after them.
+- A printed sheet that loses a bay keeps its earlier trips, if it can drive home after them. If the bay wasn't lost to a loaded tanker, striking off one farm is tried first.
 - A second tanker may begin at a farm while a pickup that's cut short is under way there.
 - Another round gives up its turn at a bay, and any farms that need it, to save even a minute of overtime. It isn't stranded for that, even if it's empty and can only get home by way of a farm.
 - Overtime may run into a later shift of the same tanker. That shift starts once the tanker is home, and isn't available if it has ended by then.

@@ -131,9 +131,9 @@ The first plan places the farms in the order that their milk spoils. Each iterat
 
 The order of spoiling is strict, so a small farm outranks a large one whose milk keeps a minute longer. **Round your spoiling times,** say down to the hour. Of milk that spoils at the same minute the plan favors the most litres, so that lets it save more litres when tankers are short.
 
-The default 50,000 iterations take 2 to 5 seconds for 120 farms, and 6 to 13 for 400, depending on the machine. The search can be stopped after every 100 iterations, but not before the first plan, which takes about half a second for 3,000 farms. With limits on bays, 400 farms take from two to nearly four times as long, and the first plan for 3,000 takes several seconds. Nearly four was measured with 24 tankers, and two bays at each of two plants. If bays are so few that many tankers stand idle, handing sheets over can double the time to the first plan.
+The default 50,000 iterations take 2 to 5 seconds for 120 farms, and 6 to 13 for 400, depending on the machine. The search can be stopped after every 100 iterations, but not before the first plan, which takes about half a second for 3,000 farms. With limits on bays, 400 farms take from two to nearly four times as long, and the first plan for 3,000 takes several seconds. Nearly four was measured with 24 tankers, and two bays at each of two plants. If bays are so few that many tankers stand idle, handing sheets over can make the first plan take two or three times as long.
 
-You can pass past days' milkings, plant hours and bookings. Those that are over by `Now`, or by the start of the first shift, are dropped before the search, and change neither the plan nor much of its time.
+You can pass past days' milkings, plant hours and bookings. Those that are over by `Now`, or by the start of the first shift, are dropped before the search, so you get the same plan in about the same time as without them.
 
 ## What's proved, checked and tested
 
@@ -145,7 +145,7 @@ You can pass past days' milkings, plant hours and bookings. Those that are over 
 - A round on overtime goes straight to a plant and home, or straight home, and only keeps its milk if it couldn't unload. Within ordinary hours, no such round could have ended empty, or left the milk for a later shift that can go straight to a plant and home. No other plant or timing is home sooner, or, unless the round keeps its printed plant and time home, as soon with less driving and unloading. All that is judged with only the bays held that other tankers need to get home, at the times that are planned.
 - Each farm that's still to be collected is on exactly one round, for the litres that are left there, or is named as left out. Those are listed with the soonest to spoil first, and each has the right reason.
 - A farm that's left out as `no_room` doesn't fit between any two stops, with the other rounds' unloads as planned, and no shift could serve it alone that's idle or only has milk that spoils later. If it has any milk, it doesn't fit in place of a dry farm, or one whose milk spoils later, either. Whether it would fit with a trip of its own, beside a shift's urgent farms, is only tested.
-- Nor could a shift serve that farm alone by handing its whole sheet to an idle one, where neither has begun or takes over milk. That's judged with every planned unload at a plant with a limit keeping its time. With the sheet's unloads at other times, it's only tested, against trying every minute.
+- Nor could a shift serve that farm alone by handing its whole sheet to an idle one, where neither has begun or takes over milk. That's judged with every round's turns at the bays as planned, even that sheet's. Moving its turns is only tested, against trying every minute.
 - Completed steps are unchanged, and count toward the tank and the next break.
 
 **Proved,** for every input, about writing a driver's sheet:
@@ -161,7 +161,7 @@ You can pass past days' milkings, plant hours and bookings. Those that are over 
 - It refuses any plan that keeps a driver beyond the shift's overtime, or has overtime on a round that collects a farm or hasn't begun.
 - It counts the driving and the duty since the last break exactly. It does the same for the litres aboard and the farms that they came from, even after an unload that was cut short. The planner counts the litres of each completed step by the same rule.
 
-**And about past records:** those that are dropped cover no minute at which any shift could take a step.
+**And about past records:** no shift could take a step before the minute that they're dropped at, and a list of spans that's cut there still covers each later minute as it did. That each farm and plant is given its own cut lists is only tested.
 
 The proofs stop there, and leave three gaps:
 - Where each tanker starts, what it holds, what's left at each farm and when a bay is free aren't proved. A slip there that broke one of the checked rules would give an error, and no plan.

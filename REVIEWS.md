@@ -1,4 +1,5 @@
 # Reviews
+Bugs 1 to 3 below have since been fixed, and so have the idle tanker and the small delay in the second review's points for the owner.
 
 ## 2027-01-07, at f3274a9
 Two bugs. Both need a limit on bays, and a replan of a plan that has overtime.
