@@ -65,14 +65,23 @@ pub fn rest(place: Int, start: Minute, end: Minute) -> Step {
   Step { task: :rest, place, start, end }
 }
 
-pub fn pickup(farm: Int, place: Int, start: Minute, litres: Litres = 1000) -> Step {
-  Step { task: :pickup(farm), place, start, end: start + 10, litres }
+pub fn pickup(
+  farm: Int,
+  place: Int,
+  start: Minute,
+  litres: Litres = 1000,
+  minutes: Minutes = 10,
+) -> Step {
+  Step { task: :pickup(farm), place, start, end: start + minutes, litres }
 }
 
 // Unloads at the valley's own plant.
-pub fn unload(start: Minute, litres: Litres) -> Step {
-  Step { task: :unload(0), place: 0, start, end: start + 20, litres }
+pub fn unload(start: Minute, litres: Litres, minutes: Minutes = 20) -> Step {
+  Step { task: :unload(0), place: 0, start, end: start + minutes, litres }
 }
+
+// Unloads at a plant that takes 30 minutes, as the straight road's does.
+pub fn slow_unload(start: Minute, litres: Litres) -> Step { unload(start, litres, minutes: 30) }
 
 pub fn cut_short(step: Step) -> Step { Step { ..step, is_cut_short: true } }
 
