@@ -1,6 +1,6 @@
 // Works out from the completed steps where each tanker is, what it holds, and who can drive on.
 
-part first_call, late_finish, mend, rescue
+part choice, first_call, late_finish, mend, rescue
 
 import ./crew { Crew, Site }
 import ./pace { Driver }
@@ -112,24 +112,6 @@ fn Fleet.add(edit self, outset: Outset, tanker: Int) {
   }
 }
 
-// Books the best of a tanker's choices that can get its bays.
-fn Outset.book_best(self, edit rota: Rota, choices: [Choice]) -> Choice? {
-  timed = choices.filter_map(choice => {
-    if choice.is_late_finish() { @retimed(rota, choice) } else { some(choice) }
-  })
-
-  for choice in take timed.sorted_by(choice => choice.setback) {
-    if choice.is_late_finish() and choice.drive_home is some(home) {
-      for turn in rota.turns_in(home.shift, home.steps) { rota.add(turn) }
-      return choice
-    }
-
-    if rota.book(@district, @sites, choice.crew, choice.stops) { return choice }
-  }
-
-  none
-}
-
 // Returns how the completed steps leave a tanker, and the shifts that could still drive it.
 fn Outset.standing(self, tanker: Int) -> (Handover, List<Int>) {
   shifts = @district.shifts_of(tanker)
@@ -143,117 +125,6 @@ fn Outset.standing(self, tanker: Int) -> (Handover, List<Int>) {
   // A shift is over once a later one has begun.
   current = shifts.find_last_where(shift => not @situation.rounds[shift].done.is_empty()) else 0
   (state, copy shifts[current..])
-}
-
-// A round that would leave a tanker at home and empty, if it got the bays that it needs.
-type Choice {
-  crew: Crew,
-  stops: List<Int>,
-  // It counts the tanker's shifts that would come before it.
-  setback: Setback,
-  // The first of those may bring the milk home. For a late finish, this is the round itself.
-  drive_home: DriveHome?,
-}
-
-// Returns the choices for a tanker's next round, the best first.
-fn Outset.choices(self, state: Handover, shifts: [Int], unplaced: Set<Int>) -> List<Choice> {
-  var found = List<Choice>(), from = copy state, home: DriveHome? = none, setback = Setback {}
-  for at, shift in shifts {
-    setback.shifts_passed = at
-    crew = crew_for(@district, shift, from, @situation.rounds[shift].done)
-    printed = sheet_and_its_trips(@district, @sites, crew, @still_to_do(crew, unplaced))
-    straight = ways_home(@district, @sites, crew).filter(stops => not printed.has(stops))
-    for stops in printed + straight {
-      found.push(Choice { crew, stops, setback, drive_home: copy home })
-    }
-
-    found.append(@late_finishes(crew))
-
-    // A new driver can take over milk that was left in the tank, but only at the yard.
-    if crew.place != crew.yard {
-      drive = @drive_home(@staying_on(crew), shifts[at + 1..]) else break
-      if drive.ends() > crew.ends { setback = @overtime_for(drive) }
-      (from.place, from.free_at) = (crew.yard, drive.ends())
-      home = drive
-    }
-  }
-
-  found.sort_by(choice => choice.setback)
-  found
-}
-
-// Returns a sheet's stops, less the farms that are taken care of and the unloads of an empty tank.
-fn Outset.still_to_do(self, crew: Crew, unplaced: Set<Int>) -> List<Int> {
-  var stops = List<Int>(), is_loaded = crew.aboard > 0
-  for task in @sheets[crew.shift] {
-    if task is :pickup(farm) and unplaced.has(farm) and not stops.has(farm) {
-      stops.push(farm)
-      is_loaded = is_loaded or @sites[farm].litres > 0
-    } else if task is :unload(plant) and is_loaded {
-      stops.push(@district.farms.size + plant)
-      is_loaded = false
-    }
-  }
-
-  stops
-}
-
-// If a sheet can be driven, returns its stops. In case other rounds need the bays, it then returns
-// them cut off after each of its trips, the longest first.
-fn sheet_and_its_trips(
-  district: District,
-  sites: [Site],
-  crew: Crew,
-  stops: [Int],
-) -> List<List<Int>> {
-  if crew.legs(district, sites, stops) is none { return [] }
-  var found: List<List<Int>> = [stops]
-  for size in reverse 1..stops.size {
-    ends_trip = sites[stops[size - 1]].task is :unload(_)
-    if ends_trip and crew.legs(district, sites, stops[..size]) is not none {
-      found.push(stops[..size])
-    }
-  }
-
-  found
-}
-
-// Returns the stops of each round that only unloads whatever is aboard and goes home, the shortest
-// first.
-fn ways_home(district: District, sites: [Site], crew: Crew) -> List<List<Int>> {
-  if crew.aboard == 0 {
-    return if crew.legs(district, sites, []) is none { [] } else { [[]] }
-  }
-
-  var ways = List<(Int, Int)>()
-  for plant in district.farms.size..sites.size {
-    legs = crew.legs(district, sites, [plant]) else continue
-    ways.push((legs.sum(leg => Int(leg.drive)) + sites[plant].minutes, plant))
-  }
-
-  ways.sorted().map(((_, plant)) => [plant])
-}
-
-// Returns the round that takes a crew's milk straight to the yard, if that's its printed sheet, or
-// one of the later shifts could then drive it straight to a plant and home.
-fn Outset.drive_home(self, crew: Crew, later: [Int]) -> DriveHome? {
-  Outset { district, situation, sites, .. } = self
-  if crew.aboard == 0 { return none }
-
-  // A sheet has to end empty, and the load makes no difference to the drive.
-  steps = try Crew { ..crew, aboard: 0 }.sheet(district, sites, [])
-  home = DriveHome { shift: crew.shift, steps }
-  printed = situation.rounds[crew.shift].planned.map(step => step.task)
-  if printed is [:drive] | [:rest, :drive] { return home }
-
-  handover = Handover { place: crew.yard, free_at: home.ends(), litres: crew.aboard }
-  if later.all(
-    shift => ways_home(district, sites, crew_for(district, shift, handover, [])).is_empty()
-  ) {
-    return none
-  }
-
-  home
 }
 
 fn Handover.record(edit self, step: Step) {
