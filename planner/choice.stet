@@ -3,26 +3,33 @@
 part of fleet
 
 // A round that would leave a tanker at home and empty, if it got the bays that it needs.
-type Choice {
-  crew: Crew,
-  stops: List<Int>,
-  // It counts the tanker's shifts that would come before it.
-  setback: Setback,
-  // The first of those may bring the milk home. For a late finish, this is the round itself.
-  drive_home: DriveHome?,
+type Choice { crew: Crew, stops: List<Int>, setback: Setback, kind: ChoiceKind }
+
+type ChoiceKind =
+  // The round is within its shift's hours, and the search may change its stops.
+  | ordinary
+  // It's the same, but an earlier shift first brings the milk home by this drive.
+  | after_drive_home(FixedRound)
+  // The round may run into overtime, and is just these steps.
+  | late_finish(FixedRound)
+
+// The search may fill a crew's whole shift, so the next driver can't count on the tanker before.
+fn Choice.frees_tanker_at(self) -> Int {
+  match @kind {
+    :ordinary | :after_drive_home(_) => @crew.ends
+    :late_finish(round) => round.ends()
+  }
 }
 
 // Returns the choices for a tanker's next round, the best first.
 fn Outset.choices(self, state: Handover, shifts: [Int], unplaced: Set<Int>) -> List<Choice> {
-  var found = List<Choice>(), from = copy state, home: DriveHome? = none, setback = Setback {}
+  var found = List<Choice>(), from = copy state, kind = ChoiceKind.ordinary, setback = Setback {}
   for at, shift in shifts {
-    setback.shifts_passed = at
+    setback.shifts_skipped = at
     crew = crew_for(@district, shift, from, @situation.rounds[shift].done)
     printed = sheet_and_its_trips(@district, @sites, crew, @still_to_do(crew, unplaced))
     straight = ways_home(@district, @sites, crew).filter(stops => not printed.has(stops))
-    for stops in printed + straight {
-      found.push(Choice { crew, stops, setback, drive_home: copy home })
-    }
+    for stops in printed + straight { found.push(Choice { crew, stops, setback, kind: copy kind }) }
 
     found.append(@late_finishes(crew))
 
@@ -31,7 +38,7 @@ fn Outset.choices(self, state: Handover, shifts: [Int], unplaced: Set<Int>) -> L
       drive = @drive_home(@staying_on(crew), shifts[at + 1..]) else break
       if drive.ends() > crew.ends { setback = @overtime_for(drive) }
       (from.place, from.free_at) = (crew.yard, drive.ends())
-      home = drive
+      kind = :after_drive_home(drive)
     }
   }
 
@@ -93,13 +100,13 @@ fn ways_home(district: District, sites: [Site], crew: Crew) -> List<List<Int>> {
 
 // Returns the round that takes a crew's milk straight to the yard, if that's its printed sheet, or
 // one of the later shifts could then drive it straight to a plant and home.
-fn Outset.drive_home(self, crew: Crew, later: [Int]) -> DriveHome? {
+fn Outset.drive_home(self, crew: Crew, later: [Int]) -> FixedRound? {
   Outset { district, situation, sites, .. } = self
   if crew.aboard == 0 { return none }
 
   // A sheet has to end empty, and the load makes no difference to the drive.
   steps = try Crew { ..crew, aboard: 0 }.sheet(district, sites, [])
-  home = DriveHome { shift: crew.shift, steps }
+  home = FixedRound { shift: crew.shift, steps }
   printed = situation.rounds[crew.shift].planned.map(step => step.task)
   if printed is [:drive] | [:rest, :drive] { return home }
 
@@ -115,18 +122,33 @@ fn Outset.drive_home(self, crew: Crew, later: [Int]) -> DriveHome? {
 
 // Books the best of a tanker's choices that can get its bays.
 fn Outset.book_best(self, edit rota: Rota, choices: [Choice]) -> Choice? {
-  timed = choices.filter_map(choice => {
-    if choice.is_late_finish() { @retimed(rota, choice) } else { some(choice) }
-  })
-
+  timed = choices.filter_map(choice => @timed_around(rota, choice))
   for choice in take timed.sorted_by(choice => choice.setback) {
-    if choice.is_late_finish() and choice.drive_home is some(home) {
-      for turn in rota.turns_in(home.shift, home.steps) { rota.add(turn) }
-      return choice
-    }
-
-    if rota.book(@district, @sites, choice.crew, choice.stops) { return choice }
+    if @book(edit rota, choice) { return choice }
   }
 
   none
+}
+
+// Only a late finish has a setback that depends on the other shifts' turns, since it grows with any
+// wait for a bay.
+fn Outset.timed_around(self, rota: Rota, choice: Choice) -> Choice? {
+  match choice.kind {
+    :ordinary | :after_drive_home(_) => choice
+    :late_finish(_) => {
+      steps = try rota.quickest_sheet(@district, @sites, choice.crew, choice.stops)
+      @late_finish(choice.crew, choice.stops, steps)
+    }
+  }
+}
+
+// The choice has to have been timed around this rota.
+fn Outset.book(self, edit rota: Rota, choice: Choice) -> Bool {
+  match choice.kind {
+    :ordinary | :after_drive_home(_) => rota.book(@district, @sites, choice.crew, choice.stops)
+    :late_finish(round) => {
+      for turn in rota.turns_in(round.shift, round.steps) { rota.add(turn) }
+      true
+    }
+  }
 }

@@ -335,7 +335,7 @@ pub fn Draft.driving_per_farm(self, job: Job) -> F64 {
 pub fn Draft.progress(self, job: Job, iteration: Int) -> Progress {
   Progress {
     iteration,
-    driving: @driving() + job.drives_home.sum(home => home.driving()),
+    driving: @driving() + job.fixed_rounds.sum(round => round.driving()),
     farms_left_out: @left_out.size,
     litres_left_out: @left_out.sum(farm => Int(job.sites[farm].litres)),
   }
@@ -343,7 +343,7 @@ pub fn Draft.progress(self, job: Job, iteration: Int) -> Progress {
 
 pub fn Draft.to_plan(self, job: Job) -> Plan {
   var rounds = job.situation.rounds.map(round => Round { done: round.done })
-  for home in job.drives_home { rounds[home.shift].planned = home.steps }
+  for fixed in job.fixed_rounds { rounds[fixed.shift].planned = fixed.steps }
   for route in @routes {
     crew = job.crews[route.crew]
     steps =

@@ -10,7 +10,8 @@ pub data Setback {
   litres_stranded: Int = 0,
   tankers_stranded: Int = 0,
   shifts_on_overtime: Int = 0,
-  shifts_passed: Int = 0,
+  // The shifts that come before the one that's given a tanker's next round.
+  shifts_skipped: Int = 0,
   // How long after their shifts the rounds on overtime end.
   minutes_late: Int = 0,
   // Those rounds' driving and unloading, unless they finish as printed.
@@ -26,7 +27,7 @@ fn Setback.plus(self, other: Setback) -> Setback {
     litres_stranded: @litres_stranded + other.litres_stranded,
     tankers_stranded: @tankers_stranded + other.tankers_stranded,
     shifts_on_overtime: @shifts_on_overtime + other.shifts_on_overtime,
-    shifts_passed: @shifts_passed + other.shifts_passed,
+    shifts_skipped: @shifts_skipped + other.shifts_skipped,
     minutes_late: @minutes_late + other.minutes_late,
     late_work: @late_work + other.late_work,
     shifts_lost: @shifts_lost + other.shifts_lost,
@@ -186,10 +187,10 @@ fn Contest.offers(self, rota: Rota, rival: Int) -> List<Offer> {
   for choice in @rivals[rival].choices {
     turns =
       rota.soonest_turns(@outset.district, @outset.sites, choice.crew, choice.stops) else continue
-    if choice.is_late_finish() {
-      found.append(@late_offers(rota, rival, choice, turns))
-    } else {
-      found.push(Offer { rival, turns, setback: choice.setback })
+    match choice.kind {
+      :ordinary | :after_drive_home(_) =>
+        found.push(Offer { rival, turns, setback: choice.setback })
+      :late_finish(_) => found.append(@late_offers(rota, rival, choice, turns))
     }
   }
 
@@ -216,7 +217,7 @@ fn Contest.late_offers(
   }
 
   sheets.map(steps => {
-    setback = @outset.overtime_for(DriveHome { shift: crew.shift, steps })
+    setback = @outset.overtime_for(FixedRound { shift: crew.shift, steps })
     Offer { rival, turns: rota.turns_in(crew.shift, steps), setback }
   })
 }

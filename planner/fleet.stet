@@ -18,19 +18,20 @@ pub data Fleet {
   unplaced: Set<Int>,
   // The turns that those stops and the late finishes take.
   rota: Rota,
-  drives_home: List<DriveHome> = [],
+  // The late finishes, and the drives that bring milk home.
+  fixed_rounds: List<FixedRound> = [],
   stranded: List<Stranded> = [],
   // For each tanker.
   setbacks: List<Setback> = [],
 }
 
-// The round of a shift that only finishes on overtime, or brings its milk home for a later shift to
-// unload. It has no crew, so the search can't give it work, and it doesn't count in reasons.
-pub data DriveHome { shift: Int, steps: List<Step> } where steps.size > 0
+// A round whose steps are written before the search. It has no crew, so the search can't give it
+// work, and it doesn't count in reasons.
+pub data FixedRound { shift: Int, steps: List<Step> } where steps.size > 0
 
-fn DriveHome.ends(self) -> Int { @steps[@steps.size - 1].end }
+fn FixedRound.ends(self) -> Int { @steps[@steps.size - 1].end }
 
-pub fn DriveHome.driving(self) -> Int {
+pub fn FixedRound.driving(self) -> Int {
   @steps.sum(step => if step.task is :drive { step.end - step.start } else { 0 })
 }
 
@@ -89,19 +90,10 @@ fn Fleet.add(edit self, outset: Outset, tanker: Int) {
   var setback: Setback? = none
   while outset.book_best(edit @rota, outset.choices(state, shifts, @unplaced)) is some(choice) {
     if setback is none { setback = choice.setback }
-    shifts.remove_range(0, choice.setback.shifts_passed + 1)
-    if choice.drive_home is some(home) {
-      @drives_home.push(home)
-      if choice.is_late_finish() {
-        state = Handover { place: yard, free_at: home.ends() }
-        continue
-      }
-    }
-
-    for stop in choice.stops { _ = @unplaced.swap_remove(stop) }
-    @crews.push(choice.crew)
-    @first_stops.push(choice.stops)
-    state = Handover { place: yard, free_at: choice.crew.ends }
+    at = shifts.find(choice.crew.shift) else panic("a choice is for one of these shifts")
+    shifts.remove_range(0, at + 1)
+    state = Handover { place: yard, free_at: choice.frees_tanker_at() }
+    @accept(choice)
   }
 
   @setbacks.push(setback else Setback.of_stranding(state, shifts))
@@ -110,6 +102,24 @@ fn Fleet.add(edit self, outset: Outset, tanker: Int) {
     Handover { place, litres, farms, .. } = take state
     @stranded.push(Stranded { tanker, is_broken, place, litres, farms })
   }
+}
+
+fn Fleet.accept(edit self, take choice: Choice) {
+  Choice { crew, stops, kind, .. } = take choice
+  match take kind {
+    :ordinary => @add_crew(crew, stops)
+    :after_drive_home(drive) => {
+      @fixed_rounds.push(drive)
+      @add_crew(crew, stops)
+    }
+    :late_finish(round) => @fixed_rounds.push(round)
+  }
+}
+
+fn Fleet.add_crew(edit self, crew: Crew, take stops: List<Int>) {
+  for stop in stops { _ = @unplaced.swap_remove(stop) }
+  @crews.push(crew)
+  @first_stops.push(stops)
 }
 
 // Returns how the completed steps leave a tanker, and the shifts that could still drive it.

@@ -2,7 +2,7 @@
 
 import ./bays { Bays }
 import ./crew { Crew, Site }
-import ./fleet { DriveHome, Fleet, Outset, Setback }
+import ./fleet { FixedRound, Fleet, Outset, Setback }
 import ./rota { Rota }
 import ./urgency { Urgency }
 import /model/district { District }
@@ -22,7 +22,7 @@ pub data Job {
   first_stops: List<List<Int>>,
   // The turns at the bays that those stops and the late finishes take.
   first_rota: Rota,
-  drives_home: List<DriveHome>,
+  fixed_rounds: List<FixedRound>,
   stranded: List<Stranded>,
   // For each tanker.
   setbacks: List<Setback>,
@@ -55,7 +55,7 @@ pub fn Job.new(district: District, situation: Situation, options: Options) -> Jo
   }
 
   farms = List.filled_by(district.farms.size, farm => farm).filter(farm => not is_collected[farm])
-  Fleet { crews, first_stops, rota: first_rota, drives_home, stranded, setbacks, .. } =
+  Fleet { crews, first_stops, rota: first_rota, fixed_rounds, stranded, setbacks, .. } =
     take Fleet.of(Outset(district, situation, sites, farms))
   stop_costs = crews.map(crew => stop_costs_for(district, situation, crew.shift, options))
   Job {
@@ -66,7 +66,7 @@ pub fn Job.new(district: District, situation: Situation, options: Options) -> Jo
     crews,
     first_stops,
     first_rota,
-    drives_home,
+    fixed_rounds,
     stranded,
     setbacks,
     stop_costs,
@@ -88,14 +88,14 @@ pub fn Job.rescue_one(
     first_stops: stops,
     unplaced,
     rota,
-    drives_home: @drives_home,
+    fixed_rounds: @fixed_rounds,
     stranded: @stranded,
     setbacks: @setbacks,
   }
 
   fleet = current.with_one_rescued(Outset(@district, @situation, @sites, @farms)) else return false
   (@crews, @first_stops, @first_rota) = (fleet.crews, fleet.first_stops, fleet.rota)
-  (@drives_home, @stranded, @setbacks) = (fleet.drives_home, fleet.stranded, fleet.setbacks)
+  (@fixed_rounds, @stranded, @setbacks) = (fleet.fixed_rounds, fleet.stranded, fleet.setbacks)
   @stop_costs = @crews.map(crew => stop_costs_for(@district, @situation, crew.shift, options))
   true
 }

@@ -21,26 +21,19 @@ fn Outset.late_finishes(self, crew: Crew) -> List<Choice> {
 }
 
 fn Outset.late_finish(self, crew: Crew, stops: [Int], take steps: List<Step>) -> Choice {
-  home = DriveHome { shift: crew.shift, steps }
-  Choice { crew, stops, setback: @overtime_for(home), drive_home: home }
-}
-
-fn Choice.is_late_finish(self) -> Bool { @drive_home?.shift == @crew.shift }
-
-// Times a late finish again, around the other shifts' turns.
-fn Outset.retimed(self, rota: Rota, choice: Choice) -> Choice? {
-  steps = try rota.quickest_sheet(@district, @sites, choice.crew, choice.stops)
-  @late_finish(choice.crew, choice.stops, steps)
+  round = FixedRound { shift: crew.shift, steps }
+  Choice { crew, stops, setback: @overtime_for(round), kind: :late_finish(round) }
 }
 
 // A tie goes to the printed sheet, or another round could lose a farm and nobody be home sooner.
-fn Outset.overtime_for(self, home: DriveHome) -> Setback {
-  printed = @situation.rounds[home.shift].planned
-  is_as_printed = printed.last()?.end == home.ends() and plants_on(printed) == plants_on(home.steps)
-  work = home.steps.sum(step => if step.task is :rest { 0 } else { step.end - step.start })
+fn Outset.overtime_for(self, round: FixedRound) -> Setback {
+  printed = @situation.rounds[round.shift].planned
+  is_as_printed =
+    printed.last()?.end == round.ends() and plants_on(printed) == plants_on(round.steps)
+  work = round.steps.sum(step => if step.task is :rest { 0 } else { step.end - step.start })
   Setback {
     shifts_on_overtime: 1,
-    minutes_late: home.ends() - @district.shifts[home.shift].hours.end,
+    minutes_late: round.ends() - @district.shifts[round.shift].hours.end,
     late_work: if is_as_printed { 0 } else { work },
   }
 }

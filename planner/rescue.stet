@@ -81,8 +81,8 @@ fn Fleet.sheets(self, outset: Outset) -> List<List<Task>> {
 fn Fleet.turns_to_get_home(self, outset: Outset, is_counted: fn(Crew) -> Bool) -> Rota {
   Outset { district, situation, sites, .. } = outset
   var held = Rota(district, situation.rounds)
-  for home in @drives_home {
-    for turn in @rota.turns_of(home.shift) { held.add(turn) }
+  for round in @fixed_rounds {
+    for turn in @rota.turns_of(round.shift) { held.add(turn) }
   }
 
   for at, crew in @crews {
