@@ -26,13 +26,14 @@ pub type Draft {
 // Keeps each printed sheet that can still be driven, and places the other farms one by one,
 // starting with the milk that spoils first.
 pub fn Draft.first(job: Job) -> Draft {
-  routes = List.filled_by(job.crews.size, crew => {
-    Frozen.of(Route.of(job, crew, job.first_stops[crew]) else panic("first stops can be driven"))
+  routes = List.filled_by(job.fleet.crews.size, crew => {
+    Frozen.of(
+      Route.of(job, crew, job.fleet.first_stops[crew]) else panic("first stops can be driven")
+    )
   })
 
-  placed = Set.of(job.first_stops.flat_map(stops => stops))
-  left_out = job.farms.filter(farm => not placed.has(farm))
-  var draft = Draft { routes, left_out, rota: job.first_rota }
+  left_out = job.farms.filter(farm => job.fleet.unplaced.has(farm))
+  var draft = Draft { routes, left_out, rota: job.fleet.rota }
   draft.settle(job)
   draft
 }
@@ -88,7 +89,7 @@ fn is_before(a: Urgency, b: Urgency) -> Bool { a < b }
 // Gives a crew this route, or returns false if the other routes' turns leave it no bay.
 pub fn Draft.put(edit self, job: Job, take route: Route) -> Bool {
   crew = route.crew
-  team = job.crews[crew]
+  team = job.fleet.crews[crew]
   had = @rota.turns_of(team.shift)
   if not book(job, edit @rota, route) { return false }
   @routes[crew] = Frozen.of(route)
@@ -99,7 +100,7 @@ pub fn Draft.put(edit self, job: Job, take route: Route) -> Bool {
 // Gives a crew this route, and then another crew its own, if both get their bays in that order.
 fn Draft.put_ahead_of(edit self, job: Job, route: Route, other: Frozen<Route>) -> Bool {
   var rota = copy @rota
-  rota.release(job.crews[other.crew].shift)
+  rota.release(job.fleet.crews[other.crew].shift)
   if not (book(job, edit rota, route) and book(job, edit rota, other)) { return false }
   @routes[route.crew] = Frozen.of(route)
   @routes[other.crew] = other
@@ -109,20 +110,20 @@ fn Draft.put_ahead_of(edit self, job: Job, route: Route, other: Frozen<Route>) -
 }
 
 fn book(job: Job, edit rota: Rota, route: Route) -> Bool {
-  rota.book(job.district, job.sites, job.crews[route.crew], route.stops)
+  rota.book(job.district, job.sites, job.fleet.crews[route.crew], route.stops)
 }
 
 // Returns the other crews that hold a bay when a route would unload, if it never had to wait for
 // them.
 fn Draft.in_the_way(self, job: Job, route: Route) -> List<Int> {
-  team = job.crews[route.crew]
+  team = job.fleet.crews[route.crew]
   steps = team.sheet(job.district, job.sites, route.stops) else panic("a route can be driven")
   wanted = @rota.turns_in(team.shift, steps)
   var crews = List<Int>()
   for turn in @rota.turns {
     if turn.shift != team.shift and wanted.any(mine => mine.overlaps(turn)) {
       // A round on overtime has no crew, and never gives way.
-      crews.push_unique(job.crews.find_where(crew => crew.shift == turn.shift) else continue)
+      crews.push_unique(job.fleet.crews.find_where(crew => crew.shift == turn.shift) else continue)
     }
   }
 
@@ -243,7 +244,7 @@ fn Draft.start_afresh(edit self, job: Job, farm: Int) -> List<Int>? {
     had = @routes[crew].stops
     if had.any(stop => job.is_farm(stop) and not spoils_later(job, stop, farm)) { continue }
     displaced = had.filter(stop => job.is_farm(stop))
-    for stops in take job.crews[crew].lone_rounds(job.sites, farm, job.first_plant()) {
+    for stops in take job.fleet.crews[crew].lone_rounds(job.sites, farm, job.first_plant()) {
       if @put(job, Route.of(job, crew, stops) else continue) { return displaced }
     }
   }
@@ -335,7 +336,7 @@ pub fn Draft.driving_per_farm(self, job: Job) -> F64 {
 pub fn Draft.progress(self, job: Job, iteration: Int) -> Progress {
   Progress {
     iteration,
-    driving: @driving() + job.fixed_rounds.sum(round => round.driving()),
+    driving: @driving() + job.fleet.fixed_rounds.sum(round => round.driving()),
     farms_left_out: @left_out.size,
     litres_left_out: @left_out.sum(farm => Int(job.sites[farm].litres)),
   }
@@ -343,14 +344,14 @@ pub fn Draft.progress(self, job: Job, iteration: Int) -> Progress {
 
 pub fn Draft.to_plan(self, job: Job) -> Plan {
   var rounds = job.situation.rounds.map(round => Round { done: round.done })
-  for fixed in job.fixed_rounds { rounds[fixed.shift].planned = fixed.steps }
+  for fixed in job.fleet.fixed_rounds { rounds[fixed.shift].planned = fixed.steps }
   for route in @routes {
-    crew = job.crews[route.crew]
+    crew = job.fleet.crews[route.crew]
     steps =
       @rota.sheet(job.district, job.sites, crew, route.stops) else panic("a route can be driven")
     rounds[crew.shift].planned = steps
   }
 
   left_out = @left_out.map(farm => LeftOut { farm, reason: reasons.why_left_out(job, farm) })
-  Plan { rounds, left_out, stranded: job.stranded }
+  Plan { rounds, left_out, stranded: job.fleet.stranded }
 }

@@ -78,6 +78,18 @@ fn Fleet.around(outset: Outset, reserved: Rota) -> Fleet {
   fleet
 }
 
+// Returns the fleet with other stops for each crew, and the turns that those take.
+pub fn Fleet.with_stops(
+  self,
+  outset: Outset,
+  take first_stops: List<List<Int>>,
+  take rota: Rota,
+) -> Fleet {
+  var unplaced = Set.of(outset.farms)
+  for stop in first_stops.flat_map(stops => stops) { _ = unplaced.swap_remove(stop) }
+  Fleet { ..copy self, first_stops, unplaced, rota }
+}
+
 // What passes from one driver of a tanker to the next.
 type Handover { place: Int, free_at: Int, litres: Int = 0, farms: List<Int> = [] }
 

@@ -1,13 +1,13 @@
 // A district, prepared for the search.
 
 import ./bays { Bays }
-import ./crew { Crew, Site }
-import ./fleet { FixedRound, Fleet, Outset, Setback }
+import ./crew { Site }
+import ./fleet { Fleet, Outset }
 import ./rota { Rota }
 import ./urgency { Urgency }
 import /model/district { District }
 import /model/options { Options }
-import /model/timetable { Situation, Stranded }
+import /model/timetable { Situation }
 
 pub data Job {
   district: read District,
@@ -17,15 +17,8 @@ pub data Job {
   // The farms, in the district's order, and then the plants. A stop is a position in this list.
   // These have the litres that are left at each farm, so don't read litres from the district.
   sites: List<Site>,
-  crews: List<Crew>,
-  // For each crew, the stops that the search starts from.
-  first_stops: List<List<Int>>,
-  // The turns at the bays that those stops and the late finishes take.
-  first_rota: Rota,
-  fixed_rounds: List<FixedRound>,
-  stranded: List<Stranded>,
-  // For each tanker.
-  setbacks: List<Setback>,
+  // The crews, and the stops and turns that the search starts from.
+  fleet: Fleet,
   // For each crew, what each stop costs in minutes.
   stop_costs: List<List<Int>>,
 }
@@ -55,22 +48,9 @@ pub fn Job.new(district: District, situation: Situation, options: Options) -> Jo
   }
 
   farms = List.filled_by(district.farms.size, farm => farm).filter(farm => not is_collected[farm])
-  Fleet { crews, first_stops, rota: first_rota, fixed_rounds, stranded, setbacks, .. } =
-    take Fleet.of(Outset(district, situation, sites, farms))
-  stop_costs = crews.map(crew => stop_costs_for(district, situation, crew.shift, options))
-  Job {
-    district,
-    situation,
-    farms,
-    sites,
-    crews,
-    first_stops,
-    first_rota,
-    fixed_rounds,
-    stranded,
-    setbacks,
-    stop_costs,
-  }
+  fleet = Fleet.of(Outset(district, situation, sites, farms))
+  stop_costs = fleet.crews.map(crew => stop_costs_for(district, situation, crew.shift, options))
+  Job { district, situation, farms, sites, fleet, stop_costs }
 }
 
 // Starts the job again from these stops and turns, if they leave a better bay for a tanker that had
@@ -81,27 +61,14 @@ pub fn Job.rescue_one(
   take stops: List<List<Int>>,
   take rota: Rota,
 ) -> Bool {
-  var unplaced = Set.of(@farms)
-  for stop in stops.flat_map(round => round) { _ = unplaced.swap_remove(stop) }
-  current = Fleet {
-    crews: @crews,
-    first_stops: stops,
-    unplaced,
-    rota,
-    fixed_rounds: @fixed_rounds,
-    stranded: @stranded,
-    setbacks: @setbacks,
-  }
-
-  fleet = current.with_one_rescued(Outset(@district, @situation, @sites, @farms)) else return false
-  (@crews, @first_stops, @first_rota) = (fleet.crews, fleet.first_stops, fleet.rota)
-  (@fixed_rounds, @stranded, @setbacks) = (fleet.fixed_rounds, fleet.stranded, fleet.setbacks)
-  @stop_costs = @crews.map(crew => stop_costs_for(@district, @situation, crew.shift, options))
+  outset = Outset(@district, @situation, @sites, @farms)
+  @fleet = @fleet.with_stops(outset, stops, rota).with_one_rescued(outset) else return false
+  @stop_costs = @fleet.crews.map(crew => stop_costs_for(@district, @situation, crew.shift, options))
   true
 }
 
 // Says whether any plant has a limit on bays.
-pub fn Job.has_limit(self) -> Bool { @first_rota.has_limit() }
+pub fn Job.has_limit(self) -> Bool { @fleet.rota.has_limit() }
 
 pub fn Job.first_plant(self) -> Int { @district.farms.size }
 

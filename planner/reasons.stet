@@ -7,8 +7,8 @@ import /model/district { Span }
 import /model/timetable { Reason }
 
 pub fn why_left_out(job: Job, farm: Int) -> Reason {
-  if job.crews.is_empty() { return :no_tanker }
-  if job.crews.all(crew => crew.capacity < job.sites[farm].litres) { return :too_much_milk }
+  if job.fleet.crews.is_empty() { return :no_tanker }
+  if job.fleet.crews.all(crew => crew.capacity < job.sites[farm].litres) { return :too_much_milk }
 
   // The farm comes first, and then the plants.
   var sites: List<Site> = [job.sites[farm]]
@@ -30,7 +30,7 @@ pub fn why_left_out(job: Job, farm: Int) -> Reason {
 }
 
 fn can_serve_alone(job: Job, sites: [Site]) -> Bool {
-  job.crews.any(crew => {
+  job.fleet.crews.any(crew => {
     crew.lone_rounds(sites, 0, 1).any(stops => crew.legs(job.district, sites, stops) is not none)
   })
 }

@@ -30,7 +30,7 @@ pub fn rebuilt(job: Job, current: Draft, horizon: Int, edit rng: Rng) -> Draft {
   var (pulled, changed) = pull_out(job, edit draft, centre, is_rescue, edit rng)
 
   // A crew that's only going home to unload has no visits to pull out, but may change plants too.
-  if is_rescue { changed.push_unique(rng.below(job.crews.size)) }
+  if is_rescue { changed.push_unique(rng.below(job.fleet.crews.size)) }
   for crew in changed {
     if rng.chance(0.1) { try_another_plant(job, edit draft, crew, edit rng) }
   }
@@ -41,12 +41,12 @@ pub fn rebuilt(job: Job, current: Draft, horizon: Int, edit rng: Rng) -> Draft {
     pulled.insert(0, centre)
   }
 
-  all_crews = List.filled_by(job.crews.size, crew => crew)
+  all_crews = List.filled_by(job.fleet.crews.size, crew => crew)
   skip_chance = if rng.chance(0.2) { 0.3 } else { 0.0 }
   for index, farm in pulled {
     // The cheapest place for one farm can be wrong for the next, and is seldom on an idle tanker.
     // So some moves pass over good places, and some offer their first farm to one crew alone.
-    one_crew = [rng.below(job.crews.size)]
+    one_crew = [rng.below(job.fleet.crews.size)]
     crews = if index == 0 and rng.chance(0.15) { one_crew[..] } else { all_crews[..] }
     placed_on = draft.insert(job, farm, crews, () => rng.chance(skip_chance))
       else draft.insert(job, farm, all_crews, () => false)
@@ -125,7 +125,7 @@ fn pull_out(
 
 // Picks a crew, and then one of its trips, with the unload that ends it.
 fn any_trip(job: Job, draft: Draft, edit rng: Rng) -> Run? {
-  crew = rng.below(job.crews.size)
+  crew = rng.below(job.fleet.crews.size)
   unloads = unloads_on(job, draft.routes[crew])
   last = try rng.choice(unloads)
   Run { crew, from: (unloads.last_where(at => at < last) else -1) + 1, to: last + 1 }

@@ -31,7 +31,7 @@ fn Draft.relieve_crews(edit self, job: Job) -> Bool {
 // are slow to find, so `known` keeps each busy crew's for the next farm.
 fn Draft.relieve_for(edit self, job: Job, farm: Int, edit known: Map<Int, List<Relief>>) -> Int? {
   if not @routes.any(route => is_idle(job, route)) { return none }
-  for busy, team in job.crews {
+  for busy, team in job.fleet.crews {
     if not team.is_fresh() or @routes[busy].stops.is_empty() { continue }
     for stops in take team.lone_rounds(job.sites, farm, job.first_plant()) {
       alone = Route.of(job, busy, stops) else continue
@@ -48,17 +48,17 @@ fn Draft.relieve_for(edit self, job: Job, farm: Int, edit known: Map<Int, List<R
 }
 
 fn is_idle(job: Job, route: Route) -> Bool {
-  route.stops.is_empty() and job.crews[route.crew].is_fresh()
+  route.stops.is_empty() and job.fleet.crews[route.crew].is_fresh()
 }
 
 fn Relief.leaves_room_for(self, job: Job, route: Route) -> Bool {
   visits = narrowed(job.sites, route.stops, @openings)
-  job.crews[route.crew].legs(job.district, visits, each_of(visits)) is not none
+  job.fleet.crews[route.crew].legs(job.district, visits, each_of(visits)) is not none
 }
 
 // Returns enough reliefs that if any would leave the busy crew some turn, one of these does.
 fn Draft.reliefs_for(self, job: Job, busy: Route) -> List<Relief> {
-  team = job.crews[busy.crew]
+  team = job.fleet.crews[busy.crew]
   var others = copy @rota, found = List<Relief>()
   others.release(team.shift)
   free = others.openings(job.sites, team)
@@ -67,7 +67,7 @@ fn Draft.reliefs_for(self, job: Job, busy: Route) -> List<Relief> {
     route = Route.of(job, crew, copy busy.stops) else continue
     soonest = Relief.of(job, team, route, others) else continue
     if soonest.openings == free { return [soonest] }
-    turns = soonest.rota.turns_of(job.crews[crew].shift)
+    turns = soonest.rota.turns_of(job.fleet.crews[crew].shift)
     if found.all(relief => relief.openings != soonest.openings) { found.push(soonest) }
 
     // By unloading at other times, the idle crew might free a turn that overlaps one of these.

@@ -33,14 +33,14 @@ type Gap {
 
 // Returns none if the crew can't drive these stops.
 pub fn Route.of(job: Job, crew: Int, take stops: List<Int>) -> Route? {
-  legs = try job.crews[crew].legs(job.district, job.sites, stops)
+  legs = try job.fleet.crews[crew].legs(job.district, job.sites, stops)
   Route.of_legs(job, crew, stops, legs)
 }
 
 // Returns the route as one that only offers the insertions that fit around the other shifts' turns,
 // or none if it doesn't fit around them itself.
 pub fn Route.around(self, job: Job, others: Rota) -> Route? {
-  team = job.crews[@crew]
+  team = job.fleet.crews[@crew]
   openings = others.openings(job.sites, team)
   visits = rota.narrowed(job.sites, @stops, openings)
   legs = try team.legs(job.district, visits, rota.each_of(visits))
@@ -66,7 +66,7 @@ fn Route.of_legs(job: Job, crew: Int, take stops: List<Int>, take legs: List<Leg
   driving = gaps.sum(gap => Int(gap.leg.drive))
   cost = driving + stops.sum(stop => job.stop_costs[crew][stop])
   working = driving + stops.sum(stop => Int(job.sites[stop].minutes))
-  Route { crew, stops, driving, cost, spare: job.crews[crew].most_work() - working, gaps }
+  Route { crew, stops, driving, cost, spare: job.fleet.crews[crew].most_work() - working, gaps }
 }
 
 // Drops some stops. Returns none if the rest can't be driven, as when the only short road led
@@ -89,7 +89,7 @@ pub fn Route.with_stop(self, job: Job, at: Int, stop: Int) -> Route? {
 
 // Drops any unload that's left with nothing to unload.
 fn Route.changed_to(self, job: Job, take stops: List<Int>) -> Route? {
-  var kept = stops, is_loaded = job.crews[@crew].aboard > 0
+  var kept = stops, is_loaded = job.fleet.crews[@crew].aboard > 0
   kept.retain(stop => {
     if not job.is_farm(stop) { return replace(edit is_loaded, false) }
     is_loaded = is_loaded or job.sites[stop].litres > 0
@@ -119,7 +119,7 @@ pub fn Route.cheapest_insertion(
   limit: Int,
   is_skipped: fn() -> Bool,
 ) -> Insertion? {
-  capacity = job.crews[@crew].capacity
+  capacity = job.fleet.crews[@crew].capacity
   site = job.sites[farm]
   litres = site.litres
   stop_costs = job.stop_costs[@crew]
@@ -213,7 +213,7 @@ inline fn Route.consider(
 
 // Works back to the start, from the ways that the route already has after the insertion.
 fn Route.has_time_for(self, job: Job, insertion: Insertion) -> Bool {
-  team = job.crews[@crew]
+  team = job.fleet.crews[@crew]
   rejoin = @gaps[insertion.resume].leg
   var ways = copy rejoin.ways, place = rejoin.to
   if insertion.second is some(stop) { @step_back(job, stop, edit place, edit ways) }
@@ -233,7 +233,7 @@ fn Route.has_time_for(self, job: Job, insertion: Insertion) -> Bool {
 // Turns the ways on from arriving at a place into those from arriving at the stop before it.
 fn Route.step_back(self, job: Job, stop: Int, edit place: Int, edit ways: List<Way>) {
   site = job.sites[stop]
-  rule = job.crews[@crew].breaks
+  rule = job.fleet.crews[@crew].breaks
   pace.put_first(rule, Chore.drive(job.district.drive_time(site.place, place)), edit ways)
   pace.put_first(rule, @work_at(site), edit ways)
   place = site.place

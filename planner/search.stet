@@ -25,7 +25,7 @@ pub fn improve(
   options: Options,
   watch: fn(Progress) -> Bool,
 ) -> Draft {
-  has_choices = job.farms.size > 0 and job.crews.size > 0
+  has_choices = job.farms.size > 0 and job.fleet.crews.size > 0
   iterations = if has_choices { options.iterations } else { 0 }
   var rng = random.new(options.seed), best = Scored.of(job, first), current = copy best
   var cooling = Cooling { from: 0, length: 0, scale: 0.0 }, horizon = no_horizon, done = 0
@@ -42,7 +42,7 @@ pub fn improve(
       if not watch(best.draft.progress(job, done)) or done == iterations { break }
 
       // A rescue may have given the last crews' hours to late finishes.
-      if job.crews.is_empty() { break }
+      if job.fleet.crews.is_empty() { break }
 
       if done == cooling.from + cooling.length {
         cooling = cooling.next(iterations, best.draft.driving_per_farm(job))
