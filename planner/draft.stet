@@ -49,18 +49,7 @@ pub fn Draft.settle(edit self, job: Job) {
     for farm in replace(edit @left_out, []) { waiting.push(job.urgency(farm), is_before) }
 
     while waiting.pop(is_before) is some((_, _, farm)) {
-      if @insert(job, farm, all_crews, () => false) is not none {
-        is_changed = true
-      } else if @displace(job, farm) is some(displaced) {
-        is_changed = true
-        for other in displaced { waiting.push(job.urgency(other), is_before) }
-      } else if @swap_in(job, farm) is some(other) {
-        is_changed = true
-        waiting.push(job.urgency(other), is_before)
-      } else if @start_afresh(job, farm) is some(displaced) {
-        is_changed = true
-        for other in displaced { waiting.push(job.urgency(other), is_before) }
-      } else if @take_bay(job, farm, all_crews) is some(displaced) {
+      if @place(job, farm, all_crews) is some(displaced) {
         is_changed = true
         for other in displaced { waiting.push(job.urgency(other), is_before) }
       } else {
@@ -70,6 +59,15 @@ pub fn Draft.settle(edit self, job: Job) {
 
     if not (is_changed or @relieve_crews(job)) { return }
   }
+}
+
+// Puts a farm on a route by the first way that works, and returns the farms that lost their places.
+fn Draft.place(edit self, job: Job, farm: Int, crews: [Int]) -> List<Int>? {
+  if @insert(job, farm, crews, () => false) is not none { return List<Int>() }
+  @displace(job, farm)
+    else @swap_in(job, farm)
+    else @start_afresh(job, farm)
+    else @take_bay(job, farm, crews)
 }
 
 // As loaded tankers take on farms, their unloads move, and may leave a bay for one that had none.
@@ -212,9 +210,7 @@ fn Draft.fitted_route(edit self, job: Job, crew: Int) -> Frozen<Route> {
 // Makes room for a farm by clearing one route of milk that spoils later, and returns those farms.
 fn Draft.displace(edit self, job: Job, farm: Int) -> List<Int>? {
   for crew in 0..@routes.size {
-    later = @routes[crew].stops.filter(stop => spoils_later(job, stop, farm))
-    if later.is_empty() { continue }
-    cleared = @routes[crew].without(job, (_, stop) => spoils_later(job, stop, farm)) else continue
+    (cleared, later) = cleared_for(job, @routes[crew], farm) else continue
     fitted = if job.has_limit() { cleared.around(job, @rota) else continue } else { cleared }
     insertion = fitted.cheapest_insertion(job, farm, Int.max_value(), () => false) else continue
     if @put(job, fitted.with_insertion(job, insertion)) { return later }
@@ -225,12 +221,12 @@ fn Draft.displace(edit self, job: Job, farm: Int) -> List<Int>? {
 
 // Puts a farm in place of one whose milk spoils later, and returns that one. This can work where
 // clearing the route doesn't, since a route with fewer stops has fewer places for a break.
-fn Draft.swap_in(edit self, job: Job, farm: Int) -> Int? {
+fn Draft.swap_in(edit self, job: Job, farm: Int) -> List<Int>? {
   for crew in 0..@routes.size {
     route = @routes[crew]
     for at, stop in route.stops {
       if not spoils_later(job, stop, farm) { continue }
-      if @put(job, route.with_stop(job, at, farm) else continue) { return stop }
+      if @put(job, route.with_stop(job, at, farm) else continue) { return List.filled(1, stop) }
     }
   }
 
@@ -259,13 +255,24 @@ fn Draft.take_bay(edit self, job: Job, farm: Int, crews: [Int]) -> List<Int>? {
   (crew, insertion) = try @cheapest_place(job, farm, crews, () => false)
   route = @routes[crew].with_insertion(job, insertion)
   for other in @in_the_way(job, route) {
-    later = @routes[other].stops.filter(stop => spoils_later(job, stop, farm))
-    if later.is_empty() { continue }
-    cleared = @routes[other].without(job, (_, stop) => spoils_later(job, stop, farm)) else continue
+    (cleared, later) = cleared_for(job, @routes[other], farm) else continue
     if @put_ahead_of(job, route, Frozen.of(cleared)) { return later }
   }
 
   none
+}
+
+// Returns a route without the milk that spoils after a minute, and the farms that it loses. It's
+// none if the rest can't be driven.
+fn cleared_after(job: Job, route: Route, minute: Int) -> (Route, List<Int>)? {
+  cleared = try route.without(job, (_, stop) => spoils_after(job, stop, minute))
+  (cleared, route.stops.filter(stop => spoils_after(job, stop, minute)))
+}
+
+// Clears a route of the milk that spoils later than a farm's. It's none too if there isn't any.
+fn cleared_for(job: Job, route: Route, farm: Int) -> (Route, List<Int>)? {
+  if not route.stops.any(stop => spoils_later(job, stop, farm)) { return none }
+  cleared_after(job, route, job.spoils_at(farm))
 }
 
 fn spoils_later(job: Job, stop: Int, farm: Int) -> Bool {
@@ -298,8 +305,7 @@ pub fn Draft.horizon(self, job: Job) -> Int {
 pub fn Draft.up_to(self, job: Job, horizon: Int) -> Draft {
   var draft = copy self
   for route in @routes {
-    later = route.stops.filter(stop => spoils_after(job, stop, horizon))
-    cleared = route.without(job, (_, stop) => spoils_after(job, stop, horizon)) else continue
+    (cleared, later) = cleared_after(job, route, horizon) else continue
     if draft.put(job, cleared) { draft.left_out.extend(later) }
   }
 
