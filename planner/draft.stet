@@ -95,15 +95,20 @@ pub fn Draft.put(edit self, job: Job, take route: Route) -> Bool {
   true
 }
 
+// Takes a new rota, and the routes that were booked on it. Only this and `put` change a draft's
+// routes or turns, so only they have to keep `fitted` up to date.
+fn Draft.put_booked(edit self, routes: [Frozen<Route>], take rota: Rota) {
+  for route in routes { @routes[route.crew] = route }
+  @rota = rota
+  @fitted.clear()
+}
+
 // Gives a crew this route, and then another crew its own, if both get their bays in that order.
 fn Draft.put_ahead_of(edit self, job: Job, route: Route, other: Frozen<Route>) -> Bool {
   var rota = copy @rota
   rota.release(job.fleet.crews[other.crew].shift)
   if not (book(job, edit rota, route) and book(job, edit rota, other)) { return false }
-  @routes[route.crew] = Frozen.of(route)
-  @routes[other.crew] = other
-  @rota = rota
-  @fitted.clear()
+  @put_booked([Frozen.of(route), other], rota)
   true
 }
 
@@ -131,15 +136,15 @@ fn Draft.in_the_way(self, job: Job, route: Route) -> List<Int> {
 // A route keeps its turns when an earlier bay comes free. This times each again, until each step is
 // as early as the others allow.
 fn Draft.close_up(edit self, job: Job) {
-  var seen = List<List<Turn>>()
-  while not seen.has(@rota.turns) {
-    seen.push(@rota.turns)
+  var rota = copy @rota, seen = List<List<Turn>>()
+  while not seen.has(rota.turns) {
+    seen.push(rota.turns)
     for route in @routes {
-      if not book(job, edit @rota, route) { panic("a route can be driven at its own turns") }
+      if not book(job, edit rota, route) { panic("a route can be driven at its own turns") }
     }
   }
 
-  @fitted.clear()
+  @put_booked([], rota)
 }
 
 // Gives a farm to whichever of these crews it costs least, and returns that crew.

@@ -37,8 +37,7 @@ fn Draft.relieve_for(edit self, job: Job, farm: Int, edit known: Map<Int, List<R
       alone = Route.of(job, busy, stops) else continue
       reliefs = known.get_or_insert_by(busy, () => @reliefs_for(job, @routes[busy]))
       relief = reliefs.first_where(relief => relief.leaves_room_for(job, alone)) else continue
-      (@routes[relief.route.crew], @rota) = (Frozen.of(relief.route), relief.rota)
-      @fitted.clear()
+      @put_booked([Frozen.of(relief.route)], relief.rota)
       if not @put(job, alone) { panic("the relief leaves it a bay") }
       return busy
     }
