@@ -3,9 +3,10 @@
 part relief
 
 import ./crew { Crew }
+import ./itinerary { Itinerary }
 import ./job { Job }
 import ./reasons
-import ./rota { Rota, Turn, each_of, narrowed }
+import ./rota { Rota, Turn }
 import ./route { Insertion, Route }
 import ./urgency { Urgency }
 import /model/district { Span }

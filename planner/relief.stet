@@ -51,8 +51,8 @@ fn is_idle(job: Job, route: Route) -> Bool {
 }
 
 fn Relief.leaves_room_for(self, job: Job, route: Route) -> Bool {
-  visits = narrowed(job.sites, route.stops, @openings)
-  job.fleet.crews[route.crew].legs(job.district, visits, each_of(visits)) is not none
+  itinerary = Itinerary.within(job.sites, route.stops, @openings)
+  itinerary.legs(job.district, job.fleet.crews[route.crew]) is not none
 }
 
 // Returns enough reliefs that if any would leave the busy crew some turn, one of these does.

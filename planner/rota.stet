@@ -5,6 +5,7 @@
 
 import ./bays { Bays }
 import ./crew { Crew, Site }
+import ./itinerary { Itinerary }
 import /model/district { District, Span }
 import /model/timetable { Round, Step, Task }
 
@@ -71,17 +72,6 @@ pub fn Rota.openings(self, sites: [Site], crew: Crew) -> List<List<Span>> {
   })
 }
 
-// Returns a site for each stop, with these openings as the plants' windows.
-pub fn narrowed(sites: [Site], stops: [Int], openings: [List<Span>]) -> List<Site> {
-  stops.map(stop => {
-    site = sites[stop]
-    if site.task is :unload(plant) { Site { ..site, windows: openings[plant] } } else { site }
-  })
-}
-
-// Returns the stops that visit each of some sites in turn.
-pub fn each_of(sites: [Site]) -> List<Int> { List.filled_by(sites.size, at => at) }
-
 // Returns the turns that a crew would take if each step were as early as the other shifts allow, or
 // none if they leave it no way to drive these stops.
 pub fn Rota.turns_for(
@@ -91,8 +81,8 @@ pub fn Rota.turns_for(
   crew: Crew,
   stops: [Int],
 ) -> List<Turn>? {
-  visits = narrowed(sites, stops, @openings(sites, crew))
-  @turns_in(crew.shift, try crew.sheet(district, visits, each_of(visits)))
+  itinerary = Itinerary.within(sites, stops, @openings(sites, crew))
+  @turns_in(crew.shift, try itinerary.sheet(district, crew))
 }
 
 // Does the same, but with the first turn as early as it can be, even if that takes a later start or
@@ -106,14 +96,15 @@ pub fn Rota.soonest_turns(
 ) -> List<Turn>? {
   var best = try @turns_for(district, sites, crew, stops)
   first = stops.find_where(stop => @needs_turn(sites[stop].task)) else return best
-  var visits = narrowed(sites, stops, @openings(sites, crew))
-  windows = copy visits[first].windows
+  var itinerary = Itinerary.within(sites, stops, @openings(sites, crew))
+  windows = copy itinerary.sites[first].windows
 
   // It's usually the soonest already, so the search by halves starts just before it.
   var too_soon = crew.driver.time, deadline: Int = best[0].span.end - 1
   while deadline > too_soon {
-    visits[first].windows = windows.map(window => Span { ..window, end: min(window.end, deadline) })
-    match crew.sheet(district, visits, each_of(visits)) {
+    itinerary.sites[first].windows =
+      windows.map(window => Span { ..window, end: min(window.end, deadline) })
+    match itinerary.sheet(district, crew) {
       some(steps) => best = @turns_in(crew.shift, steps)
       none => too_soon = deadline
     }
@@ -132,8 +123,7 @@ pub fn Rota.quickest_sheet(
   crew: Crew,
   stops: [Int],
 ) -> List<Step>? {
-  visits = narrowed(sites, stops, @openings(sites, crew))
-  crew.quickest_sheet(district, visits, each_of(visits))
+  Itinerary.within(sites, stops, @openings(sites, crew)).quickest_sheet(district, crew)
 }
 
 // Gives a crew turns for these stops in place of those it had, or returns false and changes
@@ -176,10 +166,10 @@ pub fn Rota.sheet(
   crew: Crew,
   stops: [Int],
 ) -> List<Step>? {
-  var visits = stops.map(stop => sites[stop]), turns = @turns_of(crew.shift)
-  for edit site in visits {
+  var itinerary = Itinerary(sites, stops), turns = @turns_of(crew.shift)
+  for edit site in itinerary.sites {
     if @needs_turn(site.task) { site.windows = [turns.remove(0).span] }
   }
 
-  crew.sheet(district, visits, each_of(visits))
+  itinerary.sheet(district, crew)
 }

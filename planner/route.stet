@@ -1,6 +1,7 @@
 // One crew's stops, and the ways of adding a farm to them.
 
 import ./crew { Leg, Site }
+import ./itinerary { Itinerary }
 import ./job { Job }
 import ./pace { Chore, Way }
 import ./rota { Rota }
@@ -42,8 +43,7 @@ pub fn Route.of(job: Job, crew: Int, take stops: List<Int>) -> Route? {
 pub fn Route.around(self, job: Job, others: Rota) -> Route? {
   team = job.fleet.crews[@crew]
   openings = others.openings(job.sites, team)
-  visits = rota.narrowed(job.sites, @stops, openings)
-  legs = try team.legs(job.district, visits, rota.each_of(visits))
+  legs = try Itinerary.within(job.sites, @stops, openings).legs(job.district, team)
   Route { ..Route.of_legs(job, @crew, @stops, legs), openings }
 }
 
