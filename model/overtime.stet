@@ -2,23 +2,6 @@
 
 part of rules
 
-fn keeps_to_the_hours(shifts: [Shift], rounds: [Round]) -> Bool {
-  claim if result {
-    terms.is_within_overtime(shifts, rounds) and terms.is_overtime_only_to_finish(shifts, rounds)
-  }
-
-  rounds.size == shifts.size and every index, round in rounds {
-    not is_on_overtime(shifts[index], round.planned)
-      or (not round.done.is_empty() and round.planned.all(step => {
-        step.end <= shifts[index].latest_end() and step.task is not :pickup(_)
-      }))
-  }
-}
-
-fn is_on_overtime(shift: Shift, planned: [Step]) -> Bool {
-  planned.any(step => step.end > shift.hours.end)
-}
-
 // Lets a start use its overtime, if its shift is under way.
 fn staying_on(plan: Plan, start: Start) -> Start {
   Start { ..start, stays_on: not plan.rounds[start.shift].done.is_empty() }

@@ -6,28 +6,24 @@
 part overtime
 
 import ./crowding { unloads_in }
-import ./district { BreakRule, District, Farm, Plant, Shift }
+import ./district { District, Farm }
+import ./drivable
 import ./left_out
 import ./past
-import ./terms { aboard_after, driven_after, duty_after, is_full_break, is_in_time }
-import ./timetable { Plan, Round, Situation, Step, Task }
+import ./tally {
+  is_on_overtime, is_only_a_drive, litres_aboard, place_after, ready_after, since_last_break,
+}
+import ./timetable { Plan, Situation, Step, Task }
 import ./trial { Start }
 
 pub fn is_sound(district: District, situation: Situation, plan: Plan) -> Bool {
-  if not keeps_to_the_bays(district.plants, plan.rounds) { return false }
-  if not keeps_to_the_hours(district.shifts, plan.rounds) { return false }
+  if not drivable.keeps_to_the_bays(district.plants, plan.rounds) { return false }
+  if not drivable.keeps_to_the_hours(district.shifts, plan.rounds) { return false }
   farms = farms_as_left(district, situation)
 
   // A changed district needs its own copy of the travel table, which can be large.
   if farms == district.farms { return keeps_rules(district, situation, plan) }
   keeps_rules(District { ..district, farms }, situation, plan)
-}
-
-fn keeps_to_the_bays(plants: [Plant], rounds: [Round]) -> Bool {
-  claim if result { terms.has_enough_bays(plants, rounds) }
-
-  unloads = crowding.all_unloads(rounds)
-  rounds.all(round => round.planned.all(step => crowding.has_bay(plants, unloads, step)))
 }
 
 // Returns the farms, with only the litres that the pickups that were cut short have left there.
@@ -47,7 +43,7 @@ fn keeps_rules(district: District, situation: Situation, plan: Plan) -> Bool {
     and plan.left_out.map(entry => left_out.lost_at(district.farms[entry.farm])).is_sorted()
     and plan.stranded.all(report => 0 <= report.tanker < district.tankers.size)
     and every tanker in 0..district.tankers.size {
-      is_day_drivable(district, situation, plan, tanker)
+      drivable.is_day_drivable(district, situation, plan, tanker)
     }
     and does_what_it_can(past.dropped_from(district, situation.now) else district, situation, plan)
 }
@@ -123,11 +119,6 @@ fn behind_other_rounds(district: District, plan: Plan, start: Start) -> Start {
   }
 
   behind(district, plan, start, unloads)
-}
-
-// A break may come before it.
-fn is_only_a_drive(steps: [Step]) -> Bool {
-  steps.map(step => step.task) is [:drive] | [:rest, :drive]
 }
 
 // The later shift's straight trip only has to fit around bookings and records. Those grow as the
@@ -257,253 +248,3 @@ fn accounts_for_every_farm(district: District, plan: Plan) -> Bool {
 }
 
 fn pickups_at(farm: Int, steps: [Step]) -> Int { steps.count(step => step.task == :pickup(farm)) }
-
-// Follows one tanker through all of its shifts.
-fn is_day_drivable(district: District, situation: Situation, plan: Plan, tanker: Int) -> Bool {
-  var day = List<Step>(), has_planned_steps = false
-  for shift in district.shifts_of(tanker) {
-    round = plan.rounds[shift]
-    if has_planned_steps and not round.done.is_empty() { return false }
-    if not round.planned.is_empty() {
-      if not is_round_drivable(district, situation.now, district.shifts[shift], day, round) {
-        return false
-      }
-
-      has_planned_steps = true
-    }
-
-    day.extend(round.done)
-    day.extend(round.planned)
-  }
-
-  yard = district.tankers[tanker].yard
-  is_broken = situation.broken_tankers.has(tanker)
-  (place, litres) = (place_after(yard, day), litres_aboard(day))
-  reports = plan.stranded.filter(report => report.tanker == tanker)
-  if not is_broken and place == yard and litres == 0 { return reports.is_empty() }
-  [report] = reports else return false
-  report.is_broken == is_broken
-    and report.place == place
-    and report.litres == litres
-    and report.farms.sorted() == farms_aboard(day)
-}
-
-// `earlier` is what the tanker does in its earlier shifts.
-fn is_round_drivable(
-  district: District,
-  now: Int,
-  shift: Shift,
-  earlier: [Step],
-  round: Round,
-) -> Bool {
-  yard = district.tankers[shift.tanker].yard
-  if round.done.is_empty() and place_after(yard, earlier) != yard { return false }
-
-  day = (copy earlier) + round.done + round.planned
-  for at in earlier.size + round.done.size..day.size {
-    if not is_possible(district, shift, day[..at], day[at]) { return false }
-    ready = ready_after(now, shift, day[..at])
-    if not keeps_breaks(shift.breaks, day[earlier.size..at], ready, day[at]) { return false }
-  }
-
-  // `does_what_it_can` judges whether it's right to bring milk home.
-  place_after(yard, day) == yard and (litres_aboard(day) == 0 or is_only_a_drive(round.planned))
-}
-
-// Says whether a tanker can take this step next, given all that it has done before.
-fn is_possible(district: District, shift: Shift, before: [Step], step: Step) -> Bool {
-  if not (shift.hours.start <= step.start <= step.end) { return false }
-  if before.last() is some(previous) and step.start < previous.end { return false }
-  if not (0 <= step.place < district.travel.size) { return false }
-  if step.is_cut_short { return false }
-
-  tanker = district.tankers[shift.tanker]
-  here = place_after(tanker.yard, before)
-  match step.task {
-    :drive => step.litres == 0 and step.end - step.start >= district.travel[here][step.place]
-    :rest => step.litres == 0 and step.place == here
-    :pickup(farm) => {
-      step.place == here
-        and litres_aboard(before) + step.litres <= tanker.capacity
-        and 0 <= farm < district.farms.size
-        and suits_farm(district.farms[farm], step)
-    }
-    :unload(plant) => {
-      step.place == here
-        and step.litres == litres_aboard(before)
-        and 0 <= plant < district.plants.size
-        and suits_plant(district.plants[plant], step)
-    }
-  }
-}
-
-fn suits_farm(farm: Farm, step: Step) -> Bool {
-  step.place == farm.place
-    and step.litres == farm.litres
-    and step.end - step.start >= farm.pumping
-    and step.end <= farm.spoils_at
-    and farm.milkings.all(milking => min(step.end, milking.end) <= max(step.start, milking.start))
-}
-
-fn suits_plant(plant: Plant, step: Step) -> Bool {
-  step.place == plant.place
-    and step.end - step.start >= plant.unloading
-    and every minute in step.start..step.end {
-      plant.hours.any(open => open.start <= minute < open.end)
-    }
-}
-
-// Says whether a driver may take this step next, given the earlier steps of the shift. It couldn't
-// have begun before `ready`.
-fn keeps_breaks(rule: BreakRule, before: [Step], ready: Int, step: Step) -> Bool {
-  claim result
-    == is_in_time(rule, driven_after(rule, 0, before), duty_after(rule, none, before), ready, step)
-
-  // Wherever a stretch of work with no break in it begins, it stays within the limit on driving.
-  claim if result
-      and not is_break(rule, step)
-      and before.all(earlier => earlier.start <= earlier.end) {
-    every from in 0..before.size {
-      if not before[from..].any(earlier => is_break(rule, earlier)) {
-        before[from..].sum(earlier => driving_in(earlier)) + driving_in(step) <= rule.max_driving
-      }
-    }
-  }
-
-  // It stays within the limit on duty too, with all of its waits.
-  claim if result and not is_full_break(rule, step) and is_in_order(before) {
-    every from in 0..before.size {
-      if not before[from..].any(earlier => is_full_break(rule, earlier)) {
-        step.end - before[from].start <= rule.max_duty
-      }
-    }
-  }
-
-  // Nor is a driver ever kept waiting beyond that limit, even for a break.
-  claim if result and step.start > ready and is_in_order(before) and step.start <= step.end {
-    every from in 0..before.size {
-      if not before[from..].any(earlier => is_full_break(rule, earlier)) {
-        step.start - before[from].start <= rule.max_duty
-      }
-    }
-  }
-
-  (driven, on_duty_from) = since_last_break(rule, before)
-  due = (on_duty_from else step.start) + rule.max_duty
-
-  // In a replan, a driver may be overdue already, and then has to rest at once.
-  if is_break(rule, step) { return step.start <= max(due, ready) }
-  driven + driving_in(step) <= rule.max_driving and step.end <= due
-}
-
-spec fn is_in_order(steps: [Step]) -> Bool {
-  steps.all(step => step.start <= step.end)
-    and every at in 1..steps.size { steps[at - 1].end <= steps[at].start }
-}
-
-// Returns the driving since a shift's last break, and when that stretch of duty began.
-fn since_last_break(rule: BreakRule, before: [Step]) -> (Int, Int?) {
-  claim result.0 == driven_after(rule, 0, before) and result.1 == duty_after(rule, none, before)
-
-  var on_duty_from: Int? = none, driven = 0
-  for at, earlier in before {
-    invariant on_duty_from == duty_after(rule, none, before[..at])
-    invariant if before.all(other => other.start <= other.end) {
-      every from in 0..=at {
-        if not before[from..at].any(other => is_break(rule, other)) {
-          before[from..at].sum(other => driving_in(other)) <= driven
-        }
-      }
-    }
-
-    if on_duty_from is none { on_duty_from = earlier.start }
-    driven += driving_in(earlier)
-    if is_break(rule, earlier) { (on_duty_from, driven) = (earlier.end, 0) }
-  }
-
-  (driven, on_duty_from)
-}
-
-fn is_break(rule: BreakRule, step: Step) -> Bool {
-  step.task is :rest and step.end - step.start >= rule.length
-}
-
-fn driving_in(step: Step) -> Int {
-  if step.task is :drive { step.end - step.start } else { 0 }
-}
-
-fn place_after(yard: Int, steps: [Step]) -> Int { steps.last()?.place else yard }
-
-// Returns the soonest that a shift's next planned step could begin.
-fn ready_after(now: Int, shift: Shift, steps: [Step]) -> Int {
-  max(max(now, shift.hours.start), steps.last()?.end else now)
-}
-
-// What a step's meter shows going into the tank, or below zero, out of it.
-spec fn metered_in(step: Step) -> Int {
-  match step.task {
-    :pickup(_) => step.litres
-    :unload(_) => -Int(step.litres)
-    :drive | :rest => 0
-  }
-}
-
-fn litres_aboard(steps: [Step]) -> Int {
-  claim result == aboard_after(0, steps)
-
-  // No milk is forgotten: all that was pumped in since any step, and wasn't pumped out, is counted
-  // until an unload runs to its end.
-  claim every from in 0..=steps.size {
-    if not steps[from..].any(step => step.task is :unload(_) and not step.is_cut_short) {
-      steps[from..].sum(step => metered_in(step)) <= result
-    }
-  }
-
-  var litres = 0
-  for step in steps { litres = litres_after(litres, step) }
-  litres
-}
-
-fn litres_after(litres: Int, step: Step) -> Int {
-  match step.task {
-    :pickup(_) => litres + step.litres
-    :unload(_) => if step.is_cut_short { max(litres - step.litres, 0) } else { 0 }
-    :drive | :rest => litres
-  }
-}
-
-// Returns the farms whose milk is in the tank after these steps, in order and once each.
-fn farms_aboard(steps: [Step]) -> List<Int> {
-  // They're the farms that have given any milk since the tank was last empty.
-  claim any from in 0..=steps.size {
-    was_last_empty(steps, from, steps.size)
-      and every farm: Int { result.has(farm) == gave_milk(farm, steps[from..]) }
-  }
-
-  var farms = List<Int>(), litres = 0
-  spec var since = 0
-  for at, step in steps {
-    invariant litres == aboard_after(0, steps[..at]) and litres >= 0
-    invariant 0 <= since <= at and was_last_empty(steps, since, at)
-    invariant every farm: Int { farms.has(farm) == gave_milk(farm, steps[since..at]) }
-
-    litres = litres_after(litres, step)
-    if step.task is :pickup(farm) and step.litres > 0 { farms.push_unique(farm) }
-    if litres == 0 {
-      farms.clear()
-      spec since = at + 1
-    }
-  }
-
-  farms.sorted()
-}
-
-// The tank is empty after `from` steps, and not again up to `to`.
-spec fn was_last_empty(steps: [Step], from: Int, to: Int) -> Bool {
-  aboard_after(0, steps[..from]) == 0
-    and every until in from + 1..=to { aboard_after(0, steps[..until]) > 0 }
-}
-
-spec fn gave_milk(farm: Int, steps: [Step]) -> Bool {
-  steps.any(step => step.task == :pickup(farm) and step.litres > 0)
-}

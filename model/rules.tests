@@ -1,8 +1,8 @@
 // Each test starts from a sound plan, and tries one rule on both sides of its limit.
 
-import ./district { Farm, Litres, Minute, Minutes, Tanker }
+import ./district { BreakRule, Litres, Minute, Minutes, Plant, Shift, Tanker }
 import ./samples { cut_short, drive, farm_at, pickup, rest, shift_of, span, unload, valley }
-import ./timetable { LeftOut, Reason, Stranded }
+import ./timetable { LeftOut, Reason, Round, Stranded }
 
 data Case { district: District, situation: Situation, plan: Plan }
 
