@@ -1,6 +1,6 @@
 // Judges the farms that a plan leaves out. It shares no logic with the planner.
 
-import ./district { District, Farm, Span, max_minutes }
+import ./district { District, Farm, max_minutes }
 import ./timetable { Reason, Step, Task }
 import ./trial { Limits, Start }
 
@@ -37,7 +37,7 @@ pub fn true_reason(district: District, starts: [Start], farm: Int) -> Reason {
 }
 
 // A tanker that has milk aboard may unload first.
-fn can_serve_alone(district: District, start: Start, farm: Int, limits: Limits) -> Bool {
+pub fn can_serve_alone(district: District, start: Start, farm: Int, limits: Limits) -> Bool {
   has_milk = district.farms[farm].litres > 0
   if trial.can_finish(district, start, [:pickup(farm)], has_milk or start.aboard > 0, limits) {
     return true
@@ -95,38 +95,6 @@ pub fn could_save_any(district: District, start: Start, planned: [Step], farms: 
   }
 
   false
-}
-
-// Says whether an idle shift could take over a round, with the same turns at the bays, and the
-// shift that had it could then serve one of these farms alone. `busy` is behind those turns too.
-pub fn could_save_by_passing_on(
-  district: District,
-  busy: Start,
-  planned: [Step],
-  idle: [Start],
-  farms: [Int],
-) -> Bool {
-  stops = planned.map(step => step.task).filter(task => task is :pickup(_) | :unload(_))
-  full_spans = List.filled_by(district.plants.size, plant => {
-    if district.plants[plant].bays == 0 { return List<Span>() }
-    between(planned.filter(step => step.task == :unload(plant)))
-  })
-
-  farms.any(farm => can_serve_alone(district, busy, farm, Limits {}))
-    and idle.any(
-      start => trial.can_drive(district, Start { ..start, full_spans: copy full_spans }, stops)
-    )
-}
-
-// Returns all the time before, between and after some steps.
-fn between(steps: [Step]) -> List<Span> {
-  var spans: List<Span> = [Span { start: -max_minutes, end: max_minutes }]
-  for step in steps {
-    spans[spans.size - 1].end = step.start
-    spans.push(Span { start: step.end, end: max_minutes })
-  }
-
-  spans
 }
 
 fn is_too_long(district: District, start: Start, work: Int) -> Bool {
