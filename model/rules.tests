@@ -453,9 +453,9 @@ test "a farm isn't left out if it fits between two stops" {
   })
 }
 
-test "a farm isn't left out if its tanker could pass a whole sheet to an idle one" {
+test "a farm isn't left out if its tanker could hand a whole sheet to an idle one" {
   // The sheet takes 100 minutes, and unloads from 130 to 150. Only its tanker holds the new farm.
-  (capacity, end, bays, has_begun, can_pass) = each(
+  (capacity, end, bays, has_begun, can_hand_over) = each(
     (2000, 100, 0, false, true),
     (1999, 100, 0, false, false),
     (2000, 99, 0, false, false),
@@ -463,7 +463,7 @@ test "a farm isn't left out if its tanker could pass a whole sheet to an idle on
     (2000, 600, 0, true, false),
   )
 
-  expect can_pass != is_sound_after((edit c) => {
+  expect can_hand_over != is_sound_after((edit c) => {
     c.district.plants[0].bays = bays
     c.district.tankers.push(Tanker { yard: 0, capacity })
     c.district.shifts.push(shift_of(1, 0, end))

@@ -22,7 +22,7 @@ fn Choice.frees_tanker_at(self) -> Int {
 }
 
 // Returns the choices for a tanker's next round, the best first.
-fn Outset.choices(self, state: Handover, shifts: [Int], unplaced: Set<Int>) -> List<Choice> {
+fn Outset.choices(self, state: TankerState, shifts: [Int], unplaced: Set<Int>) -> List<Choice> {
   var found = List<Choice>(), from = copy state, kind = ChoiceKind.ordinary, setback = Setback {}
   for at, shift in shifts {
     setback.shifts_skipped = at
@@ -110,9 +110,9 @@ fn Outset.drive_home(self, crew: Crew, later: [Int]) -> FixedRound? {
   printed = situation.rounds[crew.shift].planned.map(step => step.task)
   if printed is [:drive] | [:rest, :drive] { return home }
 
-  handover = Handover { place: crew.yard, free_at: home.ends(), litres: crew.aboard }
+  at_home = TankerState { place: crew.yard, free_at: home.ends(), litres: crew.aboard }
   if later.all(
-    shift => ways_home(district, sites, crew_for(district, shift, handover, [])).is_empty()
+    shift => ways_home(district, sites, crew_for(district, shift, at_home, [])).is_empty()
   ) {
     return none
   }

@@ -1,6 +1,6 @@
 // A plan in the making: a route for each crew, and the farms that are on none of them.
 
-part relief
+part hand_over
 
 import ./crew { Crew }
 import ./itinerary { Itinerary }
@@ -58,7 +58,7 @@ pub fn Draft.settle(edit self, job: Job) {
       }
     }
 
-    if not (is_changed or @relieve_crews(job)) { return }
+    if not (is_changed or @hand_over_sheets(job)) { return }
   }
 }
 

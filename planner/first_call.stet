@@ -34,7 +34,7 @@ fn Setback.plus(self, other: Setback) -> Setback {
   }
 }
 
-fn Setback.of_stranding(state: Handover, shifts: [Int]) -> Setback {
+fn Setback.of_stranding(state: TankerState, shifts: [Int]) -> Setback {
   Setback { litres_stranded: state.litres, tankers_stranded: 1, shifts_lost: shifts.size }
 }
 
@@ -73,19 +73,21 @@ fn Fleet.gives_each_its_best(self, rivals: [Rival]) -> Bool {
 // That's a heuristic, and may do worse, or do as well and cost the sheets their farms.
 fn Fleet.with_first_call(outset: Outset, printed: Rota, take kept: Fleet) -> Fleet {
   if kept.gives_each_its_best(outset.rivals(kept.rota)) { return kept }
-  shared = Fleet.shared_again(outset, printed)
+  shared = Fleet.with_or_without_sheets(outset, printed)
 
   // No sheet is given up just to strand a tanker that has fewer shifts.
   to_beat = Setback { ..total(kept.setbacks), shifts_lost: 0 }
   if total(shared.setbacks) < to_beat { shared } else { kept }
 }
 
-fn Fleet.shared_again(outset: Outset, printed: Rota) -> Fleet {
-  var fleet = Fleet.shared_out(outset, printed)
+// Shares out the bays with the printed sheets and then without them, and returns the better fleet.
+fn Fleet.with_or_without_sheets(outset: Outset, printed: Rota) -> Fleet {
+  var fleet = Fleet.with_overtime_last(outset, printed)
   if fleet.gives_each_its_best(outset.rivals(fleet.rota)) { return fleet }
 
   // A sheet is sometimes a tanker's only way to a plant, but it can also lead the heuristic astray.
-  unprinted = Fleet.shared_out(outset.unprinted(), Rota(outset.district, outset.situation.rounds))
+  unprinted =
+    Fleet.with_overtime_last(outset.unprinted(), Rota(outset.district, outset.situation.rounds))
   fleet.try_reserving(outset, unprinted.rota)
   fleet
 }
@@ -94,20 +96,21 @@ fn Outset.unprinted(self) -> Outset { Outset { ..self, sheets: @sheets.map(_ => 
 
 // Offering overtime from the start could lead the heuristic to use more than it needs. So the bays
 // are shared out without any first, and overtime only has to improve on that.
-fn Fleet.shared_out(outset: Outset, reserved: Rota) -> Fleet {
+fn Fleet.with_overtime_last(outset: Outset, reserved: Rota) -> Fleet {
   on_time = Outset { ..outset, has_overtime: false }
   var fleet = Fleet.around(on_time, reserved)
-  fleet.share_out(on_time)
+  fleet.reduce_setbacks(on_time)
   if outset.has_overtime and fleet.stranded.any(report => not report.is_broken) {
     fleet.try_reserving(outset, fleet.rota)
-    fleet.share_out(outset)
+    fleet.reduce_setbacks(outset)
   }
 
   fleet
 }
 
-// Rescues come first, since a contest may upset more of the printed sheets.
-fn Fleet.share_out(edit self, outset: Outset) {
+// Rescues tankers one at a time, and then holds a contest for the bays if any could still do
+// better. Rescues come first, since a contest may upset more of the printed sheets.
+fn Fleet.reduce_setbacks(edit self, outset: Outset) {
   while @with_one_rescued(outset) is some(better) { self = better }
   rivals = outset.rivals(@rota)
   if @gives_each_its_best(rivals) { return }
@@ -258,7 +261,7 @@ fn Contest.best_offer(self, rota: Rota, rival: Int) -> Offer? {
 // An offer that takes no turn counts as over before any other.
 fn Offer.over_at(self) -> Int { @turns.last()?.span.end else -max_minutes }
 
-// Shares out again between each rival that lost out and each other one, until that's no help.
+// Reassigns the turns of each rival that lost out and each other one, until that's no help.
 fn Contest.improve_in_pairs(self, edit best: Sharing) {
   loop {
     before = total(best.setbacks)
@@ -266,7 +269,7 @@ fn Contest.improve_in_pairs(self, edit best: Sharing) {
       for other in 0..@rivals.size {
         if best.setbacks[loser] == rival.choices[0].setback { break }
 
-        if other != loser { @share_again([loser, other], edit best) }
+        if other != loser { @reassign_turns([loser, other], edit best) }
       }
     }
 
@@ -275,7 +278,7 @@ fn Contest.improve_in_pairs(self, edit best: Sharing) {
 }
 
 // Takes back some rivals' turns, and tries every way of giving them new ones.
-fn Contest.share_again(self, rivals: [Int], edit best: Sharing) {
+fn Contest.reassign_turns(self, rivals: [Int], edit best: Sharing) {
   var sharing = copy best
   for rival in rivals {
     for choice in @rivals[rival].choices { sharing.rota.release(choice.crew.shift) }

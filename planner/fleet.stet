@@ -90,8 +90,8 @@ pub fn Fleet.with_stops(
   Fleet { ..copy self, first_stops, unplaced, rota }
 }
 
-// What passes from one driver of a tanker to the next.
-type Handover { place: Int, free_at: Int, litres: Int = 0, farms: List<Int> = [] }
+// Where a tanker is, from when, and what it holds, as one driver leaves it for the next.
+type TankerState { place: Int, free_at: Int, litres: Int = 0, farms: List<Int> = [] }
 
 fn Fleet.add(edit self, outset: Outset, tanker: Int) {
   Outset { district, situation, .. } = outset
@@ -104,14 +104,14 @@ fn Fleet.add(edit self, outset: Outset, tanker: Int) {
     if setback is none { setback = choice.setback }
     at = shifts.find(choice.crew.shift) else panic("a choice is for one of these shifts")
     shifts.remove_range(0, at + 1)
-    state = Handover { place: yard, free_at: choice.frees_tanker_at() }
+    state = TankerState { place: yard, free_at: choice.frees_tanker_at() }
     @accept(choice)
   }
 
   @setbacks.push(setback else Setback.of_stranding(state, shifts))
   is_broken = situation.broken_tankers.has(tanker)
   if is_broken or state.place != yard or state.litres > 0 {
-    Handover { place, litres, farms, .. } = take state
+    TankerState { place, litres, farms, .. } = take state
     @stranded.push(Stranded { tanker, is_broken, place, litres, farms })
   }
 }
@@ -135,9 +135,9 @@ fn Fleet.add_crew(edit self, crew: Crew, take stops: List<Int>) {
 }
 
 // Returns how the completed steps leave a tanker, and the shifts that could still drive it.
-fn Outset.standing(self, tanker: Int) -> (Handover, List<Int>) {
+fn Outset.standing(self, tanker: Int) -> (TankerState, List<Int>) {
   shifts = @district.shifts_of(tanker)
-  var state = Handover { place: @district.tankers[tanker].yard, free_at: @situation.now }
+  var state = TankerState { place: @district.tankers[tanker].yard, free_at: @situation.now }
   for shift in shifts {
     for step in @situation.rounds[shift].done { state.record(step) }
   }
@@ -149,7 +149,7 @@ fn Outset.standing(self, tanker: Int) -> (Handover, List<Int>) {
   (state, copy shifts[current..])
 }
 
-fn Handover.record(edit self, step: Step) {
+fn TankerState.record(edit self, step: Step) {
   claim @litres == aboard_after(old @litres, [step])
 
   @place = step.place
@@ -167,7 +167,7 @@ fn Handover.record(edit self, step: Step) {
   }
 }
 
-fn crew_for(district: District, shift: Int, state: Handover, done: [Step]) -> Crew {
+fn crew_for(district: District, shift: Int, state: TankerState, done: [Step]) -> Crew {
   // The driver's completed steps count toward the next break.
   claim result.breaks == district.shifts[shift].breaks
     and result.driver.driven == driven_after(result.breaks, 0, done)

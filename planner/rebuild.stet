@@ -20,23 +20,23 @@ pub fn rebuilt(job: Job, current: Draft, horizon: Int, edit rng: Rng) -> Draft {
   draft.left_out.remove_range(0, waiting.size)
 
   // The farms at the head of the list are the most urgent, so they're picked most often.
-  is_rescue = not waiting.is_empty() and rng.chance(0.4)
-  centre = if is_rescue {
+  is_for_left_out = not waiting.is_empty() and rng.chance(0.4)
+  centre = if is_for_left_out {
     waiting[rng.below(1 + rng.below(waiting.size))]
   } else {
     job.farms[rng.below(job.farms.size)]
   }
 
-  var (pulled, changed) = pull_out(job, edit draft, centre, is_rescue, edit rng)
+  var (pulled, changed) = pull_out(job, edit draft, centre, is_for_left_out, edit rng)
 
   // A crew that's only going home to unload has no visits to pull out, but may change plants too.
-  if is_rescue { changed.push_unique(rng.below(job.fleet.crews.size)) }
+  if is_for_left_out { changed.push_unique(rng.below(job.fleet.crews.size)) }
   for crew in changed {
     if rng.chance(0.1) { try_another_plant(job, edit draft, crew, edit rng) }
   }
 
   put_in_order(job, edit pulled, centre, edit rng)
-  if is_rescue {
+  if is_for_left_out {
     waiting.retain(farm => farm != centre)
     pulled.insert(0, centre)
   }
@@ -84,7 +84,7 @@ fn pull_out(
   job: Job,
   edit draft: Draft,
   centre: Int,
-  is_rescue: Bool,
+  is_for_left_out: Bool,
   edit rng: Rng,
 ) -> (List<Int>, List<Int>) {
   longest = if rng.chance(0.05) { longest_rare_run } else { longest_run }
@@ -97,7 +97,7 @@ fn pull_out(
   }
 
   // A trip that's far away may still hold the bay that a left-out farm needs.
-  if is_rescue
+  if is_for_left_out
       and job.has_limit()
       and rng.chance(0.25)
       and any_trip(job, draft, edit rng) is some(trip) {

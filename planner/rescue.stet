@@ -21,8 +21,8 @@ pub fn Fleet.with_one_rescued(self, outset: Outset) -> Fleet? {
   @with_less_overtime(current)
 }
 
-// A loaded tanker's farms may be why it unloads where or when it does. So each tanker on overtime
-// shares out again with each of those, as if both went straight to a plant.
+// A loaded tanker's farms may be why it unloads where or when it does. So the turns of each tanker
+// on overtime and each of those are reassigned, as if both went straight to a plant.
 fn Fleet.with_less_overtime(self, outset: Outset) -> Fleet? {
   if total(@setbacks).shifts_on_overtime == 0 { return none }
   Outset { district, sites, .. } = outset
@@ -42,9 +42,9 @@ fn Fleet.with_less_overtime(self, outset: Outset) -> Fleet? {
   var best = Sharing { rota: needed, setbacks: @setbacks }
   for late, setback in @setbacks {
     if setback.shifts_on_overtime == 0 or setback == rivals[late].choices[0].setback { continue }
-    contest.share_again([late], edit best)
+    contest.reassign_turns([late], edit best)
     for other in collecting {
-      if other != late { contest.share_again([late, other], edit best) }
+      if other != late { contest.reassign_turns([late, other], edit best) }
     }
   }
 

@@ -339,8 +339,8 @@ fn expect_sheets_kept(seed: Int, now: Minute, iterations: u8 = 200, has_few_bays
   found = milkround.replan(district, situation, Options { iterations: 0 }, _ => true)
 
   expect found.stranded.is_empty()
-  if left_out_only_by(district, before, found).min() is some(rescued) {
-    expect left_out_only_by(district, found, before).all(lost => lost > rescued)
+  if left_out_only_by(district, before, found).min() is some(saved) {
+    expect left_out_only_by(district, found, before).all(lost => lost > saved)
   } else {
     expect found.rounds == situation.rounds
   }
