@@ -1,58 +1,27 @@
 // Sharing out the plants' bays.
 
-import /milkround
-import /model/district { District, Farm, Litres, Minute, Plant, Span, Tanker }
-import /model/options { Options }
+import /model/district { District, Farm, Minute, Plant, Span, Tanker }
 import /model/rules
 import /model/samples {
-  awkward, cut_short, drive, farm_at, pickup, rest, shift_of, span, with_few_bays,
+  awkward, cut_short, drive, farm_at, pickup, rest, shift_of, slow_unload, span, with_few_bays,
 }
 import /model/timetable { LeftOut, Plan, Reason, Round, Situation, Step, Stranded }
 import /model/validate { InvalidInput }
-
-// Farm A is at place 1, and farm B at place 2. The yard and the plant are at place 0.
-const a = 0
-const b = 1
+import ./helpers { planned, replanned_both_ways, sheets }
+import ./two_farms { a, b, collect_a, collect_b, replan_both_loaded, stranded_at_a, two_farms }
 
 // Tanker 0 only holds A's milk. The shifts end at these minutes.
 fn one_bay(first_ends: Minute, second_ends: Minute) -> District {
-  District {
-    farms: [
-      Farm { ..farm_at(1), litres: 3000, spoils_at: 2000 },
-      Farm { ..farm_at(2), litres: 4000, spoils_at: 2000 },
-    ],
-    plants: [Plant { place: 0, unloading: 30, hours: [span(0, 1440)], bays: 1 }],
-    tankers: [Tanker { yard: 0, capacity: 3000 }, Tanker { yard: 0, capacity: 4000 }],
-    shifts: [shift_of(0, 240, first_ends), shift_of(1, 240, second_ends)],
-    travel: [[0, 20, 30], [20, 0, 15], [30, 15, 0]],
-  }
-}
-
-fn unload(litres: Litres, start: Minute) -> Step {
-  Step { task: :unload(0), place: 0, start, end: start + 30, litres }
+  var district = two_farms()
+  district.plants[0].bays = 1
+  district.tankers = [Tanker { yard: 0, capacity: 3000 }, Tanker { yard: 0, capacity: 4000 }]
+  district.shifts = [shift_of(0, 240, first_ends), shift_of(1, 240, second_ends)]
+  district
 }
 
 // Drives to the farm, pumps, and drives back.
-const fetch_a: List<Step> = [
-  drive(1, 240, 260),
-  Step { task: :pickup(a), place: 1, start: 260, end: 270, litres: 3000 },
-  drive(0, 270, 290),
-]
-
-const fetch_b: List<Step> = [
-  drive(2, 240, 270),
-  Step { task: :pickup(b), place: 2, start: 270, end: 280, litres: 4000 },
-  drive(0, 280, 310),
-]
-
-fn planned(district: District) -> Plan { milkround.plan(district, Options {}, _ => true) }
-
-// A replan is also tried with no search.
-fn replanned(district: District, situation: Situation) -> Plan {
-  milkround.replan(district, situation, each(Options {}, Options { iterations: 0 }), _ => true)
-}
-
-fn sheets(plan: Plan) -> List<List<Step>> { plan.rounds.map(round => round.planned) }
+const fetch_a = collect_a + [drive(0, 270, 290)]
+const fetch_b = collect_b + [drive(0, 280, 310)]
 
 // There are only farm A and tanker 0.
 fn booked(bays: Int, bookings: [Span]) -> District {
@@ -72,7 +41,7 @@ test "an unload fits around the bookings" {
     (each(2, Int.max_value()), [span(280, 321)], 290),
   )
 
-  expect sheets(planned(booked(bays, bookings))) == [fetch_a + [unload(3000, start)]]
+  expect sheets(planned(booked(bays, bookings))) == [fetch_a + [slow_unload(start, 3000)]]
 }
 
 test "a farm is left out if the bookings leave no bay in time" {
@@ -94,23 +63,24 @@ test "bays or bookings that make no sense are refused" {
 
 test "a recorded unload holds its bay until its recorded end" {
   var district = one_bay(720, 720)
-  first = Step { ..unload(3000, 290), end: 335 }
+  first = Step { ..slow_unload(290, 3000), end: 335 }
   var situation = Situation {
     now: 310,
     rounds: [Round { done: fetch_a + [first] }, Round { done: fetch_b }],
   }
 
-  expect sheets(replanned(district, situation)) == [[], [unload(4000, 335)]]
+  expect sheets(replanned_both_ways(district, situation)) == [[], [slow_unload(335, 4000)]]
 
   var broken = Situation { ..situation, broken_tankers: [0] }
   broken.rounds[0].done[3] = cut_short(Step { ..first, litres: 1000 })
-  found = replanned(district, broken)
-  expect sheets(found) == [[], [unload(4000, 335)]]
+  found = replanned_both_ways(district, broken)
+  expect sheets(found) == [[], [slow_unload(335, 4000)]]
   expect found.stranded
     == [Stranded { tanker: 0, is_broken: true, place: 0, litres: 2000, farms: [a] }]
 
   district.shifts[1].breaks.max_duty = 120
-  expect sheets(replanned(district, situation)) == [[], [rest(0, 310, 355), unload(4000, 355)]]
+  expect sheets(replanned_both_ways(district, situation))
+    == [[], [rest(0, 310, 355), slow_unload(355, 4000)]]
 }
 
 test "a record that overfills the bays is accepted, and counts in reasons" {
@@ -118,11 +88,12 @@ test "a record that overfills the bays is accepted, and counts in reasons" {
   district.farms.push(farm_at(1))
   end = each(410, 411)
   rounds: List<Round> = [
-    Round { done: fetch_a + [Step { ..unload(3000, 290), end }] },
-    Round { done: fetch_b + [unload(4000, 310)] },
+    Round { done: fetch_a + [Step { ..slow_unload(290, 3000), end }] },
+    Round { done: fetch_b + [slow_unload(310, 4000)] },
   ]
 
-  expect replanned(district, Situation { now: 340, rounds }).left_out.map(entry => entry.reason)
+  expect replanned_both_ways(district, Situation { now: 340, rounds }).left_out
+      .map(entry => entry.reason)
     == List.filled(end - 410, Reason.no_bay)
 }
 
@@ -131,26 +102,26 @@ test "a tanker waits for its turn" {
   var district = one_bay(350, 350)
   district.plants[0].bays = bays
   expect sheets(planned(district))
-    == [fetch_a + [unload(3000, 290)], fetch_b + [unload(4000, start)]]
+    == [fetch_a + [slow_unload(290, 3000)], fetch_b + [slow_unload(start, 4000)]]
 }
 
 test "the only turn goes to the milk that spoils first, or else to the most milk" {
   var district = one_bay(349, 349)
   most = planned(district)
-  expect sheets(most) == [[], fetch_b + [unload(4000, 310)]]
+  expect sheets(most) == [[], fetch_b + [slow_unload(310, 4000)]]
   expect most.left_out == [LeftOut { farm: a, reason: :no_room }]
 
   district.farms[a].spoils_at = 1999
   soonest = planned(district)
-  expect sheets(soonest) == [fetch_a + [unload(3000, 290)], []]
+  expect sheets(soonest) == [fetch_a + [slow_unload(290, 3000)], []]
   expect soonest.left_out == [LeftOut { farm: b, reason: :no_room }]
 }
 
 test "the first to arrive gives way, if it can wait and the other can't" {
   var district = one_bay(720, 340)
   district.farms[a].spoils_at = 1999
-  expect sheets(replanned(district, Situation.before_the_day(district)))
-    == [fetch_a + [rest(0, 290, 340), unload(3000, 340)], fetch_b + [unload(4000, 310)]]
+  expect sheets(replanned_both_ways(district, Situation.before_the_day(district)))
+    == [fetch_a + [rest(0, 290, 340), slow_unload(340, 3000)], fetch_b + [slow_unload(310, 4000)]]
 }
 
 test "a tanker uses a slower plant if the other has no bay for it" {
@@ -158,10 +129,11 @@ test "a tanker uses a slower plant if the other has no bay for it" {
   district.plants.push(Plant { place: 2, unloading: 35, hours: [span(0, 1440)] })
   at_b = Step { task: :unload(1), place: 2, start: 280, end: 315, litres: 4000 }
   expect sheets(planned(district))
-    == [fetch_a + [unload(3000, 290)], fetch_b[..2] + [at_b, drive(0, 315, 345)]]
+    == [fetch_a + [slow_unload(290, 3000)], collect_b + [at_b, drive(0, 315, 345)]]
 
   district.plants[0].bays = 2
-  expect sheets(planned(district)) == [fetch_a + [unload(3000, 290)], fetch_b + [unload(4000, 310)]]
+  expect sheets(planned(district))
+    == [fetch_a + [slow_unload(290, 3000)], fetch_b + [slow_unload(310, 4000)]]
 }
 
 // Tries an unload at each minute of the wait or the rest before it.
@@ -188,7 +160,7 @@ test "however soon the search stops, a plan is sound, and no tanker waits for a 
   iterations: u8,
 ) {
   district = with_few_bays(seed, awkward(seed, 20, 5))
-  plan = milkround.plan(district, Options { iterations }, _ => true)
+  plan = planned(district, iterations)
   for shift, round in plan.rounds {
     for at, step in round.planned {
       if step.task is :unload(_) { expect_no_sooner_turn(district, plan, shift, at) }
@@ -196,52 +168,46 @@ test "however soon the search stops, a plan is sound, and no tanker waits for a 
   }
 }
 
-// Both tankers are still at their farms, with no sheets left.
-fn both_loaded(district: District) -> Plan {
-  var situation = Situation { ..Situation.before_the_day(district), now: 280 }
-  situation.rounds[0].done = fetch_a[..2]
-  situation.rounds[1].done = fetch_b[..2]
-  replanned(district, situation)
-}
-
 test "if only one loaded tanker can have the bay, the smaller load is stranded" {
-  found = both_loaded(one_bay(350, 350))
-  expect sheets(found) == [[], [drive(0, 280, 310), unload(4000, 310)]]
-  expect found.stranded
-    == [Stranded { tanker: 0, is_broken: false, place: 1, litres: 3000, farms: [a] }]
+  found = replan_both_loaded(one_bay(350, 350))
+  expect sheets(found) == [[], [drive(0, 280, 310), slow_unload(310, 4000)]]
+  expect found.stranded == [stranded_at_a]
 }
 
 test "the larger load waits, if that saves both" {
-  expect sheets(both_loaded(one_bay(350, 360)))
-    == [[drive(0, 280, 300), unload(3000, 300)], [drive(0, 280, 310), unload(4000, 330)]]
+  expect sheets(replan_both_loaded(one_bay(350, 360)))
+    == [[drive(0, 280, 300), slow_unload(300, 3000)], [drive(0, 280, 310), slow_unload(330, 4000)]]
 }
 
 test "the larger load is brought home for a later shift, if that saves both" {
   var district = one_bay(350, 350)
   district.shifts.push(shift_of(1, 400, 700))
-  expect sheets(both_loaded(district))
-    == [[drive(0, 280, 300), unload(3000, 300)], [drive(0, 280, 310)], [unload(4000, 400)]]
+  expect sheets(replan_both_loaded(district)) == [
+    [drive(0, 280, 300), slow_unload(300, 3000)],
+    [drive(0, 280, 310)],
+    [slow_unload(400, 4000)],
+  ]
 }
 
 test "milk that's aboard takes the bay from a printed sheet" {
   var district = one_bay(349, 349)
   district.farms[b].spoils_at = 300
   rounds: List<Round> = [
-    Round { done: fetch_a[..2] },
-    Round { done: fetch_b[..1], planned: fetch_b[1..] + [unload(4000, 310)] },
+    Round { done: collect_a },
+    Round { done: fetch_b[..1], planned: fetch_b[1..] + [slow_unload(310, 4000)] },
   ]
 
-  found = replanned(district, Situation { now: 270, rounds })
-  expect sheets(found) == [[drive(0, 270, 290), unload(3000, 290)], [drive(0, 270, 300)]]
+  found = replanned_both_ways(district, Situation { now: 270, rounds })
+  expect sheets(found) == [[drive(0, 270, 290), slow_unload(290, 3000)], [drive(0, 270, 300)]]
   expect found.left_out == [LeftOut { farm: b, reason: :no_room }] and found.stranded.is_empty()
 }
 
 test "urgent milk takes the bay from later milk on another tanker's sheet" {
   var district = one_bay(349, 349)
   district.farms[b].spoils_at = 1999
-  rounds: List<Round> = [Round { planned: fetch_a + [unload(3000, 290)] }, Round {}]
-  found = replanned(district, Situation { now: 240, rounds })
-  expect sheets(found) == [[], fetch_b + [unload(4000, 310)]]
+  rounds: List<Round> = [Round { planned: fetch_a + [slow_unload(290, 3000)] }, Round {}]
+  found = replanned_both_ways(district, Situation { now: 240, rounds })
+  expect sheets(found) == [[], fetch_b + [slow_unload(310, 4000)]]
   expect found.left_out == [LeftOut { farm: a, reason: :no_room }]
 }
 
@@ -258,8 +224,8 @@ test "a stranded tanker is given the bay that another no longer needs" {
     [5, 99, 99, 99, 0],
   ]
 
-  found = both_loaded(district)
-  expect found.rounds[0].planned == [drive(0, 280, 300), unload(3000, 300)]
+  found = replan_both_loaded(district)
+  expect found.rounds[0].planned == [drive(0, 280, 300), slow_unload(300, 3000)]
   expect found.stranded.is_empty() and found.left_out.is_empty()
 }
 
@@ -271,14 +237,19 @@ test "a tanker that needs its sheet to reach the plant gives up only its second 
     Farm { ..farm_at(0), pumping: 1 },
   ])
   district.travel[2][0] = 999
-  sheet: List<Step> = [pickup(2, 1, 295), unload(4000, 316), pickup(3, 0, 346), unload(1000, 347)]
+  sheet: List<Step> = [
+    pickup(2, 1, 295),
+    slow_unload(316, 4000),
+    pickup(3, 0, 346),
+    slow_unload(347, 1000),
+  ]
   rounds: List<Round> = [
-    Round { done: fetch_a[..2] + [drive(0, 270, 340)] },
-    Round { done: fetch_b[..2], planned: sheet },
+    Round { done: collect_a + [drive(0, 270, 340)] },
+    Round { done: collect_b, planned: sheet },
   ]
 
-  found = replanned(district, Situation { now: 280, rounds })
-  expect found.rounds[0].planned == [unload(3000, 346)] and found.stranded.is_empty()
+  found = replanned_both_ways(district, Situation { now: 280, rounds })
+  expect found.rounds[0].planned == [slow_unload(346, 3000)] and found.stranded.is_empty()
   expect found.left_out == [LeftOut { farm: 3, reason: :out_of_reach }]
 }
 
@@ -290,9 +261,9 @@ test "a loaded tanker has first call even if it needed no bay until its farm was
   district.travel = [[0, 20, 30, 99], [20, 0, 15, 5], [30, 15, 0, 99], [5, 99, 99, 0]]
   elsewhere = Step { task: :unload(1), place: 3, start: 310, end: 315 }
   rounds: List<Round> = [
-    Round { planned: fetch_a + [unload(3000, 330)] },
-    Round { done: fetch_b[..2], planned: [pickup(a, 1, 295), elsewhere] },
+    Round { planned: fetch_a + [slow_unload(330, 3000)] },
+    Round { done: collect_b, planned: [pickup(a, 1, 295), elsewhere] },
   ]
 
-  expect replanned(district, Situation { now: 280, rounds }).stranded.is_empty()
+  expect replanned_both_ways(district, Situation { now: 280, rounds }).stranded.is_empty()
 }

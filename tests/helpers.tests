@@ -5,10 +5,12 @@ import /model/district { District, Minute }
 import /model/options { Options, Progress }
 import /model/timetable { Plan, Situation, Step }
 
-// Makes a test run once with the default search, and once with none.
-pub fn both_ways() -> Int { each(Options {}.iterations, 0) }
+const full_search = Options {}.iterations
 
-pub fn planned(district: District, iterations: Int) -> Plan {
+// Makes a test run once with the full search, and once with none.
+pub fn both_ways() -> Int { each(full_search, 0) }
+
+pub fn planned(district: District, iterations: Int = full_search) -> Plan {
   milkround.plan(district, Options { iterations }, _ => true)
 }
 

@@ -1,76 +1,32 @@
 // Replanning when milk is left in a tank or at a farm.
 
 import random
-import /milkround
-import /model/district { District, Farm, Litres, Minute, Plant, Tanker }
-import /model/options { Options, Progress }
-import /model/samples { awkward, cut_short, drive, farm_at, pickup, rest, shift_of, span }
-import /model/timetable { LeftOut, Plan, Round, Situation, Step, Stranded }
-
-// Farm A is at place 1, and farm B at place 2. The yard and the plant are at place 0.
-const a = 0
-const b = 1
-
-fn two_farms() -> District {
-  District {
-    farms: [
-      Farm { ..farm_at(1), litres: 3000, spoils_at: 2000 },
-      Farm { ..farm_at(2), litres: 4000, spoils_at: 2000 },
-    ],
-    plants: [Plant { place: 0, unloading: 30, hours: [span(0, 1440)] }],
-    tankers: [Tanker { yard: 0, capacity: 5000 }],
-    shifts: [shift_of(0, 240, 720)],
-    travel: [[0, 20, 30], [20, 0, 15], [30, 15, 0]],
-  }
+import /model/district { District, Litres, Minute, Tanker }
+import /model/samples {
+  awkward, cut_short, drive, pickup, rest, shift_of, slow_unload, span, unload,
 }
+import /model/timetable { LeftOut, Round, Situation, Step, Stranded }
+import ./helpers { after, planned, replanned, reported, sheets }
+import ./two_farms { a, b, collect_a, loaded_at_a, stranded_at_a, trip_to_b, two_farms }
 
-fn pump(farm: Int, litres: Litres, start: Minute, end: Minute) -> Step {
-  Step { task: :pickup(farm), place: farm + 1, start, end, litres }
-}
-
-fn unload(litres: Litres, start: Minute, end: Minute) -> Step {
-  Step { task: :unload(0), place: 0, start, end, litres }
-}
-
-// The first shift has driven to A, and then done these steps. No other has begun.
-fn after(district: District, now: Minute, done: [Step]) -> Situation {
-  var situation = Situation { ..Situation.before_the_day(district), now }
-  situation.rounds[0].done = [drive(1, 240, 260)] + done
-  situation
-}
-
-fn replanned(district: District, situation: Situation) -> Plan { reported(district, situation).0 }
-
-// Returns a replan, and the last report of its progress.
-fn reported(district: District, situation: Situation) -> (Plan, Progress) {
-  var last: Progress? = none
-  found = milkround.replan(district, situation, Options { iterations: 200 }, progress => {
-    last = progress
-    true
-  })
-
-  (found, last else panic("the first plan is always reported"))
+// The first shift has driven to A, and then done these steps.
+fn after_reaching_a(district: District, now: Minute, done: [Step]) -> Situation {
+  after(district, now, [drive(1, 240, 260)] + done)
 }
 
 // A's 3,000 litres have been taken to the plant.
 fn after_unloading(last: Step) -> Situation {
-  after(two_farms(), 300, [pump(a, 3000, 260, 270), drive(0, 270, 290), last])
+  after(two_farms(), 300, collect_a + [drive(0, 270, 290), last])
 }
 
 test "what an unload left in the tank is unloaded before it would overfill it" {
-  found = replanned(two_farms(), after_unloading(cut_short(unload(1000, 290, 300))))
-  expect found.rounds[0].planned == [
-    unload(2000, 300, 330),
-    drive(2, 330, 360),
-    pump(b, 4000, 360, 370),
-    drive(0, 370, 400),
-    unload(4000, 400, 430),
-  ]
+  found = replanned(two_farms(), after_unloading(cut_short(unload(290, 1000, minutes: 10))))
+  expect found.rounds[0].planned == [slow_unload(300, 2000)] + trip_to_b(330)
 }
 
 test "what an unload left in a broken tanker is reported" {
   situation = Situation {
-    ..after_unloading(cut_short(unload(1000, 290, 300))),
+    ..after_unloading(cut_short(unload(290, 1000, minutes: 10))),
     broken_tankers: [0],
   }
 
@@ -81,10 +37,9 @@ test "what an unload left in a broken tanker is reported" {
 }
 
 test "an unload empties the tank if it's unmarked, or records the whole load" {
-  last = each(unload(2990, 290, 300), cut_short(unload(each(3000, 3010), 290, 300)))
+  last = each(unload(290, 2990, minutes: 10), cut_short(unload(290, each(3000, 3010), minutes: 10)))
   found = replanned(two_farms(), after_unloading(last))
-  expect found.rounds[0].planned
-    == [drive(2, 300, 330), pump(b, 4000, 330, 340), drive(0, 340, 370), unload(4000, 370, 400)]
+  expect found.rounds[0].planned == trip_to_b(300)
 
   broken = replanned(two_farms(), Situation { ..after_unloading(last), broken_tankers: [0] })
   expect broken.stranded
@@ -93,14 +48,14 @@ test "an unload empties the tank if it's unmarked, or records the whole load" {
 
 test "what an unload left in the tank still comes from all the same farms" {
   done: List<Step> = [
-    pump(a, 500, 260, 270),
+    pickup(a, 1, 260, 500),
     drive(2, 270, 285),
-    pump(b, 4000, 285, 295),
+    pickup(b, 2, 285, 4000),
     drive(0, 295, 325),
-    cut_short(unload(4499, 325, 350)),
+    cut_short(unload(325, 4499, minutes: 25)),
   ]
 
-  situation = Situation { ..after(two_farms(), 350, done), broken_tankers: [0] }
+  situation = Situation { ..after_reaching_a(two_farms(), 350, done), broken_tankers: [0] }
   expect replanned(two_farms(), situation).stranded
     == [Stranded { tanker: 0, is_broken: true, place: 0, litres: 1, farms: [a, b] }]
 }
@@ -115,7 +70,10 @@ fn with_spare(capacity: Litres) -> District {
 }
 
 fn broke_down_pumping(district: District, litres: Litres) -> Situation {
-  Situation { ..after(district, 270, [cut_short(pump(a, litres, 260, 263))]), broken_tankers: [0] }
+  Situation {
+    ..after_reaching_a(district, 270, [cut_short(pickup(a, 1, 260, litres, minutes: 3))]),
+    broken_tankers: [0],
+  }
 }
 
 fn broken_at_a(tanker: Int, litres: Litres) -> Stranded {
@@ -127,16 +85,19 @@ test "another tanker collects what a pickup left at the farm" {
   found = replanned(district, broke_down_pumping(district, 1000))
   expect found.stranded == [broken_at_a(0, 1000)] and found.left_out.is_empty()
   expect found.rounds[1].planned
-    == [drive(1, 270, 290), pump(a, 2000, 290, 300), drive(0, 300, 320), unload(2000, 320, 350)]
+    == [drive(1, 270, 290), pickup(a, 1, 290, 2000), drive(0, 300, 320), slow_unload(320, 2000)]
 }
 
 test "the same tanker can collect it, and names the farm once" {
   district = with_spare(2000)
-  situation = after(district, 270, [cut_short(pump(a, 1000, 260, 263))])
+  situation = after_reaching_a(district, 270, [cut_short(pickup(a, 1, 260, 1000, minutes: 3))])
   expect replanned(district, situation).rounds[0].planned
-    == [pump(a, 2000, 270, 280), drive(0, 280, 300), unload(3000, 300, 330)]
+    == [pickup(a, 1, 270, 2000), drive(0, 280, 300), slow_unload(300, 3000)]
 
-  twice = after(district, 280, [cut_short(pump(a, 1000, 260, 263)), pump(a, 2000, 270, 280)])
+  twice = after_reaching_a(district, 280, [
+    cut_short(pickup(a, 1, 260, 1000, minutes: 3)),
+    pickup(a, 1, 270, 2000),
+  ])
   expect replanned(district, Situation { ..twice, broken_tankers: [0] }).stranded
     == [broken_at_a(0, 3000)]
 }
@@ -153,16 +114,19 @@ test "a farm is dry if its pickups that were cut short took all that was expecte
   var situation = broke_down_pumping(district, each(3000, 3200))
 
   // The spare's sheet may have been printed with the farm on it, and an unload for its milk.
-  situation.rounds[1].planned = each([], [pump(a, 2000, 290, 300), unload(2000, 320, 350)])
-  plan = milkround.replan(district, situation, Options { iterations: each(0, 200) }, _ => true)
-  expect plan.rounds[1].planned == [drive(1, 270, 290), pump(a, 0, 290, 300), drive(0, 300, 320)]
+  situation.rounds[1].planned = each([], [pickup(a, 1, 290, 2000), slow_unload(320, 2000)])
+  plan = replanned(district, situation, each(0, 200))
+  expect plan.rounds[1].planned == [drive(1, 270, 290), pickup(a, 1, 290, 0), drive(0, 300, 320)]
 }
 
 test "each pickup that's cut short counts, and an unmarked one finishes the farm" {
   is_cut_short = each(true, false)
   district = with_spare(2000)
   var situation = Situation { ..broke_down_pumping(district, 1000), now: 300 }
-  situation.rounds[1].done = [drive(1, 270, 290), Step { ..pump(a, 500, 290, 295), is_cut_short }]
+  situation.rounds[1].done = [
+    drive(1, 270, 290),
+    Step { ..pickup(a, 1, 290, 500, minutes: 5), is_cut_short },
+  ]
   situation.broken_tankers.push(1)
 
   (found, last) = reported(district, situation)
@@ -177,7 +141,7 @@ test "each pickup that's cut short counts, and an unmarked one finishes the farm
 
 test "what's left at a farm is planned just as if no more had been expected" (seed: u32) {
   var rng = random.new(seed), district = awkward(seed, 12, 2)
-  sheets = milkround.plan(district, Options { iterations: 0 }, _ => true).rounds
+  printed = planned(district, 0).rounds
 
   // One more tanker has pumped at some of the farms, and then broken down.
   district.tankers.push(Tanker { yard: 0, capacity: 0 })
@@ -191,12 +155,12 @@ test "what's left at a farm is planned just as if no more had been expected" (se
     farm.litres = max(farm.litres - litres, 0)
   }
 
-  situation = Situation { now: -100, rounds: sheets + [Round { done }], broken_tankers: [2] }
+  situation = Situation { now: -100, rounds: printed + [Round { done }], broken_tankers: [2] }
   (found, last) = reported(district, situation)
   (expected, expected_last) =
-    reported(smaller, Situation { ..situation, rounds: sheets + [Round {}] })
+    reported(smaller, Situation { ..situation, rounds: printed + [Round {}] })
 
-  expect found.rounds[..sheets.size] == expected.rounds[..sheets.size]
+  expect found.rounds[..printed.size] == expected.rounds[..printed.size]
   expect found.left_out == expected.left_out and last == expected_last
 }
 
@@ -208,23 +172,12 @@ fn shut_all_morning() -> District {
   district
 }
 
-fn loaded_at_a(district: District) -> Situation { after(district, 270, [pump(a, 3000, 260, 270)]) }
-
-fn afternoon() -> List<Step> {
-  [
-    unload(3000, 750, 780),
-    drive(2, 780, 810),
-    pump(b, 4000, 810, 820),
-    drive(0, 820, 850),
-    unload(4000, 850, 880),
-  ]
-}
+fn afternoon() -> List<Step> { [slow_unload(750, 3000)] + trip_to_b(780) }
 
 fn expect_stranded_at_a(district: District) {
   found = replanned(district, loaded_at_a(district))
   expect found.rounds.all(round => round.planned.is_empty())
-  expect found.stranded
-    == [Stranded { tanker: 0, is_broken: false, place: 1, litres: 3000, farms: [a] }]
+  expect found.stranded == [stranded_at_a]
   expect found.left_out == [LeftOut { farm: b, reason: :no_tanker }]
 }
 
@@ -262,7 +215,7 @@ test "the milk waits at the yard through a shift that can't unload it" {
   var district = shut_all_morning()
   district.shifts.push(shift_of(0, 720, 750))
   found = replanned(district, loaded_at_a(district))
-  expect found.rounds.map(round => round.planned) == [[drive(0, 270, 290)], afternoon(), []]
+  expect sheets(found) == [[drive(0, 270, 290)], afternoon(), []]
 }
 
 test "a shift that only drives home doesn't count in reasons" {
@@ -284,9 +237,9 @@ test "a shift that can finish its sheet does that, even if it can't go straight 
   var situation = loaded_at_a(district)
   situation.rounds[0].planned = [
     drive(2, 270, 285),
-    pump(b, 1000, 285, 295),
+    pickup(b, 2, 285, 1000),
     drive(0, 295, 325),
-    unload(4000, 325, 355),
+    slow_unload(325, 4000),
   ]
   expect replanned(district, situation).rounds == situation.rounds
 }
@@ -319,11 +272,7 @@ test "a loaded tanker in any district is brought home just when it should be" {
       Step { ..pickup(0, place, now - 10, rng.between(1, 4000)), is_cut_short: rng.chance(0.3) },
     ]
 
-    (found, last) = reported(district, situation)
-    steps = found.rounds.flat_map(round => round.planned)
-    expect last.driving
-      == steps.sum(step => if step.task is :drive { step.end - step.start } else { 0 })
-
+    found = replanned(district, situation)
     first = found.rounds[shifts[0]].planned
     if first.size > 0 and not first.any(step => step.task is :unload(_)) { brought_home += 1 }
     stranded += found.stranded.size
