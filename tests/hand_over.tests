@@ -1,14 +1,12 @@
 // Freeing a shift for a farm, by handing its whole sheet to an idle one.
 
 import random
-import /milkround
 import /model/crowding
 import /model/district { BreakRule, District, Farm, Litres, Minute, Minutes, Plant, Shift, Tanker }
-import /model/options { Options }
 import /model/samples { farm_at, shift_of, span, straight_road }
 import /model/timetable { LeftOut, Plan, Situation, Step, Task }
 import /model/trial { Start }
-import ./replan { followed }
+import ./helpers { both_ways, followed, planned, replanned }
 
 // Either tanker can take the 32 small farms, but only the first holds the large farm's milk.
 fn one_large_farm(second_ends: Minute) -> District {
@@ -21,17 +19,13 @@ fn one_large_farm(second_ends: Minute) -> District {
   district
 }
 
-// A day is also planned with no search.
-fn planned(district: District) -> Plan {
-  milkround.plan(district, each(Options { iterations: 0 }, Options {}), _ => true)
-}
-
 test "an idle tanker takes over a long sheet, so that the other can fetch a large farm" {
-  expect planned(one_large_farm(780)).left_out.is_empty()
+  expect planned(one_large_farm(780), both_ways()).left_out.is_empty()
 }
 
 test "the large farm is left out if the idle shift is too short for that" {
-  expect planned(one_large_farm(280)).left_out == [LeftOut { farm: 32, reason: :no_room }]
+  expect planned(one_large_farm(280), both_ways()).left_out
+    == [LeftOut { farm: 32, reason: :no_room }]
 }
 
 // The tankers differ, the bays are few, and the day is so short that every minute can be tried.
@@ -112,8 +106,8 @@ fn has_needless_loss(district: District, situation: Situation, plan: Plan) -> Bo
 
 fn expect_no_needless_loss(seed: Int) {
   var rng = random.new(seed)
-  (district, options) = (mixed_fleet(seed), Options { iterations: 5 * (seed % 2) })
-  plan = milkround.plan(district, options, _ => true)
+  (district, iterations) = (mixed_fleet(seed), 5 * (seed % 2))
+  plan = planned(district, iterations)
   expect not has_needless_loss(district, Situation.before_the_day(district), plan)
 
   situation = Situation {
@@ -121,11 +115,7 @@ fn expect_no_needless_loss(seed: Int) {
     broken_tankers: [0],
   }
 
-  expect not has_needless_loss(
-    district,
-    situation,
-    milkround.replan(district, situation, options, _ => true),
-  )
+  expect not has_needless_loss(district, situation, replanned(district, situation, iterations))
 }
 
 test "no farm is left out that handing a sheet to an idle shift would save, at any turns" (

@@ -1,16 +1,10 @@
 // Milkings, plant hours and bookings that are over before any step could be planned.
 
 import random
-import /milkround
-import /model/district { District, Minute, Span }
-import /model/options { Options }
+import /model/district { Minute, Span }
 import /model/samples { awkward, drive, pickup, span, unload, valley, with_few_bays }
-import /model/timetable { Plan, Round, Situation }
-import ./replan { followed }
-
-fn replanned(district: District, situation: Situation) -> Plan {
-  milkround.replan(district, situation, Options { iterations: 20 }, _ => true)
-}
+import /model/timetable { Round, Situation }
+import ./helpers { followed, replanned }
 
 // Some of these end at the very minute.
 fn over_by(minute: Minute, edit rng: random.Rng) -> List<Span> {
@@ -23,8 +17,8 @@ fn over_by(minute: Minute, edit rng: random.Rng) -> List<Span> {
 test "records that are over don't change a plan" (seed: u32, now: u8) {
   var rng = random.new(seed), district = with_few_bays(seed, awkward(seed, 15, 3))
   before = Situation.before_the_day(district)
-  situation = each(before, followed(district, replanned(district, before), now, 10, edit rng))
-  without = replanned(district, situation)
+  situation = each(before, followed(district, replanned(district, before, 20), now, 10, edit rng))
+  without = replanned(district, situation, 20)
 
   first_shift = district.shifts.map(shift => shift.hours.start).min() else panic("it has shifts")
   minute = max(first_shift, situation.now)
@@ -34,7 +28,7 @@ test "records that are over don't change a plan" (seed: u32, now: u8) {
     if plant.bays > 0 { plant.bookings.append(over_by(minute, edit rng)) }
   }
 
-  expect replanned(district, situation) == without
+  expect replanned(district, situation, 20) == without
 }
 
 test "a record that has a minute to run still counts" {
@@ -44,13 +38,14 @@ test "a record that has a minute to run still counts" {
   district.shifts[0].hours.start = start
   district.farms[0].milkings.push(span(-500, 101))
   situation = Situation { now, rounds: [Round {}] }
-  expect replanned(district, situation).rounds[0].planned == [pickup(0, 0, 101), unload(111, 1000)]
+  expect replanned(district, situation, 20).rounds[0].planned
+    == [pickup(0, 0, 101), unload(111, 1000)]
 
   district.plants[0].hours = [span(-500, 101), span(101, 121)]
   loaded = Situation { now, rounds: [Round { done: [pickup(0, 0, -10)] }] }
-  expect replanned(district, loaded).rounds[0].planned == [unload(100, 1000)]
+  expect replanned(district, loaded, 20).rounds[0].planned == [unload(100, 1000)]
 
   district.plants[0].bays = 1
   district.plants[0].bookings.push(span(-500, 101))
-  expect replanned(district, loaded).rounds[0].planned == [unload(101, 1000)]
+  expect replanned(district, loaded, 20).rounds[0].planned == [unload(101, 1000)]
 }

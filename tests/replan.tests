@@ -8,17 +8,7 @@ import /model/samples {
   with_overtime,
 }
 import /model/timetable { LeftOut, Plan, Round, Situation, Step, Stranded }
-
-fn replanned(district: District, situation: Situation) -> Plan {
-  milkround.replan(district, situation, Options { iterations: 200 }, _ => true)
-}
-
-// The first shift has done these steps, and no other has begun.
-fn after(district: District, now: Minute, done: [Step]) -> Situation {
-  var situation = Situation { ..Situation.before_the_day(district), now }
-  situation.rounds[0].done = done
-  situation
-}
+import ./helpers { after, followed, litres_stranded, on_time, planned, replanned }
 
 // Farm 0, at place 5, has been collected by minute 60.
 fn first_pickup(litres: Int) -> List<Step> { [drive(5, 0, 50), pickup(0, 5, 50, litres)] }
@@ -129,35 +119,6 @@ test "a farm that a loaded tanker could serve after unloading lacks only room" {
   expect found.left_out == [LeftOut { farm: 2, reason: :no_room }]
 }
 
-// Follows a plan until `now`. Each tanker runs late by up to `delay` at each step.
-pub fn followed(
-  district: District,
-  plan: Plan,
-  now: Minute,
-  delay: Int,
-  edit rng: random.Rng,
-) -> Situation {
-  var rounds = copy plan.rounds
-  for tanker in 0..district.tankers.size {
-    var late = 0, is_waiting = false
-    for shift in district.shifts_of(tanker) {
-      edit round = rounds[shift]
-      for step in replace(edit round.planned, []) {
-        is_waiting = is_waiting or step.start + late > now
-        if is_waiting {
-          round.planned.push(step)
-        } else {
-          start = step.start + late
-          late += rng.between(0, delay)
-          round.done.push(Step { ..step, start, end: step.end + late })
-        }
-      }
-    }
-  }
-
-  Situation { now, rounds }
-}
-
 // `replan` panics unless its answer keeps the rules.
 fn expect_sound_day(
   seed: Int,
@@ -168,11 +129,10 @@ fn expect_sound_day(
   has_few_bays: Bool = false,
   has_overtime: Bool = false,
 ) {
-  options = Options { iterations }
   var rng = random.new(seed), district = awkward(seed, farms, tankers), now = -50
   if has_few_bays { district = with_few_bays(seed, district) }
   if has_overtime { district = with_overtime(seed, 300, district) }
-  var plan = milkround.plan(district, options, _ => true), broken = List<Int>()
+  var plan = planned(district, iterations), broken = List<Int>()
   for _ in 0..4 {
     now += rng.below(200)
     if rng.chance(0.2) { broken.push(rng.below(tankers)) }
@@ -195,20 +155,18 @@ fn expect_sound_day(
       if plant.bays > 0 { plant.bookings.push(span(now, now + rng.below(100))) }
     }
 
-    plan = milkround.replan(district, situation, options, _ => true)
+    plan = replanned(district, situation, iterations)
     expect not has_few_bays
       or litres_stranded(plan) <= litres_stranded(with_no_farms(district, situation))
   }
 }
-
-fn litres_stranded(plan: Plan) -> Int { plan.stranded.sum(report => report.litres) }
 
 // Replans as if there were no sheets, and all the milk at the farms had spoiled.
 fn with_no_farms(district: District, situation: Situation) -> Plan {
   var spoiled = copy district, unprinted = copy situation
   for edit farm in spoiled.farms { farm.spoils_at = -1000 }
   for edit round in unprinted.rounds { round.planned.clear() }
-  milkround.replan(spoiled, unprinted, Options { iterations: 0 }, _ => true)
+  replanned(spoiled, unprinted, 0)
 }
 
 test "a day of delays, surprises and breakdowns always gets a sound plan" (seed: u32) {
@@ -290,9 +248,9 @@ test "a drive, a rest or a printed step means the same if it's marked as cut sho
 test "a printed unload is dropped if there's nothing to unload" {
   var district = valley([5])
   district.farms[0].litres = 0
-  planned: List<Step> = [unload(0, 0), pickup(0, 5, 70), unload(130, 1000)]
-  situation = Situation { now: 0, rounds: [Round { planned }] }
-  found = milkround.replan(district, situation, Options { iterations: 0 }, _ => true)
+  sheet: List<Step> = [unload(0, 0), pickup(0, 5, 70), unload(130, 1000)]
+  situation = Situation { now: 0, rounds: [Round { planned: sheet }] }
+  found = replanned(district, situation, 0)
   expect found.rounds[0].planned == [drive(5, 0, 50), pickup(0, 5, 50, 0), drive(0, 60, 110)]
 }
 
@@ -315,7 +273,7 @@ test "urgent milk from a broken tanker displaces a printed farm, even with no se
     rounds: [Round { planned: [pickup(0, 5, 50), unload(110, 1000)] }],
   }
 
-  found = milkround.replan(district, situation, Options { iterations: 0 }, _ => true)
+  found = replanned(district, situation, 0)
   expect found.left_out == [LeftOut { farm: 0, reason: :no_room }]
 }
 
@@ -333,10 +291,9 @@ fn expect_sheets_kept(seed: Int, now: Minute, iterations: u8 = 200, has_few_bays
     awkward(seed, 15, 3)
   }
 
-  var rng = random.new(seed)
-  before = milkround.plan(district, Options { iterations }, _ => true)
-  situation = followed(district, before, now, 0, edit rng)
-  found = milkround.replan(district, situation, Options { iterations: 0 }, _ => true)
+  before = planned(district, iterations)
+  situation = on_time(district, before, now)
+  found = replanned(district, situation, 0)
 
   expect found.stranded.is_empty()
   if left_out_only_by(district, before, found).min() is some(saved) {
@@ -382,6 +339,6 @@ test "a full tanker with no farms takes one that needs two plants other than its
   district.plants.push(Plant { place: 6, unloading: 20, hours: [span(100, 1440)] })
   district.farms[1].spoils_at = 100
   situation = after(district, 50, [drive(4, 0, 40), pickup(0, 4, 40, 3000)])
-  found = milkround.replan(district, situation, Options { iterations: 0 }, _ => true)
+  found = replanned(district, situation, 0)
   expect found.left_out.is_empty()
 }

@@ -1,28 +1,17 @@
 // A replan is no worse than the sheets that it was handed.
 
 import random
-import /milkround
 import /model/crowding
 import /model/district { District, Litres, Minute, Minutes, Plant, Shift, Tanker }
 import /model/left_out { lost_at }
-import /model/options { Options }
 import /model/samples {
-  awkward, drive, pickup, rest, shift_of, span, straight_road, unload, with_few_bays, with_overtime,
+  awkward, drive, pickup, rest, shift_of, slow_unload, span, straight_road, unload, with_few_bays,
+  with_overtime,
 }
 import /model/timetable { LeftOut, Plan, Round, Situation, Step, Task }
 import /model/trial { Start }
-import ./replan { followed }
-import ./stranding { add_printed_farms, late_rush }
-
-fn on_time(district: District, plan: Plan, now: Minute) -> Situation {
-  var rng = random.new(0)
-  followed(district, plan, now, 0, edit rng)
-}
-
-// A replan is also tried with no search.
-fn replanned(district: District, situation: Situation) -> Plan {
-  milkround.replan(district, situation, each(Options {}, Options { iterations: 0 }), _ => true)
-}
+import ./helpers { full_search, litres_stranded, on_time, replanned, replanned_both_ways }
+import ./rush { add_printed_farms, late_rush }
 
 // A farm's kilometre and litres, its shift's end and overtime, and when its unload starts.
 type Load = (Int, Litres, Minute, Minutes, Minute)
@@ -37,7 +26,7 @@ fn queue_of(loads: [Load]) -> (District, Plan) {
     done: List<Step> = [drive(tanker + 1, 290 - km, 290), pickup(tanker, tanker + 1, 290, litres)]
     var planned: List<Step> = [drive(0, 300, 300 + km)]
     if turn - (300 + km) >= 45 { planned.push(rest(0, 300 + km, turn)) }
-    planned.push(Step { ..unload(turn, litres), end: turn + 30 })
+    planned.push(slow_unload(turn, litres))
     rounds.push(Round { done, planned })
   }
 
@@ -62,7 +51,7 @@ test "five tankers that are on time keep their turns, though two are on overtime
   ])
 
   situation = on_time(district, plan, 310)
-  expect replanned(district, situation) == Plan { rounds: situation.rounds, left_out: [] }
+  expect replanned_both_ways(district, situation) == Plan { rounds: situation.rounds, left_out: [] }
 }
 
 test "a driver who's on time isn't put on overtime for nothing" {
@@ -74,7 +63,7 @@ test "a driver who's on time isn't put on overtime for nothing" {
     (50, 2000, 460, 60, 410),
   ])
 
-  found = replanned(district, on_time(district, plan, 301))
+  found = replanned_both_ways(district, on_time(district, plan, 301))
   expect found.stranded.is_empty() and overtime_in(district, found) == [20, 0, 0, 0, 0]
 }
 
@@ -87,11 +76,11 @@ test "a sheet keeps its bay if a driver on overtime would only work less, and be
   district.tankers = [Tanker { yard: 0, capacity: 1000 }, Tanker { yard: 2, capacity: 1000 }]
   district.shifts = [Shift { ..shift_of(0, 200, 310), overtime: 60 }, shift_of(1, 330, 345)]
   rounds: List<Round> = [Round { done: [drive(1, 270, 290), pickup(0, 1, 290)] }, Round {}]
-  plan = milkround.replan(district, Situation { now: 300, rounds }, Options {}, _ => true)
+  plan = replanned(district, Situation { now: 300, rounds }, full_search)
   expect plan.left_out.is_empty() and overtime_in(district, plan) == [45, 0]
 
   situation = on_time(district, plan, 310)
-  expect replanned(district, situation) == Plan { rounds: situation.rounds, left_out: [] }
+  expect replanned_both_ways(district, situation) == Plan { rounds: situation.rounds, left_out: [] }
 }
 
 test "milk is still brought home once a recorded unload has shut out the straight trip" {
@@ -108,12 +97,12 @@ test "milk is still brought home once a recorded unload has shut out the straigh
     Round { planned: [pickup(2, 3, 360), Step { ..unload(390, 2000), task: :unload(1) }] },
   ]
 
-  plan = milkround.replan(district, Situation { now: 300, rounds }, Options {}, _ => true)
+  plan = replanned(district, Situation { now: 300, rounds }, full_search)
   expect plan.stranded.is_empty()
     and plan.rounds[0].planned == [rest(1, 300, 345), drive(0, 345, 355)]
 
   situation = on_time(district, plan, 320)
-  expect replanned(district, situation) == Plan { rounds: situation.rounds, left_out: [] }
+  expect replanned_both_ways(district, situation) == Plan { rounds: situation.rounds, left_out: [] }
 }
 
 // The sheet sets out at 240, and has no minute to spare. This is all of it but that first drive.
@@ -126,7 +115,7 @@ fn two_tight_trips() -> (District, List<Step>) {
     drive(2, 260, 270),
     pickup(1, 2, 270, 6000),
     drive(0, 280, 300),
-    Step { ..unload(300, 9000), end: 330 },
+    slow_unload(300, 9000),
     drive(3, 330, 360),
     pickup(2, 3, 360, 2000),
     drive(4, 370, 380),
@@ -134,7 +123,7 @@ fn two_tight_trips() -> (District, List<Step>) {
     drive(5, 390, 400),
     pickup(4, 5, 400, 4000),
     drive(0, 410, 460),
-    Step { ..unload(460, 9000), end: 490 },
+    slow_unload(460, 9000),
   ]
 
   (district, planned)
@@ -143,7 +132,8 @@ fn two_tight_trips() -> (District, List<Step>) {
 test "five minutes' delay only costs the least urgent farm on the sheet" {
   (district, planned) = two_tight_trips()
   situation = Situation { now: 255, rounds: [Round { done: [drive(1, 240, 255)], planned }] }
-  expect replanned(district, situation).left_out == [LeftOut { farm: 2, reason: :no_room }]
+  expect replanned_both_ways(district, situation).left_out
+    == [LeftOut { farm: 2, reason: :no_room }]
 }
 
 test "that's so too if the tanker is late back from its last shift" {
@@ -153,7 +143,7 @@ test "that's so too if the tanker is late back from its last shift" {
     Round { planned },
     Round { done: [drive(1, 220, 230), drive(0, 230, 245)] },
   ]
-  expect replanned(district, Situation { now: 235, rounds }).left_out
+  expect replanned_both_ways(district, Situation { now: 235, rounds }).left_out
     == [LeftOut { farm: 2, reason: :no_room }]
 }
 
@@ -175,7 +165,7 @@ fn rank(district: District, plan: Plan) -> Rank {
   lost = plan.left_out.map(entry => district.farms[entry.farm])
   tankers = List.filled_by(district.tankers.size, tanker => tanker)
   Rank {
-    litres_stranded: plan.stranded.sum(report => report.litres),
+    litres_stranded: litres_stranded(plan),
     tankers_stranded: plan.stranded.size,
     shifts_on_overtime: overtime.count(minutes => minutes > 0),
     shifts_leaving_milk: tankers.sum(tanker => shifts_leaving_milk(district, plan, tanker)),
@@ -222,8 +212,7 @@ fn expect_no_worse_on_time(
     now += rng.below(longest)
     situation = Situation { ..on_time(district, plan, now), broken_tankers: from.broken_tankers }
     sheets = Plan { ..plan, rounds: situation.rounds }
-    plan =
-      milkround.replan(district, situation, Options { iterations: 20 * rng.below(2) }, _ => true)
+    plan = replanned(district, situation, 20 * rng.below(2))
     expect rank(district, plan) <= rank(district, sheets)
   }
 }
@@ -232,7 +221,7 @@ fn expect_rush_kept(seed: Int) {
   var rng = random.new(seed)
   var (district, situation, _) = late_rush(seed, rng.between(2, 10))
   add_printed_farms(edit district, edit situation, edit rng)
-  plan = milkround.replan(district, situation, Options { iterations: 20 }, _ => true)
+  plan = replanned(district, situation, 20)
   expect_no_worse_on_time(district, plan, situation, 5, seed)
 }
 
@@ -246,11 +235,11 @@ test "nor is one just to strand a tanker with fewer shifts, or to save a late dr
 
 // Every driver is held up, and one may break down. Returns that situation, and its replan.
 fn late_day(district: District, edit rng: random.Rng) -> (Situation, Plan) {
-  morning = milkround.plan(district, Options { iterations: 0 }, _ => true)
+  morning = helpers.planned(district, 0)
   var situation = on_time(district, morning, rng.below(300))
   situation.now += rng.below(150)
   if rng.chance(0.2) { situation.broken_tankers.push(0) }
-  plan = milkround.replan(district, situation, Options { iterations: 20 }, _ => true)
+  plan = replanned(district, situation, 20)
   (situation, plan)
 }
 
@@ -352,7 +341,7 @@ fn expect_delay_contained(seed: Int) {
     if district.plants.any(plant => plant.bays > 0) { break }
   }
 
-  found = milkround.replan(district, situation, Options { iterations: 0 }, _ => true)
+  found = replanned(district, situation, 0)
   expect rank(district, found) <= rank(district, sheets)
 }
 

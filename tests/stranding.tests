@@ -2,71 +2,13 @@
 // minute. The minutes are judged without the planner.
 
 import random
-import /milkround
 import /model/crowding
-import /model/district { BreakRule, District, Farm, Minutes, Plant, Shift, Span, Tanker }
-import /model/options { Options }
-import /model/samples { drive, farm_at, pickup, span, with_overtime }
-import /model/timetable { Plan, Round, Situation, Step, Task }
+import /model/district { District, Plant, Span }
+import /model/samples { span, with_overtime }
+import /model/timetable { Plan, Situation, Step }
 import /model/trial { Start }
-
-// At minute 0, each tanker is loaded and short of time. Shift n is tanker n's next, and some have
-// one more. No farm is left to collect.
-fn rush(seed: Int, tankers: Int) -> (District, Situation, List<Start>) {
-  var rng = random.new(seed)
-  plants = List.filled_by(rng.between(1, 2), _ => {
-    bookings = List.filled_by(rng.below(3), _ => {
-      start = rng.below(30)
-      span(start, start + rng.below(15))
-    })
-
-    hours: List<Span> = [span(rng.below(12), rng.between(15, 60))]
-    bays = if rng.chance(0.7) { 1 } else { 2 }
-    Plant { place: rng.below(4), unloading: rng.between(4, 10), hours, bays, bookings }
-  })
-
-  travel = List.filled_by(4, _ => List.filled_by(4, _ => Minutes(rng.between(1, 6))))
-  var district = District { farms: [], plants, tankers: [], shifts: [], travel }
-  var rounds = List<Round>(), starts = List<Start>(), others = List<(Shift, Round)>()
-  for tanker in 0..tankers {
-    (yard, place, aboard) = (rng.below(4), rng.below(4), rng.between(1, 9))
-    (end, breaks) = (rng.between(10, 35), any_breaks(edit rng))
-    district.farms.push(farm_at(place))
-    district.tankers.push(Tanker { yard, capacity: 20 })
-    district.shifts.push(Shift { tanker, hours: span(-2, end), breaks })
-
-    // At the yard, a fresh driver has just taken over.
-    done: List<Step> = [drive(place, -2, -1), Step { ..pickup(tanker, place, -1, aboard), end: 0 }]
-    start = Start { shift: tanker, place, time: 0, aboard }
-    if place == yard {
-      others.push((Shift { tanker, hours: span(-9, -2), breaks }, Round { done }))
-      rounds.push(Round {})
-      starts.push(start)
-    } else {
-      rounds.push(Round { done })
-      starts.push(Start { ..start, driven: 1, on_duty_from: -2 })
-    }
-
-    if rng.chance(0.3) {
-      others.push((Shift { tanker, hours: span(end, end + rng.below(30)), breaks }, Round {}))
-    }
-  }
-
-  for (shift, round) in take others {
-    district.shifts.push(shift)
-    rounds.push(round)
-  }
-
-  (district, Situation { now: 0, rounds }, starts)
-}
-
-fn any_breaks(edit rng: random.Rng) -> BreakRule {
-  BreakRule {
-    max_driving: rng.between(5, 15),
-    max_duty: rng.between(9, 25),
-    length: rng.between(1, 9),
-  }
-}
+import ./helpers { litres_stranded, replanned }
+import ./rush { add_printed_farms, late_rush, rush }
 
 // A plant, when an unload is there, and whether that takes overtime.
 type Slot = (Int, Span, Bool)
@@ -130,11 +72,6 @@ fn least_cost(edit plants: List<Plant>, loads: [(Int, List<Slot>)], limit: Int) 
   if_stranded + least_cost(edit plants, loads[1..], least - if_stranded)
 }
 
-fn litres_stranded(district: District, situation: Situation, iterations: Int = 0) -> Int {
-  plan = milkround.replan(district, situation, Options { iterations }, _ => true)
-  plan.stranded.sum(report => report.litres)
-}
-
 // Returns the fewest litres that can be stranded, and how many would be with no limit on bays.
 fn optimum(district: District, starts: [Start]) -> (Int, Int) {
   loads = starts.map(start => (start.aboard, slots_for(district, start)))
@@ -150,7 +87,7 @@ test "up to four tankers that compete strand the fewest litres" {
   for seed in 0..days {
     (district, situation, starts) = rush(seed, tankers)
     (fewest, hopeless) = optimum(district, starts)
-    expect (seed, litres_stranded(district, situation)) == (seed, fewest)
+    expect (seed, litres_stranded(replanned(district, situation, 0))) == (seed, fewest)
     contested += Int(fewest > hopeless)
   }
 
@@ -162,54 +99,30 @@ test "six tankers seldom strand more than the fewest" {
   var missed = 0
   for seed in 0..300 {
     (district, situation, starts) = rush(seed, 6)
-    missed += Int(litres_stranded(district, situation) != optimum(district, starts).0)
+    missed += Int(litres_stranded(replanned(district, situation, 0)) != optimum(district, starts).0)
   }
 
   expect missed <= 4
-}
-
-pub fn add_printed_farms(edit district: District, edit situation: Situation, edit rng: random.Rng) {
-  for _ in 0..rng.between(1, 8) {
-    edit sheet = situation.rounds[rng.below(district.shifts.size)].planned
-    sheet.push(pickup(district.farms.size, 0, 0))
-    start = rng.below(30)
-    task = Task.unload(rng.below(district.plants.size))
-    if rng.chance(0.8) {
-      sheet.push(Step { task, place: 0, start, end: start + rng.below(12) })
-    }
-
-    district.farms.push(Farm {
-      ..farm_at(rng.below(4)),
-      litres: 5 * rng.below(4),
-      pumping: 1,
-      spoils_at: rng.below(40),
-    })
-  }
 }
 
 // `replan` also panics if a stranded tanker could have a bay that's held for milk at a farm.
 test "farms and printed sheets never add to the litres that are stranded" (seed: u32) {
   var rng = random.new(seed)
   var (district, situation, _) = rush(seed, rng.between(2, 8))
-  without_farms = litres_stranded(district, situation)
+  without_farms = litres_stranded(replanned(district, situation, 0))
   add_printed_farms(edit district, edit situation, edit rng)
-  expect litres_stranded(district, situation, each(0, 200)) <= without_farms
-}
-
-pub fn late_rush(seed: Int, tankers: Int) -> (District, Situation, List<Start>) {
-  (district, situation, starts) = rush(seed, tankers)
-  (with_overtime(seed, 25, district), situation, starts)
+  expect litres_stranded(replanned(district, situation, each(0, 200))) <= without_farms
 }
 
 // Returns the litres and the tankers that a replan strands, and its shifts on overtime.
 fn outcome(district: District, situation: Situation, iterations: Int = 0) -> (Int, Int, Int) {
-  plan = milkround.replan(district, situation, Options { iterations }, _ => true)
+  plan = replanned(district, situation, iterations)
   var late = 0
   for shift, round in plan.rounds {
     late += Int(round.planned.any(step => step.end > district.shifts[shift].hours.end))
   }
 
-  (plan.stranded.sum(report => report.litres), plan.stranded.size, late)
+  (litres_stranded(plan), plan.stranded.size, late)
 }
 
 // There are fewer than ten tankers, so each count has its own digit of the cost.
@@ -290,7 +203,7 @@ fn has_overtime_for_a_detour(seed: Int) -> Bool {
   var rng = random.new(seed)
   var (district, situation, starts) = late_rush(seed, rng.between(2, 8))
   add_printed_farms(edit district, edit situation, edit rng)
-  plan = milkround.replan(district, situation, Options { iterations: 100 * (seed % 2) }, _ => true)
+  plan = replanned(district, situation, 100 * (seed % 2))
   starts.any(late => starts.any(other => waits_for_a_detour(district, plan, late, other)))
 }
 
