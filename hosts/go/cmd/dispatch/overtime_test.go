@@ -1,7 +1,6 @@
 package main
 
 import (
-	"context"
 	"slices"
 	"testing"
 
@@ -18,13 +17,8 @@ func replanLate(t *testing.T, district milkround.District, morning milkround.Pla
 	}
 	situation := followUntil(morning, 11*hour+30)
 	situation.Now = 12 * hour
-	plan, err := milkround.Replan(context.Background(), district, situation, iterations(200))
-	if err != nil {
-		t.Fatal(err)
-	}
+	plan := mustReplan(t, district, situation, iterations(200))
 
-	auditBays(t, district, plan)
-	auditMilk(t, district, plan)
 	for i, round := range plan.Rounds {
 		end := district.Shifts[i].Hours.End
 		if len(round.Planned) == 0 || round.Planned[len(round.Planned)-1].End <= end {
@@ -48,10 +42,7 @@ func TestOvertimeSavesTheTankersOfALateDay(t *testing.T) {
 		inventDistrict(3, 3000, 150),
 		withBays(inventDistrict(1, 400, 24), 2),
 	} {
-		morning, err := milkround.PlanDay(context.Background(), district, iterations(0))
-		if err != nil {
-			t.Fatal(err)
-		}
+		morning := mustPlan(t, district, iterations(0))
 		if litres, late := replanLate(t, district, morning, 0); litres == 0 || late > 0 {
 			t.Errorf("with no overtime, %d L are stranded and %d shifts are late", litres, late)
 		}

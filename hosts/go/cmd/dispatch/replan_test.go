@@ -1,32 +1,11 @@
 package main
 
 import (
-	"context"
 	"slices"
 	"testing"
 
 	"milkround"
 )
-
-func mustPlan(t *testing.T, district milkround.District, options milkround.Options) milkround.Plan {
-	t.Helper()
-	plan, err := milkround.PlanDay(context.Background(), district, options)
-	if err != nil {
-		t.Fatal(err)
-	}
-	return plan
-}
-
-func mustReplan(t *testing.T, district milkround.District, situation milkround.Situation, options milkround.Options) milkround.Plan {
-	t.Helper()
-	plan, err := milkround.Replan(context.Background(), district, situation, options)
-	if err != nil {
-		t.Fatal(err)
-	}
-	auditBays(t, district, plan)
-	auditMilk(t, district, plan)
-	return plan
-}
 
 // fullSearch is the default options, which take over a minute for these tests. So test/hosts.sh
 // cuts the search short, and slow/late_days.sh doesn't.

@@ -1,7 +1,6 @@
 package main
 
 import (
-	"context"
 	"fmt"
 	"sync/atomic"
 	"testing"
@@ -12,10 +11,7 @@ import (
 // firstLoss returns when the first milk that a plan leaves out spoils, or false if it loses none.
 func firstLoss(t *testing.T, district milkround.District) (int, bool) {
 	t.Helper()
-	plan, err := milkround.PlanDay(context.Background(), district, iterations(5000))
-	if err != nil {
-		t.Fatal(err)
-	}
+	plan := mustPlan(t, district, iterations(5000))
 	audit(t, district, plan, -1)
 	if len(plan.LeftOut) == 0 {
 		return 0, false
